@@ -1,0 +1,35 @@
+// Short ways to write entries in a test.
+import ./entry { Degrees, Delivery, Entry, Handover, Minute, Name, Pickup, Reading, Repack }
+import ./entry { Requirement, Thing }
+
+pub fn pickup(
+  at: Minute,
+  tubes: List<Name>,
+  bag: Name? = none,
+  cooler: Name? = none,
+  allowance: Minute = 0,
+) -> Entry {
+  requirement = Requirement { low: 2, high: 8, allowance }
+  slip = Pickup { tubes, requirement, bag, cooler, place: "Clinic", courier: "Maya" }
+  Entry { at, event: :pickup(slip) }
+}
+
+pub fn move_tube(at: Minute, tube: Name, bag: Name? = none, cooler: Name? = none) -> Entry {
+  Entry { at, event: :repack(Repack { tubes: [tube], bag, cooler }) }
+}
+
+pub fn move_bag(at: Minute, bag: Name, cooler: Name) -> Entry {
+  Entry { at, event: :repack(Repack { bags: [bag], cooler }) }
+}
+
+pub fn handover(at: Minute, thing: Thing, signer: Name?) -> Entry {
+  Entry { at, event: :handover(Handover { things: [thing], place: "Depot", signer }) }
+}
+
+pub fn delivery(at: Minute, thing: Thing) -> Entry {
+  Entry { at, event: :delivery(Delivery { things: [thing], place: "Lab", receiver: "Ines" }) }
+}
+
+pub fn reading(at: Minute, cooler: Name, degrees: Degrees) -> Entry {
+  Entry { at, event: :reading(Reading { cooler, degrees }) }
+}
