@@ -1,6 +1,7 @@
 // Short ways to write entries in a test.
 import ./entry { Degrees, Delivery, Entry, Handover, Minute, Name, Pickup, Reading, Repack }
 import ./entry { Requirement, Thing }
+import ./logbook { Logbook }
 
 pub fn pickup(
   at: Minute,
@@ -32,4 +33,13 @@ pub fn delivery(at: Minute, thing: Thing) -> Entry {
 
 pub fn reading(at: Minute, cooler: Name, degrees: Degrees) -> Entry {
   Entry { at, event: :reading(Reading { cooler, degrees }) }
+}
+
+pub fn book_of(entries: [Entry]) -> Logbook {
+  var book = Logbook()
+  for entry in entries {
+    book.add(entry) catch _ { panic("a test's entries should agree") }
+  }
+
+  book
 }

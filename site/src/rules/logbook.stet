@@ -1,0 +1,128 @@
+// The entries of one route. They may be added in any order, but can't contradict each other.
+import json { Json }
+import ./entry { Entry, Name, Thing }
+
+// Why two entries can't both be in a logbook.
+pub type Clash = repeated | two_spots(Thing) | two_slips(Name) | two_temperatures(Name)
+
+// `other` is the entry that's already there.
+pub data Refusal { clash: Clash, other: Entry }
+
+// Two entries agree unless they put one thing in two spots at once, give one cooler two
+// temperatures at once, or are both a pickup slip for one tube.
+pub spec fn agree(a: Entry, b: Entry) -> Bool {
+  has_one_spot = every thing: Thing {
+    a.spot_for(thing) is none or b.spot_for(thing) is none or a.spot_for(thing) == b.spot_for(thing)
+  }
+
+  has_one_temperature = every cooler: Name {
+    a.degrees_in(cooler) is none or b.degrees_in(cooler) is none
+  }
+
+  has_one_slip = every tube: Name {
+    a.requirement_for(tube) is none or b.requirement_for(tube) is none
+  }
+
+  has_one_slip and (a.at != b.at or (has_one_spot and has_one_temperature))
+}
+
+pub fn clash_between(a: Entry, b: Entry) -> Clash? {
+  claim (result is none) == (a != b and agree(a, b))
+
+  if a == b { return Clash.repeated }
+  if a.event is :pickup(slip) {
+    for tube in slip.tubes {
+      if b.requirement_for(tube) is not none { return Clash.two_slips(tube) }
+    }
+  }
+
+  if a.at != b.at { return none }
+  if a.event is :reading(reading) and b.degrees_in(reading.cooler) is not none {
+    return Clash.two_temperatures(reading.cooler)
+  }
+
+  disputed_thing(a, b).map(thing => Clash.two_spots(thing))
+}
+
+// Returns a thing that the two entries put in different spots. It builds no list of the things,
+// since a logbook's claim runs it, and so it has to be proved to return.
+fn disputed_thing(a: Entry, b: Entry) -> Thing? {
+  match a.event {
+    :pickup(pickup) => first_disputed(a, b, pickup.tubes, [], pickup.bag, pickup.cooler)
+    :repack(repack) => first_disputed(a, b, repack.tubes, repack.bags, repack.bag, none)
+    :handover(handover) => handover.things.first_where(thing => is_disputed(thing, a, b))
+    :delivery(delivery) => delivery.things.first_where(thing => is_disputed(thing, a, b))
+    :reading(_) => none
+  }
+}
+
+fn first_disputed(
+  a: Entry,
+  b: Entry,
+  tubes: [Name],
+  bags: [Name],
+  bag: Name?,
+  cooler: Name?,
+) -> Thing? {
+  if tubes.first_where(name => is_disputed(:tube(name), a, b)) is some(name) {
+    return Thing.tube(name)
+  }
+
+  if bags.first_where(name => is_disputed(:bag(name), a, b)) is some(name) {
+    return Thing.bag(name)
+  }
+
+  if bag is some(name) and is_disputed(:bag(name), a, b) { return Thing.bag(name) }
+  if cooler is some(name) and is_disputed(:cooler(name), a, b) { return Thing.cooler(name) }
+  none
+}
+
+fn is_disputed(thing: Thing, a: Entry, b: Entry) -> Bool {
+  a.spot_for(thing) is some(here) and b.spot_for(thing) is some(there) and here != there
+}
+
+// The entries are kept in the order they were typed, which nothing else depends on.
+pub type Logbook { pub readonly entries: List<Entry> }
+  // allow(slow-guard): A route has some hundreds of entries at most.
+  claim every i, a in @entries {
+    every j, b in @entries { i == j or clash_between(a, b) is none }
+  }
+
+// Reading one from JSON tests the claim above.
+pub Logbook is Json
+
+pub fn Logbook.new() -> Logbook { Logbook { entries: [] } }
+
+pub fn Logbook.add(edit self, entry: Entry) {
+  claim succeeds == every other in old @entries { other != entry and agree(entry, other) }
+  claim if fails { identical(self, old self) } else { @entries == old @entries + [entry] }
+
+  for other in @entries {
+    if clash_between(entry, other) is some(clash) { fail Refusal { clash, other } }
+  }
+
+  @entries.push(entry)
+}
+
+pub fn Logbook.remove(edit self, entry: Entry) {
+  claim every other: Entry {
+    @entries.has(other) == (old @entries.has(other) and other != entry)
+  }
+
+  if @entries.find(entry) is some(at) { _ = @entries.remove(at) }
+}
+
+// If the correction is refused, the entry that it was meant to replace stays.
+pub fn Logbook.correct(edit self, wrong: Entry, right: Entry) {
+  claim if fails { identical(self, old self) }
+  claim if succeeds {
+    every other: Entry {
+      @entries.has(other) == (other == right or (old @entries.has(other) and other != wrong))
+    }
+  }
+
+  var corrected = self
+  corrected.remove(wrong)
+  corrected.add(right)
+  self = corrected
+}
