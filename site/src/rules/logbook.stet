@@ -126,3 +126,24 @@ pub fn Logbook.correct(edit self, wrong: Entry, right: Entry) {
   corrected.add(right)
   self = corrected
 }
+
+// Returns the latest entry that passes the test.
+pub fn Logbook.latest(self, test: fn(Entry) -> Bool) -> read Entry? {
+  claim if result is some(found) { @entries.has(found) and test(found) }
+  claim every entry in @entries {
+    if test(entry) { result is some(found) and entry.at <= found.at }
+  }
+
+  var best: Size? = none
+  for i, entry in @entries {
+    invariant if best is some(at) { at < i and test(@entries[at]) }
+    invariant every seen in @entries[..i] {
+      if test(seen) { best is some(at) and seen.at <= @entries[at].at }
+    }
+
+    if best is some(at) and @entries[at].at >= entry.at { continue }
+    if test(entry) { best = i }
+  }
+
+  @entries[try best]
+}

@@ -1,0 +1,97 @@
+// Where a thing is at a given minute, and who has signed for it.
+import ./entry { Custody, Entry, Name, Spot, Thing }
+import ./logbook { Logbook }
+
+// The containers round a thing, and the custody of the outermost one.
+pub data Whereabouts { bag: Name? = none, cooler: Name? = none, custody: Custody = :unrecorded }
+
+// The laboratory signs only for what's in a cooler when it arrives. So a cooler that was delivered
+// earlier vouches for nothing that's put in it afterward.
+pub fn Whereabouts.is_signed_for(self) -> Bool { @custody is :signed(_, _) }
+
+spec fn has_moved(entry: Entry, thing: Thing, minute: Int) -> Bool {
+  entry.at <= minute and entry.spot_for(thing) is not none
+}
+
+spec fn is_last_move(book: Logbook, entry: Entry, thing: Thing, minute: Int) -> Bool {
+  has_moved(entry, thing, minute) and every other in book.entries {
+    if has_moved(other, thing, minute) { other.at <= entry.at }
+  }
+}
+
+// Returns where the latest entry put a thing, or none if no entry has moved it yet.
+pub fn spot_at(book: Logbook, thing: Thing, minute: Int) -> Spot? {
+  claim (result is none) == every entry in book.entries { not has_moved(entry, thing, minute) }
+  claim result is none or any entry in book.entries { is_last_move(book, entry, thing, minute) }
+
+  // A thing is in exactly one place: if several entries tie for the latest, they all say this.
+  claim every entry in book.entries {
+    if is_last_move(book, entry, thing, minute) { entry.spot_for(thing) == result }
+  }
+
+  last_move = try book.latest(entry => entry.at <= minute and entry.spot_for(thing) is not none)
+  last_move.spot_for(thing)
+}
+
+pub fn of_tube(book: Logbook, tube: Name, minute: Int) -> Whereabouts {
+  match spot_at(book, :tube(tube), minute) {
+    some(:in_bag(bag)) => Whereabouts { ..of_bag(book, bag, minute), bag }
+    some(:in_cooler(cooler)) => inside_cooler(book, cooler, minute)
+    spot => Whereabouts { custody: custody_of(spot) }
+  }
+}
+
+pub fn of_bag(book: Logbook, bag: Name, minute: Int) -> Whereabouts {
+  match spot_at(book, :bag(bag), minute) {
+    some(:in_cooler(cooler)) => inside_cooler(book, cooler, minute)
+    spot => Whereabouts { custody: custody_of(spot) }
+  }
+}
+
+fn inside_cooler(book: Logbook, cooler: Name, minute: Int) -> Whereabouts {
+  Whereabouts { cooler, custody: custody_of(spot_at(book, :cooler(cooler), minute)) }
+}
+
+fn custody_of(spot: Spot?) -> Custody {
+  if spot is some(:out(custody)) { custody } else { :unrecorded }
+}
+
+// A tube moves with its bag, and with the cooler that holds it or its bag.
+pub proof fn moves_with_its_container(book: Logbook, tube: Name, minute: Int) {
+  spec found = of_tube(book, tube, minute)
+  claim if spot_at(book, :tube(tube), minute) is some(:in_bag(bag)) {
+    found.bag == bag
+      and found.cooler == of_bag(book, bag, minute).cooler
+      and found.custody == of_bag(book, bag, minute).custody
+  }
+
+  claim if found.cooler is some(cooler) and spot_at(book, :cooler(cooler), minute) is some(spot) {
+    spot == Spot.out(found.custody)
+  }
+}
+
+// Whether the same moves have been made by minute `m` in one logbook as by minute `n` in another.
+pub spec fn have_same_moves(a: Logbook, m: Int, b: Logbook, n: Int) -> Bool {
+  has_moves_of(a, m, b, n) and has_moves_of(b, n, a, m)
+}
+
+spec fn has_moves_of(a: Logbook, m: Int, b: Logbook, n: Int) -> Bool {
+  every entry in b.entries {
+    if entry.at <= n and entry.event is not :reading(_) { entry.at <= m and a.entries.has(entry) }
+  }
+}
+
+// Nothing else matters, such as the order of the entries, or those that are still to come.
+pub proof fn same_moves_same_place(a: Logbook, m: Int, b: Logbook, n: Int, tube: Name) {
+  require have_same_moves(a, m, b, n)
+  claim of_tube(a, tube, m) == of_tube(b, tube, n)
+
+  prove every thing: Thing { spot_at(a, thing, m) == spot_at(b, thing, n) } by {
+    same_moves_same_spot(a, m, b, n, thing)
+  }
+}
+
+proof fn same_moves_same_spot(a: Logbook, m: Int, b: Logbook, n: Int, thing: Thing) {
+  require have_same_moves(a, m, b, n)
+  claim spot_at(a, thing, m) == spot_at(b, thing, n)
+}

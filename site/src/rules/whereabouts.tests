@@ -1,0 +1,40 @@
+import ./paperwork { book_of, delivery, handover, move_bag, move_tube, pickup }
+
+const with_maya = Custody.signed("Clinic", "Maya")
+
+test "a tube follows its bag from cooler to cooler, though the entries are out of order" {
+  book = book_of([
+    handover(30, :cooler("D"), none),
+    move_bag(20, "B", "D"),
+    handover(0, :cooler("D"), "Ben"),
+    pickup(10, ["1"], bag: "B", cooler: "C"),
+  ])
+
+  expect of_tube(book, "1", 9) == Whereabouts {}
+  expect of_tube(book, "1", 10) == Whereabouts { bag: "B", cooler: "C", custody: with_maya }
+  expect of_tube(book, "1", 19).cooler == "C"
+  expect of_tube(book, "1", 20)
+    == Whereabouts { bag: "B", cooler: "D", custody: :signed("Depot", "Ben") }
+  expect of_tube(book, "1", 29).is_signed_for() and not of_tube(book, "1", 30).is_signed_for()
+}
+
+test "a tube that has left a bag no longer follows it" {
+  book = book_of([
+    pickup(10, ["1", "2"], bag: "B", cooler: "C"),
+    move_tube(20, "1", cooler: "C"),
+    handover(30, :bag("B"), "Ben"),
+  ])
+
+  expect of_tube(book, "1", 30) == Whereabouts { cooler: "C", custody: with_maya }
+  expect of_tube(book, "2", 30) == Whereabouts { bag: "B", custody: :signed("Depot", "Ben") }
+}
+
+test "nobody has signed for a cooler that no entry accounts for" {
+  book = book_of([pickup(10, ["1"], bag: "B"), move_bag(20, "B", "C")])
+  expect of_tube(book, "1", 20) == Whereabouts { bag: "B", cooler: "C", custody: :unrecorded }
+}
+
+test "the laboratory's signature doesn't cover what goes into a cooler later" {
+  book = book_of([delivery(5, :cooler("C")), pickup(10, ["1"]), move_tube(20, "1", cooler: "C")])
+  expect not of_tube(book, "1", 20).is_signed_for()
+}
