@@ -1,6 +1,6 @@
 // The entries of one route. They may be added in any order, but can't contradict each other.
 import json { Json }
-import ./entry { Entry, Name, Thing }
+import ./entry { Entry, Name, Thing, minutes_a_day }
 
 // Why two entries can't both be in a logbook.
 pub type Clash = repeated | two_spots(Thing) | two_slips(Name) | two_temperatures(Name)
@@ -81,8 +81,11 @@ fn is_disputed(thing: Thing, a: Entry, b: Entry) -> Bool {
   a.spot_for(thing) is some(here) and b.spot_for(thing) is some(there) and here != there
 }
 
-// The entries are kept in the order they were typed, which nothing else depends on.
-pub type Logbook { pub readonly entries: List<Entry> }
+pub type Gap = Int where 1 <= it <= minutes_a_day, "Enter from 1 to 1440 minutes."
+
+// The entries are kept in the order they were typed, which nothing else depends on. Two readings
+// that are more than `max_gap` minutes apart say nothing about the time between them.
+pub type Logbook { pub readonly entries: List<Entry>, pub max_gap: Gap = 60 }
   // allow(slow-guard): A route has some hundreds of entries at most.
   claim every i, a in @entries {
     every j, b in @entries { i == j or clash_between(a, b) is none }
@@ -142,6 +145,27 @@ pub fn Logbook.latest(self, test: fn(Entry) -> Bool) -> read Entry? {
     }
 
     if best is some(at) and @entries[at].at >= entry.at { continue }
+    if test(entry) { best = i }
+  }
+
+  @entries[try best]
+}
+
+// Returns the earliest entry that passes the test.
+pub fn Logbook.earliest(self, test: fn(Entry) -> Bool) -> read Entry? {
+  claim if result is some(found) { @entries.has(found) and test(found) }
+  claim every entry in @entries {
+    if test(entry) { result is some(found) and found.at <= entry.at }
+  }
+
+  var best: Size? = none
+  for i, entry in @entries {
+    invariant if best is some(at) { at < i and test(@entries[at]) }
+    invariant every seen in @entries[..i] {
+      if test(seen) { best is some(at) and @entries[at].at <= seen.at }
+    }
+
+    if best is some(at) and @entries[at].at <= entry.at { continue }
     if test(entry) { best = i }
   }
 

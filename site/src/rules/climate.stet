@@ -1,0 +1,90 @@
+// What the readings show about a cooler's temperature at a given minute.
+import ./entry { Degrees, Entry, Minute, Name, Requirement }
+import ./logbook { Logbook }
+
+pub type Condition = in_range | warm | too_cold | unknown
+
+pub data Sample { at: Minute, degrees: Degrees }
+
+// A minute lies between two readings that are close enough together, or begins with a reading that
+// has no such partner, or has no evidence.
+pub type Evidence = between(Sample, Sample) | lone(Sample) | missing
+
+pub fn sample_before(book: Logbook, cooler: Name, minute: Int) -> Sample? {
+  last = try book.latest(entry => entry.at <= minute and entry.degrees_in(cooler) is not none)
+  Sample { at: last.at, degrees: try last.degrees_in(cooler) }
+}
+
+pub fn sample_after(book: Logbook, cooler: Name, minute: Int) -> Sample? {
+  next = try book.earliest(entry => entry.at > minute and entry.degrees_in(cooler) is not none)
+  Sample { at: next.at, degrees: try next.degrees_in(cooler) }
+}
+
+pub fn evidence_at(book: Logbook, cooler: Name, minute: Int) -> Evidence {
+  before = sample_before(book, cooler, minute) else return :missing
+  if sample_after(book, cooler, minute) is some(after) and after.at - before.at <= book.max_gap {
+    return :between(before, after)
+  }
+
+  if before.at == minute { :lone(before) } else { :missing }
+}
+
+// Nobody knows when between two readings the temperature changed, so the worse one stands for all
+// of that time. A lone reading can count against a tube, but never for it.
+pub fn Evidence.condition(self, required: Requirement) -> Condition {
+  match self {
+    :between(a, b) if a.degrees > required.high or b.degrees > required.high => :warm
+    :between(a, b) if a.degrees < required.low or b.degrees < required.low => :too_cold
+    :between(_, _) => :in_range
+    :lone(only) if only.degrees > required.high => :warm
+    :lone(only) if only.degrees < required.low => :too_cold
+    :lone(_) | :missing => :unknown
+  }
+}
+
+pub spec fn reads_in_range(entry: Entry, cooler: Name, required: Requirement) -> Bool {
+  entry.degrees_in(cooler) is some(degrees) and required.low <= degrees <= required.high
+}
+
+// Two readings of the cooler lie either side of the minute, close enough together, and they and
+// any others between them are in range.
+pub spec fn is_vouched_for(
+  book: Logbook,
+  cooler: Name,
+  required: Requirement,
+  minute: Int,
+) -> Bool {
+  any first in book.entries {
+    any second in book.entries {
+      first.at <= minute < second.at <= first.at + book.max_gap
+        and reads_in_range(first, cooler, required)
+        and reads_in_range(second, cooler, required)
+        and every entry in book.entries {
+          if first.at <= entry.at <= second.at and entry.degrees_in(cooler) is not none {
+            reads_in_range(entry, cooler, required)
+          }
+        }
+    }
+  }
+}
+
+pub fn condition_in(book: Logbook, cooler: Name, required: Requirement, minute: Int) -> Condition {
+  // A minute counts as in range exactly when there's evidence that it was.
+  claim (result == :in_range) == is_vouched_for(book, cooler, required, minute)
+
+  // With no reading nearby, it's unknown.
+  claim result == :unknown or any entry in book.entries {
+    entry.degrees_in(cooler) is not none and minute - book.max_gap < entry.at <= minute
+  }
+
+  // A reading that's too warm is never passed over.
+  claim every entry in book.entries {
+    if entry.at == minute
+        and entry.degrees_in(cooler) is some(degrees)
+        and degrees > required.high {
+      result == :warm
+    }
+  }
+
+  evidence_at(book, cooler, minute).condition(required)
+}
