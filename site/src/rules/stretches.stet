@@ -1,0 +1,172 @@
+// Cuts a tube's time into stretches in which nothing changes, and adds up their minutes.
+import ./climate { Condition }
+import ./entry { Entry, Minute, Name, Requirement }
+import ./logbook { Logbook }
+import ./whereabouts { Whereabouts }
+
+pub data State { place: Whereabouts, condition: Condition }
+
+// A stretch includes the minute `from`, and stops short of `until`.
+pub data Stretch { from: Minute, until: Minute, state: State } where from < until
+
+pub fn Stretch.length(self) -> Int { @until - @from }
+
+// `required` is none for a tube that has no pickup slip.
+pub fn state_at(book: Logbook, tube: Name, required: Requirement?, minute: Int) -> State {
+  // Only a cooler has readings, so a tube that's outside one is never counted as cold.
+  claim result.condition == :unknown or (result.place.cooler is not none and required is not none)
+
+  place = whereabouts.of_tube(book, tube, minute)
+  if place.cooler is some(cooler) and required is some(range) {
+    return State { place, condition: climate.condition_in(book, cooler, range, minute) }
+  }
+
+  State { place, condition: :unknown }
+}
+
+// Returns the next minute at which anything could change for a tube that's in `cooler`, or `end`.
+fn next_change(book: Logbook, cooler: Name?, minute: Minute, end: Minute) -> Minute {
+  require minute < end
+  claim minute < result <= end
+
+  if cooler is some(name) and climate.evidence_at(book, name, minute) is :lone(_) {
+    return minute + 1
+  }
+
+  next = book.earliest(entry => entry.at > minute and could_affect(entry, cooler))
+  min(next?.at else end, end)
+}
+
+fn could_affect(entry: Entry, cooler: Name?) -> Bool {
+  entry.event is not :reading(reading) or cooler == reading.cooler
+}
+
+proof fn nothing_changes(
+  book: Logbook,
+  tube: Name,
+  required: Requirement?,
+  from: Minute,
+  end: Minute,
+  minute: Int,
+) {
+  require from < end
+  require from
+    <= minute
+    < next_change(book, whereabouts.of_tube(book, tube, from).cooler, from, end)
+  claim state_at(book, tube, required, minute) == state_at(book, tube, required, from)
+
+  whereabouts.same_moves_same_place(book, from, book, minute, tube)
+}
+
+// Whether the stretches follow one another from `start` to `end`, with no gap and no overlap.
+pub spec fn cover(stretches: [Stretch], start: Int, end: Int) -> Bool {
+  if stretches.is_empty() { return start == end }
+  stretches[0].from == start
+    and stretches[stretches.size - 1].until == end
+    and every i in 1..stretches.size { stretches[i - 1].until == stretches[i].from }
+}
+
+pub spec fn are_true(
+  stretches: [Stretch],
+  book: Logbook,
+  tube: Name,
+  required: Requirement?,
+) -> Bool {
+  every stretch in stretches {
+    every minute in stretch.from..stretch.until {
+      state_at(book, tube, required, minute) == stretch.state
+    }
+  }
+}
+
+pub fn trace(
+  book: Logbook,
+  tube: Name,
+  required: Requirement?,
+  start: Minute,
+  end: Minute,
+) -> List<Stretch> {
+  require start <= end
+  claim cover(result, start, end)
+  claim are_true(result, book, tube, required)
+
+  var stretches = List<Stretch>(), from = start
+  while from < end {
+    invariant from <= end and cover(stretches, start, from)
+    invariant are_true(stretches, book, tube, required)
+
+    state = state_at(book, tube, required, from)
+    until = next_change(book, state.place.cooler, from, end)
+    prove every minute in from..until { state_at(book, tube, required, minute) == state } by {
+      nothing_changes(book, tube, required, from, end, minute)
+    }
+
+    if stretches.last() is some(last) and last.state == state {
+      stretches[stretches.size - 1].until = until
+    } else {
+      stretches.push(Stretch { from, until, state })
+    }
+
+    from = until
+  }
+
+  stretches
+}
+
+// The first four add up to a journey's length. Any of those minutes may also be `unsigned`.
+pub data Tally { in_range: Int, warm: Int, too_cold: Int, unknown: Int, unsigned: Int }
+
+pub fn tally(stretches: [Stretch]) -> Tally {
+  Tally {
+    in_range: minutes_where(stretches, state => state.condition == :in_range),
+    warm: minutes_where(stretches, state => state.condition == :warm),
+    too_cold: minutes_where(stretches, state => state.condition == :too_cold),
+    unknown: minutes_where(stretches, state => state.condition == :unknown),
+    unsigned: minutes_where(stretches, state => not state.place.is_signed_for()),
+  }
+}
+
+fn minutes_where(stretches: [Stretch], test: fn(State) -> Bool) -> Int {
+  stretches.sum(stretch => if test(stretch.state) { stretch.length() } else { 0 })
+}
+
+// What a total means: go through the minutes one by one, and count those that pass the test.
+pub spec fn count_minutes(
+  book: Logbook,
+  tube: Name,
+  required: Requirement?,
+  start: Int,
+  end: Int,
+  test: fn(State) -> Bool,
+) -> Int {
+  range_list(start, end).count(minute => test(state_at(book, tube, required, minute)))
+}
+
+pub proof fn sum_counts_minutes(
+  stretches: [Stretch],
+  book: Logbook,
+  tube: Name,
+  required: Requirement?,
+  start: Int,
+  end: Int,
+  test: fn(State) -> Bool,
+) {
+  require cover(stretches, start, end) and are_true(stretches, book, tube, required)
+  claim start <= end
+  claim minutes_where(stretches, test) == count_minutes(book, tube, required, start, end, test)
+
+  if stretches.last() is some(last) {
+    sum_counts_minutes(
+      stretches[..stretches.size - 1],
+      book,
+      tube,
+      required,
+      start,
+      last.from,
+      test,
+    )
+    range_list_join(start, last.from, end)
+    prove count_minutes(book, tube, required, last.from, end, test)
+      == if test(last.state) { last.length() } else { 0 }
+  }
+}
