@@ -130,43 +130,45 @@ fn minutes_where(stretches: [Stretch], test: fn(State) -> Bool) -> Int {
   stretches.sum(stretch => if test(stretch.state) { stretch.length() } else { 0 })
 }
 
-// What a total means: go through the minutes one by one, and count those that pass the test.
-pub spec fn count_minutes(
+// The tube's state in each minute from `start` up to `end`.
+pub spec fn states(
   book: Logbook,
   tube: Name,
   required: Requirement?,
   start: Int,
   end: Int,
-  test: fn(State) -> Bool,
-) -> Int {
-  range_list(start, end).count(minute => test(state_at(book, tube, required, minute)))
+) -> [State] {
+  range_list(start, end).map(minute => state_at(book, tube, required, minute))
 }
 
-pub proof fn sum_counts_minutes(
+// What the totals mean: go through the minutes one by one, and count each kind.
+pub spec fn is_count_of(totals: Tally, minutes: [State]) -> Bool {
+  totals.in_range == minutes.count(state => state.condition == :in_range)
+    and totals.warm == minutes.count(state => state.condition == :warm)
+    and totals.too_cold == minutes.count(state => state.condition == :too_cold)
+    and totals.unknown == minutes.count(state => state.condition == :unknown)
+    and totals.unsigned == minutes.count(state => not state.place.is_signed_for())
+}
+
+pub proof fn tally_counts_minutes(
   stretches: [Stretch],
   book: Logbook,
   tube: Name,
   required: Requirement?,
   start: Int,
   end: Int,
-  test: fn(State) -> Bool,
 ) {
   require cover(stretches, start, end) and are_true(stretches, book, tube, required)
   claim start <= end
-  claim minutes_where(stretches, test) == count_minutes(book, tube, required, start, end, test)
+  claim is_count_of(tally(stretches), states(book, tube, required, start, end))
 
   if stretches.last() is some(last) {
-    sum_counts_minutes(
-      stretches[..stretches.size - 1],
-      book,
-      tube,
-      required,
-      start,
-      last.from,
-      test,
-    )
+    tally_counts_minutes(stretches[..stretches.size - 1], book, tube, required, start, last.from)
     range_list_join(start, last.from, end)
-    prove count_minutes(book, tube, required, last.from, end, test)
-      == if test(last.state) { last.length() } else { 0 }
+    spec earlier = states(book, tube, required, start, last.from)
+    spec later = states(book, tube, required, last.from, end)
+    prove states(book, tube, required, start, end) == earlier + later
+    prove every state in later { state == last.state }
+    prove is_count_of(tally([last]), later)
   }
 }

@@ -1,0 +1,111 @@
+// A tube's journey, from its pickup to the laboratory.
+import ./entry { Custody, Entry, Minute, Name, Requirement }
+import ./logbook { Logbook }
+import ./stretches { State, Stretch, Tally, are_true, cover, is_count_of, states }
+import ./whereabouts
+
+// `required` is none if there's no pickup slip, and `arrival` is none if there's no delivery.
+// `strays` are the entries that move the tube itself before its pickup or after its delivery.
+pub data Journey {
+  key tube: Name,
+  required: Requirement?,
+  start: Minute,
+  end: Minute,
+  arrival: Arrival?,
+  stretches: List<Stretch>,
+  tally: Tally,
+  strays: List<Entry>,
+}
+
+pub data Arrival { place: Name, receiver: Name, at: Minute }
+
+pub fn requirement_of(book: Logbook, tube: Name) -> Requirement? {
+  claim every entry in book.entries {
+    entry.requirement_for(tube) is none or entry.requirement_for(tube) == result
+  }
+
+  claim result is none or any entry in book.entries { entry.requirement_for(tube) == result }
+
+  slip = try book.earliest(entry => entry.requirement_for(tube) is not none)
+  slip.requirement_for(tube)
+}
+
+// A journey starts at the pickup. Without a slip, it starts when the tube is first heard of.
+pub fn start_of(book: Logbook, tube: Name) -> Minute {
+  claim every entry in book.entries { entry.requirement_for(tube) is none or entry.at == result }
+
+  if book.earliest(entry => entry.requirement_for(tube) is not none) is some(slip) {
+    return slip.at
+  }
+
+  book.earliest(entry => entry.spot_for(:tube(tube)) is not none)?.at else 0
+}
+
+// Returns the arrival, if the laboratory signed for the tube or its container at this very minute.
+pub fn arrival_at(book: Logbook, tube: Name, minute: Minute) -> Arrival? {
+  :delivered(place, receiver, at) = whereabouts.of_tube(book, tube, minute).custody else return none
+  if at == minute { Arrival { place, receiver, at } } else { none }
+}
+
+pub fn first_arrival(book: Logbook, tube: Name) -> Arrival? {
+  claim if result is some(found) {
+    start_of(book, tube) <= found.at
+      and arrival_at(book, tube, found.at) == found
+      and any entry in book.entries { entry.event is :delivery(_) and entry.at == found.at }
+  }
+
+  claim every entry in book.entries {
+    if entry.event is :delivery(_)
+        and entry.at >= start_of(book, tube)
+        and arrival_at(book, tube, entry.at) is not none {
+      result is some(found) and found.at <= entry.at
+    }
+  }
+
+  start = start_of(book, tube)
+  delivery = try book.earliest(
+    entry => entry.event is :delivery(_)
+      and entry.at >= start
+      and arrival_at(book, tube, entry.at) is not none
+  )
+  arrival_at(book, tube, delivery.at)
+}
+
+// A tube that hasn't arrived is followed up to the last entry of the whole route.
+pub fn end_of(book: Logbook, tube: Name) -> Minute {
+  claim start_of(book, tube) <= result
+
+  if first_arrival(book, tube) is some(arrival) { return arrival.at }
+  book.latest(_ => true)?.at else 0
+}
+
+// The tube's state in each minute of its journey.
+pub spec fn minutes_of(book: Logbook, tube: Name) -> [State] {
+  states(book, tube, requirement_of(book, tube), start_of(book, tube), end_of(book, tube))
+}
+
+pub fn journey_of(book: Logbook, tube: Name) -> Journey {
+  claim result.tube == tube and result.required == requirement_of(book, tube)
+  claim result.start == start_of(book, tube) and result.end == end_of(book, tube)
+  claim result.arrival == first_arrival(book, tube)
+  claim cover(result.stretches, result.start, result.end)
+  claim are_true(result.stretches, book, tube, result.required)
+  claim is_count_of(result.tally, minutes_of(book, tube))
+
+  (required, start, end) = (requirement_of(book, tube), start_of(book, tube), end_of(book, tube))
+  found = stretches.trace(book, tube, required, start, end)
+  proof stretches.tally_counts_minutes(found, book, tube, required, start, end)
+
+  Journey {
+    tube,
+    required,
+    start,
+    end,
+    arrival: first_arrival(book, tube),
+    tally: stretches.tally(found),
+    stretches: found,
+    strays: book.entries.filter(
+      entry => entry.spot_for(:tube(tube)) is not none and not (start <= entry.at <= end)
+    ),
+  }
+}
