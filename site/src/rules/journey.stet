@@ -91,6 +91,9 @@ pub fn journey_of(book: Logbook, tube: Name) -> Journey {
   claim cover(result.stretches, result.start, result.end)
   claim are_true(result.stretches, book, tube, result.required)
   claim is_count_of(result.tally, minutes_of(book, tube))
+  claim result.strays.is_empty() == every entry in book.entries {
+    entry.spot_for(:tube(tube)) is none or result.start <= entry.at <= result.end
+  }
 
   (required, start, end) = (requirement_of(book, tube), start_of(book, tube), end_of(book, tube))
   found = stretches.trace(book, tube, required, start, end)

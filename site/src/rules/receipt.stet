@@ -1,0 +1,123 @@
+// Sorts the tubes into those that are intact, and those that the laboratory has to decide about.
+import ./entry { Name, Thing }
+import ./journey {
+  Journey, end_of, first_arrival, journey_of, minutes_of, requirement_of, start_of,
+}
+import ./logbook { Logbook }
+import ./stretches { Tally, is_count_of }
+
+pub type Concern = no_slip | not_delivered | unsigned | over_allowance | stray_entry
+
+// An unknown minute may have been a warm one, so it uses up the allowance too.
+pub fn doubtful_minutes(totals: Tally) -> Int { totals.warm + totals.too_cold + totals.unknown }
+
+fn applies(concern: Concern, trip: Journey) -> Bool {
+  match concern {
+    :no_slip => trip.required is none
+    :not_delivered => trip.arrival is none
+    :unsigned => trip.tally.unsigned != 0
+    :over_allowance =>
+      trip.required is some(required) and doubtful_minutes(trip.tally) > required.allowance
+    :stray_entry => not trip.strays.is_empty()
+  }
+}
+
+pub fn concerns(trip: Journey) -> List<Concern> {
+  // The laboratory is always given a reason.
+  claim result.is_empty() == is_intact(trip)
+
+  Concern.all.filter(concern => applies(concern, trip))
+}
+
+pub fn is_intact(trip: Journey) -> Bool {
+  trip.required is some(required)
+    and doubtful_minutes(trip.tally) <= required.allowance
+    and trip.arrival is not none
+    and trip.tally.unsigned == 0
+    and trip.strays.is_empty()
+}
+
+// What a laboratory takes "intact" to mean, said of the logbook's entries and single minutes.
+spec fn deserves_trust(book: Logbook, tube: Name) -> Bool {
+  required = requirement_of(book, tube) else return false
+  minutes = minutes_of(book, tube)
+  first_arrival(book, tube) is not none
+    and minutes.all(state => state.place.custody is :signed(_, _))
+    and minutes.count(state => state.condition != :in_range) <= required.allowance
+    and every entry in book.entries {
+      entry.spot_for(:tube(tube)) is none or start_of(book, tube) <= entry.at <= end_of(book, tube)
+    }
+}
+
+pub spec fn is_mentioned(book: Logbook, thing: Thing) -> Bool {
+  any entry in book.entries { entry.spot_for(thing) is not none }
+}
+
+// Returns each tube once, with shorter numbers first, so that 9 comes before 10.
+pub fn tubes_in(book: Logbook) -> List<Name> {
+  claim every tube: Name {
+    result.count_of(tube) == Int(is_mentioned(book, :tube(tube)))
+  }
+
+  var things = List<Thing>()
+  for i, entry in book.entries {
+    invariant every tube: Name {
+      things.has(:tube(tube))
+        == any seen in book.entries[..i] { seen.spot_for(:tube(tube)) is not none }
+    }
+
+    things.extend(entry.things())
+  }
+
+  var tubes = List<Name>()
+  for i, thing in things {
+    invariant every tube: Name { tubes.count_of(tube) == Int(things[..i].has(:tube(tube))) }
+
+    if thing is :tube(tube) and not tubes.has(tube) { tubes.push(tube) }
+  }
+
+  prove every tube: Name { tubes.count_of(tube) == Int(is_mentioned(book, :tube(tube))) }
+  spec unsorted = tubes
+  tubes.sort_by(tube => (tube.size, tube))
+  prove every tube: Name { tubes.count_of(tube) == unsorted.count_of(tube) } by {
+    permutation_count_of(tubes, unsorted, tube)
+  }
+
+  tubes
+}
+
+pub data Receipt { intact: List<Journey>, referred: List<Journey> }
+
+pub fn receipt_for(book: Logbook) -> Receipt {
+  // Every tube is on the receipt exactly once, in the part where it belongs.
+  claim every tube: Name {
+    result.intact.count(trip => trip.tube == tube)
+        + result.referred.count(trip => trip.tube == tube)
+      == Int(is_mentioned(book, :tube(tube)))
+  }
+
+  claim every trip in result.intact { deserves_trust(book, trip.tube) }
+  claim every trip in result.referred { not deserves_trust(book, trip.tube) }
+  claim every trip in result.intact + result.referred {
+    is_count_of(trip.tally, minutes_of(book, trip.tube))
+  }
+
+  var receipt = Receipt { intact: [], referred: [] }
+  tubes = tubes_in(book)
+  for i, tube in tubes {
+    invariant every name: Name {
+      receipt.intact.count(trip => trip.tube == name)
+          + receipt.referred.count(trip => trip.tube == name)
+        == tubes[..i].count_of(name)
+    }
+
+    trip = journey_of(book, tube)
+    spec minutes = minutes_of(book, tube)
+    prove doubtful_minutes(trip.tally) == minutes.count(state => state.condition != :in_range)
+    prove (trip.tally.unsigned == 0) == minutes.all(state => state.place.custody is :signed(_, _))
+    prove is_intact(trip) == deserves_trust(book, tube)
+    if is_intact(trip) { receipt.intact.push(trip) } else { receipt.referred.push(trip) }
+  }
+
+  receipt
+}
