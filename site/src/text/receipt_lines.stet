@@ -1,0 +1,52 @@
+// The receipt's lines, in the words that are shown and printed.
+import fields
+import ../rules/entry { Name }
+import ../rules/journey { Arrival, Journey }
+import ./clock
+import ./tube_numbers
+import ./words
+
+pub data Line {
+  tube: Text,
+  required: Text,
+  allowed: Int?,
+  picked_up: Text,
+  delivered: Text,
+  warm: Int,
+  too_cold: Int,
+  unknown: Int,
+  unsigned: Int,
+  reasons: Text,
+}
+
+pub Line is fields.Fields
+
+pub fn line_for(trip: Journey) -> Line {
+  Line {
+    tube: trip.tube,
+    required: words.range(trip.required),
+    allowed: trip.required?.allowance,
+    picked_up: if trip.required is none { "" } else { clock.time(trip.start) },
+    delivered: trip.arrival.map(arrival => clock.time(arrival.at)) else "",
+    warm: trip.tally.warm,
+    too_cold: trip.tally.too_cold,
+    unknown: trip.tally.unknown,
+    unsigned: trip.tally.unsigned,
+    reasons: words.reasons(trip).join(" "),
+  }
+}
+
+// Says who received which tubes, with a sentence for each delivery.
+pub fn arrivals(trips: [Journey]) -> List<Text> {
+  var loads = Map<Arrival, List<Name>>()
+  for trip in trips.sorted_by(trip => (trip.end, trip.tube.size, trip.tube)) {
+    if trip.arrival is some(arrival) { loads.get_or_insert(arrival, []).push(trip.tube) }
+  }
+
+  loads.map(
+    (
+      arrival,
+      tubes,
+    ) => "{arrival.receiver} received {tube_numbers.summarize(tubes)} at {arrival.place}, {clock.time(arrival.at)}."
+  )
+}

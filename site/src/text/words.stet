@@ -1,0 +1,45 @@
+// The phrases that several parts of the page share.
+import ../rules/entry { Degrees, Requirement }
+import ../rules/journey { Journey }
+import ../rules/receipt { Concern, concerns, doubtful_minutes }
+
+// A whole number has no decimal, and a negative one has a true minus sign.
+pub fn number(degrees: Degrees) -> Text {
+  text = "{degrees}"
+  (text.strip_suffix(".0") else text).replace("-", "−")
+}
+
+pub fn temperature(degrees: Degrees) -> Text { "{number(degrees)} °C" }
+
+pub fn range(required: Requirement?) -> Text {
+  limits = required else return "No slip"
+  "{number(limits.low)} to {temperature(limits.high)}"
+}
+
+// Says why the laboratory has to decide about a tube. It's empty if the tube is intact.
+pub fn reasons(trip: Journey) -> List<Text> { concerns(trip).map(concern => reason(concern, trip)) }
+
+fn reason(concern: Concern, trip: Journey) -> Text {
+  match concern {
+    :no_slip => "It has no pickup slip."
+    :not_delivered => "No delivery is recorded."
+    :unsigned => "Nobody had signed for it for {trip.tally.unsigned} min."
+    :over_allowance => over_allowance(trip)
+    :stray_entry => "An entry moves it before its pickup or after its delivery."
+  }
+}
+
+fn over_allowance(trip: Journey) -> Text {
+  required = trip.required else panic("only a tube with a slip has an allowance")
+  kinds = [
+    (trip.tally.warm, "warm"),
+    (trip.tally.too_cold, "too cold"),
+    (trip.tally.unknown, "unknown"),
+  ]
+  named = kinds.filter(kind => kind.0 > 0).map(kind => kind.1).join(" or ")
+  "{doubtful_minutes(trip.tally)} min {named}, with {required.allowance} allowed."
+}
+
+expect temperature(-18) == "−18 °C"
+  and temperature(-0.5) == "−0.5 °C"
+  and temperature(10) == "10 °C"

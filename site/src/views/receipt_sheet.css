@@ -1,0 +1,41 @@
+.receipt-tools, .receipt { width: 100%; max-width: 66rem; margin-inline: auto }
+.receipt-tools { justify-content: end; margin-block-end: 0.75rem }
+
+.receipt {
+  display: grid;
+  grid-template-columns: minmax(0, 1fr);
+  gap: 1.75rem;
+  padding: clamp(0.875rem, 4vw, 2.5rem);
+}
+
+header {
+  display: flex;
+  flex-wrap: wrap;
+  align-items: baseline;
+  justify-content: space-between;
+  gap: 0.25rem 1rem;
+  padding-block-end: 0.75rem;
+  border-block-end: 3px double var(--foreground);
+}
+
+h2 { font-size: 1.5rem }
+h3 { display: flex; align-items: center; gap: 0.5rem; margin-block-end: 0.5rem; color: var(--tone) }
+small { display: block; color: var(--muted-foreground) }
+
+.total { padding: 0.125rem 0.375rem; border-radius: 4px; background: var(--fill); color: var(--ink); font-weight: 700 }
+.total.zero { background: none; color: var(--muted-foreground); font-weight: 400 }
+
+footer { display: grid; gap: 0.75rem }
+footer p { font-size: 0.8125rem }
+.arrivals { margin: 0; padding: 0; list-style: none }
+.signatures { display: flex; gap: 2.5rem; margin-block-start: 2.5rem }
+.signatures span { flex: 1; padding-block-start: 0.25rem; border-block-start: 1px solid; font-size: 0.8125rem }
+
+@media print {
+  .receipt { display: block; padding: 0; border: 0; font-size: 0.8125rem }
+  section, footer { margin-block-start: 1.25rem }
+  footer { break-inside: avoid }
+
+  /* The laboratory marks its decision on the paper. */
+  .reasons::after { content: "☐ Accept   ☐ Reject"; display: block; margin-block-start: 0.25rem; white-space: pre }
+}

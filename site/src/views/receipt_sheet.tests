@@ -1,0 +1,50 @@
+import test_tabs { css, open_tab }
+import ../browsing { open_with, verdicts }
+import ../rules/paperwork { delivery, pickup, reading }
+
+with test_tabs
+
+// These were worked out by hand. Cooler A is warm from 09:20 to 10:30, and unsigned from 10:40 to
+// 11:15. Tube 1044 leaves it at 09:35 and comes back at 10:00.
+test "the example's receipt has each tube's totals" {
+  tab = open_tab("/")
+  expect verdicts(tab) == ["7", "5"]
+  expect tab.texts(css(".referred .tube-number")) == ["1044", "2207", "2208", "2210", "2211"]
+  expect tab.texts(css(".referred .total.warm")) == ["45", "70", "70", "0", "0"]
+  expect tab.texts(css(".referred .total.unknown")) == ["0", "0", "0", "90", "90"]
+  expect tab.texts(css(".referred .total.unsigned")) == ["35", "35", "35", "0", "0"]
+  expect tab.texts(css(".reasons"))[0]
+    == "Nobody had signed for it for 35 min. 45 min warm, with 30 allowed."
+  expect tab.texts(css(".reasons"))[4] == "90 min unknown, with 10 allowed."
+
+  expect tab.texts(css(".intact .tube-number"))
+    == ["1041", "1042", "1043", "3015", "3016", "3017", "4102"]
+  expect tab.texts(css(".intact .total.warm")) == ["15", "15", "15", "0", "0", "0", "0"]
+  expect tab.texts(css(".intact .total.unknown")) == ["0", "0", "0", "10", "10", "10", "0"]
+  expect tab.is_visible("09:55 → 12:20")
+  expect tab.texts(css(".arrivals li")) == [
+    "Ines Duarte received 1041–1044, 2207–2208, 2210–2211, 3015–3017, 4102 at Central Laboratory, 12:20.",
+  ]
+}
+
+test "the receipt says what paperwork is missing" {
+  tab = open_with([
+    pickup(60, ["1"], cooler: "C"),
+    reading(60, "C", 0),
+    reading(70, "C", 3),
+    delivery(75, :tube("2")),
+  ])
+  expect tab.texts(css(".reasons")) == [
+    "No delivery is recorded. 15 min too cold or unknown, with 0 allowed.",
+    "It has no pickup slip.",
+  ]
+  expect tab.texts(css(".total.too_cold")) == ["10", "0"]
+  expect tab.is_visible("01:00 → ?") and tab.is_visible("? → 01:15")
+  expect tab.texts(css(".arrivals li")) == ["Ines received 2 at Lab, 01:15."]
+  expect tab.is_visible("Intact: 0 tubes")
+}
+
+test "a long receipt leaves out no tube" {
+  tab = open_with([pickup(60, List.filled_by(137, i => "{i + 1}"))])
+  expect tab.texts(css(".tube-number")) == List.filled_by(137, i => "{i + 1}")
+}
