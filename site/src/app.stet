@@ -1,18 +1,61 @@
-// The page's frame.
-import icons { Icon }
+// The page's frame, and its tabs.
 import locale
+import widgets/shortcuts { Command }
+import widgets/tabs
+import widgets/toasts
+import widgets/tooltips
 import ./desk
+import ./views/entry_list { EntryList }
 import ./views/receipt_sheet { ReceiptSheet }
+import ./views/top_bar { TopBar }
+
+table Screen | label: Str {
+  entries    | "Entries"
+  receipt    | "Receipt"
+}
+
+type Shortcut = undo | redo
+
+const commands: List<Command<Shortcut>> = [
+  Command { id: :undo, label: "Undo", keys: "mod+z" },
+  Command { id: :redo, label: "Redo", keys: "mod+shift+z" },
+]
+
+var screen = Screen.receipt
 
 view Page() {
-  <div class="app">
-    <header class="top-bar screen-only">
-      <span class="brand"><Icon name={icons.test_tubes}/>"Specimen Custody Form"</span>
-    </header>
+  var listener = shortcuts.Listener()
+
+  <div
+    on.keydown={match @listener.press(event, commands) {
+      some(:undo) => desk.step_back()
+      some(:redo) => desk.step_forward()
+      none => {}
+    }}
+  >
+    <TopBar/>
     <main>
       <Heading/>
-      <ReceiptSheet/>
+      <div class="toolbar screen-only">
+        <tabs.Tabs
+          id="screens"
+          aria-label="Views"
+          items={Screen.all}
+          selected={@screen}
+          on.select={@screen = value}
+        >
+          view label(tab) { {tab.label} }
+        </tabs.Tabs>
+      </div>
+      <tabs.Panel id="screens" class="screen">
+        match @screen {
+          :entries => <EntryList/>
+          :receipt => <ReceiptSheet/>
+        }
+      </tabs.Panel>
     </main>
+    <toasts.ToastList/>
+    <tooltips.Tooltips/>
   </div>
 }
 

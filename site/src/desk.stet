@@ -1,10 +1,39 @@
 // The record that's being worked on, which is saved in the browser at each change.
 import storage
+import extra/undo
 import ./example
+import ./rules/entry { Entry }
 import ./rules/receipt { receipt_for }
+import ./rules/records { Record }
 
-live saved = storage.slot("custody-record", example.record, area: :unsent)
+var history = undo.History<Record>.new(max_steps: 200)
+
+// After another tab has saved, an Undo here would erase its work.
+live saved =
+  storage.slot("custody-record", example.record, area: :unsent, on.outside_change: @history.clear())
 
 pub live record = @saved.value
 pub live book = @record.book
 pub live outcome = receipt_for(@book)
+pub live can_undo = @history.can_undo()
+pub live can_redo = @history.can_redo()
+
+pub fn remove(unwanted: Entry) {
+  before = copy @record
+  @saved.change(it => it.book.remove(unwanted))
+  remember(before)
+}
+
+fn remember(before: Record) {
+  if @record != before { @history.record(before) }
+}
+
+pub fn step_back() {
+  var value = copy @record
+  if @history.undo(edit value) { @saved.set(value) }
+}
+
+pub fn step_forward() {
+  var value = copy @record
+  if @history.redo(edit value) { @saved.set(value) }
+}

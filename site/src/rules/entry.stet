@@ -1,4 +1,5 @@
 // The entries that a courier copies from the route's paperwork, and what each one says.
+import json { Json }
 
 pub const minutes_a_day = 24 * 60
 pub const max_days = 7
@@ -48,6 +49,7 @@ pub type Event =
   | reading(Reading)
 
 pub data Entry { at: Minute, event: Event }
+pub Entry is Json
 
 // Who answers for a thing that isn't inside anything, and so for all that's inside it.
 pub type Custody =

@@ -1,7 +1,8 @@
 // The phrases that several parts of the page share.
-import ../rules/entry { Degrees, Requirement }
+import ../rules/entry { Degrees, Name, Requirement, Thing }
 import ../rules/journey { Journey }
 import ../rules/receipt { Concern, concerns, doubtful_minutes }
+import ./tube_numbers
 
 // A whole number has no decimal, and a negative one has a true minus sign.
 pub fn number(degrees: Degrees) -> Text {
@@ -14,6 +15,22 @@ pub fn temperature(degrees: Degrees) -> Text { "{number(degrees)} °C" }
 pub fn range(required: Requirement?) -> Text {
   limits = required else return "No slip"
   "{number(limits.low)} to {temperature(limits.high)}"
+}
+
+pub fn tubes(numbers: [Name]) -> Text {
+  "{if numbers.size == 1 { "tube" } else { "tubes" }} {tube_numbers.summarize(numbers)}"
+}
+
+pub fn thing(it: Thing) -> Text {
+  match it {
+    :tube(number) => "tube {number}"
+    :bag(name) | :cooler(name) => name
+  }
+}
+
+// Gives "Bag 1 in Cooler A", or just one of those, or "" if there's neither.
+pub fn containers(bag: Name?, cooler: Name?) -> Text {
+  [bag, cooler].filter_map(it => it).join(" in ")
 }
 
 // Says why the laboratory has to decide about a tube. It's empty if the tube is intact.

@@ -1,0 +1,27 @@
+// The bar along the top, with the commands that act on the whole record.
+import icons { Icon }
+import ../desk
+
+pub view TopBar() {
+  <header class="top-bar screen-only">
+    <span class="brand"><Icon name={icons.test_tubes}/>"Specimen Custody Form"</span>
+    <button
+      class="ghost icon"
+      aria-label="Undo"
+      data-tip="Undo"
+      disabled={not desk.can_undo}
+      on.click={desk.step_back()}
+    >
+      <Icon name={icons.undo_2}/>
+    </button>
+    <button
+      class="ghost icon"
+      aria-label="Redo"
+      data-tip="Redo"
+      disabled={not desk.can_redo}
+      on.click={desk.step_forward()}
+    >
+      <Icon name={icons.redo_2}/>
+    </button>
+  </header>
+}
