@@ -53,13 +53,7 @@ view Buttons(line: Line) {
     desk.remove(copy desk.book.entries[line.position])
   }
 
-  // The second click of a double click would land on the row that has moved up.
-  <button
-    class="ghost icon small"
-    aria-label="Remove"
-    data-tip="Remove"
-    on.click={if event.click_count < 2 { remove() }}
-  >
+  <button class="ghost icon small" aria-label="Remove" data-tip="Remove" on.click={remove()}>
     <Icon name={icons.trash_2}/>
   </button>
 }
