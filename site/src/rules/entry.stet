@@ -7,8 +7,10 @@ pub const max_days = 7
 // A time, counted from the midnight that begins the route's first day.
 pub type Minute = Int where 0 <= it < max_days * minutes_a_day
 
+pub type Tenths = Decimal(1)
+
 // A temperature in Celsius, from liquid nitrogen to boiling water.
-pub type Degrees = Decimal(1) where -200 <= it <= 100
+pub type Degrees = Tenths where -200 <= it <= 100
 
 // A name can't be blank, or an empty line would pass for a signature.
 pub type Name = Text where not it.is_blank(), "can't be blank"

@@ -1,0 +1,64 @@
+// The names that a logbook already has, which are offered as people type.
+import unicode
+import ../rules/entry { Entry, Name }
+
+pub data Names {
+  bags: List<Name> = [],
+  coolers: List<Name> = [],
+  places: List<Name> = [],
+  people: List<Name> = [],
+}
+
+pub fn names_in(entries: [Entry]) -> Names {
+  var bags = Set<Name>(), coolers = Set<Name>(), places = Set<Name>(), people = Set<Name>()
+  for entry in entries {
+    for thing in entry.things() {
+      if thing is :bag(name) { _ = bags.add(name) }
+      if thing is :cooler(name) { _ = coolers.add(name) }
+    }
+
+    (place, person): (Name, Name?) = match entry.event {
+      :pickup(slip) => (slip.place, slip.courier)
+      :handover(given) => (given.place, given.signer)
+      :delivery(given) => (given.place, given.receiver)
+      :repack(_) | :reading(_) => continue
+    }
+
+    _ = places.add(place)
+    if person is some(name) { _ = people.add(name) }
+  }
+
+  Names {
+    bags: in_order(bags),
+    coolers: in_order(coolers),
+    places: in_order(places),
+    people: in_order(people),
+  }
+}
+
+fn in_order(names: Set<Name>) -> List<Name> { names.map(name => name).sorted() }
+
+// Returns the name as the logbook already spells it, so that "cooler a" isn't a second cooler.
+pub fn spelled(typed: Str, known: [Name]) -> Name? {
+  tidy = unicode.trim(typed).words().list().join(" ")
+  key = unicode.name_key(tidy)
+  if key.is_empty() { return none }
+  known.first_where(name => unicode.name_key(name) == key) else Name.of(tidy)
+}
+
+// The same for a bag or a cooler, where a bare mark such as "7" or "a" is short for "Bag 7".
+pub fn container(typed: Str, kind: Str, known: [Name]) -> Name? {
+  name = try spelled(typed, known)
+  is_mark = name.size <= 2 or name.bytes.all(c => c.is_digit())
+  if is_mark and not known.has(name) { spelled("{kind} {name.upper_ascii()}", known) } else { name }
+}
+
+expect spelled("  cooler   a ", ["Cooler A"]) == "Cooler A"
+  and spelled("Cooler B", ["Cooler A"]) == "Cooler B"
+
+expect spelled(each("", " ", "\u{a0}", "\u{200b}"), []) is none
+
+expect container("a", "Cooler", ["cooler a"]) == "cooler a"
+  and container("107", "Bag", []) == "Bag 107"
+
+expect container("Depot fridge", "Cooler", []) == "Depot fridge"
