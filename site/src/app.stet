@@ -1,10 +1,12 @@
 // The page's frame, and its tabs.
 import locale
+import widgets/dialog
 import widgets/shortcuts { Command }
 import widgets/tabs
 import widgets/toasts
 import widgets/tooltips
 import ./desk
+import ./views/entry_dialog { AddButtons, EntryDialog }
 import ./views/entry_list { EntryList }
 import ./views/receipt_sheet { ReceiptSheet }
 import ./views/top_bar { TopBar }
@@ -46,6 +48,7 @@ view Page() {
         >
           view label(tab) { {tab.label} }
         </tabs.Tabs>
+        <AddButtons/>
       </div>
       <tabs.Panel id="screens" class="screen">
         match @screen {
@@ -54,6 +57,8 @@ view Page() {
         }
       </tabs.Panel>
     </main>
+    <EntryDialog/>
+    <dialog.ConfirmDialog/>
     <toasts.ToastList/>
     <tooltips.Tooltips/>
   </div>

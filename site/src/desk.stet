@@ -18,6 +18,18 @@ pub live outcome = receipt_for(@book)
 pub live can_undo = @history.can_undo()
 pub live can_redo = @history.can_redo()
 
+// Fails with a `logbook.Refusal` if the entry contradicts another.
+pub fn enter(new_entry: Entry, replacing: Entry?) {
+  before = copy @record
+  @saved.change(it => if replacing is some(wrong) {
+    it.book.correct(wrong, new_entry)
+  } else {
+    it.book.add(new_entry)
+  })
+
+  remember(before)
+}
+
 pub fn remove(unwanted: Entry) {
   before = copy @record
   @saved.change(it => it.book.remove(unwanted))

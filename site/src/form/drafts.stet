@@ -149,6 +149,19 @@ pub fn Draft.at(kind: Kind, minute: Minute) -> Draft {
   Draft { kind, day: minute / minutes_a_day, time: clock.time_of_day(minute) }
 }
 
+// Starts the next entry of a pile, keeping what's usually the same from one to the next.
+pub fn Draft.next(self) -> Draft {
+  Draft {
+    kind: @kind,
+    day: @day,
+    cooler: @cooler,
+    person: @person,
+    low: @low,
+    high: @high,
+    allowance: @allowance,
+  }
+}
+
 pub fn Draft.about(take self, things: [Thing]) -> Draft {
   Draft {
     ..self,

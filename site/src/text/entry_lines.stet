@@ -2,6 +2,8 @@
 import fields
 import json
 import ../rules/entry { Entry, Event, Minute, Name, Pickup, Repack, Thing }
+import ../rules/logbook { Refusal }
+import ./clock
 import ./words
 
 pub table Kind | label: Str    | hint: Str {
@@ -75,4 +77,15 @@ fn listed(things: [Thing]) -> Text {
   if not tubes.is_empty() { parts.push(words.tubes(tubes)) }
   last = parts.pop() else return "nothing"
   if parts.is_empty() { last } else { "{parts.join(", ")} and {last}" }
+}
+
+pub fn explain(refusal: Refusal) -> Text {
+  other = "{clock.time(refusal.other.at)}: {sentence(refusal.other.event)}"
+  match refusal.clash {
+    :repeated => "That entry is already in the record."
+    :two_spots(thing) => "That would put {words.thing(thing)} in two places at once. Check the times. The record has {other}"
+    :two_slips(tube) => "Tube {tube} already has a pickup slip. The record has {other}"
+    :two_temperatures(cooler) =>
+      "{cooler} already has a reading at that minute. The record has {other}"
+  }
 }

@@ -5,6 +5,7 @@ import widgets/toasts
 import ../desk
 import ../text/clock
 import ../text/entry_lines { Kind, Line, lines_for }
+import ./entry_dialog
 import ./kind_icon { KindIcon }
 
 pub view EntryList() {
@@ -53,6 +54,14 @@ view Buttons(line: Line) {
     desk.remove(copy desk.book.entries[line.position])
   }
 
+  <button
+    class="ghost icon small"
+    aria-label="Correct"
+    data-tip="Correct"
+    on.click={entry_dialog.correct(desk.book.entries[line.position])}
+  >
+    <Icon name={icons.pencil}/>
+  </button>
   <button class="ghost icon small" aria-label="Remove" data-tip="Remove" on.click={remove()}>
     <Icon name={icons.trash_2}/>
   </button>

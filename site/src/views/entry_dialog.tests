@@ -1,0 +1,125 @@
+import test_tabs { BrowserTab, css, in_row, open_tab, role }
+import ../browsing { open_with, verdicts }
+import ../rules/paperwork { handover, reading }
+
+with test_tabs
+
+fn fill(tab: BrowserTab, fields: List<(Text, Text)>) {
+  for (label, text) in fields { tab.type(role(:field, label), text) }
+}
+
+fn add(tab: BrowserTab, kind: Str, fields: List<(Text, Text)>) {
+  tab.click(role(:button, kind))
+  fill(tab, fields)
+  tab.press_in("Time", "enter")
+}
+
+fn sentences(tab: BrowserTab) -> List<Text> {
+  tab.click("Entries")
+  tab.texts(css(".sentence"))
+}
+
+test "a route is typed in backward, and ends with an intact tube" {
+  tab = open_with([])
+  add(tab, "Delivery", [
+    ("Time", "0930"), ("Coolers", "b"), ("Place", "Lab"), ("Received by", "Ines"),
+  ])
+  add(tab, "Reading", [("Time", "930"), ("Cooler", "cooler b"), ("Temperature, °C", "4,5")])
+  add(tab, "Repacking", [("Time", "9:05"), ("Bags", "1"), ("Into cooler", "B")])
+  add(tab, "Pickup slip", [
+    ("Time", "9:00"), ("Tubes", "7-8"), ("Minutes allowed", "5"), ("Into bag", "1"),
+    ("Place", "Clinic"), ("Collected by", "Maya"),
+  ])
+  add(tab, "Reading", [("Time", "8:45"), ("Cooler", "B"), ("Temperature, °C", "3")])
+  expect verdicts(tab) == ["0", "2"]
+  add(tab, "Handover", [
+    ("Time", "8:30"), ("Coolers", "B"), ("Place", "Depot"), ("Signed for by", "maya"),
+  ])
+  expect verdicts(tab) == ["2", "0"]
+  expect sentences(tab) == [
+    "Maya signed for Cooler B at Depot.",
+    "Cooler B read 3 °C.",
+    "Maya collected tubes 7–8 at Clinic, into Bag 1. Keep at 2 to 8 °C, with 5 min allowed.",
+    "Moved Bag 1 into Cooler B.",
+    "Ines received Cooler B at Lab.",
+    "Cooler B read 4.5 °C.",
+  ]
+}
+
+test "a mistake is pointed out at its field, and nothing is saved until it's mended" {
+  tab = open_with([])
+  add(tab, "Pickup slip", [
+    ("Time", "9:00"), ("Tubes", "1041-44"), ("Place", "Clinic"), ("Collected by", "Maya"),
+  ])
+  expect tab.is_focused("Tubes") and tab.has_text(role(:alert), "Write both ends in full")
+  expect verdicts(tab) == ["0", "0"]
+  tab.type("Tubes", "1041-1044")
+  tab.click("Frozen")
+  tab.type("Day", "Day 2, Mar 2")
+  tab.double_click("Save")
+  expect sentences(tab)
+    == ["Maya collected tubes 1041–1044 at Clinic. Keep at −90 to −18 °C, with 0 min allowed."]
+  expect tab.texts(css(".time")) == ["09:00 (day 2)"]
+}
+
+test "an entry that puts a cooler in two places is refused, and stays in the form" {
+  tab = open_with([handover(600, :cooler("Box"), "Ben")])
+  tab.click(role(:button, "Handover"))
+  tab.click("Left with nobody signing")
+  fill(tab, [("Time", "10:00"), ("Coolers", "box"), ("Place", "Van")])
+  tab.press_in("Time", "enter")
+  expect tab.texts(css(".alert")) == [
+    "That would put Box in two places at once. Check the times. The record has 10:00: Ben signed for Box at Depot.",
+  ]
+  tab.type("Time", "10:01")
+  tab.click("Save")
+  expect sentences(tab) == ["Ben signed for Box at Depot.", "Nobody signed for Box, left at Van."]
+}
+
+test "a pile of readings is typed without leaving the form" {
+  tab = open_with([])
+  tab.click(role(:button, "Reading"))
+  fill(tab, [("Cooler", "A"), ("Time", "0800"), ("Temperature, °C", "4")])
+  tab.click("Save and add another")
+  expect tab.is_focused("Time") and tab.value("Time") == "" and tab.value("Temperature, °C") == ""
+  fill(tab, [("Time", "0830"), ("Temperature, °C", "5")])
+  tab.click("Save and add another")
+  tab.press("escape")
+  expect sentences(tab) == ["Cooler A read 4 °C.", "Cooler A read 5 °C."]
+}
+
+test "Escape asks before it throws a half-filled form away" {
+  tab = open_with([])
+  tab.click(role(:button, "Reading"))
+  tab.type("Time", "0800")
+  tab.press("escape")
+  tab.click("Keep typing")
+  expect tab.value("Time") == "0800"
+  tab.press("escape")
+  tab.click("Discard")
+  tab.click(role(:button, "Reading"))
+  expect tab.value("Time") == ""
+}
+
+test "a correction replaces its entry, unless it's refused" {
+  tab = open_with([reading(60, "Box", 4), reading(90, "Box", 45)])
+  tab.click("Entries")
+  tab.click(in_row("01:30", "Correct"))
+  fill(tab, [("Time", "1:00"), ("Temperature, °C", "4.5")])
+  tab.click("Save")
+  expect tab.has_text(css(".alert"), "Box already has a reading at that minute.")
+  expect tab.texts(css(".sentence")) == ["Box read 4 °C.", "Box read 45 °C."]
+  tab.type("Time", "1:30")
+  tab.click("Save")
+  expect sentences(tab) == ["Box read 4 °C.", "Box read 4.5 °C."]
+}
+
+test "an entry is checked against what another tab has saved meanwhile" {
+  first = open_with([])
+  second = open_tab("/")
+  first.click(role(:button, "Reading"))
+  fill(first, [("Cooler", "A"), ("Time", "0800"), ("Temperature, °C", "4")])
+  add(second, "Reading", [("Cooler", "A"), ("Time", "0800"), ("Temperature, °C", "4")])
+  first.click("Save")
+  expect first.texts(css(".alert")) == ["That entry is already in the record."]
+}
