@@ -46,6 +46,28 @@ main {
 
 .tube-number { font-family: var(--mono); font-weight: 700 }
 
+/* Every line of the timeline has these columns, so that its times are one above the other. */
+.line {
+  display: grid;
+  grid-template: "label track totals" / 7.5rem minmax(0, 1fr) 7.25rem;
+  column-gap: 1.25rem;
+}
+
+.line .label { display: grid; grid-area: label; align-content: center; justify-items: start; overflow-wrap: anywhere }
+.line .label small { color: var(--muted-foreground) }
+
+.track {
+  position: relative;
+  grid-area: track;
+  background: linear-gradient(to right, var(--rule) 1px, transparent 0) 0 0 / calc(100% / var(--columns)) 100%;
+  box-shadow: 1px 0 var(--rule);
+}
+
+@media (width <= 40rem) {
+  .line { grid-template: "label totals" "track track" / auto minmax(0, 1fr); padding-inline: 0.5rem }
+  .line .label { padding-block: 0.375rem 0.125rem }
+}
+
 @media print {
   .screen-only { display: none !important }
   body { background: none }

@@ -8,10 +8,12 @@ import widgets/tooltips
 import ./desk
 import ./views/entry_dialog { AddButtons, EntryDialog }
 import ./views/entry_list { EntryList }
+import ./views/journeys { Journeys }
 import ./views/receipt_sheet { ReceiptSheet }
 import ./views/top_bar { TopBar }
 
 table Screen | label: Str {
+  journeys   | "Journeys"
   entries    | "Entries"
   receipt    | "Receipt"
 }
@@ -23,7 +25,7 @@ const commands: List<Command<Shortcut>> = [
   Command { id: :redo, label: "Redo", keys: "mod+shift+z" },
 ]
 
-var screen = Screen.receipt
+var screen = Screen.journeys
 
 view Page() {
   var listener = shortcuts.Listener()
@@ -52,6 +54,7 @@ view Page() {
       </div>
       <tabs.Panel id="screens" class="screen">
         match @screen {
+          :journeys => <Journeys/>
           :entries => <EntryList/>
           :receipt => <ReceiptSheet/>
         }

@@ -1,4 +1,5 @@
 // The phrases that several parts of the page share.
+import ../rules/climate { Condition }
 import ../rules/entry { Degrees, Name, Requirement, Thing }
 import ../rules/journey { Journey }
 import ../rules/receipt { Concern, concerns, doubtful_minutes }
@@ -15,6 +16,13 @@ pub fn temperature(degrees: Degrees) -> Text { "{number(degrees)} °C" }
 pub fn range(required: Requirement?) -> Text {
   limits = required else return "No slip"
   "{number(limits.low)} to {temperature(limits.high)}"
+}
+
+pub table condition(it: Condition) -> Str {
+  :in_range => "in range"
+  :warm     => "warm"
+  :too_cold => "too cold"
+  :unknown  => "unknown"
 }
 
 pub fn tubes(numbers: [Name]) -> Text {

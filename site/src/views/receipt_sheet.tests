@@ -8,6 +8,7 @@ with test_tabs
 // 11:15. Tube 1044 leaves it at 09:35 and comes back at 10:00.
 test "the example's receipt has each tube's totals" {
   tab = open_tab("/")
+  tab.click("Receipt")
   expect verdicts(tab) == ["7", "5"]
   expect tab.texts(css(".referred .tube-number")) == ["1044", "2207", "2208", "2210", "2211"]
   expect tab.texts(css(".referred .total.warm")) == ["45", "70", "70", "0", "0"]
@@ -34,6 +35,7 @@ test "the receipt says what paperwork is missing" {
     reading(70, "C", 3),
     delivery(75, :tube("2")),
   ])
+  tab.click("Receipt")
   expect tab.texts(css(".reasons")) == [
     "No delivery is recorded. 15 min too cold or unknown, with 0 allowed.",
     "It has no pickup slip.",
@@ -46,5 +48,6 @@ test "the receipt says what paperwork is missing" {
 
 test "a long receipt leaves out no tube" {
   tab = open_with([pickup(60, List.filled_by(137, i => "{i + 1}"))])
+  tab.click("Receipt")
   expect tab.texts(css(".tube-number")) == List.filled_by(137, i => "{i + 1}")
 }
