@@ -15,6 +15,10 @@ live saved =
 pub live record = @saved.value
 pub live book = @record.book
 pub live outcome = receipt_for(@book)
+
+pub live trips =
+  (@outcome.intact + @outcome.referred).sorted_by(trip => (trip.tube.size, trip.tube))
+
 pub live can_undo = @history.can_undo()
 pub live can_redo = @history.can_redo()
 

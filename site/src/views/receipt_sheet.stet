@@ -21,7 +21,7 @@ pub view ReceiptSheet() {
     <Part trips={desk.outcome.intact} is_referred={false}/>
     <footer>
       <ul class="arrivals">
-        for i, sentence in arrivals(desk.outcome.intact + desk.outcome.referred) key i {
+        for i, sentence in arrivals(desk.trips) key i {
           <li>{sentence}</li>
         }
       </ul>

@@ -1,6 +1,7 @@
 // The chart of the route, with a row for each journey.
 import icons { Icon }
 import ../chart/axis { Axis, axis_for }
+import ../chart/curves { curves_for }
 import ../chart/lanes { Company, companies }
 import ../desk
 import ../rules/climate { Condition }
@@ -10,9 +11,11 @@ import ../rules/stretches { Tally }
 import ../text/clock
 import ../text/tube_numbers
 import ../text/words
+import ./cooler_row { CoolerRow }
 
 pub view Timeline() {
   live scale = axis_for(desk.book.entries)
+  live coolers = curves_for(desk.book, desk.trips)
 
   <section class="paper timeline" aria-label="Timeline" style.--columns="{@scale.columns}">
     <div class="line ruler">
@@ -39,6 +42,12 @@ pub view Timeline() {
     <Group class="intact" title="Intact" trips={desk.outcome.intact} scale={@scale}>
       <Icon name={icons.circle_check}/>
     </Group>
+    if not @coolers.is_empty() {
+      <section>
+        <h2><Icon name={icons.thermometer}/>"Cooler readings, °C"</h2>
+        for curve in @coolers { <CoolerRow curve={curve} scale={@scale}/> }
+      </section>
+    }
     <ul class="legend" aria-label="Legend">
       for condition in Condition.all {
         <li><i class={condition.name}></i>{words.condition(condition)}</li>

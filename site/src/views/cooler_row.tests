@@ -1,0 +1,24 @@
+import test_tabs { css, open_tab }
+import ../browsing { open_with }
+import ../rules/paperwork { pickup, reading }
+
+with test_tabs
+
+test "each cooler's readings are drawn in order, with the warm ones and the gaps marked" {
+  tab = open_tab("/")
+  expect tab.texts(css(".cooler .label b")) == ["Cooler A", "Cooler B", "Dry-ice box"]
+  expect tab.texts(css(".cooler:first-of-type .sample small"))
+    == ["4.1", "5.2", "7.4", "9.6", "10.8", "7.2", "5.5", "4.9"]
+  expect tab.texts(css(".sample.warm")) == ["9.6", "10.8"]
+
+  // Only 09:30 to 11:00 is too long a gap, on an axis from 07:30 to 12:30.
+  expect tab.attribute(css("line.gap"), "x1") == "40"
+    and tab.attribute(css("line.gap"), "x2") == "70"
+}
+
+test "a warm reading is drawn above the range, and a cold one below it" {
+  tab = open_with([pickup(0, ["1"], cooler: "C"), reading(0, "C", 12), reading(60, "C", -2)])
+  band = tab.bounding_box(css(".cooler rect"))
+  expect tab.bounding_box(css(".sample.warm")).y < band.y
+  expect tab.bounding_box(css(".sample.too_cold")).y > band.y + band.height
+}
