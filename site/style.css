@@ -61,6 +61,17 @@ main {
   grid-area: track;
   background: linear-gradient(to right, var(--rule) 1px, transparent 0) 0 0 / calc(100% / var(--columns)) 100%;
   box-shadow: 1px 0 var(--rule);
+  cursor: col-resize;
+  user-select: none;
+}
+
+.track::after {
+  content: "";
+  position: absolute;
+  inset: 0 auto -1px var(--now);
+  border-inline-start: 1.5px solid var(--foreground);
+  opacity: 0.55;
+  pointer-events: none;
 }
 
 @media (width <= 40rem) {

@@ -1,5 +1,5 @@
 .cooler { border-block-end: 1px solid var(--rule) }
-.track { height: 4rem }
+.plot { height: 4rem }
 svg { position: absolute; inset: 0; width: 100%; height: 100% }
 rect { fill: var(--fill); opacity: 0.3 }
 line { stroke: var(--primary-text); stroke-width: 1.5; vector-effect: non-scaling-stroke }

@@ -4,6 +4,7 @@ import ../chart/curves { Curve }
 import ../desk
 import ../text/clock
 import ../text/words
+import ./track { Track }
 
 pub view CoolerRow(curve: Curve, scale: Axis) {
   live heights = curve.scale()
@@ -14,7 +15,7 @@ pub view CoolerRow(curve: Curve, scale: Axis) {
       <b>{curve.cooler}</b>
       <small>{curve.samples.size.with_noun("reading", "readings")}</small>
     </div>
-    <div class="track">
+    <Track class="plot">
       <svg viewBox="0 0 100 100" preserveAspectRatio="none" aria-hidden="true">
         if curve.limits is some(limits) and not curve.samples.is_empty() {
           top = @heights.depth(limits.high)
@@ -52,7 +53,7 @@ pub view CoolerRow(curve: Curve, scale: Axis) {
           if @labeled.has(sample) { <small>{words.number(sample.degrees)}</small> }
         </span>
       }
-    </div>
+    </Track>
     if curve.limits is some(limits) { <small class="limits">"for {words.range(limits)}"</small> }
   </div>
 }

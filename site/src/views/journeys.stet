@@ -1,5 +1,6 @@
 // The first screen, which shows what the entries add up to.
 import ../desk
+import ./scene_panel { ScenePanel }
 import ./timeline { Timeline }
 
 pub view Journeys() {
@@ -11,6 +12,9 @@ pub view Journeys() {
       </p>
     </section>
   } else {
-    <Timeline/>
+    <div class="journeys">
+      <Timeline/>
+      <aside><ScenePanel/></aside>
+    </div>
   }
 }

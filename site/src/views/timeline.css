@@ -11,9 +11,10 @@ h2 {
 
 .ticks { position: relative; grid-area: track; height: 1.125rem; color: var(--muted-foreground); font-size: 0.75rem }
 .ticks span { position: absolute; translate: -50%; white-space: nowrap }
+.now { position: absolute; left: var(--now); padding-inline: 0.375rem; border-radius: 4px; outline: 4px solid var(--paper); background: var(--foreground); color: var(--paper); translate: -50% }
 
 .journey { border-block-end: 1px solid var(--rule) }
-.journey .track { padding-block: 0.375rem }
+.lanes { padding-block: 0.375rem }
 
 .lane { position: relative; height: 1.125rem; font-size: 0.6875rem; line-height: 1.125rem }
 .bar { position: absolute; min-width: 2px; height: 100%; overflow: hidden; white-space: nowrap; container-type: inline-size }
@@ -41,7 +42,7 @@ h2 {
 .totals { grid-area: totals; align-self: center; margin: 0; padding: 0; font-size: 0.8125rem; list-style: none; white-space: nowrap }
 .totals li { margin: 0; color: var(--ink, var(--muted-foreground)) }
 
-.legend { display: flex; flex-wrap: wrap; gap: 0.25rem 1rem; margin: 0.875rem 0 0; padding: 0; font-size: 0.75rem; list-style: none }
+.legend { display: flex; flex-wrap: wrap; gap: 0.25rem 1rem; justify-content: center; margin: 0 0 0.75rem; padding: 0; font-size: 0.75rem; list-style: none }
 .legend li { display: flex; align-items: center; gap: 0.375rem; margin: 0 }
 .legend i { width: 1.25rem; height: 0.75rem; background: var(--fill) }
 .legend .unsigned { box-shadow: inset 0 -2px var(--ink) }

@@ -1,9 +1,10 @@
 // The chart of the route, with a row for each journey.
 import icons { Icon }
-import ../chart/axis { Axis, axis_for }
+import ../chart/axis { Axis }
 import ../chart/curves { curves_for }
 import ../chart/lanes { Company, companies }
 import ../desk
+import ../playhead
 import ../rules/climate { Condition }
 import ../rules/entry { Minute, minutes_a_day }
 import ../rules/journey { Journey }
@@ -12,12 +13,19 @@ import ../text/clock
 import ../text/tube_numbers
 import ../text/words
 import ./cooler_row { CoolerRow }
+import ./track { Track }
 
 pub view Timeline() {
-  live scale = axis_for(desk.book.entries)
+  live scale = playhead.scale
   live coolers = curves_for(desk.book, desk.trips)
 
-  <section class="paper timeline" aria-label="Timeline" style.--columns="{@scale.columns}">
+  <section
+    class="paper timeline"
+    aria-label="Timeline"
+    style.--columns="{@scale.columns}"
+    style.--now="{@scale.offset(playhead.minute)}%"
+  >
+    <Legend/>
     <div class="line ruler">
       <div class="ticks">
         for tick in @scale.ticks() {
@@ -29,6 +37,7 @@ pub view Timeline() {
             }
           </span>
         }
+        <b class="now" aria-hidden="true">{clock.time_of_day(playhead.minute)}</b>
       </div>
     </div>
     <Group
@@ -48,13 +57,16 @@ pub view Timeline() {
         for curve in @coolers { <CoolerRow curve={curve} scale={@scale}/> }
       </section>
     }
-    <ul class="legend" aria-label="Legend">
-      for condition in Condition.all {
-        <li><i class={condition.name}></i>{words.condition(condition)}</li>
-      }
-      <li><i class="unsigned"></i>"nobody signed"</li>
-    </ul>
   </section>
+}
+
+view Legend() {
+  <ul class="legend" aria-label="Legend">
+    for condition in Condition.all {
+      <li><i class={condition.name}></i>{words.condition(condition)}</li>
+    }
+    <li><i class="unsigned"></i>"nobody signed"</li>
+  </ul>
 }
 
 view Group(title: Str, trips: [Journey], scale: Axis, children: view(), ...section) {
@@ -73,7 +85,7 @@ view Row(company: Company, scale: Axis) {
       <span class="tube-number">{tube_numbers.summarize(company.tubes)}</span>
       <small>{words.range(trip.required)}</small>
     </div>
-    <div class="track">
+    <Track class="lanes">
       <div class="lane packings">
         for run in lanes.packings(trip) {
           containers = words.containers(run.value.0, run.value.1)
@@ -109,7 +121,7 @@ view Row(company: Company, scale: Axis) {
           />
         }
       </div>
-    </div>
+    </Track>
     <Totals totals={trip.tally}/>
   </div>
 }

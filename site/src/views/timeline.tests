@@ -14,7 +14,7 @@ fn tips(tab: BrowserTab, lane: Str) -> List<Text> {
 
 test "tubes that traveled together share a row, with their totals" {
   tab = open_tab("/")
-  expect tab.texts(css(".referred .tube-number")) == ["1044", "2207–2208", "2210–2211"]
+  expect tab.texts(css(".referred .label .tube-number")) == ["1044", "2207–2208", "2210–2211"]
   expect tab.texts(css(".intact .tube-number")) == ["1041–1043", "3015–3017", "4102"]
   expect tab.texts(css(".referred .totals li")) == [
     "45 min warm", "35 min unsigned", "70 min warm", "35 min unsigned", "0 min warm",

@@ -1,0 +1,14 @@
+import ../playhead
+
+// The part of a timeline's line that runs along the axis. Pressing or dragging there picks a
+// minute.
+pub view Track(children: view(), ...div) {
+  <div
+    class="track"
+    on.click={playhead.point_at(event)}
+    on.pointermove={if event.pressure > 0.0 and not event.touch { playhead.point_at(event) }}
+    ...
+  >
+    children()
+  </div>
+}
