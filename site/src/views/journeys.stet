@@ -1,5 +1,6 @@
 // The first screen, which shows what the entries add up to.
 import ../desk
+import ./gap_list { GapList }
 import ./scene_panel { ScenePanel }
 import ./timeline { Timeline }
 
@@ -15,6 +16,7 @@ pub view Journeys() {
     <div class="journeys">
       <Timeline/>
       <aside><ScenePanel/></aside>
+      <GapList/>
     </div>
   }
 }

@@ -1,0 +1,102 @@
+// What's missing from the paperwork, so that the courier can go and look for it.
+import ../rules/entry { Custody, Entry, Minute, Name, Thing }
+import ../rules/journey { Journey }
+import ../rules/logbook { Logbook }
+import ../rules/stretches { State }
+import ../rules/whereabouts { Whereabouts }
+import ./lanes { runs }
+
+// Each `Thing` here is the outermost container, since that's what an entry would be about.
+pub type Gap =
+  | no_slip
+  | stray(Entry)
+  | unsigned(Thing, custody: Custody, from: Minute, until: Minute)
+  | no_readings(cooler: Name, from: Minute, until: Minute)
+  | no_cooler(Thing, from: Minute, until: Minute)
+  | not_delivered(Thing)
+  // A container that never holds a tube is often a misspelling of one that does.
+  | never_used(Thing, first_named_by: Entry)
+
+pub data Finding { gap: Gap, tubes: List<Name> }
+
+// Returns each gap once, with the tubes that it affects.
+pub fn findings(book: Logbook, trips: [Journey]) -> List<Finding> {
+  var affected = Map<Gap, List<Name>>()
+  for trip in trips {
+    for gap in gaps_in(book, trip) { affected.get_or_insert(gap, []).push(trip.tube) }
+  }
+
+  for gap in unused_containers(book, trips) { affected[gap] = [] }
+  affected.map((gap, tubes) => Finding { gap, tubes }).sorted_by(it => urgency(it.gap))
+}
+
+table urgency(gap: Gap) -> (Int, Int) {
+  :no_slip                 => (0, 0)
+  :stray(stray)            => (1, stray.at)
+  :unsigned(_, _, from, _) => (2, from)
+  :no_readings(_, from, _) or :no_cooler(_, from, _) => (3, from)
+  :not_delivered(_)        => (4, 0)
+  :never_used(_, _)        => (5, 0)
+}
+
+fn gaps_in(book: Logbook, trip: Journey) -> List<Gap> {
+  var gaps = trip.strays.map(stray => Gap.stray(stray))
+  for run in runs(trip.stretches, state => unsigned_thing(trip.tube, state)) {
+    if run.value is some((thing, custody)) {
+      gaps.push(:unsigned(thing, custody, run.from, run.until))
+    }
+  }
+
+  if trip.required is none { gaps.push(:no_slip) } else { gaps.append(temperature_gaps(trip)) }
+  if trip.arrival is none {
+    gaps.push(:not_delivered(outermost(trip.tube, whereabouts.of_tube(book, trip.tube, trip.end))))
+  }
+
+  gaps
+}
+
+fn unsigned_thing(tube: Name, state: State) -> (Thing, Custody)? {
+  if state.place.is_signed_for() {
+    none
+  } else {
+    (outermost(tube, state.place), state.place.custody)
+  }
+}
+
+fn temperature_gaps(trip: Journey) -> List<Gap> {
+  unknown = runs(trip.stretches, state => if state.condition == :unknown {
+    some(outermost(trip.tube, state.place))
+  } else {
+    none
+  })
+
+  unknown.filter_map(run => match try run.value {
+    :cooler(cooler) => Gap.no_readings(cooler, run.from, run.until)
+    thing => Gap.no_cooler(thing, run.from, run.until)
+  })
+}
+
+fn outermost(tube: Name, place: Whereabouts) -> Thing {
+  if place.cooler is some(cooler) { return :cooler(cooler) }
+  if place.bag is some(bag) { :bag(bag) } else { :tube(tube) }
+}
+
+fn unused_containers(book: Logbook, trips: [Journey]) -> List<Gap> {
+  var seen = Set<Thing>(), gaps = List<Gap>()
+  for trip in trips {
+    places = trip.stretches.map(stretch => stretch.state.place)
+      + [whereabouts.of_tube(book, trip.tube, trip.end)]
+    for place in places {
+      if place.bag is some(bag) { _ = seen.add(:bag(bag)) }
+      if place.cooler is some(cooler) { _ = seen.add(:cooler(cooler)) }
+    }
+  }
+
+  for mention in book.entries {
+    for thing in mention.things() {
+      if thing is not :tube(_) and seen.add(thing) { gaps.push(:never_used(thing, mention)) }
+    }
+  }
+
+  gaps
+}
