@@ -11,6 +11,7 @@ import ./views/entry_list { EntryList }
 import ./views/journeys { Journeys }
 import ./views/receipt_sheet { ReceiptSheet }
 import ./views/top_bar { TopBar }
+import ./views/tube_sheet { TubeSheet }
 
 table Screen | label: Str {
   journeys   | "Journeys"
@@ -60,6 +61,7 @@ view Page() {
         }
       </tabs.Panel>
     </main>
+    <TubeSheet/>
     <EntryDialog/>
     <dialog.ConfirmDialog/>
     <toasts.ToastList/>

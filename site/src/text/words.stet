@@ -1,8 +1,10 @@
 // The phrases that several parts of the page share.
+import ../chart/lanes { signers }
 import ../rules/climate { Condition }
 import ../rules/entry { Degrees, Name, Requirement, Thing }
 import ../rules/journey { Journey }
 import ../rules/receipt { Concern, concerns, doubtful_minutes }
+import ./clock
 import ./tube_numbers
 
 // A whole number has no decimal, and a negative one has a true minus sign.
@@ -41,6 +43,10 @@ pub fn containers(bag: Name?, cooler: Name?) -> Text {
   [bag, cooler].filter_map(it => it).join(" in ")
 }
 
+pub fn packing(bag: Name?, cooler: Name?) -> Text {
+  if bag is none and cooler is none { "Loose" } else { containers(bag, cooler) }
+}
+
 // Says why the laboratory has to decide about a tube. It's empty if the tube is intact.
 pub fn reasons(trip: Journey) -> List<Text> { concerns(trip).map(concern => reason(concern, trip)) }
 
@@ -48,10 +54,17 @@ fn reason(concern: Concern, trip: Journey) -> Text {
   match concern {
     :no_slip => "It has no pickup slip."
     :not_delivered => "No delivery is recorded."
-    :unsigned => "Nobody had signed for it for {trip.tally.unsigned} min."
+    :unsigned => "Nobody had signed for it, {unsigned_times(trip)}."
     :over_allowance => over_allowance(trip)
     :stray_entry => "An entry moves it before its pickup or after its delivery."
   }
+}
+
+fn unsigned_times(trip: Journey) -> Text {
+  signers(trip)
+    .filter(run => run.value is none)
+    .map(run => clock.span(run.from, run.until))
+    .join(" and ")
 }
 
 fn over_allowance(trip: Journey) -> Text {

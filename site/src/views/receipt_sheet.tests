@@ -15,7 +15,7 @@ test "the example's receipt has each tube's totals" {
   expect tab.texts(css(".referred .total.unknown")) == ["0", "0", "0", "90", "90"]
   expect tab.texts(css(".referred .total.unsigned")) == ["35", "35", "35", "0", "0"]
   expect tab.texts(css(".reasons"))[0]
-    == "Nobody had signed for it for 35 min. 45 min warm, with 30 allowed."
+    == "Nobody had signed for it, 10:40–11:15. 45 min warm, with 30 allowed."
   expect tab.texts(css(".reasons"))[4] == "90 min unknown, with 10 allowed."
 
   expect tab.texts(css(".intact .tube-number"))

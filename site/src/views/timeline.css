@@ -14,6 +14,7 @@ h2 {
 .now { position: absolute; left: var(--now); padding-inline: 0.375rem; border-radius: 4px; outline: 4px solid var(--paper); background: var(--foreground); color: var(--paper); translate: -50% }
 
 .journey { border-block-end: 1px solid var(--rule) }
+.label button { height: auto; text-align: start; white-space: normal }
 .lanes { padding-block: 0.375rem }
 
 .lane { position: relative; height: 1.125rem; font-size: 0.6875rem; line-height: 1.125rem }

@@ -14,6 +14,7 @@ import ../text/tube_numbers
 import ../text/words
 import ./cooler_row { CoolerRow }
 import ./track { Track }
+import ./tube_sheet
 
 pub view Timeline() {
   live scale = playhead.scale
@@ -82,18 +83,23 @@ view Row(company: Company, scale: Axis) {
 
   <div class="line journey">
     <div class="label">
-      <span class="tube-number">{tube_numbers.summarize(company.tubes)}</span>
+      <button
+        class="link tube-number"
+        aria-label="Journey of {words.tubes(company.tubes)}"
+        on.click={tube_sheet.open(trip.tube)}
+      >
+        {tube_numbers.summarize(company.tubes)}
+      </button>
       <small>{words.range(trip.required)}</small>
     </div>
     <Track class="lanes">
       <div class="lane packings">
         for run in lanes.packings(trip) {
-          containers = words.containers(run.value.0, run.value.1)
           <Bar
             scale={scale}
             from={run.from}
             until={run.until}
-            text={if containers.is_empty() { "Loose" } else { containers }}
+            text={words.packing(run.value.0, run.value.1)}
           />
         }
       </div>
