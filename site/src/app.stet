@@ -1,5 +1,4 @@
 // The page's frame, and its tabs.
-import locale
 import widgets/dialog
 import widgets/shortcuts { Command }
 import widgets/tabs
@@ -8,8 +7,10 @@ import widgets/tooltips
 import ./desk
 import ./views/entry_dialog { AddButtons, EntryDialog }
 import ./views/entry_list { EntryList }
+import ./views/heading { Banner, Heading }
 import ./views/journeys { Journeys }
 import ./views/receipt_sheet { ReceiptSheet }
+import ./views/route_dialog { RouteDialog }
 import ./views/top_bar { TopBar }
 import ./views/tube_sheet { TubeSheet }
 
@@ -39,6 +40,7 @@ view Page() {
     }}
   >
     <TopBar/>
+    <Banner/>
     <main>
       <Heading/>
       <div class="toolbar screen-only">
@@ -63,23 +65,9 @@ view Page() {
     </main>
     <TubeSheet/>
     <EntryDialog/>
+    <RouteDialog/>
     <dialog.ConfirmDialog/>
     <toasts.ToastList/>
     <tooltips.Tooltips/>
-  </div>
-}
-
-view Heading() {
-  <div class="heading screen-only">
-    <hgroup>
-      <h1>{desk.record.route}</h1>
-      <p>{locale.date(desk.record.date, :long)}</p>
-    </hgroup>
-    <dl class="verdicts">
-      <div class="intact"><dt>"intact"</dt><dd>"{desk.outcome.intact.size}"</dd></div>
-      <div class="referred">
-        <dt>"for the laboratory's decision"</dt><dd>"{desk.outcome.referred.size}"</dd>
-      </div>
-    </dl>
   </div>
 }

@@ -1,8 +1,10 @@
 // The record that's being worked on, which is saved in the browser at each change.
 import storage
+import time
 import extra/undo
 import ./example
 import ./rules/entry { Entry }
+import ./rules/logbook { Interval }
 import ./rules/receipt { receipt_for }
 import ./rules/records { Record }
 
@@ -19,6 +21,8 @@ pub live outcome = receipt_for(@book)
 pub live trips =
   (@outcome.intact + @outcome.referred).sorted_by(trip => (trip.tube.size, trip.tube))
 
+pub live has_own_work = not @book.entries.is_empty() and @record != example.record
+pub live is_unreadable = @saved.is_unreadable
 pub live can_undo = @history.can_undo()
 pub live can_redo = @history.can_redo()
 
@@ -37,6 +41,18 @@ pub fn enter(new_entry: Entry, replacing: Entry?) {
 pub fn remove(unwanted: Entry) {
   before = copy @record
   @saved.change(it => it.book.remove(unwanted))
+  remember(before)
+}
+
+pub fn amend(route: Text, date: time.Date, max_gap: Interval) {
+  before = copy @record
+  @saved.change(it => (it.route, it.date, it.book.max_gap) = (route, date, max_gap))
+  remember(before)
+}
+
+pub fn put(next: Record) {
+  before = copy @record
+  @saved.set(next)
   remember(before)
 }
 

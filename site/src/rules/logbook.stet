@@ -81,11 +81,11 @@ fn is_disputed(thing: Thing, a: Entry, b: Entry) -> Bool {
   a.spot_for(thing) is some(here) and b.spot_for(thing) is some(there) and here != there
 }
 
-pub type Gap = Int where 1 <= it <= minutes_a_day, "Enter from 1 to 1440 minutes."
+pub type Interval = Int where 1 <= it <= minutes_a_day, "Enter from 1 to 1440 minutes."
 
 // The entries are kept in the order they were typed, which nothing else depends on. Two readings
 // that are more than `max_gap` minutes apart say nothing about the time between them.
-pub type Logbook { pub readonly entries: List<Entry>, pub max_gap: Gap = 60 }
+pub type Logbook { pub readonly entries: List<Entry>, pub max_gap: Interval = 60 }
   // allow(slow-guard): A route has some hundreds of entries at most.
   claim every i, a in @entries {
     every j, b in @entries { i == j or clash_between(a, b) is none }

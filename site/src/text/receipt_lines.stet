@@ -1,7 +1,9 @@
 // The receipt's lines, in the words that are shown and printed.
+import csv
 import fields
 import ../rules/entry { Name }
 import ../rules/journey { Arrival, Journey }
+import ../rules/receipt { is_intact }
 import ./clock
 import ./tube_numbers
 import ./words
@@ -49,4 +51,30 @@ pub fn arrivals(trips: [Journey]) -> List<Text> {
       tubes,
     ) => "{arrival.receiver} received {tube_numbers.summarize(tubes)} at {arrival.place}, {clock.time(arrival.at)}."
   )
+}
+
+pub fn spreadsheet(trips: [Journey]) -> Text {
+  var out = csv.Writer.for_people(',')
+  out.write_row([
+    "Tube", "Verdict", "Required", "Minutes allowed", "Picked up", "Delivered", "Warm minutes",
+    "Too cold minutes", "Unknown minutes", "Unsigned minutes", "Why",
+  ])
+  for trip in trips {
+    line = line_for(trip)
+    out.write_row([
+      line.tube,
+      if is_intact(trip) { "Intact" } else { "For decision" },
+      line.required,
+      line.allowed.map(minutes => "{minutes}") else "",
+      line.picked_up,
+      line.delivered,
+      "{line.warm}",
+      "{line.too_cold}",
+      "{line.unknown}",
+      "{line.unsigned}",
+      line.reasons,
+    ])
+  }
+
+  out.take_text()
 }

@@ -3,11 +3,13 @@ import icons { Icon }
 import locale
 import extra/data_table { Column, Query, column }
 import ../desk
+import ../files
 import ../rules/journey { Journey }
 import ../text/receipt_lines { Line, arrivals, line_for }
 
 pub view ReceiptSheet() {
   <div class="row receipt-tools screen-only">
+    <button on.click={files.save_spreadsheet()}><Icon name={icons.sheet}/>"Download CSV"</button>
     <button class="primary" on.click={Window.print()}><Icon name={icons.printer}/>"Print"</button>
   </div>
   <article class="paper receipt">

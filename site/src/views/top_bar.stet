@@ -1,6 +1,10 @@
 // The bar along the top, with the commands that act on the whole record.
 import icons { Icon }
+import uploads
+import widgets/menus { Menu, MenuItem }
 import ../desk
+import ../files
+import ./route_dialog
 
 pub view TopBar() {
   <header class="top-bar screen-only">
@@ -23,5 +27,25 @@ pub view TopBar() {
     >
       <Icon name={icons.redo_2}/>
     </button>
+    <uploads.FileButton
+      class="ghost icon"
+      aria-label="Open a saved copy"
+      data-tip="Open a saved copy"
+      accept=".json"
+      multiple={false}
+      on.files={for file in value { files.open_copy(file) }}
+    >
+      <Icon name={icons.folder_open}/>
+    </uploads.FileButton>
+    <Menu class="ghost">
+      view label() { "Record" <Icon name={icons.chevron_down}/> }
+      <MenuItem on.click={route_dialog.start_record()}>
+        <Icon name={icons.file_plus}/>"New record"
+      </MenuItem>
+      <MenuItem on.click={files.save_copy()}><Icon name={icons.download}/>"Save a copy"</MenuItem>
+      <MenuItem on.click={files.open_example()}>
+        <Icon name={icons.lightbulb}/>"Show the example"
+      </MenuItem>
+    </Menu>
   </header>
 }

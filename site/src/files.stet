@@ -1,0 +1,52 @@
+// Records and receipts as files, and the commands that replace the whole record.
+import browser
+import json
+import widgets/dialog
+import widgets/toasts
+import ./desk
+import ./example
+import ./rules/records { Record }
+import ./text/receipt_lines { spreadsheet }
+
+fn file_name(ending: Str) -> Text { "{desk.record.route} {desk.record.date}{ending}" }
+
+pub fn save_copy() {
+  Files.download(File([json.encode(desk.record)], file_name(".json")))
+}
+
+pub fn save_spreadsheet() {
+  Files.download(
+    File([spreadsheet(desk.outcome.referred + desk.outcome.intact)], file_name(" receipt.csv"))
+  )
+}
+
+pub action open_copy(file: File) {
+  skip if running
+
+  text = await Files.read_text(file) else ""
+  if json.try_decode<Record>(text) is some(opened) {
+    await offer(opened)
+  } else {
+    toasts.show(
+      "That file isn't a custody record, or its entries contradict each other. Nothing was changed.",
+      kind: :error,
+    )
+  }
+}
+
+pub action open_example() {
+  skip if running
+
+  await offer(example.record)
+}
+
+fn offer(next: Record) {
+  is_wanted = not desk.has_own_work
+    or await dialog.confirm(
+      "Replace {desk.record.route} with {next.route}?",
+      detail: "This browser keeps one record. To keep this one, cancel and choose Record, Save a copy.",
+      accept: "Replace",
+      is_destructive: true,
+    )
+  if is_wanted { desk.put(next) }
+}

@@ -1,0 +1,48 @@
+import test_tabs { BrowserTab, css, open_tab }
+import ./browsing { open_with, verdicts }
+import ./rules/paperwork { pickup, reading }
+
+with test_tabs
+
+fn open_file(tab: BrowserTab, contents: [u8]) {
+  tab.add_file("copy.json", "application/json", contents)
+  tab.type(css("input[type=file]"), "copy.json")
+}
+
+test "a saved copy opens in another browser" {
+  courier = open_with([pickup(0, ["1", "2"], cooler: "C"), reading(5, "C", 4)])
+  courier.click("Record")
+  courier.click("Save a copy")
+  expect courier.downloads().map(file => file.name) == ["Test 2027-03-01.json"]
+
+  laboratory = open_tab("/", browser: "laboratory")
+  open_file(laboratory, courier.downloads()[0].body)
+  expect laboratory.texts(css("h1")) == ["Test"] and verdicts(laboratory) == ["0", "2"]
+}
+
+test "a file that isn't a record changes nothing" {
+  tab = open_tab("/")
+  open_file(tab, `{"route":"Shopping"}`)
+  expect tab.has_text(css(".toast"), "isn't a custody record") and verdicts(tab) == ["7", "5"]
+}
+
+test "someone's own work is replaced only if they agree" {
+  tab = open_with([reading(5, "C", 4)])
+  for (answer, route) in [("Cancel", "Test"), ("Replace", "North loop")] {
+    tab.click("Record")
+    tab.click("Show the example")
+    tab.click(answer)
+    expect tab.texts(css("h1")) == [route]
+  }
+}
+
+test "the spreadsheet has the receipt's figures" {
+  tab = open_tab("/")
+  tab.click("Receipt")
+  tab.click("Download CSV")
+  rows = tab.downloads()[0].text().lines()
+  expect rows.size == 1 + 12
+  expect rows[1]
+    == `1044,For decision,2 to 8 °C,30,08:10,12:20,45,0,0,35,"Nobody had signed for it, 10:40–11:15. 45 min warm, with 30 allowed."`
+  expect rows[9] == "3015,Intact,2 to 8 °C,30,09:55,12:20,0,0,10,0,"
+}

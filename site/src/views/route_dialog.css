@@ -1,0 +1,1 @@
+small { display: block; margin-block-start: 0.375rem }

@@ -1,0 +1,82 @@
+// The dialog that starts a record, or changes the details of this one.
+import locale
+import time
+import unicode
+import widgets/dialog
+import ../desk
+import ../rules/logbook { Interval, Logbook }
+import ../rules/records { Record }
+
+type Purpose = start | amend
+
+var purpose: Purpose? = none
+
+pub fn start_record() { @purpose = :start }
+pub fn amend_record() { @purpose = :amend }
+
+pub view RouteDialog() {
+  if @purpose is some(it) { <Details is_new={it == :start}/> }
+}
+
+view Details(is_new: Bool) {
+  var name = if is_new { "" } else { desk.record.route }
+  var first_day: time.Date? = if is_new { locale.local_date(Clock.now()) } else { desk.record.date }
+  var interval: Interval? = if is_new { Logbook().max_gap } else { desk.book.max_gap }
+  live title = if is_new { "New record" } else { "Route details" }
+
+  fn save() {
+    (some(date), some(max_gap)) = (@first_day, @interval) else return
+    typed = unicode.trim(@name)
+    route = if typed.is_empty() { "Unnamed route" } else { Text(typed) }
+    if is_new {
+      var book = Logbook()
+      book.max_gap = max_gap
+      desk.put(Record { route, date, book })
+    } else {
+      desk.amend(route, date, max_gap)
+    }
+
+    @purpose = none
+  }
+
+  <dialog.AlertDialog aria-label={@title} on.close={@purpose = none}>
+    <form on.submit={save()}>
+      <h2>{@title}</h2>
+      if is_new and desk.has_own_work {
+        <p class="alert warning">
+          "This replaces {desk.record.route}. To keep that, cancel and choose Record, Save a copy."
+        </p>
+      }
+      <label>"Route" <input value={edit @name} placeholder="Such as North loop" autofocus/></label>
+      <div>
+        <label>
+          "First day"
+          <input type="date" required aria-describedby="day-hint" value={edit @first_day}/>
+        </label>
+        <small id="day-hint" class="muted">
+          "A route can run for a week. If the clocks change, keep to the first day's time."
+        </small>
+      </div>
+      <div>
+        <label>
+          "Most minutes between readings"
+          <input
+            inputmode="numeric"
+            required
+            aria-describedby="interval-hint"
+            value={edit @interval}
+          />
+        </label>
+        <small id="interval-hint" class="muted">
+          "The laboratory sets this. When a cooler's readings are further apart, the time between them is unknown."
+        </small>
+      </div>
+      <footer>
+        <button type="button" class="ghost" on.click={@purpose = none}>"Cancel"</button>
+        <button class="primary">
+          if is_new { "Start" } else { "Save" }
+        </button>
+      </footer>
+    </form>
+  </dialog.AlertDialog>
+}
