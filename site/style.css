@@ -24,7 +24,7 @@
 .intact { --tone: light-dark(#13703f, #6fd89d) }
 .referred { --tone: light-dark(#ad3d0b, #ffab7a) }
 
-body { background: var(--desk) }
+html, body { background: var(--desk) }
 
 main {
   display: grid;
@@ -81,6 +81,6 @@ main {
 
 @media print {
   .screen-only { display: none !important }
-  body { background: none }
+  html, body { background: none }
   main { display: block; padding: 0 }
 }

@@ -54,15 +54,17 @@ view Buttons(line: Line) {
     desk.remove(copy desk.book.entries[line.position])
   }
 
-  <button
-    class="ghost icon small"
-    aria-label="Correct"
-    data-tip="Correct"
-    on.click={entry_dialog.correct(desk.book.entries[line.position])}
-  >
-    <Icon name={icons.pencil}/>
-  </button>
-  <button class="ghost icon small" aria-label="Remove" data-tip="Remove" on.click={remove()}>
-    <Icon name={icons.trash_2}/>
-  </button>
+  <div class="buttons">
+    <button
+      class="ghost icon small"
+      aria-label="Correct"
+      data-tip="Correct"
+      on.click={entry_dialog.correct(desk.book.entries[line.position])}
+    >
+      <Icon name={icons.pencil}/>
+    </button>
+    <button class="ghost icon small" aria-label="Remove" data-tip="Remove" on.click={remove()}>
+      <Icon name={icons.trash_2}/>
+    </button>
+  </div>
 }

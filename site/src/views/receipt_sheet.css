@@ -20,6 +20,7 @@ header {
 
 h2 { font-size: 1.5rem }
 h3 { display: flex; align-items: center; gap: 0.5rem; margin-block-end: 0.5rem; color: var(--tone) }
+.required { white-space: nowrap }
 small { display: block; color: var(--muted-foreground) }
 
 .total { padding: 0.125rem 0.375rem; border-radius: 4px; background: var(--fill); color: var(--ink); font-weight: 700 }
@@ -35,6 +36,7 @@ footer p { font-size: 0.8125rem }
   .receipt { display: block; padding: 0; border: 0; font-size: 0.8125rem }
   section, footer { margin-block-start: 1.25rem }
   footer { break-inside: avoid }
+  section { overflow-x: clip }
 
   /* The laboratory marks its decision on the paper. */
   .reasons::after { content: "☐ Accept   ☐ Reject"; display: block; margin-block-start: 0.25rem; white-space: pre }

@@ -77,7 +77,7 @@ view Part(trips: [Journey], is_referred: Bool) {
 view Cell(line: Line, field: Text) {
   match field {
     "tube" => <b class="tube-number">{line.tube}</b>
-    "required" => <span>
+    "required" => <span class="required">
       {line.required}
       if line.allowed is some(minutes) { <small>"{minutes} min allowed"</small> }
     </span>

@@ -9,9 +9,10 @@ h2 {
   font-size: 0.875rem;
 }
 
+.ruler { position: sticky; top: 0; z-index: 1; padding-block-start: 1.25rem; background: var(--paper) }
 .ticks { position: relative; grid-area: track; height: 1.125rem; color: var(--muted-foreground); font-size: 0.75rem }
 .ticks span { position: absolute; translate: -50%; white-space: nowrap }
-.now { position: absolute; left: var(--now); padding-inline: 0.375rem; border-radius: 4px; outline: 4px solid var(--paper); background: var(--foreground); color: var(--paper); translate: -50% }
+.now { position: absolute; bottom: 100%; left: var(--now); padding-inline: 0.375rem; border-radius: 4px; background: var(--foreground); color: var(--paper); translate: -50% }
 
 .journey { border-block-end: 1px solid var(--rule) }
 .label button { height: auto; text-align: start; white-space: normal }
@@ -43,7 +44,7 @@ h2 {
 .totals { grid-area: totals; align-self: center; margin: 0; padding: 0; font-size: 0.8125rem; list-style: none; white-space: nowrap }
 .totals li { margin: 0; color: var(--ink, var(--muted-foreground)) }
 
-.legend { display: flex; flex-wrap: wrap; gap: 0.25rem 1rem; justify-content: center; margin: 0 0 0.75rem; padding: 0; font-size: 0.75rem; list-style: none }
+.legend { display: flex; flex-wrap: wrap; gap: 0.25rem 1rem; justify-content: center; margin: 0 0 0.125rem; padding: 0; font-size: 0.75rem; list-style: none }
 .legend li { display: flex; align-items: center; gap: 0.375rem; margin: 0 }
 .legend i { width: 1.25rem; height: 0.75rem; background: var(--fill) }
 .legend .unsigned { box-shadow: inset 0 -2px var(--ink) }

@@ -14,7 +14,8 @@
   gap: 0.5rem;
   margin-inline-end: auto;
   font-weight: 600;
+  line-height: 1.15;
 }
 
 .top-bar :global(button.ghost) { color: inherit }
-.top-bar :global(button.ghost:hover:enabled) { background: #ffffff22 }
+.top-bar :global(button.ghost:is(:hover:enabled, [aria-expanded="true"])) { background: #ffffff22 }
