@@ -5,7 +5,7 @@ import ../text/clock
 import ../text/entry_lines { Kind, kind_of, tubes_among }
 import ../text/tube_numbers
 import ../text/words
-import ./names { Names, container, spelled }
+import ./names { Names, container, containers, spelled }
 
 // `bags` and `coolers` are what's moved, and `bag` and `cooler` are what it goes into.
 pub data Draft {
@@ -106,17 +106,6 @@ fn Draft.things(self, known: Names) -> List<Thing> {
   }
 
   things
-}
-
-fn containers(typed: [Text], kind: Str, known: [Name]) -> List<Name> {
-  var found = List<Name>()
-  for each_name in typed {
-    if container(each_name, kind, known + found) is some(name) and not found.has(name) {
-      found.push(name)
-    }
-  }
-
-  found
 }
 
 fn Draft.place_name(self, known: Names) -> Name {

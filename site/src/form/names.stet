@@ -53,6 +53,21 @@ pub fn container(typed: Str, kind: Str, known: [Name]) -> Name? {
   if is_mark and not known.has(name) { spelled("{kind} {name.upper_ascii()}", known) } else { name }
 }
 
+// Returns each container once, however many ways it was spelled.
+pub fn containers(typed: [Text], kind: Str, known: [Name]) -> List<Name> {
+  var found = List<Name>()
+  for text in typed {
+    name = container(text, kind, known) else continue
+    if not found.any(other => unicode.name_key(other) == unicode.name_key(name)) {
+      found.push(name)
+    }
+  }
+
+  found
+}
+
+expect containers(["7", "bag 7", " ", "8"], "Bag", []) == ["Bag 7", "Bag 8"]
+
 expect spelled("  cooler   a ", ["Cooler A"]) == "Cooler A"
   and spelled("Cooler B", ["Cooler A"]) == "Cooler B"
 

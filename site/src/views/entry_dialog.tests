@@ -123,3 +123,13 @@ test "an entry is checked against what another tab has saved meanwhile" {
   first.click("Save")
   expect first.texts(css(".alert")) == ["That entry is already in the record."]
 }
+
+test "Enter after a short mark takes that bag, and not a longer name that contains it" {
+  tab = open_with([handover(5, :bag("Bag 11"), "Ben")])
+  tab.click(role(:button, "Handover"))
+  fill(tab, [("Time", "10:00"), ("Place", "Van"), ("Signed for by", "Ben"), ("Bags", "1")])
+  tab.press("enter")
+  expect tab.count(css(".chip")) == 1
+  tab.press_in("Time", "enter")
+  expect sentences(tab)[1] == "Ben signed for Bag 1 at Van."
+}

@@ -4,7 +4,7 @@ import text_search
 import widgets/combobox { Combobox, MultiSelect, Option }
 import ../desk
 import ../form/drafts { Draft, Field, Problem }
-import ../form/names { Names }
+import ../form/names { Names, containers }
 import ../rules/entry { Name, max_days }
 import ../text/tube_numbers
 
@@ -31,7 +31,7 @@ pub view EntryFields(edit draft: Draft, known: Names, problem: Problem?) {
     :repack => {
       <div class="pair">
         <Tubes text={edit @draft.tubes} problem={problem}/>
-        <Several label="Bags" chosen={edit @draft.bags} known={known.bags}/>
+        <Several kind="Bag" chosen={edit @draft.bags} known={known.bags}/>
       </div>
       <Destination draft={edit @draft} known={known} problem={problem}/>
     }
@@ -141,8 +141,8 @@ view Destination(edit draft: Draft, known: Names, problem: Problem?) {
 
 view Load(edit draft: Draft, known: Names, problem: Problem?) {
   <div class="pair">
-    <Several label="Coolers" chosen={edit @draft.coolers} known={known.coolers}/>
-    <Several label="Bags" chosen={edit @draft.bags} known={known.bags}/>
+    <Several kind="Cooler" chosen={edit @draft.coolers} known={known.coolers}/>
+    <Several kind="Bag" chosen={edit @draft.bags} known={known.bags}/>
   </div>
   <Tubes text={edit @draft.tubes} problem={problem}/>
   <small>
@@ -175,6 +175,7 @@ view Typed(field: Field, label: Str, edit text: Text, problem: Problem?, hint: S
   <Labeled field={field} label={label} problem={problem} hint={hint}>
     <input
       id="entry-{field.name}"
+      aria-label={label}
       aria-describedby="note-{field.name}"
       aria-invalid={problem?.field == field}
       autocomplete="off"
@@ -210,19 +211,28 @@ view Named(
   </Labeled>
 }
 
-view Several(label: Str, edit chosen: List<Text>, known: [Name]) {
+view Several(kind: Str, edit chosen: List<Text>, known: [Name]) {
   var search = ""
+  live label = "{kind}s"
+
+  // Enter picks the first option, so that's always just what was typed, and never a near match.
+  live typed = containers([@search], kind, known).map(name => Text(name))
+  live offered = @typed + matching(known, @search).filter(name => not @typed.has(name))
+
+  fn choose(options: [Option]) {
+    @chosen = containers(options.map(option => option.value), kind, known).map(name => Text(name))
+  }
 
   <div class="field">
-    <span aria-hidden="true">{label}</span>
+    <span aria-hidden="true">{@label}</span>
     <MultiSelect
-      aria-label={label}
+      aria-label={@label}
       allows_custom={true}
       no_options=""
       chosen={as_options(@chosen)}
-      options={as_options(matching(known, @search))}
+      options={as_options(@offered)}
       on.search={@search = value}
-      on.change={@chosen = value.map(option => option.value)}
+      on.change={choose(value)}
     />
   </div>
 }
