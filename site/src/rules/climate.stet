@@ -68,22 +68,43 @@ pub spec fn is_vouched_for(
   }
 }
 
+spec fn reads_warm(entry: Entry, cooler: Name, required: Requirement) -> Bool {
+  entry.degrees_in(cooler) is some(degrees) and degrees > required.high
+}
+
+// Whether these are the cooler's nearest readings either side of the minute, and close enough.
+spec fn surround(book: Logbook, cooler: Name, minute: Int, first: Entry, second: Entry) -> Bool {
+  first.degrees_in(cooler) is not none
+    and second.degrees_in(cooler) is not none
+    and first.at <= minute < second.at <= first.at + book.max_gap
+    and every entry in book.entries {
+      if first.at < entry.at < second.at { entry.degrees_in(cooler) is none }
+    }
+}
+
 pub fn condition_in(book: Logbook, cooler: Name, required: Requirement, minute: Int) -> Condition {
   // A minute counts as in range exactly when there's evidence that it was.
   claim (result == :in_range) == is_vouched_for(book, cooler, required, minute)
 
-  // With no reading nearby, it's unknown.
-  claim result == :unknown or any entry in book.entries {
-    entry.degrees_in(cooler) is not none and minute - book.max_gap < entry.at <= minute
+  // Without readings either side, or one at that very minute, it's unknown.
+  claim result == :unknown or any first in book.entries {
+    (first.at == minute and first.degrees_in(cooler) is not none)
+      or any second in book.entries { surround(book, cooler, minute, first, second) }
   }
 
-  // A reading that's too warm is never passed over.
-  claim every entry in book.entries {
-    if entry.at == minute
-        and entry.degrees_in(cooler) is some(degrees)
-        and degrees > required.high {
-      result == :warm
+  // Between two readings, it's warm exactly when one of them is.
+  claim every first in book.entries {
+    every second in book.entries {
+      if surround(book, cooler, minute, first, second) {
+        (result == :warm)
+          == (reads_warm(first, cooler, required) or reads_warm(second, cooler, required))
+      }
     }
+  }
+
+  // A warm reading is never passed over, even if it has no neighbor.
+  claim every entry in book.entries {
+    if entry.at == minute and reads_warm(entry, cooler, required) { result == :warm }
   }
 
   evidence_at(book, cooler, minute).condition(required)

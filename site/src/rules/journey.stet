@@ -43,6 +43,9 @@ pub fn start_of(book: Logbook, tube: Name) -> Minute {
 
 // Returns the arrival, if the laboratory signed for the tube or its container at this very minute.
 pub fn arrival_at(book: Logbook, tube: Name, minute: Minute) -> Arrival? {
+  claim (result is not none)
+    == (whereabouts.of_tube(book, tube, minute).custody is :delivered(_, _, at) and at == minute)
+
   :delivered(place, receiver, at) = whereabouts.of_tube(book, tube, minute).custody else return none
   if at == minute { Arrival { place, receiver, at } } else { none }
 }
@@ -74,6 +77,11 @@ pub fn first_arrival(book: Logbook, tube: Name) -> Arrival? {
 // A tube that hasn't arrived is followed up to the last entry of the whole route.
 pub fn end_of(book: Logbook, tube: Name) -> Minute {
   claim start_of(book, tube) <= result
+  claim if first_arrival(book, tube) is some(arrival) {
+    result == arrival.at
+  } else {
+    every entry in book.entries { entry.at <= result }
+  }
 
   if first_arrival(book, tube) is some(arrival) { return arrival.at }
   book.latest(_ => true)?.at else 0

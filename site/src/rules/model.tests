@@ -7,12 +7,12 @@ import ./receipt { receipt_for }
 import ./stretches { Tally }
 
 // There are few of everything, so that entries often meet.
-type Label = a | b
-type Tick = Int where 0 <= it <= 12
-type Heat = Int where 0 <= it <= 3
-type Kind = tube | bag | cooler
+pub type Label = a | b
+pub type Tick = Int where 0 <= it <= 12
+pub type Heat = Int where 0 <= it <= 3
+pub type Kind = tube | bag | cooler
 
-type Step =
+pub type Step =
   | collect(tube: Label, bag: Label?, cooler: Label?)
   | rebag(tube: Label, bag: Label, cooler: Label?)
   | shift(bag: Label, cooler: Label)
@@ -153,8 +153,12 @@ const backbone: List<Entry> = [
   delivery(11, :cooler("a")),
 ]
 
+pub fn route_from(steps: [(Tick, Step)]) -> Logbook {
+  book_from(steps.map(((at, step)) => entry_for(at, step)) + backbone)
+}
+
 test "the receipt agrees with acting the route out" (steps: List<(Tick, Step)>) {
-  book = book_from(steps.map(((at, step)) => entry_for(at, step)) + backbone)
+  book = route_from(steps)
   receipt = receipt_for(book)
   for entry in book.entries {
     :pickup(slip) = entry.event else continue
@@ -171,7 +175,7 @@ test "the receipt agrees with acting the route out" (steps: List<(Tick, Step)>) 
 }
 
 test "entries that were accepted are accepted backward too" (steps: List<(Tick, Step)>) {
-  book = book_from(steps.map(((at, step)) => entry_for(at, step)) + backbone)
+  book = route_from(steps)
   backward = book_from(book.entries.reversed())
   expect backward.entries.size == book.entries.size
   expect receipt_for(backward).intact == receipt_for(book).intact

@@ -13,8 +13,14 @@ pub fn Stretch.length(self) -> Int { @until - @from }
 
 // `required` is none for a tube that has no pickup slip.
 pub fn state_at(book: Logbook, tube: Name, required: Requirement?, minute: Int) -> State {
-  // Only a cooler has readings, so a tube that's outside one is never counted as cold.
-  claim result.condition == :unknown or (result.place.cooler is not none and required is not none)
+  claim result.place == whereabouts.of_tube(book, tube, minute)
+
+  // Only the readings of the cooler that the tube is in count. Outside one, there's no evidence.
+  claim if result.place.cooler is some(cooler) and required is some(range) {
+    result.condition == climate.condition_in(book, cooler, range, minute)
+  } else {
+    result.condition == :unknown
+  }
 
   place = whereabouts.of_tube(book, tube, minute)
   if place.cooler is some(cooler) and required is some(range) {
@@ -56,6 +62,11 @@ proof fn nothing_changes(
   claim state_at(book, tube, required, minute) == state_at(book, tube, required, from)
 
   whereabouts.same_moves_same_place(book, from, book, minute, tube)
+  if whereabouts.of_tube(book, tube, from).cooler is some(cooler) {
+    prove climate.sample_before(book, cooler, minute) == climate.sample_before(book, cooler, from)
+    prove climate.sample_after(book, cooler, minute) == climate.sample_after(book, cooler, from)
+    prove climate.evidence_at(book, cooler, minute) == climate.evidence_at(book, cooler, from)
+  }
 }
 
 // Whether the stretches follow one another from `start` to `end`, with no gap and no overlap.

@@ -56,18 +56,24 @@ fn custody_of(spot: Spot?) -> Custody {
   if spot is some(:out(custody)) { custody } else { :unrecorded }
 }
 
-// A tube moves with its bag, and with the cooler that holds it or its bag.
+// A tube is wherever its bag is, and that's wherever its cooler is. The outermost has the custody.
 pub proof fn moves_with_its_container(book: Logbook, tube: Name, minute: Int) {
   spec found = of_tube(book, tube, minute)
-  claim if spot_at(book, :tube(tube), minute) is some(:in_bag(bag)) {
-    found.bag == bag
-      and found.cooler == of_bag(book, bag, minute).cooler
-      and found.custody == of_bag(book, bag, minute).custody
+  spec own_spot = spot_at(book, :tube(tube), minute)
+  claim every bag: Name { (found.bag == bag) == (own_spot == Spot.in_bag(bag)) }
+
+  spec next_spot = if found.bag is some(bag) { spot_at(book, :bag(bag), minute) } else { own_spot }
+  claim every cooler: Name {
+    (found.cooler == cooler) == (next_spot == Spot.in_cooler(cooler))
   }
 
-  claim if found.cooler is some(cooler) and spot_at(book, :cooler(cooler), minute) is some(spot) {
-    spot == Spot.out(found.custody)
+  spec last_spot = if found.cooler is some(cooler) {
+    spot_at(book, :cooler(cooler), minute)
+  } else {
+    next_spot
   }
+
+  claim (last_spot else Spot.out(:unrecorded)) == Spot.out(found.custody)
 }
 
 // Whether the same moves have been made by minute `m` in one logbook as by minute `n` in another.
