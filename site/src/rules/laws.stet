@@ -39,11 +39,6 @@ pub proof fn repacking_keeps_warm_time(before: Logbook, after: Logbook, repack: 
     >= so_far.count(state => state.condition == :warm)
 
   spec required = requirement_of(before, tube)
-  prove every entry: Entry {
-    after.entries.has(entry) == (before.entries.has(entry) or entry == repack)
-  }
-
-  prove requirement_of(after, tube) == required and start_of(after, tube) == start
   prove every minute: Minute {
     if minute < repack.at {
       arrival_at(before, tube, minute) == arrival_at(after, tube, minute)
@@ -52,11 +47,10 @@ pub proof fn repacking_keeps_warm_time(before: Logbook, after: Logbook, repack: 
     same_moves_same_place(before, minute, after, minute, tube)
   }
 
+  // The repacking can't bring the delivery to before itself, so those minutes are all still there.
   prove by_then <= end_of(after, tube)
   same_past_same_states(before, after, tube, required, start, by_then)
   range_list_join(start, by_then, end_of(after, tube))
-  prove minutes_of(after, tube)
-    == so_far + states(after, tube, required, by_then, end_of(after, tube))
 }
 
 spec fn have_same_readings(a: Logbook, b: Logbook) -> Bool {
@@ -90,7 +84,4 @@ proof fn same_past_same_states(
 proof fn same_readings_same_evidence(a: Logbook, b: Logbook, cooler: Name, minute: Int) {
   require have_same_readings(a, b)
   claim climate.evidence_at(a, cooler, minute) == climate.evidence_at(b, cooler, minute)
-
-  prove climate.sample_before(a, cooler, minute) == climate.sample_before(b, cooler, minute)
-  prove climate.sample_after(a, cooler, minute) == climate.sample_after(b, cooler, minute)
 }

@@ -76,13 +76,7 @@ pub fn tubes_in(book: Logbook) -> List<Name> {
     if thing is :tube(tube) and not tubes.has(tube) { tubes.push(tube) }
   }
 
-  prove every tube: Name { tubes.count_of(tube) == Int(is_mentioned(book, :tube(tube))) }
-  spec unsorted = tubes
   tubes.sort_by(tube => (tube.size, tube))
-  prove every tube: Name { tubes.count_of(tube) == unsorted.count_of(tube) } by {
-    permutation_count_of(tubes, unsorted, tube)
-  }
-
   tubes
 }
 

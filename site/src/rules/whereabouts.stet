@@ -92,12 +92,5 @@ pub proof fn same_moves_same_place(a: Logbook, m: Int, b: Logbook, n: Int, tube:
   require have_same_moves(a, m, b, n)
   claim of_tube(a, tube, m) == of_tube(b, tube, n)
 
-  prove every thing: Thing { spot_at(a, thing, m) == spot_at(b, thing, n) } by {
-    same_moves_same_spot(a, m, b, n, thing)
-  }
-}
-
-proof fn same_moves_same_spot(a: Logbook, m: Int, b: Logbook, n: Int, thing: Thing) {
-  require have_same_moves(a, m, b, n)
-  claim spot_at(a, thing, m) == spot_at(b, thing, n)
+  prove every thing: Thing { spot_at(a, thing, m) == spot_at(b, thing, n) }
 }
