@@ -70,7 +70,7 @@ pub fn spreadsheet(trips: [Journey]) -> Text {
       line.delivered,
       "{line.warm}",
       "{line.too_cold}",
-      "{line.unknown}",
+      if trip.required is none { "all" } else { "{line.unknown}" },
       "{line.unsigned}",
       line.reasons,
     ])

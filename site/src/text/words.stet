@@ -3,7 +3,7 @@ import ../chart/lanes { signers }
 import ../rules/climate { Condition }
 import ../rules/entry { Degrees, Name, Requirement, Thing }
 import ../rules/journey { Journey }
-import ../rules/receipt { Concern, concerns, doubtful_minutes }
+import ../rules/receipt { Concern, concerns }
 import ./clock
 import ./tube_numbers
 
@@ -52,7 +52,8 @@ pub fn reasons(trip: Journey) -> List<Text> { concerns(trip).map(concern => reas
 
 fn reason(concern: Concern, trip: Journey) -> Text {
   match concern {
-    :no_slip => "It has no pickup slip."
+    :no_slip =>
+      "It has no pickup slip, so all its time before {clock.time(trip.start)} is unknown too."
     :not_delivered => "No delivery is recorded."
     :unsigned => "Nobody had signed for it, {unsigned_times(trip)}."
     :over_allowance => over_allowance(trip)
@@ -74,8 +75,8 @@ fn over_allowance(trip: Journey) -> Text {
     (trip.tally.too_cold, "too cold"),
     (trip.tally.unknown, "unknown"),
   ]
-  named = kinds.filter(kind => kind.0 > 0).map(kind => kind.1).join(" or ")
-  "{doubtful_minutes(trip.tally)} min {named}, with {required.allowance} allowed."
+  parts = kinds.filter(kind => kind.0 > 0).map(kind => "{kind.0} min {kind.1}")
+  "{parts.join(" + ")}, with {required.allowance} allowed."
 }
 
 expect temperature(-18) == "−18 °C"

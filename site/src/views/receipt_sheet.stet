@@ -84,6 +84,7 @@ view Cell(line: Line, field: Text) {
     "picked_up" => "{or_unknown(line.picked_up)} → {or_unknown(line.delivered)}"
     "warm" => <Total minutes={line.warm} class="warm"/>
     "too_cold" => <Total minutes={line.too_cold} class="too_cold"/>
+    "unknown" if line.allowed is none => <span class="total unknown">"all"</span>
     "unknown" => <Total minutes={line.unknown} class="unknown"/>
     "unsigned" => <Total minutes={line.unsigned} class="unsigned"/>
     else => <span class="reasons">{line.reasons}</span>

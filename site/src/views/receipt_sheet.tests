@@ -37,10 +37,11 @@ test "the receipt says what paperwork is missing" {
   ])
   tab.click("Receipt")
   expect tab.texts(css(".reasons")) == [
-    "No delivery is recorded. 15 min too cold or unknown, with 0 allowed.",
-    "It has no pickup slip.",
+    "No delivery is recorded. 10 min too cold + 5 min unknown, with 0 allowed.",
+    "It has no pickup slip, so all its time before 01:15 is unknown too.",
   ]
   expect tab.texts(css(".total.too_cold")) == ["10", "0"]
+  expect tab.texts(css(".total.unknown")) == ["5", "all"]
   expect tab.is_visible("01:00 → ?") and tab.is_visible("? → 01:15")
   expect tab.texts(css(".arrivals li")) == ["Ines received 2 at Lab, 01:15."]
   expect tab.is_visible("Intact: 0 tubes")

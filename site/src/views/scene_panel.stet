@@ -27,7 +27,7 @@ pub view ScenePanel() {
     } else {
       <small>"Under each tube is its warm time so far."</small>
     }
-    <Elsewhere label="Not yet collected" tubes={@scene.waiting}/>
+    <Elsewhere label="Still to come" tubes={@scene.waiting}/>
     <Elsewhere label="Delivered" tubes={@scene.delivered}/>
   </section>
 }

@@ -16,7 +16,7 @@ test "a repacked tube brings its warm minutes along, and adds to them" {
   tab.type("Minute shown", "599")
   expect tab.is_visible(role(:img, "Tube 1044: in range, 15 min warm so far"))
   expect tab.texts(css(".no-cooler .tube-number")) == ["3015", "3016", "3017"]
-  expect tab.texts(css(".elsewhere")) == ["Not yet collected: 4102"]
+  expect tab.texts(css(".elsewhere")) == ["Still to come: 4102"]
   tab.type("Minute shown", "610")
   expect tab.is_visible(role(:img, "Tube 1044: warm, 25 min warm so far"))
 }

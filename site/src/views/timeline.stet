@@ -128,7 +128,11 @@ view Row(company: Company, scale: Axis) {
         }
       </div>
     </Track>
-    <Totals totals={trip.tally}/>
+    if trip.required is none {
+      <p class="totals unknown">"All unknown"</p>
+    } else {
+      <Totals totals={trip.tally}/>
+    }
   </div>
 }
 

@@ -52,3 +52,7 @@ test "a row's lanes show the containers, the temperature and the signatures, eac
 test "an empty record says how to begin" {
   expect open_with([]).is_visible("Start with whichever paper is on top")
 }
+
+test "a tube with no slip isn't shown as having had no warm time" {
+  expect open_with([delivery(60, :tube("1"))]).texts(css(".totals")) == ["All unknown"]
+}
