@@ -52,12 +52,12 @@ pub fn Scale.depth(self, degrees: Degrees) -> F64 {
   (F64((@ceiling - degrees.units) * 100) / F64(@ceiling - @floor)).clamp(0.0, 100.0)
 }
 
-// Returns the readings that get a label, which are at least `spacing` minutes apart.
+// Returns the readings that get a label, which are at least `spacing` minutes apart. Those that are
+// out of range have first pick.
 pub fn Curve.labeled(self, spacing: Int) -> List<Sample> {
   var chosen = List<Sample>()
-  for sample in @samples {
-    if chosen.last() is some(last) and sample.at - last.at < spacing { continue }
-    chosen.push(sample)
+  for sample in @samples.sorted_by(it => @fault(it) is none) {
+    if chosen.all(other => (other.at - sample.at).abs() >= spacing) { chosen.push(sample) }
   }
 
   chosen

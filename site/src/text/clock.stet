@@ -29,11 +29,17 @@ pub fn time(minute: Minute) -> Text {
   if day == 1 { time_of_day(minute) } else { "{time_of_day(minute)} (day {day})" }
 }
 
-pub fn span(from: Minute, until: Minute) -> Text { "{time(from)}–{time(until)}" }
+pub fn span(from: Minute, until: Minute) -> Text {
+  if from / minutes_a_day == until / minutes_a_day { return "{time_of_day(from)}–{time(until)}" }
+  "{time_of_day(from)} (day {from / minutes_a_day + 1}) to {time(until)}"
+}
 
 expect ["8:05", "08.05", "0805", " 805 "].all(typed => parse(typed) == 485)
 expect parse(each("", "8", "85", "8:5", "24:00", "12:60", "-1:00", "8:05pm", "é5", "00805")) is none
 expect time(485) == "08:05" and time(minutes_a_day + 5) == "00:05 (day 2)"
+
+expect span(1500, 1510) == "01:00–01:10 (day 2)"
+  and span(1430, 1445) == "23:50 (day 1) to 00:05 (day 2)"
 
 test "a time reads back as it was written" (minute: Minute) {
   expect parse(time_of_day(minute)) == minute % minutes_a_day

@@ -22,3 +22,13 @@ test "a warm reading is drawn above the range, and a cold one below it" {
   expect tab.bounding_box(css(".sample.warm")).y < band.y
   expect tab.bounding_box(css(".sample.too_cold")).y > band.y + band.height
 }
+
+test "where readings crowd together, the one that's out of range keeps its label" {
+  tab = open_with([
+    pickup(0, ["1"], cooler: "C"),
+    reading(0, "C", 4),
+    reading(2, "C", 11),
+    reading(600, "C", 5),
+  ])
+  expect tab.texts(css(".sample small")) == ["11", "5"]
+}

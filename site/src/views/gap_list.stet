@@ -46,9 +46,9 @@ fn describe(gap: Gap) -> Text {
     :no_slip => "There's no pickup slip, so the required temperature is unknown."
     :stray(stray) => "This is before the pickup or after the delivery. {clock.time(stray.at)}: {sentence(stray.event)}"
     :unsigned(thing, custody, from, until) =>
-      "Nobody had signed for {words.thing(thing)}{whereabouts(custody)}, {period(from, until)}."
-    :no_readings(cooler, from, until) => "No readings vouch for {cooler}, {period(from, until)}."
-    :no_cooler(thing, from, until) => "No cooler held {words.thing(thing)}, {period(from, until)}."
+      "Nobody had signed for {words.thing(thing)}{whereabouts(custody)} {period(from, until)}."
+    :no_readings(cooler, from, until) => "No readings vouch for {cooler} {period(from, until)}."
+    :no_cooler(thing, from, until) => "No cooler held {words.thing(thing)} {period(from, until)}."
     :not_delivered(thing) => "No delivery is recorded for {words.thing(thing)}."
     :never_used(thing, _) => "{words.thing(thing)} never holds a tube. Is its name right?"
   }
@@ -58,7 +58,9 @@ fn whereabouts(custody: Custody) -> Text {
   if custody is :left(place) | :delivered(place, _, _) { " at {place}" } else { "" }
 }
 
-fn period(from: Minute, until: Minute) -> Text { "{clock.span(from, until)} ({until - from} min)" }
+fn period(from: Minute, until: Minute) -> Text {
+  "for {until - from} min, {clock.span(from, until)}"
+}
 
 table remedy(gap: Gap) -> Str {
   :no_slip                       => "Add a pickup slip"

@@ -7,9 +7,9 @@ with test_tabs
 test "each of the example's gaps is listed once, with its tubes" {
   tab = open_tab("/")
   expect tab.texts(css(".gaps .gap")) == [
-    "Nobody had signed for Cooler A at North Depot, 10:40–11:15 (35 min).",
-    "No readings vouch for Dry-ice box, 09:30–11:00 (90 min).",
-    "No cooler held Bag 4, 09:55–10:05 (10 min).",
+    "Nobody had signed for Cooler A at North Depot for 35 min, 10:40–11:15.",
+    "No readings vouch for Dry-ice box for 90 min, 09:30–11:00.",
+    "No cooler held Bag 4 for 10 min, 09:55–10:05.",
   ]
   expect tab.texts(css(".gaps small"))
     == ["Affects tubes 1044, 2207–2208", "Affects tubes 2210–2211", "Affects tubes 3015–3017"]

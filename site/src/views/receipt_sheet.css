@@ -1,5 +1,6 @@
 .receipt-tools, .receipt { width: 100%; max-width: 66rem; margin-inline: auto }
 .receipt-tools { justify-content: end; margin-block-end: 0.75rem }
+.receipt-tools button:not(.primary, :hover) { background: var(--paper); box-shadow: inset 0 0 0 1px var(--rule) }
 
 .receipt {
   display: grid;

@@ -41,7 +41,7 @@ h2 {
 .finish { position: absolute; display: grid; place-items: center; width: 1.25rem; height: 100%; color: var(--primary-text) }
 .finish.open { color: var(--tone) }
 
-.totals { grid-area: totals; align-self: center; margin: 0; padding: 0; font-size: 0.8125rem; list-style: none; white-space: nowrap }
+.totals { grid-area: totals; align-self: center; margin: 0 0 0 0.5rem; padding: 0; font-size: 0.8125rem; list-style: none; white-space: nowrap }
 .totals li { margin: 0; color: var(--ink, var(--muted-foreground)) }
 
 .legend { display: flex; flex-wrap: wrap; gap: 0.25rem 1rem; justify-content: center; margin: 0 0 0.125rem; padding: 0; font-size: 0.75rem; list-style: none }
@@ -51,5 +51,5 @@ h2 {
 
 @media (width <= 40rem) {
   .ticks span:nth-child(even) { display: none }
-  .totals { display: flex; flex-wrap: wrap; justify-content: end; column-gap: 0.625rem; font-size: 0.75rem }
+  .totals { margin: 0; display: flex; flex-wrap: wrap; justify-content: end; column-gap: 0.625rem; font-size: 0.75rem }
 }
