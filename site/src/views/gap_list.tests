@@ -63,3 +63,15 @@ test "complete paperwork has no gaps" {
   ])
   expect tab.is_visible("There are none. Every minute has a signature and a temperature.")
 }
+
+test "readings for a gap on the second day are entered on that day" {
+  tab = open_with([pickup(1500, ["1"], cooler: "Box"), delivery(1530, :cooler("Box"))])
+  tab.click("Add a reading")
+  for time in ["1:00", "1:30"] {
+    tab.type("Time", time)
+    tab.type("Temperature, °C", "4")
+    tab.click("Save and add another")
+  }
+
+  expect verdicts(tab) == ["1", "0"]
+}

@@ -45,3 +45,12 @@ test "a saved record that can't be read is reported" {
   tab.reload()
   expect tab.has_text(css(".banner"), "can't be read")
 }
+
+test "a new record keeps the time allowed between readings" {
+  tab = open_tab("/")
+  tab.click("Start your own record")
+  tab.type("Most minutes between readings", "15")
+  tab.click("Start")
+  tab.click("Receipt")
+  expect tab.has_text(css(".receipt"), "more than 15 minutes apart")
+}

@@ -42,3 +42,11 @@ test "the route plays from the start, pauses, and stops at the end" {
   expect tab.texts(css(".elsewhere"))
     == ["Delivered: 1041–1044, 2207–2208, 2210–2211, 3015–3017, 4102"]
 }
+
+test "a tube is on its way from the minute of its pickup up to that of its delivery" {
+  tab = open_tab("/")
+  for (minute, count) in [(489, 0), (490, 4), (739, 12), (740, 0)] {
+    tab.type("Minute shown", "{minute}")
+    expect tab.count(css(".vial")) == count
+  }
+}

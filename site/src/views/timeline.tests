@@ -56,3 +56,15 @@ test "an empty record says how to begin" {
 test "a tube with no slip isn't shown as having had no warm time" {
   expect open_with([delivery(60, :tube("1"))]).texts(css(".totals")) == ["All unknown"]
 }
+
+test "tubes with the same totals but different journeys get a row each" {
+  tab = open_with([
+    pickup(0, ["1"], bag: "B", cooler: "C"),
+    pickup(0, ["2"], cooler: "C"),
+    reading(0, "C", 1),
+    reading(20, "C", 4),
+  ])
+
+  expect tab.texts(css(".label .tube-number")) == ["1", "2"]
+  expect tab.texts(css(".totals .too_cold")) == ["20 min too cold", "20 min too cold"]
+}
