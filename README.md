@@ -69,13 +69,15 @@ The brief doesn't settle these.
 
 These hold for every record, for calls that return. The claims are in site/src/rules.
 
-- No record contradicts itself in the ways listed under Place, even one that's read from a file. An
-  entry is refused only for those reasons, and a refusal changes nothing.
+- No record contradicts itself in the ways listed under Place, and one that's read from a file is
+  checked for that. An entry that the form has read is refused only for those reasons, and a refusal
+  changes nothing.
 - A thing has one place at each minute, which is the one that its latest entry gave it. A tube has its
   bag's cooler, and its outermost container's custody.
-- A tube's minute counts as in range exactly when its cooler has in-range readings close enough on
-  both sides, with none out of range between them. Between two close readings, it's warm exactly when
-  one of them is. Outside a cooler, or with neither such a pair nor a reading at that minute, it's unknown.
+- For a tube with a slip, a minute counts as in range exactly when its cooler has in-range readings
+  close enough on both sides, with none out of range between them. Between two close neighboring
+  readings, it's warm exactly when one of them is. With no slip, no cooler, or neither such a pair nor
+  a reading at that minute, it's unknown.
 - A journey's stretches cover it with no gap or overlap, and each total is the number of such minutes.
 - Adding a repacking takes away none of the warm minutes that a tube had by then.
 - The order in which the entries were typed changes no minute of any journey.
