@@ -26,8 +26,24 @@ pub spec fn agree(a: Entry, b: Entry) -> Bool {
   has_one_slip and (a.at != b.at or (has_one_spot and has_one_temperature))
 }
 
+// Whether the two entries really are at odds in that way, so that a courier isn't sent to look for
+// the wrong mistake.
+spec fn is_true_of(clash: Clash, a: Entry, b: Entry) -> Bool {
+  match clash {
+    :repeated => a == b
+    :two_spots(thing) => a.at == b.at
+      and a.spot_for(thing) is some(here)
+      and b.spot_for(thing) is some(there)
+      and here != there
+    :two_slips(tube) => a.requirement_for(tube) is not none and b.requirement_for(tube) is not none
+    :two_temperatures(cooler) =>
+      a.at == b.at and a.degrees_in(cooler) is not none and b.degrees_in(cooler) is not none
+  }
+}
+
 pub fn clash_between(a: Entry, b: Entry) -> Clash? {
   claim (result is none) == (a != b and agree(a, b))
+  claim if result is some(clash) { is_true_of(clash, a, b) }
 
   if a == b { return Clash.repeated }
   if a.event is :pickup(slip) {
@@ -94,11 +110,20 @@ pub type Logbook { pub readonly entries: List<Entry>, pub max_gap: Interval = 60
 // Reading one from JSON tests the claim above.
 pub Logbook is Json
 
-pub fn Logbook.new() -> Logbook { Logbook { entries: [] } }
+pub fn Logbook.new() -> Logbook {
+  claim result.entries.is_empty() and result.max_gap == 60
+
+  Logbook { entries: [] }
+}
 
 pub fn Logbook.add(edit self, entry: Entry) {
   claim succeeds == every other in old @entries { other != entry and agree(entry, other) }
   claim if fails { identical(self, old self) } else { @entries == old @entries + [entry] }
+  claim if fails Refusal { clash, other } {
+    @entries.has(other) and is_true_of(clash, entry, other)
+  }
+
+  claim @max_gap == old @max_gap
 
   for other in @entries {
     if clash_between(entry, other) is some(clash) { fail Refusal { clash, other } }
@@ -112,12 +137,21 @@ pub fn Logbook.remove(edit self, entry: Entry) {
     @entries.has(other) == (old @entries.has(other) and other != entry)
   }
 
+  claim @max_gap == old @max_gap
+
   if @entries.find(entry) is some(at) { _ = @entries.remove(at) }
 }
 
 // If the correction is refused, the entry that it was meant to replace stays.
 pub fn Logbook.correct(edit self, wrong: Entry, right: Entry) {
+  claim succeeds
+    == every other in old @entries { other == wrong or (other != right and agree(right, other)) }
   claim if fails { identical(self, old self) }
+  claim if fails Refusal { clash, other } {
+    @entries.has(other) and other != wrong and is_true_of(clash, right, other)
+  }
+
+  claim @max_gap == old @max_gap
   claim if succeeds {
     every other: Entry {
       @entries.has(other) == (other == right or (old @entries.has(other) and other != wrong))

@@ -1,6 +1,6 @@
 import test_tabs { BrowserTab, css, in_row, open_tab, role }
 import ../browsing { open_with, verdicts }
-import ../rules/paperwork { handover, reading }
+import ../rules/paperwork { delivery, handover, pickup, reading }
 
 with test_tabs
 
@@ -132,4 +132,29 @@ test "Enter after a short mark takes that bag, and not a longer name that contai
   expect tab.count(css(".chip")) == 1
   tab.press_in("Time", "enter")
   expect sentences(tab)[1] == "Ben signed for Bag 1 at Van."
+}
+
+// The readings are 40 minutes apart, so a limit that went back to 60 would make the tube intact.
+test "a stricter limit between readings outlasts adding, correcting, removing and a reload" {
+  tab = open_with([
+    pickup(60, ["1"], cooler: "Box"),
+    reading(60, "Box", 4),
+    reading(100, "Box", 4),
+    delivery(100, :cooler("Box")),
+  ])
+  expect verdicts(tab) == ["1", "0"]
+  tab.click("Route details")
+  tab.type("Most minutes between readings", "30")
+  tab.click("Save")
+  expect verdicts(tab) == ["0", "1"]
+
+  add(tab, "Reading", [("Time", "5:00"), ("Cooler", "Box"), ("Temperature, °C", "45")])
+  expect sentences(tab).last() == "Box read 45 °C." and verdicts(tab) == ["0", "1"]
+  tab.click(in_row("05:00", "Correct"))
+  tab.type("Temperature, °C", "4.5")
+  tab.click("Save")
+  expect sentences(tab).last() == "Box read 4.5 °C." and verdicts(tab) == ["0", "1"]
+  tab.click(in_row("05:00", "Remove"))
+  tab.reload()
+  expect sentences(tab).size == 4 and verdicts(tab) == ["0", "1"]
 }
