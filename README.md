@@ -36,6 +36,15 @@ put it, and moves with whatever contains it. An entry is refused if it would put
 in one minute, give a cooler two readings in one minute, give a tube a second pickup slip, or repeat
 another entry.
 
+**What each entry moves.** Anything that isn't listed here stays where it was.
+
+| Entry | What it moves |
+|-|-|
+| Pickup slip | Its tubes go into its bag, or else its cooler, and its bag goes into its cooler. The outermost of these is then in the courier's hands, so a bag with no cooler is taken out of any cooler, with the tubes that were already in it. |
+| Repacking | Its tubes go into the bag that it fills, or else its cooler. That bag and any others go into its cooler, or stay where they were if it names none. It signs for nothing. |
+| Handover, delivery | Each thing that it names is taken out of its container, even if that container is named too. |
+| Reading | Nothing. |
+
 **Custody.** Whoever signed for the outermost container has signed for all that's in it. A pickup
 slip signs for the bag and the cooler that it names. A minute is unsigned if that container was left
 without a signature, if no entry accounts for it, or if it had already been delivered.
@@ -59,6 +68,9 @@ The brief doesn't settle these.
 
 - The allowance starts at 0 minutes, so one doubtful minute refers a tube. If a slip allows more, a
   tube can be intact with some unknown minutes, which the receipt still shows.
+- A slip that adds tubes to a bag has to name the bag's cooler too, and a handover should name only
+  what's outermost. Otherwise the bag counts as taken out, and its time is unknown until it's repacked.
+  The form says so. Guessing that it stayed in could count warm time as cold.
 - The allowance is in minutes alone, however far outside the range the cooler was.
 - The 60 minutes between readings, and the ranges for Chilled, Frozen and Room temperature, are only
   starting values.

@@ -128,10 +128,17 @@ fn listed(tubes: [Name], bags: [Name], bag: Name?, cooler: Name?) -> List<Thing>
 
 // Returns what this entry requires of a tube, if it's that tube's pickup slip.
 pub fn Entry.requirement_for(self, tube: Name) -> Requirement? {
+  claim (result is not none) == (@event is :pickup(slip) and slip.tubes.has(tube))
+  claim if result is some(required) { @event is :pickup(slip) and required == slip.requirement }
+
   if @event is :pickup(pickup) and pickup.tubes.has(tube) { pickup.requirement } else { none }
 }
 
 // Returns the temperature, if this entry is a reading of that cooler.
 pub fn Entry.degrees_in(self, cooler: Name) -> Degrees? {
+  claim every degrees: Degrees {
+    (result == degrees) == (@event == Event.reading(Reading { cooler, degrees }))
+  }
+
   if @event is :reading(reading) and reading.cooler == cooler { reading.degrees } else { none }
 }

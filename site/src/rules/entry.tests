@@ -21,6 +21,15 @@ test "repacking leaves the outermost container where it was" {
   expect move_tube(0, "1", bag: "B", cooler: "C").spot_for(:bag("B")) == Spot.in_cooler("C")
 }
 
+test "one repacking moves all of its tubes and all of its bags" {
+  both = Entry {
+    at: 0,
+    event: :repack(Repack { tubes: ["1", "2"], bags: ["A", "B"], cooler: "C" }),
+  }
+
+  expect both.spot_for(each(:tube("1"), :tube("2"), :bag("A"), :bag("B"))) == Spot.in_cooler("C")
+}
+
 test "a handover with no signature leaves the thing with nobody" {
   expect handover(0, :cooler("C"), none).spot_for(:cooler("C")) == Spot.out(:left("Depot"))
 }

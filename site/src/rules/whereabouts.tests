@@ -1,3 +1,4 @@
+import ./entry { Handover }
 import ./paperwork { book_of, delivery, handover, move_bag, move_tube, pickup }
 
 const with_maya = Custody.signed("Clinic", "Maya")
@@ -37,4 +38,22 @@ test "nobody has signed for a cooler that no entry accounts for" {
 test "the laboratory's signature doesn't cover what goes into a cooler later" {
   book = book_of([delivery(5, :cooler("C")), pickup(10, ["1"]), move_tube(20, "1", cooler: "C")])
   expect not of_tube(book, "1", 20).is_signed_for()
+}
+
+// Returns where tube 1 is after this entry. Until then it's in bag B, in cooler C.
+fn place_after(next: Entry) -> Whereabouts {
+  of_tube(book_of([pickup(10, ["1"], bag: "B", cooler: "C"), next]), "1", next.at)
+}
+
+test "a slip that names a bag and no cooler takes that bag out, and a repacking leaves it in" {
+  in_cooler = Whereabouts { bag: "B", cooler: "C", custody: with_maya }
+  expect place_after(pickup(20, ["2"], bag: "B")) == Whereabouts { bag: "B", custody: with_maya }
+  expect place_after(pickup(20, ["2"], bag: "B", cooler: "C")) == in_cooler
+  expect place_after(move_tube(20, "2", bag: "B")) == in_cooler
+}
+
+test "a handover takes out a bag that it names, even if it names the cooler too" {
+  both = Handover { things: [:cooler("C"), :bag("B")], place: "Depot", signer: "Ben" }
+  expect place_after(Entry { at: 20, event: :handover(both) })
+    == Whereabouts { bag: "B", custody: :signed("Depot", "Ben") }
 }

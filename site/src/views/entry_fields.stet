@@ -26,6 +26,9 @@ pub view EntryFields(edit draft: Draft, known: Names, problem: Problem?) {
       <Tubes text={edit @draft.tubes} problem={problem}/>
       <Limits draft={edit @draft} problem={problem}/>
       <Destination draft={edit @draft} known={known} problem={problem}/>
+      <small>
+        "If the bag is already in a cooler, name that too, or the bag counts as taken out."
+      </small>
       <Signature draft={edit @draft} known={known} problem={problem} label="Collected by"/>
     }
     :repack => {
