@@ -33,6 +33,15 @@ pub fn requirement_of(book: Logbook, tube: Name) -> Requirement? {
 // A journey starts at the pickup. Without a slip, it starts when the tube is first heard of.
 pub fn start_of(book: Logbook, tube: Name) -> Minute {
   claim every entry in book.entries { entry.requirement_for(tube) is none or entry.at == result }
+  claim if requirement_of(book, tube) is none {
+    every entry in book.entries {
+      if entry.spot_for(:tube(tube)) is not none {
+        result <= entry.at and any first in book.entries {
+          first.spot_for(:tube(tube)) is not none and first.at == result
+        }
+      }
+    }
+  }
 
   if book.earliest(entry => entry.requirement_for(tube) is not none) is some(slip) {
     return slip.at
@@ -45,6 +54,11 @@ pub fn start_of(book: Logbook, tube: Name) -> Minute {
 pub fn arrival_at(book: Logbook, tube: Name, minute: Minute) -> Arrival? {
   claim (result is not none)
     == (whereabouts.of_tube(book, tube, minute).custody is :delivered(_, _, at) and at == minute)
+  claim if result is some(found) {
+    found.at == minute
+      and whereabouts.of_tube(book, tube, minute).custody
+        == Custody.delivered(found.place, found.receiver, minute)
+  }
 
   :delivered(place, receiver, at) = whereabouts.of_tube(book, tube, minute).custody else return none
   if at == minute { Arrival { place, receiver, at } } else { none }
@@ -83,6 +97,9 @@ pub fn end_of(book: Logbook, tube: Name) -> Minute {
     every entry in book.entries { entry.at <= result }
   }
 
+  // No minutes are made up after the paperwork has run out.
+  claim book.entries.is_empty() or any entry in book.entries { entry.at == result }
+
   if first_arrival(book, tube) is some(arrival) { return arrival.at }
   book.latest(_ => true)?.at else 0
 }
@@ -101,6 +118,13 @@ pub fn journey_of(book: Logbook, tube: Name) -> Journey {
   claim is_count_of(result.tally, minutes_of(book, tube))
   claim result.strays.is_empty() == every entry in book.entries {
     entry.spot_for(:tube(tube)) is none or result.start <= entry.at <= result.end
+  }
+
+  claim every entry: Entry {
+    result.strays.has(entry)
+      == (book.entries.has(entry)
+        and entry.spot_for(:tube(tube)) is not none
+        and (entry.at < result.start or entry.at > result.end))
   }
 
   (required, start, end) = (requirement_of(book, tube), start_of(book, tube), end_of(book, tube))

@@ -48,6 +48,13 @@ test "a tube with no slip starts where it's first heard of" {
   expect journey.required is none and (journey.start, journey.end) == (25, 40)
 }
 
+test "a tube with no slip starts at the first of the entries that move it" {
+  moves = [move_tube(30, "1", bag: "B"), handover(10, :tube("1"), none), delivery(40, :tube("1"))]
+  journey = journey_of(book_of(moves), "1")
+  expect (journey.start, journey.end, journey.tally.unsigned) == (10, 40, 30)
+  expect journey.strays.is_empty()
+}
+
 test "entries that move a tube outside its journey are strays" {
   (early, late) = (move_tube(5, "1", bag: "B"), handover(50, :tube("1"), "Ben"))
   book = book_of([early, pickup(10, ["1"]), delivery(40, :tube("1")), late])

@@ -1,5 +1,6 @@
 // Proofs of what each kind of entry moves, which every other proof starts from. Nothing here runs.
-import ./entry { Entry, Minute, Name, Thing }
+import ./entry { Entry, Minute, Name, Spot, Thing }
+import ./journey { first_arrival, start_of }
 import ./logbook { Logbook }
 import ./whereabouts { Whereabouts, of_bag, of_tube, spot_at }
 
@@ -128,4 +129,31 @@ spec fn is_signed_by(entry: Entry, person: Name) -> Bool {
     :handover(given) => given.signer == person
     else => false
   }
+}
+
+// A tube has arrived only if a delivery names it, or what it was in, and that delivery gives the
+// receipt its place, its receiver and its time.
+pub proof fn no_arrival_is_invented(book: Logbook, tube: Name) {
+  claim if first_arrival(book, tube) is some(arrival) {
+    any entry in book.entries {
+      entry.event is :delivery(given)
+        and (given.place, given.receiver, entry.at) == (arrival.place, arrival.receiver, arrival.at)
+        and given.things.has(outermost(tube, of_tube(book, tube, entry.at)))
+    }
+  }
+
+  if first_arrival(book, tube) is some(arrival) {
+    spec carrier = outermost(tube, of_tube(book, tube, arrival.at))
+    spec received = Spot.out(:delivered(arrival.place, arrival.receiver, arrival.at))
+    prove spot_at(book, carrier, arrival.at) == received
+    prove any entry in book.entries { entry.spot_for(carrier) == received }
+  }
+}
+
+// A journey goes on past no delivery of the tube, or of what it was in.
+pub proof fn no_delivery_is_missed(book: Logbook, tube: Name, entry: Entry) {
+  require book.entries.has(entry) and start_of(book, tube) <= entry.at
+  require entry.event is :delivery(given)
+    and given.things.has(outermost(tube, of_tube(book, tube, entry.at)))
+  claim first_arrival(book, tube) is some(arrival) and arrival.at <= entry.at
 }
