@@ -72,6 +72,10 @@ spec fn reads_warm(entry: Entry, cooler: Name, required: Requirement) -> Bool {
   entry.degrees_in(cooler) is some(degrees) and degrees > required.high
 }
 
+spec fn reads_cold(entry: Entry, cooler: Name, required: Requirement) -> Bool {
+  entry.degrees_in(cooler) is some(degrees) and degrees < required.low
+}
+
 // Whether these are the cooler's nearest readings either side of the minute, and close enough.
 spec fn surround(book: Logbook, cooler: Name, minute: Int, first: Entry, second: Entry) -> Bool {
   first.degrees_in(cooler) is not none
@@ -80,6 +84,12 @@ spec fn surround(book: Logbook, cooler: Name, minute: Int, first: Entry, second:
     and every entry in book.entries {
       if first.at < entry.at < second.at { entry.degrees_in(cooler) is none }
     }
+}
+
+spec fn is_lone(book: Logbook, cooler: Name, reading: Entry) -> Bool {
+  reading.degrees_in(cooler) is not none and every entry in book.entries {
+    if reading.at < entry.at <= reading.at + book.max_gap { entry.degrees_in(cooler) is none }
+  }
 }
 
 pub fn condition_in(book: Logbook, cooler: Name, required: Requirement, minute: Int) -> Condition {
@@ -102,9 +112,29 @@ pub fn condition_in(book: Logbook, cooler: Name, required: Requirement, minute: 
     }
   }
 
+  // And it's too cold exactly when one of them is, and neither is warm.
+  claim every first in book.entries {
+    every second in book.entries {
+      if surround(book, cooler, minute, first, second) {
+        (result == :too_cold)
+          == (result != :warm
+            and (reads_cold(first, cooler, required) or reads_cold(second, cooler, required)))
+      }
+    }
+  }
+
   // A warm reading is never passed over, even if it has no neighbor.
   claim every entry in book.entries {
     if entry.at == minute and reads_warm(entry, cooler, required) { result == :warm }
+  }
+
+  // A reading with no close one after it counts against its own minute, but never for it.
+  claim every entry in book.entries {
+    if entry.at == minute and is_lone(book, cooler, entry) {
+      (result == :warm) == reads_warm(entry, cooler, required)
+        and (result == :too_cold) == reads_cold(entry, cooler, required)
+        and result != :in_range
+    }
   }
 
   evidence_at(book, cooler, minute).condition(required)

@@ -1,9 +1,12 @@
 // Proofs that compare two logbooks. Nothing here runs.
-import ./climate
+import ./climate { Condition, condition_in }
 import ./entry { Entry, Minute, Name, Requirement }
-import ./journey { arrival_at, end_of, first_arrival, minutes_of, requirement_of, start_of }
+import ./journey {
+  arrival_at, end_of, first_arrival, journey_of, minutes_of, requirement_of, start_of,
+}
 import ./logbook { Logbook }
-import ./stretches { state_at, states }
+import ./receipt { doubtful_minutes, is_intact, is_mentioned }
+import ./stretches { State, state_at, states }
 import ./whereabouts { have_same_moves, same_moves_same_place }
 
 // The order in which entries are typed changes no minute of any journey.
@@ -27,30 +30,91 @@ pub proof fn order_is_irrelevant(a: Logbook, b: Logbook, tube: Name) {
   same_past_same_states(a, b, tube, requirement_of(a, tube), start_of(a, tube), end_of(a, tube))
 }
 
-// Whenever and wherever anything is repacked, a tube keeps every warm minute that it had by then.
-pub proof fn repacking_keeps_warm_time(before: Logbook, after: Logbook, repack: Entry, tube: Name) {
-  require after.entries == before.entries + [repack] and after.max_gap == before.max_gap
-  require repack.event is :repack(_) and requirement_of(before, tube) is not none
+// The tube's state in each minute of its journey before this one.
+spec fn minutes_before(book: Logbook, tube: Name, minute: Minute) -> [State] {
+  start = start_of(book, tube)
+  states(book, tube, requirement_of(book, tube), start, max(start, min(minute, end_of(book, tube))))
+}
+
+spec fn adds_repacking(before: Logbook, after: Logbook, repack: Entry) -> Bool {
+  repack.event is :repack(_)
+    and after.entries == before.entries + [repack]
+    and after.max_gap == before.max_gap
+}
+
+// Whenever and wherever anything is repacked, a tube keeps every warm, too cold, unknown and
+// unsigned minute that it had by then.
+pub proof fn repacking_keeps_the_past(before: Logbook, after: Logbook, repack: Entry, tube: Name) {
+  require adds_repacking(before, after, repack) and is_mentioned(before, :tube(tube))
+
+  spec so_far = minutes_before(before, tube, repack.at)
+  spec all = minutes_of(after, tube)
+  claim so_far.size <= all.size and all[..so_far.size] == so_far
+  claim every kind: Condition {
+    all.count(state => state.condition == kind) >= so_far.count(state => state.condition == kind)
+  }
+
+  claim all.count(state => not state.place.is_signed_for())
+    >= so_far.count(state => not state.place.is_signed_for())
 
   spec start = start_of(before, tube)
   spec by_then = max(start, min(repack.at, end_of(before, tube)))
-  spec so_far = states(before, tube, requirement_of(before, tube), start, by_then)
-  claim minutes_of(after, tube).count(state => state.condition == :warm)
-    >= so_far.count(state => state.condition == :warm)
-
   spec required = requirement_of(before, tube)
-  prove every minute: Minute {
-    if minute < repack.at {
-      arrival_at(before, tube, minute) == arrival_at(after, tube, minute)
+  if start < by_then {
+    prove requirement_of(after, tube) == required
+    prove start_of(after, tube) == start
+    prove every minute: Minute {
+      if minute < repack.at {
+        arrival_at(before, tube, minute) == arrival_at(after, tube, minute)
+      }
+    } by {
+      same_moves_same_place(before, minute, after, minute, tube)
     }
-  } by {
-    same_moves_same_place(before, minute, after, minute, tube)
+
+    // The repacking can't bring the delivery to before itself, so those minutes are all still
+    // there.
+    prove by_then <= end_of(after, tube)
+    same_past_same_states(before, after, tube, required, start, by_then)
+    range_list_join(start, by_then, end_of(after, tube))
+    prove all == so_far + states(after, tube, required, by_then, end_of(after, tube))
+  }
+}
+
+// A tube that has used up its allowance, or gone unsigned, can't be made intact by repacking it.
+pub proof fn repacking_rescues_no_tube(before: Logbook, after: Logbook, repack: Entry, tube: Name) {
+  require adds_repacking(before, after, repack)
+
+  spec so_far = minutes_before(before, tube, repack.at)
+  claim if is_intact(journey_of(after, tube)) {
+    requirement_of(before, tube) is some(required)
+      and so_far.count(state => state.condition != :in_range) <= required.allowance
+      and so_far.all(state => state.place.is_signed_for())
   }
 
-  // The repacking can't bring the delivery to before itself, so those minutes are all still there.
-  prove by_then <= end_of(after, tube)
-  same_past_same_states(before, after, tube, required, start, by_then)
-  range_list_join(start, by_then, end_of(after, tube))
+  prove requirement_of(after, tube) == requirement_of(before, tube)
+  if requirement_of(before, tube) is not none {
+    repacking_keeps_the_past(before, after, repack, tube)
+    spec all = minutes_of(after, tube)
+    prove all == so_far + all[so_far.size..]
+    prove doubtful_minutes(journey_of(after, tube).tally)
+      == all.count(state => state.condition != :in_range)
+    prove (journey_of(after, tube).tally.unsigned == 0)
+      == all.all(state => state.place.is_signed_for())
+  }
+}
+
+// Asking for closer readings can only take minutes out of range, and never put one in.
+pub proof fn a_stricter_limit_vouches_for_no_more(
+  strict: Logbook,
+  lax: Logbook,
+  cooler: Name,
+  required: Requirement,
+  minute: Minute,
+) {
+  require strict.entries == lax.entries and strict.max_gap <= lax.max_gap
+  claim if condition_in(strict, cooler, required, minute) == :in_range {
+    condition_in(lax, cooler, required, minute) == :in_range
+  }
 }
 
 spec fn have_same_readings(a: Logbook, b: Logbook) -> Bool {
