@@ -49,6 +49,33 @@ spec fn deserves_trust(book: Logbook, tube: Name) -> Bool {
     }
 }
 
+// What each reason tells the laboratory, said in the same terms.
+spec fn is_true_of(concern: Concern, book: Logbook, tube: Name) -> Bool {
+  minutes = minutes_of(book, tube)
+  match concern {
+    :no_slip => every entry in book.entries { entry.requirement_for(tube) is none }
+    :not_delivered => first_arrival(book, tube) is none
+    :unsigned => not minutes.all(state => state.place.custody is :signed(_, _))
+    :over_allowance => requirement_of(book, tube) is some(required)
+      and minutes.count(state => state.condition != :in_range) > required.allowance
+    :stray_entry => any entry in book.entries {
+      entry.spot_for(:tube(tube)) is not none
+        and (entry.at < start_of(book, tube) or entry.at > end_of(book, tube))
+    }
+  }
+}
+
+// The laboratory gets every reason that applies to a tube, once each, and no other.
+pub proof fn reasons_are_exact(book: Logbook, tube: Name, concern: Concern) {
+  claim concerns(journey_of(book, tube)).count_of(concern) == Int(is_true_of(concern, book, tube))
+
+  spec trip = journey_of(book, tube)
+  spec minutes = minutes_of(book, tube)
+  prove doubtful_minutes(trip.tally) == minutes.count(state => state.condition != :in_range)
+  prove (trip.tally.unsigned == 0) == minutes.all(state => state.place.custody is :signed(_, _))
+  prove applies(concern, trip) == is_true_of(concern, book, tube)
+}
+
 pub spec fn is_mentioned(book: Logbook, thing: Thing) -> Bool {
   any entry in book.entries { entry.spot_for(thing) is not none }
 }
@@ -95,6 +122,9 @@ pub fn receipt_for(book: Logbook) -> Receipt {
   claim every trip in result.intact + result.referred {
     is_count_of(trip.tally, minutes_of(book, trip.tube))
   }
+
+  // So all that's proved of a journey holds of those on the receipt.
+  claim every trip in result.intact + result.referred { trip == journey_of(book, trip.tube) }
 
   var receipt = Receipt { intact: [], referred: [] }
   tubes = tubes_in(book)

@@ -31,6 +31,15 @@ test "missing and impossible paperwork goes to the laboratory" {
   expect concerns(journey_of(book_of([pickup(5, ["1"])]), "1")) == [:not_delivered]
 }
 
+test "a tube with several things wrong is given all of those reasons" {
+  (early, left) = (handover(5, :tube("1"), "Ben"), handover(20, :tube("1"), none))
+  book = book_of([early, pickup(10, ["1"]), left, reading(30, "C", 4)])
+  expect concerns(journey_of(book, "1"))
+    == [:not_delivered, :unsigned, :over_allowance, :stray_entry]
+  expect concerns(journey_of(book_of([left, reading(30, "C", 4)]), "1"))
+    == [:no_slip, :not_delivered, :unsigned]
+}
+
 test "the receipt lists each tube once, in numerical order" {
   receipt = receipt_for(book_of([
     pickup(0, ["10", "9"], cooler: "C", allowance: 30),
