@@ -1,8 +1,8 @@
-import ../rules/model { Step, Tick, route_from }
+import ../rules/routes { Route }
 import ../rules/receipt { receipt_for }
 
-test "the gaps account for every unsigned and unknown minute" (steps: List<(Tick, Step)>) {
-  book = route_from(steps)
+test "the gaps account for every unsigned and unknown minute" (route: Route) {
+  book = route.book()
   found = receipt_for(book)
   trips = found.intact + found.referred
   for trip in trips {

@@ -1,8 +1,8 @@
-import ../rules/model { Step, Tick, route_from }
+import ../rules/routes { Route, Tick }
 import ../rules/receipt { receipt_for, tubes_in }
 
-test "a scene shows each tube in exactly one place" (steps: List<(Tick, Step)>, minute: Tick) {
-  book = route_from(steps)
+test "a scene shows each tube in exactly one place" (route: Route, minute: Tick) {
+  book = route.book()
   found = receipt_for(book)
   scene = scene_at(book, found.intact + found.referred, minute)
 
@@ -16,8 +16,8 @@ test "a scene shows each tube in exactly one place" (steps: List<(Tick, Step)>, 
   expect shown.sorted() == tubes_in(book)
 }
 
-test "the running warm time never falls, and ends at the receipt's" (steps: List<(Tick, Step)>) {
-  found = receipt_for(route_from(steps))
+test "the running warm time never falls, and ends at the receipt's" (route: Route) {
+  found = receipt_for(route.book())
   for trip in found.intact + found.referred {
     for minute in 0..trip.end {
       expect 0 <= warm_by(trip, minute + 1) - warm_by(trip, minute) <= 1

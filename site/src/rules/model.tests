@@ -1,96 +1,93 @@
 // Acts a route out minute by minute, as one might with boxes on a table, and compares the receipt
-// with what that shows. It shares only the types of the entries with the code that it checks.
-import ./entry { Degrees, Entry, Event, Thing }
-import ./logbook { Logbook }
-import ./paperwork { delivery, handover, move_bag, move_tube, pickup, reading }
-import ./receipt { receipt_for }
-import ./stretches { Tally }
+// with what that shows. It shares only types with the code that it checks.
+import ./climate { Condition }
+import ./entry { Custody, Degrees, Entry, Name, Requirement, Thing }
+import ./journey { Arrival }
+import ./receipt { Concern, concerns, receipt_for }
+import ./routes { Route, book_from }
+import ./stretches { State, Tally }
+import ./whereabouts { Whereabouts }
 
-// There are few of everything, so that entries often meet.
-pub type Label = a | b
-pub type Tick = Int where 0 <= it <= 12
-pub type Heat = Int where 0 <= it <= 3
-pub type Kind = tube | bag | cooler
-
-pub type Step =
-  | collect(tube: Label, bag: Label?, cooler: Label?)
-  | rebag(tube: Label, bag: Label, cooler: Label?)
-  | shift(bag: Label, cooler: Label)
-  | pass(Kind, Label, is_signed: Bool)
-  | deliver(Kind, Label)
-  | measure(cooler: Label, Heat)
-
-const heats: [Degrees; 4] = [2, 8, 8.1, 1.9]
-const max_gap = 5
-
-fn thing(kind: Kind, label: Label) -> Thing {
-  match kind {
-    :tube => :tube(label.name)
-    :bag => :bag(label.name)
-    :cooler => :cooler(label.name)
-  }
-}
-
-fn name_of(label: Label?) -> Text? { Text((try label).name) }
-
-fn entry_for(at: Tick, step: Step) -> Entry {
-  match step {
-    :collect(tube, bag, cooler) =>
-      pickup(at, [tube.name], bag: name_of(bag), cooler: name_of(cooler), allowance: 3)
-    :rebag(tube, bag, cooler) =>
-      move_tube(at, tube.name, bag: name_of(bag), cooler: name_of(cooler))
-    :shift(bag, cooler) => move_bag(at, bag.name, cooler.name)
-    :pass(kind, label, true) => handover(at, thing(kind, label), "Ben")
-    :pass(kind, label, false) => handover(at, thing(kind, label), none)
-    :deliver(kind, label) => delivery(at, thing(kind, label))
-    :measure(cooler, heat) => reading(at, cooler.name, heats[heat])
-  }
-}
-
-type Table { inside: Map<Thing, Thing> = Map(), signed: Set<Thing> = Set() }
-
-fn Table.set_down(edit self, it: Thing, is_signed: Bool) {
-  _ = @inside.swap_remove(it)
-  if is_signed { _ = @signed.add(it) } else { _ = @signed.swap_remove(it) }
-}
+type Position = inside(Thing) | held(Custody)
+type Table { positions: Map<Thing, Position> = Map() }
 
 // Puts each thing in the next, and returns the outermost.
-fn Table.nest(edit self, first: Thing, bag: Text?, cooler: Text?) -> Thing {
+fn Table.nest(edit self, first: Thing, bag: Name?, cooler: Name?) -> Thing {
   var held = first
   for container in [bag.map(it => Thing.bag(it)), cooler.map(it => Thing.cooler(it))] {
     outer = container else continue
-    @inside[held] = outer
+    @positions[held] = :inside(outer)
     held = outer
   }
 
   held
 }
 
-fn Table.act(edit self, event: Event) {
-  match event {
-    :pickup(slip) => {
-      outermost = @nest(:tube(slip.tubes[0]), slip.bag, slip.cooler)
-      @set_down(outermost, true)
+fn Table.set_down(edit self, things: [Thing], custody: Custody) {
+  for thing in things { @positions[thing] = :held(custody) }
+}
+
+fn Table.act(edit self, entry: Entry) {
+  match entry.event {
+    :pickup(slip) => for tube in slip.tubes {
+      outermost = @nest(:tube(tube), slip.bag, slip.cooler)
+      @set_down([outermost], :signed(slip.place, slip.courier))
     }
     :repack(repack) => {
       for tube in repack.tubes { _ = @nest(:tube(tube), repack.bag, repack.cooler) }
       for bag in repack.bags { _ = @nest(:bag(bag), none, repack.cooler) }
+      if repack.bag is some(bag) { _ = @nest(:bag(bag), none, repack.cooler) }
     }
-    :handover(given) => @set_down(given.things[0], given.signer is not none)
-    :delivery(given) => @set_down(given.things[0], false)
+    :handover(given) => match given.signer {
+      some(person) => @set_down(given.things, :signed(given.place, person))
+      none => @set_down(given.things, :left(given.place))
+    }
+    :delivery(given) => @set_down(given.things, :delivered(given.place, given.receiver, entry.at))
     :reading(_) => {}
   }
 }
 
-fn Table.outermost(self, it: Thing) -> Thing { @outermost(@inside.get(it) else return it) }
+// Works outward from a tube, and returns what it finds with the outermost thing.
+fn Table.look_up(self, tube: Name) -> (Whereabouts, Thing) {
+  var found = Whereabouts {}, thing = Thing.tube(tube)
+  while @positions.get(thing) is some(:inside(outer)) {
+    if outer is :bag(name) { found.bag = name }
+    if outer is :cooler(name) { found.cooler = name }
+    thing = outer
+  }
+
+  if @positions.get(thing) is some(:held(custody)) { found.custody = custody }
+  (found, thing)
+}
+
+// Returns what an entry does to an empty table.
+fn effect_of(entry: Entry) -> Map<Thing, Position> {
+  var table = Table {}
+  table.act(entry)
+  table.positions
+}
+
+fn contradict(a: Entry, b: Entry) -> Bool {
+  match (a.event, b.event) {
+    (:pickup(x), :pickup(y)) if x.tubes.any(tube => y.tubes.has(tube)) => true
+    (:reading(x), :reading(y)) => x.cooler == y.cooler and a.at == b.at
+    _ => a == b
+      or (a.at == b.at
+        and effect_of(a)
+          .any((thing, here) => effect_of(b).get(thing) is some(there) and here != there))
+  }
+}
 
 // Returns the temperatures that bear on a minute in a cooler, and whether they surround it.
-fn temperatures(entries: [Entry], outermost: Thing, minute: Int) -> (List<Degrees>, Bool) {
+fn temperatures(
+  entries: [Entry],
+  max_gap: Int,
+  cooler: Name?,
+  minute: Int,
+) -> (List<Degrees>, Bool) {
   var log = List<(Int, Degrees)>()
   for entry in entries.sorted_by(it => it.at) {
-    if entry.event is :reading(it) and outermost == Thing.cooler(it.cooler) {
-      log.push((entry.at, it.degrees))
-    }
+    if entry.event is :reading(it) and cooler == it.cooler { log.push((entry.at, it.degrees)) }
   }
 
   for i in 1..max(log.size, 1) {
@@ -101,82 +98,127 @@ fn temperatures(entries: [Entry], outermost: Thing, minute: Int) -> (List<Degree
   (log.filter(it => it.0 == minute).map(it => it.1), false)
 }
 
-// Returns the totals of a tube that was picked up at `start`, and whether it arrived.
-fn act_out(entries: [Entry], tube: Text, start: Int) -> (Tally, Bool) {
+fn judge(seen: [Degrees], is_surrounded: Bool, required: Requirement?) -> Condition {
+  range = required else return :unknown
+  if seen.any(it => it > range.high) { return :warm }
+  if seen.any(it => it < range.low) { return :too_cold }
+  if is_surrounded { :in_range } else { :unknown }
+}
+
+// What became of one tube, with a state for each minute from `start`.
+pub data Account {
+  tube: Name,
+  required: Requirement? = none,
+  start: Int,
+  minutes: List<State> = [],
+  arrival: Arrival? = none,
+  strays: List<Entry> = [],
+}
+
+fn act_out(entries: [Entry], max_gap: Int, tube: Name) -> Account {
+  own = entries.filter(entry => effect_of(entry).has(:tube(tube)))
+  var account = Account { tube, start: own.map(it => it.at).min() else panic("it was moved") }
+  for entry in own {
+    if entry.event is :pickup(slip) {
+      (account.required, account.start) = (slip.requirement, entry.at)
+    }
+  }
+
   var table = Table {}
-  var totals = Tally { in_range: 0, warm: 0, too_cold: 0, unknown: 0, unsigned: 0 }
-  last = entries.map(it => it.at).max() else panic("there's a pickup")
+  last = entries.map(it => it.at).max() else panic("there's an entry")
   for minute in 0..=last {
     now = entries.filter(it => it.at == minute)
-    for entry in now { table.act(entry.event) }
-    if minute < start { continue }
+    for entry in now { table.act(entry) }
+    if minute < account.start { continue }
 
-    outermost = table.outermost(:tube(tube))
-    if now.any(it => it.event is :delivery(given) and given.things.has(outermost)) {
-      return (totals, true)
+    (place, outermost) = table.look_up(tube)
+    for entry in now {
+      if entry.event is :delivery(given) and given.things.has(outermost) {
+        account.arrival = Arrival { place: given.place, receiver: given.receiver, at: minute }
+      }
     }
 
-    if minute == last { break }
+    if account.arrival is not none or minute == last { break }
 
-    (seen, is_surrounded) = temperatures(entries, outermost, minute)
-    if not table.signed.has(outermost) { totals.unsigned += 1 }
-    if seen.any(it => it > 8) {
-      totals.warm += 1
-    } else if seen.any(it => it < 2) {
-      totals.too_cold += 1
-    } else if is_surrounded {
-      totals.in_range += 1
-    } else {
-      totals.unknown += 1
-    }
+    (seen, is_surrounded) = temperatures(entries, max_gap, place.cooler, minute)
+    account.minutes.push(State { place, condition: judge(seen, is_surrounded, account.required) })
   }
 
-  (totals, false)
+  account.strays = own.filter(it => it.at < account.start or it.at > account.end())
+  account
 }
 
-fn book_from(entries: [Entry]) -> Logbook {
-  var book = Logbook()
-  book.max_gap = max_gap
-  for entry in entries {
-    book.add(entry) catch _ { continue }
+// Returns an account of each tube, in the order of their names.
+pub fn accounts_of(entries: [Entry], max_gap: Int) -> List<Account> {
+  moved = entries.flat_map(entry => effect_of(entry).keys())
+  tubes = Set.of(moved.filter_map(it => if it is :tube(name) { some(name) } else { none }))
+  tubes.map(tube => act_out(entries, max_gap, tube)).sorted_by(it => it.tube)
+}
+
+pub fn Account.end(self) -> Int { @start + @minutes.size }
+
+pub fn Account.totals(self) -> Tally {
+  Tally {
+    in_range: @minutes.count(it => it.condition == :in_range),
+    warm: @minutes.count(it => it.condition == :warm),
+    too_cold: @minutes.count(it => it.condition == :too_cold),
+    unknown: @minutes.count(it => it.condition == :unknown),
+    unsigned: @minutes.count(it => it.place.custody is not :signed(_, _)),
+  }
+}
+
+pub fn Account.reasons(self) -> List<Concern> {
+  var found = List<Concern>()
+  if @required is none { found.push(:no_slip) }
+  if @arrival is none { found.push(:not_delivered) }
+  if @totals().unsigned > 0 { found.push(:unsigned) }
+  if @required is some(slip) and @minutes.size - @totals().in_range > slip.allowance {
+    found.push(:over_allowance)
   }
 
-  book
+  if not @strays.is_empty() { found.push(:stray_entry) }
+  found
 }
 
-// Most random routes would have no pickup and no evidence, so each one is added to this.
-const backbone: List<Entry> = [
-  pickup(1, ["a"], bag: "a", cooler: "a", allowance: 3),
-  reading(0, "a", 4),
-  reading(5, "a", 4),
-  reading(10, "a", 4),
-  delivery(11, :cooler("a")),
-]
-
-pub fn route_from(steps: [(Tick, Step)]) -> Logbook {
-  book_from(steps.map(((at, step)) => entry_for(at, step)) + backbone)
-}
-
-test "the receipt agrees with acting the route out" (steps: List<(Tick, Step)>) {
-  book = route_from(steps)
+test "the receipt agrees with acting the route out" (route: Route) {
+  book = route.book()
   receipt = receipt_for(book)
-  for entry in book.entries {
-    :pickup(slip) = entry.event else continue
-    tube = slip.tubes[0]
-    trip = (receipt.intact + receipt.referred).first_where(it => it.tube == tube)
-      else panic("it's listed")
-    (totals, has_arrived) = act_out(book.entries, tube, entry.at)
-    expect trip.tally == totals and (trip.arrival is not none) == has_arrived
+  accounts = accounts_of(book.entries, route.max_gap)
+  sound = accounts.filter(it => it.reasons().is_empty())
+  doubtful = accounts.filter(it => not it.reasons().is_empty())
+  expect receipt.intact.map(it => it.tube) == sound.map(it => it.tube)
+  expect receipt.referred.map(it => it.tube) == doubtful.map(it => it.tube)
 
-    is_sound =
-      has_arrived and totals.unsigned == 0 and totals.warm + totals.too_cold + totals.unknown <= 3
-    expect receipt.intact.has(trip) == (is_sound and trip.strays.is_empty())
+  trips = receipt.intact + receipt.referred
+  for i, account in sound + doubtful {
+    trip = trips[i]
+    minutes = trip.stretches.flat_map(it => List.filled(it.until - it.from, it.state))
+    expect account == Account {
+      tube: trip.tube,
+      required: trip.required,
+      start: trip.start,
+      minutes,
+      arrival: trip.arrival,
+      strays: trip.strays,
+    }
+
+    expect trip.end == account.end() and trip.tally == account.totals()
+    expect concerns(trip) == account.reasons()
   }
 }
 
-test "entries that were accepted are accepted backward too" (steps: List<(Tick, Step)>) {
-  book = route_from(steps)
-  backward = book_from(book.entries.reversed())
+test "an entry is refused just when it contradicts one that was accepted" (route: Route) {
+  var accepted = List<Entry>()
+  for entry in route.entries() {
+    if not accepted.any(other => contradict(entry, other)) { accepted.push(entry) }
+  }
+
+  expect route.book().entries == accepted
+}
+
+test "entries that were accepted are accepted backward too" (route: Route) {
+  book = route.book()
+  backward = book_from(book.entries.reversed(), route.max_gap)
   expect backward.entries.size == book.entries.size
   expect receipt_for(backward).intact == receipt_for(book).intact
   expect receipt_for(backward).referred.map(it => it.stretches)
