@@ -1,0 +1,81 @@
+import ../rules/model { accounts_of }
+import ../rules/paperwork { book_of, delivery, handover, move_tube, pickup, reading }
+import ../rules/receipt { Concern, receipt_for }
+import ../rules/routes { Route }
+import ../rules/logbook { Logbook }
+
+fn spreadsheet_of(book: Logbook) -> Text {
+  found = receipt_for(book)
+  spreadsheet(found.referred + found.intact)
+}
+
+// Tube 1's figures all differ, so that none can pass for another. It's warm for 0–2, too cold for
+// 3–7, out of its cooler for 10–17, and unsigned for 10–11.
+test "each of the spreadsheet's figures is under its own heading" {
+  book = book_of([
+    pickup(0, ["1"], cooler: "C", allowance: 12),
+    reading(0, "C", 9),
+    reading(2, "C", 4),
+    reading(3, "C", 4),
+    reading(5, "C", 1),
+    reading(7, "C", 4),
+    reading(20, "C", 4),
+    handover(10, :tube("1"), none),
+    handover(11, :tube("1"), "Ben"),
+    move_tube(17, "1", cooler: "C"),
+    delivery(20, :cooler("C")),
+    handover(15, :tube("2"), "Ben"),
+  ])
+
+  expect csv.rows(spreadsheet_of(book), ',').map(row => row.join("|")) == [
+    "Tube|Verdict|Required|Minutes allowed|Picked up|Delivered|Warm minutes|Too cold minutes|Unknown minutes|Unsigned minutes|Why",
+    "1|For decision|2 to 8 °C|12|00:00|00:20|2|4|7|1|Nobody had signed for it, 00:10–00:11. 2 min warm + 4 min too cold + 7 min unknown, with 12 allowed.",
+    "2|For decision|No slip||||0|0|all|0|It has no pickup slip, so all its time before 00:15 is unknown too. No delivery is recorded.",
+  ]
+}
+
+// The words by which each reason is known.
+const signs = [
+  (Concern.no_slip, "no pickup slip"),
+  (:not_delivered, "No delivery"),
+  (:unsigned, "Nobody had signed"),
+  (:over_allowance, "allowed."),
+  (:stray_entry, "before its pickup or after its delivery"),
+]
+
+test "the spreadsheet agrees with acting the route out" (route: Route) {
+  book = route.book()
+  accounts = accounts_of(book.entries, route.max_gap)
+  rows = csv.rows(spreadsheet_of(book), ',')[1..].sorted()
+  expect rows.size == accounts.size
+  for i, account in accounts {
+    (slip, totals) = (account.required, account.totals())
+    expect rows[i][..10] == [
+      account.tube,
+      if account.reasons().is_empty() { "Intact" } else { "For decision" },
+      slip.map(it => "{it.low} to {it.high} °C".replace(".0", "")) else "No slip",
+      slip.map(it => "{it.allowance}") else "",
+      slip.map(_ => "00:{account.start.zero_pad(2)}") else "",
+      account.arrival.map(it => "00:{it.at.zero_pad(2)}") else "",
+      "{totals.warm}",
+      "{totals.too_cold}",
+      slip.map(_ => "{totals.unknown}") else "all",
+      "{totals.unsigned}",
+    ]
+    expect signs.filter(sign => rows[i][10].contains(sign.1)).map(sign => sign.0)
+      == account.reasons()
+  }
+}
+
+test "each delivery is listed with its own tubes, in order of time" {
+  found = receipt_for(book_of([
+    pickup(0, ["1", "3", "4"], cooler: "C"),
+    pickup(0, ["2"], cooler: "D"),
+    pickup(0, ["5"]),
+    delivery(30, :cooler("C")),
+    delivery(20, :cooler("D")),
+  ]))
+
+  expect arrivals(found.referred)
+    == ["Ines received 2 at Lab, 00:20.", "Ines received 1, 3–4 at Lab, 00:30."]
+}
