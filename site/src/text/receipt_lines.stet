@@ -54,7 +54,8 @@ pub fn arrivals(trips: [Journey]) -> List<Text> {
 }
 
 pub fn spreadsheet(trips: [Journey]) -> Text {
-  var out = csv.Writer.for_people(',')
+  // The first column is marked, since a spreadsheet would otherwise show tube 007 as tube 7.
+  var out = csv.Writer.for_people(',', [:words])
   out.write_row([
     "Tube", "Verdict", "Required", "Minutes allowed", "Picked up", "Delivered", "Warm minutes",
     "Too cold minutes", "Unknown minutes", "Unsigned minutes", "Why",
@@ -76,5 +77,6 @@ pub fn spreadsheet(trips: [Journey]) -> Text {
     ])
   }
 
-  out.take_text()
+  // Without this mark, Excel doesn't read the file as UTF-8.
+  "\u{feff}{out.take_text()}"
 }

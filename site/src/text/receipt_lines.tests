@@ -79,3 +79,14 @@ test "each delivery is listed with its own tubes, in order of time" {
   expect arrivals(found.referred)
     == ["Ines received 2 at Lab, 00:20.", "Ines received 1, 3–4 at Lab, 00:30."]
 }
+
+// A spreadsheet would show the first two as 7 and the third as 100000, and round the last.
+test "a tube's number is marked as text if a spreadsheet would change it" {
+  book = book_of([pickup(0, ["7", "007", "1E5", "1234567890123456789"])])
+  expect csv.rows(spreadsheet_of(book), ',')[1..].map(row => row[0])
+    == ["7", "'007", "'1E5", "'1234567890123456789"]
+}
+
+test "the spreadsheet is marked as UTF-8, so that a frozen tube's range keeps its minus signs" {
+  expect spreadsheet([]).starts_with("\u{feff}Tube,")
+}
