@@ -1,3 +1,4 @@
+import ../rules/model { accounts_of }
 import ../rules/routes { Route }
 import ../rules/receipt { receipt_for }
 
@@ -17,5 +18,39 @@ test "the gaps account for every unsigned and unknown minute" (route: Route) {
     }
 
     expect (unsigned, unknown) == (trip.tally.unsigned, trip.tally.unknown)
+  }
+}
+
+test "each gap is listed at the times when acting the route out shows it" (route: Route) {
+  book = route.book()
+  found = receipt_for(book)
+  listed = findings(book, found.intact + found.referred)
+  for account in accounts_of(book.entries, route.max_gap) {
+    gaps = listed.filter(it => it.tubes.has(account.tube)).map(it => it.gap)
+    expect gaps.has(:no_slip) == (account.required is none)
+    expect gaps.any(it => it is :not_delivered(_)) == (account.arrival is none)
+    expect gaps.count(it => it is :stray(_)) == account.strays.size
+    expect account.strays.all(stray => gaps.has(:stray(stray)))
+
+    for i, state in account.minutes {
+      (minute, place) = (account.start + i, state.place)
+      carrier = place.cooler.map(it => Thing.cooler(it))
+        else (place.bag.map(it => Thing.bag(it)) else Thing.tube(account.tube))
+      unsigned = gaps.filter_map(gap => match gap {
+        :unsigned(thing, _, from, until) if from <= minute < until => some(thing)
+        else => none
+      })
+
+      unknown = gaps.filter_map(gap => match gap {
+        :no_readings(cooler, from, until) if from <= minute < until => some(Thing.cooler(cooler))
+        :no_cooler(thing, from, until) if from <= minute < until and thing is not :cooler(_) =>
+          some(thing)
+        else => none
+      })
+
+      expect unsigned == List.filled(Int(place.custody is not :signed(_, _)), carrier)
+      expect unknown
+        == List.filled(Int(state.condition == :unknown and account.required is not none), carrier)
+    }
   }
 }

@@ -1,3 +1,4 @@
+import ../rules/model { accounts_of }
 import ../rules/routes { Route, Tick }
 import ../rules/receipt { receipt_for, tubes_in }
 
@@ -24,5 +25,44 @@ test "the running warm time never falls, and ends at the receipt's" (route: Rout
     }
 
     expect warm_by(trip, trip.start) == 0 and warm_by(trip, trip.end) == trip.tally.warm
+  }
+}
+
+// Returns the boxes that a scene draws round a tube, and the tube itself.
+fn find(scene: Scene, tube: Name) -> (Keeper, Name?, Name?, Vial)? {
+  for holder, coolers in scene.underway {
+    for cooler, bags in coolers {
+      for bag, vials in bags {
+        if vials.first_where(it => it.tube == tube) is some(vial) {
+          return (holder, cooler, bag, vial)
+        }
+      }
+    }
+  }
+
+  none
+}
+
+test "each scene agrees with acting the route out" (route: Route) {
+  book = route.book()
+  found = receipt_for(book)
+  accounts = accounts_of(book.entries, route.max_gap)
+  for minute in 0..=12 {
+    scene = scene_at(book, found.intact + found.referred, minute)
+    for account in accounts {
+      (tube, elapsed) = (account.tube, minute - account.start)
+      expect scene.waiting.has(tube) == (elapsed < 0)
+      expect scene.delivered.has(tube) == (account.arrival is some(it) and it.at <= minute)
+      state = account.minutes.get(elapsed) else continue
+      holder: Keeper = match state.place.custody {
+        :signed(_, person) => :person(person)
+        :left(place) | :delivered(place, _, _) => :left_at(place)
+        :unrecorded => :nobody
+      }
+
+      warm_so_far = account.minutes[..elapsed].count(it => it.condition == :warm)
+      vial = Vial { tube, condition: state.condition, warm_so_far }
+      expect find(scene, tube) == (holder, state.place.cooler, state.place.bag, vial)
+    }
   }
 }
