@@ -57,3 +57,97 @@ test "an entry that's opened and saved again is the same entry" {
     expect Draft.of(original).to_entry(names_in(entries)) == original
   }
 }
+
+test "a repacking, a handover and a delivery keep every thing that was typed" {
+  load = Draft { ..slip, bags: ["1", "2"], coolers: ["A", "B"] }
+  things = [
+    Thing.cooler("Cooler A"), :cooler("Cooler B"), :bag("Bag 1"), :bag("Bag 2"), :tube("7"),
+    :tube("8"),
+  ]
+  expect Draft { ..load, kind: :handover }.to_entry(Names {}).event
+    == Event.handover(Handover { things, place: "Clinic", signer: "Maya" })
+  expect Draft { ..load, kind: :delivery }.to_entry(Names {}).event
+    == Event.delivery(Delivery { things, place: "Clinic", receiver: "Maya" })
+  expect Draft { ..load, kind: :repack, cooler: "C" }.to_entry(Names {}).event
+    == Event.repack(Repack { tubes: ["7", "8"], bags: ["Bag 1", "Bag 2"], cooler: "Cooler C" })
+  expect Draft { ..slip, kind: :repack, bag: "3", cooler: "C" }.to_entry(Names {}).event
+    == Event.repack(Repack { tubes: ["7", "8"], bag: "Bag 3", cooler: "Cooler C" })
+}
+
+test "every temperature is read as it was typed, and none is rounded into range" {
+  for tenths in -2001..=1001 {
+    typed = "{if tenths < 0 { "-" } else { "" }}{tenths.abs() / 10}.{tenths.abs() % 10}"
+    if -2000 <= tenths <= 1000 {
+      degrees = degrees_from(typed, :degrees)
+      expect degrees.units == tenths and degrees_from(words.number(degrees), :degrees) == degrees
+    } else {
+      expect degrees_from(typed, :degrees) fails Problem { .. }
+    }
+
+    expect degrees_from("{typed}4", :degrees) fails Problem { .. }
+  }
+}
+
+type Mark = Int where 1 <= it <= 3
+
+// What a courier might fill in. Each kind of entry uses some of it.
+data Typing {
+  kind: Kind,
+  at: Minute,
+  tubes: List<Mark>,
+  bags: List<Mark>,
+  coolers: List<Mark>,
+  bag: Mark?,
+  cooler: Mark?,
+  is_unsigned: Bool,
+  required: Requirement,
+}
+
+test "any entry that the form takes is the same after it's opened and saved again" (typed: Typing) {
+  draft = Draft {
+    ..Draft.at(typed.kind, typed.at),
+    tubes: typed.tubes.map(mark => "{mark}").join(" "),
+    bags: typed.bags.map(mark => "{mark}"),
+    coolers: typed.coolers.map(mark => "{mark}"),
+    bag: typed.bag.map(mark => "{mark}") else "",
+    cooler: typed.cooler.map(mark => "{mark}") else "",
+    place: "Clinic",
+    person: "Maya",
+    is_unsigned: typed.is_unsigned,
+    low: "{typed.required.low}",
+    high: "{typed.required.high}",
+    allowance: "{typed.required.allowance}",
+    degrees: "{typed.required.low}",
+  }
+
+  saved = draft.to_entry(Names {}) catch _ { return }
+  expect saved.at == typed.at and kind_of(saved.event) == typed.kind
+  if saved.event is :pickup(it) { expect it.requirement == typed.required }
+  expect Draft.of(saved).to_entry(Names {}) == saved
+}
+
+test "the next entry of a pile keeps no time, tubes, bag, place or temperature" {
+  typed = Draft {
+    ..slip,
+    day: 2,
+    bag: "1",
+    cooler: "A",
+    bags: ["2"],
+    coolers: ["B"],
+    is_unsigned: true,
+    low: "15",
+    high: "25",
+    allowance: "9",
+    degrees: "4",
+  }
+
+  expect typed.next() == Draft {
+    kind: :pickup,
+    day: 2,
+    cooler: "A",
+    person: "Maya",
+    low: "15",
+    high: "25",
+    allowance: "9",
+  }
+}
