@@ -1,6 +1,6 @@
-import test_tabs { BrowserTab, css, open_tab }
+import test_tabs { BrowserTab, css, in_row, open_tab }
 import ./browsing { open_with, verdicts }
-import ./rules/paperwork { pickup, reading }
+import ./rules/paperwork { delivery, pickup, reading }
 
 with test_tabs
 
@@ -34,6 +34,30 @@ test "someone's own work is replaced only if they agree" {
     tab.click(answer)
     expect tab.texts(css("h1")) == [route]
   }
+}
+
+// The readings are 40 minutes apart, so the tube would be intact under the usual limit.
+test "a file replaces someone's own work only if they agree, and brings its limit with it" {
+  trip = [
+    pickup(0, ["1"], cooler: "C"),
+    reading(0, "C", 4),
+    reading(40, "C", 4),
+    delivery(40, :cooler("C")),
+  ]
+  courier = open_with(trip, max_gap: 30)
+  courier.click("Record")
+  courier.click("Save a copy")
+
+  // A change to the example is someone's own work too.
+  laboratory = open_tab("/", browser: "laboratory")
+  laboratory.click("Entries")
+  laboratory.click(in_row("Moved Bag 1 into Cooler B.", "Remove"))
+  open_file(laboratory, courier.downloads()[0].body)
+  laboratory.click("Cancel")
+  expect verdicts(laboratory) == ["4", "8"]
+  open_file(laboratory, courier.downloads()[0].body)
+  laboratory.click("Replace")
+  expect verdicts(laboratory) == ["0", "1"]
 }
 
 test "the spreadsheet has the receipt's figures" {

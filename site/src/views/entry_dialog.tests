@@ -158,3 +158,31 @@ test "a stricter limit between readings outlasts adding, correcting, removing an
   tab.reload()
   expect sentences(tab).size == 4 and verdicts(tab) == ["0", "1"]
 }
+
+test "an addition and a correction are undone and redone one at a time" {
+  tab = open_with([reading(60, "Box", 4)])
+  add(tab, "Reading", [("Time", "0:30"), ("Cooler", "Box"), ("Temperature, °C", "5")])
+  tab.click("Entries")
+  tab.click(in_row("01:00", "Correct"))
+  tab.type("Temperature, °C", "6")
+  tab.click("Save")
+  expect sentences(tab) == ["Box read 5 °C.", "Box read 6 °C."]
+  tab.click("Undo")
+  expect sentences(tab) == ["Box read 5 °C.", "Box read 4 °C."]
+  tab.click("Undo")
+  expect sentences(tab) == ["Box read 4 °C."] and tab.is_disabled("Undo")
+  tab.click("Redo")
+  expect sentences(tab) == ["Box read 5 °C.", "Box read 4 °C."]
+}
+
+test "a correction keeps what another tab has saved while it was being typed" {
+  first = open_with([reading(60, "Box", 45)])
+  second = open_tab("/")
+  first.click("Entries")
+  first.click(in_row("01:00", "Correct"))
+  first.type("Temperature, °C", "4.5")
+  add(second, "Reading", [("Time", "0:30"), ("Cooler", "Box"), ("Temperature, °C", "9")])
+  first.click("Save")
+  expect sentences(first) == ["Box read 9 °C.", "Box read 4.5 °C."]
+  expect sentences(second) == ["Box read 9 °C.", "Box read 4.5 °C."]
+}

@@ -54,3 +54,27 @@ test "a new record keeps the time allowed between readings" {
   tab.click("Receipt")
   expect tab.has_text(css(".receipt"), "more than 15 minutes apart")
 }
+
+test "changing a route's name leaves its day and its limit alone" {
+  tab = open_with([reading(5, "C", 4)], max_gap: 30)
+  tab.click("Route details")
+  expect tab.value("First day") == "2027-03-01"
+  tab.type("First day", "2027-02-03")
+  tab.click("Save")
+  tab.click("Route details")
+  tab.type("Route", "East loop")
+  tab.click("Save")
+  tab.click("Receipt")
+  expect tab.texts(css(".receipt header p")) == ["East loop, February 3, 2027"]
+  expect tab.has_text(css(".receipt"), "more than 30 minutes apart")
+}
+
+test "a change of limit can be undone" {
+  tab = open_tab("/")
+  tab.click("Route details")
+  tab.type("Most minutes between readings", "90")
+  tab.click("Save")
+  expect verdicts(tab) == ["9", "3"]
+  tab.click("Undo")
+  expect verdicts(tab) == ["7", "5"]
+}
