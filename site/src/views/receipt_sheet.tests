@@ -1,6 +1,6 @@
 import test_tabs { css, open_tab }
 import ../browsing { open_with, verdicts }
-import ../rules/paperwork { delivery, pickup, reading }
+import ../rules/paperwork { delivery, handover, pickup, reading }
 
 with test_tabs
 
@@ -51,4 +51,29 @@ test "a long receipt leaves out no tube" {
   tab = open_with([pickup(60, List.filled_by(137, i => "{i + 1}"))])
   tab.click("Receipt")
   expect tab.texts(css(".tube-number")) == List.filled_by(137, i => "{i + 1}")
+}
+
+test "each part, column and verdict has its own heading, and each tube its own slip's limits" {
+  tab = open_tab("/")
+  tab.click("Receipt")
+  expect tab.texts(css(".verdicts dt")) == ["intact", "for the laboratory's decision"]
+  expect tab.texts(css(".receipt .referred h3")) == ["For the laboratory's decision: 5 tubes"]
+  expect tab.texts(css(".receipt .intact h3")) == ["Intact: 7 tubes"]
+  expect tab.texts(css(".referred thead th"))
+    == ["Tube", "Required", "Journey", "Warm", "Too cold", "Unknown", "Unsigned", "Why"]
+  expect tab.texts(css(".referred tbody tr:first-child .total")) == ["45", "0", "0", "35"]
+  expect tab.texts(css(".referred .required"))[2..4]
+    == ["2 to 8 °C 30 min allowed", "−90 to −18 °C 10 min allowed"]
+}
+
+test "the receipt gives every time when nobody had signed" {
+  tab = open_with([
+    pickup(0, ["1"], allowance: 60),
+    handover(10, :tube("1"), none),
+    handover(15, :tube("1"), "Ben"),
+    handover(30, :tube("1"), none),
+    delivery(40, :tube("1")),
+  ])
+  tab.click("Receipt")
+  expect tab.texts(css(".reasons")) == ["Nobody had signed for it, 00:10–00:15 and 00:30–00:40."]
 }

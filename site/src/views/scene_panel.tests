@@ -1,4 +1,6 @@
 import test_tabs { css, open_tab, role, wait }
+import ../browsing { open_with }
+import ../rules/paperwork { move_tube, pickup }
 
 with test_tabs
 
@@ -49,4 +51,12 @@ test "a tube is on its way from the minute of its pickup up to that of its deliv
     tab.type("Minute shown", "{minute}")
     expect tab.count(css(".vial")) == count
   }
+}
+
+test "the scene names each container, and says when no entry accounts for one" {
+  tab = open_with([pickup(0, ["1", "2"], bag: "B"), move_tube(10, "2", cooler: "C")])
+  tab.type("Minute shown", "10")
+  expect tab.texts(css(".keeper h3")) == ["With Maya", "Unsigned, place unknown"]
+  expect tab.texts(css(".box h4 span")) == ["Outside any cooler", "C"]
+  expect tab.texts(css(".bag > small")) == ["B", "No bag"]
 }

@@ -14,6 +14,8 @@ fn tips(tab: BrowserTab, lane: Str) -> List<Text> {
 
 test "tubes that traveled together share a row, with their totals" {
   tab = open_tab("/")
+  expect tab.texts(css(".timeline .referred h2")) == ["For the laboratory's decision"]
+  expect tab.texts(css(".timeline .intact h2")) == ["Intact"]
   expect tab.texts(css(".referred .label .tube-number")) == ["1044", "2207–2208", "2210–2211"]
   expect tab.texts(css(".intact .tube-number")) == ["1041–1043", "3015–3017", "4102"]
   expect tab.texts(css(".referred .totals li")) == [
@@ -67,4 +69,9 @@ test "tubes with the same totals but different journeys get a row each" {
 
   expect tab.texts(css(".label .tube-number")) == ["1", "2"]
   expect tab.texts(css(".totals .too_cold")) == ["20 min too cold", "20 min too cold"]
+}
+
+test "a journey with no delivery isn't drawn as finished" {
+  tab = open_with([pickup(0, ["1"]), reading(20, "C", 4)])
+  expect tab.attribute(css(".finish.open"), "aria-label") == "Not delivered"
 }

@@ -1,4 +1,6 @@
 import test_tabs { css, open_tab }
+import ../browsing { open_with }
+import ../rules/paperwork { delivery, move_tube, pickup, reading }
 
 with test_tabs
 
@@ -23,4 +25,29 @@ test "an intact journey says how much of its allowance it used" {
   expect tab.texts(css(".verdict p"))
     == ["Signed for all the way, and used 10 of the 30 min allowed."]
   expect tab.texts(css(".condition"))[0] == "10 min unknown"
+  expect tab.texts(css(".steps .last p")) == ["Ines Duarte received it at Central Laboratory."]
+}
+
+test "a tube that was signed for all the way is still referred if it's over its allowance" {
+  tab = open_tab("/")
+  tab.click("Journey of tubes 2210–2211")
+  expect tab.texts(css(".verdict h3")) == ["For the laboratory's decision"]
+  expect tab.texts(css(".verdict p")) == ["90 min unknown, with 10 allowed."]
+}
+
+test "each step says who had the tube, or why nobody did" {
+  tab = open_with([
+    delivery(0, :cooler("D")),
+    pickup(10, ["1"]),
+    move_tube(20, "1", cooler: "C"),
+    move_tube(30, "1", cooler: "D"),
+    reading(40, "C", 4),
+  ])
+  tab.click("Journey of tube 1")
+  expect tab.texts(css(".custody")) == [
+    "Maya signed at Clinic",
+    "No entry says who had it",
+    "No signature since its container's delivery to Lab",
+  ]
+  expect tab.texts(css(".steps .last p")) == ["The record ends, with no delivery."]
 }
