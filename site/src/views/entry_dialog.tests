@@ -186,3 +186,55 @@ test "a correction keeps what another tab has saved while it was being typed" {
   expect sentences(first) == ["Box read 9 °C.", "Box read 4.5 °C."]
   expect sentences(second) == ["Box read 9 °C.", "Box read 4.5 °C."]
 }
+
+test "each preset fills in its range, and a typed range is taken as it is" {
+  tab = open_with([])
+  tab.click(role(:button, "Pickup slip"))
+  for (preset, low, high) in [("Room temperature", "15", "25"), ("Chilled", "2", "8")] {
+    tab.click(preset)
+    expect tab.value("Lowest, °C") == low and tab.value("Highest, °C") == high
+  }
+
+  fill(tab, [
+    ("Time", "9:00"), ("Tubes", "1"), ("Lowest, °C", "-1.5"), ("Highest, °C", "6"),
+    ("Place", "Clinic"), ("Collected by", "Maya"),
+  ])
+  tab.press_in("Time", "enter")
+  expect sentences(tab)
+    == ["Maya collected tube 1 at Clinic. Keep at −1.5 to 6 °C, with 0 min allowed."]
+}
+
+test "one repacking takes tubes and bags to the cooler whose readings they then get" {
+  tab = open_with([
+    pickup(0, ["1"], cooler: "Box"),
+    pickup(0, ["2"], bag: "Bag 1", cooler: "Box"),
+    reading(0, "Box", 4),
+    reading(30, "Box", 4),
+    reading(0, "Crate", 12),
+    reading(30, "Crate", 12),
+  ])
+  add(tab, "Repacking", [("Time", "0:10"), ("Tubes", "1"), ("Bags", "1"), ("Into cooler", "Crate")])
+  expect sentences(tab).has("Moved Bag 1 and tube 1 into Crate.")
+  tab.click("Receipt")
+  expect tab.texts(css(".total.warm")) == ["20", "20"]
+}
+
+test "a second slip for a tube is refused, and the first is pointed out" {
+  tab = open_with([pickup(60, ["1", "2"])])
+  add(tab, "Pickup slip", [
+    ("Time", "9:00"), ("Tubes", "2-3"), ("Place", "Clinic"), ("Collected by", "Maya"),
+  ])
+  expect tab.texts(css(".alert")) == [
+    "Tube 2 already has a pickup slip. The record has 01:00: Maya collected tubes 1–2 at Clinic. Keep at 2 to 8 °C, with 0 min allowed.",
+  ]
+  expect verdicts(tab) == ["0", "2"]
+}
+
+test "a correction can change how a name is spelled" {
+  tab = open_with([handover(60, :cooler("Box"), "ben")])
+  tab.click("Entries")
+  tab.click(in_row("01:00", "Correct"))
+  tab.type(role(:field, "Signed for by"), "Ben")
+  tab.press_in("Time", "enter")
+  expect sentences(tab) == ["Ben signed for Box at Depot."]
+}
