@@ -9,13 +9,14 @@ import ./receipt { doubtful_minutes, is_intact, is_mentioned }
 import ./stretches { State, state_at, states }
 import ./whereabouts { have_same_moves, same_moves_same_place }
 
-// The order in which entries are typed changes no minute of any journey.
+// The order in which entries are typed changes no minute of any journey, and no verdict.
 pub proof fn order_is_irrelevant(a: Logbook, b: Logbook, tube: Name) {
   require is_permutation(a.entries, b.entries) and a.max_gap == b.max_gap
   claim requirement_of(a, tube) == requirement_of(b, tube)
   claim start_of(a, tube) == start_of(b, tube) and end_of(a, tube) == end_of(b, tube)
   claim first_arrival(a, tube) == first_arrival(b, tube)
   claim minutes_of(a, tube) == minutes_of(b, tube)
+  claim is_intact(journey_of(a, tube)) == is_intact(journey_of(b, tube))
 
   prove every entry: Entry { a.entries.has(entry) == b.entries.has(entry) }
   prove requirement_of(a, tube) == requirement_of(b, tube)
