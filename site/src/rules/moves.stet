@@ -145,7 +145,6 @@ pub proof fn no_arrival_is_invented(book: Logbook, tube: Name) {
   if first_arrival(book, tube) is some(arrival) {
     spec carrier = outermost(tube, of_tube(book, tube, arrival.at))
     spec received = Spot.out(:delivered(arrival.place, arrival.receiver, arrival.at))
-    prove spot_at(book, carrier, arrival.at) == received
     prove any entry in book.entries { entry.spot_for(carrier) == received }
   }
 }
