@@ -24,7 +24,8 @@ runs, such as `1041-1044`, times as `810`, and "Bag 7" as `7`.
 - **Entries** lists what was typed, to search, correct or remove. Undo works until the page is
   reloaded, or another tab saves.
 - **Receipt** separates the intact tubes from those that need the laboratory's decision, with the
-  reasons. Print it, with boxes to accept or reject each of those, or download it as CSV.
+  reasons. Print it, with boxes to accept or reject each of those, or download it as CSV. There,
+  a tube number that a spreadsheet would change, such as 007, has a `'` in front.
 
 The browser keeps one record. **Record, Save a copy** writes it to a file, which the folder button
 opens again.
@@ -56,7 +57,7 @@ cold. A reading with no close one after it can count against its own minute, but
 other time is unknown, including all time outside a cooler, and is never counted as cold.
 
 **Totals** run from the pickup to the delivery, or to the route's last entry if there's no delivery.
-Repacking never resets them.
+For a tube with no slip, they start at the first entry that moves it. Repacking never resets them.
 
 **Intact** means that the tube has a slip and a delivery, has no unsigned minute, isn't itself moved
 by an entry outside its journey, and that its warm, too cold and unknown minutes together are within
@@ -69,8 +70,8 @@ The brief doesn't settle these.
 - The allowance starts at 0 minutes, so one doubtful minute refers a tube. If a slip allows more, a
   tube can be intact with some unknown minutes, which the receipt still shows.
 - A slip that adds tubes to a bag has to name the bag's cooler too, and a handover should name only
-  what's outermost. Otherwise the bag counts as taken out, and its time is unknown until it's repacked.
-  The form says so. Guessing that it stayed in could count warm time as cold.
+  what's outermost. Otherwise the bag counts as taken out, and its time is unknown until it's put
+  back. The form says so. Guessing that it stayed in could count warm time as cold.
 - The allowance is in minutes alone, however far outside the range the cooler was.
 - The 60 minutes between readings, and the ranges for Chilled, Frozen and Room temperature, are only
   starting values.
@@ -79,41 +80,59 @@ The brief doesn't settle these.
 
 ## What's proved
 
-These hold for every record, for calls that return. The claims are in site/src/rules.
+These hold for every record, for calls that return. The claims are in site/src/rules. The proofs start
+at an entry that the form has read, and stop at the receipt's figures, before anything is drawn.
 
-- No record contradicts itself in the ways listed under Place, and one that's read from a file is
-  checked for that. An entry that the form has read is refused only for those reasons, and a refusal
-  changes nothing.
-- A thing has one place at each minute, which is the one that its latest entry gave it. A tube has its
-  bag's cooler, and its outermost container's custody.
-- For a tube with a slip, a minute counts as in range exactly when its cooler has in-range readings
-  close enough on both sides, with none out of range between them. Between two close neighboring
-  readings, it's warm exactly when one of them is. With no slip, no cooler, or neither such a pair nor
-  a reading at that minute, it's unknown.
-- A journey's stretches cover it with no gap or overlap, and each total is the number of such minutes.
-- Adding a repacking takes away none of the warm minutes that a tube had by then.
-- The order in which the entries were typed changes no minute of any journey.
-- Every tube is on the receipt exactly once, and is among the intact exactly when it meets the rule
-  above.
+- **Entries.** No record contradicts itself in the ways listed under Place. A new entry or a correction
+  is refused exactly when it would, and the refusal names a real clash with an entry that's there. A
+  refusal changes nothing. Adding, correcting and removing leave alone every other entry, and the
+  minutes allowed between readings.
+- **Moves.** Each kind of entry moves just what the table above says. A thing has one place at each
+  minute, which is the one that its latest entry gave it. A tube has its bag's cooler, and its outermost
+  container's custody, and these change only when an entry moves it or what it's in.
+- **Signatures.** Nobody is held to have signed for a tube unless, by then, they had signed a slip or a
+  handover for it or its outermost container.
+- **Temperature.** For a tube with a slip, a minute counts as in range exactly when its cooler has
+  in-range readings close enough on both sides, with none out of range between them. Between two close
+  neighboring readings, it's warm exactly when one of them is, and too cold exactly when one is and
+  neither is warm. A reading with no close one after it makes its own minute warm or too cold if it is,
+  and otherwise unknown. All other time is unknown. Asking for closer readings puts no minute in range.
+- **Journeys.** One starts at the slip, or else at the first entry that moves the tube. It ends at the
+  first delivery, from then on, of the tube or what it's in, or else at the route's last entry. Its
+  stretches cover it with no gap or overlap, and each total is the number of such minutes.
+- **Repacking.** Adding a repacking changes none of a tube's earlier minutes, whether warm, too cold,
+  unknown or unsigned. So it can't make a tube intact that had gone unsigned or over its allowance by
+  then. Later minutes do change, as they should.
+- **Order.** The same entries give the same minutes and verdicts, in whatever order they were typed. Of
+  two that contradict each other, it's the one typed first that's kept.
+- **The receipt.** Every tube is on it exactly once, and is among the intact exactly when it meets the
+  rule above. A tube is given every reason for referral that applies to it, and no other.
+
+## What's checked as it runs
+
+- A record that's read from a file, or from the browser's storage, is refused if it contradicts itself,
+  or has a time, a temperature, a name or a repacking that the types in site/src/rules don't allow.
+- There's no proof that the page never panics. Indexes and sums that aren't proved safe are checked.
 
 ## What's only tested
 
-- Where each kind of entry puts the things that it names. The proofs start from that, so generated
-  routes are also acted out minute by minute by a separate model, and compared with the receipt.
-- That a cold reading counts as too cold, and not as unknown.
-- Reading the form: times, tube numbers, temperatures and the spelling of names.
-- All that's drawn or written: the timeline, the scene, the gaps, the sentences, the printed receipt
-  and the CSV. Page tests read these back and compare them with figures worked out by hand.
-- Saving, Undo, files, and two tabs at once. If two tabs save within a few milliseconds, the browser
-  can lose one of the changes.
+- Reading the form: times, tube numbers, temperatures, the ranges' presets and the spelling of names.
+  Generated entries are opened and saved again, and have to come out the same.
+- The timeline's rows, the scene with its warm time so far, the gaps and the CSV. Generated routes are
+  acted out minute by minute by a separate model, and compared with these, with the receipt and with
+  what's refused. Those routes are small: three tubes, two bags, two coolers and twelve minutes.
+- What the page draws, and its sentences, including the printed receipt. Page tests read these back and
+  compare them with figures worked out by hand. The CSV hasn't been opened in a spreadsheet.
+- Route details, saving, Undo, files, and two tabs at once. If two tabs save within a few milliseconds,
+  the browser can lose one of the changes.
 
 With 300 tubes and about 200 entries, a change took about 0.3 seconds in the test browser.
 
 ## The code
 
-In site/src, rules/ has the rules and their proofs. form/ turns typing into entries, text/ turns
-results into words, and chart/ works out what's drawn. desk.stet and playhead.stet hold the page's
-state, and views/ draws it.
+In site/src, rules/ has the rules and their proofs, with the model in model.tests and its routes in
+routes.tests. form/ turns typing into entries, text/ turns results into words, and chart/ works out
+what's drawn. desk.stet and playhead.stet hold the page's state, and views/ draws it.
 
 The page uses Stet's look, data tables, dialogs, tabs, menus, comboboxes, toasts, tooltips, shortcuts,
 undo, file button and icons. It leaves out extra/tree_view, since the scene is a picture of boxes
