@@ -187,6 +187,31 @@ test "a correction keeps what another tab has saved while it was being typed" {
   expect sentences(second) == ["Box read 9 °C.", "Box read 4.5 °C."]
 }
 
+// With readings at both 00:50 and 01:40, no gap would be too long, and the tube would be intact.
+test "a reading that two tabs correct doesn't become two readings" {
+  first = open_with([
+    pickup(0, ["1"], cooler: "Box"),
+    reading(0, "Box", 4),
+    reading(10, "Box", 5),
+    reading(150, "Box", 4),
+    delivery(150, :cooler("Box")),
+  ])
+  second = open_tab("/")
+  for tab in [first, second] {
+    tab.click("Entries")
+    tab.click(in_row("00:10", "Correct"))
+  }
+
+  first.type("Time", "0:50")
+  first.click("Save")
+  second.type("Time", "1:40")
+  second.click("Save")
+  expect verdicts(first) == ["0", "1"]
+  expect first.texts(css(".time")) == ["00:00", "00:00", "00:50", "02:30", "02:30"]
+  expect second.has_text(css(".alert"), "Another tab has corrected or removed this entry")
+  expect second.value("Time") == "1:40"
+}
+
 test "each preset fills in its range, and a typed range is taken as it is" {
   tab = open_with([])
   tab.click(role(:button, "Pickup slip"))
