@@ -144,6 +144,9 @@ pub fn Logbook.remove(edit self, entry: Entry) {
 
 // If the correction is refused, the entry that it was meant to replace stays.
 pub fn Logbook.correct(edit self, wrong: Entry, right: Entry) {
+  // One piece of paper stays one entry, or a second reading could vouch for time that nobody saw.
+  claim @entries.size == old @entries.size
+
   claim succeeds
     == every other in old @entries { other == wrong or (other != right and agree(right, other)) }
   claim if fails { identical(self, old self) }
