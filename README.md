@@ -84,9 +84,10 @@ These hold for every record, for calls that return. The claims are in site/src/r
 at an entry that the form has read, and stop at the receipt's figures, before anything is drawn.
 
 - **Entries.** No record contradicts itself in the ways listed under Place. A new entry or a correction
-  is refused exactly when it would, and the refusal names a real clash with an entry that's there. A
-  refusal changes nothing. Adding, correcting and removing leave alone every other entry, and the
-  minutes allowed between readings.
+  is refused if it would, and the refusal names a real clash with an entry that's there. The only other
+  refusal is of a correction whose entry has gone, so one entry never becomes two. A refusal changes
+  nothing. Adding, correcting and removing leave alone every other entry, and the minutes allowed
+  between readings.
 - **Moves.** Each kind of entry moves just what the table above says. A thing has one place at each
   minute, which is the one that its latest entry gave it. A tube has its bag's cooler, and its outermost
   container's custody, and these change only when an entry moves it or what it's in.

@@ -26,7 +26,8 @@ pub live is_unreadable = @saved.is_unreadable
 pub live can_undo = @history.can_undo()
 pub live can_redo = @history.can_redo()
 
-// Fails with a `logbook.Refusal` if the entry contradicts another.
+// Fails with a `logbook.Refusal` if the entry contradicts another, and with `logbook.Gone` if the
+// one that it replaces has been corrected or removed since.
 pub fn enter(new_entry: Entry, replacing: Entry?) {
   before = copy @record
   @saved.change(it => if replacing is some(wrong) {

@@ -8,6 +8,9 @@ pub type Clash = repeated | two_spots(Thing) | two_slips(Name) | two_temperature
 // `other` is the entry that's already there.
 pub data Refusal { clash: Clash, other: Entry }
 
+// The entry that was to be corrected isn't in the logbook any more.
+pub data Gone {}
+
 // Two entries agree unless they put one thing in two spots at once, give one cooler two
 // temperatures at once, or are both a pickup slip for one tube.
 pub spec fn agree(a: Entry, b: Entry) -> Bool {
@@ -137,6 +140,7 @@ pub fn Logbook.remove(edit self, entry: Entry) {
     @entries.has(other) == (old @entries.has(other) and other != entry)
   }
 
+  claim @entries.size == old @entries.size - Int(old @entries.has(entry))
   claim @max_gap == old @max_gap
 
   if @entries.find(entry) is some(at) { _ = @entries.remove(at) }
@@ -148,7 +152,11 @@ pub fn Logbook.correct(edit self, wrong: Entry, right: Entry) {
   claim @entries.size == old @entries.size
 
   claim succeeds
-    == every other in old @entries { other == wrong or (other != right and agree(right, other)) }
+    == (old @entries.has(wrong) and every other in old @entries {
+      other == wrong or (other != right and agree(right, other))
+    })
+
+  claim (fails Gone {}) == not old @entries.has(wrong)
   claim if fails { identical(self, old self) }
   claim if fails Refusal { clash, other } {
     @entries.has(other) and other != wrong and is_true_of(clash, right, other)
@@ -161,6 +169,7 @@ pub fn Logbook.correct(edit self, wrong: Entry, right: Entry) {
     }
   }
 
+  if not @entries.has(wrong) { fail Gone {} }
   var corrected = self
   corrected.remove(wrong)
   corrected.add(right)

@@ -46,6 +46,12 @@ test "a correction can contradict the entry that it replaces, but no other" {
   expect book.entries == [reading(9, "C", 5), reading(5, "C", 6)]
 }
 
+test "an entry that has gone can't be corrected" {
+  var book = book_of([reading(5, "C", 4)])
+  expect book.correct(reading(7, "C", 4), reading(9, "C", 4)) fails Gone {}
+  expect book.entries == [reading(5, "C", 4)]
+}
+
 test "a saved logbook that contradicts itself isn't read" {
   saved = json.encode(book_of([reading(5, "C", 4), reading(77, "C", 9)]))
   expect json.try_decode<Logbook>(saved) is not none

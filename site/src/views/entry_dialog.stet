@@ -5,6 +5,7 @@ import ../desk
 import ../form/drafts { Draft, Problem }
 import ../form/names { names_in }
 import ../rules/entry { Entry }
+import ../rules/logbook { Gone, Refusal }
 import ../text/clock
 import ../text/entry_lines { Kind, explain }
 import ./entry_fields { EntryFields }
@@ -53,7 +54,11 @@ view Editor(first: Draft, replacing: Entry?) {
     }
 
     desk.enter(typed, replacing) catch refused {
-      @refusal = explain(refused)
+      @refusal = match refused {
+        Refusal(clash) => explain(clash)
+        Gone(_) => "Another tab has corrected or removed this entry, so nothing was saved. Cancel, and check Entries."
+      }
+
       return false
     }
 
