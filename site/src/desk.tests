@@ -1,7 +1,8 @@
 // What happens when another tab saves while a form is open.
-import test_tabs { css, open_tab, role }
+import json
+import test_tabs { BrowserTab, css, in_row, open_tab, role }
 import ./browsing { open_with, verdicts }
-import ./rules/paperwork { delivery, pickup, reading }
+import ./rules/paperwork { book_of, delivery, pickup, reading }
 
 with test_tabs
 
@@ -50,4 +51,87 @@ test "a reading doesn't go into a record that another tab has started, until the
   expect first.has_text(css(".alert"), "now South loop, March 2, 2027")
   first.press_in("Time", "enter")
   expect second.texts(css(".sentence")) == ["Box read 14 °C."]
+}
+
+// Everything that waits for an answer before it changes the record.
+type Form = addition | correction | details | replacement
+
+// Fills the form in, and returns the button that sends it.
+fn Form.fill(self, tab: BrowserTab) -> Str {
+  match self {
+    :addition => {
+      tab.click(role(:button, "Reading"))
+      tab.type(role(:field, "Cooler"), "Box")
+      tab.type("Temperature, °C", "14")
+      tab.type("Time", "0:20")
+    }
+    :correction => {
+      tab.click("Entries")
+      tab.click(in_row("Box read 5 °C.", "Correct"))
+      tab.type("Time", "0:30")
+    }
+    :details => {
+      tab.click("Route details")
+      tab.type("Route", "East loop")
+    }
+    :replacement => {
+      tab.add_file("example.json", "application/json", json.encode(example.record).bytes)
+      tab.type(css("input[type=file]"), "example.json")
+    }
+  }
+
+  if self == :replacement { "Replace" } else { "Save" }
+}
+
+fn Form.carry_out(self, edit record: Record) {
+  match self {
+    :addition => record.book.add(reading(20, "Box", 14))
+    :correction => record.book.correct(reading(40, "Box", 5), reading(30, "Box", 5))
+    :details => record.route = "East loop"
+    :replacement => record = example.record
+  }
+}
+
+type OtherTab = idles | adds | corrects | removes | renames | redates | tightens | starts_anew
+
+fn OtherTab.carry_out(self, edit record: Record) {
+  match self {
+    :idles => {}
+    :adds => record.book.add(reading(10, "Box", 6))
+    :corrects => record.book.correct(reading(40, "Box", 5), reading(35, "Box", 5))
+    :removes => record.book.remove(reading(40, "Box", 5))
+    :renames => record.route = "West loop"
+    :redates => record.date = example.record.date
+    :tightens => record.book.max_gap = 30
+    :starts_anew => record = Record {
+      ..record,
+      route: "Next",
+      book: book_of([reading(1, "Box", 4)]),
+    }
+  }
+}
+
+table is_out_of_date(form: Form, other: OtherTab) -> Bool {
+  _           | :renames or :redates or :tightens or :starts_anew => true
+  :correction | :corrects or :removes => true
+  _           | _                     => false
+}
+
+fn stored(tab: BrowserTab) -> Record {
+  json.decode<Record>(tab.stored(:unsent, "custody-record") else "")
+}
+
+test "a form does just what was typed, or if it's out of date, stays open and saves nothing" {
+  (form, other) = (Form.all[each(0..Form.all.size)], OtherTab.all[each(0..OtherTab.all.size)])
+  tab = open_with(trip)
+  button = form.fill(tab)
+
+  var expected = stored(tab)
+  other.carry_out(edit expected)
+  tab.store(:unsent, "custody-record", json.encode(expected))
+  tab.click(button)
+
+  if not is_out_of_date(form, other) { form.carry_out(edit expected) }
+  expect stored(tab) == expected
+  expect tab.is_visible(css("dialog")) == is_out_of_date(form, other)
 }
