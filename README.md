@@ -30,6 +30,9 @@ runs, such as `1041-1044`, times as `810`, and "Bag 7" as `7`.
 The browser keeps one record. **Record, Save a copy** writes it to a file, which the folder button
 opens again.
 
+Tabs share that record. If another tab changes the route's details, or opens another record, a form
+that was already open says so before it saves anything. Records are told apart by those details alone.
+
 ## The rules
 
 **Place.** A tube can be in a bag, and a tube or a bag in a cooler. Each stays where its latest entry

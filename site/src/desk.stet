@@ -1,12 +1,10 @@
 // The record that's being worked on, which is saved in the browser at each change.
 import storage
-import time
 import extra/undo
 import ./example
 import ./rules/entry { Entry }
-import ./rules/logbook { Interval }
 import ./rules/receipt { receipt_for }
-import ./rules/records { Record }
+import ./rules/records { Details, Record }
 
 var history = undo.History<Record>.new(max_steps: 200)
 
@@ -16,6 +14,7 @@ live saved =
 
 pub live record = @saved.value
 pub live book = @record.book
+pub live details = @record.details()
 pub live outcome = receipt_for(@book)
 
 pub live trips =
@@ -26,14 +25,17 @@ pub live is_unreadable = @saved.is_unreadable
 pub live can_undo = @history.can_undo()
 pub live can_redo = @history.can_redo()
 
-// Fails with a `logbook.Refusal` if the entry contradicts another, and with `logbook.Gone` if the
-// one that it replaces has been corrected or removed since.
-pub fn enter(new_entry: Entry, replacing: Entry?) {
+// `seen` is what the form was opened with, and this fails with `records.Outdated` if that's
+// changed. It also fails as `Logbook.add` and `Logbook.correct` do.
+pub fn enter(new_entry: Entry, replacing: Entry?, seen: Details) {
   before = copy @record
-  @saved.change(it => if replacing is some(wrong) {
-    it.book.correct(wrong, new_entry)
-  } else {
-    it.book.add(new_entry)
+  @saved.change(it => {
+    it.check_details(seen)
+    if replacing is some(wrong) {
+      it.book.correct(wrong, new_entry)
+    } else {
+      it.book.add(new_entry)
+    }
   })
 
   remember(before)
@@ -45,9 +47,14 @@ pub fn remove(unwanted: Entry) {
   remember(before)
 }
 
-pub fn amend(route: Text, date: time.Date, max_gap: Interval) {
+// Fails with `records.Outdated`, as `enter` does.
+pub fn amend(typed: Details, seen: Details) {
   before = copy @record
-  @saved.change(it => (it.route, it.date, it.book.max_gap) = (route, date, max_gap))
+  @saved.change(it => {
+    it.check_details(seen)
+    (it.route, it.date, it.book.max_gap) = (typed.route, typed.date, typed.max_gap)
+  })
+
   remember(before)
 }
 

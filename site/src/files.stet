@@ -5,7 +5,7 @@ import widgets/dialog
 import widgets/toasts
 import ./desk
 import ./example
-import ./rules/records { Record }
+import ./rules/records { Details, Record }
 import ./text/receipt_lines { spreadsheet }
 
 fn file_name(ending: Str) -> Text { "{desk.record.route} {desk.record.date}{ending}" }
@@ -41,12 +41,18 @@ pub action open_example() {
 }
 
 fn offer(next: Record) {
-  is_wanted = not desk.has_own_work
-    or await dialog.confirm(
+  // If another tab changes the record's details meanwhile, the answer may be about the wrong one.
+  var agreed: Details? = none
+  while desk.has_own_work and agreed != desk.details {
+    agreed = copy desk.details
+    is_wanted = await dialog.confirm(
       "Replace {desk.record.route} with {next.route}?",
       detail: "This browser keeps one record. To keep this one, cancel and choose Record, Save a copy.",
       accept: "Replace",
       is_destructive: true,
     )
-  if is_wanted { desk.put(next) }
+    if not is_wanted { return }
+  }
+
+  desk.put(next)
 }

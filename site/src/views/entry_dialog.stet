@@ -1,4 +1,5 @@
 // The dialog in which an entry is added or corrected.
+import locale
 import widgets/dialog
 import widgets/toasts
 import ../desk
@@ -6,6 +7,7 @@ import ../form/drafts { Draft, Problem }
 import ../form/names { names_in }
 import ../rules/entry { Entry }
 import ../rules/logbook { Gone, Refusal }
+import ../rules/records { Outdated }
 import ../text/clock
 import ../text/entry_lines { Kind, explain }
 import ./entry_fields { EntryFields }
@@ -39,6 +41,7 @@ pub view EntryDialog() {
 view Editor(first: Draft, replacing: Entry?) {
   var draft = first
   var untouched = first
+  var seen = desk.details
   var problem: Problem? = none
   var refusal: Text? = none
 
@@ -53,10 +56,12 @@ view Editor(first: Draft, replacing: Entry?) {
       return false
     }
 
-    desk.enter(typed, replacing) catch refused {
+    desk.enter(typed, replacing, @seen) catch refused {
+      if refused is Outdated { now } { @seen = now }
       @refusal = match refused {
         Refusal(clash) => explain(clash)
         Gone(_) => "Another tab has corrected or removed this entry, so nothing was saved. Cancel, and check Entries."
+        Outdated { now } => "Another tab has changed the record, which is now {now.route}, {locale.date(now.date, :long)}. If this entry belongs there, save it again."
       }
 
       return false

@@ -5,7 +5,7 @@ import unicode
 import widgets/dialog
 import ../desk
 import ../rules/logbook { Interval, Logbook }
-import ../rules/records { Record }
+import ../rules/records { Details, Record }
 
 type Purpose = start | amend
 
@@ -15,13 +15,15 @@ pub fn start_record() { @purpose = :start }
 pub fn amend_record() { @purpose = :amend }
 
 pub view RouteDialog() {
-  if @purpose is some(it) { <Details is_new={it == :start}/> }
+  if @purpose is some(it) { <Editor is_new={it == :start}/> }
 }
 
-view Details(is_new: Bool) {
+view Editor(is_new: Bool) {
   var name = if is_new { "" } else { desk.record.route }
   var first_day: time.Date? = if is_new { locale.local_date(Clock.now()) } else { desk.record.date }
   var interval: Interval? = if is_new { Logbook().max_gap } else { desk.book.max_gap }
+  var seen = desk.details
+  var was_outdated = false
   live title = if is_new { "New record" } else { "Route details" }
 
   fn save() {
@@ -33,7 +35,12 @@ view Details(is_new: Bool) {
       book.max_gap = max_gap
       desk.put(Record { route, date, book })
     } else {
-      desk.amend(route, date, max_gap)
+      desk.amend(Details { route, date, max_gap }, @seen) catch outdated {
+        now = outdated.now
+        (@name, @first_day, @interval) = (now.route, now.date, now.max_gap)
+        (@seen, @was_outdated) = (now, true)
+        return
+      }
     }
 
     @purpose = none
@@ -45,6 +52,11 @@ view Details(is_new: Bool) {
       if is_new and desk.has_own_work {
         <p class="alert warning">
           "This replaces {desk.record.route}. To keep that, cancel and choose Record, Save a copy."
+        </p>
+      }
+      if @was_outdated {
+        <p class="alert danger" role="alert">
+          "Another tab has changed these details, so yours weren't saved. Here they are as they stand."
         </p>
       }
       <label>"Route" <input value={edit @name} placeholder="Such as North loop" autofocus/></label>
