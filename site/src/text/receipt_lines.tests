@@ -87,6 +87,12 @@ test "a tube's number is marked as text if a spreadsheet would change it" {
     == ["7", "'007", "'1E5", "'1234567890123456789"]
 }
 
+test "a tube's number is marked as text if a spreadsheet would take it for a date" {
+  book = book_of([pickup(0, ["1041", "MAR12", "12JAN27"])])
+  expect csv.rows(spreadsheet_of(book), ',')[1..].map(row => row[0])
+    == ["1041", "'MAR12", "'12JAN27"]
+}
+
 test "the spreadsheet is marked as UTF-8, so that a frozen tube's range keeps its minus signs" {
   expect spreadsheet([]).starts_with("\u{feff}Tube,")
 }
