@@ -25,7 +25,7 @@ runs, such as `1041-1044`, times as `810`, and "Bag 7" as `7`.
   reloaded, or another tab saves.
 - **Receipt** separates the intact tubes from those that need the laboratory's decision, with the
   reasons. Print it, with boxes to accept or reject each of those, or download it as CSV. There,
-  a tube number that a spreadsheet would change, such as 007, has a `'` in front.
+  a tube number that a spreadsheet might change, such as 007 or MAR12, has a `'` in front.
 
 The browser keeps one record. **Record, Save a copy** writes it to a file, which the folder button
 opens again.

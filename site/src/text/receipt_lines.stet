@@ -54,8 +54,9 @@ pub fn arrivals(trips: [Journey]) -> List<Text> {
 }
 
 pub fn spreadsheet(trips: [Journey]) -> Text {
-  // The first column is marked, since a spreadsheet would otherwise show tube 007 as tube 7.
-  var out = csv.Writer.for_people(',', [:words])
+  // The first column is marked, since a spreadsheet would otherwise show tube 007 as 7, and MAR12
+  // as a date.
+  var out = csv.Writer.for_people(',', [:codes])
   out.write_row([
     "Tube", "Verdict", "Required", "Minutes allowed", "Picked up", "Delivered", "Warm minutes",
     "Too cold minutes", "Unknown minutes", "Unsigned minutes", "Why",
