@@ -77,3 +77,13 @@ test "the receipt gives every time when nobody had signed" {
   tab.click("Receipt")
   expect tab.texts(css(".reasons")) == ["Nobody had signed for it, 00:10–00:15 and 00:30–00:40."]
 }
+
+// A4 with margins of 2 cm leaves 642 pixels.
+test "a printed receipt has room for the reasons beside a barcode's number" {
+  tab = open_with([pickup(60, ["W123456789012345"])])
+  tab.click("Receipt")
+  tab.set_printing(true)
+  tab.resize(642, 900)
+  reasons = tab.bounding_box(css(".reasons"))
+  expect reasons.x + reasons.width <= 642.0
+}
