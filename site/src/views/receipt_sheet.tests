@@ -1,5 +1,6 @@
 import test_tabs { css, open_tab }
 import ../browsing { open_with, verdicts }
+import ../rules/entry { Entry, Pickup, Requirement }
 import ../rules/paperwork { delivery, handover, pickup, reading }
 
 with test_tabs
@@ -86,4 +87,30 @@ test "a printed receipt has room for the reasons beside a barcode's number" {
   tab.resize(642, 900)
   reasons = tab.bounding_box(css(".reasons"))
   expect reasons.x + reasons.width <= 642.0
+}
+
+// The widths are those of A4 with margins of 2.5 cm and 1 cm. The other columns are at their
+// widest.
+test "nothing on a printed receipt runs off the paper, however long the tubes' numbers are" {
+  digits = "1".repeat(each(3, 12, 19, 60))
+  requirement = Requirement { low: -199.5, high: -100.5, allowance: 10000 }
+  slip = Pickup { tubes: ["A{digits}", "B{digits}"], requirement, place: "Clinic", courier: "Maya" }
+  tab = open_with([
+    Entry { at: 1440, event: :pickup(slip) },
+    handover(1441, :tube("A{digits}"), none),
+    delivery(10000, :tube("A{digits}")),
+    delivery(10000, :tube("B{digits}")),
+  ])
+  expect verdicts(tab) == ["1", "1"]
+  tab.click("Receipt")
+  tab.set_printing(true)
+  for width in [604, 718] {
+    tab.resize(width, 900)
+    for part in [".referred table", ".intact table"] {
+      box = tab.bounding_box(css(part))
+      expect box.x + box.width <= F64(width)
+    }
+
+    expect not tab.overflows_horizontally(css("html"))
+  }
 }
