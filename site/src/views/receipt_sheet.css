@@ -39,6 +39,14 @@ footer p { font-size: 0.8125rem }
   footer { break-inside: avoid }
   section { overflow-x: clip }
 
+  /* Paper can't scroll, so what's too wide has to wrap. A number wraps only if it's a long one. */
+  .tube-number { display: block; width: max-content; max-width: 13ch; overflow-wrap: anywhere; white-space: normal }
+  .receipt :global(:is(th, td)) { min-width: 0; padding-inline: 0.375rem }
+
   /* The laboratory marks its decision on the paper. */
-  .reasons::after { content: "☐ Accept   ☐ Reject"; display: block; margin-block-start: 0.25rem; white-space: pre }
+  .reasons::after { content: "☐\a0 Accept   ☐\a0 Reject"; display: block; margin-block-start: 0.25rem; white-space: pre-wrap }
+}
+
+@media print and (width < 44rem) {
+  .required { white-space: normal }
 }
