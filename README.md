@@ -12,17 +12,39 @@ been tried in Chromium. It isn't a validated medical device.
     stet prove          # proves the claims
     stet release        # writes the site to site/dist
 
+## Open questions for the owner
+
+In each of these the page follows its rules, and yet a tube that shouldn't be trusted can be receipted
+as intact. The brief doesn't settle them. Settle them before a laboratory relies on the receipt.
+
+1. **Should a bag stay in its cooler when an entry doesn't clearly take it out?** A slip that names the
+   bag and no cooler takes it out, and so does a handover that names both. Its tubes then miss that
+   cooler's warm and unsigned minutes, and get unknown ones. So if the cooler is left unsigned, the bag
+   is delivered by name and the allowance is large enough, they're intact. Keeping the bag in could
+   count warm time as cold. The form could ask which happened.
+2. **Should a tube be referred if its bag or cooler moves after the delivery?** Those are reused, so it
+   isn't. But a delivery that's typed too early, such as on Day 1 for Day 2, then hides all the later
+   warm and unsigned time, and no gap is listed. Referring them would also refer tubes whose containers
+   really were reused.
+3. **Should the receipt warn of a container that never holds a tube?** A warm reading for "CoolerA", or
+   an unsigned handover of the bags "1-3", is taken to be about some other container, and counts against
+   no tube. Journeys lists that name among the gaps, but the receipt and the CSV don't.
+4. **Should a warm reading at the delivery refer a tube?** It adds no warm minute unless there's a close
+   reading before it. A cooler that arrives at 25 °C after 70 minutes without a reading gives 70 unknown
+   minutes, which an allowance of 90 passes.
+
 ## Using it
 
 The page opens on an example. Choose **Start your own record**, and type in the paperwork in any
 order: pickup slips, repackings, handovers, cooler readings and the delivery. Tubes can be given as
-runs, such as `1041-1044`, times as `810`, and "Bag 7" as `7`.
+runs, such as `1041-1044`, times as `810`, and "Bag 7" as `7`. A name that the record already has
+keeps its capitals, which can be corrected only while just one entry has it.
 
 - **Journeys** has a timeline, where tubes that traveled together share a row. Press a tube's number
   for its steps. Drag along the timeline, or press Play, to see who had what at each minute. Below it
   are the gaps in the paperwork, each with a button that starts the missing entry.
-- **Entries** lists what was typed, to search, correct or remove. Undo works until the page is
-  reloaded, or another tab saves.
+- **Entries** lists what was typed, to search, correct or remove. Undo goes back 200 changes,
+  until the page is reloaded or another tab saves.
 - **Receipt** separates the intact tubes from those that need the laboratory's decision, with the
   reasons. Print it, with boxes to accept or reject each of those, or download it as CSV. There,
   a tube number that a spreadsheet might change, such as 007 or MAR12, has a `'` in front.
@@ -38,7 +60,7 @@ that was already open says so before it saves anything. Records are told apart b
 **Place.** A tube can be in a bag, and a tube or a bag in a cooler. Each stays where its latest entry
 put it, and moves with whatever contains it. An entry is refused if it would put a thing in two places
 in one minute, give a cooler two readings in one minute, give a tube a second pickup slip, or repeat
-another entry.
+another entry exactly.
 
 **What each entry moves.** Anything that isn't listed here stays where it was.
 
@@ -51,7 +73,9 @@ another entry.
 
 **Custody.** Whoever signed for the outermost container has signed for all that's in it. A pickup
 slip signs for the bag and the cooler that it names. A minute is unsigned if that container was left
-without a signature, if no entry accounts for it, or if it had already been delivered.
+without a signature, if no entry accounts for it, or if it had already been delivered. A signature
+lasts until the next entry that moves the thing, so a cooler that was left somewhere shows as unsigned
+only if that's typed in.
 
 **Temperature.** Only coolers have readings, so a depot's fridge is entered as a cooler. Two
 neighboring readings speak for the time between them if they're no more than 60 minutes apart, which
@@ -73,8 +97,7 @@ The brief doesn't settle these.
 - The allowance starts at 0 minutes, so one doubtful minute refers a tube. If a slip allows more, a
   tube can be intact with some unknown minutes, which the receipt still shows.
 - A slip that adds tubes to a bag has to name the bag's cooler too, and a handover should name only
-  what's outermost. Otherwise the bag counts as taken out, and its time is unknown until it's put
-  back. The form says so. Guessing that it stayed in could count warm time as cold.
+  what's outermost. The form says so, and the first open question says what happens otherwise.
 - The allowance is in minutes alone, however far outside the range the cooler was.
 - The 60 minutes between readings, and the ranges for Chilled, Frozen and Room temperature, are only
   starting values.
@@ -103,7 +126,8 @@ at an entry that the form has read, and stop at the receipt's figures, before an
   and otherwise unknown. All other time is unknown. Asking for closer readings puts no minute in range.
 - **Journeys.** One starts at the slip, or else at the first entry that moves the tube. It ends at the
   first delivery, from then on, of the tube or what it's in, or else at the route's last entry. Its
-  stretches cover it with no gap or overlap, and each total is the number of such minutes.
+  stretches cover it with no gap or overlap, and each total is the number of such minutes. The minute
+  in which it ends isn't counted.
 - **Repacking.** Adding a repacking changes none of a tube's earlier minutes, whether warm, too cold,
   unknown or unsigned. So it can't make a tube intact that had gone unsigned or over its allowance by
   then. Later minutes do change, as they should.
@@ -130,7 +154,8 @@ at an entry that the form has read, and stop at the receipt's figures, before an
 - Route details, saving, Undo, files, and two tabs at once. If two tabs save within a few milliseconds,
   the browser can lose one of the changes.
 
-With 300 tubes and about 200 entries, a change took about 0.3 seconds in the test browser.
+With 300 tubes and about 200 entries, a change took about 0.3 seconds in the test browser. With
+300 tubes carried for a week and 1,300 entries, it took about 9 seconds.
 
 ## The code
 
