@@ -28,7 +28,7 @@ pub view ReceiptSheet() {
         }
       </ul>
       <p class="muted">
-        "All totals are in minutes. A tube is intact if it has a slip and a delivery, somebody had "
+        "All totals are in minutes. A tube is intact only if it has a slip and a delivery, somebody had "
         "signed for it throughout, and its warm, too cold and unknown minutes together are within "
         "its allowance. Readings more than {desk.book.max_gap} minutes apart leave the time between "
         "them unknown."
