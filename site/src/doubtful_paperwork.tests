@@ -1,0 +1,82 @@
+// Everyday slips of the pen, and what the courier and the laboratory are shown of them.
+import csv
+import test_tabs { BrowserTab, css, role }
+import ./browsing { open_with, verdicts }
+import ./rules/entry { Entry, Handover, Minute, Name, Thing }
+import ./rules/paperwork { delivery, handover, pickup, reading }
+
+with test_tabs
+
+const bag_1 = Thing.bag("Bag 1")
+const cooler_a = Thing.cooler("Cooler A")
+
+fn at(hour: Int, minute: Int, day: Int = 1) -> Minute { ((day - 1) * 24 + hour) * 60 + minute }
+
+fn slip(time: Minute, tubes: List<Name>, bag: Name, cooler: Name? = none) -> Entry {
+  pickup(time, tubes, bag: bag, cooler: cooler, allowance: 60)
+}
+
+fn signing(time: Minute, things: List<Thing>, signer: Name, place: Name) -> Entry {
+  Entry { at: time, event: :handover(Handover { things, place, signer }) }
+}
+
+// Tubes 1 and 2 start in Bag 1 in Cooler A, which is cold from 08:00 to 09:00.
+fn open_route(others: List<Entry>) -> BrowserTab {
+  start = [
+    slip(at(8, 0), ["1", "2"], "Bag 1", cooler: "Cooler A"),
+    reading(at(8, 0), "Cooler A", 4),
+    reading(at(9, 0), "Cooler A", 4),
+  ]
+  open_with(start[..] + others)
+}
+
+// Returns the CSV's rows, and leaves the page on the receipt.
+fn downloaded_rows(tab: BrowserTab) -> List<List<Text>> {
+  tab.click("Receipt")
+  tab.click("Download CSV")
+  files = tab.downloads()
+  csv.rows(files[files.size - 1].text(), ',')[1..]
+}
+
+// Returns each tube's verdict, its warm, too cold, unknown and unsigned minutes, and its reasons,
+// having checked that the receipt and the CSV give the same.
+fn outcomes(tab: BrowserTab) -> List<Text> {
+  rows = downloaded_rows(tab)
+  referred = rows.filter(row => row[1] != "Intact")
+  expect verdicts(tab) == ["{rows.size - referred.size}", "{referred.size}"]
+  expect tab.texts(css(".receipt .total")) == rows.flat_map(row => row[6..10])
+  expect tab.texts(css(".reasons")) == referred.map(row => row[10])
+  tab.click("Journeys")
+  rows.map(row => Text("{row[1]} {row[6..10].join("/")} {row[10]}".trim()))
+}
+
+fn blank_cooler() -> List<Entry> {
+  [
+    slip(at(8, 30), ["3"], "Bag 1"),
+    handover(at(8, 35), cooler_a, none),
+    handover(at(8, 55), cooler_a, "Ben"),
+    delivery(at(9, 0), bag_1),
+  ]
+}
+
+const bag_in_doubt =
+  "For decision 0/0/30/0 It's unclear whether Bag 1 came out of Cooler A at 08:30."
+
+test "a slip that leaves out its bag's cooler refers the bag's tubes" {
+  expect outcomes(open_route(blank_cooler())) == List.filled(3, Text(bag_in_doubt))
+}
+
+test "a handover of the bag alone, in the same minute, shows that it came out" {
+  tab = open_route(blank_cooler() + [signing(at(8, 30), [bag_1], "Maya", "Clinic")])
+  expect outcomes(tab) == List.filled(3, Text("Intact 0/0/30/0"))
+}
+
+test "a handover refers a bag's tubes only if it names both the bag and its cooler" {
+  (loads, outcome): (List<List<Thing>>, Text) = each(
+    ([[cooler_a, bag_1]], bag_in_doubt),
+    ([[cooler_a]], "Intact 0/0/0/0"),
+    ([[cooler_a], [bag_1]], "Intact 0/0/30/0"),
+  )
+  handovers = loads.map(things => signing(at(8, 30), things, "Ben", "Depot"))
+  expect outcomes(open_route(handovers + [delivery(at(9, 0), bag_1)])) == [outcome, outcome]
+}
