@@ -5,7 +5,7 @@ import ./logbook { Logbook }
 import ./whereabouts { Whereabouts, of_bag, of_tube, spot_at }
 
 // Whether the entry puts the thing somewhere, even if that's where it was already.
-spec fn moves(entry: Entry, thing: Thing) -> Bool {
+pub spec fn moves(entry: Entry, thing: Thing) -> Bool {
   match (entry.event, thing) {
     (:pickup(slip), :tube(tube)) => slip.tubes.has(tube)
     (:pickup(slip), :bag(bag)) => slip.bag == bag
@@ -24,7 +24,7 @@ pub proof fn moves_only_what_it_names(entry: Entry, thing: Thing) {
   claim (entry.spot_for(thing) is not none) == moves(entry, thing)
 }
 
-spec fn place_of(book: Logbook, thing: Thing, minute: Int) -> Whereabouts {
+pub spec fn place_of(book: Logbook, thing: Thing, minute: Int) -> Whereabouts {
   match thing {
     :tube(tube) => of_tube(book, tube, minute)
     :bag(bag) => of_bag(book, bag, minute)

@@ -1,4 +1,5 @@
 // Sorts the tubes into those that are intact, and those that the laboratory has to decide about.
+import ./doubts { moves_unclearly }
 import ./entry { Name, Thing }
 import ./journey {
   Journey, end_of, first_arrival, journey_of, minutes_of, requirement_of, start_of,
@@ -47,6 +48,13 @@ spec fn deserves_trust(book: Logbook, tube: Name) -> Bool {
     and every entry in book.entries {
       entry.spot_for(:tube(tube)) is none or start_of(book, tube) <= entry.at <= end_of(book, tube)
     }
+    and not makes_unclear_move(book, tube)
+}
+
+spec fn makes_unclear_move(book: Logbook, tube: Name) -> Bool {
+  any entry in book.entries {
+    start_of(book, tube) <= entry.at <= end_of(book, tube) and moves_unclearly(book, entry, tube)
+  }
 }
 
 // What each reason tells the laboratory, said in the same terms.
