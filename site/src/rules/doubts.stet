@@ -2,6 +2,10 @@
 import ./entry { Entry, Name, Thing }
 import ./logbook { Logbook }
 import ./moves { moves, place_of }
+import ./whereabouts { of_thing, spot_at }
+
+// The entry took `bag`, or else the tube itself, out of those containers.
+pub data UnclearMove { entry: Entry, bag: Name?, out_of: List<Thing> }
 
 // Whether the thing is inside the container at that minute, even with a bag between them.
 pub spec fn holds(book: Logbook, container: Thing, thing: Thing, minute: Int) -> Bool {
@@ -51,4 +55,62 @@ pub spec fn moves_unclearly(book: Logbook, entry: Entry, tube: Name) -> Bool {
   is_unclear(book, entry, :tube(tube))
     or (place_of(book, :tube(tube), entry.at).bag is some(bag)
       and is_unclear(book, entry, :bag(bag)))
+}
+
+pub fn unclear_move(book: Logbook, entry: Entry, tube: Name) -> UnclearMove? {
+  claim if book.entries.has(entry) { (result is not none) == moves_unclearly(book, entry, tube) }
+  claim if result is some(found) {
+    found.entry == entry and found.bag == place_of(book, :tube(tube), entry.at).bag
+  }
+
+  claim every container: Thing {
+    if result is some(found) {
+      moved = if found.bag is some(bag) { Thing.bag(bag) } else { Thing.tube(tube) }
+      found.out_of.has(container) == holds(book, container, moved, entry.at - 1)
+    }
+  }
+
+  if not could_be_unclear(entry) { return none }
+  bag: Name? = if spot_at(book, :tube(tube), entry.at) is some(:in_bag(name)) { name } else { none }
+  thing = if bag is some(name) { Thing.bag(name) } else { Thing.tube(tube) }
+  if entry.spot_for(thing) is none { return none }
+
+  out_of = of_thing(book, thing, entry.at - 1).containers()
+  if out_of.is_empty() { return none }
+  if book.entries.any(other => other.at == entry.at and names_alone(other, thing, out_of)) {
+    return none
+  }
+
+  if was_left_from_a_delivery(book, thing, entry.at) { return none }
+  UnclearMove { entry, bag, out_of }
+}
+
+// Most entries are ruled out here, with no search of the logbook.
+fn could_be_unclear(entry: Entry) -> Bool {
+  match entry.event {
+    :pickup(slip) => slip.bag is not none and slip.cooler is none
+    :handover(given) => given.things.any(thing => thing is not :cooler(_))
+    else => false
+  }
+}
+
+fn names_alone(entry: Entry, thing: Thing, containers: [Thing]) -> Bool {
+  entry.event is :handover(given)
+    and given.things.has(thing)
+    and not containers.any(container => given.things.has(container))
+}
+
+// Whether the thing was delivered before that minute, and hasn't been put anywhere since.
+fn was_left_from_a_delivery(book: Logbook, thing: Thing, minute: Int) -> Bool {
+  put = book.latest(entry => entry.at < minute and entry.spot_for(thing) is not none)
+    else return false
+  book.entries.any(
+    entry => entry.event is :delivery(_)
+      and put.at <= entry.at < minute
+      and is_received(book, thing, entry.at)
+  )
+}
+
+fn is_received(book: Logbook, thing: Thing, minute: Int) -> Bool {
+  of_thing(book, thing, minute).custody is :delivered(_, _, at) and at == minute
 }

@@ -1,4 +1,5 @@
 // A tube's journey, from its pickup to the laboratory.
+import ./doubts { UnclearMove, moves_unclearly, unclear_move }
 import ./entry { Custody, Entry, Minute, Name, Requirement }
 import ./logbook { Logbook }
 import ./stretches { State, Stretch, Tally, are_true, cover, is_count_of, states }
@@ -15,6 +16,7 @@ pub data Journey {
   stretches: List<Stretch>,
   tally: Tally,
   strays: List<Entry>,
+  unclear_moves: List<UnclearMove>,
 }
 
 pub data Arrival { place: Name, receiver: Name, at: Minute }
@@ -109,6 +111,29 @@ pub spec fn minutes_of(book: Logbook, tube: Name) -> [State] {
   states(book, tube, requirement_of(book, tube), start_of(book, tube), end_of(book, tube))
 }
 
+pub spec fn makes_unclear_move(book: Logbook, tube: Name) -> Bool {
+  any entry in book.entries {
+    start_of(book, tube) <= entry.at <= end_of(book, tube) and moves_unclearly(book, entry, tube)
+  }
+}
+
+fn unclear_moves_of(book: Logbook, tube: Name) -> List<UnclearMove> {
+  claim result.is_empty() == not makes_unclear_move(book, tube)
+  claim every move: UnclearMove {
+    result.has(move)
+      == (book.entries.has(move.entry)
+        and start_of(book, tube) <= move.entry.at <= end_of(book, tube)
+        and unclear_move(book, move.entry, tube) == move)
+  }
+
+  (start, end) = (start_of(book, tube), end_of(book, tube))
+  book.entries.filter_map(entry => if start <= entry.at <= end {
+    unclear_move(book, entry, tube)
+  } else {
+    none
+  })
+}
+
 pub fn journey_of(book: Logbook, tube: Name) -> Journey {
   claim result.tube == tube and result.required == requirement_of(book, tube)
   claim result.start == start_of(book, tube) and result.end == end_of(book, tube)
@@ -116,6 +141,7 @@ pub fn journey_of(book: Logbook, tube: Name) -> Journey {
   claim cover(result.stretches, result.start, result.end)
   claim are_true(result.stretches, book, tube, result.required)
   claim is_count_of(result.tally, minutes_of(book, tube))
+  claim result.unclear_moves == unclear_moves_of(book, tube)
   claim result.strays.is_empty() == every entry in book.entries {
     entry.spot_for(:tube(tube)) is none or result.start <= entry.at <= result.end
   }
@@ -142,5 +168,6 @@ pub fn journey_of(book: Logbook, tube: Name) -> Journey {
     strays: book.entries.filter(
       entry => entry.spot_for(:tube(tube)) is not none and not (start <= entry.at <= end)
     ),
+    unclear_moves: unclear_moves_of(book, tube),
   }
 }

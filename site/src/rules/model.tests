@@ -1,6 +1,7 @@
 // Acts a route out minute by minute, as one might with boxes on a table, and compares the receipt
 // with what that shows. It shares only types with the code that it checks.
 import ./climate { Condition }
+import ./doubts { UnclearMove }
 import ./entry { Custody, Degrees, Entry, Name, Requirement, Thing }
 import ./journey { Arrival }
 import ./receipt { Concern, concerns, receipt_for }
@@ -9,7 +10,9 @@ import ./stretches { State, Tally }
 import ./whereabouts { Whereabouts }
 
 type Position = inside(Thing) | held(Custody)
-type Table { positions: Map<Thing, Position> = Map() }
+
+// A thing gets a sticker when it's delivered, and loses it when it's next put somewhere.
+type Table { positions: Map<Thing, Position> = Map(), stickers: Set<Thing> = Set() }
 
 // Puts each thing in the next, and returns the outermost.
 fn Table.nest(edit self, first: Thing, bag: Name?, cooler: Name?) -> Thing {
@@ -58,6 +61,53 @@ fn Table.look_up(self, tube: Name) -> (Whereabouts, Thing) {
 
   if @positions.get(thing) is some(:held(custody)) { found.custody = custody }
   (found, thing)
+}
+
+// Returns all that a thing is inside, working outward.
+fn Table.round(self, thing: Thing) -> List<Thing> {
+  :inside(outer) = @positions.get(thing) else return []
+  [outer] + @round(outer)
+}
+
+// Acts out all of one minute's entries.
+fn Table.act_all(edit self, now: [Entry]) {
+  for entry in now {
+    @act(entry)
+    for thing in effect_of(entry).keys() { _ = @stickers.swap_remove(thing) }
+  }
+
+  for thing in @positions.keys() {
+    if is_delivered(now, [thing] + @round(thing)) { _ = @stickers.add(thing) }
+  }
+}
+
+fn is_delivered(now: [Entry], things: [Thing]) -> Bool {
+  now.any(entry => entry.event is :delivery(given) and given.things.any(it => things.has(it)))
+}
+
+// Returns the unclear moves that a tube makes in the minute between two tables.
+fn unclear_between(before: Table, after: Table, now: [Entry], tube: Name) -> List<UnclearMove> {
+  var found = List<UnclearMove>()
+  for entry in now {
+    for thing in [Thing.tube(tube)] + after.round(:tube(tube)) {
+      out_of = before.round(thing)
+      names_both = now.filter_map(other => match other.event {
+        :handover(given) if given.things.has(thing) =>
+          some((other, out_of.any(it => given.things.has(it))))
+        else => none
+      })
+
+      bag = if thing is :bag(name) { some(name) } else { none }
+      is_blank = entry.event is :pickup(slip) and slip.cooler is none and slip.bag == bag
+      is_doubtful =
+        names_both.has((entry, true)) or (is_blank and bag is not none and not out_of.is_empty())
+      if is_doubtful and names_both.all(it => it.1) and not before.stickers.has(thing) {
+        found.push(UnclearMove { entry, bag, out_of })
+      }
+    }
+  }
+
+  found
 }
 
 // Returns what an entry does to an empty table.
@@ -113,6 +163,7 @@ pub data Account {
   minutes: List<State> = [],
   arrival: Arrival? = none,
   strays: List<Entry> = [],
+  unclear_moves: List<UnclearMove> = [],
 }
 
 fn act_out(entries: [Entry], max_gap: Int, tube: Name) -> Account {
@@ -128,9 +179,11 @@ fn act_out(entries: [Entry], max_gap: Int, tube: Name) -> Account {
   last = entries.map(it => it.at).max() else panic("there's an entry")
   for minute in 0..=last {
     now = entries.filter(it => it.at == minute)
-    for entry in now { table.act(entry) }
+    before = copy table
+    table.act_all(now)
     if minute < account.start { continue }
 
+    account.unclear_moves.append(unclear_between(before, table, now, tube))
     (place, outermost) = table.look_up(tube)
     for entry in now {
       if entry.event is :delivery(given) and given.things.has(outermost) {
@@ -177,6 +230,7 @@ pub fn Account.reasons(self) -> List<Concern> {
   }
 
   if not @strays.is_empty() { found.push(:stray_entry) }
+  if not @unclear_moves.is_empty() { found.push(:unclear_move) }
   found
 }
 
@@ -200,6 +254,7 @@ test "the receipt agrees with acting the route out" (route: Route) {
       minutes,
       arrival: trip.arrival,
       strays: trip.strays,
+      unclear_moves: trip.unclear_moves.sorted_by(it => it.entry.at),
     }
 
     expect trip.end == account.end() and trip.tally == account.totals()

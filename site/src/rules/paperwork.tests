@@ -27,6 +27,10 @@ pub fn handover(at: Minute, thing: Thing, signer: Name?) -> Entry {
   Entry { at, event: :handover(Handover { things: [thing], place: "Depot", signer }) }
 }
 
+pub fn handover_of(at: Minute, things: List<Thing>) -> Entry {
+  Entry { at, event: :handover(Handover { things, place: "Depot", signer: "Ben" }) }
+}
+
 pub fn delivery(at: Minute, thing: Thing) -> Entry {
   Entry { at, event: :delivery(Delivery { things: [thing], place: "Lab", receiver: "Ines" }) }
 }

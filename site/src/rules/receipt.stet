@@ -1,13 +1,13 @@
 // Sorts the tubes into those that are intact, and those that the laboratory has to decide about.
-import ./doubts { moves_unclearly }
 import ./entry { Name, Thing }
 import ./journey {
-  Journey, end_of, first_arrival, journey_of, minutes_of, requirement_of, start_of,
+  Journey, end_of, first_arrival, journey_of, makes_unclear_move, minutes_of, requirement_of,
+  start_of,
 }
 import ./logbook { Logbook }
 import ./stretches { Tally, is_count_of }
 
-pub type Concern = no_slip | not_delivered | unsigned | over_allowance | stray_entry
+pub type Concern = no_slip | not_delivered | unsigned | over_allowance | stray_entry | unclear_move
 
 // An unknown minute may have been a warm one, so it uses up the allowance too.
 pub fn doubtful_minutes(totals: Tally) -> Int { totals.warm + totals.too_cold + totals.unknown }
@@ -20,6 +20,7 @@ fn applies(concern: Concern, trip: Journey) -> Bool {
     :over_allowance =>
       trip.required is some(required) and doubtful_minutes(trip.tally) > required.allowance
     :stray_entry => not trip.strays.is_empty()
+    :unclear_move => not trip.unclear_moves.is_empty()
   }
 }
 
@@ -36,6 +37,7 @@ pub fn is_intact(trip: Journey) -> Bool {
     and trip.arrival is not none
     and trip.tally.unsigned == 0
     and trip.strays.is_empty()
+    and trip.unclear_moves.is_empty()
 }
 
 // What a laboratory takes "intact" to mean, said of the logbook's entries and single minutes.
@@ -51,12 +53,6 @@ spec fn deserves_trust(book: Logbook, tube: Name) -> Bool {
     and not makes_unclear_move(book, tube)
 }
 
-spec fn makes_unclear_move(book: Logbook, tube: Name) -> Bool {
-  any entry in book.entries {
-    start_of(book, tube) <= entry.at <= end_of(book, tube) and moves_unclearly(book, entry, tube)
-  }
-}
-
 // What each reason tells the laboratory, said in the same terms.
 spec fn is_true_of(concern: Concern, book: Logbook, tube: Name) -> Bool {
   minutes = minutes_of(book, tube)
@@ -70,6 +66,7 @@ spec fn is_true_of(concern: Concern, book: Logbook, tube: Name) -> Bool {
       entry.spot_for(:tube(tube)) is not none
         and (entry.at < start_of(book, tube) or entry.at > end_of(book, tube))
     }
+    :unclear_move => makes_unclear_move(book, tube)
   }
 }
 

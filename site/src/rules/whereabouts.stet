@@ -9,6 +9,14 @@ pub data Whereabouts { bag: Name? = none, cooler: Name? = none, custody: Custody
 // earlier vouches for nothing that's put in it afterward.
 pub fn Whereabouts.is_signed_for(self) -> Bool { @custody is :signed(_, _) }
 
+// Returns the bag and then the cooler, of those that there are.
+pub fn Whereabouts.containers(self) -> List<Thing> {
+  var found = List<Thing>()
+  if @bag is some(bag) { found.push(:bag(bag)) }
+  if @cooler is some(cooler) { found.push(:cooler(cooler)) }
+  found
+}
+
 spec fn has_moved(entry: Entry, thing: Thing, minute: Int) -> Bool {
   entry.at <= minute and entry.spot_for(thing) is not none
 }
@@ -45,6 +53,14 @@ pub fn of_bag(book: Logbook, bag: Name, minute: Int) -> Whereabouts {
   match spot_at(book, :bag(bag), minute) {
     some(:in_cooler(cooler)) => inside_cooler(book, cooler, minute)
     spot => Whereabouts { custody: custody_of(spot) }
+  }
+}
+
+pub fn of_thing(book: Logbook, thing: Thing, minute: Int) -> Whereabouts {
+  match thing {
+    :tube(tube) => of_tube(book, tube, minute)
+    :bag(bag) => of_bag(book, bag, minute)
+    :cooler(_) => Whereabouts { custody: custody_of(spot_at(book, thing, minute)) }
   }
 }
 

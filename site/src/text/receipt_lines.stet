@@ -34,7 +34,7 @@ pub fn line_for(trip: Journey) -> Line {
     too_cold: trip.tally.too_cold,
     unknown: trip.tally.unknown,
     unsigned: trip.tally.unsigned,
-    reasons: words.reasons(trip).join(" "),
+    reasons: words.reasons(trip, [trip.tube]).join(" "),
   }
 }
 

@@ -1,5 +1,7 @@
 import ../rules/model { accounts_of }
-import ../rules/paperwork { book_of, delivery, handover, move_tube, pickup, reading }
+import ../rules/paperwork {
+  book_of, delivery, handover, handover_of, move_bag, move_tube, pickup, reading,
+}
 import ../rules/receipt { Concern, receipt_for }
 import ../rules/routes { Route }
 import ../rules/logbook { Logbook }
@@ -41,6 +43,7 @@ const signs = [
   (:unsigned, "Nobody had signed"),
   (:over_allowance, "allowed."),
   (:stray_entry, "before its pickup or after its delivery"),
+  (:unclear_move, "unclear whether"),
 ]
 
 test "the spreadsheet agrees with acting the route out" (route: Route) {
@@ -95,4 +98,18 @@ test "a tube's number is marked as text if a spreadsheet would take it for a dat
 
 test "the spreadsheet is marked as UTF-8, so that a frozen tube's range keeps its minus signs" {
   expect spreadsheet([]).starts_with("\u{feff}Tube,")
+}
+
+test "each unclear move is given once, in order of time" {
+  found = receipt_for(book_of([
+    handover_of(1500, [:tube("1"), :cooler("C")]),
+    handover_of(1500, [:tube("1"), :bag("B")]),
+    move_bag(30, "B", "C"),
+    pickup(20, ["2"], bag: "B"),
+    pickup(10, ["1"], bag: "B", cooler: "C", allowance: 2000),
+    delivery(1510, :tube("1")),
+  ]))
+
+  expect line_for(found.referred[0]).reasons
+    == "It's unclear whether B came out of C at 00:20. It's unclear whether tube 1 came out of B in C at 01:00 (day 2)."
 }

@@ -1,6 +1,7 @@
 // The phrases that several parts of the page share.
 import ../chart/lanes { signers }
 import ../rules/climate { Condition }
+import ../rules/doubts { UnclearMove }
 import ../rules/entry { Degrees, Name, Requirement, Thing }
 import ../rules/journey { Journey }
 import ../rules/receipt { Concern, concerns }
@@ -47,10 +48,13 @@ pub fn packing(bag: Name?, cooler: Name?) -> Text {
   if bag is none and cooler is none { "Loose" } else { containers(bag, cooler) }
 }
 
-// Says why the laboratory has to decide about a tube. It's empty if the tube is intact.
-pub fn reasons(trip: Journey) -> List<Text> { concerns(trip).map(concern => reason(concern, trip)) }
+// Says why the laboratory has to decide about the tubes that had this journey. It's empty if they
+// are intact.
+pub fn reasons(trip: Journey, numbers: [Name]) -> List<Text> {
+  concerns(trip).map(concern => reason(concern, trip, numbers))
+}
 
-fn reason(concern: Concern, trip: Journey) -> Text {
+fn reason(concern: Concern, trip: Journey, numbers: [Name]) -> Text {
   match concern {
     :no_slip =>
       "It has no pickup slip, so all its time before {clock.time(trip.start)} is unknown too."
@@ -58,7 +62,20 @@ fn reason(concern: Concern, trip: Journey) -> Text {
     :unsigned => "Nobody had signed for it, {unsigned_times(trip)}."
     :over_allowance => over_allowance(trip)
     :stray_entry => "An entry moves it before its pickup or after its delivery."
+    :unclear_move => unclear_moves(trip, numbers)
   }
+}
+
+// Two entries in one minute can leave the same move unclear, which is said once.
+fn unclear_moves(trip: Journey, numbers: [Name]) -> Text {
+  in_order = trip.unclear_moves.sorted_by(move => move.entry.at)
+  Set.of(in_order.map(move => unclear_move(move, numbers))).map(sentence => sentence).join(" ")
+}
+
+pub fn unclear_move(move: UnclearMove, numbers: [Name]) -> Text {
+  moved = move.bag else tubes(numbers)
+  holders = move.out_of.map(thing).join(" in ")
+  "It's unclear whether {moved} came out of {holders} at {clock.time(move.entry.at)}."
 }
 
 fn unsigned_times(trip: Journey) -> Text {

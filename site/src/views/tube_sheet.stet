@@ -32,7 +32,7 @@ pub view TubeSheet() {
         <Icon name={icons.x}/>
       </button>
     </header>
-    <Verdict trip={trip}/>
+    <Verdict trip={trip} tubes={company.tubes}/>
     <ol class="steps">
       for stretch in trip.stretches key stretch.from { <Step trip={trip} stretch={stretch}/> }
       <li class="last">
@@ -49,7 +49,7 @@ pub view TubeSheet() {
   </dialog.Sheet>
 }
 
-view Verdict(trip: Journey) {
+view Verdict(trip: Journey, tubes: [Name]) {
   <div class="verdict" class.intact={is_intact(trip)} class.referred={not is_intact(trip)}>
     if is_intact(trip) and trip.required is some(required) {
       <h3><Icon name={icons.circle_check}/>"Intact"</h3>
@@ -58,7 +58,7 @@ view Verdict(trip: Journey) {
       </p>
     } else {
       <h3><Icon name={icons.triangle_alert}/>"For the laboratory's decision"</h3>
-      for reason in words.reasons(trip) { <p>{reason}</p> }
+      for reason in words.reasons(trip, tubes) { <p>{reason}</p> }
     }
   </div>
 }
