@@ -66,6 +66,22 @@ test "a slip that leaves out its bag's cooler refers the bag's tubes" {
   expect outcomes(open_route(blank_cooler())) == List.filled(3, Text(bag_in_doubt))
 }
 
+test "the gaps offer that slip for correction, and naming the cooler settles it" {
+  tab = open_route(blank_cooler())
+  expect tab.texts(css(".gaps li:first-child :is(.gap, .advice, small)")) == [
+    "It's unclear whether Bag 1 came out of Cooler A at 08:30. 08:30: Maya collected tube 3 at Clinic, into Bag 1. Keep at 2 to 8 °C, with 60 min allowed.",
+    "If Bag 1 stayed in, name the cooler on the slip. If not, add a handover at 08:30 in which Maya signs for Bag 1 alone at Clinic.",
+    "Affects tubes 1–3",
+  ]
+  tab.click("Correct the entry")
+  expect tab.value("Time") == "08:30" and tab.value("Tubes") == "3"
+  tab.type(role(:field, "Into cooler"), "Cooler A")
+  tab.press_in("Time", "enter")
+  expect not tab.is_visible("Correct the entry")
+  expect outcomes(tab)
+    == List.filled(3, Text("For decision 0/0/0/20 Nobody had signed for it, 08:35–08:55."))
+}
+
 test "a handover of the bag alone, in the same minute, shows that it came out" {
   tab = open_route(blank_cooler() + [signing(at(8, 30), [bag_1], "Maya", "Clinic")])
   expect outcomes(tab) == List.filled(3, Text("Intact 0/0/30/0"))
@@ -79,4 +95,20 @@ test "a handover refers a bag's tubes only if it names both the bag and its cool
   )
   handovers = loads.map(things => signing(at(8, 30), things, "Ben", "Depot"))
   expect outcomes(open_route(handovers + [delivery(at(9, 0), bag_1)])) == [outcome, outcome]
+}
+
+test "tubes that a handover names with their cooler share one gap and one journey" {
+  both = signing(at(8, 30), [cooler_a, :tube("1"), :tube("2")], "Ben", "Depot")
+  tab = open_route([both, delivery(at(9, 0), :tube("1")), delivery(at(9, 0), :tube("2"))])
+  doubt = "It's unclear whether tubes 1–2 came out of Bag 1 in Cooler A at 08:30."
+  expect tab.texts(css(".gaps li:first-child :is(.gap, .advice, small)")) == [
+    "{doubt} 08:30: Ben signed for Cooler A and tubes 1–2 at Depot.",
+    "Take tubes 1–2 off this handover. Then, only if tubes 1–2 did come out, add a handover at 08:30 of tubes 1–2 alone.",
+    "Affects tubes 1–2",
+  ]
+  tab.click("Journey of tubes 1–2")
+  expect tab.texts(css(".verdict p")) == [doubt]
+  tab.click("Close")
+  tab.click("Correct the entry")
+  expect tab.value("Time") == "08:30" and tab.value("Tubes") == "1–2"
 }

@@ -1,4 +1,5 @@
 // What's missing from the paperwork, so that the courier can go and look for it.
+import ../rules/doubts { UnclearMove }
 import ../rules/entry { Custody, Entry, Minute, Name, Thing }
 import ../rules/journey { Journey }
 import ../rules/logbook { Logbook }
@@ -10,6 +11,7 @@ import ./lanes { runs }
 pub type Gap =
   | no_slip
   | stray(Entry)
+  | unclear(UnclearMove)
   | unsigned(Thing, custody: Custody, from: Minute, until: Minute)
   | no_readings(cooler: Name, from: Minute, until: Minute)
   | no_cooler(Thing, from: Minute, until: Minute)
@@ -33,6 +35,7 @@ pub fn findings(book: Logbook, trips: [Journey]) -> List<Finding> {
 table urgency(gap: Gap) -> (Int, Int) {
   :no_slip                 => (0, 0)
   :stray(stray)            => (1, stray.at)
+  :unclear(move)           => (1, move.entry.at)
   :unsigned(_, _, from, _) => (2, from)
   :no_readings(_, from, _) or :no_cooler(_, from, _) => (3, from)
   :not_delivered(_)        => (4, 0)
@@ -40,7 +43,8 @@ table urgency(gap: Gap) -> (Int, Int) {
 }
 
 fn gaps_in(book: Logbook, trip: Journey) -> List<Gap> {
-  var gaps = trip.strays.map(stray => Gap.stray(stray))
+  var gaps =
+    trip.strays.map(stray => Gap.stray(stray)) + trip.unclear_moves.map(move => Gap.unclear(move))
   for run in runs(trip.stretches, state => unsigned_thing(trip.tube, state)) {
     if run.value is some((thing, custody)) {
       gaps.push(:unsigned(thing, custody, run.from, run.until))

@@ -1,3 +1,4 @@
+import json
 import ../rules/model { accounts_of }
 import ../rules/routes { Route }
 import ../rules/receipt { receipt_for }
@@ -31,6 +32,10 @@ test "each gap is listed at the times when acting the route out shows it" (route
     expect gaps.any(it => it is :not_delivered(_)) == (account.arrival is none)
     expect gaps.count(it => it is :stray(_)) == account.strays.size
     expect account.strays.all(stray => gaps.has(:stray(stray)))
+    expect gaps
+        .filter_map(it => if it is :unclear(move) { some(move) } else { none })
+        .sorted_by(it => json.encode(it.entry))
+      == account.unclear_moves.sorted_by(it => json.encode(it.entry))
 
     for i, state in account.minutes {
       (minute, place) = (account.start + i, state.place)

@@ -5,3 +5,4 @@ li > div { flex: 1 1 14rem; overflow-wrap: anywhere }
 li > button { margin-inline-start: auto }
 i { flex: none; width: 0.75rem; height: 2rem; border-radius: 2px; background: var(--fill, var(--rule)) }
 i.unsigned { box-shadow: inset 0 -2px var(--ink) }
+.advice { margin: 0.25rem 0; font-weight: 400 }

@@ -2,7 +2,8 @@
 import ../chart/gaps { Finding, Gap, findings }
 import ../desk
 import ../form/drafts { Draft }
-import ../rules/entry { Custody, Minute, minutes_a_day }
+import ../rules/doubts { UnclearMove }
+import ../rules/entry { Custody, Entry, Minute, minutes_a_day }
 import ../text/clock
 import ../text/entry_lines { Kind, sentence }
 import ../text/tube_numbers
@@ -34,23 +35,45 @@ view Item(finding: Finding) {
       class.unknown={finding.gap is :no_readings(_, _, _) | :no_cooler(_, _, _)}
     ></i>
     <div>
-      <span class="gap">{describe(finding.gap)}</span>
+      <span class="gap">{describe(finding)}</span>
+      if advice(finding) is some(text) { <p class="advice">{text}</p> }
       if not finding.tubes.is_empty() { <small>"Affects {words.tubes(finding.tubes)}"</small> }
     </div>
     <button class="small" on.click={mend(finding)}>{remedy(finding.gap)}</button>
   </li>
 }
 
-fn describe(gap: Gap) -> Text {
-  match gap {
+fn describe(finding: Finding) -> Text {
+  match finding.gap {
     :no_slip => "There's no pickup slip, so the required temperature is unknown."
-    :stray(stray) => "This is before the pickup or after the delivery. {clock.time(stray.at)}: {sentence(stray.event)}"
+    :stray(stray) => "This is before the pickup or after the delivery. {quoted(stray)}"
+    :unclear(move) => "{words.unclear_move(move, finding.tubes)} {quoted(move.entry)}"
     :unsigned(thing, custody, from, until) =>
       "Nobody had signed for {words.thing(thing)}{whereabouts(custody)} {period(from, until)}."
     :no_readings(cooler, from, until) => "No readings vouch for {cooler} {period(from, until)}."
     :no_cooler(thing, from, until) => "No cooler held {words.thing(thing)} {period(from, until)}."
     :not_delivered(thing) => "No delivery is recorded for {words.thing(thing)}."
     :never_used(thing, _) => "{words.thing(thing)} never holds a tube. Is its name right?"
+  }
+}
+
+fn quoted(entry: Entry) -> Text { "{clock.time(entry.at)}: {sentence(entry.event)}" }
+
+// Says how to settle a gap, where its button doesn't.
+fn advice(finding: Finding) -> Text? {
+  match finding.gap {
+    :unclear(move) => how_to_clear(move, move.bag else words.tubes(finding.tubes))
+    else => none
+  }
+}
+
+// A handover in the slip's minute is refused unless it has the slip's courier and place.
+fn how_to_clear(move: UnclearMove, moved: Str) -> Text {
+  time = clock.time(move.entry.at)
+  if move.entry.event is :pickup(slip) {
+    "If {moved} stayed in, name the cooler on the slip. If not, add a handover at {time} in which {slip.courier} signs for {moved} alone at {slip.place}."
+  } else {
+    "Take {moved} off this handover. Then, only if {moved} did come out, add a handover at {time} of {moved} alone."
   }
 }
 
@@ -68,6 +91,7 @@ table remedy(gap: Gap) -> Str {
   :no_readings(_, _, _)          => "Add a reading"
   :no_cooler(_, _, _)            => "Add a repacking"
   :not_delivered(_)              => "Add a delivery"
+  :unclear(_)                    => "Correct the entry"
   :stray(_) or :never_used(_, _) => "Check the entry"
 }
 
@@ -81,6 +105,7 @@ fn mend(finding: Finding) {
     :no_cooler(thing, from, _) => entry_dialog.open(blank(:repack, from).about([thing]))
     :not_delivered(thing) => entry_dialog.open(blank(:delivery, last_minute()).about([thing]))
     :stray(suspect) | :never_used(_, suspect) => entry_dialog.correct(suspect)
+    :unclear(move) => entry_dialog.correct(move.entry)
   }
 }
 
