@@ -3,7 +3,7 @@ import csv
 import test_tabs { BrowserTab, css, role }
 import ./browsing { open_with, verdicts }
 import ./rules/entry { Entry, Handover, Minute, Name, Thing }
-import ./rules/paperwork { delivery, handover, pickup, reading }
+import ./rules/paperwork { delivery, delivery_of, handover, pickup, reading }
 
 with test_tabs
 
@@ -111,4 +111,32 @@ test "tubes that a handover names with their cooler share one gap and one journe
   tab.click("Close")
   tab.click("Correct the entry")
   expect tab.value("Time") == "08:30" and tab.value("Tubes") == "1–2"
+}
+
+// The delivery was really on Day 2.
+fn early_delivery(things: List<Thing>) -> List<Entry> {
+  [
+    delivery_of(at(9, 0), things),
+    handover(at(17, 0), cooler_a, none),
+    handover(at(7, 0, day: 2), cooler_a, "Ben"),
+  ]
+}
+
+test "a cooler that moves after its delivery refers the tubes that were delivered in it" {
+  things: List<Thing> = each([cooler_a], [cooler_a, bag_1])
+  outcome =
+    "For decision 0/0/0/0 Its delivery is in doubt, since Cooler A was moved later, at 17:00."
+  expect outcomes(open_route(early_delivery(things))) == [outcome, outcome]
+}
+
+test "a cooler and a bag that are used again refer no tube" {
+  tab = open_route([
+    delivery(at(9, 0), cooler_a),
+    signing(at(9, 10), [cooler_a], "Maya", "Lab"),
+    reading(at(9, 20), "Cooler A", 20),
+    slip(at(10, 0), ["3"], "Bag 2", cooler: "Cooler A"),
+    slip(at(10, 10), ["4"], "Bag 1"),
+    delivery_of(at(10, 30), [cooler_a, bag_1]),
+  ])
+  expect outcomes(tab) == ["Intact 0/0/0/0", "Intact 0/0/0/0", "Intact 0/0/30/0", "Intact 0/0/20/0"]
 }

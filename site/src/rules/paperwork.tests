@@ -31,8 +31,10 @@ pub fn handover_of(at: Minute, things: List<Thing>) -> Entry {
   Entry { at, event: :handover(Handover { things, place: "Depot", signer: "Ben" }) }
 }
 
-pub fn delivery(at: Minute, thing: Thing) -> Entry {
-  Entry { at, event: :delivery(Delivery { things: [thing], place: "Lab", receiver: "Ines" }) }
+pub fn delivery(at: Minute, thing: Thing) -> Entry { delivery_of(at, [thing]) }
+
+pub fn delivery_of(at: Minute, things: List<Thing>) -> Entry {
+  Entry { at, event: :delivery(Delivery { things, place: "Lab", receiver: "Ines" }) }
 }
 
 pub fn reading(at: Minute, cooler: Name, degrees: Degrees) -> Entry {
