@@ -1,7 +1,7 @@
 // Paperwork that can be read in two ways. It changes no move and no minute, only the verdict.
-import ./entry { Entry, Name, Thing }
+import ./entry { Entry, Name, Spot, Thing }
 import ./logbook { Logbook }
-import ./moves { moves, place_of }
+import ./moves { moves, outermost, place_of }
 import ./whereabouts { of_thing, spot_at }
 
 // The entry took `bag`, or else the tube itself, out of those containers.
@@ -113,4 +113,31 @@ fn was_left_from_a_delivery(book: Logbook, thing: Thing, minute: Int) -> Bool {
 
 fn is_received(book: Logbook, thing: Thing, minute: Int) -> Bool {
   of_thing(book, thing, minute).custody is :delivered(_, _, at) and at == minute
+}
+
+// Whether a tube that's delivered at this minute came in that container. A delivery takes out
+// whatever it names, so a container that was received along with it is found a minute earlier.
+pub spec fn arrives_in(book: Logbook, container: Thing, tube: Name, minute: Int) -> Bool {
+  named = outermost(tube, place_of(book, :tube(tube), minute))
+  arrives(book, container, minute)
+    and (holds(book, container, :tube(tube), minute) or holds(book, container, named, minute - 1))
+}
+
+pub spec fn is_reused(book: Logbook, container: Thing, minute: Int) -> Bool {
+  any entry in book.entries {
+    entry.at > minute and any thing: Thing {
+      match container {
+        :tube(_) => false
+        :bag(bag) => entry.spot_for(thing) == Spot.in_bag(bag)
+        :cooler(cooler) => entry.spot_for(thing) == Spot.in_cooler(cooler)
+      }
+    }
+  }
+}
+
+// Whether the container goes on traveling with the tube, which was delivered at that minute.
+pub spec fn travels_on(book: Logbook, container: Thing, tube: Name, minute: Int) -> Bool {
+  arrives_in(book, container, tube, minute)
+    and not is_reused(book, container, minute)
+    and any entry in book.entries { entry.at > minute and moves(entry, container) }
 }

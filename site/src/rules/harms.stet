@@ -1,5 +1,5 @@
 // Proofs that doubtful paperwork can't get a tube past the laboratory. Nothing here runs.
-import ./doubts { arrives }
+import ./doubts { arrives, holds, is_reused }
 import ./entry { Entry, Minute, Name, Thing }
 import ./journey { end_of, journey_of, start_of }
 import ./logbook { Logbook }
@@ -32,5 +32,17 @@ pub proof fn no_intact_tube_slips_out(book: Logbook, tube: Name, minute: Minute,
           and ((entry.at == minute and plainly_takes_out(entry, :bag(bag), cooler))
             or (entry.at < minute and arrives(book, :bag(bag), entry.at))))
     }
+  }
+}
+
+// No later entry shows an intact tube anywhere but where it was delivered, or in other hands,
+// unless its bag or cooler is filled again.
+pub proof fn an_intact_tube_stays_delivered(book: Logbook, tube: Name, minute: Minute) {
+  spec end = end_of(book, tube)
+
+  require end <= minute and is_intact(journey_of(book, tube))
+
+  claim of_tube(book, tube, minute) == of_tube(book, tube, end) or any container: Thing {
+    holds(book, container, :tube(tube), end) and is_reused(book, container, end)
   }
 }

@@ -1,6 +1,6 @@
 // A tube's journey, from its pickup to the laboratory.
-import ./doubts { UnclearMove, moves_unclearly, unclear_move }
-import ./entry { Custody, Entry, Minute, Name, Requirement }
+import ./doubts { UnclearMove, moves_unclearly, travels_on, unclear_move }
+import ./entry { Custody, Entry, Minute, Name, Requirement, Thing }
 import ./logbook { Logbook }
 import ./stretches { State, Stretch, Tally, are_true, cover, is_count_of, states }
 import ./whereabouts
@@ -132,6 +132,11 @@ fn unclear_moves_of(book: Logbook, tube: Name) -> List<UnclearMove> {
   } else {
     none
   })
+}
+
+pub spec fn has_doubtful_delivery(book: Logbook, tube: Name) -> Bool {
+  first_arrival(book, tube) is some(arrival)
+    and any container: Thing { travels_on(book, container, tube, arrival.at) }
 }
 
 pub fn journey_of(book: Logbook, tube: Name) -> Journey {

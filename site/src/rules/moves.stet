@@ -118,7 +118,7 @@ pub proof fn no_signature_is_invented(book: Logbook, tube: Name, minute: Minute)
   }
 }
 
-spec fn outermost(tube: Name, place: Whereabouts) -> Thing {
+pub spec fn outermost(tube: Name, place: Whereabouts) -> Thing {
   if place.cooler is some(cooler) { return :cooler(cooler) }
   if place.bag is some(bag) { :bag(bag) } else { :tube(tube) }
 }

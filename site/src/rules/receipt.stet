@@ -1,8 +1,8 @@
 // Sorts the tubes into those that are intact, and those that the laboratory has to decide about.
 import ./entry { Name, Thing }
 import ./journey {
-  Journey, end_of, first_arrival, journey_of, makes_unclear_move, minutes_of, requirement_of,
-  start_of,
+  Journey, end_of, first_arrival, has_doubtful_delivery, journey_of, makes_unclear_move, minutes_of,
+  requirement_of, start_of,
 }
 import ./logbook { Logbook }
 import ./stretches { Tally, is_count_of }
@@ -51,6 +51,7 @@ spec fn deserves_trust(book: Logbook, tube: Name) -> Bool {
       entry.spot_for(:tube(tube)) is none or start_of(book, tube) <= entry.at <= end_of(book, tube)
     }
     and not makes_unclear_move(book, tube)
+    and not has_doubtful_delivery(book, tube)
 }
 
 // What each reason tells the laboratory, said in the same terms.
