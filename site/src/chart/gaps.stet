@@ -4,7 +4,7 @@ import ../rules/entry { Custody, Entry, Minute, Name, Thing }
 import ../rules/journey { Journey }
 import ../rules/logbook { Logbook }
 import ../rules/stretches { State }
-import ../rules/whereabouts { Whereabouts }
+import ../rules/whereabouts
 import ./lanes { runs }
 
 // Each `Thing` here is the outermost container, since that's what an entry would be about.
@@ -53,23 +53,19 @@ fn gaps_in(book: Logbook, trip: Journey) -> List<Gap> {
 
   if trip.required is none { gaps.push(:no_slip) } else { gaps.append(temperature_gaps(trip)) }
   if trip.arrival is none {
-    gaps.push(:not_delivered(outermost(trip.tube, whereabouts.of_tube(book, trip.tube, trip.end))))
+    gaps.push(:not_delivered(whereabouts.of_tube(book, trip.tube, trip.end).carrier(trip.tube)))
   }
 
   gaps
 }
 
 fn unsigned_thing(tube: Name, state: State) -> (Thing, Custody)? {
-  if state.place.is_signed_for() {
-    none
-  } else {
-    (outermost(tube, state.place), state.place.custody)
-  }
+  if state.place.is_signed_for() { none } else { (state.place.carrier(tube), state.place.custody) }
 }
 
 fn temperature_gaps(trip: Journey) -> List<Gap> {
   unknown = runs(trip.stretches, state => if state.condition == :unknown {
-    some(outermost(trip.tube, state.place))
+    some(state.place.carrier(trip.tube))
   } else {
     none
   })
@@ -78,11 +74,6 @@ fn temperature_gaps(trip: Journey) -> List<Gap> {
     :cooler(cooler) => Gap.no_readings(cooler, run.from, run.until)
     thing => Gap.no_cooler(thing, run.from, run.until)
   })
-}
-
-fn outermost(tube: Name, place: Whereabouts) -> Thing {
-  if place.cooler is some(cooler) { return :cooler(cooler) }
-  if place.bag is some(bag) { :bag(bag) } else { :tube(tube) }
 }
 
 fn unused_containers(book: Logbook, trips: [Journey]) -> List<Gap> {

@@ -1,11 +1,14 @@
 // Paperwork that can be read in two ways. It changes no move and no minute, only the verdict.
-import ./entry { Entry, Name, Spot, Thing }
+import ./entry { Entry, Minute, Name, Spot, Thing }
 import ./logbook { Logbook }
 import ./moves { moves, outermost, place_of }
-import ./whereabouts { of_thing, spot_at }
+import ./whereabouts { of_thing, of_tube, spot_at }
 
 // The entry took `bag`, or else the tube itself, out of those containers.
 pub data UnclearMove { entry: Entry, bag: Name?, out_of: List<Thing> }
+
+// A bag or cooler that a tube was delivered in, and when it was first moved after that.
+pub data LateMove { container: Thing, at: Minute }
 
 // Whether the thing is inside the container at that minute, even with a bag between them.
 pub spec fn holds(book: Logbook, container: Thing, thing: Thing, minute: Int) -> Bool {
@@ -140,4 +143,45 @@ pub spec fn travels_on(book: Logbook, container: Thing, tube: Name, minute: Int)
   arrives_in(book, container, tube, minute)
     and not is_reused(book, container, minute)
     and any entry in book.entries { entry.at > minute and moves(entry, container) }
+}
+
+// Returns what casts doubt on a tube's delivery at that minute, with its bag before its cooler.
+pub fn late_moves(book: Logbook, tube: Name, minute: Minute) -> List<LateMove> {
+  claim result.is_empty() == not any container: Thing { travels_on(book, container, tube, minute) }
+  claim every move: LateMove {
+    result.has(move)
+      == (travels_on(book, move.container, tube, minute) and is_next_move(book, move, minute))
+  }
+
+  place = of_tube(book, tube, minute)
+  containers = place.containers() + of_thing(book, place.carrier(tube), minute - 1).containers()
+  containers.filter_map(container => late_move(book, container, minute))
+}
+
+spec fn is_next_move(book: Logbook, move: LateMove, minute: Int) -> Bool {
+  minute < move.at
+    and any entry in book.entries { entry.at == move.at and moves(entry, move.container) }
+    and every entry in book.entries {
+      not (minute < entry.at < move.at and moves(entry, move.container))
+    }
+}
+
+fn late_move(book: Logbook, container: Thing, minute: Minute) -> LateMove? {
+  next = try book.earliest(entry => entry.at > minute and entry.spot_for(container) is not none)
+  if book.entries.any(entry => entry.at > minute and fills(entry, container)) { return none }
+  if is_received(book, container, minute) { LateMove { container, at: next.at } } else { none }
+}
+
+fn fills(entry: Entry, container: Thing) -> Bool {
+  (has_tubes, has_bags, bag, cooler) = match entry.event {
+    :pickup(slip) => (not slip.tubes.is_empty(), false, slip.bag, slip.cooler)
+    :repack(it) => (not it.tubes.is_empty(), not it.bags.is_empty(), it.bag, it.cooler)
+    else => return false
+  }
+
+  match container {
+    :tube(_) => false
+    :bag(name) => bag == name and has_tubes
+    :cooler(name) => cooler == name and (has_tubes or has_bags or bag is not none)
+  }
 }

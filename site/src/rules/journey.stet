@@ -1,5 +1,5 @@
 // A tube's journey, from its pickup to the laboratory.
-import ./doubts { UnclearMove, moves_unclearly, travels_on, unclear_move }
+import ./doubts { LateMove, UnclearMove, moves_unclearly, travels_on, unclear_move }
 import ./entry { Custody, Entry, Minute, Name, Requirement, Thing }
 import ./logbook { Logbook }
 import ./stretches { State, Stretch, Tally, are_true, cover, is_count_of, states }
@@ -17,6 +17,7 @@ pub data Journey {
   tally: Tally,
   strays: List<Entry>,
   unclear_moves: List<UnclearMove>,
+  late_moves: List<LateMove>,
 }
 
 pub data Arrival { place: Name, receiver: Name, at: Minute }
@@ -147,6 +148,11 @@ pub fn journey_of(book: Logbook, tube: Name) -> Journey {
   claim are_true(result.stretches, book, tube, result.required)
   claim is_count_of(result.tally, minutes_of(book, tube))
   claim result.unclear_moves == unclear_moves_of(book, tube)
+  claim result.late_moves.is_empty() == not has_doubtful_delivery(book, tube)
+  claim if result.arrival is not none {
+    result.late_moves == doubts.late_moves(book, tube, result.end)
+  }
+
   claim result.strays.is_empty() == every entry in book.entries {
     entry.spot_for(:tube(tube)) is none or result.start <= entry.at <= result.end
   }
@@ -159,6 +165,7 @@ pub fn journey_of(book: Logbook, tube: Name) -> Journey {
   }
 
   (required, start, end) = (requirement_of(book, tube), start_of(book, tube), end_of(book, tube))
+  arrival = first_arrival(book, tube)
   found = stretches.trace(book, tube, required, start, end)
   proof stretches.tally_counts_minutes(found, book, tube, required, start, end)
 
@@ -167,12 +174,13 @@ pub fn journey_of(book: Logbook, tube: Name) -> Journey {
     required,
     start,
     end,
-    arrival: first_arrival(book, tube),
+    arrival,
     tally: stretches.tally(found),
     stretches: found,
     strays: book.entries.filter(
       entry => entry.spot_for(:tube(tube)) is not none and not (start <= entry.at <= end)
     ),
     unclear_moves: unclear_moves_of(book, tube),
+    late_moves: if arrival is none { [] } else { doubts.late_moves(book, tube, end) },
   }
 }

@@ -1,7 +1,7 @@
 // Acts a route out minute by minute, as one might with boxes on a table, and compares the receipt
 // with what that shows. It shares only types with the code that it checks.
 import ./climate { Condition }
-import ./doubts { UnclearMove }
+import ./doubts { LateMove, UnclearMove }
 import ./entry { Custody, Degrees, Entry, Name, Requirement, Thing }
 import ./journey { Arrival }
 import ./receipt { Concern, concerns, receipt_for }
@@ -164,6 +164,18 @@ pub data Account {
   arrival: Arrival? = none,
   strays: List<Entry> = [],
   unclear_moves: List<UnclearMove> = [],
+  late_moves: List<LateMove> = [],
+}
+
+// Returns the next move of each container that moves again, and that nothing is put into again.
+fn moves_after(entries: [Entry], minute: Int, containers: [Thing]) -> List<LateMove> {
+  later = entries.filter(it => it.at > minute)
+  containers
+    .filter(it => not later.any(entry => effect_of(entry).values().has(:inside(it))))
+    .filter_map(container => {
+      times = later.filter(entry => effect_of(entry).has(container)).map(entry => entry.at)
+      LateMove { container, at: try times.min() }
+    })
 }
 
 fn act_out(entries: [Entry], max_gap: Int, tube: Name) -> Account {
@@ -188,6 +200,8 @@ fn act_out(entries: [Entry], max_gap: Int, tube: Name) -> Account {
     for entry in now {
       if entry.event is :delivery(given) and given.things.has(outermost) {
         account.arrival = Arrival { place: given.place, receiver: given.receiver, at: minute }
+        unpacked = before.round(outermost).filter(it => is_delivered(now, [it] + table.round(it)))
+        account.late_moves = moves_after(entries, minute, table.round(:tube(tube)) + unpacked)
       }
     }
 
@@ -231,6 +245,7 @@ pub fn Account.reasons(self) -> List<Concern> {
 
   if not @strays.is_empty() { found.push(:stray_entry) }
   if not @unclear_moves.is_empty() { found.push(:unclear_move) }
+  if not @late_moves.is_empty() { found.push(:doubtful_delivery) }
   found
 }
 
@@ -255,6 +270,7 @@ test "the receipt agrees with acting the route out" (route: Route) {
       arrival: trip.arrival,
       strays: trip.strays,
       unclear_moves: trip.unclear_moves.sorted_by(it => it.entry.at),
+      late_moves: trip.late_moves,
     }
 
     expect trip.end == account.end() and trip.tally == account.totals()

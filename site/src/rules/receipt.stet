@@ -7,7 +7,14 @@ import ./journey {
 import ./logbook { Logbook }
 import ./stretches { Tally, is_count_of }
 
-pub type Concern = no_slip | not_delivered | unsigned | over_allowance | stray_entry | unclear_move
+pub type Concern =
+  | no_slip
+  | not_delivered
+  | unsigned
+  | over_allowance
+  | stray_entry
+  | unclear_move
+  | doubtful_delivery
 
 // An unknown minute may have been a warm one, so it uses up the allowance too.
 pub fn doubtful_minutes(totals: Tally) -> Int { totals.warm + totals.too_cold + totals.unknown }
@@ -21,6 +28,7 @@ fn applies(concern: Concern, trip: Journey) -> Bool {
       trip.required is some(required) and doubtful_minutes(trip.tally) > required.allowance
     :stray_entry => not trip.strays.is_empty()
     :unclear_move => not trip.unclear_moves.is_empty()
+    :doubtful_delivery => not trip.late_moves.is_empty()
   }
 }
 
@@ -38,6 +46,7 @@ pub fn is_intact(trip: Journey) -> Bool {
     and trip.tally.unsigned == 0
     and trip.strays.is_empty()
     and trip.unclear_moves.is_empty()
+    and trip.late_moves.is_empty()
 }
 
 // What a laboratory takes "intact" to mean, said of the logbook's entries and single minutes.
@@ -68,6 +77,7 @@ spec fn is_true_of(concern: Concern, book: Logbook, tube: Name) -> Bool {
         and (entry.at < start_of(book, tube) or entry.at > end_of(book, tube))
     }
     :unclear_move => makes_unclear_move(book, tube)
+    :doubtful_delivery => has_doubtful_delivery(book, tube)
   }
 }
 

@@ -17,6 +17,12 @@ pub fn Whereabouts.containers(self) -> List<Thing> {
   found
 }
 
+// Returns the outermost container, or the tube itself if it's loose.
+pub fn Whereabouts.carrier(self, tube: Name) -> Thing {
+  if @cooler is some(cooler) { return :cooler(cooler) }
+  if @bag is some(bag) { :bag(bag) } else { :tube(tube) }
+}
+
 spec fn has_moved(entry: Entry, thing: Thing, minute: Int) -> Bool {
   entry.at <= minute and entry.spot_for(thing) is not none
 }

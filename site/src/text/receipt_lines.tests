@@ -44,6 +44,7 @@ const signs = [
   (:over_allowance, "allowed."),
   (:stray_entry, "before its pickup or after its delivery"),
   (:unclear_move, "unclear whether"),
+  (:doubtful_delivery, "delivery is in doubt"),
 ]
 
 test "the spreadsheet agrees with acting the route out" (route: Route) {
@@ -112,4 +113,17 @@ test "each unclear move is given once, in order of time" {
 
   expect line_for(found.referred[0]).reasons
     == "It's unclear whether B came out of C at 00:20. It's unclear whether tube 1 came out of B in C at 01:00 (day 2)."
+}
+
+test "a delivery in doubt names each container's first move after it" {
+  found = receipt_for(book_of([
+    handover(50, :cooler("C"), "Ben"),
+    handover(1500, :bag("B"), "Ben"),
+    handover(30, :cooler("C"), none),
+    delivery(20, :cooler("C")),
+    pickup(10, ["1"], bag: "B", cooler: "C", allowance: 10),
+  ]))
+
+  expect line_for(found.referred[0]).reasons
+    == "Its delivery is in doubt, since B was moved later, at 01:00 (day 2), and C was moved later, at 00:30."
 }

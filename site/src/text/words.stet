@@ -1,7 +1,7 @@
 // The phrases that several parts of the page share.
 import ../chart/lanes { signers }
 import ../rules/climate { Condition }
-import ../rules/doubts { UnclearMove }
+import ../rules/doubts { LateMove, UnclearMove }
 import ../rules/entry { Degrees, Name, Requirement, Thing }
 import ../rules/journey { Journey }
 import ../rules/receipt { Concern, concerns }
@@ -63,6 +63,8 @@ fn reason(concern: Concern, trip: Journey, numbers: [Name]) -> Text {
     :over_allowance => over_allowance(trip)
     :stray_entry => "An entry moves it before its pickup or after its delivery."
     :unclear_move => unclear_moves(trip, numbers)
+    :doubtful_delivery =>
+      "Its delivery is in doubt, since {trip.late_moves.map(late_move).join(", and ")}."
   }
 }
 
@@ -76,6 +78,10 @@ pub fn unclear_move(move: UnclearMove, numbers: [Name]) -> Text {
   moved = move.bag else tubes(numbers)
   holders = move.out_of.map(thing).join(" in ")
   "It's unclear whether {moved} came out of {holders} at {clock.time(move.entry.at)}."
+}
+
+pub fn late_move(move: LateMove) -> Text {
+  "{thing(move.container)} was moved later, at {clock.time(move.at)}"
 }
 
 fn unsigned_times(trip: Journey) -> Text {
