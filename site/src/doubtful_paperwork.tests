@@ -129,6 +129,33 @@ test "a cooler that moves after its delivery refers the tubes that were delivere
   expect outcomes(open_route(early_delivery(things))) == [outcome, outcome]
 }
 
+test "the gaps offer that delivery for correction, and its real day shows what it hid" {
+  (things, names): (List<Thing>, Text) =
+    each(([cooler_a], "Cooler A"), ([cooler_a, bag_1], "Cooler A and Bag 1"))
+  tab = open_route(early_delivery(things))
+  expect tab.texts(css(".gaps :is(.gap, .advice, small)")) == [
+    "This delivery is in doubt, since Cooler A was moved later, at 17:00. 09:00: Ines received {names} at Lab.",
+    "Check the delivery's day and time. If they're right and Cooler A went on empty, remove it from the later entries.",
+    "Affects tubes 1–2",
+  ]
+  tab.click("Correct the entry")
+  expect tab.value("Time") == "09:00" and tab.value(role(:field, "Received by")) == "Ines"
+  tab.type("Day", "Day 2, Mar 2")
+  tab.press_in("Time", "enter")
+  expect not tab.is_visible("Correct the entry")
+  outcome = "For decision 0/0/1440/840 Nobody had signed for it, 17:00 (day 1) to 07:00 (day 2). 1440 min unknown, with 60 allowed."
+  expect outcomes(tab) == [outcome, outcome]
+}
+
+test "another cooler's delivery in the same minute isn't offered for correction" {
+  other = [slip(at(8, 0), ["3"], "Bag 2", cooler: "B"), delivery(at(9, 0), :cooler("B"))]
+  tab = open_route(early_delivery([cooler_a]) + other)
+  expect tab.texts(css(".gaps .gap")) == [
+    "This delivery is in doubt, since Cooler A was moved later, at 17:00. 09:00: Ines received Cooler A at Lab.",
+    "No readings vouch for B for 60 min, 08:00–09:00.",
+  ]
+}
+
 test "a cooler and a bag that are used again refer no tube" {
   tab = open_route([
     delivery(at(9, 0), cooler_a),

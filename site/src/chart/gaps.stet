@@ -1,5 +1,5 @@
 // What's missing from the paperwork, so that the courier can go and look for it.
-import ../rules/doubts { UnclearMove }
+import ../rules/doubts { LateMove, UnclearMove }
 import ../rules/entry { Custody, Entry, Minute, Name, Thing }
 import ../rules/journey { Journey }
 import ../rules/logbook { Logbook }
@@ -12,6 +12,7 @@ pub type Gap =
   | no_slip
   | stray(Entry)
   | unclear(UnclearMove)
+  | doubtful_delivery(Entry, LateMove)
   | unsigned(Thing, custody: Custody, from: Minute, until: Minute)
   | no_readings(cooler: Name, from: Minute, until: Minute)
   | no_cooler(Thing, from: Minute, until: Minute)
@@ -33,18 +34,20 @@ pub fn findings(book: Logbook, trips: [Journey]) -> List<Finding> {
 }
 
 table urgency(gap: Gap) -> (Int, Int) {
-  :no_slip                 => (0, 0)
-  :stray(stray)            => (1, stray.at)
-  :unclear(move)           => (1, move.entry.at)
-  :unsigned(_, _, from, _) => (2, from)
+  :no_slip                  => (0, 0)
+  :stray(stray)             => (1, stray.at)
+  :unclear(move)            => (1, move.entry.at)
+  :doubtful_delivery(it, _) => (1, it.at)
+  :unsigned(_, _, from, _)  => (2, from)
   :no_readings(_, from, _) or :no_cooler(_, from, _) => (3, from)
-  :not_delivered(_)        => (4, 0)
-  :never_used(_, _)        => (5, 0)
+  :not_delivered(_)         => (4, 0)
+  :never_used(_, _)         => (5, 0)
 }
 
 fn gaps_in(book: Logbook, trip: Journey) -> List<Gap> {
-  var gaps =
-    trip.strays.map(stray => Gap.stray(stray)) + trip.unclear_moves.map(move => Gap.unclear(move))
+  var gaps = trip.strays.map(stray => Gap.stray(stray))
+    + trip.unclear_moves.map(move => Gap.unclear(move))
+    + doubtful_deliveries(book, trip)
   for run in runs(trip.stretches, state => unsigned_thing(trip.tube, state)) {
     if run.value is some((thing, custody)) {
       gaps.push(:unsigned(thing, custody, run.from, run.until))
@@ -57,6 +60,15 @@ fn gaps_in(book: Logbook, trip: Journey) -> List<Gap> {
   }
 
   gaps
+}
+
+fn doubtful_deliveries(book: Logbook, trip: Journey) -> List<Gap> {
+  trip.late_moves.flat_map(move => {
+    carrier = whereabouts.of_tube(book, trip.tube, trip.end).carrier(trip.tube)
+    book.entries
+      .filter(entry => entry.at == trip.end and entry.spot_for(carrier) is not none)
+      .map(delivery => Gap.doubtful_delivery(delivery, move))
+  })
 }
 
 fn unsigned_thing(tube: Name, state: State) -> (Thing, Custody)? {

@@ -37,6 +37,15 @@ test "each gap is listed at the times when acting the route out shows it" (route
         .sorted_by(it => json.encode(it.entry))
       == account.unclear_moves.sorted_by(it => json.encode(it.entry))
 
+    doubted = gaps.filter_map(gap => match gap {
+      :doubtful_delivery(entry, move) => some((entry, move))
+      else => none
+    })
+
+    expect doubted.all(it => it.0.event is :delivery(_) and it.0.at == account.end())
+    expect doubted.all(it => account.late_moves.has(it.1))
+    expect account.late_moves.all(move => doubted.any(it => it.1 == move))
+
     for i, state in account.minutes {
       (minute, place) = (account.start + i, state.place)
       carrier = place.cooler.map(it => Thing.cooler(it))

@@ -48,6 +48,8 @@ fn describe(finding: Finding) -> Text {
     :no_slip => "There's no pickup slip, so the required temperature is unknown."
     :stray(stray) => "This is before the pickup or after the delivery. {quoted(stray)}"
     :unclear(move) => "{words.unclear_move(move, finding.tubes)} {quoted(move.entry)}"
+    :doubtful_delivery(delivery, move) =>
+      "This delivery is in doubt, since {words.late_move(move)}. {quoted(delivery)}"
     :unsigned(thing, custody, from, until) =>
       "Nobody had signed for {words.thing(thing)}{whereabouts(custody)} {period(from, until)}."
     :no_readings(cooler, from, until) => "No readings vouch for {cooler} {period(from, until)}."
@@ -63,6 +65,8 @@ fn quoted(entry: Entry) -> Text { "{clock.time(entry.at)}: {sentence(entry.event
 fn advice(finding: Finding) -> Text? {
   match finding.gap {
     :unclear(move) => how_to_clear(move, move.bag else words.tubes(finding.tubes))
+    :doubtful_delivery(_, move) =>
+      "Check the delivery's day and time. If they're right and {words.thing(move.container)} went on empty, remove it from the later entries."
     else => none
   }
 }
@@ -91,7 +95,7 @@ table remedy(gap: Gap) -> Str {
   :no_readings(_, _, _)          => "Add a reading"
   :no_cooler(_, _, _)            => "Add a repacking"
   :not_delivered(_)              => "Add a delivery"
-  :unclear(_)                    => "Correct the entry"
+  :unclear(_) or :doubtful_delivery(_, _) => "Correct the entry"
   :stray(_) or :never_used(_, _) => "Check the entry"
 }
 
@@ -104,7 +108,7 @@ fn mend(finding: Finding) {
     :no_readings(cooler, from, _) => entry_dialog.open(Draft { ..blank(:reading, from), cooler })
     :no_cooler(thing, from, _) => entry_dialog.open(blank(:repack, from).about([thing]))
     :not_delivered(thing) => entry_dialog.open(blank(:delivery, last_minute()).about([thing]))
-    :stray(suspect) | :never_used(_, suspect) => entry_dialog.correct(suspect)
+    :stray(suspect) | :doubtful_delivery(suspect, _) | :never_used(_, suspect) => entry_dialog.correct(suspect)
     :unclear(move) => entry_dialog.correct(move.entry)
   }
 }
