@@ -1,6 +1,6 @@
 // Everyday slips of the pen, and what the courier and the laboratory are shown of them.
 import csv
-import test_tabs { BrowserTab, css, role }
+import test_tabs { BrowserTab, css, in_row, role }
 import ./browsing { open_with, verdicts }
 import ./rules/entry { Entry, Handover, Minute, Name, Thing }
 import ./rules/paperwork { delivery, delivery_of, handover, pickup, reading }
@@ -166,4 +166,43 @@ test "a cooler and a bag that are used again refer no tube" {
     delivery_of(at(10, 30), [cooler_a, bag_1]),
   ])
   expect outcomes(tab) == ["Intact 0/0/0/0", "Intact 0/0/0/0", "Intact 0/0/30/0", "Intact 0/0/20/0"]
+}
+
+fn misspellings() -> List<Entry> {
+  [
+    reading(at(8, 30), "CoolerA", 25),
+    handover(at(8, 40), :bag("1-3"), none),
+    delivery(at(9, 0), cooler_a),
+  ]
+}
+
+test "the receipt, its printout and the CSV warn of containers that never hold a tube" {
+  warning = "No tube traveled in the bag “1-3” or the cooler “CoolerA”, so the entries about them count against no tube. They may be spare, or misnamed."
+  tab = open_route(misspellings())
+  expect outcomes(tab) == ["Intact 0/0/0/0", "Intact 0/0/0/0"]
+  expect downloaded_rows(tab).map(row => row[11..].join("|")) == [warning, warning]
+  for is_printing in [false, true] {
+    tab.set_printing(is_printing)
+    expect tab.is_visible(warning)
+    box = tab.bounding_box(css(".receipt .warning"))
+    expect box.y + box.height <= tab.bounding_box(css(".receipt .referred")).y
+  }
+}
+
+test "the warning goes once those entries are put right" {
+  tab = open_route(misspellings())
+  tab.click("Entries")
+  tab.click(in_row("CoolerA read 25 °C.", "Correct"))
+  tab.type(role(:field, "Cooler"), "Cooler A")
+  tab.press_in("Time", "enter")
+  tab.click("Receipt")
+  expect tab.texts(css(".receipt .warning p")) == [
+    "No tube traveled in the bag “1-3”, so the entries about it count against no tube. It may be spare, or misnamed.",
+  ]
+
+  tab.click("Entries")
+  tab.click(in_row("Nobody signed for 1-3, left at Depot.", "Remove"))
+  expect outcomes(tab) == ["Intact 60/0/0/0", "Intact 60/0/0/0"]
+  expect downloaded_rows(tab).map(row => row[11]) == ["", ""]
+  expect not tab.is_visible(css(".receipt .warning"))
 }
