@@ -222,6 +222,32 @@ pub fn accounts_of(entries: [Entry], max_gap: Int) -> List<Account> {
   tubes.map(tube => act_out(entries, max_gap, tube)).sorted_by(it => it.tube)
 }
 
+// Returns the bags and coolers that the entries name, and that no tube is in during its journey.
+pub fn idle_containers(entries: [Entry], max_gap: Int) -> List<Thing> {
+  var idle = Set.of(entries.flat_map(named_by).filter(it => it is not :tube(_)))
+  for account in accounts_of(entries, max_gap) {
+    var table = Table {}
+    for minute in 0..=account.end() {
+      table.act_all(entries.filter(it => it.at == minute))
+      if minute < account.start { continue }
+      for container in table.round(:tube(account.tube)) { _ = idle.swap_remove(container) }
+    }
+  }
+
+  idle.map(it => it)
+}
+
+fn named_by(entry: Entry) -> List<Thing> {
+  (bag, cooler): (Name?, Name?) = match entry.event {
+    :repack(repack) => (repack.bag, repack.cooler)
+    :reading(reading) => (none, reading.cooler)
+    else => (none, none)
+  }
+
+  others = [bag.map(it => Thing.bag(it)), cooler.map(it => Thing.cooler(it))]
+  effect_of(entry).keys() + others.filter_map(it => it)
+}
+
 pub fn Account.end(self) -> Int { @start + @minutes.size }
 
 pub fn Account.totals(self) -> Tally {

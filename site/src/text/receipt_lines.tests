@@ -1,9 +1,11 @@
-import ../rules/model { accounts_of }
+import random
+import ../rules/entry { Thing }
+import ../rules/model { accounts_of, idle_containers }
 import ../rules/paperwork {
   book_of, delivery, handover, handover_of, move_bag, move_tube, pickup, reading,
 }
 import ../rules/receipt { Concern, receipt_for }
-import ../rules/routes { Route }
+import ../rules/routes { Route, book_from }
 import ../rules/logbook { Logbook }
 
 fn spreadsheet_of(book: Logbook) -> Text {
@@ -69,6 +71,34 @@ test "the spreadsheet agrees with acting the route out" (route: Route) {
     expect signs.filter(sign => rows[i][10].contains(sign.1)).map(sign => sign.0)
       == account.reasons()
   }
+}
+
+const container_names = [
+  (Thing.bag("a"), "bag “a”"),
+  (:bag("b"), "bag “b”"),
+  (:cooler("a"), "cooler “a”"),
+  (:cooler("b"), "cooler “b”"),
+]
+
+test "every row warns of just the containers that no tube travels in" (route: Route) {
+  book = route.book()
+  idle = idle_containers(book.entries, route.max_gap)
+  for row in csv.rows(spreadsheet_of(book), ',')[1..] {
+    warning = row[11..].join("")
+    expect warning.is_empty() == idle.is_empty()
+    for (container, name) in container_names {
+      expect warning.contains(name) == idle.has(container)
+    }
+  }
+}
+
+test "the order of typing changes no word of the receipt" (route: Route, seed: u64) {
+  book = route.book()
+  var entries = copy book.entries, rng = random.new(seed)
+  rng.shuffle(edit entries)
+  shuffled = book_from(entries, route.max_gap)
+  expect spreadsheet_of(shuffled) == spreadsheet_of(book)
+  expect arrivals(receipt_for(shuffled).referred) == arrivals(receipt_for(book).referred)
 }
 
 test "each delivery is listed with its own tubes, in order of time" {
