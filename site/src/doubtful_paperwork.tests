@@ -180,7 +180,7 @@ test "the receipt, its printout and the CSV warn of containers that never hold a
   warning = "No tube traveled in the bag “1-3” or the cooler “CoolerA”, so the entries about them count against no tube. They may be spare, or misnamed."
   tab = open_route(misspellings())
   expect outcomes(tab) == ["Intact 0/0/0/0", "Intact 0/0/0/0"]
-  expect downloaded_rows(tab).map(row => row[11..].join("|")) == [warning, warning]
+  expect downloaded_rows(tab).map(row => row[11]) == [warning, warning]
   for is_printing in [false, true] {
     tab.set_printing(is_printing)
     expect tab.is_visible(warning)

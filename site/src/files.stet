@@ -15,9 +15,7 @@ pub fn save_copy() {
 }
 
 pub fn save_spreadsheet() {
-  Files.download(
-    File([spreadsheet(desk.outcome.referred + desk.outcome.intact)], file_name(" receipt.csv"))
-  )
+  Files.download(File([spreadsheet(desk.outcome)], file_name(" receipt.csv")))
 }
 
 pub action open_copy(file: File) {

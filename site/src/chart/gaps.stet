@@ -4,6 +4,7 @@ import ../rules/entry { Custody, Entry, Minute, Name, Thing }
 import ../rules/journey { Journey }
 import ../rules/logbook { Logbook }
 import ../rules/stretches { State }
+import ../rules/unused { unused_containers }
 import ../rules/whereabouts
 import ./lanes { runs }
 
@@ -29,7 +30,12 @@ pub fn findings(book: Logbook, trips: [Journey]) -> List<Finding> {
     for gap in gaps_in(book, trip) { affected.get_or_insert(gap, []).push(trip.tube) }
   }
 
-  for gap in unused_containers(book, trips) { affected[gap] = [] }
+  for container in unused_containers(book, trips) {
+    mention = book.entries.first_where(entry => entry.things().has(container))
+      else panic("a container is only known from an entry")
+    affected[:never_used(container, mention)] = []
+  }
+
   affected.map((gap, tubes) => Finding { gap, tubes }).sorted_by(it => urgency(it.gap))
 }
 
@@ -86,24 +92,4 @@ fn temperature_gaps(trip: Journey) -> List<Gap> {
     :cooler(cooler) => Gap.no_readings(cooler, run.from, run.until)
     thing => Gap.no_cooler(thing, run.from, run.until)
   })
-}
-
-fn unused_containers(book: Logbook, trips: [Journey]) -> List<Gap> {
-  var seen = Set<Thing>(), gaps = List<Gap>()
-  for trip in trips {
-    places = trip.stretches.map(stretch => stretch.state.place)
-      + [whereabouts.of_tube(book, trip.tube, trip.end)]
-    for place in places {
-      if place.bag is some(bag) { _ = seen.add(:bag(bag)) }
-      if place.cooler is some(cooler) { _ = seen.add(:cooler(cooler)) }
-    }
-  }
-
-  for mention in book.entries {
-    for thing in mention.things() {
-      if thing is not :tube(_) and seen.add(thing) { gaps.push(:never_used(thing, mention)) }
-    }
-  }
-
-  gaps
 }

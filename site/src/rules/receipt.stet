@@ -6,6 +6,7 @@ import ./journey {
 }
 import ./logbook { Logbook }
 import ./stretches { Tally, is_count_of }
+import ./unused { unused_containers }
 
 pub type Concern =
   | no_slip
@@ -123,7 +124,8 @@ pub fn tubes_in(book: Logbook) -> List<Name> {
   tubes
 }
 
-pub data Receipt { intact: List<Journey>, referred: List<Journey> }
+// `unused` has the bags and coolers that never hold a tube, which change no verdict.
+pub data Receipt { intact: List<Journey>, referred: List<Journey>, unused: List<Thing> = [] }
 
 pub fn receipt_for(book: Logbook) -> Receipt {
   // Every tube is on the receipt exactly once, in the part where it belongs.
@@ -159,5 +161,6 @@ pub fn receipt_for(book: Logbook) -> Receipt {
     if is_intact(trip) { receipt.intact.push(trip) } else { receipt.referred.push(trip) }
   }
 
+  receipt.unused = unused_containers(book, receipt.intact + receipt.referred)
   receipt
 }

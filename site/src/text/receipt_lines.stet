@@ -1,9 +1,9 @@
 // The receipt's lines, in the words that are shown and printed.
 import csv
 import fields
-import ../rules/entry { Name }
+import ../rules/entry { Name, Thing }
 import ../rules/journey { Arrival, Journey }
-import ../rules/receipt { is_intact }
+import ../rules/receipt { Receipt, is_intact }
 import ./clock
 import ./tube_numbers
 import ./words
@@ -53,15 +53,29 @@ pub fn arrivals(trips: [Journey]) -> List<Text> {
   )
 }
 
-pub fn spreadsheet(trips: [Journey]) -> Text {
+// Each name comes with its kind, since a cooler's name may have been typed as a bag's.
+pub fn warning(unused: [Thing]) -> Text? {
+  names = unused.map(container => {
+    "the {if container is :bag(_) { "bag" } else { "cooler" }} “{words.thing(container)}”"
+  })
+
+  match names {
+    [] => none
+    [name] => "No tube traveled in {name}, so the entries about it count against no tube. It may be spare, or misnamed."
+    _ => "No tube traveled in {names.sorted().join(" or ")}, so the entries about them count against no tube. They may be spare, or misnamed."
+  }
+}
+
+pub fn spreadsheet(receipt: Receipt) -> Text {
   // The first column is marked, since a spreadsheet would otherwise show tube 007 as 7, and MAR12
   // as a date.
   var out = csv.Writer.for_people(',', [:codes])
   out.write_row([
     "Tube", "Verdict", "Required", "Minutes allowed", "Picked up", "Delivered", "Warm minutes",
-    "Too cold minutes", "Unknown minutes", "Unsigned minutes", "Why",
+    "Too cold minutes", "Unknown minutes", "Unsigned minutes", "Why", "Warnings",
   ])
-  for trip in trips {
+  warnings = warning(receipt.unused) else ""
+  for trip in receipt.referred + receipt.intact {
     line = line_for(trip)
     out.write_row([
       line.tube,
@@ -75,6 +89,7 @@ pub fn spreadsheet(trips: [Journey]) -> Text {
       if trip.required is none { "all" } else { "{line.unknown}" },
       "{line.unsigned}",
       line.reasons,
+      warnings,
     ])
   }
 

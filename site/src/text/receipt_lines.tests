@@ -8,10 +8,7 @@ import ../rules/receipt { Concern, receipt_for }
 import ../rules/routes { Route, book_from }
 import ../rules/logbook { Logbook }
 
-fn spreadsheet_of(book: Logbook) -> Text {
-  found = receipt_for(book)
-  spreadsheet(found.referred + found.intact)
-}
+fn spreadsheet_of(book: Logbook) -> Text { spreadsheet(receipt_for(book)) }
 
 // Tube 1's figures all differ, so that none can pass for another. It's warm for 0–2, too cold for
 // 3–7, out of its cooler for 10–17, and unsigned for 10–11.
@@ -32,9 +29,9 @@ test "each of the spreadsheet's figures is under its own heading" {
   ])
 
   expect csv.rows(spreadsheet_of(book), ',').map(row => row.join("|")) == [
-    "Tube|Verdict|Required|Minutes allowed|Picked up|Delivered|Warm minutes|Too cold minutes|Unknown minutes|Unsigned minutes|Why",
-    "1|For decision|2 to 8 °C|12|00:00|00:20|2|4|7|1|Nobody had signed for it, 00:10–00:11. 2 min warm + 4 min too cold + 7 min unknown, with 12 allowed.",
-    "2|For decision|No slip||||0|0|all|0|It has no pickup slip, so all its time before 00:15 is unknown too. No delivery is recorded.",
+    "Tube|Verdict|Required|Minutes allowed|Picked up|Delivered|Warm minutes|Too cold minutes|Unknown minutes|Unsigned minutes|Why|Warnings",
+    "1|For decision|2 to 8 °C|12|00:00|00:20|2|4|7|1|Nobody had signed for it, 00:10–00:11. 2 min warm + 4 min too cold + 7 min unknown, with 12 allowed.|",
+    "2|For decision|No slip||||0|0|all|0|It has no pickup slip, so all its time before 00:15 is unknown too. No delivery is recorded.|",
   ]
 }
 
@@ -84,7 +81,7 @@ test "every row warns of just the containers that no tube travels in" (route: Ro
   book = route.book()
   idle = idle_containers(book.entries, route.max_gap)
   for row in csv.rows(spreadsheet_of(book), ',')[1..] {
-    warning = row[11..].join("")
+    warning = row[11]
     expect warning.is_empty() == idle.is_empty()
     for (container, name) in container_names {
       expect warning.contains(name) == idle.has(container)
@@ -128,7 +125,7 @@ test "a tube's number is marked as text if a spreadsheet would take it for a dat
 }
 
 test "the spreadsheet is marked as UTF-8, so that a frozen tube's range keeps its minus signs" {
-  expect spreadsheet([]).starts_with("\u{feff}Tube,")
+  expect spreadsheet_of(Logbook()).starts_with("\u{feff}Tube,")
 }
 
 test "each unclear move is given once, in order of time" {

@@ -65,8 +65,7 @@ fn quoted(entry: Entry) -> Text { "{clock.time(entry.at)}: {sentence(entry.event
 fn advice(finding: Finding) -> Text? {
   match finding.gap {
     :unclear(move) => how_to_clear(move, move.bag else words.tubes(finding.tubes))
-    :doubtful_delivery(_, move) =>
-      "Check the delivery's day and time. If they're right and {words.thing(move.container)} went on empty, remove it from the later entries."
+    :doubtful_delivery(_, move) => "Check the delivery's day and time. If they're right and {words.thing(move.container)} went on empty, remove it from the later entries."
     else => none
   }
 }
@@ -90,13 +89,13 @@ fn period(from: Minute, until: Minute) -> Text {
 }
 
 table remedy(gap: Gap) -> Str {
-  :no_slip                       => "Add a pickup slip"
-  :unsigned(_, _, _, _)          => "Add a handover"
-  :no_readings(_, _, _)          => "Add a reading"
-  :no_cooler(_, _, _)            => "Add a repacking"
-  :not_delivered(_)              => "Add a delivery"
+  :no_slip                                => "Add a pickup slip"
+  :unsigned(_, _, _, _)                   => "Add a handover"
+  :no_readings(_, _, _)                   => "Add a reading"
+  :no_cooler(_, _, _)                     => "Add a repacking"
+  :not_delivered(_)                       => "Add a delivery"
   :unclear(_) or :doubtful_delivery(_, _) => "Correct the entry"
-  :stray(_) or :never_used(_, _) => "Check the entry"
+  :stray(_) or :never_used(_, _)          => "Check the entry"
 }
 
 // The time, the signature and the temperature are left blank, since they have to come from paper.
@@ -108,7 +107,8 @@ fn mend(finding: Finding) {
     :no_readings(cooler, from, _) => entry_dialog.open(Draft { ..blank(:reading, from), cooler })
     :no_cooler(thing, from, _) => entry_dialog.open(blank(:repack, from).about([thing]))
     :not_delivered(thing) => entry_dialog.open(blank(:delivery, last_minute()).about([thing]))
-    :stray(suspect) | :doubtful_delivery(suspect, _) | :never_used(_, suspect) => entry_dialog.correct(suspect)
+    :stray(suspect) | :doubtful_delivery(suspect, _) | :never_used(_, suspect) =>
+      entry_dialog.correct(suspect)
     :unclear(move) => entry_dialog.correct(move.entry)
   }
 }

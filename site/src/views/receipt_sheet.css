@@ -23,6 +23,8 @@ h2 { font-size: 1.5rem }
 h3 { display: flex; align-items: center; gap: 0.5rem; margin-block-end: 0.5rem; color: var(--tone) }
 .required { white-space: nowrap }
 small { display: block; color: var(--muted-foreground) }
+.warning { overflow-wrap: anywhere }
+.warning p { max-width: none }
 
 .total { padding: 0.125rem 0.375rem; border-radius: 4px; background: var(--fill); color: var(--ink); font-weight: 700 }
 .total.zero { background: none; color: var(--muted-foreground); font-weight: 400 }
@@ -35,7 +37,7 @@ footer p { font-size: 0.8125rem }
 
 @media print {
   .receipt { display: block; padding: 0; border: 0; font-size: 0.8125rem }
-  section, footer { margin-block-start: 1.25rem }
+  .warning, section, footer { margin-block-start: 1.25rem }
   footer { break-inside: avoid }
   section { overflow-x: clip }
 

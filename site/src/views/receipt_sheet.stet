@@ -5,7 +5,7 @@ import extra/data_table { Column, Query, column }
 import ../desk
 import ../files
 import ../rules/journey { Journey }
-import ../text/receipt_lines { Line, arrivals, line_for }
+import ../text/receipt_lines { Line, arrivals, line_for, warning }
 
 pub view ReceiptSheet() {
   <div class="row receipt-tools screen-only">
@@ -19,6 +19,9 @@ pub view ReceiptSheet() {
       </h2>
       <p>"{desk.record.route}, {locale.date(desk.record.date, :long)}"</p>
     </header>
+    if warning(desk.outcome.unused) is some(text) {
+      <div class="alert warning"><b>"Warning"</b><p>{text}</p></div>
+    }
     <Part trips={desk.outcome.referred} is_referred={true}/>
     <Part trips={desk.outcome.intact} is_referred={false}/>
     <footer>
