@@ -70,3 +70,19 @@ test "the spreadsheet has the receipt's figures" {
     == `1044,For decision,2 to 8 °C,30,08:10,12:20,45,0,0,35,"Nobody had signed for it, 10:40–11:15. 45 min warm, with 30 allowed.",`
   expect rows[9] == "3015,Intact,2 to 8 °C,30,09:55,12:20,0,0,10,0,,"
 }
+
+test "a saved record that can't be read can be downloaded, and stays in storage" {
+  tab = open_with([pickup(0, ["1", "2"], cooler: "C"), reading(5, "C", 4)])
+  expect not tab.is_visible("Download the stored text")
+  whole = tab.stored(:unsent, "custody-record") else panic("it was just saved")
+  cut = whole[..whole.size - 10]
+  tab.store(:unsent, "custody-record", cut)
+  tab.reload()
+
+  expect tab.has_text(css(".banner"), "can't be read")
+  tab.click("Download the stored text")
+  expect tab.downloads().map(file => file.name) == ["Unreadable custody record.txt"]
+  expect tab.downloads()[0].body == cut.bytes
+  expect tab.stored(:unsent, "custody-record") == cut
+  expect tab.stored(:unsent, "custody-record.unread") is none
+}
