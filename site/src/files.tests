@@ -86,3 +86,27 @@ test "a saved record that can't be read can be downloaded, and stays in storage"
   expect tab.stored(:unsent, "custody-record") == cut
   expect tab.stored(:unsent, "custody-record.unread") is none
 }
+
+// A cut, a contradiction, another program's text, and what tidying or recoding would change.
+fn damaged(whole: Str) -> List<Text> {
+  [
+    whole[1..],
+    whole.replace(`["2"]`, `["1"]`),
+    `{ "route": "Shopping" }`,
+    "\u{feff} {whole}\r\n\tZoë, −18 °C, 🧪\u{0}\n ",
+    "",
+  ]
+}
+
+test "whatever spoiled the record, and whenever, the download is just what's stored now" {
+  tab = open_with([pickup(0, ["1"]), pickup(5, ["2"])])
+  whole = tab.stored(:unsent, "custody-record") else panic("it was just saved")
+  is_reloaded = each(false, true)
+  for i, text in damaged(whole) {
+    tab.store(:unsent, "custody-record", text)
+    if is_reloaded { tab.reload() }
+    tab.click("Download the stored text")
+    expect tab.downloads().size == i + 1 and tab.downloads()[i].body == text.bytes
+    expect tab.stored(:unsent, "custody-record") == text
+  }
+}
