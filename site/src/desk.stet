@@ -6,11 +6,13 @@ import ./rules/entry { Entry }
 import ./rules/receipt { receipt_for }
 import ./rules/records { Details, Record }
 
+const storage_key = "custody-record"
+
 var history = undo.History<Record>.new(max_steps: 200)
 
 // After another tab has saved, an Undo here would erase its work.
 live saved =
-  storage.slot("custody-record", example.record, area: :unsent, on.outside_change: @history.clear())
+  storage.slot(storage_key, example.record, area: :unsent, on.outside_change: @history.clear())
 
 pub live record = @saved.value
 pub live book = @record.book
@@ -24,6 +26,9 @@ pub live has_own_work = not @book.entries.is_empty() and @record != example.reco
 pub live is_unreadable = @saved.is_unreadable
 pub live can_undo = @history.can_undo()
 pub live can_redo = @history.can_redo()
+
+// Returns the text that the browser holds, whether or not it can be read as a record.
+pub fn stored_text() -> Text? { Storage.get(:unsent, storage_key) }
 
 // `seen` is what the form was opened with, and this fails with `records.Outdated` if that's
 // changed. It also fails as `Logbook.add` and `Logbook.correct` do.

@@ -14,6 +14,11 @@ pub fn save_copy() {
   Files.download(File([json.encode(desk.record)], file_name(".json")))
 }
 
+pub fn save_stored_text() {
+  text = desk.stored_text() else return
+  Files.download(File([text], "Unreadable custody record.txt"))
+}
+
 pub fn save_spreadsheet() {
   Files.download(File([spreadsheet(desk.outcome)], file_name(" receipt.csv")))
 }

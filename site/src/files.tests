@@ -110,3 +110,16 @@ test "whatever spoiled the record, and whenever, the download is just what's sto
     expect tab.stored(:unsent, "custody-record") == text
   }
 }
+
+test "an open tab keeps its record when the stored text is spoiled, and says so" {
+  tab = open_with([pickup(0, ["1"]), reading(5, "C", 4)])
+  tab.store(:unsent, "custody-record", "spoiled")
+  expect tab.texts(css(".banner b")) == [
+    "The record that was saved in this browser can't be read, so this is the last one that could be.",
+  ]
+
+  tab.click("Entries")
+  tab.click(in_row("C read 4 °C.", "Remove"))
+  expect verdicts(tab) == ["0", "1"] and not tab.is_visible(css(".banner"))
+  expect tab.stored(:unsent, "custody-record.unread") == "spoiled"
+}

@@ -2,6 +2,7 @@
 import icons { Icon }
 import locale
 import ../desk
+import ../files
 import ./route_dialog
 
 pub view Heading() {
@@ -25,12 +26,16 @@ pub view Heading() {
 }
 
 pub view Banner() {
-  if desk.record.is_example {
+  // A tab that's open when the stored text is spoiled goes on showing its record.
+  live shown = if desk.record.is_example { "the example" } else { "the last one that could be" }
+
+  if desk.is_unreadable or desk.record.is_example {
     <p class="banner screen-only">
       if desk.is_unreadable {
         <b role="alert">
-          "The record that was saved in this browser can't be read, so this is the example."
+          "The record that was saved in this browser can't be read, so this is {@shown}."
         </b>
+        <button class="link" on.click={files.save_stored_text()}>"Download the stored text"</button>
       } else {
         <span>
           <b>"This is an example."</b>
