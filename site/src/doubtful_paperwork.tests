@@ -69,7 +69,7 @@ test "a slip that leaves out its bag's cooler refers the bag's tubes" {
 test "the gaps offer that slip for correction, and naming the cooler settles it" {
   tab = open_route(blank_cooler())
   expect tab.texts(css(".gaps li:first-child :is(.gap, .advice, small)")) == [
-    "It's unclear whether Bag 1 came out of Cooler A at 08:30. 08:30: Maya collected tube 3 at Clinic, into Bag 1. Keep at 2 to 8 °C, with 60 min allowed.",
+    "08:30: Maya collected tube 3 at Clinic, into Bag 1. Keep at 2 to 8 °C, with 60 min allowed. It's unclear whether Bag 1 came out of Cooler A at 08:30.",
     "If Bag 1 stayed in, name the cooler on the slip. If not, add a handover at 08:30 in which Maya signs for Bag 1 alone at Clinic.",
     "Affects tubes 1–3",
   ]
@@ -102,7 +102,7 @@ test "tubes that a handover names with their cooler share one gap and one journe
   tab = open_route([both, delivery(at(9, 0), :tube("1")), delivery(at(9, 0), :tube("2"))])
   doubt = "It's unclear whether tubes 1–2 came out of Bag 1 in Cooler A at 08:30."
   expect tab.texts(css(".gaps li:first-child :is(.gap, .advice, small)")) == [
-    "{doubt} 08:30: Ben signed for Cooler A and tubes 1–2 at Depot.",
+    "08:30: Ben signed for Cooler A and tubes 1–2 at Depot. {doubt}",
     "Take tubes 1–2 off this handover. Then, only if tubes 1–2 did come out, add a handover at 08:30 of tubes 1–2 alone.",
     "Affects tubes 1–2",
   ]
@@ -134,7 +134,7 @@ test "the gaps offer that delivery for correction, and its real day shows what i
     each(([cooler_a], "Cooler A"), ([cooler_a, bag_1], "Cooler A and Bag 1"))
   tab = open_route(early_delivery(things))
   expect tab.texts(css(".gaps :is(.gap, .advice, small)")) == [
-    "This delivery is in doubt, since Cooler A was moved later, at 17:00. 09:00: Ines received {names} at Lab.",
+    "09:00: Ines received {names} at Lab. This delivery is in doubt, since Cooler A was moved later, at 17:00.",
     "Check the delivery's day and time. If they're right and Cooler A went on empty, remove it from the later entries.",
     "Affects tubes 1–2",
   ]
@@ -151,7 +151,7 @@ test "another cooler's delivery in the same minute isn't offered for correction"
   other = [slip(at(8, 0), ["3"], "Bag 2", cooler: "B"), delivery(at(9, 0), :cooler("B"))]
   tab = open_route(early_delivery([cooler_a]) + other)
   expect tab.texts(css(".gaps .gap")) == [
-    "This delivery is in doubt, since Cooler A was moved later, at 17:00. 09:00: Ines received Cooler A at Lab.",
+    "09:00: Ines received Cooler A at Lab. This delivery is in doubt, since Cooler A was moved later, at 17:00.",
     "No readings vouch for B for 60 min, 08:00–09:00.",
   ]
 }

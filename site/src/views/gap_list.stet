@@ -47,9 +47,9 @@ fn describe(finding: Finding) -> Text {
   match finding.gap {
     :no_slip => "There's no pickup slip, so the required temperature is unknown."
     :stray(stray) => "This is before the pickup or after the delivery. {quoted(stray)}"
-    :unclear(move) => "{words.unclear_move(move, finding.tubes)} {quoted(move.entry)}"
+    :unclear(move) => "{quoted(move.entry)} {words.unclear_move(move, finding.tubes)}"
     :doubtful_delivery(delivery, move) =>
-      "This delivery is in doubt, since {words.late_move(move)}. {quoted(delivery)}"
+      "{quoted(delivery)} This delivery is in doubt, since {words.late_move(move)}."
     :unsigned(thing, custody, from, until) =>
       "Nobody had signed for {words.thing(thing)}{whereabouts(custody)} {period(from, until)}."
     :no_readings(cooler, from, until) => "No readings vouch for {cooler} {period(from, until)}."

@@ -23,8 +23,8 @@ h2 { font-size: 1.5rem }
 h3 { display: flex; align-items: center; gap: 0.5rem; margin-block-end: 0.5rem; color: var(--tone) }
 .required { white-space: nowrap }
 small { display: block; color: var(--muted-foreground) }
-.warning { overflow-wrap: anywhere }
-.warning p { max-width: none }
+.warning b { flex: none }
+.warning p { max-width: none; overflow-wrap: anywhere }
 
 .total { padding: 0.125rem 0.375rem; border-radius: 4px; background: var(--fill); color: var(--ink); font-weight: 700 }
 .total.zero { background: none; color: var(--muted-foreground); font-weight: 400 }
@@ -44,6 +44,7 @@ footer p { font-size: 0.8125rem }
   /* Paper can't scroll, so what's too wide has to wrap. A number wraps only if it's a long one. */
   .tube-number { display: block; width: max-content; max-width: 13ch; overflow-wrap: anywhere; white-space: normal }
   .receipt :global(:is(th, td)) { min-width: 0; padding-inline: 0.375rem }
+  .reasons { display: block; min-width: 10ch; overflow-wrap: anywhere }
 
   /* The laboratory marks its decision on the paper. */
   .reasons::after { content: "☐\a0 Accept   ☐\a0 Reject"; display: block; margin-block-start: 0.25rem; white-space: pre-wrap }

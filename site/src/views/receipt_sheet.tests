@@ -114,3 +114,22 @@ test "nothing on a printed receipt runs off the paper, however long the tubes' n
     expect not tab.overflows_horizontally(css("html"))
   }
 }
+
+test "a container's long name pushes neither the warning nor the reasons off the paper" {
+  name = "W".repeat(each(12, 80))
+  tab = open_with([
+    pickup(0, ["1"], cooler: name),
+    reading(0, "{name}2", 4),
+    delivery(10, :cooler(name)),
+    handover(20, :cooler(name), none),
+  ])
+  tab.click("Receipt")
+  tab.set_printing(true)
+  tab.resize(604, 900)
+  for part in [".receipt .warning p", ".referred table", ".reasons"] {
+    box = tab.bounding_box(css(part))
+    expect box.x + box.width <= 604.0
+  }
+
+  expect not tab.overflows_horizontally(css(".receipt .warning p"))
+}
