@@ -25,7 +25,7 @@ pub spec fn arrives(book: Logbook, thing: Thing, minute: Int) -> Bool {
 }
 
 // Whether the entry takes the thing out of a container, though its writer may not have meant to.
-spec fn is_unclear(book: Logbook, entry: Entry, thing: Thing) -> Bool {
+pub spec fn is_unclear(book: Logbook, entry: Entry, thing: Thing) -> Bool {
   before = entry.at - 1
   is_ambiguous = moves(entry, thing) and match entry.event {
     :pickup(slip) =>
@@ -41,16 +41,19 @@ spec fn is_unclear(book: Logbook, entry: Entry, thing: Thing) -> Bool {
       and every other in given.things { not holds(book, other, thing, before) }
   }
 
-  was_delivered = any delivery in book.entries {
+  is_ambiguous and not is_confirmed and not was_delivered(book, thing, entry.at)
+}
+
+// Whether the thing was delivered before that minute, and hasn't been put anywhere since.
+pub spec fn was_delivered(book: Logbook, thing: Thing, minute: Int) -> Bool {
+  any delivery in book.entries {
     delivery.event is :delivery(_)
-      and delivery.at <= before
+      and delivery.at < minute
       and arrives(book, thing, delivery.at)
       and every other in book.entries {
-        not (delivery.at < other.at <= before and moves(other, thing))
+        not (delivery.at < other.at < minute and moves(other, thing))
       }
   }
-
-  is_ambiguous and not is_confirmed and not was_delivered
 }
 
 // A tube makes a bag's move if it's in the bag afterward, as a slip's new tubes are.
@@ -79,12 +82,21 @@ pub fn unclear_move(book: Logbook, entry: Entry, tube: Name) -> UnclearMove? {
   if entry.spot_for(thing) is none { return none }
 
   out_of = of_thing(book, thing, entry.at - 1).containers()
+  prove every container: Thing {
+    out_of.has(container) == holds(book, container, thing, entry.at - 1)
+  }
+
+  prove if book.entries.has(entry) { spot_at(book, thing, entry.at) == entry.spot_for(thing) }
+  prove if book.entries.has(entry) { entry.event is :handover(_) or thing is :bag(_) }
   if out_of.is_empty() { return none }
   if book.entries.any(other => other.at == entry.at and names_alone(other, thing, out_of)) {
     return none
   }
 
   if was_left_from_a_delivery(book, thing, entry.at) { return none }
+  prove holds(book, out_of[0], thing, entry.at - 1)
+  prove if book.entries.has(entry) { not names_alone(entry, thing, out_of) }
+  prove if book.entries.has(entry) { is_unclear(book, entry, thing) }
   UnclearMove { entry, bag, out_of }
 }
 
@@ -103,8 +115,9 @@ fn names_alone(entry: Entry, thing: Thing, containers: [Thing]) -> Bool {
     and not containers.any(container => given.things.has(container))
 }
 
-// Whether the thing was delivered before that minute, and hasn't been put anywhere since.
 fn was_left_from_a_delivery(book: Logbook, thing: Thing, minute: Int) -> Bool {
+  claim result == was_delivered(book, thing, minute)
+
   put = book.latest(entry => entry.at < minute and entry.spot_for(thing) is not none)
     else return false
   book.entries.any(
@@ -115,34 +128,42 @@ fn was_left_from_a_delivery(book: Logbook, thing: Thing, minute: Int) -> Bool {
 }
 
 fn is_received(book: Logbook, thing: Thing, minute: Int) -> Bool {
+  claim result == arrives(book, thing, minute)
+
   of_thing(book, thing, minute).custody is :delivered(_, _, at) and at == minute
 }
 
-// Whether a tube that's delivered at this minute came in that container. A delivery takes out
-// whatever it names, so a container that was received along with it is found a minute earlier.
-pub spec fn arrives_in(book: Logbook, container: Thing, tube: Name, minute: Int) -> Bool {
+// Whether a tube that's delivered at this minute had come in that container. A delivery takes out
+// whatever it names, so what held that is found a minute earlier.
+spec fn comes_in(book: Logbook, container: Thing, tube: Name, minute: Int) -> Bool {
   named = outermost(tube, place_of(book, :tube(tube), minute))
-  arrives(book, container, minute)
-    and (holds(book, container, :tube(tube), minute) or holds(book, container, named, minute - 1))
+  holds(book, container, :tube(tube), minute) or holds(book, container, named, minute - 1)
 }
 
 pub spec fn is_reused(book: Logbook, container: Thing, minute: Int) -> Bool {
   any entry in book.entries {
-    entry.at > minute and any thing: Thing {
-      match container {
-        :tube(_) => false
-        :bag(bag) => entry.spot_for(thing) == Spot.in_bag(bag)
-        :cooler(cooler) => entry.spot_for(thing) == Spot.in_cooler(cooler)
-      }
-    }
+    entry.at > minute and any thing: Thing { puts_into(entry, thing, container) }
   }
+}
+
+spec fn puts_into(entry: Entry, thing: Thing, container: Thing) -> Bool {
+  match container {
+    :tube(_) => false
+    :bag(bag) => entry.spot_for(thing) == Spot.in_bag(bag)
+    :cooler(cooler) => entry.spot_for(thing) == Spot.in_cooler(cooler)
+  }
+}
+
+// Whether the container is delivered at that minute, and then moves again without being reused.
+pub spec fn goes_on(book: Logbook, container: Thing, minute: Int) -> Bool {
+  arrives(book, container, minute)
+    and not is_reused(book, container, minute)
+    and any entry in book.entries { entry.at > minute and moves(entry, container) }
 }
 
 // Whether the container goes on traveling with the tube, which was delivered at that minute.
 pub spec fn travels_on(book: Logbook, container: Thing, tube: Name, minute: Int) -> Bool {
-  arrives_in(book, container, tube, minute)
-    and not is_reused(book, container, minute)
-    and any entry in book.entries { entry.at > minute and moves(entry, container) }
+  comes_in(book, container, tube, minute) and goes_on(book, container, minute)
 }
 
 // Returns what casts doubt on a tube's delivery at that minute, with its bag before its cooler.
@@ -155,6 +176,10 @@ pub fn late_moves(book: Logbook, tube: Name, minute: Minute) -> List<LateMove> {
 
   place = of_tube(book, tube, minute)
   containers = place.containers() + of_thing(book, place.carrier(tube), minute - 1).containers()
+  prove every container: Thing {
+    containers.has(container) == comes_in(book, container, tube, minute)
+  }
+
   containers.filter_map(container => late_move(book, container, minute))
 }
 
@@ -167,21 +192,41 @@ spec fn is_next_move(book: Logbook, move: LateMove, minute: Int) -> Bool {
 }
 
 fn late_move(book: Logbook, container: Thing, minute: Minute) -> LateMove? {
+  claim (result is not none) == goes_on(book, container, minute)
+  claim every move: LateMove {
+    (result == move)
+      == (move.container == container
+        and goes_on(book, container, minute)
+        and is_next_move(book, move, minute))
+  }
+
   next = try book.earliest(entry => entry.at > minute and entry.spot_for(container) is not none)
   if book.entries.any(entry => entry.at > minute and fills(entry, container)) { return none }
   if is_received(book, container, minute) { LateMove { container, at: next.at } } else { none }
 }
 
 fn fills(entry: Entry, container: Thing) -> Bool {
-  (has_tubes, has_bags, bag, cooler) = match entry.event {
-    :pickup(slip) => (not slip.tubes.is_empty(), false, slip.bag, slip.cooler)
-    :repack(it) => (not it.tubes.is_empty(), not it.bags.is_empty(), it.bag, it.cooler)
+  claim result == any thing: Thing { puts_into(entry, thing, container) }
+
+  (tube, other_bag, bag, cooler): (Name?, Name?, Name?, Name?) = match entry.event {
+    :pickup(slip) => (slip.tubes.first(), none, slip.bag, slip.cooler)
+    :repack(repack) => (repack.tubes.first(), repack.bags.first(), repack.bag, repack.cooler)
     else => return false
+  }
+
+  prove if tube is some(name) {
+    moves(entry, :tube(name)) and entry.spot_for(:tube(name)) is not none
+  }
+
+  prove if other_bag is some(name) { entry.spot_for(:bag(name)) is not none }
+  prove if bag is some(name) and cooler is some(outer) {
+    puts_into(entry, :bag(name), :cooler(outer))
   }
 
   match container {
     :tube(_) => false
-    :bag(name) => bag == name and has_tubes
-    :cooler(name) => cooler == name and (has_tubes or has_bags or bag is not none)
+    :bag(name) => bag == name and tube is not none
+    :cooler(name) =>
+      cooler == name and (tube is not none or other_bag is not none or bag is not none)
   }
 }

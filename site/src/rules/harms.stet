@@ -1,19 +1,23 @@
 // Proofs that doubtful paperwork can't get a tube past the laboratory. Nothing here runs.
-import ./doubts { arrives, holds, is_reused }
+import ./doubts {
+  arrives, holds, is_reused, is_unclear, moves_unclearly, travels_on, was_delivered,
+}
 import ./entry { Entry, Minute, Name, Thing }
-import ./journey { end_of, journey_of, start_of }
+import ./journey { arrival_at, end_of, journey_of, makes_unclear_move, requirement_of, start_of }
 import ./logbook { Logbook }
 import ./moves { moves }
 import ./receipt { is_intact }
-import ./whereabouts { of_tube }
+import ./whereabouts { of_tube, spot_at }
 
-// Whether the entry moves the thing in a way that can't be squared with its staying in the cooler.
-spec fn plainly_takes_out(entry: Entry, thing: Thing, cooler: Name) -> Bool {
-  moves(entry, thing) and match entry.event {
-    :pickup(slip) => slip.cooler is some(other) and other != cooler
-    :repack(_) => true
-    :handover(given) => not given.things.has(:cooler(cooler))
-    else => false
+// Whether an entry moves the thing in a way that can't be squared with its staying in the cooler.
+spec fn is_taken_out(book: Logbook, thing: Thing, cooler: Name, minute: Minute) -> Bool {
+  any entry in book.entries {
+    entry.at == minute and moves(entry, thing) and match entry.event {
+      :pickup(slip) => slip.cooler is some(other) and other != cooler
+      :repack(_) => true
+      :handover(given) => not given.things.has(:cooler(cooler))
+      else => false
+    }
   }
 }
 
@@ -26,12 +30,67 @@ pub proof fn no_intact_tube_slips_out(book: Logbook, tube: Name, minute: Minute,
   require was.cooler == cooler and of_tube(book, tube, minute).cooler != cooler
 
   claim if is_intact(journey_of(book, tube)) {
-    any entry in book.entries {
-      (entry.at == minute and plainly_takes_out(entry, :tube(tube), cooler))
-        or (was.bag is some(bag)
-          and ((entry.at == minute and plainly_takes_out(entry, :bag(bag), cooler))
-            or (entry.at < minute and arrives(book, :bag(bag), entry.at))))
+    is_taken_out(book, :tube(tube), cooler, minute)
+      or (was.bag is some(bag)
+        and (is_taken_out(book, :bag(bag), cooler, minute)
+          or was_delivered(book, :bag(bag), minute)))
+  }
+
+  // What moved is the tube itself, or else its bag.
+  spec is_moved = any entry in book.entries { entry.at == minute and moves(entry, :tube(tube)) }
+  spec thing = if not is_moved and was.bag is some(bag) { Thing.bag(bag) } else { Thing.tube(tube) }
+  if is_intact(journey_of(book, tube)) {
+    prove not makes_unclear_move(book, tube)
+    prove is_moved or spot_at(book, :tube(tube), minute) == spot_at(book, :tube(tube), minute - 1)
+    prove spot_at(book, thing, minute) != spot_at(book, thing, minute - 1) or is_moved
+    prove any entry in book.entries { entry.at == minute and moves(entry, thing) }
+    prove thing == Thing.tube(tube) or holds(book, thing, :tube(tube), minute)
+    prove holds(book, :cooler(cooler), thing, minute - 1)
+    prove not holds(book, :cooler(cooler), thing, minute)
+    prove every entry in book.entries {
+      if entry.at == minute and moves(entry, thing) {
+        is_taken_out(book, thing, cooler, minute) or was_delivered(book, thing, minute)
+      }
+    } by {
+      if entry.at == minute and moves(entry, thing) {
+        a_clear_move_is_plain(book, tube, entry, thing, cooler)
+      }
     }
+
+    a_tube_on_its_way_is_undelivered(book, tube, minute)
+  }
+}
+
+proof fn a_clear_move_is_plain(
+  book: Logbook,
+  tube: Name,
+  entry: Entry,
+  thing: Thing,
+  cooler: Name,
+) {
+  require book.entries.has(entry) and moves(entry, thing) and not moves_unclearly(book, entry, tube)
+  require start_of(book, tube) < entry.at < end_of(book, tube)
+  require thing == Thing.tube(tube)
+    or (thing is :bag(_) and holds(book, thing, :tube(tube), entry.at))
+  require holds(book, :cooler(cooler), thing, entry.at - 1)
+  require not holds(book, :cooler(cooler), thing, entry.at)
+  claim is_taken_out(book, thing, cooler, entry.at) or was_delivered(book, thing, entry.at)
+
+  prove spot_at(book, thing, entry.at) == entry.spot_for(thing)
+  prove if entry.event is :delivery(_) { arrival_at(book, tube, entry.at) is not none }
+  prove entry.event is not :delivery(_)
+  prove entry.event is not :pickup(_) or thing is :bag(_)
+  prove not is_unclear(book, entry, thing)
+}
+
+proof fn a_tube_on_its_way_is_undelivered(book: Logbook, tube: Name, minute: Minute) {
+  require requirement_of(book, tube) is not none
+    and start_of(book, tube) < minute < end_of(book, tube)
+  claim not was_delivered(book, :tube(tube), minute)
+
+  prove any slip in book.entries { slip.at == start_of(book, tube) and moves(slip, :tube(tube)) }
+  prove every entry in book.entries {
+    (arrival_at(book, tube, entry.at) is not none) == arrives(book, :tube(tube), entry.at)
   }
 }
 
@@ -44,5 +103,30 @@ pub proof fn an_intact_tube_stays_delivered(book: Logbook, tube: Name, minute: M
 
   claim of_tube(book, tube, minute) == of_tube(book, tube, end) or any container: Thing {
     holds(book, container, :tube(tube), end) and is_reused(book, container, end)
+  }
+
+  if not any container: Thing {
+    holds(book, container, :tube(tube), end) and is_reused(book, container, end)
+  } {
+    prove arrives(book, :tube(tube), end)
+    prove every container: Thing { not travels_on(book, container, tube, end) }
+    prove every entry in book.entries { entry.at <= end or not moves(entry, :tube(tube)) }
+    prove spot_at(book, :tube(tube), minute) == spot_at(book, :tube(tube), end)
+    prove every container: Thing {
+      if holds(book, container, :tube(tube), end) {
+        spot_at(book, container, minute) == spot_at(book, container, end)
+      }
+    } by {
+      if holds(book, container, :tube(tube), end) {
+        prove arrives(book, container, end)
+        prove not travels_on(book, container, tube, end)
+        prove every entry in book.entries { entry.at <= end or not moves(entry, container) }
+      }
+    }
+
+    spec place = of_tube(book, tube, end)
+    if place.bag is some(bag) { prove holds(book, :bag(bag), :tube(tube), end) }
+    if place.cooler is some(cooler) { prove holds(book, :cooler(cooler), :tube(tube), end) }
+    prove of_tube(book, tube, minute) == place
   }
 }

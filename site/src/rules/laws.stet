@@ -1,15 +1,19 @@
 // Proofs that compare two logbooks. Nothing here runs.
 import ./climate { Condition, condition_in }
-import ./entry { Entry, Minute, Name, Requirement }
+import ./doubts { goes_on, is_reused, is_unclear, moves_unclearly, travels_on, was_delivered }
+import ./entry { Entry, Minute, Name, Requirement, Thing }
 import ./journey {
-  arrival_at, end_of, first_arrival, journey_of, minutes_of, requirement_of, start_of,
+  arrival_at, end_of, first_arrival, has_doubtful_delivery, journey_of, makes_unclear_move,
+  minutes_of, requirement_of, start_of,
 }
 import ./logbook { Logbook }
-import ./receipt { doubtful_minutes, is_intact, is_mentioned }
+import ./moves { moves, place_of }
+import ./receipt { Concern, concerns, doubtful_minutes, is_intact, is_mentioned }
 import ./stretches { State, state_at, states }
-import ./whereabouts { have_same_moves, same_moves_same_place }
+import ./whereabouts { have_same_moves, same_moves_same_place, spot_at }
 
-// The order in which entries are typed changes no minute of any journey, and no verdict.
+// The order in which entries are typed changes no minute of any journey, no verdict, and none of
+// the kinds of reason that are given for it.
 pub proof fn order_is_irrelevant(a: Logbook, b: Logbook, tube: Name) {
   require is_permutation(a.entries, b.entries) and a.max_gap == b.max_gap
   claim requirement_of(a, tube) == requirement_of(b, tube)
@@ -17,6 +21,9 @@ pub proof fn order_is_irrelevant(a: Logbook, b: Logbook, tube: Name) {
   claim first_arrival(a, tube) == first_arrival(b, tube)
   claim minutes_of(a, tube) == minutes_of(b, tube)
   claim is_intact(journey_of(a, tube)) == is_intact(journey_of(b, tube))
+  claim every concern: Concern {
+    concerns(journey_of(a, tube)).has(concern) == concerns(journey_of(b, tube)).has(concern)
+  }
 
   prove every entry: Entry { a.entries.has(entry) == b.entries.has(entry) }
   prove requirement_of(a, tube) == requirement_of(b, tube)
@@ -29,6 +36,59 @@ pub proof fn order_is_irrelevant(a: Logbook, b: Logbook, tube: Name) {
   prove end_of(a, tube) == end_of(b, tube)
 
   same_past_same_states(a, b, tube, requirement_of(a, tube), start_of(a, tube), end_of(a, tube))
+  same_entries_same_doubts(a, b, tube)
+  prove makes_unclear_move(a, tube) == makes_unclear_move(b, tube)
+  prove has_doubtful_delivery(a, tube) == has_doubtful_delivery(b, tube)
+  prove journey_of(a, tube).tally == journey_of(b, tube).tally
+  prove journey_of(a, tube).strays.is_empty() == journey_of(b, tube).strays.is_empty()
+  prove journey_of(a, tube).unclear_moves.is_empty() == journey_of(b, tube).unclear_moves.is_empty()
+  prove journey_of(a, tube).late_moves.is_empty() == journey_of(b, tube).late_moves.is_empty()
+}
+
+proof fn same_entries_same_doubts(a: Logbook, b: Logbook, tube: Name) {
+  require every entry: Entry { a.entries.has(entry) == b.entries.has(entry) }
+  claim every entry: Entry {
+    moves_unclearly(a, entry, tube) == moves_unclearly(b, entry, tube)
+  }
+
+  claim every container: Thing {
+    every minute: Minute {
+      travels_on(a, container, tube, minute) == travels_on(b, container, tube, minute)
+    }
+  }
+
+  prove every thing: Thing {
+    every minute: Int { spot_at(a, thing, minute) == spot_at(b, thing, minute) }
+  }
+
+  prove every thing: Thing {
+    every minute: Int { place_of(a, thing, minute) == place_of(b, thing, minute) }
+  }
+
+  prove every thing: Thing {
+    every minute: Int {
+      was_delivered(a, thing, minute) == was_delivered(b, thing, minute)
+    }
+  }
+
+  prove every thing: Thing {
+    every minute: Int { is_reused(a, thing, minute) == is_reused(b, thing, minute) }
+  }
+
+  prove every thing: Thing {
+    every entry: Entry { is_unclear(a, entry, thing) == is_unclear(b, entry, thing) }
+  }
+
+  prove every thing: Thing {
+    every minute: Int {
+      (any entry in a.entries { entry.at > minute and moves(entry, thing) })
+        == (any entry in b.entries { entry.at > minute and moves(entry, thing) })
+    }
+  }
+
+  prove every thing: Thing {
+    every minute: Int { goes_on(a, thing, minute) == goes_on(b, thing, minute) }
+  }
 }
 
 // The tube's state in each minute of its journey before this one.

@@ -36,6 +36,7 @@ fn applies(concern: Concern, trip: Journey) -> Bool {
 pub fn concerns(trip: Journey) -> List<Concern> {
   // The laboratory is always given a reason.
   claim result.is_empty() == is_intact(trip)
+  claim every concern: Concern { result.has(concern) == applies(concern, trip) }
 
   Concern.all.filter(concern => applies(concern, trip))
 }
