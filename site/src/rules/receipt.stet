@@ -6,7 +6,7 @@ import ./journey {
 }
 import ./logbook { Logbook }
 import ./stretches { Tally, is_count_of }
-import ./unused { unused_containers }
+import ./unused { is_unused, unused_containers }
 
 pub type Concern =
   | no_slip
@@ -144,6 +144,12 @@ pub fn receipt_for(book: Logbook) -> Receipt {
 
   // So all that's proved of a journey holds of those on the receipt.
   claim every trip in result.intact + result.referred { trip == journey_of(book, trip.tube) }
+
+  // The laboratory is warned of every container that no tube is in during its journey, and no
+  // other.
+  claim every thing: Thing {
+    result.unused.has(thing) == is_unused(book, thing, result.intact + result.referred)
+  }
 
   var receipt = Receipt { intact: [], referred: [] }
   tubes = tubes_in(book)
