@@ -44,9 +44,6 @@ pub proof fn no_intact_tube_slips_out(book: Logbook, tube: Name, minute: Minute,
     prove is_moved or spot_at(book, :tube(tube), minute) == spot_at(book, :tube(tube), minute - 1)
     prove spot_at(book, thing, minute) != spot_at(book, thing, minute - 1) or is_moved
     prove any entry in book.entries { entry.at == minute and moves(entry, thing) }
-    prove thing == Thing.tube(tube) or holds(book, thing, :tube(tube), minute)
-    prove holds(book, :cooler(cooler), thing, minute - 1)
-    prove not holds(book, :cooler(cooler), thing, minute)
     prove every entry in book.entries {
       if entry.at == minute and moves(entry, thing) {
         is_taken_out(book, thing, cooler, minute) or was_delivered(book, thing, minute)
@@ -87,11 +84,6 @@ proof fn a_tube_on_its_way_is_undelivered(book: Logbook, tube: Name, minute: Min
   require requirement_of(book, tube) is not none
     and start_of(book, tube) < minute < end_of(book, tube)
   claim not was_delivered(book, :tube(tube), minute)
-
-  prove any slip in book.entries { slip.at == start_of(book, tube) and moves(slip, :tube(tube)) }
-  prove every entry in book.entries {
-    (arrival_at(book, tube, entry.at) is not none) == arrives(book, :tube(tube), entry.at)
-  }
 }
 
 // No later entry shows an intact tube anywhere but where it was delivered, or in other hands,

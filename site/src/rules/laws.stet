@@ -85,10 +85,6 @@ proof fn same_entries_same_doubts(a: Logbook, b: Logbook, tube: Name) {
         == (any entry in b.entries { entry.at > minute and moves(entry, thing) })
     }
   }
-
-  prove every thing: Thing {
-    every minute: Int { goes_on(a, thing, minute) == goes_on(b, thing, minute) }
-  }
 }
 
 // The tube's state in each minute of its journey before this one.
