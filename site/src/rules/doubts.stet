@@ -155,7 +155,7 @@ spec fn puts_into(entry: Entry, thing: Thing, container: Thing) -> Bool {
 }
 
 // Whether the container is delivered at that minute, and then moves again without being reused.
-pub spec fn goes_on(book: Logbook, container: Thing, minute: Int) -> Bool {
+spec fn goes_on(book: Logbook, container: Thing, minute: Int) -> Bool {
   arrives(book, container, minute)
     and not is_reused(book, container, minute)
     and any entry in book.entries { entry.at > minute and moves(entry, container) }

@@ -1,6 +1,6 @@
 // Proofs that compare two logbooks. Nothing here runs.
 import ./climate { Condition, condition_in }
-import ./doubts { goes_on, is_reused, is_unclear, moves_unclearly, travels_on, was_delivered }
+import ./doubts { is_reused, is_unclear, moves_unclearly, travels_on, was_delivered }
 import ./entry { Entry, Minute, Name, Requirement, Thing }
 import ./journey {
   arrival_at, end_of, first_arrival, has_doubtful_delivery, journey_of, makes_unclear_move,
