@@ -12,27 +12,6 @@ been tried in Chromium. It isn't a validated medical device.
     stet prove          # proves the claims
     stet release        # writes the site to site/dist
 
-## Open questions for the owner
-
-In each of these the page follows its rules, and yet a tube that shouldn't be trusted can be receipted
-as intact. The brief doesn't settle them. Settle them before a laboratory relies on the receipt.
-
-1. **Should a bag stay in its cooler when an entry doesn't clearly take it out?** A slip that names the
-   bag and no cooler takes it out, and so does a handover that names both. Its tubes then miss that
-   cooler's warm and unsigned minutes, and get unknown ones. So if the cooler is left unsigned, the bag
-   is delivered by name and the allowance is large enough, they're intact. Keeping the bag in could
-   count warm time as cold. The form could ask which happened.
-2. **Should a tube be referred if its bag or cooler moves after the delivery?** Those are reused, so it
-   isn't. But a delivery that's typed too early, such as on Day 1 for Day 2, then hides all the later
-   warm and unsigned time, and no gap is listed. Referring them would also refer tubes whose containers
-   really were reused.
-3. **Should the receipt warn of a container that never holds a tube?** A warm reading for "CoolerA", or
-   an unsigned handover of the bags "1-3", is taken to be about some other container, and counts against
-   no tube. Journeys lists that name among the gaps, but the receipt and the CSV don't.
-4. **Should a warm reading at the delivery refer a tube?** It adds no warm minute unless there's a close
-   reading before it. A cooler that arrives at 25 °C after 70 minutes without a reading gives 70 unknown
-   minutes, which an allowance of 90 passes.
-
 ## Using it
 
 The page opens on an example. Choose **Start your own record**, and type in the paperwork in any
@@ -42,7 +21,8 @@ keeps its capitals, which can be corrected only while just one entry has it.
 
 - **Journeys** has a timeline, where tubes that traveled together share a row. Press a tube's number
   for its steps. Drag along the timeline, or press Play, to see who had what at each minute. Below it
-  are the gaps in the paperwork, each with a button that starts the missing entry.
+  are the gaps in the paperwork, each with a button that starts the missing entry or opens the
+  doubtful one.
 - **Entries** lists what was typed, to search, correct or remove. Undo goes back 200 changes,
   until the page is reloaded or another tab saves.
 - **Receipt** separates the intact tubes from those that need the laboratory's decision, with the
@@ -50,7 +30,8 @@ keeps its capitals, which can be corrected only while just one entry has it.
   a tube number that a spreadsheet might change, such as 007 or MAR12, has a `'` in front.
 
 The browser keeps one record. **Record, Save a copy** writes it to a file, which the folder button
-opens again.
+opens again. If the browser's record can't be read, a banner offers to download the stored text
+exactly as it is. Do that first, since the banner goes at the next change, which replaces that text.
 
 Tabs share that record. If another tab changes the route's details, or opens another record, a form
 that was already open says so before it saves anything. Records are told apart by those details alone.
@@ -79,30 +60,52 @@ only if that's typed in.
 
 **Temperature.** Only coolers have readings, so a depot's fridge is entered as a cooler. Two
 neighboring readings speak for the time between them if they're no more than 60 minutes apart, which
-Route details can change. That time is in range if both are, warm if either is warm, and otherwise too
-cold. A reading with no close one after it can count against its own minute, but never for it. All
-other time is unknown, including all time outside a cooler, and is never counted as cold.
+Route details can change. The worse of the two counts, so that time is in range if both are, warm if
+either is warm, and otherwise too cold. A reading with no close one after it can count against its own
+minute, but never for it. All other time is unknown, including all time outside a cooler, and is never
+counted as cold.
 
 **Totals** run from the pickup to the delivery, or to the route's last entry if there's no delivery.
 For a tube with no slip, they start at the first entry that moves it. Repacking never resets them.
 
+**The allowance** is on the slip, and starts at 0, so that one warm, too cold or unknown minute refers
+a tube. It's in minutes alone, however far outside the range the cooler was. A warm reading at the
+delivery doesn't itself refer a tube, since the unknown minutes before it already use up the allowance.
+
+**An unclear move** keeps its effect on places and minutes, but refers each tube that makes it during
+its journey. A tube makes its bag's move if it's in the bag afterward, as a slip's new tubes are. A
+move is unclear when:
+
+- a slip names a bag and no cooler, and that bag was in a cooler the minute before; or
+- a handover names both a thing and a bag or cooler that held it the minute before.
+
+It's clear after all if a handover in the same minute names the thing and nothing that held it, or if
+the thing has been delivered since it was put there. A delivery may name both.
+
+**A delivery is in doubt** if a later entry moves, by name, a bag or cooler that the tube was delivered
+in, and that refers the tube. A container that held it the minute before counts if it's delivered in
+the same minute, whether by one entry or two. Later readings don't count. Nor does a container that's
+reused, which means that a slip or a repacking puts something into it, by name, at any time after the
+delivery. So filling a bag reuses its cooler only if the entry names that too. This rule has limits:
+
+- A delivery that's typed too early goes unnoticed if only readings or reuse follow it.
+- An empty cooler's return shouldn't be typed in, since it would refer the tubes that came in it.
+
 **Intact** means that the tube has a slip and a delivery, has no unsigned minute, isn't itself moved
-by an entry outside its journey, and that its warm, too cold and unknown minutes together are within
-the allowance on its slip. Every other tube goes to the laboratory.
+by an entry outside its journey, makes no unclear move, has no delivery in doubt, and that its warm,
+too cold and unknown minutes together are within its allowance. Every other tube goes to the
+laboratory, with the reasons. For an unclear move or a delivery in doubt, those say what was moved and
+when.
 
-### Choices that a laboratory should confirm
+**A container that never holds a tube** during that tube's journey may be a spare, so it changes no
+verdict. But it may be a misspelling, so the receipt names it in a warning above the tubes, on screen
+and in print. The CSV has that warning on every row, in its last column.
 
-The brief doesn't settle these.
+**The record.** There is one, of up to seven days, on one 24-hour clock. If the clocks change, the
+courier keeps to the first day's time. Bags don't go inside bags, and a signature is a typed name. The
+ranges for Chilled, Frozen and Room temperature are only starting values.
 
-- The allowance starts at 0 minutes, so one doubtful minute refers a tube. If a slip allows more, a
-  tube can be intact with some unknown minutes, which the receipt still shows.
-- A slip that adds tubes to a bag has to name the bag's cooler too, and a handover should name only
-  what's outermost. The form says so, and the first open question says what happens otherwise.
-- The allowance is in minutes alone, however far outside the range the cooler was.
-- The 60 minutes between readings, and the ranges for Chilled, Frozen and Room temperature, are only
-  starting values.
-- Times are read off one 24-hour clock, for up to seven days. If the clocks change, the courier has
-  to keep to the first day's time. Bags don't go inside bags, and a signature is a typed name.
+**Order.** The same entries give the same receipt, in whatever order they were typed.
 
 ## What's proved
 
@@ -131,10 +134,17 @@ at an entry that the form has read, and stop at the receipt's figures, before an
 - **Repacking.** Adding a repacking changes none of a tube's earlier minutes, whether warm, too cold,
   unknown or unsigned. So it can't make a tube intact that had gone unsigned or over its allowance by
   then. Later minutes do change, as they should.
-- **Order.** The same entries give the same minutes and verdicts, in whatever order they were typed. Of
-  two that contradict each other, it's the one typed first that's kept.
+- **Doubtful paperwork.** A tube is referred for an unclear move, or for a delivery in doubt, exactly
+  when the rules above say so, and the receipt is given what was moved and when. Apart from those
+  rules, it's proved that an intact tube leaves a cooler on its way only when an entry plainly takes it
+  or its bag out, or its bag had been left there from an earlier delivery. And no later entry shows an
+  intact tube anywhere but where it was delivered, unless its bag or cooler is reused.
+- **Order.** The same entries give the same minutes, verdicts and kinds of reason, in whatever order
+  they were typed. That the sentences are the same too is only tested. Of two entries that contradict
+  each other, it's the one typed first that's kept.
 - **The receipt.** Every tube is on it exactly once, and is among the intact exactly when it meets the
-  rule above. A tube is given every reason for referral that applies to it, and no other.
+  rule above. A tube is given every reason for referral that applies to it, and no other. The containers
+  to warn of are exactly those that an entry names and that no tube is in during its journey.
 
 ## What's checked as it runs
 
@@ -148,11 +158,12 @@ at an entry that the form has read, and stop at the receipt's figures, before an
   Generated entries are opened and saved again, and have to come out the same.
 - The timeline's rows, the scene with its warm time so far, the gaps and the CSV. Generated routes are
   acted out minute by minute by a separate model, and compared with these, with the receipt and with
-  what's refused. Those routes are small: three tubes, two bags, two coolers and twelve minutes.
+  what's refused. They're also shuffled, and have to give the same CSV. Those routes are small: three
+  tubes, two bags, two coolers and twelve minutes.
 - What the page draws, and its sentences, including the printed receipt. Page tests read these back and
   compare them with figures worked out by hand. The CSV hasn't been opened in a spreadsheet.
-- Route details, saving, Undo, files, and two tabs at once. If two tabs save within a few milliseconds,
-  the browser can lose one of the changes.
+- Route details, saving, Undo, files, the download of a record that can't be read, and two tabs at
+  once. If two tabs save within a few milliseconds, the browser can lose one of the changes.
 
 With 300 tubes and about 200 entries, a change took about 0.3 seconds in the test browser. With
 300 tubes carried for a week and 1,300 entries, it took about 9 seconds.
