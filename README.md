@@ -19,15 +19,17 @@ order: pickup slips, repackings, handovers, cooler readings and the delivery. Tu
 runs, such as `1041-1044`, times as `810`, and "Bag 7" as `7`. A name that the record already has
 keeps its capitals, which can be corrected only while just one entry has it.
 
-- **Journeys** has a timeline, where tubes that traveled together share a row. Press a tube's number
-  for its steps. Drag along the timeline, or press Play, to see who had what at each minute. Below it
-  are the gaps in the paperwork, each with a button that starts the missing entry or opens the
+- **Journeys** has a timeline, where tubes that traveled together share a row, and a referred row says
+  why in a few words. Press a tube's number for its steps, where a reading that passed a limit has a
+  button to correct it. Drag along the timeline, or press Play, to see who had what at each minute.
+  Below it are the gaps in the paperwork, each with a button that starts the missing entry or opens the
   doubtful one.
 - **Entries** lists what was typed, to search, correct or remove. Undo goes back 200 changes,
   until the page is reloaded or another tab saves.
 - **Receipt** separates the intact tubes from those that need the laboratory's decision, with the
   reasons. Print it, with boxes to accept or reject each of those, or download it as CSV. There,
-  a tube number that a spreadsheet might change, such as 007 or MAR12, has a `'` in front.
+  a tube number that a spreadsheet might change, such as 007 or MAR12, has a `'` in front. The last
+  four columns are Never below, Never above, Coldest and Warmest, each a plain number or empty.
 
 The browser keeps one record. **Record, Save a copy** writes it to a file, which the folder button
 opens again. If the browser's record can't be read, a banner offers to download the stored text
@@ -70,7 +72,32 @@ For a tube with no slip, they start at the first entry that moves it. Repacking 
 
 **The allowance** is on the slip, and starts at 0, so that one warm, too cold or unknown minute refers
 a tube. It's in minutes alone, however far outside the range the cooler was. A warm reading at the
-delivery doesn't itself refer a tube, since the unknown minutes before it already use up the allowance.
+delivery doesn't itself refer a tube unless it passes a limit, since the unknown minutes before it
+already use up the allowance.
+
+**A tube's readings.** A cooler's reading counts for a tube if, for some minute of its journey spent in
+that cooler, the reading is one of the two close neighbors that speak for that minute, or was taken in
+that minute or the next. The minute in which the journey ends isn't one of its minutes. So a reading
+counts if it's taken just as the tube is delivered or taken out. No other reading counts, and repacking
+never clears one that counted for an earlier minute.
+
+**Coldest and warmest** are among the readings that count, for a tube with a slip or without. They're
+marked as incomplete if any of its minutes is unknown, which in the CSV shows only under Unknown
+minutes. If none counts, the tube has "No readings". Among equal readings the earliest is named, and
+then the cooler that's first by name. Names are in the order of the timeline's coolers, which goes
+character by character, with capitals first.
+
+**Limits.** A slip may give a Never below, which can't be above its range's lowest, and a Never above,
+which can't be below its highest. Blank means no limit, and a slip that was saved before there were
+limits has none. A tube is referred if a reading that counts for it is beyond a limit, whatever its
+allowance. A reading exactly at the limit is within it. Each limit that's passed gives one reason,
+which names the worst reading.
+
+Limits are checked only against readings. An unknown minute passes no limit, and just uses up the
+allowance, so a tube that froze or overheated while nobody took a reading can still be intact.
+
+Chilled, which a new slip starts as, and Room temperature set Never below to 0 and clear Never above.
+Frozen sets Never above to 0 and clears Never below. "Save and add another" keeps the limits.
 
 **An unclear move** keeps its effect on places and minutes, but refers each tube that makes it during
 its journey. A tube makes its bag's move if it's in the bag afterward, as a slip's new tubes are. A
@@ -92,18 +119,18 @@ delivery. So filling a bag reuses its cooler only if the entry names that too. T
 - An empty cooler's return shouldn't be typed in, since it would refer the tubes that came in it.
 
 **Intact** means that the tube has a slip and a delivery, has no unsigned minute, isn't itself moved
-by an entry outside its journey, makes no unclear move, has no delivery in doubt, and that its warm,
-too cold and unknown minutes together are within its allowance. Every other tube goes to the
-laboratory, with the reasons. For an unclear move or a delivery in doubt, those say what was moved and
-when.
+by an entry outside its journey, makes no unclear move, has no delivery in doubt, passes no limit, and
+that its warm, too cold and unknown minutes together are within its allowance. Every other tube goes to
+the laboratory, with the reasons. For an unclear move or a delivery in doubt, those say what was moved
+and when.
 
 **A container that never holds a tube** during that tube's journey may be a spare, so it changes no
 verdict. But it may be a misspelling, so the receipt names it in a warning above the tubes, on screen
-and in print. The CSV has that warning on every row, in its last column.
+and in print. The CSV has that warning on every row, in its Warnings column.
 
 **The record.** There is one, of up to seven days, on one 24-hour clock. If the clocks change, the
 courier keeps to the first day's time. Bags don't go inside bags, and a signature is a typed name. The
-ranges for Chilled, Frozen and Room temperature are only starting values.
+ranges and limits for Chilled, Frozen and Room temperature are only starting values.
 
 **Order.** The same entries give the same receipt, in whatever order they were typed.
 
