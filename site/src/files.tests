@@ -26,6 +26,40 @@ test "a file that isn't a record changes nothing" {
   expect tab.has_text(css(".toast"), "isn't a custody record") and verdicts(tab) == ["7", "5"]
 }
 
+test "a file whose slip has a limit inside its range changes nothing" {
+  courier = open_with([pickup(0, ["1"], never_above: 8)])
+  saved = courier.stored(:unsent, "custody-record") else panic("it was just saved")
+  tab = open_tab("/", browser: "laboratory")
+  open_file(tab, saved.replace(`"never_above":8.0`, `"never_above":7.9`))
+  expect tab.has_text(css(".toast"), "Nothing was changed") and verdicts(tab) == ["7", "5"]
+  open_file(tab, saved)
+  expect verdicts(tab) == ["0", "1"]
+}
+
+// The page saved this before slips had limits.
+const old_record = `{"route":"Test","date":"2027-03-01","book":{"entries":[{"at":480,"event":{"pickup":{"tubes":["1","2"],"requirement":{"low":2.0,"high":8.0,"allowance":120},"bag":"Bag 1","cooler":"Cooler A","place":"Clinic","courier":"Maya"}}},{"at":480,"event":{"reading":{"cooler":"Cooler A","degrees":4.0}}},{"at":510,"event":{"reading":{"cooler":"Cooler A","degrees":-20.0}}},{"at":540,"event":{"reading":{"cooler":"Cooler A","degrees":4.0}}},{"at":540,"event":{"delivery":{"things":[{"cooler":"Cooler A"}],"place":"Lab","receiver":"Ines"}}}],"max_gap":60},"is_example":false}`
+
+test "a record that was saved before has no limits, and correcting its slip adds none" {
+  tab = open_tab("/")
+  if each(false, true) {
+    open_file(tab, old_record)
+  } else {
+    tab.store(:unsent, "custody-record", old_record)
+    tab.reload()
+  }
+
+  expect verdicts(tab) == ["2", "0"]
+  tab.click("Entries")
+  tab.click(in_row("Pickup slip", "Correct"))
+  expect tab.value("Never below, °C") == "" and tab.value("Never above, °C") == ""
+  tab.type("Minutes allowed", "60")
+  tab.click("Save")
+  expect tab.is_visible(
+    "Maya collected tubes 1–2 at Clinic, into Bag 1 in Cooler A. Keep at 2 to 8 °C, with 60 min allowed."
+  )
+  expect verdicts(tab) == ["2", "0"]
+}
+
 test "someone's own work is replaced only if they agree" {
   tab = open_with([reading(5, "C", 4)])
   for (answer, route) in [("Cancel", "Test"), ("Replace", "North loop")] {

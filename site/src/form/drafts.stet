@@ -23,10 +23,25 @@ pub data Draft {
   low: Text = "2",
   high: Text = "8",
   allowance: Text = "0",
+  never_below: Text = "0",
+  never_above: Text = "",
   degrees: Text = "",
 }
 
-pub type Field = time | tubes | bag | cooler | place | person | low | high | allowance | degrees
+pub type Field =
+  | time
+  | tubes
+  | bag
+  | cooler
+  | place
+  | person
+  | low
+  | high
+  | allowance
+  | never_below
+  | never_above
+  | degrees
+
 pub data Problem { field: Field, message: Text }
 
 fn problem(field: Field, message: Text) -> Problem { Problem { field, message } }
@@ -124,7 +139,27 @@ fn Draft.requirement(self) -> Requirement {
 
   allowance = Minute.of(@allowance.trim().to_int() else -1)
     else fail problem(:allowance, "Enter whole minutes, from 0 to less than a week.")
-  Requirement { low, high, allowance }
+  never_below = limit_from(@never_below, :never_below)
+  if never_below is some(limit) and limit > low {
+    fail problem(
+      :never_below,
+      "This can't be above the lowest temperature. Leave it blank for no limit.",
+    )
+  }
+
+  never_above = limit_from(@never_above, :never_above)
+  if never_above is some(limit) and limit < high {
+    fail problem(
+      :never_above,
+      "This can't be below the highest temperature. Leave it blank for no limit.",
+    )
+  }
+
+  Requirement { low, high, allowance, never_below, never_above }
+}
+
+fn limit_from(typed: Str, field: Field) -> Degrees? {
+  if typed.is_blank() { none } else { degrees_from(typed, field) }
 }
 
 // A second decimal is refused, since rounding 8.04 would bring it into range.
@@ -148,6 +183,8 @@ pub fn Draft.next(self) -> Draft {
     low: @low,
     high: @high,
     allowance: @allowance,
+    never_below: @never_below,
+    never_above: @never_above,
   }
 }
 
@@ -177,6 +214,8 @@ pub fn Draft.of(original: Entry) -> Draft {
       low: words.number(slip.requirement.low),
       high: words.number(slip.requirement.high),
       allowance: "{slip.requirement.allowance}",
+      never_below: slip.requirement.never_below.map(words.number) else "",
+      never_above: slip.requirement.never_above.map(words.number) else "",
     }
     :repack(repack) => Draft {
       ..blank,

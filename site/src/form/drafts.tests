@@ -16,13 +16,15 @@ test "a slip is read, with the logbook's own spellings" {
     cooler: "COOLER A",
     person: " maya okafor",
     low: "−1,5",
+    never_below: " −2,5",
+    never_above: " ",
   }
 
   expect draft.to_entry(names_in(example.record.book.entries)) == Entry {
     at: 24 * 60 + 8 * 60 + 10,
     event: :pickup(Pickup {
       tubes: ["7", "8"],
-      requirement: Requirement { low: -1.5, high: 8, allowance: 0 },
+      requirement: Requirement { low: -1.5, high: 8, allowance: 0, never_below: -2.5 },
       bag: "Bag 4",
       cooler: "Cooler A",
       place: "Clinic",
@@ -38,6 +40,10 @@ test "each mistake is laid at its own field" {
   expect wrong_field(Draft { ..slip, low: each("", "cold", "2.04", "-201") }) == Field.low
   expect wrong_field(Draft { ..slip, high: "1" }) == Field.high
   expect wrong_field(Draft { ..slip, allowance: each("", "-1", "1.5") }) == Field.allowance
+  expect wrong_field(Draft { ..slip, never_below: each("2.1", "ice", "0.05", "-201") })
+    == Field.never_below
+  expect wrong_field(Draft { ..slip, never_above: each("7.9", "25.05", "101") })
+    == Field.never_above
   expect wrong_field(Draft { ..slip, place: " " }) == Field.place
   expect wrong_field(Draft { ..slip, kind: :repack }) == Field.cooler
   expect wrong_field(Draft { ..slip, kind: :repack, bags: ["1"], bag: "2" }) == Field.bag
@@ -117,6 +123,8 @@ test "any entry that the form takes is the same after it's opened and saved agai
     low: "{typed.required.low}",
     high: "{typed.required.high}",
     allowance: "{typed.required.allowance}",
+    never_below: typed.required.never_below.map(limit => "{limit}") else "",
+    never_above: typed.required.never_above.map(limit => "{limit}") else "",
     degrees: "{typed.required.low}",
   }
 
@@ -138,6 +146,8 @@ test "the next entry of a pile keeps no time, tubes, bag, place or temperature" 
     low: "15",
     high: "25",
     allowance: "9",
+    never_below: "",
+    never_above: "30",
     degrees: "4",
   }
 
@@ -149,5 +159,7 @@ test "the next entry of a pile keeps no time, tubes, bag, place or temperature" 
     low: "15",
     high: "25",
     allowance: "9",
+    never_below: "",
+    never_above: "30",
   }
 }

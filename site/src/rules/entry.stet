@@ -16,7 +16,14 @@ pub type Degrees = Tenths where -200 <= it <= 100
 pub type Name = Text where not it.is_blank(), "can't be blank"
 
 // How a tube has to be kept. `allowance` is how many minutes it may spend outside that range.
-pub data Requirement { low: Degrees, high: Degrees, allowance: Minute } where low <= high
+// No allowance covers a reading that's beyond `never_below` or `never_above`, which are its limits.
+pub data Requirement {
+  low: Degrees,
+  high: Degrees,
+  allowance: Minute,
+  never_below: Degrees? = none,
+  never_above: Degrees? = none,
+} where (never_below else low) <= low <= high <= (never_above else high)
 
 pub type Thing = tube(Name) | bag(Name) | cooler(Name)
 

@@ -9,8 +9,10 @@ pub fn pickup(
   bag: Name? = none,
   cooler: Name? = none,
   allowance: Minute = 0,
+  never_below: Degrees? = none,
+  never_above: Degrees? = none,
 ) -> Entry {
-  requirement = Requirement { low: 2, high: 8, allowance }
+  requirement = Requirement { low: 2, high: 8, allowance, never_below, never_above }
   slip = Pickup { tubes, requirement, bag, cooler, place: "Clinic", courier: "Maya" }
   Entry { at, event: :pickup(slip) }
 }

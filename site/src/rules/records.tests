@@ -13,7 +13,7 @@ test "a record reads back as it was saved, with its limit between readings" (rou
 
 const sound: List<Entry> = [
   pickup(10, ["1"], bag: "B", allowance: 33),
-  pickup(20, ["2"]),
+  pickup(20, ["2"], never_below: 2, never_above: 8),
   move_bag(31, "B", "C"),
   move_bag(32, "B", "D"),
   handover(41, :cooler("C"), "Ben"),
@@ -34,6 +34,10 @@ const forgeries: List<(Text, Text)> = [
   (`"cooler":"D"`, `"cooler":null`),
   (`"allowance":33`, `"allowance":-1`),
   (`"low":2.0`, `"low":8.1`),
+  (`"never_below":2.0`, `"never_below":2.1`),
+  (`"never_below":2.0`, `"never_below":-200.1`),
+  (`"never_above":8.0`, `"never_above":7.9`),
+  (`"never_above":8.0`, `"never_above":25.05`),
   (`4.5`, `4.55`),
   (`4.5`, `100.1`),
   (`"max_gap":60`, `"max_gap":0`),

@@ -59,7 +59,7 @@ fn pickup_sentence(slip: Pickup) -> Text {
   containers = words.containers(slip.bag, slip.cooler)
   into = if containers.is_empty() { "" } else { ", into {containers}" }
   "{slip.courier} collected {words.tubes(slip.tubes)} at {slip.place}{into}. "
-    + "Keep at {words.range(slip.requirement)}, with {slip.requirement.allowance} min allowed."
+    + "{words.keeping(slip.requirement)}, with {slip.requirement.allowance} min allowed."
 }
 
 fn repack_sentence(repack: Repack) -> Text {

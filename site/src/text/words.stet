@@ -17,8 +17,20 @@ pub fn number(degrees: Degrees) -> Text {
 pub fn temperature(degrees: Degrees) -> Text { "{number(degrees)} °C" }
 
 pub fn range(required: Requirement?) -> Text {
-  limits = required else return "No slip"
-  "{number(limits.low)} to {temperature(limits.high)}"
+  slip = required else return "No slip"
+  "{number(slip.low)} to {temperature(slip.high)}"
+}
+
+// Gives "never below 0 °C" and "never above 25 °C", for those limits that the slip has.
+pub fn limits(required: Requirement) -> List<Text> {
+  [("below", required.never_below), ("above", required.never_above)].filter_map(
+    ((side, limit)) => "never {side} {temperature(try limit)}"
+  )
+}
+
+// Gives "Keep at 2 to 8 °C, never below 0 °C".
+pub fn keeping(required: Requirement) -> Text {
+  (["Keep at {range(required)}"] + limits(required)).join(", ")
 }
 
 pub table condition(it: Condition) -> Str {

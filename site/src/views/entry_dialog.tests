@@ -39,7 +39,7 @@ test "a route is typed in backward, and ends with an intact tube" {
   expect sentences(tab) == [
     "Maya signed for Cooler B at Depot.",
     "Cooler B read 3 °C.",
-    "Maya collected tubes 7–8 at Clinic, into Bag 1. Keep at 2 to 8 °C, with 5 min allowed.",
+    "Maya collected tubes 7–8 at Clinic, into Bag 1. Keep at 2 to 8 °C, never below 0 °C, with 5 min allowed.",
     "Moved Bag 1 into Cooler B.",
     "Ines received Cooler B at Lab.",
     "Cooler B read 4.5 °C.",
@@ -57,8 +57,9 @@ test "a mistake is pointed out at its field, and nothing is saved until it's men
   tab.click("Frozen")
   tab.type("Day", "Day 2, Mar 2")
   tab.double_click("Save")
-  expect sentences(tab)
-    == ["Maya collected tubes 1041–1044 at Clinic. Keep at −90 to −18 °C, with 0 min allowed."]
+  expect sentences(tab) == [
+    "Maya collected tubes 1041–1044 at Clinic. Keep at −90 to −18 °C, never above 0 °C, with 0 min allowed.",
+  ]
   expect tab.texts(css(".time")) == ["09:00 (day 2)"]
 }
 
@@ -222,7 +223,7 @@ test "each preset fills in its range, and a typed range is taken as it is" {
 
   fill(tab, [
     ("Time", "9:00"), ("Tubes", "1"), ("Lowest, °C", "-1.5"), ("Highest, °C", "6"),
-    ("Place", "Clinic"), ("Collected by", "Maya"),
+    ("Never below, °C", ""), ("Place", "Clinic"), ("Collected by", "Maya"),
   ])
   tab.press_in("Time", "enter")
   expect sentences(tab)
@@ -262,4 +263,47 @@ test "a correction can change how a name is spelled" {
   tab.type(role(:field, "Signed for by"), "Ben")
   tab.press_in("Time", "enter")
   expect sentences(tab) == ["Ben signed for Box at Depot."]
+}
+
+fn typed_limits(tab: BrowserTab) -> (Text, Text) {
+  (tab.value("Never below, °C"), tab.value("Never above, °C"))
+}
+
+test "a new slip has the limits of Chilled, and each preset sets one limit and clears the other" {
+  tab = open_with([])
+  tab.click(role(:button, "Pickup slip"))
+  expect typed_limits(tab) == ("0", "")
+  for (preset, below, above) in [
+    ("Frozen", "", "0"), ("Room temperature", "0", ""), ("Chilled", "0", ""),
+  ] {
+    fill(tab, [("Never below, °C", "-100"), ("Never above, °C", "50")])
+    tab.click(preset)
+    expect typed_limits(tab) == (below, above)
+  }
+}
+
+test "a limit inside the range is refused at its field, and the next slip keeps the limits" {
+  tab = open_with([])
+  tab.click(role(:button, "Pickup slip"))
+  fill(tab, [("Time", "9:00"), ("Tubes", "1"), ("Place", "Clinic"), ("Collected by", "Maya")])
+  for (below, above, field, advice) in [
+    ("2.1", "8", "Never below, °C", "can't be above the lowest"),
+    ("2", "7.9", "Never above, °C", "can't be below the highest"),
+    ("2", "25.05", "Never above, °C", "one decimal at most"),
+  ] {
+    fill(tab, [("Never below, °C", below), ("Never above, °C", above)])
+    tab.press_in("Time", "enter")
+    expect tab.is_focused(field) and tab.has_text(role(:alert), advice)
+    expect verdicts(tab) == ["0", "0"]
+  }
+
+  tab.type("Never above, °C", "8")
+  tab.click("Save and add another")
+  expect tab.value("Tubes") == "" and typed_limits(tab) == ("2", "8")
+  tab.click("Cancel")
+  keeping = "Keep at 2 to 8 °C, never below 2 °C, never above 8 °C"
+  expect sentences(tab) == ["Maya collected tube 1 at Clinic. {keeping}, with 0 min allowed."]
+  tab.click("Journeys")
+  tab.click("Journey of tube 1")
+  expect tab.is_visible(keeping)
 }

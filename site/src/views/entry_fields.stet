@@ -85,10 +85,10 @@ view Tubes(edit text: Text, problem: Problem?) {
   <Typed field={:tubes} label="Tubes" text={edit @text} problem={problem} hint={@hint}/>
 }
 
-table Preset | label: Str         | low: Str | high: Str {
-  chilled    | "Chilled"          | "2"      | "8"
-  frozen     | "Frozen"           | "−90"    | "−18"
-  room       | "Room temperature" | "15"     | "25"
+table Preset | label: Str         | low: Str | high: Str | never_below: Str | never_above: Str {
+  chilled    | "Chilled"          | "2"      | "8"       | "0"              | ""
+  frozen     | "Frozen"           | "−90"    | "−18"     | ""               | "0"
+  room       | "Room temperature" | "15"     | "25"      | "0"              | ""
 }
 
 view Limits(edit draft: Draft, problem: Problem?) {
@@ -98,7 +98,13 @@ view Limits(edit draft: Draft, problem: Problem?) {
         <button
           type="button"
           aria-pressed={@draft.low == preset.low and @draft.high == preset.high}
-          on.click={@draft = Draft { ..@draft, low: preset.low, high: preset.high }}
+          on.click={@draft = Draft {
+            ..@draft,
+            low: preset.low,
+            high: preset.high,
+            never_below: preset.never_below,
+            never_above: preset.never_above,
+          }}
         >
           {preset.label}
         </button>
@@ -118,6 +124,23 @@ view Limits(edit draft: Draft, problem: Problem?) {
     <small>
       "The laboratory sets how many minutes a tube may be outside its range, or unknown."
     </small>
+    <div class="pair">
+      <Typed
+        field={:never_below}
+        label="Never below, °C"
+        text={edit @draft.never_below}
+        problem={problem}
+        placeholder="No limit"
+      />
+      <Typed
+        field={:never_above}
+        label="Never above, °C"
+        text={edit @draft.never_above}
+        problem={problem}
+        placeholder="No limit"
+      />
+    </div>
+    <small>"One reading beyond either limit refers a tube, whatever its allowance."</small>
   </div>
 }
 

@@ -25,7 +25,7 @@ pub view TubeSheet() {
       <hgroup>
         <h2>"Journey of {words.tubes(company.tubes)}"</h2>
         <p>
-          if trip.required is some(it) { "Keep at {words.range(it)}" } else { "No pickup slip" }
+          if trip.required is some(it) { {words.keeping(it)} } else { "No pickup slip" }
         </p>
       </hgroup>
       <button class="ghost icon" aria-label="Close" on.click={@shown = none}>
