@@ -77,7 +77,13 @@ spec fn reads_cold(entry: Entry, cooler: Name, required: Requirement) -> Bool {
 }
 
 // Whether these are the cooler's nearest readings either side of the minute, and close enough.
-spec fn surround(book: Logbook, cooler: Name, minute: Int, first: Entry, second: Entry) -> Bool {
+pub spec fn surround(
+  book: Logbook,
+  cooler: Name,
+  minute: Int,
+  first: Entry,
+  second: Entry,
+) -> Bool {
   first.degrees_in(cooler) is not none
     and second.degrees_in(cooler) is not none
     and first.at <= minute < second.at <= first.at + book.max_gap

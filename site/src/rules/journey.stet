@@ -1,11 +1,13 @@
 // A tube's journey, from its pickup to the laboratory.
 import ./doubts { LateMove, UnclearMove, moves_unclearly, travels_on, unclear_move }
 import ./entry { Custody, Entry, Minute, Name, Requirement, Thing }
+import ./extremes { Extremes, extremes_of }
 import ./logbook { Logbook }
 import ./stretches { State, Stretch, Tally, are_true, cover, is_count_of, states }
 import ./whereabouts
 
 // `required` is none if there's no pickup slip, and `arrival` is none if there's no delivery.
+// `extremes` is none if no reading counts for the tube.
 // `strays` are the entries that move the tube itself before its pickup or after its delivery.
 pub data Journey {
   key tube: Name,
@@ -15,6 +17,7 @@ pub data Journey {
   arrival: Arrival?,
   stretches: List<Stretch>,
   tally: Tally,
+  extremes: Extremes?,
   strays: List<Entry>,
   unclear_moves: List<UnclearMove>,
   late_moves: List<LateMove>,
@@ -176,6 +179,7 @@ pub fn journey_of(book: Logbook, tube: Name) -> Journey {
     end,
     arrival,
     tally: stretches.tally(found),
+    extremes: extremes_of(book, found),
     stretches: found,
     strays: book.entries.filter(
       entry => entry.spot_for(:tube(tube)) is not none and not (start <= entry.at <= end)

@@ -3,6 +3,7 @@
 import ./climate { Condition }
 import ./doubts { LateMove, UnclearMove }
 import ./entry { Custody, Degrees, Entry, Name, Requirement, Thing }
+import ./extremes { Extremes, Measurement }
 import ./journey { Arrival }
 import ./receipt { Concern, concerns, receipt_for }
 import ./routes { Route, book_from }
@@ -148,6 +149,25 @@ fn temperatures(
   (log.filter(it => it.0 == minute).map(it => it.1), false)
 }
 
+// Returns the readings that count for a tube that spends this minute in the cooler.
+fn witnesses(entries: [Entry], max_gap: Int, cooler: Name?, minute: Int) -> List<Measurement> {
+  log = entries.sorted_by(it => it.at).filter_map(entry => match entry.event {
+    :reading(it) if cooler == it.cooler =>
+      some(Measurement { at: entry.at, cooler: it.cooler, degrees: it.degrees })
+    else => none
+  })
+
+  var found = log.filter(it => it.at == minute or it.at == minute + 1)
+  for i in 1..max(log.size, 1) {
+    (first, second) = (log[i - 1], log[i])
+    if first.at <= minute < second.at and second.at - first.at <= max_gap {
+      found.extend([first, second])
+    }
+  }
+
+  found
+}
+
 fn judge(seen: [Degrees], is_surrounded: Bool, required: Requirement?) -> Condition {
   range = required else return :unknown
   if seen.any(it => it > range.high) { return :warm }
@@ -161,6 +181,7 @@ pub data Account {
   required: Requirement? = none,
   start: Int,
   minutes: List<State> = [],
+  extremes: Extremes? = none,
   arrival: Arrival? = none,
   strays: List<Entry> = [],
   unclear_moves: List<UnclearMove> = [],
@@ -187,7 +208,7 @@ fn act_out(entries: [Entry], max_gap: Int, tube: Name) -> Account {
     }
   }
 
-  var table = Table {}
+  var table = Table {}, counted = List<Measurement>()
   last = entries.map(it => it.at).max() else panic("there's an entry")
   for minute in 0..=last {
     now = entries.filter(it => it.at == minute)
@@ -209,6 +230,14 @@ fn act_out(entries: [Entry], max_gap: Int, tube: Name) -> Account {
 
     (seen, is_surrounded) = temperatures(entries, max_gap, place.cooler, minute)
     account.minutes.push(State { place, condition: judge(seen, is_surrounded, account.required) })
+    counted.append(witnesses(entries, max_gap, place.cooler, minute))
+  }
+
+  for reading in counted.sorted_by(it => it.cooler).sorted_by(it => it.at) {
+    var so_far = account.extremes else Extremes { coldest: reading, warmest: reading }
+    if reading.degrees < so_far.coldest.degrees { so_far.coldest = reading }
+    if reading.degrees > so_far.warmest.degrees { so_far.warmest = reading }
+    account.extremes = so_far
   }
 
   account.strays = own.filter(it => it.at < account.start or it.at > account.end())
@@ -293,6 +322,7 @@ test "the receipt agrees with acting the route out" (route: Route) {
       required: trip.required,
       start: trip.start,
       minutes,
+      extremes: trip.extremes,
       arrival: trip.arrival,
       strays: trip.strays,
       unclear_moves: trip.unclear_moves.sorted_by(it => it.entry.at),
