@@ -1,4 +1,5 @@
 // Steps that the page tests share.
+import csv
 import json
 import test_tabs { BrowserTab, css, open_tab }
 import time
@@ -21,3 +22,23 @@ pub fn open_with(entries: [Entry], max_gap: Interval = 60) -> BrowserTab {
 
 // Returns the numbers of intact and of referred tubes, as the heading has them.
 pub fn verdicts(tab: BrowserTab) -> List<Text> { tab.texts(css(".verdicts dd")) }
+
+// Returns the CSV's rows, and leaves the page on the receipt.
+pub fn downloaded_rows(tab: BrowserTab) -> List<List<Text>> {
+  tab.click("Receipt")
+  tab.click("Download CSV")
+  files = tab.downloads()
+  csv.rows(files[files.size - 1].text(), ',')[1..]
+}
+
+// Returns each tube's verdict, its warm, too cold, unknown and unsigned minutes, and its reasons,
+// having checked that the receipt and the CSV give the same.
+pub fn outcomes(tab: BrowserTab) -> List<Text> {
+  rows = downloaded_rows(tab)
+  referred = rows.filter(row => row[1] != "Intact")
+  expect verdicts(tab) == ["{rows.size - referred.size}", "{referred.size}"]
+  expect tab.texts(css(".receipt .total")) == rows.flat_map(row => row[6..10])
+  expect tab.texts(css(".reasons")) == referred.map(row => row[10])
+  tab.click("Journeys")
+  rows.map(row => Text("{row[1]} {row[6..10].join("/")} {row[10]}".trim()))
+}

@@ -1,7 +1,6 @@
 // Everyday slips of the pen, and what the courier and the laboratory are shown of them.
-import csv
 import test_tabs { BrowserTab, css, in_row, role }
-import ./browsing { open_with, verdicts }
+import ./browsing { downloaded_rows, open_with, outcomes }
 import ./rules/entry { Entry, Handover, Minute, Name, Thing }
 import ./rules/paperwork { delivery, delivery_of, handover, pickup, reading }
 
@@ -28,26 +27,6 @@ fn open_route(others: List<Entry>) -> BrowserTab {
     reading(at(9, 0), "Cooler A", 4),
   ]
   open_with(start[..] + others)
-}
-
-// Returns the CSV's rows, and leaves the page on the receipt.
-fn downloaded_rows(tab: BrowserTab) -> List<List<Text>> {
-  tab.click("Receipt")
-  tab.click("Download CSV")
-  files = tab.downloads()
-  csv.rows(files[files.size - 1].text(), ',')[1..]
-}
-
-// Returns each tube's verdict, its warm, too cold, unknown and unsigned minutes, and its reasons,
-// having checked that the receipt and the CSV give the same.
-fn outcomes(tab: BrowserTab) -> List<Text> {
-  rows = downloaded_rows(tab)
-  referred = rows.filter(row => row[1] != "Intact")
-  expect verdicts(tab) == ["{rows.size - referred.size}", "{referred.size}"]
-  expect tab.texts(css(".receipt .total")) == rows.flat_map(row => row[6..10])
-  expect tab.texts(css(".reasons")) == referred.map(row => row[10])
-  tab.click("Journeys")
-  rows.map(row => Text("{row[1]} {row[6..10].join("/")} {row[10]}".trim()))
 }
 
 fn blank_cooler() -> List<Entry> {

@@ -1,7 +1,7 @@
 // A tube's journey, from its pickup to the laboratory.
 import ./doubts { LateMove, UnclearMove, moves_unclearly, travels_on, unclear_move }
 import ./entry { Custody, Entry, Minute, Name, Requirement, Thing }
-import ./extremes { Extremes, extremes_of }
+import ./extremes { Extremes, Measurement, counts, extremes_of }
 import ./logbook { Logbook }
 import ./stretches { State, Stretch, Tally, are_true, cover, is_count_of, states }
 import ./whereabouts
@@ -113,6 +113,10 @@ pub fn end_of(book: Logbook, tube: Name) -> Minute {
 // The tube's state in each minute of its journey.
 pub spec fn minutes_of(book: Logbook, tube: Name) -> [State] {
   states(book, tube, requirement_of(book, tube), start_of(book, tube), end_of(book, tube))
+}
+
+pub spec fn counts_for(book: Logbook, reading: Measurement, tube: Name) -> Bool {
+  counts(book, reading, tube, start_of(book, tube), end_of(book, tube))
 }
 
 pub spec fn makes_unclear_move(book: Logbook, tube: Name) -> Bool {

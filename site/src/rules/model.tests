@@ -298,6 +298,11 @@ pub fn Account.reasons(self) -> List<Concern> {
     found.push(:over_allowance)
   }
 
+  if @required is some(slip) and @extremes is some(seen) {
+    if slip.never_below is some(limit) and seen.coldest.degrees < limit { found.push(:below_limit) }
+    if slip.never_above is some(limit) and seen.warmest.degrees > limit { found.push(:above_limit) }
+  }
+
   if not @strays.is_empty() { found.push(:stray_entry) }
   if not @unclear_moves.is_empty() { found.push(:unclear_move) }
   if not @late_moves.is_empty() { found.push(:doubtful_delivery) }

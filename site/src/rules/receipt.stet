@@ -1,8 +1,9 @@
 // Sorts the tubes into those that are intact, and those that the laboratory has to decide about.
-import ./entry { Name, Thing }
+import ./entry { Degrees, Name, Thing }
+import ./extremes { Measurement }
 import ./journey {
-  Journey, end_of, first_arrival, has_doubtful_delivery, journey_of, makes_unclear_move, minutes_of,
-  requirement_of, start_of,
+  Journey, counts_for, end_of, first_arrival, has_doubtful_delivery, journey_of, makes_unclear_move,
+  minutes_of, requirement_of, start_of,
 }
 import ./logbook { Logbook }
 import ./stretches { Tally, is_count_of }
@@ -13,12 +14,27 @@ pub type Concern =
   | not_delivered
   | unsigned
   | over_allowance
+  | below_limit
+  | above_limit
   | stray_entry
   | unclear_move
   | doubtful_delivery
 
 // An unknown minute may have been a warm one, so it uses up the allowance too.
 pub fn doubtful_minutes(totals: Tally) -> Int { totals.warm + totals.too_cold + totals.unknown }
+
+// A limit that was passed, and the reading that's furthest beyond it.
+pub data Breach { limit: Degrees, worst: Measurement }
+
+pub fn lower_breach(trip: Journey) -> Breach? {
+  (limit, worst) = (try (try trip.required).never_below, try trip.extremes?.coldest)
+  if worst.degrees < limit { Breach { limit, worst } } else { none }
+}
+
+pub fn upper_breach(trip: Journey) -> Breach? {
+  (limit, worst) = (try (try trip.required).never_above, try trip.extremes?.warmest)
+  if worst.degrees > limit { Breach { limit, worst } } else { none }
+}
 
 fn applies(concern: Concern, trip: Journey) -> Bool {
   match concern {
@@ -27,6 +43,8 @@ fn applies(concern: Concern, trip: Journey) -> Bool {
     :unsigned => trip.tally.unsigned != 0
     :over_allowance =>
       trip.required is some(required) and doubtful_minutes(trip.tally) > required.allowance
+    :below_limit => lower_breach(trip) is not none
+    :above_limit => upper_breach(trip) is not none
     :stray_entry => not trip.strays.is_empty()
     :unclear_move => not trip.unclear_moves.is_empty()
     :doubtful_delivery => not trip.late_moves.is_empty()
@@ -44,11 +62,25 @@ pub fn concerns(trip: Journey) -> List<Concern> {
 pub fn is_intact(trip: Journey) -> Bool {
   trip.required is some(required)
     and doubtful_minutes(trip.tally) <= required.allowance
+    and lower_breach(trip) is none
+    and upper_breach(trip) is none
     and trip.arrival is not none
     and trip.tally.unsigned == 0
     and trip.strays.is_empty()
     and trip.unclear_moves.is_empty()
     and trip.late_moves.is_empty()
+}
+
+spec fn goes_below_limit(book: Logbook, tube: Name) -> Bool {
+  requirement_of(book, tube) is some(required)
+    and required.never_below is some(limit)
+    and any reading: Measurement { counts_for(book, reading, tube) and reading.degrees < limit }
+}
+
+spec fn goes_above_limit(book: Logbook, tube: Name) -> Bool {
+  requirement_of(book, tube) is some(required)
+    and required.never_above is some(limit)
+    and any reading: Measurement { counts_for(book, reading, tube) and reading.degrees > limit }
 }
 
 // What a laboratory takes "intact" to mean, said of the logbook's entries and single minutes.
@@ -58,6 +90,8 @@ spec fn deserves_trust(book: Logbook, tube: Name) -> Bool {
   first_arrival(book, tube) is not none
     and minutes.all(state => state.place.custody is :signed(_, _))
     and minutes.count(state => state.condition != :in_range) <= required.allowance
+    and not goes_below_limit(book, tube)
+    and not goes_above_limit(book, tube)
     and every entry in book.entries {
       entry.spot_for(:tube(tube)) is none or start_of(book, tube) <= entry.at <= end_of(book, tube)
     }
@@ -74,6 +108,8 @@ spec fn is_true_of(concern: Concern, book: Logbook, tube: Name) -> Bool {
     :unsigned => not minutes.all(state => state.place.custody is :signed(_, _))
     :over_allowance => requirement_of(book, tube) is some(required)
       and minutes.count(state => state.condition != :in_range) > required.allowance
+    :below_limit => goes_below_limit(book, tube)
+    :above_limit => goes_above_limit(book, tube)
     :stray_entry => any entry in book.entries {
       entry.spot_for(:tube(tube)) is not none
         and (entry.at < start_of(book, tube) or entry.at > end_of(book, tube))

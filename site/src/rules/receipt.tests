@@ -25,6 +25,18 @@ test "warm, too cold and unknown minutes share the allowance, and may use all of
   expect concerns_with(warm[..] + too_cold + unknown, allowance: 8) == [:over_allowance]
 }
 
+test "a reading at a limit is within it, and no allowance covers one that's a tenth beyond" {
+  (degrees, expected): (Degrees, List<Concern>) =
+    each((0, []), (25, []), (-0.1, [:below_limit]), (25.1, [:above_limit]))
+  book = book_of([
+    pickup(10, ["1"], cooler: "C", allowance: 10000, never_below: 0, never_above: 25),
+    pickup(10, ["2"], cooler: "C", allowance: 10000),
+    reading(40, "C", degrees),
+    delivery(70, :cooler("C")),
+  ])
+  expect concerns(journey_of(book, "1")) == expected and is_intact(journey_of(book, "2"))
+}
+
 test "missing and impossible paperwork goes to the laboratory" {
   expect concerns_with([handover(80, :tube("1"), "Ben")]) == [:stray_entry]
   expect concerns(journey_of(book_of([delivery(5, :tube("1"))]), "1")) == [:no_slip]

@@ -18,6 +18,12 @@ pub table Range | low: Degrees | high: Degrees {
   exact         | 8            | 8
 }
 
+// A limit is at the end of its slip's range, or far enough beyond it to take in another heat.
+pub table Margin | below: Degrees | above: Degrees {
+  tight          | 0              | 0
+  loose          | 0.1            | 1
+}
+
 // A tube, a bag and a cooler can all have the same name. No usual entry names tube c.
 pub type Tube = a | b | c
 pub type Item = tube(Tube) | bag(Label) | cooler(Label)
@@ -25,7 +31,16 @@ pub type Tubes = List<Tube> where 1 <= it.size <= 3
 pub type Items = List<Item> where 1 <= it.size <= 3
 
 pub type Step =
-  | collect(Tubes, bag: Label?, cooler: Label?, Range, allowance: Tick, courier: Label)
+  | collect(
+    Tubes,
+    bag: Label?,
+    cooler: Label?,
+    Range,
+    allowance: Tick,
+    below: Margin?,
+    above: Margin?,
+    courier: Label,
+  )
   | rebag(Tubes, bag: Label, cooler: Label?)
   | load(Items, bag: Label?, cooler: Label)
   | pass(Items, signer: Label?)
@@ -37,7 +52,7 @@ pub data Route { steps: List<(Tick, Step)>, max_gap: Gap }
 // Most random routes would have no pickup and no evidence, so these are added to each one.
 const usual_entries: List<Entry> = [
   pickup(1, ["a"], bag: "a", cooler: "a", allowance: 3),
-  pickup(2, ["b"], cooler: "a", allowance: 9),
+  pickup(2, ["b"], cooler: "a", allowance: 9, never_below: 2, never_above: 9),
   reading(0, "a", 4),
   reading(5, "a", 4),
   reading(10, "a", 4),
@@ -66,9 +81,15 @@ pub fn book_from(entries: [Entry], max_gap: Gap) -> Logbook {
 
 fn event_for(step: Step) -> Event {
   match step {
-    :collect(tubes, bag, cooler, range, allowance, courier) => :pickup(Pickup {
+    :collect(tubes, bag, cooler, range, allowance, below, above, courier) => :pickup(Pickup {
       tubes: names_of(tubes),
-      requirement: Requirement { low: range.low, high: range.high, allowance },
+      requirement: Requirement {
+        low: range.low,
+        high: range.high,
+        allowance,
+        never_below: below.map(margin => Degrees(range.low - margin.below)),
+        never_above: above.map(margin => Degrees(range.high + margin.above)),
+      },
       bag: name_of(bag),
       cooler: name_of(cooler),
       place: "Clinic {courier.name}",

@@ -41,6 +41,8 @@ const signs = [
   (:not_delivered, "No delivery"),
   (:unsigned, "Nobody had signed"),
   (:over_allowance, "allowed."),
+  (:below_limit, "below its limit"),
+  (:above_limit, "above its limit"),
   (:stray_entry, "before its pickup or after its delivery"),
   (:unclear_move, "unclear whether"),
   (:doubtful_delivery, "delivery is in doubt"),

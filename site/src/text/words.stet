@@ -3,8 +3,9 @@ import ../chart/lanes { signers }
 import ../rules/climate { Condition }
 import ../rules/doubts { LateMove, UnclearMove }
 import ../rules/entry { Degrees, Name, Requirement, Thing }
+import ../rules/extremes { Measurement }
 import ../rules/journey { Journey }
-import ../rules/receipt { Concern, concerns }
+import ../rules/receipt { Breach, Concern, concerns, lower_breach, upper_breach }
 import ./clock
 import ./tube_numbers
 
@@ -15,6 +16,10 @@ pub fn number(degrees: Degrees) -> Text {
 }
 
 pub fn temperature(degrees: Degrees) -> Text { "{number(degrees)} °C" }
+
+pub fn measurement(it: Measurement) -> Text {
+  "{temperature(it.degrees)} in {it.cooler} at {clock.time(it.at)}"
+}
 
 pub fn range(required: Requirement?) -> Text {
   slip = required else return "No slip"
@@ -73,6 +78,8 @@ fn reason(concern: Concern, trip: Journey, numbers: [Name]) -> Text {
     :not_delivered => "No delivery is recorded."
     :unsigned => "Nobody had signed for it, {unsigned_times(trip)}."
     :over_allowance => over_allowance(trip)
+    :below_limit => passed_limit("below", lower_breach(trip))
+    :above_limit => passed_limit("above", upper_breach(trip))
     :stray_entry => "An entry moves it before its pickup or after its delivery."
     :unclear_move => unclear_moves(trip, numbers)
     :doubtful_delivery =>
@@ -112,6 +119,11 @@ fn over_allowance(trip: Journey) -> Text {
   ]
   parts = kinds.filter(kind => kind.0 > 0).map(kind => "{kind.0} min {kind.1}")
   "{parts.join(" + ")}, with {required.allowance} allowed."
+}
+
+fn passed_limit(side: Str, found: Breach?) -> Text {
+  breach = found else panic("only a limit that's passed gives a reason")
+  "A reading is {side} its limit of {temperature(breach.limit)}: {measurement(breach.worst)}."
 }
 
 expect temperature(-18) == "−18 °C"

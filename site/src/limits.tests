@@ -1,0 +1,107 @@
+// How warm or cold each tube got, and what its slip's limits make of that.
+import test_tabs { BrowserTab, css }
+import ./browsing { downloaded_rows, open_with, outcomes }
+import ./rules/entry { Degrees, Entry, Handover, Minute }
+import ./rules/paperwork { delivery, move_tube, pickup, reading }
+
+with test_tabs
+
+fn at(hour: Int, minute: Int) -> Minute { hour * 60 + minute }
+
+fn slip(allowance: Minute = 120, below: Degrees? = 0, above: Degrees? = 25) -> Entry {
+  pickup(
+    at(8, 0),
+    ["1", "2"],
+    bag: "Bag 1",
+    cooler: "Cooler A",
+    allowance: allowance,
+    never_below: below,
+    never_above: above,
+  )
+}
+
+fn log(rows: List<(Int, Int, Degrees)>, cooler: Str = "Cooler A") -> List<Entry> {
+  rows.map(((hour, minute, degrees)) => reading(at(hour, minute), cooler, degrees))
+}
+
+fn open_route(others: List<Entry>, first: Entry = slip(), end: Minute = at(9, 0)) -> BrowserTab {
+  open_with([first, delivery(end, :cooler("Cooler A"))][..] + others)
+}
+
+fn both(text: Text) -> List<Text> { [text, text] }
+
+fn frozen_on_the_way() -> List<Entry> { log([(8, 0, 4), (8, 30, -20), (9, 0, 4)]) }
+
+test "chilled tubes that froze are referred, though they're within their allowance" {
+  tab = open_route(frozen_on_the_way())
+  expect outcomes(tab) == both(
+    "For decision 0/60/0/0 A reading is below its limit of 0 °C: −20 °C in Cooler A at 08:30."
+  )
+}
+
+test "with no limits, those tubes are intact" {
+  tab = open_route(frozen_on_the_way(), first: slip(below: none, above: none))
+  expect outcomes(tab) == both("Intact 0/60/0/0")
+}
+
+fn open_hot_arrival() -> BrowserTab {
+  open_route(log([(8, 0, 4), (9, 0, 4), (10, 30, 31)]), end: at(10, 30))
+}
+
+test "a hot reading on arrival counts, however long ago the last one was" {
+  tab = open_hot_arrival()
+  expect outcomes(tab) == both(
+    "For decision 0/0/90/0 A reading is above its limit of 25 °C: 31 °C in Cooler A at 10:30."
+  )
+}
+
+test "a reading after the delivery counts only while it speaks for a minute before it" {
+  readings = log([(7, 30, 40), (8, 0, 4), (8, 50, 5), (9, 10, 30)])
+  tab = open_route(readings)
+  expect outcomes(tab) == both(
+    "For decision 10/0/0/0 A reading is above its limit of 25 °C: 30 °C in Cooler A at 09:10."
+  )
+
+  mended = open_route(readings + log([(9, 0, 6)]))
+  expect outcomes(mended) == both("Intact 0/0/0/0")
+}
+
+test "a repacked tube keeps the reading at which it left, and takes none from before it came" {
+  signing = Handover { things: [:cooler("Cooler B")], place: "Clinic", signer: "Maya" }
+  tab = open_route(
+    log([(8, 0, 4), (8, 20, 26), (8, 40, 35), (9, 0, 35)])
+      + log([(7, 50, -5), (8, 20, 3), (9, 0, 5)], cooler: "Cooler B")
+      + [
+        Entry { at: at(7, 50), event: :handover(signing) },
+        move_tube(at(8, 20), "1", bag: "Bag 2", cooler: "Cooler B"),
+        delivery(at(9, 0), :cooler("Cooler B")),
+      ]
+  )
+  expect outcomes(tab) == [
+    "For decision 20/0/0/0 A reading is above its limit of 25 °C: 26 °C in Cooler A at 08:20.",
+    "For decision 60/0/0/0 A reading is above its limit of 25 °C: 35 °C in Cooler A at 08:40.",
+  ]
+}
+
+test "each limit that's passed gives one reason, beside any about the allowance" {
+  (allowance, other): (Minute, Text) = each((120, ""), (30, "60 min warm, with 30 allowed. "))
+  tab = open_route(log([(8, 0, -1), (9, 0, 26)]), first: slip(allowance: allowance))
+  expect outcomes(tab) == both(
+    "For decision 60/0/0/0 {other}A reading is below its limit of 0 °C: −1 °C in Cooler A at 08:00. "
+      + "A reading is above its limit of 25 °C: 26 °C in Cooler A at 09:00."
+  )
+}
+
+test "unknown minutes pass no limit" {
+  tab = open_route([])
+  expect outcomes(tab) == both("Intact 0/0/60/0")
+}
+
+test "a tube with no slip has its cooler's readings too" {
+  tab = open_route(log([(8, 0, 4), (9, 0, 6.5)]) + [move_tube(at(8, 30), "9", bag: "Bag 1")])
+  expect outcomes(tab) == [
+    "For decision 0/0/all/0 It has no pickup slip, so all its time before 08:30 is unknown too.",
+    "Intact 0/0/0/0",
+    "Intact 0/0/0/0",
+  ]
+}
