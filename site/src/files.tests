@@ -101,8 +101,8 @@ test "the spreadsheet has the receipt's figures" {
   rows = tab.downloads()[0].text().lines()
   expect rows.size == 1 + 12
   expect rows[1]
-    == `1044,For decision,2 to 8 °C,30,08:10,12:20,45,0,0,35,"Nobody had signed for it, 10:40–11:15. 45 min warm, with 30 allowed.",`
-  expect rows[9] == "3015,Intact,2 to 8 °C,30,09:55,12:20,0,0,10,0,,"
+    == `1044,For decision,2 to 8 °C,30,08:10,12:20,45,0,0,35,"Nobody had signed for it, 10:40–11:15. 45 min warm, with 30 allowed.",,,,3.6,10.8`
+  expect rows[9] == "3015,Intact,2 to 8 °C,30,09:55,12:20,0,0,10,0,,,,,4.3,4.8"
 }
 
 test "a saved record that can't be read can be downloaded, and stays in storage" {

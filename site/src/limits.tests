@@ -28,6 +28,18 @@ fn open_route(others: List<Entry>, first: Entry = slip(), end: Minute = at(9, 0)
   open_with([first, delivery(end, :cooler("Cooler A"))][..] + others)
 }
 
+// Returns each tube's readings as the printed receipt has them, and then the end of its CSV row,
+// having checked that the screen shows the same.
+fn extremes(tab: BrowserTab) -> List<Text> {
+  rows = downloaded_rows(tab)
+  on_screen = tab.texts(css(".readings"))
+  tab.set_printing(true)
+  expect tab.texts(css(".readings")) == on_screen and on_screen.size == rows.size
+  tab.set_printing(false)
+  tab.click("Journeys")
+  List.filled_by(rows.size, i => "{on_screen[i]} | {rows[i][12..].join(",")}")
+}
+
 fn both(text: Text) -> List<Text> { [text, text] }
 
 fn frozen_on_the_way() -> List<Entry> { log([(8, 0, 4), (8, 30, -20), (9, 0, 4)]) }
@@ -37,11 +49,17 @@ test "chilled tubes that froze are referred, though they're within their allowan
   expect outcomes(tab) == both(
     "For decision 0/60/0/0 A reading is below its limit of 0 °C: −20 °C in Cooler A at 08:30."
   )
+  expect extremes(tab) == both("Coldest −20 °C Warmest 4 °C | 0,25,-20,4")
+  tab.click("Receipt")
+  expect tab.texts(css(".required"))
+    == both("2 to 8 °C 120 min allowed never below 0 °C never above 25 °C")
+  expect tab.has_text(css(".receipt footer"), "Limits are checked only against readings")
 }
 
 test "with no limits, those tubes are intact" {
   tab = open_route(frozen_on_the_way(), first: slip(below: none, above: none))
   expect outcomes(tab) == both("Intact 0/60/0/0")
+  expect extremes(tab) == both("Coldest −20 °C Warmest 4 °C | ,,-20,4")
 }
 
 fn open_hot_arrival() -> BrowserTab {
@@ -53,6 +71,7 @@ test "a hot reading on arrival counts, however long ago the last one was" {
   expect outcomes(tab) == both(
     "For decision 0/0/90/0 A reading is above its limit of 25 °C: 31 °C in Cooler A at 10:30."
   )
+  expect extremes(tab) == both("Coldest 4 °C Warmest 31 °C incomplete | 0,25,4,31")
 }
 
 test "a reading after the delivery counts only while it speaks for a minute before it" {
@@ -61,9 +80,11 @@ test "a reading after the delivery counts only while it speaks for a minute befo
   expect outcomes(tab) == both(
     "For decision 10/0/0/0 A reading is above its limit of 25 °C: 30 °C in Cooler A at 09:10."
   )
+  expect extremes(tab) == both("Coldest 4 °C Warmest 30 °C | 0,25,4,30")
 
   mended = open_route(readings + log([(9, 0, 6)]))
   expect outcomes(mended) == both("Intact 0/0/0/0")
+  expect extremes(mended) == both("Coldest 4 °C Warmest 6 °C | 0,25,4,6")
 }
 
 test "a repacked tube keeps the reading at which it left, and takes none from before it came" {
@@ -81,6 +102,8 @@ test "a repacked tube keeps the reading at which it left, and takes none from be
     "For decision 20/0/0/0 A reading is above its limit of 25 °C: 26 °C in Cooler A at 08:20.",
     "For decision 60/0/0/0 A reading is above its limit of 25 °C: 35 °C in Cooler A at 08:40.",
   ]
+  expect extremes(tab)
+    == ["Coldest 3 °C Warmest 26 °C | 0,25,3,26", "Coldest 4 °C Warmest 35 °C | 0,25,4,35"]
 }
 
 test "each limit that's passed gives one reason, beside any about the allowance" {
@@ -95,6 +118,7 @@ test "each limit that's passed gives one reason, beside any about the allowance"
 test "unknown minutes pass no limit" {
   tab = open_route([])
   expect outcomes(tab) == both("Intact 0/0/60/0")
+  expect extremes(tab) == both("No readings | 0,25,,")
 }
 
 test "a tube with no slip has its cooler's readings too" {
@@ -104,4 +128,7 @@ test "a tube with no slip has its cooler's readings too" {
     "Intact 0/0/0/0",
     "Intact 0/0/0/0",
   ]
+  expect extremes(tab)
+    == [Text("Coldest 4 °C Warmest 6.5 °C incomplete | ,,4,6.5")]
+      + both("Coldest 4 °C Warmest 6.5 °C | 0,25,4,6.5")
 }

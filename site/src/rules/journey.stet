@@ -23,6 +23,9 @@ pub data Journey {
   late_moves: List<LateMove>,
 }
 
+// In an unknown minute, a tube may have been colder or warmer than any of its readings.
+pub fn Journey.are_extremes_incomplete(self) -> Bool { @tally.unknown > 0 }
+
 pub data Arrival { place: Name, receiver: Name, at: Minute }
 
 pub fn requirement_of(book: Logbook, tube: Name) -> Requirement? {

@@ -1,7 +1,7 @@
 // The receipt's lines, in the words that are shown and printed.
 import csv
 import fields
-import ../rules/entry { Name, Thing }
+import ../rules/entry { Degrees, Name, Thing }
 import ../rules/journey { Arrival, Journey }
 import ../rules/receipt { Receipt, is_intact }
 import ./clock
@@ -12,12 +12,17 @@ pub data Line {
   tube: Text,
   required: Text,
   allowed: Int?,
+  never_below: Degrees?,
+  never_above: Degrees?,
   picked_up: Text,
   delivered: Text,
   warm: Int,
   too_cold: Int,
   unknown: Int,
   unsigned: Int,
+  coldest: Degrees?,
+  warmest: Degrees?,
+  is_incomplete: Bool,
   reasons: Text,
 }
 
@@ -28,12 +33,17 @@ pub fn line_for(trip: Journey) -> Line {
     tube: trip.tube,
     required: words.range(trip.required),
     allowed: trip.required?.allowance,
+    never_below: trip.required?.never_below,
+    never_above: trip.required?.never_above,
     picked_up: if trip.required is none { "" } else { clock.time(trip.start) },
     delivered: trip.arrival.map(arrival => clock.time(arrival.at)) else "",
     warm: trip.tally.warm,
     too_cold: trip.tally.too_cold,
     unknown: trip.tally.unknown,
     unsigned: trip.tally.unsigned,
+    coldest: trip.extremes?.coldest.degrees,
+    warmest: trip.extremes?.warmest.degrees,
+    is_incomplete: trip.are_extremes_incomplete(),
     reasons: words.reasons(trip, [trip.tube]).join(" "),
   }
 }
@@ -72,7 +82,8 @@ pub fn spreadsheet(receipt: Receipt) -> Text {
   var out = csv.Writer.for_people(',', [:codes])
   out.write_row([
     "Tube", "Verdict", "Required", "Minutes allowed", "Picked up", "Delivered", "Warm minutes",
-    "Too cold minutes", "Unknown minutes", "Unsigned minutes", "Why", "Warnings",
+    "Too cold minutes", "Unknown minutes", "Unsigned minutes", "Why", "Warnings", "Never below",
+    "Never above", "Coldest", "Warmest",
   ])
   warnings = warning(receipt.unused) else ""
   for trip in receipt.referred + receipt.intact {
@@ -90,9 +101,18 @@ pub fn spreadsheet(receipt: Receipt) -> Text {
       "{line.unsigned}",
       line.reasons,
       warnings,
+      number_cell(line.never_below),
+      number_cell(line.never_above),
+      number_cell(line.coldest),
+      number_cell(line.warmest),
     ])
   }
 
   // Without this mark, Excel doesn't read the file as UTF-8.
   "\u{feff}{out.take_text()}"
+}
+
+// A spreadsheet would take a number with a true minus sign for text.
+fn number_cell(degrees: Degrees?) -> Text {
+  degrees.map(it => words.number(it).replace("−", "-")) else ""
 }

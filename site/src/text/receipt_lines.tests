@@ -14,7 +14,7 @@ fn spreadsheet_of(book: Logbook) -> Text { spreadsheet(receipt_for(book)) }
 // 3–7, out of its cooler for 10–17, and unsigned for 10–11.
 test "each of the spreadsheet's figures is under its own heading" {
   book = book_of([
-    pickup(0, ["1"], cooler: "C", allowance: 12),
+    pickup(0, ["1"], cooler: "C", allowance: 12, never_below: -0.5, never_above: 30),
     reading(0, "C", 9),
     reading(2, "C", 4),
     reading(3, "C", 4),
@@ -29,9 +29,9 @@ test "each of the spreadsheet's figures is under its own heading" {
   ])
 
   expect csv.rows(spreadsheet_of(book), ',').map(row => row.join("|")) == [
-    "Tube|Verdict|Required|Minutes allowed|Picked up|Delivered|Warm minutes|Too cold minutes|Unknown minutes|Unsigned minutes|Why|Warnings",
-    "1|For decision|2 to 8 °C|12|00:00|00:20|2|4|7|1|Nobody had signed for it, 00:10–00:11. 2 min warm + 4 min too cold + 7 min unknown, with 12 allowed.|",
-    "2|For decision|No slip||||0|0|all|0|It has no pickup slip, so all its time before 00:15 is unknown too. No delivery is recorded.|",
+    "Tube|Verdict|Required|Minutes allowed|Picked up|Delivered|Warm minutes|Too cold minutes|Unknown minutes|Unsigned minutes|Why|Warnings|Never below|Never above|Coldest|Warmest",
+    "1|For decision|2 to 8 °C|12|00:00|00:20|2|4|7|1|Nobody had signed for it, 00:10–00:11. 2 min warm + 4 min too cold + 7 min unknown, with 12 allowed.||-0.5|30|1|9",
+    "2|For decision|No slip||||0|0|all|0|It has no pickup slip, so all its time before 00:15 is unknown too. No delivery is recorded.|||||",
   ]
 }
 
@@ -69,6 +69,11 @@ test "the spreadsheet agrees with acting the route out" (route: Route) {
     ]
     expect signs.filter(sign => rows[i][10].contains(sign.1)).map(sign => sign.0)
       == account.reasons()
+    seen = account.extremes
+    expect rows[i][12..]
+      == [slip?.never_below, slip?.never_above, seen?.coldest.degrees, seen?.warmest.degrees].map(
+        figure => figure.map(it => "{it}".replace(".0", "")) else ""
+      )
   }
 }
 

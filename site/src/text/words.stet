@@ -27,15 +27,15 @@ pub fn range(required: Requirement?) -> Text {
 }
 
 // Gives "never below 0 °C" and "never above 25 °C", for those limits that the slip has.
-pub fn limits(required: Requirement) -> List<Text> {
-  [("below", required.never_below), ("above", required.never_above)].filter_map(
+pub fn limits(never_below: Degrees?, never_above: Degrees?) -> List<Text> {
+  [("below", never_below), ("above", never_above)].filter_map(
     ((side, limit)) => "never {side} {temperature(try limit)}"
   )
 }
 
 // Gives "Keep at 2 to 8 °C, never below 0 °C".
 pub fn keeping(required: Requirement) -> Text {
-  (["Keep at {range(required)}"] + limits(required)).join(", ")
+  (["Keep at {range(required)}"] + limits(required.never_below, required.never_above)).join(", ")
 }
 
 pub table condition(it: Condition) -> Str {

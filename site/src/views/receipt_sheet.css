@@ -1,4 +1,4 @@
-.receipt-tools, .receipt { width: 100%; max-width: 66rem; margin-inline: auto }
+.receipt-tools, .receipt { width: 100%; max-width: 74rem; margin-inline: auto }
 .receipt-tools { justify-content: end; margin-block-end: 0.75rem }
 .receipt-tools button:not(.primary, :hover) { background: var(--paper); box-shadow: inset 0 0 0 1px var(--rule) }
 
@@ -21,7 +21,8 @@ header {
 
 h2 { font-size: 1.5rem }
 h3 { display: flex; align-items: center; gap: 0.5rem; margin-block-end: 0.5rem; color: var(--tone) }
-.required { white-space: nowrap }
+.required, .readings, .readings b { white-space: nowrap }
+.readings span { display: block }
 small { display: block; color: var(--muted-foreground) }
 .warning b { flex: none }
 .warning p { max-width: none; overflow-wrap: anywhere }
@@ -30,7 +31,7 @@ small { display: block; color: var(--muted-foreground) }
 .total.zero { background: none; color: var(--muted-foreground); font-weight: 400 }
 
 footer { display: grid; gap: 0.75rem }
-footer p { font-size: 0.8125rem }
+footer p { margin: 0; font-size: 0.8125rem }
 .arrivals { margin: 0; padding: 0; list-style: none }
 .signatures { display: flex; gap: 2.5rem; margin-block-start: 2.5rem }
 .signatures span { flex: 1; padding-block-start: 0.25rem; border-block-start: 1px solid; font-size: 0.8125rem }
@@ -50,6 +51,10 @@ footer p { font-size: 0.8125rem }
   .reasons::after { content: "☐\a0 Accept   ☐\a0 Reject"; display: block; margin-block-start: 0.25rem; white-space: pre-wrap }
 }
 
-@media print and (width < 44rem) {
-  .required { white-space: normal }
+/* An upright page, which the nine columns fit only in smaller type. */
+@media print and (width < 56rem) {
+  .receipt :global(:is(th, td)) { padding-inline: 0.25rem; font-size: 0.75rem; white-space: normal }
+  .required, .readings { white-space: normal }
+  .required { display: block; min-width: 14.5vw }
+  small { font-size: inherit }
 }

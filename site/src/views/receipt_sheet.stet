@@ -6,6 +6,7 @@ import ../desk
 import ../files
 import ../rules/journey { Journey }
 import ../text/receipt_lines { Line, arrivals, line_for, warning }
+import ../text/words
 
 pub view ReceiptSheet() {
   <div class="row receipt-tools screen-only">
@@ -32,9 +33,15 @@ pub view ReceiptSheet() {
       </ul>
       <p class="muted">
         "All totals are in minutes. A tube is intact only if it has a slip and a delivery, somebody had "
-        "signed for it throughout, and its warm, too cold and unknown minutes together are within "
-        "its allowance. Readings more than {desk.book.max_gap} minutes apart leave the time between "
-        "them unknown."
+        "signed for it throughout, it passed no limit, and its warm, too cold and unknown minutes "
+        "together are within its allowance. Readings more than {desk.book.max_gap} minutes apart "
+        "leave the time between them unknown."
+      </p>
+      <p class="muted">
+        "Never below and never above are the slip's limits. One reading beyond either refers a tube, "
+        "whatever its allowance, and a reading exactly at a limit is within it. Limits are checked "
+        "only against readings, so an unknown minute passes none. A tube's coldest and warmest "
+        "readings are marked incomplete if any of its minutes is unknown, since it may have been worse."
       </p>
       <div class="signatures"><span>"Courier"</span><span>"For the laboratory"</span></div>
     </footer>
@@ -46,6 +53,7 @@ fn columns_for(is_referred: Bool) -> List<Column> {
     column("tube", "Tube", sortable: false, cell_class: "card-top"),
     column("required", "Required", sortable: false),
     column("picked_up", "Journey", sortable: false),
+    column("coldest", "Readings", sortable: false),
     column("warm", "Warm", sortable: false),
     column("too_cold", "Too cold", sortable: false),
     column("unknown", "Unknown", sortable: false),
@@ -83,8 +91,10 @@ view Cell(line: Line, field: Text) {
     "required" => <span class="required">
       {line.required}
       if line.allowed is some(minutes) { <small>"{minutes} min allowed"</small> }
+      for limit in words.limits(line.never_below, line.never_above) { <small>{limit}</small> }
     </span>
     "picked_up" => "{or_unknown(line.picked_up)} → {or_unknown(line.delivered)}"
+    "coldest" => <Readings line={line}/>
     "warm" => <Total minutes={line.warm} class="warm"/>
     "too_cold" => <Total minutes={line.too_cold} class="too_cold"/>
     "unknown" if line.allowed is none => <span class="total unknown">"all"</span>
@@ -92,6 +102,18 @@ view Cell(line: Line, field: Text) {
     "unsigned" => <Total minutes={line.unsigned} class="unsigned"/>
     else => <span class="reasons">{line.reasons}</span>
   }
+}
+
+view Readings(line: Line) {
+  <span class="readings">
+    if line.coldest is some(coldest) and line.warmest is some(warmest) {
+      <span>"Coldest " <b>{words.temperature(coldest)}</b></span>
+      <span>"Warmest " <b>{words.temperature(warmest)}</b></span>
+      if line.is_incomplete { <small>"incomplete"</small> }
+    } else {
+      "No readings"
+    }
+  </span>
 }
 
 view Total(minutes: Int, ...span) {

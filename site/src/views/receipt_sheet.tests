@@ -61,7 +61,7 @@ test "each part, column and verdict has its own heading, and each tube its own s
   expect tab.texts(css(".receipt .referred h3")) == ["For the laboratory's decision: 5 tubes"]
   expect tab.texts(css(".receipt .intact h3")) == ["Intact: 7 tubes"]
   expect tab.texts(css(".referred thead th"))
-    == ["Tube", "Required", "Journey", "Warm", "Too cold", "Unknown", "Unsigned", "Why"]
+    == ["Tube", "Required", "Journey", "Readings", "Warm", "Too cold", "Unknown", "Unsigned", "Why"]
   expect tab.texts(css(".referred tbody tr:first-child .total")) == ["45", "0", "0", "35"]
   expect tab.texts(css(".referred .required"))[2..4]
     == ["2 to 8 °C 30 min allowed", "−90 to −18 °C 10 min allowed"]
@@ -89,14 +89,31 @@ test "a printed receipt has room for the reasons beside a barcode's number" {
   expect reasons.x + reasons.width <= 642.0
 }
 
-// The widths are those of A4 with margins of 2.5 cm and 1 cm. The other columns are at their
+// The widths are those of A4 with margins of 2.5 cm and 1 cm, and the narrowest page that has
+// full-sized type. The other columns are at their
 // widest.
 test "nothing on a printed receipt runs off the paper, however long the tubes' numbers are" {
   digits = "1".repeat(each(3, 12, 19, 60))
-  requirement = Requirement { low: -199.5, high: -100.5, allowance: 10000 }
-  slip = Pickup { tubes: ["A{digits}", "B{digits}"], requirement, place: "Clinic", courier: "Maya" }
+  requirement = Requirement {
+    low: -199.5,
+    high: -100.5,
+    allowance: 10000,
+    never_below: -199.9,
+    never_above: -100.1,
+  }
+
+  slip = Pickup {
+    tubes: ["A{digits}", "B{digits}"],
+    requirement,
+    cooler: "C",
+    place: "Clinic",
+    courier: "Maya",
+  }
+
   tab = open_with([
     Entry { at: 1440, event: :pickup(slip) },
+    reading(1440, "C", -199.8),
+    reading(1441, "C", -100.2),
     handover(1441, :tube("A{digits}"), none),
     delivery(10000, :tube("A{digits}")),
     delivery(10000, :tube("B{digits}")),
@@ -104,7 +121,7 @@ test "nothing on a printed receipt runs off the paper, however long the tubes' n
   expect verdicts(tab) == ["1", "1"]
   tab.click("Receipt")
   tab.set_printing(true)
-  for width in [604, 718] {
+  for width in [604, 718, 896] {
     tab.resize(width, 900)
     for part in [".referred table", ".intact table"] {
       box = tab.bounding_box(css(part))
