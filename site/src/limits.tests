@@ -40,6 +40,14 @@ fn extremes(tab: BrowserTab) -> List<Text> {
   List.filled_by(rows.size, i => "{on_screen[i]} | {rows[i][12..].join(",")}")
 }
 
+// Opens the steps of those tubes, and returns what they say of the readings, with any buttons.
+fn steps(tab: BrowserTab, tubes: Str = "tubes 1–2") -> List<Text> {
+  tab.click("Journey of {tubes}")
+  tab.texts(css(".extremes :is(p, button)"))
+}
+
+const incomplete = "These are incomplete. It may have been worse in its unknown minutes."
+
 fn both(text: Text) -> List<Text> { [text, text] }
 
 fn frozen_on_the_way() -> List<Entry> { log([(8, 0, 4), (8, 30, -20), (9, 0, 4)]) }
@@ -50,6 +58,12 @@ test "chilled tubes that froze are referred, though they're within their allowan
     "For decision 0/60/0/0 A reading is below its limit of 0 °C: −20 °C in Cooler A at 08:30."
   )
   expect extremes(tab) == both("Coldest −20 °C Warmest 4 °C | 0,25,-20,4")
+  expect steps(tab) == [
+    "Coldest −20 °C in Cooler A at 08:30",
+    "Correct the coldest reading",
+    "Warmest 4 °C in Cooler A at 08:00",
+  ]
+  tab.click("Close")
   tab.click("Receipt")
   expect tab.texts(css(".required"))
     == both("2 to 8 °C 120 min allowed never below 0 °C never above 25 °C")
@@ -60,6 +74,7 @@ test "with no limits, those tubes are intact" {
   tab = open_route(frozen_on_the_way(), first: slip(below: none, above: none))
   expect outcomes(tab) == both("Intact 0/60/0/0")
   expect extremes(tab) == both("Coldest −20 °C Warmest 4 °C | ,,-20,4")
+  expect steps(tab) == ["Coldest −20 °C in Cooler A at 08:30", "Warmest 4 °C in Cooler A at 08:00"]
 }
 
 fn open_hot_arrival() -> BrowserTab {
@@ -72,6 +87,27 @@ test "a hot reading on arrival counts, however long ago the last one was" {
     "For decision 0/0/90/0 A reading is above its limit of 25 °C: 31 °C in Cooler A at 10:30."
   )
   expect extremes(tab) == both("Coldest 4 °C Warmest 31 °C incomplete | 0,25,4,31")
+  expect steps(tab) == [
+    "Coldest 4 °C in Cooler A at 08:00",
+    "Warmest 31 °C in Cooler A at 10:30",
+    "Correct the warmest reading",
+    incomplete,
+  ]
+}
+
+test "the steps open that reading, which is no longer a reason if it's at the limit or a minute later" {
+  (field, typed, warmest): (Text, Text, Text) =
+    each(("Temperature, °C", "25", "25"), ("Time", "10:31", "4"))
+  tab = open_hot_arrival()
+  tab.click("Journey of tubes 1–2")
+  tab.click("Correct the warmest reading")
+  expect tab.value("Time") == "10:30" and tab.value("Temperature, °C") == "31"
+  tab.type(field, typed)
+  tab.click("Save")
+  expect tab.texts(css(".verdict h3")) == ["Intact"] and tab.count(css(".extremes button")) == 0
+  tab.click("Close")
+  expect outcomes(tab) == both("Intact 0/0/90/0")
+  expect extremes(tab) == both("Coldest 4 °C Warmest {warmest} °C incomplete | 0,25,4,{warmest}")
 }
 
 test "a reading after the delivery counts only while it speaks for a minute before it" {
@@ -113,12 +149,19 @@ test "each limit that's passed gives one reason, beside any about the allowance"
     "For decision 60/0/0/0 {other}A reading is below its limit of 0 °C: −1 °C in Cooler A at 08:00. "
       + "A reading is above its limit of 25 °C: 26 °C in Cooler A at 09:00."
   )
+  tab.click("Journey of tubes 1–2")
+  for (side, time, degrees) in [("coldest", "08:00", "−1"), ("warmest", "09:00", "26")] {
+    tab.click("Correct the {side} reading")
+    expect tab.value("Time") == time and tab.value("Temperature, °C") == degrees
+    tab.press("escape")
+  }
 }
 
 test "unknown minutes pass no limit" {
   tab = open_route([])
   expect outcomes(tab) == both("Intact 0/0/60/0")
   expect extremes(tab) == both("No readings | 0,25,,")
+  expect steps(tab) == ["No readings"]
 }
 
 test "a tube with no slip has its cooler's readings too" {
@@ -131,4 +174,6 @@ test "a tube with no slip has its cooler's readings too" {
   expect extremes(tab)
     == [Text("Coldest 4 °C Warmest 6.5 °C incomplete | ,,4,6.5")]
       + both("Coldest 4 °C Warmest 6.5 °C | 0,25,4,6.5")
+  expect steps(tab, tubes: "tube 9")
+    == ["Coldest 4 °C in Cooler A at 08:00", "Warmest 6.5 °C in Cooler A at 09:00", incomplete]
 }

@@ -5,6 +5,10 @@ p { margin: 0 }
 
 .verdict { margin-block: 1rem; padding: 0.75rem; border-radius: var(--radius); background: var(--desk) }
 
+.verdict p, .extremes p { overflow-wrap: anywhere }
+.extremes { display: grid; gap: 0.375rem; margin-block-end: 1.25rem }
+.extreme { display: flex; flex-wrap: wrap; align-items: center; justify-content: space-between; gap: 0.25rem 0.75rem }
+
 .steps { margin: 0; padding: 0; list-style: none }
 .steps li { display: grid; grid-template-columns: 2.75rem 0.625rem minmax(0, 1fr) auto; column-gap: 0.75rem; margin: 0 0 2px }
 .steps li::before { content: ""; grid-area: 1 / 2; border-radius: 2px; background: var(--fill) }

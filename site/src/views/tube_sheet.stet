@@ -5,11 +5,13 @@ import ../chart/lanes { companies }
 import ../chart/scenes { warm_by }
 import ../desk
 import ../rules/entry { Custody, Name }
+import ../rules/extremes { Measurement }
 import ../rules/journey { Journey }
-import ../rules/receipt { doubtful_minutes, is_intact }
+import ../rules/receipt { doubtful_minutes, is_intact, lower_breach, upper_breach }
 import ../rules/stretches { Stretch }
 import ../text/clock
 import ../text/words
+import ./entry_dialog
 
 var shown: Name? = none
 
@@ -33,6 +35,7 @@ pub view TubeSheet() {
       </button>
     </header>
     <Verdict trip={trip} tubes={company.tubes}/>
+    <Readings trip={trip}/>
     <ol class="steps">
       for stretch in trip.stretches key stretch.from { <Step trip={trip} stretch={stretch}/> }
       <li class="last">
@@ -59,6 +62,40 @@ view Verdict(trip: Journey, tubes: [Name]) {
     } else {
       <h3><Icon name={icons.triangle_alert}/>"For the laboratory's decision"</h3>
       for reason in words.reasons(trip, tubes) { <p>{reason}</p> }
+    }
+  </div>
+}
+
+view Readings(trip: Journey) {
+  <div class="extremes" tabindex="-1">
+    if trip.extremes is some(found) {
+      <Extreme
+        label="Coldest"
+        reading={found.coldest}
+        passes_limit={lower_breach(trip) is not none}
+      />
+      <Extreme
+        label="Warmest"
+        reading={found.warmest}
+        passes_limit={upper_breach(trip) is not none}
+      />
+      if trip.are_extremes_incomplete() {
+        <p class="muted">"These are incomplete. It may have been worse in its unknown minutes."</p>
+      }
+    } else {
+      <p>"No readings"</p>
+    }
+  </div>
+}
+
+// A reading that passes a limit may be a slip of the pen, such as 40 for 4.0.
+view Extreme(label: Str, reading: Measurement, passes_limit: Bool) {
+  <div class="extreme">
+    <p><b>{label}</b>" {words.measurement(reading)}"</p>
+    if passes_limit {
+      <button class="small" on.click={entry_dialog.correct(reading.entry())}>
+        "Correct the {label.lower_ascii()} reading"
+      </button>
     }
   </div>
 }
