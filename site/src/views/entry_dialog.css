@@ -2,7 +2,7 @@
 .add-buttons span { margin-inline-end: 0.25rem }
 .add-buttons button:not(.primary, :hover) { background: var(--paper); box-shadow: inset 0 0 0 1px var(--rule) }
 .entry-dialog { width: min(36rem, 100vw - 1rem); max-width: none }
-form { max-width: none }
+form { gap: 0.75rem; max-width: none }
 h2 { display: flex; align-items: center; gap: 0.5rem }
 footer { justify-content: end }
 
