@@ -87,6 +87,7 @@ test "a hot reading on arrival counts, however long ago the last one was" {
     "For decision 0/0/90/0 A reading is above its limit of 25 °C: 31 °C in Cooler A at 10:30."
   )
   expect extremes(tab) == both("Coldest 4 °C Warmest 31 °C incomplete | 0,25,4,31")
+  expect tab.texts(css(".why")) == ["Passed its upper limit."]
   expect steps(tab) == [
     "Coldest 4 °C in Cooler A at 08:00",
     "Warmest 31 °C in Cooler A at 10:30",
@@ -174,6 +175,7 @@ test "a tube with no slip has its cooler's readings too" {
   expect extremes(tab)
     == [Text("Coldest 4 °C Warmest 6.5 °C incomplete | ,,4,6.5")]
       + both("Coldest 4 °C Warmest 6.5 °C | 0,25,4,6.5")
+  expect tab.texts(css(".why")) == ["No pickup slip."]
   expect steps(tab, tubes: "tube 9")
     == ["Coldest 4 °C in Cooler A at 08:00", "Warmest 6.5 °C in Cooler A at 09:00", incomplete]
 }

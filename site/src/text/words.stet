@@ -71,6 +71,21 @@ pub fn reasons(trip: Journey, numbers: [Name]) -> List<Text> {
   concerns(trip).map(concern => reason(concern, trip, numbers))
 }
 
+// Says the same in a few words.
+pub fn brief_reasons(trip: Journey) -> Text { concerns(trip).map(brief_reason).join(" ") }
+
+table brief_reason(concern: Concern) -> Str {
+  :no_slip => "No pickup slip."
+  :not_delivered => "No delivery."
+  :unsigned => "Went unsigned."
+  :over_allowance => "Over its allowance."
+  :below_limit => "Passed its lower limit."
+  :above_limit => "Passed its upper limit."
+  :stray_entry => "Moved outside its journey."
+  :unclear_move => "Unclear move."
+  :doubtful_delivery => "Delivery in doubt."
+}
+
 fn reason(concern: Concern, trip: Journey, numbers: [Name]) -> Text {
   match concern {
     :no_slip =>

@@ -44,6 +44,8 @@ h2 {
 .totals { grid-area: totals; align-self: center; margin: 0 0 0 0.5rem; padding: 0; font-size: 0.8125rem; list-style: none; white-space: nowrap }
 .totals li { margin: 0; color: var(--ink, var(--muted-foreground)) }
 
+.why { grid-column: 1 / -1; max-width: none; margin: 0 0 0.375rem; color: var(--tone); font-size: 0.8125rem }
+
 .legend { display: flex; flex-wrap: wrap; gap: 0.25rem 1rem; justify-content: center; margin: 0 0 0.125rem; padding: 0; font-size: 0.75rem; list-style: none }
 .legend li { display: flex; align-items: center; gap: 0.375rem; margin: 0 }
 .legend i { width: 1.25rem; height: 0.75rem; background: var(--fill) }

@@ -8,6 +8,7 @@ import ../playhead
 import ../rules/climate { Condition }
 import ../rules/entry { Minute, minutes_a_day }
 import ../rules/journey { Journey }
+import ../rules/receipt { is_intact }
 import ../rules/stretches { Tally }
 import ../text/clock
 import ../text/tube_numbers
@@ -133,6 +134,7 @@ view Row(company: Company, scale: Axis) {
     } else {
       <Totals totals={trip.tally}/>
     }
+    if not is_intact(trip) { <p class="why">{words.brief_reasons(trip)}</p> }
   </div>
 }
 

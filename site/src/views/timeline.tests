@@ -1,6 +1,6 @@
 import test_tabs { BrowserTab, css, open_tab }
 import ../browsing { open_with }
-import ../rules/paperwork { delivery, handover, move_bag, pickup, reading }
+import ../rules/paperwork { delivery, handover, handover_of, move_bag, pickup, reading }
 
 with test_tabs
 
@@ -74,4 +74,40 @@ test "tubes with the same totals but different journeys get a row each" {
 test "a journey with no delivery isn't drawn as finished" {
   tab = open_with([pickup(0, ["1"]), reading(20, "C", 4)])
   expect tab.attribute(css(".finish.open"), "aria-label") == "Not delivered"
+}
+
+test "a referred row says why, with each of its reasons, and an intact row has none" {
+  tab = open_tab("/")
+  expect tab.texts(css(".referred .why")) == [
+    "Went unsigned. Over its allowance.",
+    "Went unsigned. Over its allowance.",
+    "Over its allowance.",
+  ]
+  expect tab.count(css(".intact .why")) == 0
+}
+
+test "a row with no warm minutes still says why it's referred" {
+  tab = open_with([
+    pickup(0, ["1"], allowance: 60),
+    pickup(0, ["2"], cooler: "C", allowance: 60, never_below: 0),
+    reading(10, "C", -1),
+    delivery(10, :cooler("C")),
+    pickup(0, ["3"], allowance: 60),
+    delivery(10, :tube("3")),
+    handover(20, :tube("3"), "Ben"),
+    pickup(0, ["4"], bag: "B", allowance: 60),
+    handover_of(5, [:tube("4"), :bag("B")]),
+    delivery(10, :tube("4")),
+    pickup(0, ["5"], cooler: "D", allowance: 60),
+    delivery(10, :cooler("D")),
+    handover(20, :cooler("D"), "Ben"),
+  ])
+  expect tab.texts(css(".totals li:first-child")) == List.filled(5, Text("0 min warm"))
+  expect tab.texts(css(".why")) == [
+    "No delivery.",
+    "Passed its lower limit.",
+    "Moved outside its journey.",
+    "Unclear move.",
+    "Delivery in doubt.",
+  ]
 }
