@@ -31,28 +31,37 @@ pub spec fn counts(book: Logbook, reading: Measurement, tube: Name, start: Int, 
 
 // Returns none if no reading counts for a tube that went through these stretches.
 pub fn extremes_of(book: Logbook, stretches: [Stretch]) -> Extremes? {
-  counted = stretches.flat_map(stretch => readings_during(book, stretch))
+  counted = stays_in(stretches).flat_map(stay => readings_during(book, stay))
   Extremes {
     coldest: try counted.min_by(it => (it.degrees.units, it.at, it.cooler)),
     warmest: try counted.min_by(it => (-it.degrees.units, it.at, it.cooler)),
   }
 }
 
-// Only the first and the last minute of a stretch can have a neighbor that lies outside it.
-fn readings_during(book: Logbook, stretch: Stretch) -> List<Measurement> {
-  cooler = stretch.state.place.cooler else return []
-  first = if evidence_at(book, cooler, stretch.from) is :between(before, _) {
-    before.at
-  } else {
-    stretch.from
+// An unbroken time in one cooler, which stops short of `until`.
+data Stay { cooler: Name, from: Minute, until: Minute } where from < until
+
+// A long journey has many stretches but few stays, and each of those costs a search of the logbook.
+fn stays_in(stretches: [Stretch]) -> List<Stay> {
+  var stays = List<Stay>()
+  for stretch in stretches {
+    cooler = stretch.state.place.cooler else continue
+    if stays.last() is some(last) and last.cooler == cooler and last.until == stretch.from {
+      stays[stays.size - 1].until = stretch.until
+    } else {
+      stays.push(Stay { cooler, from: stretch.from, until: stretch.until })
+    }
   }
 
-  last = if evidence_at(book, cooler, stretch.until - 1) is :between(_, after) {
-    after.at
-  } else {
-    stretch.until
-  }
+  stays
+}
 
+// Only the first and the last minute of a stay can have a neighbor that lies outside it.
+fn readings_during(book: Logbook, stay: Stay) -> List<Measurement> {
+  cooler = stay.cooler
+  var first = stay.from, last = stay.until
+  if evidence_at(book, cooler, stay.from) is :between(before, _) { first = before.at }
+  if evidence_at(book, cooler, stay.until - 1) is :between(_, after) { last = after.at }
   book.entries.filter_map(entry => if first <= entry.at <= last {
     Measurement { at: entry.at, cooler, degrees: try entry.degrees_in(cooler) }
   } else {
