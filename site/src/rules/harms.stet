@@ -1,12 +1,19 @@
-// Proofs that doubtful paperwork can't get a tube past the laboratory. Nothing here runs.
+// Proofs that neither doubtful paperwork nor a generous allowance can get a spoiled tube past the
+// laboratory. Nothing here runs.
+import ./climate { evidence_at, surround }
 import ./doubts {
   arrives, holds, is_reused, is_unclear, moves_unclearly, travels_on, was_delivered,
 }
-import ./entry { Entry, Minute, Name, Thing }
-import ./journey { arrival_at, end_of, journey_of, makes_unclear_move, requirement_of, start_of }
+import ./entry { Degrees, Entry, Minute, Name, Thing }
+import ./extremes { Measurement }
+import ./journey {
+  arrival_at, counts_for, end_of, journey_of, makes_unclear_move, minutes_of, requirement_of,
+  start_of,
+}
 import ./logbook { Logbook }
 import ./moves { moves }
 import ./receipt { is_intact }
+import ./stretches { state_at }
 import ./whereabouts { of_tube, spot_at }
 
 // Whether an entry moves the thing in a way that can't be squared with its staying in the cooler.
@@ -120,5 +127,59 @@ pub proof fn an_intact_tube_stays_delivered(book: Logbook, tube: Name, minute: M
     if place.bag is some(bag) { prove holds(book, :bag(bag), :tube(tube), end) }
     if place.cooler is some(cooler) { prove holds(book, :cooler(cooler), :tube(tube), end) }
     prove of_tube(book, tube, minute) == place
+  }
+}
+
+// No thermometer ever showed an intact tube's cooler beyond the limits on its slip, while the tube
+// was in it or just as it left.
+pub proof fn no_intact_tube_was_seen_to_spoil(
+  book: Logbook,
+  tube: Name,
+  slip: Entry,
+  reading: Measurement,
+  minute: Minute,
+) {
+  require book.entries.has(slip) and book.entries.has(reading.entry())
+  require start_of(book, tube) <= minute < end_of(book, tube) and minute <= reading.at <= minute + 1
+  require of_tube(book, tube, minute).cooler == reading.cooler
+
+  claim if is_intact(journey_of(book, tube)) and slip.requirement_for(tube) is some(required) {
+    not (required.never_below is some(lowest) and reading.degrees < lowest)
+      and not (required.never_above is some(highest) and reading.degrees > highest)
+  }
+
+  prove counts_for(book, reading, tube)
+}
+
+// The coldest and the warmest never look better than the minutes. A warm minute shows in the
+// warmest and a too cold one in the coldest, and a tube with no readings has only unknown minutes.
+pub proof fn the_extremes_hide_no_minute(book: Logbook, tube: Name, minute: Minute) {
+  spec trip = journey_of(book, tube)
+  spec condition = state_at(book, tube, trip.required, minute).condition
+
+  require trip.start <= minute < trip.end
+
+  claim condition == :unknown
+    or (trip.extremes is some(seen)
+      and trip.required is some(required)
+      and (condition != :warm or seen.warmest.degrees > required.high)
+      and (condition != :too_cold or seen.coldest.degrees < required.low))
+  claim if condition == :unknown { trip.are_extremes_incomplete() }
+
+  prove minutes_of(book, tube)[minute - trip.start].condition == condition
+  if of_tube(book, tube, minute).cooler is some(cooler) {
+    match evidence_at(book, cooler, minute) {
+      :between(before, after) => {
+        spec first = Measurement { at: before.at, cooler, degrees: before.degrees }
+        spec second = Measurement { at: after.at, cooler, degrees: after.degrees }
+        prove book.entries.has(first.entry()) and book.entries.has(second.entry())
+        prove surround(book, cooler, minute, first.entry(), second.entry())
+        prove counts_for(book, first, tube) and counts_for(book, second, tube)
+      }
+      :lone(only) => {
+        prove counts_for(book, Measurement { at: only.at, cooler, degrees: only.degrees }, tube)
+      }
+      :missing => {}
+    }
   }
 }

@@ -1,7 +1,7 @@
 // A tube's journey, from its pickup to the laboratory.
 import ./doubts { LateMove, UnclearMove, moves_unclearly, travels_on, unclear_move }
 import ./entry { Custody, Entry, Minute, Name, Requirement, Thing }
-import ./extremes { Extremes, Measurement, counts, extremes_of }
+import ./extremes { Extremes, Measurement, counts, extremes_of, is_within }
 import ./logbook { Logbook }
 import ./stretches { State, Stretch, Tally, are_true, cover, is_count_of, states }
 import ./whereabouts
@@ -157,6 +157,20 @@ pub fn journey_of(book: Logbook, tube: Name) -> Journey {
   claim cover(result.stretches, result.start, result.end)
   claim are_true(result.stretches, book, tube, result.required)
   claim is_count_of(result.tally, minutes_of(book, tube))
+
+  // The coldest and the warmest are real readings that count, and none that counts is worse.
+  claim if result.extremes is some(seen) {
+    counts_for(book, seen.coldest, tube) and counts_for(book, seen.warmest, tube)
+  }
+
+  claim every reading: Measurement {
+    if counts_for(book, reading, tube) {
+      result.extremes is some(seen) and is_within(reading, seen)
+    }
+  }
+
+  claim result.are_extremes_incomplete()
+    == minutes_of(book, tube).any(state => state.condition == :unknown)
   claim result.unclear_moves == unclear_moves_of(book, tube)
   claim result.late_moves.is_empty() == not has_doubtful_delivery(book, tube)
   claim if result.arrival is not none {
@@ -178,6 +192,7 @@ pub fn journey_of(book: Logbook, tube: Name) -> Journey {
   arrival = first_arrival(book, tube)
   found = stretches.trace(book, tube, required, start, end)
   proof stretches.tally_counts_minutes(found, book, tube, required, start, end)
+  proof extremes.stretches_tell_what_counts(found, book, tube, required, start, end)
 
   Journey {
     tube,

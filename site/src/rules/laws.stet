@@ -1,10 +1,11 @@
 // Proofs that compare two logbooks. Nothing here runs.
-import ./climate { Condition, condition_in }
+import ./climate { Condition, condition_in, surround }
 import ./doubts { is_reused, is_unclear, moves_unclearly, travels_on, was_delivered }
 import ./entry { Entry, Minute, Name, Requirement, Thing }
+import ./extremes { Measurement, bears_on, counts }
 import ./journey {
-  arrival_at, end_of, first_arrival, has_doubtful_delivery, journey_of, makes_unclear_move,
-  minutes_of, requirement_of, start_of,
+  arrival_at, counts_for, end_of, first_arrival, has_doubtful_delivery, journey_of,
+  makes_unclear_move, minutes_of, requirement_of, start_of,
 }
 import ./logbook { Logbook }
 import ./moves { moves, place_of }
@@ -12,14 +13,15 @@ import ./receipt { Concern, concerns, doubtful_minutes, is_intact, is_mentioned 
 import ./stretches { State, state_at, states }
 import ./whereabouts { have_same_moves, same_moves_same_place, spot_at }
 
-// The order in which entries are typed changes no minute of any journey, no verdict, and none of
-// the kinds of reason that are given for it.
+// The order in which entries are typed changes no minute of any journey, no coldest or warmest
+// reading, no verdict, and none of the kinds of reason that are given for it.
 pub proof fn order_is_irrelevant(a: Logbook, b: Logbook, tube: Name) {
   require is_permutation(a.entries, b.entries) and a.max_gap == b.max_gap
   claim requirement_of(a, tube) == requirement_of(b, tube)
   claim start_of(a, tube) == start_of(b, tube) and end_of(a, tube) == end_of(b, tube)
   claim first_arrival(a, tube) == first_arrival(b, tube)
   claim minutes_of(a, tube) == minutes_of(b, tube)
+  claim journey_of(a, tube).extremes == journey_of(b, tube).extremes
   claim is_intact(journey_of(a, tube)) == is_intact(journey_of(b, tube))
   claim every concern: Concern {
     concerns(journey_of(a, tube)).has(concern) == concerns(journey_of(b, tube)).has(concern)
@@ -36,6 +38,9 @@ pub proof fn order_is_irrelevant(a: Logbook, b: Logbook, tube: Name) {
   prove end_of(a, tube) == end_of(b, tube)
 
   same_past_same_states(a, b, tube, requirement_of(a, tube), start_of(a, tube), end_of(a, tube))
+  same_past_same_readings(a, b, tube, start_of(a, tube), end_of(a, tube))
+  prove every reading: Measurement { counts_for(a, reading, tube) == counts_for(b, reading, tube) }
+  prove journey_of(a, tube).extremes == journey_of(b, tube).extremes
   same_entries_same_doubts(a, b, tube)
   prove makes_unclear_move(a, tube) == makes_unclear_move(b, tube)
   prove has_doubtful_delivery(a, tube) == has_doubtful_delivery(b, tube)
@@ -160,6 +165,37 @@ pub proof fn repacking_rescues_no_tube(before: Logbook, after: Logbook, repack: 
   }
 }
 
+// Nor does it clear a reading that counted for an earlier minute, so it can't make a tube intact
+// that had passed a limit by then.
+pub proof fn repacking_clears_no_reading(
+  before: Logbook,
+  after: Logbook,
+  repack: Entry,
+  tube: Name,
+  reading: Measurement,
+) {
+  spec start = start_of(before, tube)
+  spec by_then = min(repack.at, end_of(before, tube))
+
+  require adds_repacking(before, after, repack) and is_mentioned(before, :tube(tube))
+  require counts(before, reading, tube, start, by_then)
+
+  claim counts_for(after, reading, tube)
+  claim if is_intact(journey_of(after, tube)) {
+    requirement_of(before, tube) is some(required)
+      and (required.never_below else reading.degrees)
+        <= reading.degrees
+        <= (required.never_above else reading.degrees)
+  }
+
+  repacking_keeps_the_past(before, after, repack, tube)
+  prove requirement_of(after, tube) == requirement_of(before, tube)
+  prove start_of(after, tube) == start
+  prove by_then <= end_of(after, tube)
+  same_past_same_readings(before, after, tube, start, by_then)
+  prove counts_for(after, reading, tube)
+}
+
 // Asking for closer readings can only take minutes out of range, and never put one in.
 pub proof fn a_stricter_limit_vouches_for_no_more(
   strict: Logbook,
@@ -198,6 +234,38 @@ proof fn same_past_same_states(
     same_moves_same_place(a, minute, b, minute, tube)
     if whereabouts.of_tube(a, tube, minute).cooler is some(cooler) {
       same_readings_same_evidence(a, b, cooler, minute)
+    }
+  }
+}
+
+proof fn same_past_same_readings(a: Logbook, b: Logbook, tube: Name, start: Minute, end: Minute) {
+  require have_same_readings(a, b)
+  require every minute in start..end { have_same_moves(a, minute, b, minute) }
+  claim every reading: Measurement {
+    counts(a, reading, tube, start, end) == counts(b, reading, tube, start, end)
+  }
+
+  prove every minute in start..end {
+    whereabouts.of_tube(a, tube, minute) == whereabouts.of_tube(b, tube, minute)
+  } by {
+    same_moves_same_place(a, minute, b, minute, tube)
+  }
+
+  prove every reading: Measurement {
+    every minute: Int { bears_on(a, reading, minute) == bears_on(b, reading, minute) }
+  } by {
+    same_readings_same_bearing(a, b, reading, minute)
+  }
+}
+
+proof fn same_readings_same_bearing(a: Logbook, b: Logbook, reading: Measurement, minute: Int) {
+  require have_same_readings(a, b)
+  claim bears_on(a, reading, minute) == bears_on(b, reading, minute)
+
+  prove every first: Entry {
+    every second: Entry {
+      surround(a, reading.cooler, minute, first, second)
+        == surround(b, reading.cooler, minute, first, second)
     }
   }
 }

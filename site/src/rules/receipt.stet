@@ -7,7 +7,7 @@ import ./journey {
 }
 import ./logbook { Logbook }
 import ./stretches { Tally, is_count_of }
-import ./unused { is_unused, unused_containers }
+import ./unused { is_traced, is_unused, unused_containers }
 
 pub type Concern =
   | no_slip
@@ -127,7 +127,24 @@ pub proof fn reasons_are_exact(book: Logbook, tube: Name, concern: Concern) {
   spec minutes = minutes_of(book, tube)
   prove doubtful_minutes(trip.tally) == minutes.count(state => state.condition != :in_range)
   prove (trip.tally.unsigned == 0) == minutes.all(state => state.place.custody is :signed(_, _))
+  breaches_are_exact(book, tube)
   prove applies(concern, trip) == is_true_of(concern, book, tube)
+}
+
+// A reason names the slip's own limit and the tube's worst reading, which is beyond it.
+pub proof fn breaches_are_exact(book: Logbook, tube: Name) {
+  spec trip = journey_of(book, tube)
+  claim (lower_breach(trip) is not none) == goes_below_limit(book, tube)
+  claim (upper_breach(trip) is not none) == goes_above_limit(book, tube)
+  claim if lower_breach(trip) is some(breach) {
+    requirement_of(book, tube)?.never_below == breach.limit
+      and trip.extremes?.coldest == breach.worst
+  }
+
+  claim if upper_breach(trip) is some(breach) {
+    requirement_of(book, tube)?.never_above == breach.limit
+      and trip.extremes?.warmest == breach.worst
+  }
 }
 
 pub spec fn is_mentioned(book: Logbook, thing: Thing) -> Bool {
@@ -200,10 +217,12 @@ pub fn receipt_for(book: Logbook) -> Receipt {
     spec minutes = minutes_of(book, tube)
     prove doubtful_minutes(trip.tally) == minutes.count(state => state.condition != :in_range)
     prove (trip.tally.unsigned == 0) == minutes.all(state => state.place.custody is :signed(_, _))
+    proof breaches_are_exact(book, tube)
     prove is_intact(trip) == deserves_trust(book, tube)
     if is_intact(trip) { receipt.intact.push(trip) } else { receipt.referred.push(trip) }
   }
 
+  prove every trip in receipt.intact + receipt.referred { is_traced(book, trip) }
   receipt.unused = unused_containers(book, receipt.intact + receipt.referred)
   receipt
 }

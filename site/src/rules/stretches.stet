@@ -77,6 +77,25 @@ pub spec fn cover(stretches: [Stretch], start: Int, end: Int) -> Bool {
     and every i in 1..stretches.size { stretches[i - 1].until == stretches[i].from }
 }
 
+pub proof fn stretches_stay_within(stretches: [Stretch], start: Int, end: Int) {
+  claim if cover(stretches, start, end) {
+    start <= end and every stretch in stretches { start <= stretch.from and stretch.until <= end }
+  }
+
+  if stretches.last() is some(last) {
+    stretches_stay_within(stretches[..stretches.size - 1], start, last.from)
+  }
+}
+
+pub proof fn stretches_miss_no_minute(stretches: [Stretch], start: Int, end: Int, minute: Int) {
+  require cover(stretches, start, end) and start <= minute < end
+  claim any stretch in stretches { stretch.from <= minute < stretch.until }
+
+  if stretches.last() is some(last) and minute < last.from {
+    stretches_miss_no_minute(stretches[..stretches.size - 1], start, last.from, minute)
+  }
+}
+
 pub spec fn are_true(
   stretches: [Stretch],
   book: Logbook,

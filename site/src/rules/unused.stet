@@ -3,7 +3,7 @@ import ./doubts { holds }
 import ./entry { Thing }
 import ./journey { Journey }
 import ./logbook { Logbook }
-import ./stretches { Stretch, are_true, cover }
+import ./stretches { Stretch, are_true, cover, stretches_stay_within }
 import ./whereabouts { of_tube }
 
 pub spec fn is_unused(book: Logbook, thing: Thing, trips: [Journey]) -> Bool {
@@ -16,7 +16,7 @@ spec fn carries(book: Logbook, container: Thing, trip: Journey) -> Bool {
   any minute in trip.start..=trip.end { holds(book, container, :tube(trip.tube), minute) }
 }
 
-spec fn is_traced(book: Logbook, trip: Journey) -> Bool {
+pub spec fn is_traced(book: Logbook, trip: Journey) -> Bool {
   cover(trip.stretches, trip.start, trip.end)
     and are_true(trip.stretches, book, trip.tube, trip.required)
 }
@@ -85,14 +85,4 @@ fn containers_on(book: Logbook, trip: Journey) -> List<Thing> {
   }
 
   found
-}
-
-proof fn stretches_stay_within(stretches: [Stretch], start: Int, end: Int) {
-  claim if cover(stretches, start, end) {
-    start <= end and every stretch in stretches { start <= stretch.from and stretch.until <= end }
-  }
-
-  if stretches.last() is some(last) {
-    stretches_stay_within(stretches[..stretches.size - 1], start, last.from)
-  }
 }

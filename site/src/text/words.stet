@@ -75,14 +75,14 @@ pub fn reasons(trip: Journey, numbers: [Name]) -> List<Text> {
 pub fn brief_reasons(trip: Journey) -> Text { concerns(trip).map(brief_reason).join(" ") }
 
 table brief_reason(concern: Concern) -> Str {
-  :no_slip => "No pickup slip."
-  :not_delivered => "No delivery."
-  :unsigned => "Went unsigned."
-  :over_allowance => "Over its allowance."
-  :below_limit => "Passed its lower limit."
-  :above_limit => "Passed its upper limit."
-  :stray_entry => "Moved outside its journey."
-  :unclear_move => "Unclear move."
+  :no_slip           => "No pickup slip."
+  :not_delivered     => "No delivery."
+  :unsigned          => "Went unsigned."
+  :over_allowance    => "Over its allowance."
+  :below_limit       => "Passed its lower limit."
+  :above_limit       => "Passed its upper limit."
+  :stray_entry       => "Moved outside its journey."
+  :unclear_move      => "Unclear move."
   :doubtful_delivery => "Delivery in doubt."
 }
 
