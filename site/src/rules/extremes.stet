@@ -116,13 +116,7 @@ fn stays_in(stretches: [Stretch]) -> List<Stay> {
   }
 
   var stays = List<Stay>()
-  for i, stretch in stretches {
-    invariant every name: Name {
-      every minute: Int {
-        is_staying(stays, name, minute) == is_in(stretches[..i], name, minute)
-      }
-    }
-
+  for stretch in stretches {
     cooler = stretch.state.place.cooler else continue
     if stays.last() is some(last) and last.cooler == cooler and last.until == stretch.from {
       stays[stays.size - 1].until = stretch.until

@@ -108,8 +108,9 @@ pub proof fn an_intact_tube_stays_delivered(book: Logbook, tube: Name, minute: M
     holds(book, container, :tube(tube), end) and is_reused(book, container, end)
   } {
     prove arrives(book, :tube(tube), end)
-    prove every container: Thing { not travels_on(book, container, tube, end) }
     prove every entry in book.entries { entry.at <= end or not moves(entry, :tube(tube)) }
+
+    // The tube stays where it was put, and so does each container round it.
     prove spot_at(book, :tube(tube), minute) == spot_at(book, :tube(tube), end)
     prove every container: Thing {
       if holds(book, container, :tube(tube), end) {
@@ -122,11 +123,6 @@ pub proof fn an_intact_tube_stays_delivered(book: Logbook, tube: Name, minute: M
         prove every entry in book.entries { entry.at <= end or not moves(entry, container) }
       }
     }
-
-    spec place = of_tube(book, tube, end)
-    if place.bag is some(bag) { prove holds(book, :bag(bag), :tube(tube), end) }
-    if place.cooler is some(cooler) { prove holds(book, :cooler(cooler), :tube(tube), end) }
-    prove of_tube(book, tube, minute) == place
   }
 }
 

@@ -28,7 +28,6 @@ pub proof fn order_is_irrelevant(a: Logbook, b: Logbook, tube: Name) {
   }
 
   prove every entry: Entry { a.entries.has(entry) == b.entries.has(entry) }
-  prove requirement_of(a, tube) == requirement_of(b, tube)
   prove start_of(a, tube) == start_of(b, tube)
   prove every minute: Minute { arrival_at(a, tube, minute) == arrival_at(b, tube, minute) } by {
     same_moves_same_place(a, minute, b, minute, tube)
@@ -40,14 +39,14 @@ pub proof fn order_is_irrelevant(a: Logbook, b: Logbook, tube: Name) {
   same_past_same_states(a, b, tube, requirement_of(a, tube), start_of(a, tube), end_of(a, tube))
   same_past_same_readings(a, b, tube, start_of(a, tube), end_of(a, tube))
   prove every reading: Measurement { counts_for(a, reading, tube) == counts_for(b, reading, tube) }
+
+  // Ties are settled by time and then by name, so the same readings have the same extremes.
   prove journey_of(a, tube).extremes == journey_of(b, tube).extremes
+
   same_entries_same_doubts(a, b, tube)
   prove makes_unclear_move(a, tube) == makes_unclear_move(b, tube)
   prove has_doubtful_delivery(a, tube) == has_doubtful_delivery(b, tube)
-  prove journey_of(a, tube).tally == journey_of(b, tube).tally
   prove journey_of(a, tube).strays.is_empty() == journey_of(b, tube).strays.is_empty()
-  prove journey_of(a, tube).unclear_moves.is_empty() == journey_of(b, tube).unclear_moves.is_empty()
-  prove journey_of(a, tube).late_moves.is_empty() == journey_of(b, tube).late_moves.is_empty()
 }
 
 proof fn same_entries_same_doubts(a: Logbook, b: Logbook, tube: Name) {
