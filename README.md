@@ -158,17 +158,25 @@ at an entry that the form has read, and stop at the receipt's figures, before an
   first delivery, from then on, of the tube or what it's in, or else at the route's last entry. Its
   stretches cover it with no gap or overlap, and each total is the number of such minutes. The minute
   in which it ends isn't counted.
+- **Coldest and warmest.** They're real readings that count for the tube, none that counts is colder or
+  warmer, and ties go as the rule says. A tube has none exactly when no reading counts, and they're
+  incomplete exactly when a minute is unknown. Apart from those rules, it's proved that a tube with a
+  warm minute has a warmest above its range, and one with a too cold minute a coldest below it.
+- **Limits.** A tube is referred for a limit exactly when a reading that counts for it is beyond that
+  limit, and the receipt is given the slip's limit and the worst reading. So no intact tube's cooler
+  was read beyond a limit during one of the tube's minutes in it, or just as the tube left.
 - **Repacking.** Adding a repacking changes none of a tube's earlier minutes, whether warm, too cold,
-  unknown or unsigned. So it can't make a tube intact that had gone unsigned or over its allowance by
-  then. Later minutes do change, as they should.
+  unknown or unsigned, and clears no reading that counted for one of them. So it can't make a tube
+  intact that had gone unsigned, over its allowance or past a limit by then. Later minutes do change,
+  as they should, and so do the readings that counted only for those.
 - **Doubtful paperwork.** A tube is referred for an unclear move, or for a delivery in doubt, exactly
   when the rules above say so, and the receipt is given what was moved and when. Apart from those
   rules, it's proved that an intact tube leaves a cooler on its way only when an entry plainly takes it
   or its bag out, or its bag had been left there from an earlier delivery. And no later entry shows an
   intact tube anywhere but where it was delivered, unless its bag or cooler is reused.
-- **Order.** The same entries give the same minutes, verdicts and kinds of reason, in whatever order
-  they were typed. That the sentences are the same too is only tested. Of two entries that contradict
-  each other, it's the one typed first that's kept.
+- **Order.** The same entries give the same minutes, coldest and warmest readings, verdicts and kinds of
+  reason, in whatever order they were typed. That the sentences are the same too is only tested. Of two
+  entries that contradict each other, it's the one typed first that's kept.
 - **The receipt.** Every tube is on it exactly once, and is among the intact exactly when it meets the
   rule above. A tube is given every reason for referral that applies to it, and no other. The containers
   to warn of are exactly those that an entry names and that no tube is in during its journey.
@@ -176,12 +184,13 @@ at an entry that the form has read, and stop at the receipt's figures, before an
 ## What's checked as it runs
 
 - A record that's read from a file, or from the browser's storage, is refused if it contradicts itself,
-  or has a time, a temperature, a name or a repacking that the types in site/src/rules don't allow.
+  or has a time, a temperature, a limit, a name or a repacking that the types in site/src/rules don't
+  allow.
 - There's no proof that the page never panics. Indexes and sums that aren't proved safe are checked.
 
 ## What's only tested
 
-- Reading the form: times, tube numbers, temperatures, the ranges' presets and the spelling of names.
+- Reading the form: times, tube numbers, temperatures, limits, the presets and the spelling of names.
   Generated entries are opened and saved again, and have to come out the same.
 - The timeline's rows, the scene with its warm time so far, the gaps and the CSV. Generated routes are
   acted out minute by minute by a separate model, and compared with these, with the receipt and with
@@ -189,8 +198,9 @@ at an entry that the form has read, and stop at the receipt's figures, before an
   tubes, two bags, two coolers and twelve minutes.
 - What the page draws, and its sentences, including the printed receipt. Page tests read these back and
   compare them with figures worked out by hand. The CSV hasn't been opened in a spreadsheet.
-- Route details, saving, Undo, files, the download of a record that can't be read, and two tabs at
-  once. If two tabs save within a few milliseconds, the browser can lose one of the changes.
+- Route details, saving, Undo, files, records that were saved before there were limits, the download of
+  a record that can't be read, and two tabs at once. If two tabs save within a few milliseconds, the
+  browser can lose one of the changes.
 
 With 300 tubes and about 200 entries, a change took about 0.3 seconds in the test browser. With
 300 tubes carried for a week and 1,300 entries, it took about 9 seconds.
