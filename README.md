@@ -17,7 +17,9 @@ been tried in Chromium. It isn't a validated medical device.
 The page opens on an example. Choose **Start your own record**, and type in the paperwork in any
 order: pickup slips, repackings, handovers, cooler readings and the delivery. Tubes can be given as
 runs, such as `1041-1044`, times as `810`, and "Bag 7" as `7`. A name that the record already has
-keeps its capitals, which can be corrected only while just one entry has it.
+keeps its capitals. To change a bag's or a cooler's name in every entry at once, choose **Record,
+Rename a bag or cooler**, or press Rename at the gap that asks whether its name is right. The capitals
+of a place or a person can be corrected only while just one entry has that name.
 
 - **Journeys** has a timeline, where tubes that traveled together share a row, and a referred row says
   why in a few words. Press a tube's number for its steps, where a reading that passed a limit has a
@@ -127,6 +129,21 @@ and when.
 **A container that never holds a tube** during that tube's journey may be a spare, so it changes no
 verdict. But it may be a misspelling, so the receipt names it in a warning above the tubes, on screen
 and in print. The CSV has that warning on every row, in its Warnings column.
+
+**Renaming** gives a bag or a cooler its new name in every entry that names it, and changes nothing
+else. Anything of another kind that shares the old name keeps it. The page says how many entries
+changed, and one Undo takes them all back. The receipt is then what it would be had the new name been
+typed all along.
+
+- The name is read as in the entry forms, so `7` is Bag 7 and a blank is refused. But a change of
+  capitals alone works, and exactly the same name changes nothing.
+- A name that's not in use changes no tube's minutes, coldest and warmest temperatures, or verdict.
+- If another container of that kind has the name, in any capitals, the two become one, spelled as that
+  other is. The form says so before saving. An entry that listed both then lists it once.
+- Two can't become one if that would put it in two places in one minute, give it two readings in one
+  minute, or make one entry repeat another exactly. Then nothing is renamed and no entry is dropped,
+  and the form quotes the two entries, so that the courier can correct or remove one.
+- If another tab has removed the container meanwhile, the form says so and saves nothing.
 
 **The record.** There is one, of up to seven days, on one 24-hour clock. If the clocks change, the
 courier keeps to the first day's time. Bags don't go inside bags, and a signature is a typed name. The
