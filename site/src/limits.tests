@@ -87,13 +87,21 @@ test "a hot reading on arrival counts, however long ago the last one was" {
     "For decision 0/0/90/0 A reading is above its limit of 25 °C: 31 °C in Cooler A at 10:30."
   )
   expect extremes(tab) == both("Coldest 4 °C Warmest 31 °C incomplete | 0,25,4,31")
-  expect tab.texts(css(".why")) == ["Passed its upper limit."]
+  expect tab.texts(css(".why")) == ["Went above its limit."]
   expect steps(tab) == [
     "Coldest 4 °C in Cooler A at 08:00",
     "Warmest 31 °C in Cooler A at 10:30",
     "Correct the warmest reading",
     incomplete,
   ]
+}
+
+test "the receipt never says 'pass', which a laboratory reads as good news" {
+  tab = open_hot_arrival()
+  tab.click("Receipt")
+  expect tab.has_text(css(".receipt footer"), "none of its readings is beyond a limit")
+  expect tab.has_text(css(".receipt footer"), "an unknown minute never counts as beyond one")
+  expect not tab.texts(css(".receipt"))[0].lower_ascii().contains("pass")
 }
 
 test "the steps open that reading, which is no longer a reason if it's at the limit or a minute later" {

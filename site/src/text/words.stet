@@ -79,8 +79,8 @@ table brief_reason(concern: Concern) -> Str {
   :not_delivered     => "No delivery."
   :unsigned          => "Went unsigned."
   :over_allowance    => "Over its allowance."
-  :below_limit       => "Passed its lower limit."
-  :above_limit       => "Passed its upper limit."
+  :below_limit       => "Went below its limit."
+  :above_limit       => "Went above its limit."
   :stray_entry       => "Moved outside its journey."
   :unclear_move      => "Unclear move."
   :doubtful_delivery => "Delivery in doubt."

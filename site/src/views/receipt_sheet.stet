@@ -33,15 +33,16 @@ pub view ReceiptSheet() {
       </ul>
       <p class="muted">
         "All totals are in minutes. A tube is intact only if it has a slip and a delivery, somebody had "
-        "signed for it throughout, it passed no limit, and its warm, too cold and unknown minutes "
-        "together are within its allowance. Readings more than {desk.book.max_gap} minutes apart "
-        "leave the time between them unknown."
+        "signed for it throughout, none of its readings is beyond a limit, and its warm, too cold "
+        "and unknown minutes together are within its allowance. Readings more than "
+        "{desk.book.max_gap} minutes apart leave the time between them unknown."
       </p>
       <p class="muted">
         "Never below and never above are the slip's limits. One reading beyond either refers a tube, "
         "whatever its allowance, and a reading exactly at a limit is within it. Limits are checked "
-        "only against readings, so an unknown minute passes none. A tube's coldest and warmest "
-        "readings are marked incomplete if any of its minutes is unknown, since it may have been worse."
+        "only against readings, so an unknown minute never counts as beyond one. A tube's coldest "
+        "and warmest readings are marked incomplete if any of its minutes is unknown, since it may "
+        "have been worse."
       </p>
       <div class="signatures"><span>"Courier"</span><span>"For the laboratory"</span></div>
     </footer>

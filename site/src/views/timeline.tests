@@ -105,7 +105,7 @@ test "a row with no warm minutes still says why it's referred" {
   expect tab.texts(css(".totals li:first-child")) == List.filled(5, Text("0 min warm"))
   expect tab.texts(css(".why")) == [
     "No delivery.",
-    "Passed its lower limit.",
+    "Went below its limit.",
     "Moved outside its journey.",
     "Unclear move.",
     "Delivery in doubt.",
