@@ -1,6 +1,7 @@
 // The entries of one route. They may be added in any order, but can't contradict each other.
 import json { Json }
 import ./entry { Entry, Name, Thing, minutes_a_day }
+import ./renaming { Renaming }
 
 // Why two entries can't both be in a logbook.
 pub type Clash = repeated | two_spots(Thing) | two_slips(Name) | two_temperatures(Name)
@@ -8,8 +9,12 @@ pub type Clash = repeated | two_spots(Thing) | two_slips(Name) | two_temperature
 // `other` is the entry that's already there.
 pub data Refusal { clash: Clash, other: Entry }
 
-// The entry that was to be corrected isn't in the logbook any more.
+// The entry that was to be corrected, or the container that was to be renamed, isn't in the logbook
+// any more.
 pub data Gone {}
+
+// Two of the logbook's entries, as they stand, that a renaming would set at odds.
+pub data Conflict { clash: Clash, first: Entry, second: Entry }
 
 // Two entries agree unless they put one thing in two spots at once, give one cooler two
 // temperatures at once, or are both a pickup slip for one tube.
@@ -174,6 +179,27 @@ pub fn Logbook.correct(edit self, wrong: Entry, right: Entry) {
   corrected.remove(wrong)
   corrected.add(right)
   self = corrected
+}
+
+pub fn Logbook.names(self, thing: Thing) -> Bool {
+  @entries.any(entry => entry.things().has(thing))
+}
+
+// Renames the container in every entry or in none, and returns how many entries changed.
+pub fn Logbook.rename(edit self, renaming: Renaming) -> Int {
+  if not @names(renaming.container) { fail Gone {} }
+  renamed = @entries.map(entry => renaming.apply(entry))
+  for later in 0..renamed.size {
+    for earlier in 0..later {
+      if clash_between(renamed[earlier], renamed[later]) is some(clash) {
+        fail Conflict { clash, first: @entries[earlier], second: @entries[later] }
+      }
+    }
+  }
+
+  changed = @entries.count(entry => renaming.changes(entry))
+  @entries = renamed
+  changed
 }
 
 // Returns the latest entry that passes the test.
