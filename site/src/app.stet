@@ -10,6 +10,7 @@ import ./views/entry_list { EntryList }
 import ./views/heading { Banner, Heading }
 import ./views/journeys { Journeys }
 import ./views/receipt_sheet { ReceiptSheet }
+import ./views/rename_dialog { RenameDialog }
 import ./views/route_dialog { RouteDialog }
 import ./views/top_bar { TopBar }
 import ./views/tube_sheet { TubeSheet }
@@ -65,6 +66,7 @@ view Page() {
     </main>
     <TubeSheet/>
     <EntryDialog/>
+    <RenameDialog/>
     <RouteDialog/>
     <dialog.ConfirmDialog/>
     <toasts.ToastList/>

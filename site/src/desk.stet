@@ -5,6 +5,7 @@ import ./example
 import ./rules/entry { Entry }
 import ./rules/receipt { receipt_for }
 import ./rules/records { Details, Record }
+import ./rules/renaming { Renaming }
 
 const storage_key = "custody-record"
 
@@ -50,6 +51,18 @@ pub fn remove(unwanted: Entry) {
   before = copy @record
   @saved.change(it => it.book.remove(unwanted))
   remember(before)
+}
+
+// Returns how many entries changed. Fails as `Logbook.rename` does, or with `records.Outdated`.
+pub fn rename(renaming: Renaming, seen: Details) -> Int {
+  before = copy @record
+  changed = @saved.change(it => {
+    it.check_details(seen)
+    it.book.rename(renaming)
+  })
+
+  remember(before)
+  changed
 }
 
 // Fails with `records.Outdated`, as `enter` does.

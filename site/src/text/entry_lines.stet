@@ -2,7 +2,7 @@
 import fields
 import json
 import ../rules/entry { Entry, Event, Minute, Name, Pickup, Repack, Thing }
-import ../rules/logbook { Refusal }
+import ../rules/logbook { Conflict, Refusal }
 import ./clock
 import ./words
 
@@ -79,8 +79,10 @@ fn listed(things: [Thing]) -> Text {
   if parts.is_empty() { last } else { "{parts.join(", ")} and {last}" }
 }
 
+pub fn quoted(entry: Entry) -> Text { "{clock.time(entry.at)}: {sentence(entry.event)}" }
+
 pub fn explain(refusal: Refusal) -> Text {
-  other = "{clock.time(refusal.other.at)}: {sentence(refusal.other.event)}"
+  other = quoted(refusal.other)
   match refusal.clash {
     :repeated => "That entry is already in the record."
     :two_spots(thing) => "That would put {words.thing(thing)} in two places at once. Check the times. The record has {other}"
@@ -88,4 +90,16 @@ pub fn explain(refusal: Refusal) -> Text {
     :two_temperatures(cooler) =>
       "{cooler} already has a reading at that minute. The record has {other}"
   }
+}
+
+pub fn explain_conflict(conflict: Conflict) -> Text {
+  trouble = match conflict.clash {
+    :repeated => "one entry would repeat another"
+    :two_spots(thing) => "{words.thing(thing)} would be in two places at once"
+    :two_slips(_) => panic("a renaming changes no slip's tubes")
+    :two_temperatures(cooler) => "{cooler} would have two readings in one minute"
+  }
+
+  "Nothing was renamed, since {trouble}. Correct or remove one of these first. "
+    + "{quoted(conflict.first)} {quoted(conflict.second)}"
 }

@@ -65,9 +65,7 @@ pub fn arrivals(trips: [Journey]) -> List<Text> {
 
 // Each name comes with its kind, since a cooler's name may have been typed as a bag's.
 pub fn warning(unused: [Thing]) -> Text? {
-  names = unused.map(container => {
-    "the {if container is :bag(_) { "bag" } else { "cooler" }} “{words.thing(container)}”"
-  })
+  names = unused.map(container => "the {words.kind(container)} “{words.thing(container)}”")
 
   match names {
     [] => none

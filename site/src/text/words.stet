@@ -56,6 +56,12 @@ pub fn thing(it: Thing) -> Text {
   }
 }
 
+pub table kind(it: Thing) -> Str {
+  :tube(_)   => "tube"
+  :bag(_)    => "bag"
+  :cooler(_) => "cooler"
+}
+
 // Gives "Bag 1 in Cooler A", or just one of those, or "" if there's neither.
 pub fn containers(bag: Name?, cooler: Name?) -> Text {
   [bag, cooler].filter_map(it => it).join(" in ")

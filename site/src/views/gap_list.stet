@@ -3,9 +3,9 @@ import ../chart/gaps { Finding, Gap, findings }
 import ../desk
 import ../form/drafts { Draft }
 import ../rules/doubts { UnclearMove }
-import ../rules/entry { Custody, Entry, Minute, minutes_a_day }
+import ../rules/entry { Custody, Minute, minutes_a_day }
 import ../text/clock
-import ../text/entry_lines { Kind, sentence }
+import ../text/entry_lines { Kind, quoted }
 import ../text/tube_numbers
 import ../text/words
 import ./entry_dialog
@@ -58,8 +58,6 @@ fn describe(finding: Finding) -> Text {
     :never_used(thing, _) => "{words.thing(thing)} never holds a tube. Is its name right?"
   }
 }
-
-fn quoted(entry: Entry) -> Text { "{clock.time(entry.at)}: {sentence(entry.event)}" }
 
 // Says how to settle a gap, where its button doesn't.
 fn advice(finding: Finding) -> Text? {

@@ -4,6 +4,7 @@ import uploads
 import widgets/menus { Menu, MenuItem }
 import ../desk
 import ../files
+import ./rename_dialog
 import ./route_dialog
 
 pub view TopBar() {
@@ -41,6 +42,9 @@ pub view TopBar() {
       view label() { "Record" <Icon name={icons.chevron_down}/> }
       <MenuItem on.click={route_dialog.start_record()}>
         <Icon name={icons.file_plus}/>"New record"
+      </MenuItem>
+      <MenuItem disabled={not rename_dialog.has_containers} on.click={rename_dialog.open()}>
+        <Icon name={icons.tag}/>"Rename a bag or cooler"
       </MenuItem>
       <MenuItem on.click={files.save_copy()}><Icon name={icons.download}/>"Save a copy"</MenuItem>
       <MenuItem on.click={files.open_example()}>

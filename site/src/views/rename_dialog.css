@@ -1,0 +1,2 @@
+form { grid-template-columns: minmax(0, 1fr); overflow-wrap: anywhere }
+small { display: block; margin-block-start: 0.375rem }

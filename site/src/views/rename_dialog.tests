@@ -1,0 +1,180 @@
+import test_tabs { BrowserTab, css, role }
+import ../browsing { downloaded_rows, open_with, outcomes }
+import ../rules/entry { Entry, Minute, Name, Pickup }
+import ../rules/paperwork { delivery, delivery_of, move_bag, pickup, reading }
+
+with test_tabs
+
+fn at(hour: Int, minute: Int) -> Minute { hour * 60 + minute }
+
+fn slip(
+  time: Minute = at(8, 0),
+  tubes: List<Name> = ["1", "2"],
+  bag: Name = "Bag 1",
+  cooler: Name = "Cooler A",
+) -> Entry {
+  pickup(time, tubes, bag: bag, cooler: cooler, allowance: 30, never_above: 25)
+}
+
+fn end_readings(cooler: Name) -> List<Entry> {
+  [reading(at(8, 0), cooler, 4), reading(at(10, 0), cooler, 5)]
+}
+
+fn middle_readings(cooler: Name) -> List<Entry> {
+  [reading(at(8, 40), cooler, 4), reading(at(9, 20), cooler, 6)]
+}
+
+fn open_route(others: List<Entry> = []) -> BrowserTab {
+  route: List<Entry> = [slip(), delivery(at(10, 0), :cooler("Cooler A"))]
+  open_with(route + end_readings("Cooler A") + others)
+}
+
+fn fill_in(tab: BrowserTab, choice: Str, name: Str) {
+  tab.click("Record")
+  tab.click("Rename a bag or cooler")
+  tab.type("Bag or cooler", choice)
+  tab.type("New name", name)
+}
+
+fn alerts(tab: BrowserTab) -> List<Text> { tab.texts(css("dialog [role=alert]")) }
+
+// Saves the form, and returns what the page then says.
+fn save(tab: BrowserTab) -> Text {
+  tab.click("Save")
+  expect not tab.is_visible(css("dialog"))
+  [toast] = tab.texts(css(".toast")) else panic("there should be one toast")
+  tab.click(css(".toast button"))
+  toast.strip_suffix(" ×") else panic("a toast ends with its button")
+}
+
+// Returns the entries in order of time, and leaves the page on the journeys.
+fn sentences(tab: BrowserTab) -> List<Text> {
+  tab.click("Entries")
+  found = tab.texts(css(".sentence"))
+  tab.click("Journeys")
+  found
+}
+
+fn stored(tab: BrowserTab) -> Text? { tab.stored(:unsent, "custody-record") }
+
+const keeping = "Keep at 2 to 8 °C, never above 25 °C, with 30 min allowed."
+
+test "a cooler gets a new name and then capitals, which later entries follow" {
+  tab = open_route(middle_readings("Cooler A"))
+  rows = downloaded_rows(tab)
+  fill_in(tab, "Cooler A (cooler)", "blue box")
+  expect alerts(tab).is_empty() and tab.is_visible("Every entry that names it will say blue box.")
+  expect save(tab) == "6 entries changed."
+  expect downloaded_rows(tab) == rows and tab.downloads()[1].body == tab.downloads()[0].body
+  expect sentences(tab).count(it => it.contains("blue box")) == 6
+
+  fill_in(tab, "blue box (cooler)", "Blue Box")
+  expect alerts(tab).is_empty()
+  expect save(tab) == "6 entries changed."
+  expect sentences(tab).count(it => it.contains("Blue Box")) == 6
+
+  tab.click(role(:button, "Reading"))
+  tab.type(role(:field, "Cooler"), "BLUE BOX")
+  tab.type("Temperature, °C", "3")
+  tab.type("Time", "9:40")
+  tab.click("Save")
+  expect sentences(tab).has("Blue Box read 3 °C.")
+}
+
+test "two bags become one, which a delivery of both then lists once" {
+  slips: List<Entry> = [slip(), slip(time: at(8, 30), tubes: ["3"], bag: "Bag1")]
+  arrival = delivery_of(at(10, 0), [:bag("Bag 1"), :bag("Bag1")])
+  tab = open_with(slips + end_readings("Cooler A") + middle_readings("Cooler A") + [arrival])
+  intact = List.filled(3, Text("Intact 0/0/0/0"))
+  expect outcomes(tab) == intact
+
+  fill_in(tab, "Bag1 (bag)", "BAG 1")
+  expect alerts(tab) == ["Bag1 will become one with Bag 1, which the record already has."]
+  expect save(tab) == "2 entries changed."
+  expect sentences(tab).has("Maya collected tube 3 at Clinic, into Bag 1 in Cooler A. {keeping}")
+  expect sentences(tab).has("Ines received Bag 1 at Lab.")
+  expect outcomes(tab) == intact
+}
+
+test "a bag is renamed apart from the cooler and the place that share its name" {
+  :pickup(blue) = slip(bag: "Blue", cooler: "Blue").event else panic("it's a slip")
+  first = Entry { at: at(8, 0), event: :pickup(Pickup { ..blue, place: "Blue" }) }
+  tab = open_with(end_readings("Blue") + [first, delivery(at(10, 0), :cooler("Blue"))])
+  fill_in(tab, "Blue (bag)", "7")
+  expect tab.texts(css("dialog option")) == ["Blue (bag)", "Blue (cooler)"]
+  expect save(tab) == "1 entry changed."
+  expect sentences(tab).has("Maya collected tubes 1–2 at Blue, into Bag 7 in Blue. {keeping}")
+  expect outcomes(tab)
+    == List.filled(2, Text("For decision 0/0/120/0 120 min unknown, with 30 allowed."))
+}
+
+test "a blank name is refused at its field" {
+  tab = open_route()
+  before = stored(tab)
+  fill_in(tab, "Cooler A (cooler)", " ")
+  tab.click("Save")
+  expect alerts(tab) == ["Enter the new name."] and stored(tab) == before
+  expect tab.is_focused("New name") and tab.attribute("New name", "aria-invalid") == "true"
+}
+
+test "the same name changes nothing, and leaves nothing to undo" {
+  tab = open_route()
+  before = stored(tab)
+  fill_in(tab, "Cooler A (cooler)", "Cooler A")
+  expect alerts(tab).is_empty()
+  expect save(tab) == "That's its name already, so no entries changed."
+  expect stored(tab) == before and tab.is_disabled("Undo")
+}
+
+test "the same name doesn't replace a stored record that can't be read" {
+  tab = open_route()
+  tab.store(:unsent, "custody-record", "spoiled")
+  fill_in(tab, "Cooler A (cooler)", "Cooler A")
+  _ = save(tab)
+  expect stored(tab) == "spoiled" and tab.is_visible("Download the stored text")
+}
+
+test "two whose entries would clash stay apart, and the form quotes those entries" {
+  (extra, choice, name, trouble, pair): (Entry, Text, Text, Text, Text) = each(
+    (
+      reading(at(8, 0), "CoolerA", 31),
+      "CoolerA (cooler)",
+      "a",
+      "Cooler A would have two readings in one minute",
+      "08:00: Cooler A read 4 °C. 08:00: CoolerA read 31 °C.",
+    ),
+    (
+      reading(at(10, 0), "CoolerA", 5),
+      "CoolerA (cooler)",
+      "a",
+      "one entry would repeat another",
+      "10:00: Cooler A read 5 °C. 10:00: CoolerA read 5 °C.",
+    ),
+    (
+      move_bag(at(8, 0), "Bag1", "Box"),
+      "Bag1 (bag)",
+      "1",
+      "Bag 1 would be in two places at once",
+      "08:00: Maya collected tubes 1–2 at Clinic, into Bag 1 in Cooler A. {keeping} 08:00: Moved Bag1 into Box.",
+    ),
+  )
+  tab = open_route(middle_readings("CoolerA") + [extra])
+  before = stored(tab)
+  fill_in(tab, choice, name)
+  tab.click("Save")
+  expect tab.texts(css("dialog .danger"))
+    == ["Nothing was renamed, since {trouble}. Correct or remove one of these first. {pair}"]
+  expect stored(tab) == before
+}
+
+test "the menu's item is disabled in a record with no bag or cooler" {
+  (entries, is_disabled): (List<Entry>, Bool) = each(
+    ([], true),
+    ([pickup(0, ["1"]), delivery(5, :tube("1"))], true),
+    ([pickup(0, ["1"], bag: "B")], false),
+    ([reading(0, "C", 4)], false),
+  )
+  tab = open_with(entries)
+  tab.click("Record")
+  expect tab.is_disabled("Rename a bag or cooler") == is_disabled
+}
