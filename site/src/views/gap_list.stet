@@ -9,6 +9,7 @@ import ../text/entry_lines { Kind, quoted }
 import ../text/tube_numbers
 import ../text/words
 import ./entry_dialog
+import ./rename_dialog
 
 pub view GapList() {
   live found = findings(desk.book, desk.trips)
@@ -39,6 +40,9 @@ view Item(finding: Finding) {
       if advice(finding) is some(text) { <p class="advice">{text}</p> }
       if not finding.tubes.is_empty() { <small>"Affects {words.tubes(finding.tubes)}"</small> }
     </div>
+    if finding.gap is :never_used(container, _) {
+      <button class="small" on.click={rename_dialog.open_on(container)}>"Rename"</button>
+    }
     <button class="small" on.click={mend(finding)}>{remedy(finding.gap)}</button>
   </li>
 }

@@ -11,19 +11,26 @@ import ../rules/renaming { Container }
 import ../text/entry_lines { explain_conflict }
 import ../text/words
 
-var opening: Container? = none
+// `is_chosen` is false if the courier has yet to pick a container.
+data Opening { container: Container, is_chosen: Bool }
+
+var opening: Opening? = none
 
 live known = names_in(desk.book.entries)
 live containers = containers_among(@known)
 pub live has_containers = not @containers.is_empty()
 
-pub fn open() { @opening = @containers.first() }
-
-pub view RenameDialog() {
-  if @opening is some(it) { <Editor first={it}/> }
+pub fn open() {
+  @opening = @containers.first().map(container => Opening { container, is_chosen: false })
 }
 
-view Editor(first: Container) {
+pub fn open_on(container: Container) { @opening = Opening { container, is_chosen: true } }
+
+pub view RenameDialog() {
+  if @opening is some(it) { <Editor first={it.container} is_chosen={it.is_chosen}/> }
+}
+
+view Editor(first: Container, is_chosen: Bool) {
   var picked = first
   var typed = ""
   var seen = desk.details
@@ -85,6 +92,7 @@ view Editor(first: Container) {
             aria-describedby="new-name-note"
             aria-invalid={@is_missing}
             autocomplete="off"
+            autofocus={is_chosen}
             value={edit @typed}
           />
         </label>

@@ -1,6 +1,6 @@
 import test_tabs { BrowserTab, css, role }
 import ../browsing { downloaded_rows, open_with, outcomes }
-import ../rules/entry { Entry, Minute, Name, Pickup }
+import ../rules/entry { Degrees, Entry, Minute, Name, Pickup }
 import ../rules/paperwork { delivery, delivery_of, move_bag, pickup, reading }
 
 with test_tabs
@@ -20,8 +20,8 @@ fn end_readings(cooler: Name) -> List<Entry> {
   [reading(at(8, 0), cooler, 4), reading(at(10, 0), cooler, 5)]
 }
 
-fn middle_readings(cooler: Name) -> List<Entry> {
-  [reading(at(8, 40), cooler, 4), reading(at(9, 20), cooler, 6)]
+fn middle_readings(cooler: Name, second: Degrees = 6) -> List<Entry> {
+  [reading(at(8, 40), cooler, 4), reading(at(9, 20), cooler, second)]
 }
 
 fn open_route(others: List<Entry> = []) -> BrowserTab {
@@ -58,6 +58,50 @@ fn sentences(tab: BrowserTab) -> List<Text> {
 fn stored(tab: BrowserTab) -> Text? { tab.stored(:unsent, "custody-record") }
 
 const keeping = "Keep at 2 to 8 °C, never above 25 °C, with 30 min allowed."
+
+fn both(text: Text) -> List<Text> { [text, text] }
+
+fn warnings(tab: BrowserTab) -> List<Text> {
+  tab.click("Receipt")
+  found = tab.texts(css(".receipt .warning p"))
+  tab.click("Journeys")
+  found
+}
+
+test "a misspelled cooler is renamed from its gap, and one Undo takes it all back" {
+  tab = open_route(middle_readings("CoolerA"))
+  (entries, warned) = (sentences(tab), warnings(tab))
+  unknown = both("For decision 0/0/120/0 120 min unknown, with 30 allowed.")
+  expect outcomes(tab) == unknown and warned.size == 1 and warned[0].contains("“CoolerA”")
+
+  expect tab.is_visible("Check the entry")
+  tab.click("Rename")
+  expect tab.value("Bag or cooler") == "CoolerA (cooler)" and tab.is_focused("New name")
+  tab.type("New name", "a")
+  expect alerts(tab) == ["CoolerA will become one with Cooler A, which the record already has."]
+  expect save(tab) == "2 entries changed."
+  expect outcomes(tab) == both("Intact 0/0/0/0")
+  expect downloaded_rows(tab).map(row => row[14..].join(" to ")) == both("4 to 6")
+  expect warnings(tab).is_empty() and not tab.is_visible("Rename")
+
+  tab.click("Undo")
+  expect sentences(tab) == entries and entries.count(it => it.starts_with("CoolerA read")) == 2
+  expect warnings(tab) == warned and outcomes(tab) == unknown and tab.is_disabled("Undo")
+  tab.click("Redo")
+  tab.reload()
+  expect outcomes(tab) == both("Intact 0/0/0/0")
+}
+
+test "a hot reading of the misspelled cooler counts once it's renamed" {
+  tab = open_route(middle_readings("CoolerA", second: 31))
+  tab.click("Rename")
+  tab.type("New name", "a")
+  expect save(tab) == "2 entries changed."
+  expect outcomes(tab) == both(
+    "For decision 80/0/0/0 80 min warm, with 30 allowed. A reading is above its limit of 25 °C: 31 °C in Cooler A at 09:20."
+  )
+  expect tab.texts(css(".why")) == ["Over its allowance. Went above its limit."]
+}
 
 test "a cooler gets a new name and then capitals, which later entries follow" {
   tab = open_route(middle_readings("Cooler A"))
@@ -104,8 +148,7 @@ test "a bag is renamed apart from the cooler and the place that share its name" 
   expect tab.texts(css("dialog option")) == ["Blue (bag)", "Blue (cooler)"]
   expect save(tab) == "1 entry changed."
   expect sentences(tab).has("Maya collected tubes 1–2 at Blue, into Bag 7 in Blue. {keeping}")
-  expect outcomes(tab)
-    == List.filled(2, Text("For decision 0/0/120/0 120 min unknown, with 30 allowed."))
+  expect outcomes(tab) == both("For decision 0/0/120/0 120 min unknown, with 30 allowed.")
 }
 
 test "a blank name is refused at its field" {
