@@ -100,6 +100,6 @@ pub fn explain_conflict(conflict: Conflict) -> Text {
     :two_temperatures(cooler) => "{cooler} would have two readings in one minute"
   }
 
-  "Nothing was renamed, since {trouble}. Correct or remove one of these first. "
-    + "{quoted(conflict.first)} {quoted(conflict.second)}"
+  "Nothing was renamed, since {trouble}. Correct or remove one of these first.\n"
+    + "{quoted(conflict.first)}\n{quoted(conflict.second)}"
 }
