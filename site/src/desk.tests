@@ -54,7 +54,7 @@ test "a reading doesn't go into a record that another tab has started, until the
 }
 
 // Everything that waits for an answer before it changes the record.
-type Form = addition | correction | details | replacement
+type Form = addition | correction | renaming | details | replacement
 
 // Fills the form in, and returns the button that sends it.
 fn Form.fill(self, tab: BrowserTab) -> Str {
@@ -69,6 +69,11 @@ fn Form.fill(self, tab: BrowserTab) -> Str {
       tab.click("Entries")
       tab.click(in_row("Box read 5 °C.", "Correct"))
       tab.type("Time", "0:30")
+    }
+    :renaming => {
+      tab.click("Record")
+      tab.click("Rename a bag or cooler")
+      tab.type("New name", "Crate")
     }
     :details => {
       tab.click("Route details")
@@ -87,12 +92,22 @@ fn Form.carry_out(self, edit record: Record) {
   match self {
     :addition => record.book.add(reading(20, "Box", 14))
     :correction => record.book.correct(reading(40, "Box", 5), reading(30, "Box", 5))
+    :renaming => _ = record.book.rename(Renaming { container: :cooler("Box"), name: "Crate" })
     :details => record.route = "East loop"
     :replacement => record = example.record
   }
 }
 
-type OtherTab = idles | adds | corrects | removes | renames | redates | tightens | starts_anew
+type OtherTab =
+  | idles
+  | adds
+  | corrects
+  | removes
+  | relabels
+  | renames
+  | redates
+  | tightens
+  | starts_anew
 
 fn OtherTab.carry_out(self, edit record: Record) {
   match self {
@@ -100,6 +115,7 @@ fn OtherTab.carry_out(self, edit record: Record) {
     :adds => record.book.add(reading(10, "Box", 6))
     :corrects => record.book.correct(reading(40, "Box", 5), reading(35, "Box", 5))
     :removes => record.book.remove(reading(40, "Box", 5))
+    :relabels => _ = record.book.rename(Renaming { container: :cooler("Box"), name: "Chest" })
     :renames => record.route = "West loop"
     :redates => record.date = example.record.date
     :tightens => record.book.max_gap = 30
@@ -113,8 +129,9 @@ fn OtherTab.carry_out(self, edit record: Record) {
 
 table is_out_of_date(form: Form, other: OtherTab) -> Bool {
   _           | :renames or :redates or :tightens or :starts_anew => true
-  :correction | :corrects or :removes => true
-  _           | _                     => false
+  :correction | :corrects or :removes or :relabels => true
+  :renaming   | :relabels                          => true
+  _           | _                                  => false
 }
 
 fn stored(tab: BrowserTab) -> Record {

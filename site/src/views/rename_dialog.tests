@@ -1,4 +1,4 @@
-import test_tabs { BrowserTab, css, role }
+import test_tabs { BrowserTab, css, in_row, open_tab, role }
 import ../browsing { downloaded_rows, open_with, outcomes }
 import ../rules/entry { Degrees, Entry, Minute, Name, Pickup }
 import ../rules/paperwork { delivery, delivery_of, move_bag, pickup, reading }
@@ -208,6 +208,60 @@ test "two whose entries would clash stay apart, and the form quotes those entrie
   expect tab.texts(css("dialog .danger"))
     == ["Nothing was renamed, since {trouble}. Correct or remove one of these first. {pair}"]
   expect stored(tab) == before
+}
+
+test "a bag that another tab has corrected away stays picked, and nothing is renamed" {
+  tab = open_route()
+  other = open_tab("/")
+  fill_in(tab, "Bag 1 (bag)", "3")
+  other.click("Entries")
+  other.click(in_row("Pickup slip", "Correct"))
+  other.type(role(:field, "Into bag"), "2")
+  other.press_in("Time", "enter")
+  before = stored(other)
+
+  for _ in 0..2 {
+    tab.press_in("New name", "enter")
+    expect alerts(tab) == ["The record no longer has Bag 1, so nothing was renamed."]
+    expect tab.value("Bag or cooler") == "Bag 1 (bag)" and stored(tab) == before
+  }
+
+  expect sentences(other)
+    .has("Maya collected tubes 1–2 at Clinic, into Bag 2 in Cooler A. {keeping}")
+}
+
+test "if another tab changes the route's details, the form says so, and saves when asked again" {
+  tab = open_route()
+  other = open_tab("/")
+  fill_in(tab, "Bag 1 (bag)", "3")
+  other.click("Route details")
+  other.type("Route", "West loop")
+  other.click("Save")
+  before = stored(other)
+  tab.press_in("New name", "enter")
+  expect stored(tab) == before
+    and alerts(tab) == [
+      "Another tab has changed the record, which is now West loop, March 1, 2027. If this renaming belongs there, save it again.",
+    ]
+
+  expect save(tab) == "1 entry changed." and tab.texts(css("h1")) == ["West loop"]
+}
+
+test "the form tells of a container that another tab has since given the new name" {
+  tab = open_route()
+  other = open_tab("/")
+  fill_in(tab, "Cooler A (cooler)", "CRATE")
+  expect alerts(tab).is_empty()
+  other.click(role(:button, "Reading"))
+  other.type(role(:field, "Cooler"), "Crate")
+  other.type("Temperature, °C", "4")
+  other.type("Time", "9:00")
+  other.click("Save")
+  expect alerts(tab) == ["Cooler A will become one with Crate, which the record already has."]
+  expect save(tab) == "4 entries changed." and outcomes(other) == both("Intact 0/0/0/0")
+
+  tab.click("Undo")
+  expect sentences(other).filter(it => it.contains("Crate")) == ["Crate read 4 °C."]
 }
 
 test "the menu's item is disabled in a record with no bag or cooler" {
