@@ -187,6 +187,34 @@ pub fn Logbook.names(self, thing: Thing) -> Bool {
 
 // Renames the container in every entry or in none, and returns how many entries changed.
 pub fn Logbook.rename(edit self, renaming: Renaming) -> Int {
+  claim @entries.size == old @entries.size and @max_gap == old @max_gap
+  claim if fails {
+    identical(self, old self)
+  } else {
+    every i, entry in old @entries { renaming.turns(entry, @entries[i]) }
+  }
+
+  claim if succeeds {
+    result == range_list(0, @entries.size).count(i => @entries[i] != (old @entries)[i])
+  }
+
+  // No entry is left with the old name, and the name that a container already has changes nothing.
+  claim if succeeds {
+    if renaming.outcome() == renaming.container {
+      @entries == old @entries and result == 0
+    } else {
+      not @names(renaming.container) and @names(renaming.outcome())
+    }
+  }
+
+  claim (fails Gone {}) == not old @names(renaming.container)
+  claim if fails Conflict { clash, first, second } {
+    @entries.has(first)
+      and @entries.has(second)
+      and first != second
+      and is_true_of(clash, renaming.apply(first), renaming.apply(second))
+  }
+
   if not @names(renaming.container) { fail Gone {} }
   renamed = @entries.map(entry => renaming.apply(entry))
   for later in 0..renamed.size {
