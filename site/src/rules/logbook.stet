@@ -1,7 +1,8 @@
 // The entries of one route. They may be added in any order, but can't contradict each other.
 import json { Json }
 import ./entry { Entry, Name, Thing, minutes_a_day }
-import ./renaming { Renaming }
+import ./free_names { a_free_name_makes_no_clash }
+import ./renaming { Renaming, mentions }
 
 // Why two entries can't both be in a logbook.
 pub type Clash = repeated | two_spots(Thing) | two_slips(Name) | two_temperatures(Name)
@@ -182,6 +183,8 @@ pub fn Logbook.correct(edit self, wrong: Entry, right: Entry) {
 }
 
 pub fn Logbook.names(self, thing: Thing) -> Bool {
+  claim result == any entry in @entries { mentions(entry, thing) }
+
   @entries.any(entry => entry.things().has(thing))
 }
 
@@ -208,6 +211,10 @@ pub fn Logbook.rename(edit self, renaming: Renaming) -> Int {
   }
 
   claim (fails Gone {}) == not old @names(renaming.container)
+  claim if not old @names(renaming.outcome()) or renaming.outcome() == renaming.container {
+    succeeds == old @names(renaming.container)
+  }
+
   claim if fails Conflict { clash, first, second } {
     @entries.has(first)
       and @entries.has(second)
@@ -220,6 +227,16 @@ pub fn Logbook.rename(edit self, renaming: Renaming) -> Int {
   for later in 0..renamed.size {
     for earlier in 0..later {
       if clash_between(renamed[earlier], renamed[later]) is some(clash) {
+        if not @names(renaming.outcome()) {
+          proof a_free_name_makes_no_clash(
+            renaming,
+            @entries[earlier],
+            @entries[later],
+            renamed[earlier],
+            renamed[later],
+          )
+        }
+
         fail Conflict { clash, first: @entries[earlier], second: @entries[later] }
       }
     }

@@ -1,5 +1,6 @@
 // Gives a bag or a cooler another name in one entry.
 import ./entry { Delivery, Entry, Event, Handover, Name, Pickup, Reading, Repack, Thing }
+import ./moves { moves }
 
 pub type Container = Thing where it is not :tube(_)
 
@@ -12,6 +13,15 @@ pub fn Renaming.outcome(self) -> Thing {
     or (@container is :cooler(_) and result == Thing.cooler(@name))
 
   if @container is :bag(_) { :bag(@name) } else { :cooler(@name) }
+}
+
+pub spec fn mentions(entry: Entry, thing: Thing) -> Bool {
+  moves(entry, thing) or match (entry.event, thing) {
+    (:repack(repack), :bag(name)) => repack.bag == name
+    (:repack(repack), :cooler(name)) => repack.cooler == name
+    (:reading(reading), :cooler(name)) => reading.cooler == name
+    _ => false
+  }
 }
 
 pub fn Renaming.changes(self, entry: Entry) -> Bool {
