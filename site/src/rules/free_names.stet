@@ -1,6 +1,6 @@
 // Proofs that renaming a container to a name that's not in use changes nothing for any tube. They
 // treat it as swapping the two names, which is the same in both directions. Nothing here runs.
-import ./climate { evidence_at, sample_after, sample_before, surround }
+import ./climate { evidence_at, sample_after, sample_before }
 import ./doubts {
   arrives, holds, is_reused, is_unclear, moves_unclearly, travels_on, was_delivered,
 }
@@ -11,7 +11,7 @@ import ./journey {
   makes_unclear_move, minutes_of, requirement_of, start_of,
 }
 import ./logbook { Logbook, agree }
-import ./moves { moves, moves_only_what_it_names, outermost, place_of }
+import ./moves { moves, outermost, place_of }
 import ./receipt { Concern, concerns, is_intact, is_mentioned }
 import ./renaming { Renaming, mentions }
 import ./stretches { State, Tally, is_count_of, state_at }
@@ -52,8 +52,6 @@ pub proof fn a_free_name_changes_no_journey(
   no_milder_extremes(renaming, after, before, tube)
   no_fewer_doubts(renaming, before, after, tube)
   no_fewer_doubts(renaming, after, before, tube)
-  prove now.extremes?.coldest.degrees == was.extremes?.coldest.degrees
-  prove now.extremes?.warmest.degrees == was.extremes?.warmest.degrees
   same_moves(renaming, before, after, :tube(tube))
   same_moves(renaming, after, before, :tube(tube))
   prove now.strays.is_empty() == was.strays.is_empty()
@@ -174,8 +172,6 @@ proof fn same_place(renaming: Renaming, a: Logbook, b: Logbook, thing: Thing, mi
 
   prove every it: Thing {
     spot_at(b, swap_thing(renaming, it), minute) == swap_spot(renaming, spot_at(a, it, minute))
-  } by {
-    same_spot(renaming, a, b, it, minute)
   }
 
   same_spot(renaming, a, b, thing, minute)
@@ -320,9 +316,6 @@ proof fn same_holding(renaming: Renaming, a: Logbook, b: Logbook, thing: Thing, 
 proof fn twins_move_alike(renaming: Renaming, a: Entry, b: Entry, thing: Thing) {
   require are_twins(renaming, a, b)
   claim moves(b, swap_thing(renaming, thing)) == moves(a, thing)
-
-  moves_only_what_it_names(a, thing)
-  moves_only_what_it_names(b, swap_thing(renaming, thing))
 }
 
 proof fn same_moves(renaming: Renaming, a: Logbook, b: Logbook, thing: Thing) {
@@ -336,14 +329,6 @@ proof fn same_moves(renaming: Renaming, a: Logbook, b: Logbook, thing: Thing) {
         and moves(twin, swapped) == moves(entry, thing)
         and (twin.spot_for(swapped) is none) == (entry.spot_for(thing) is none)
     }
-  }
-
-  prove every entry in a.entries {
-    every twin in b.entries {
-      if are_twins(renaming, entry, twin) { moves(twin, swapped) == moves(entry, thing) }
-    }
-  } by {
-    twins_move_alike(renaming, entry, twin, thing)
   }
 }
 
@@ -430,12 +415,10 @@ proof fn twin_travels_on(
 
   spec swapped = swap_thing(renaming, container)
   same_place(renaming, a, b, :tube(tube), minute)
-  same_holding(renaming, a, b, :tube(tube), minute)
   same_holding(renaming, a, b, outermost(tube, of_tube(a, tube, minute)), minute - 1)
   same_holding(renaming, a, b, container, minute)
   prove not is_reused(b, swapped, minute)
   same_moves(renaming, a, b, container)
-  prove any entry in b.entries { entry.at > minute and moves(entry, swapped) }
 }
 
 proof fn no_fewer_doubts(renaming: Renaming, a: Logbook, b: Logbook, tube: Name) {
