@@ -137,7 +137,8 @@ typed all along.
 
 - The name is read as in the entry forms, so `7` is Bag 7 and a blank is refused. But a change of
   capitals alone works, and exactly the same name changes nothing.
-- A name that's not in use changes no tube's minutes, coldest and warmest temperatures, or verdict.
+- A name that's not in use changes no tube's minutes, coldest and warmest temperatures, or verdict. It
+  can change which of two equal readings in one minute is named, since that goes by the coolers' names.
 - If another container of that kind has the name, in any capitals, the two become one, spelled as that
   other is. The form says so before saving. An entry that listed both then lists it once.
 - Two can't become one if that would put it in two places in one minute, give it two readings in one
@@ -161,6 +162,12 @@ at an entry that the form has read, and stop at the receipt's figures, before an
   refusal is of a correction whose entry has gone, so one entry never becomes two. A refusal changes
   nothing. Adding, correcting and removing leave alone every other entry, and the minutes allowed
   between readings.
+- **Renaming.** Either every entry that names the container gets the new name, or a refusal changes
+  nothing. Nothing else in any entry changes, none is added or dropped, and the count of changed entries
+  is right. It's refused only if the container has gone, or if two would become one and two of their
+  entries would really clash. A name that's not in use changes no tube's minutes, coldest and warmest
+  temperatures, verdict or kinds of reason. Reading the typed name, and so deciding which other
+  container it means, is only tested.
 - **Moves.** Each kind of entry moves just what the table above says. A thing has one place at each
   minute, which is the one that its latest entry gave it. A tube has its bag's cooler, and its outermost
   container's custody, and these change only when an entry moves it or what it's in.
@@ -209,6 +216,9 @@ at an entry that the form has read, and stop at the receipt's figures, before an
 
 - Reading the form: times, tube numbers, temperatures, limits, the presets and the spelling of names.
   Generated entries are opened and saved again, and have to come out the same.
+- The renaming form, its notice that two will become one, and its Undo. Generated routes are typed into
+  the entry forms with the old name and renamed, and have to give the same record and CSV as when they're
+  typed with the new name.
 - The timeline's rows, the scene with its warm time so far, the gaps and the CSV. Generated routes are
   acted out minute by minute by a separate model, and compared with these, with the receipt and with
   what's refused. They're also shuffled, and have to give the same CSV. Those routes are small: three
@@ -220,7 +230,8 @@ at an entry that the form has read, and stop at the receipt's figures, before an
   browser can lose one of the changes.
 
 With 300 tubes and about 200 entries, a change took about 0.3 seconds in the test browser. With
-300 tubes carried for a week and 1,300 entries, it took about 9 seconds.
+300 tubes carried for a week and 1,300 entries, it took about 9 seconds. A renaming takes about as
+long as any other change.
 
 ## The code
 
@@ -232,4 +243,5 @@ The page uses Stet's look, data tables, dialogs, tabs, menus, comboboxes, toasts
 undo, file button and icons. It leaves out extra/tree_view, since the scene is a picture of boxes
 inside boxes with nothing to fold or select, extra/zoomable, since a drag on the timeline already
 picks a minute, and extra/panes, since the side panel needs no resizing. Stet has no chart, so the
-timeline is drawn here.
+timeline is drawn here. A container's new name is a plain field and not a combobox, whose list would
+cover the notice that two will become one.
