@@ -154,50 +154,58 @@ ranges and limits for Chilled, Frozen and Room temperature are only starting val
 
 ## What's proved
 
-These hold for every record, for calls that return. The claims are in site/src/rules. The proofs start
-at an entry that the form has read, and stop at the receipt's figures, before anything is drawn.
+These hold for every record. The claims are in site/src/rules. They start at the entries as they were
+saved, and stop at the receipt's figures, verdicts and reasons. So it isn't proved that a form saves
+what was typed, that the page words and draws the results correctly, or that it always finishes.
+Nor can a proof tell that an entry has the wrong time or name.
 
 - **Entries.** No record contradicts itself in the ways listed under Place. A new entry or a correction
-  is refused if it would, and the refusal names a real clash with an entry that's there. The only other
-  refusal is of a correction whose entry has gone, so one entry never becomes two. A refusal changes
-  nothing. Adding, correcting and removing leave alone every other entry, and the minutes allowed
-  between readings.
-- **Renaming.** Either every entry that names the container gets the new name, or a refusal changes
-  nothing. Nothing else in any entry changes, none is added or dropped, and the count of changed entries
-  is right. It's refused only if the container has gone, or if two would become one and two of their
+  is refused if it would, and the refusal names a real clash with an entry that's there. A correction is
+  also refused if its entry has gone, so one entry never becomes two. These rules refuse nothing else,
+  and a refusal changes nothing. Adding, correcting and removing leave alone every other entry, and the
+  minutes allowed between readings.
+- **Renaming.** Either every entry that names the container gets the new name, or nothing changes.
+  Nothing else in any entry changes, none is added or dropped, and the count of changed entries is
+  right. It's refused only if the container has gone, or if two would become one and two of their
   entries would really clash. A name that's not in use changes no tube's minutes, coldest and warmest
-  temperatures, verdict or kinds of reason. Reading the typed name, and so deciding which other
-  container it means, is only tested.
+  temperatures, verdict or kinds of reason. Making two containers one can change all of those. It's
+  only tested that a typed name is matched to the right container, and that the receipt is as if the
+  new name had been typed all along.
 - **Moves.** Each kind of entry moves just what the table above says. A thing has one place at each
-  minute, which is the one that its latest entry gave it. A tube has its bag's cooler, and its outermost
-  container's custody, and these change only when an entry moves it or what it's in.
+  minute, which is the one that its latest entry gave it. A tube is in its bag's cooler, and is with
+  whoever has its outermost container. That changes only when an entry moves it or what it's in.
 - **Signatures.** Nobody is held to have signed for a tube unless, by then, they had signed a slip or a
-  handover for it or its outermost container.
+  handover for it or its outermost container. They may have signed for that container days before the
+  tube was put in.
 - **Temperature.** For a tube with a slip, a minute counts as in range exactly when its cooler has
   in-range readings close enough on both sides, with none out of range between them. Between two close
   neighboring readings, it's warm exactly when one of them is, and too cold exactly when one is and
-  neither is warm. A reading with no close one after it makes its own minute warm or too cold if it is,
-  and otherwise unknown. All other time is unknown. Asking for closer readings puts no minute in range.
-- **Journeys.** One starts at the slip, or else at the first entry that moves the tube. It ends at the
-  first delivery, from then on, of the tube or what it's in, or else at the route's last entry. Its
-  stretches cover it with no gap or overlap, and each total is the number of such minutes. The minute
-  in which it ends isn't counted.
+  neither is warm. A warm or too cold reading with no close one after it still makes its own minute warm
+  or too cold. All other time is unknown. Allowing fewer minutes between readings never brings a minute
+  into range.
+- **Journeys.** A journey starts at the slip, or else at the first entry that moves the tube. It ends at
+  the next delivery of the tube or what it's in, or else at the route's last entry. Each of its minutes
+  is counted once, as in range, warm, too cold or unknown, and also as unsigned if it was. The minute in
+  which it ends isn't counted.
 - **Coldest and warmest.** They're real readings that count for the tube, none that counts is colder or
   warmer, and ties go as the rule says. A tube has none exactly when no reading counts, and they're
-  incomplete exactly when a minute is unknown. Apart from those rules, it's proved that a tube with a
-  warm minute has a warmest above its range, and one with a too cold minute a coldest below it.
+  incomplete exactly when a minute is unknown. A tube with a warm minute has a warmest above its range,
+  and one with a too cold minute has a coldest below it.
 - **Limits.** A tube is referred for a limit exactly when a reading that counts for it is beyond that
-  limit, and the receipt is given the slip's limit and the worst reading. So no intact tube's cooler
-  was read beyond a limit during one of the tube's minutes in it, or just as the tube left.
+  limit, and the reason has the slip's limit and the worst reading. So no intact tube's cooler was read
+  beyond a limit during one of the tube's minutes in it, or just as the tube left.
 - **Repacking.** Adding a repacking changes none of a tube's earlier minutes, whether warm, too cold,
   unknown or unsigned, and clears no reading that counted for one of them. So it can't make a tube
-  intact that had gone unsigned, over its allowance or past a limit by then. Later minutes do change,
+  intact that had gone unsigned, over its allowance or beyond a limit by then. Later minutes do change,
   as they should, and so do the readings that counted only for those.
-- **Doubtful paperwork.** A tube is referred for an unclear move, or for a delivery in doubt, exactly
-  when the rules above say so, and the receipt is given what was moved and when. Apart from those
-  rules, it's proved that an intact tube leaves a cooler on its way only when an entry plainly takes it
-  or its bag out, or its bag had been left there from an earlier delivery. And no later entry shows an
-  intact tube anywhere but where it was delivered, unless its bag or cooler is reused.
+- **Unclear moves.** A tube is referred for an unclear move exactly when the rule above says so, and the
+  reason has what was moved and when. On its way, an intact tube leaves a cooler only if it or its bag
+  is repacked, is put in another cooler by a slip, or is handed over without that cooler, or if its bag
+  had been left there from an earlier delivery. A repacking into a bag counts even if it names no
+  cooler, and the tube is then wherever that bag was last put.
+- **Deliveries in doubt.** A tube is referred for a delivery in doubt exactly when the rule above says
+  so, and the reason has what was moved and when. No later entry moves an intact tube from where it was
+  delivered, unless its bag or cooler is reused. That doesn't prove that the delivery's time is right.
 - **Order.** The same entries give the same minutes, coldest and warmest readings, verdicts and kinds of
   reason, in whatever order they were typed. That the sentences are the same too is only tested. Of two
   entries that contradict each other, it's the one typed first that's kept.
