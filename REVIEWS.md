@@ -70,3 +70,60 @@ Each of these follows README.md, and I saw each one happen.
     replaces that record. Afterward the page has no way to download the old text, though the browser still holds it.
 11. **Large records are slow to type into.** Each new entry took about 7 seconds with 300 tubes and 1,307
     entries over a week, and about 2 seconds with 1,000 tubes and 265 entries in a day.
+
+## 2027-01-09, of 8944eb7
+
+The code is the same as in the review above, so its two bugs stand. I looked where it didn't, in the
+release build in Chromium:
+
+- **Saving:** coming back by Back after another tab had saved, a frozen tab, a killed browser, two saves
+  close together, 200 steps of Undo and Redo, and files that were cut short, doubled or edited by hand.
+- **Typing:** correcting a name in Bags, touch, pasting, odd numbers, Escape again and again, a held
+  Enter, a double tap, and four time zones and languages.
+- **Showing:** searching, sorting and paging Entries, pointing at the timeline, a phone held both ways,
+  a PDF printed in dark mode, odd tube numbers in the CSV, and 2,000 tubes on one slip.
+- **The rules:** I wrote a separate model from README.md, and compared it with the page on 150 generated
+  routes, some across midnight or on day 7, and some after a removal or an Undo. All 787 tubes had the
+  same minutes, coldest and warmest, verdict and kinds of reason.
+
+I found one bug, in the same fields as before, and none in a proved rule. I didn't try another browser,
+a real phone or a spreadsheet. Slips are again for 2 to 8 °C with 0 minutes allowed.
+
+### Bug
+
+**Erasing a bag from a delivery and pressing Enter puts it back, or puts another in its place.**
+
+- Input: at 08:00 Maya collects tubes 1, 2 and 3 into Bag 1, Bag 2 and Bag 3, all in Cooler A, which
+  reads 4 at 08:00 and at 09:00. A delivery at 09:00 lists Bag 1 and Bag 3, but Bag 3 never arrived.
+  Correct it: click in Bags, press Backspace six times so that "Bag 3" is gone, press Enter, and save.
+- Right answer: the delivery lists Bag 1 alone, and only tube 1 is Intact, as happens with Tab in place
+  of Enter. The courier took a bag out, and neither typed nor picked another.
+- What it did: it saved "Ines received Bag 1 and Bag 2 at Lab." Tube 2, which never arrived, is
+  **Intact**, with no warning. If the delivery listed Bag 1 and Bag 2, erasing Bag 2 in this way brings
+  it back. The field does show the added bag before saving.
+- It's close to bug 1 above, but nothing is typed twice. Typing a letter in Coolers, erasing it and
+  pressing Enter likewise adds Cooler A, and so delivers all that's in it.
+
+### For the owner to decide
+
+None of these breaks README.md, and I saw each one happen. The worst are first.
+
+1. **Should changing First day move the entries that are already typed?** A record starts on today's
+   date, March 2, and gets that day's readings at 08:00 and 09:00 and a delivery at 09:00. Then a slip
+   from March 1 at 08:00 turns up, and can only be typed by changing First day. That moves the three
+   entries to March 1 without a word. The tube is Intact after one hour, with no gap, though it really
+   had 1,440 unknown minutes. This suits a wrong date, but not an overnight route typed in any order.
+2. **Should a slip that takes a bag from one cooler to another be an unclear move?** Tube 1 goes into
+   Bag 1 in Cooler A at 08:00. At 08:30 another clinic's slip puts tube 2 into its own Bag 1, in Cooler B.
+   Cooler A reads 31 at 09:00, but tube 1 is Intact on Cooler B's readings, with no gap or warning. The
+   same happens if the courier types `None`, as the empty field shows, or `-` for no bag on both slips.
+3. **"Save and add another" brings back an earlier signer.** Type a handover that Ben signs, then one
+   that's left with nobody signing, then a third. The third starts with the box unticked and Ben filled
+   in, so unless the courier notices, it's saved as signed and its tube is Intact.
+4. **A tube number with a hyphen can be read as a run.** `27-104` gives 78 Intact tubes, and `1,041` gives
+   tubes 1 and 041. The count under the field is the only sign in the form.
+5. **The example's CSV doesn't say that it's an example,** in its name or its rows, though the printed
+   receipt does.
+6. **Two tabs that save together lose an entry,** as README.md says. With 2 ms between the saves, a reading
+   of 31 was lost and its tube was Intact. From 5 ms up both were kept. They also were in a large record,
+   while one tab was still working out its change.
