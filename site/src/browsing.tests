@@ -1,7 +1,7 @@
 // Steps that the page tests share.
 import csv
 import json
-import test_tabs { BrowserTab, css, open_tab }
+import test_tabs { BrowserTab, css, open_tab, role }
 import time
 import ./rules/entry { Entry }
 import ./rules/logbook { Interval }
@@ -18,6 +18,21 @@ pub fn open_with(entries: [Entry], max_gap: Interval = 60) -> BrowserTab {
 
   tab.reload()
   tab
+}
+
+pub fn stored_record(tab: BrowserTab) -> Record {
+  json.decode<Record>(tab.stored(:unsent, "custody-record") else "")
+}
+
+pub fn fill(tab: BrowserTab, fields: List<(Text, Text)>) {
+  for (label, text) in fields { tab.type(role(:field, label), text) }
+}
+
+// Opens the form for this kind of entry, fills it in and sends it.
+pub fn add(tab: BrowserTab, kind: Str, fields: List<(Text, Text)>) {
+  tab.click(role(:button, kind))
+  fill(tab, fields)
+  tab.press_in("Time", "enter")
 }
 
 // Returns the numbers of intact and of referred tubes, as the heading has them.

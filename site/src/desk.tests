@@ -1,7 +1,7 @@
 // What happens when another tab saves while a form is open.
 import json
 import test_tabs { BrowserTab, css, in_row, open_tab, role }
-import ./browsing { open_with, verdicts }
+import ./browsing { open_with, stored_record, verdicts }
 import ./rules/paperwork { book_of, delivery, pickup, reading }
 
 with test_tabs
@@ -134,21 +134,17 @@ table is_out_of_date(form: Form, other: OtherTab) -> Bool {
   _           | _                                  => false
 }
 
-fn stored(tab: BrowserTab) -> Record {
-  json.decode<Record>(tab.stored(:unsent, "custody-record") else "")
-}
-
 test "a form does just what was typed, or if it's out of date, stays open and saves nothing" {
   (form, other) = (Form.all[each(0..Form.all.size)], OtherTab.all[each(0..OtherTab.all.size)])
   tab = open_with(trip)
   button = form.fill(tab)
 
-  var expected = stored(tab)
+  var expected = stored_record(tab)
   other.carry_out(edit expected)
   tab.store(:unsent, "custody-record", json.encode(expected))
   tab.click(button)
 
   if not is_out_of_date(form, other) { form.carry_out(edit expected) }
-  expect stored(tab) == expected
+  expect stored_record(tab) == expected
   expect tab.is_visible(css("dialog")) == is_out_of_date(form, other)
 }

@@ -2,14 +2,12 @@
 import test_tabs { BrowserTab, css, in_row, role }
 import ./browsing { downloaded_rows, open_with, outcomes }
 import ./rules/entry { Entry, Handover, Minute, Name, Thing }
-import ./rules/paperwork { delivery, delivery_of, handover, pickup, reading }
+import ./rules/paperwork { at, delivery, delivery_of, handover, pickup, reading }
 
 with test_tabs
 
 const bag_1 = Thing.bag("Bag 1")
 const cooler_a = Thing.cooler("Cooler A")
-
-fn at(hour: Int, minute: Int, day: Int = 1) -> Minute { ((day - 1) * 24 + hour) * 60 + minute }
 
 fn slip(time: Minute, tubes: List<Name>, bag: Name, cooler: Name? = none) -> Entry {
   pickup(time, tubes, bag: bag, cooler: cooler, allowance: 60)

@@ -2,11 +2,9 @@
 import test_tabs { BrowserTab, css }
 import ./browsing { downloaded_rows, open_with, outcomes }
 import ./rules/entry { Degrees, Entry, Handover, Minute }
-import ./rules/paperwork { delivery, move_tube, pickup, reading }
+import ./rules/paperwork { at, delivery, move_tube, pickup, reading }
 
 with test_tabs
-
-fn at(hour: Int, minute: Int) -> Minute { hour * 60 + minute }
 
 fn slip(allowance: Minute = 120, below: Degrees? = 0, above: Degrees? = 25) -> Entry {
   pickup(

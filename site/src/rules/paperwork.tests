@@ -3,6 +3,8 @@ import ./entry { Degrees, Delivery, Entry, Handover, Minute, Name, Pickup, Readi
 import ./entry { Requirement, Thing }
 import ./logbook { Logbook }
 
+pub fn at(hour: Int, minute: Int, day: Int = 1) -> Minute { ((day - 1) * 24 + hour) * 60 + minute }
+
 pub fn pickup(
   at: Minute,
   tubes: List<Name>,

@@ -1,18 +1,8 @@
 import test_tabs { BrowserTab, css, in_row, open_tab, role }
-import ../browsing { open_with, verdicts }
+import ../browsing { add, fill, open_with, verdicts }
 import ../rules/paperwork { delivery, handover, pickup, reading }
 
 with test_tabs
-
-fn fill(tab: BrowserTab, fields: List<(Text, Text)>) {
-  for (label, text) in fields { tab.type(role(:field, label), text) }
-}
-
-fn add(tab: BrowserTab, kind: Str, fields: List<(Text, Text)>) {
-  tab.click(role(:button, kind))
-  fill(tab, fields)
-  tab.press_in("Time", "enter")
-}
 
 fn sentences(tab: BrowserTab) -> List<Text> {
   tab.click("Entries")

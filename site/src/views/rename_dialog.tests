@@ -1,11 +1,9 @@
 import test_tabs { BrowserTab, css, in_row, open_tab, role }
 import ../browsing { downloaded_rows, open_with, outcomes }
 import ../rules/entry { Degrees, Entry, Minute, Name, Pickup }
-import ../rules/paperwork { delivery, delivery_of, move_bag, pickup, reading }
+import ../rules/paperwork { at, delivery, delivery_of, move_bag, pickup, reading }
 
 with test_tabs
-
-fn at(hour: Int, minute: Int) -> Minute { hour * 60 + minute }
 
 fn slip(
   time: Minute = at(8, 0),
