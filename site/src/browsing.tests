@@ -46,6 +46,12 @@ pub fn downloaded_rows(tab: BrowserTab) -> List<List<Text>> {
   csv.rows(files[files.size - 1].text(), ',')[1..]
 }
 
+pub fn intact_tubes(tab: BrowserTab) -> List<Text> {
+  rows = downloaded_rows(tab)
+  tab.click("Journeys")
+  rows.filter(row => row[1] == "Intact").map(row => row[0])
+}
+
 // Returns each tube's verdict, its warm, too cold, unknown and unsigned minutes, and its reasons,
 // having checked that the receipt and the CSV give the same.
 pub fn outcomes(tab: BrowserTab) -> List<Text> {

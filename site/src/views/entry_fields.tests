@@ -1,6 +1,6 @@
 // What the keys and the mouse do in the fields that list several bags or coolers.
 import test_tabs { BrowserTab, css, in_row, role }
-import ../browsing { fill, open_with, outcomes, stored_record }
+import ../browsing { fill, intact_tubes, open_with, outcomes, stored_record }
 import ../rules/entry { Entry, Name }
 import ../rules/paperwork { at, delivery_of, pickup, reading }
 import ../text/words
@@ -39,7 +39,8 @@ test "Enter after a bag that's already listed adds no other" {
   }
 
   expect save(tab) == ["Bag 1"]
-  expect outcomes(tab) == ["Intact 0/0/0/0", undelivered]
+  expect outcomes(tab) == [undelivered, "Intact 0/0/0/0"]
+  expect intact_tubes(tab) == ["1"]
 }
 
 test "a comma ends a name, and Enter adds only what's typed after it" {
@@ -79,7 +80,8 @@ test "Enter after erasing a bag puts none in its place" {
   for _ in 0..6 { tab.press("backspace") }
   tab.press("enter")
   expect save(tab) == ["Bag 1"]
-  expect outcomes(tab) == ["Intact 0/0/0/0", undelivered, undelivered]
+  expect outcomes(tab) == [undelivered, undelivered, "Intact 0/0/0/0"]
+  expect intact_tubes(tab) == ["1"]
 }
 
 test "Enter after erasing a letter adds no cooler" {
@@ -88,4 +90,112 @@ test "Enter after erasing a letter adds no cooler" {
   tab.press("backspace")
   tab.press("enter")
   expect save(tab) == ["Bag 1", "Bag 3"]
+}
+
+test "a bag that's put back in the field stays listed after a click and Enter" {
+  tab = correct_delivery()
+  tab.press_in("Bags", "backspace")
+  tab.click("Bags")
+  tab.press("enter")
+  expect save(tab) == ["Bag 1", "Bag 3"]
+}
+
+table Listing      | form: Str   | label: Str | kind: Str {
+  repacked_bags    | "Repacking" | "Bags"     | "Bag"
+  passed_bags      | "Handover"  | "Bags"     | "Bag"
+  passed_coolers   | "Handover"  | "Coolers"  | "Cooler"
+  received_bags    | "Delivery"  | "Bags"     | "Bag"
+  received_coolers | "Delivery"  | "Coolers"  | "Cooler"
+}
+
+// The record has all of these but the last, and each of them is part of another's name.
+table Mark | text: Str {
+  one      | "1"
+  ten      | "10"
+  hundred  | "100"
+  zero     | "0"
+}
+
+type Beginning = nothing | short(Mark) | in_full(Mark) | erased(Mark) | reopened | last_erased
+type Ending = enter | click_and_enter | comma_and_enter | leave | mouse | arrows
+type Attempts = List<(Beginning, Ending)> where 3 <= it.size <= 6
+
+// Takes the first steps in a field, and returns the name that's then in it.
+fn Beginning.carry_out(self, tab: BrowserTab, field: Listing, edit listed: List<Text>) -> Text? {
+  tab.focus(field.label)
+  match self {
+    :nothing => none
+    :short(mark) | :in_full(mark) => {
+      name = "{field.kind} {mark.text}"
+      tab.type(field.label, if self is :short(_) { mark.text } else { name })
+      name
+    }
+    :erased(mark) => {
+      tab.type(field.label, mark.text)
+      for _ in 0..mark.text.size { tab.press("backspace") }
+      none
+    }
+    :reopened => {
+      tab.press("backspace")
+      listed.pop()
+    }
+    :last_erased => {
+      for _ in 0..=(try listed.pop()).size { tab.press("backspace") }
+      none
+    }
+  }
+}
+
+// Takes the last steps, and returns the name that the courier means by them.
+fn Ending.carry_out(self, tab: BrowserTab, field: Listing, typed: Text?) -> Text? {
+  // A click in the text would need Chromium, which makes this test take minutes.
+  if typed is none and self is :click_and_enter | :mouse | :arrows { tab.click(field.label) }
+  rows = tab.texts(css("[role=option]"))
+  match self {
+    :leave => tab.focus("Time")
+    :mouse if rows.size > 1 => {
+      tab.click(role(:option, rows[rows.size - 1]))
+      return rows[rows.size - 1]
+    }
+    :arrows if rows.size > 1 => {
+      tab.press("down")
+      tab.press("enter")
+      return rows[1]
+    }
+    else => {
+      if self == :comma_and_enter { tab.press(",") }
+      tab.press("enter")
+    }
+  }
+
+  typed
+}
+
+// The time is left blank until the end, so that no Enter saves the form early.
+test "an entry lists just the bags and coolers that were typed or picked" (
+  field: Listing,
+  attempts: Attempts,
+) {
+  tab = open_with(
+    ["1", "10", "100"].map(mark => pickup(0, [mark], bag: "Bag {mark}", cooler: "Cooler {mark}"))
+  )
+  tab.click(role(:button, field.form))
+  var listed = List<Text>()
+  for (beginning, ending) in attempts {
+    typed = beginning.carry_out(tab, field, edit listed)
+    if ending.carry_out(tab, field, typed) is some(name) and not listed.has(name) {
+      listed.push(name)
+    }
+
+    expect tab.texts(css(".chip")) == listed.map(name => "{name} ×")
+  }
+
+  fill(tab, [("Time", "9:00"), ("Tubes", "7")])
+  fill(tab, match field.form {
+    "Repacking" => [("Into cooler", "Crate")]
+    "Handover" => [("Place", "Depot"), ("Signed for by", "Ben")]
+    else => [("Place", "Lab"), ("Received by", "Ines")]
+  })
+
+  expect save(tab).filter(name => name != "tube 7" and name != "Crate") == listed
 }
