@@ -21,6 +21,9 @@ keeps its capitals. To change a bag's or a cooler's name in every entry at once,
 Rename a bag or cooler**, or press Rename at the gap that asks whether its name is right. The capitals
 of a place or a person can be corrected only while just one entry has that name.
 
+In Bags and Coolers, Enter adds only the name that you typed, or the one that you moved to with the
+arrow keys. With nothing typed, or a name that's listed already, it adds nothing.
+
 - **Journeys** has a timeline, where tubes that traveled together share a row, and a referred row says
   why in a few words. Press a tube's number for its steps, where a reading that passed a limit has a
   button to correct it. Drag along the timeline, or press Play, to see who had what at each minute.
@@ -224,6 +227,8 @@ Nor can a proof tell that an entry has the wrong time or name.
 
 - Reading the form: times, tube numbers, temperatures, limits, the presets and the spelling of names.
   Generated entries are opened and saved again, and have to come out the same.
+- That an entry lists only the bags and coolers that were typed or picked, or that its form opened with.
+  Generated keys and clicks are tried in each Bags and Coolers field, and compared with a plain list.
 - The renaming form, its notice that two will become one, and its Undo. Generated routes are typed into
   the entry forms with the old name and renamed, and have to give the same record and CSV as when they're
   typed with the new name.

@@ -4,7 +4,7 @@ import text_search
 import widgets/combobox { Combobox, MultiSelect, Option }
 import ../desk
 import ../form/drafts { Draft, Field, Problem }
-import ../form/names { Names, containers }
+import ../form/names { Names, container, containers }
 import ../rules/entry { Name, max_days }
 import ../text/tube_numbers
 
@@ -241,9 +241,15 @@ view Several(kind: Str, edit chosen: List<Text>, known: [Name]) {
   var search = ""
   live label = "{kind}s"
 
-  // Enter picks the first option, so that's always just what was typed, and never a near match.
-  live typed = containers([@search], kind, known).map(name => Text(name))
-  live offered = @typed + matching(known, @search).filter(name => not @typed.has(name))
+  live typed = container(@search, kind, known)
+  live others = matching(known, @search).filter(name => @typed != name)
+
+  // Enter picks the first option, so that's always just what was typed, even if that's nothing. The
+  // list would leave it out if it were chosen already, but for the space, which `choose` drops.
+  live first = match @typed {
+    some(name) => Option { value: "{name} ", label: name }
+    none => Option { value: " ", label: "nothing" }
+  }
 
   fn choose(options: [Option]) {
     @chosen = containers(options.map(option => option.value), kind, known).map(name => Text(name))
@@ -256,10 +262,18 @@ view Several(kind: Str, edit chosen: List<Text>, known: [Name]) {
       allows_custom={true}
       no_options=""
       chosen={as_options(@chosen)}
-      options={as_options(@offered)}
+      options={[@first] + as_options(@others)}
       on.search={@search = value}
       on.change={choose(value)}
-    />
+    >
+      view row(option) {
+        if option.value.is_blank() {
+          <span class="muted">"Type or pick a {kind.lower_ascii()}"</span>
+        } else {
+          {option.label}
+        }
+      }
+    </MultiSelect>
   </div>
 }
 
