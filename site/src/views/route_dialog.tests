@@ -1,6 +1,8 @@
-import test_tabs { css, open_tab }
-import ../browsing { open_with, verdicts }
-import ../rules/paperwork { reading }
+import json
+import test_tabs { BrowserTab, css, open_tab, role }
+import ../browsing { add, open_with, outcomes, stored_record, verdicts }
+import ../rules/paperwork { at, book_of, delivery, reading }
+import ../rules/entry { Entry }
 
 with test_tabs
 
@@ -77,4 +79,136 @@ test "a change of limit can be undone" {
   expect verdicts(tab) == ["9", "3"]
   tab.click("Undo")
   expect verdicts(tab) == ["7", "5"]
+}
+
+const keep = "Keep their dates"
+const move = "Move them with the first day"
+
+fn change_day(tab: BrowserTab, date: Str, choice: Str? = none) {
+  tab.click("Route details")
+  tab.type("First day", date)
+  if choice is some(label) { tab.click(label) }
+  tab.click("Save")
+}
+
+// The record starts on March 2, and has no slip yet.
+fn open_arrival() -> BrowserTab {
+  tab = open_with([
+    reading(at(8, 0), "Cooler A", 4),
+    reading(at(9, 0), "Cooler A", 4),
+    delivery(at(9, 0), :cooler("Cooler A")),
+  ])
+  record = Record { ..stored_record(tab), date: time.Date { year: 2027, month: 3, day: 2 } }
+  tab.store(:unsent, "custody-record", json.encode(record))
+  tab
+}
+
+fn add_slip(tab: BrowserTab) {
+  add(tab, "Pickup slip", [
+    ("Time", "8:00"), ("Tubes", "1"), ("Into cooler", "A"), ("Place", "Clinic"),
+    ("Collected by", "Maya"),
+  ])
+}
+
+// Returns the first day and the entries' times, and leaves the page on the journeys.
+fn dating(tab: BrowserTab) -> Text {
+  tab.click("Entries")
+  times = tab.texts(css(".time"))
+  tab.click("Journeys")
+  "{stored_record(tab).date}: {times.join(", ")}"
+}
+
+fn alerts(tab: BrowserTab) -> List<Text> { tab.texts(css("dialog [role=alert]")) }
+
+const unchosen = "Choose one, since the first day has changed."
+const overnight = "For decision 0/0/1440/0 1440 min unknown, with 0 allowed."
+
+test "a new first day isn't saved until the courier says what becomes of the entries" {
+  tab = open_arrival()
+  before = stored_record(tab)
+  change_day(tab, "2027-03-01")
+  expect stored_record(tab) == before and alerts(tab) == [unchosen]
+  expect not tab.is_checked(keep) and not tab.is_checked(move) and tab.is_focused(keep)
+}
+
+test "entries keep their dates or move with the first day, and one Undo takes either back" {
+  (choice, times, outcome): (Text, Text, Text) = each(
+    (keep, "08:00 (day 2), 09:00 (day 2), 09:00 (day 2)", overnight),
+    (move, "08:00, 09:00, 09:00", "Intact 0/0/0/0"),
+  )
+  tab = open_arrival()
+  before = stored_record(tab)
+  change_day(tab, "2027-03-01", choice: choice)
+  expect dating(tab) == "2027-03-01: {times}"
+  tab.click("Undo")
+  expect stored_record(tab) == before and tab.is_disabled("Undo")
+  tab.click("Redo")
+  add_slip(tab)
+  expect outcomes(tab) == [outcome]
+}
+
+test "keeping the dates is refused if an entry would fall outside the seven days" {
+  tab = open_arrival()
+  change_day(tab, "2027-03-01", choice: keep)
+  add_slip(tab)
+  before = stored_record(tab)
+  for (date, reason) in [
+    (
+      "2027-03-02",
+      "this entry of March 1, 2027 would be before the first day. 08:00: Maya collected tube 1 at Clinic, into Cooler A. Keep at 2 to 8 °C, never below 0 °C, with 0 min allowed.",
+    ),
+    (
+      "2027-02-23",
+      "this entry of March 2, 2027 would be after the seventh day. 08:00: Cooler A read 4 °C.",
+    ),
+  ] {
+    change_day(tab, date, choice: keep)
+    expect alerts(tab) == ["Nothing was saved, since {reason}"] and stored_record(tab) == before
+    tab.click("Cancel")
+  }
+
+  change_day(tab, "2027-02-24", choice: keep)
+  expect dating(tab) == "2027-02-24: 08:00 (day 6), 08:00 (day 7), 09:00 (day 7), 09:00 (day 7)"
+  expect outcomes(tab) == [overnight]
+  tab.click("Undo")
+  expect dating(tab) == "2027-03-01: 08:00, 08:00 (day 2), 09:00 (day 2), 09:00 (day 2)"
+}
+
+test "nothing is asked if the first day stays, or if the record has no entries" {
+  (entries, field, typed): (List<Entry>, Text, Text) =
+    each(([reading(5, "C", 4)], "Route", "East loop"), ([], "First day", "2027-02-03"))
+  tab = open_with(entries)
+  tab.click("Route details")
+  tab.type(field, typed)
+  expect not tab.is_visible(role(:radio))
+  tab.click("Save")
+  tab.click("Route details")
+  expect tab.value(field) == typed and stored_record(tab).book.entries == entries
+}
+
+test "the form asks about an entry that another tab has added meanwhile" {
+  tab = open_with([])
+  tab.click("Route details")
+  tab.type("First day", "2027-02-28")
+  theirs = Record { ..stored_record(tab), book: book_of([reading(5, "C", 4)]) }
+  tab.store(:unsent, "custody-record", json.encode(theirs))
+  tab.click("Save")
+  expect stored_record(tab) == theirs and alerts(tab) == [unchosen]
+  tab.click(keep)
+  tab.click("Save")
+  expect dating(tab) == "2027-02-28: 00:05 (day 2)"
+}
+
+test "a choice isn't carried over to details that another tab has changed" {
+  tab = open_arrival()
+  tab.click("Route details")
+  tab.type("First day", "2027-03-01")
+  tab.click(move)
+  other = open_tab("/")
+  change_day(other, "2027-02-28", choice: keep)
+  theirs = stored_record(other)
+  tab.click("Save")
+  expect stored_record(tab) == theirs and tab.value("First day") == "2027-02-28"
+  tab.type("First day", "2027-03-01")
+  expect not tab.is_checked(keep) and not tab.is_checked(move)
 }
