@@ -70,7 +70,7 @@ pub fn amend(typed: Details, seen: Details) {
   before = copy @record
   @saved.change(it => {
     it.check_details(seen)
-    (it.route, it.date, it.book.max_gap) = (typed.route, typed.date, typed.max_gap)
+    it.amend(typed)
   })
 
   remember(before)
