@@ -153,6 +153,11 @@ typed all along.
 courier keeps to the first day's time. Bags don't go inside bags, and a signature is a typed name. The
 ranges and limits for Chilled, Frozen and Room temperature are only starting values.
 
+**First day.** When it's changed in a record that has entries, the form asks whether they keep their dates
+or move with it, and saves nothing until one is chosen. Keeping is refused if an entry would fall outside
+the seven days, and the form quotes that entry. Neither changes a tube's minutes or verdict, and one Undo
+takes either back.
+
 **Order.** The same entries give the same receipt, in whatever order they were typed.
 
 ## What's proved
@@ -174,6 +179,9 @@ Nor can a proof tell that an entry has the wrong time or name.
   temperatures, verdict or kinds of reason. Making two containers one can change all of those. It's
   only tested that a typed name is matched to the right container, and that the receipt is as if the
   new name had been typed all along.
+- **First day.** Changing it changes no entry's date or time, unless moving them is chosen, and then each
+  keeps its day of the route. Nothing else in an entry changes. It's refused exactly when there are entries
+  and no choice, or when a kept date would be outside the seven days, and a refusal changes nothing.
 - **Moves.** Each kind of entry moves just what the table above says. A thing has one place at each
   minute, which is the one that its latest entry gave it. A tube is in its bag's cooler, and is with
   whoever has its outermost container. That changes only when an entry moves it or what it's in.

@@ -4,7 +4,7 @@ import extra/undo
 import ./example
 import ./rules/entry { Entry }
 import ./rules/receipt { receipt_for }
-import ./rules/records { Details, Record }
+import ./rules/records { Dating, Details, Record }
 import ./rules/renaming { Renaming }
 
 const storage_key = "custody-record"
@@ -65,12 +65,12 @@ pub fn rename(renaming: Renaming, seen: Details) -> Int {
   changed
 }
 
-// Fails with `records.Outdated`, as `enter` does.
-pub fn amend(typed: Details, seen: Details) {
+// Fails as `Record.amend` does, or with `records.Outdated`.
+pub fn amend(typed: Details, choice: Dating?, seen: Details) {
   before = copy @record
   @saved.change(it => {
     it.check_details(seen)
-    it.amend(typed)
+    it.amend(typed, choice)
   })
 
   remember(before)

@@ -1,6 +1,6 @@
 // The entries of one route. They may be added in any order, but can't contradict each other.
 import json { Json }
-import ./entry { Entry, Name, Thing, minutes_a_day }
+import ./entry { Entry, Minute, Name, Thing, max_days, minutes_a_day }
 import ./free_names { a_free_name_makes_no_clash }
 import ./renaming { Renaming, mentions }
 
@@ -16,6 +16,9 @@ pub data Gone {}
 
 // Two of the logbook's entries, as they stand, that a renaming would set at odds.
 pub data Conflict { clash: Clash, first: Entry, second: Entry }
+
+// An entry, as it stands, that would be before the route's first day or after its last.
+pub data OutOfWeek { entry: Entry }
 
 // Two entries agree unless they put one thing in two spots at once, give one cooler two
 // temperatures at once, or are both a pickup slip for one tube.
@@ -245,6 +248,33 @@ pub fn Logbook.rename(edit self, renaming: Renaming) -> Int {
   changed = @entries.count(entry => renaming.changes(entry))
   @entries = renamed
   changed
+}
+
+// Whether `after` has the entries of `before`, in order, each that many minutes later.
+pub spec fn is_shifted(before: Logbook, after: Logbook, minutes: Int) -> Bool {
+  after.entries.size == before.entries.size and every i, entry in before.entries {
+    after.entries[i].at == entry.at + minutes and after.entries[i].event == entry.event
+  }
+}
+
+// Puts every entry that many minutes later, or none if one of them wouldn't fit.
+pub fn Logbook.shift(edit self, minutes: Int) {
+  claim succeeds == every entry in old @entries {
+    0 <= entry.at + minutes < max_days * minutes_a_day
+  }
+
+  claim if fails { identical(self, old self) } else { is_shifted(old self, self, minutes) }
+  claim if fails OutOfWeek { entry } {
+    @entries.has(entry) and not (0 <= entry.at + minutes < max_days * minutes_a_day)
+  }
+
+  claim @max_gap == old @max_gap
+
+  for entry in @entries {
+    if Minute.of(entry.at + minutes) is none { fail OutOfWeek { entry } }
+  }
+
+  @entries = @entries.map(entry => Entry { ..entry, at: entry.at + minutes })
 }
 
 // Returns the latest entry that passes the test.

@@ -1,8 +1,8 @@
 // All that's kept about one route.
 import json { Json }
 import time
-import ./entry { minutes_a_day }
-import ./logbook { Interval, Logbook }
+import ./entry { Entry, max_days, minutes_a_day }
+import ./logbook { Interval, Logbook, OutOfWeek }
 
 // The entries' times are counted from the start of `date`.
 pub data Record { route: Text, date: time.Date, book: Logbook, is_example: Bool = false }
@@ -22,16 +22,55 @@ pub fn Record.check_details(self, seen: Details) {
   if @details() != seen { fail Outdated { now: @details() } }
 }
 
-// The date and time of an entry, as minutes since 1970.
-spec fn moment_of(record: Record, position: Size) -> Int {
-  record.date.day_number() * minutes_a_day + record.book.entries[position].at
+// When the first day changes, the entries either keep their dates or move with it.
+pub type Dating = keep | move
+
+// The first day was to change, and the courier hasn't said what becomes of the entries.
+pub data Undecided {}
+
+pub fn Record.needs_dating(self, first_day: time.Date) -> Bool {
+  first_day != @date and not @book.entries.is_empty()
 }
 
-pub fn Record.amend(edit self, typed: Details) {
-  claim @details() == typed and @book.entries.size == old @book.entries.size
+// The date and time of an entry, as minutes since 1970.
+spec fn moment_of(record: Record, entry: Entry) -> Int {
+  record.date.day_number() * minutes_a_day + entry.at
+}
 
-  // No entry's date changes behind the courier's back.
-  claim every i in 0..@book.entries.size { moment_of(self, i) == moment_of(old self, i) }
+spec fn is_in_week(moment: Int, first_day: time.Date) -> Bool {
+  0 <= moment - first_day.day_number() * minutes_a_day < max_days * minutes_a_day
+}
+
+pub fn Record.amend(edit self, typed: Details, choice: Dating?) {
+  claim if fails { identical(self, old self) } else { @details() == typed }
+  claim @book.entries.size == old @book.entries.size and @is_example == old @is_example
+
+  // No entry's date changes unless the courier chose that, and then its day of the route stays.
+  claim every i, was in old @book.entries {
+    now = @book.entries[i]
+    now.event == was.event
+      and if choice == Dating.move {
+        now.at == was.at
+      } else {
+        moment_of(self, now) == moment_of(old self, was)
+      }
+  }
+
+  claim (fails Undecided {})
+    == (choice is none and typed.date != old @date and old @book.entries.size > 0)
+  claim (fails OutOfWeek { .. })
+    == (choice == Dating.keep
+      and any entry in old @book.entries { not is_in_week(moment_of(old self, entry), typed.date) })
+
+  claim if fails OutOfWeek { entry } {
+    @book.entries.has(entry) and not is_in_week(moment_of(self, entry), typed.date)
+  }
+
+  match choice {
+    some(:keep) => @book.shift(time.days_between(typed.date, @date) * minutes_a_day)
+    some(:move) => {}
+    none => if @needs_dating(typed.date) { fail Undecided {} }
+  }
 
   (@route, @date, @book.max_gap) = (typed.route, typed.date, typed.max_gap)
 }

@@ -1,6 +1,8 @@
-import ./entry { Entry }
+import ./entry { Degrees, Name }
 import ./paperwork { book_of, handover, move_bag, pickup, reading }
+import ./receipt { Concern, concerns, receipt_for }
 import ./routes { Route }
+import ./stretches { Tally }
 
 fn record_of(book: Logbook) -> Record {
   Record { route: "Test", date: time.Date { year: 2027, month: 3, day: 1 }, book }
@@ -49,4 +51,38 @@ test "a file that breaks any of the rules isn't read" {
   (real, forged) = forgeries[each(0..forgeries.size)]
   expect saved.contains(real) and json.try_decode<Record>(saved) is not none
   expect json.try_decode<Record>(saved.replace(real, forged)) is none
+}
+
+type Days = Int where -7 <= it <= 7
+
+// The route starts on the third day, so that the first day can go either way.
+test "a new first day changes no tube's minutes, temperatures or reasons" (
+  route: Route,
+  days: Days,
+  choice: Dating,
+) {
+  var record = record_of(route.book())
+  record.book.shift(2 * minutes_a_day)
+  before = copy record
+  date = record.date.plus_days(days) else panic("it's in 2027")
+  record.amend(Details { ..record.details(), date }, choice) catch _ {
+    expect choice == :keep and not (-4 <= days <= 2) and record == before
+    return
+  }
+
+  expect record.date == date and (choice == :move or -4 <= days <= 2)
+  expect figures(record.book) == figures(before.book)
+}
+
+fn figures(book: Logbook) -> List<(Name, Tally, Degrees?, Degrees?, List<Concern>)> {
+  found = receipt_for(book)
+  (found.intact + found.referred).map(
+    trip => (
+      trip.tube,
+      trip.tally,
+      trip.extremes?.coldest.degrees,
+      trip.extremes?.warmest.degrees,
+      concerns(trip),
+    )
+  )
 }

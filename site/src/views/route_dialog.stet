@@ -4,8 +4,9 @@ import time
 import unicode
 import widgets/dialog
 import ../desk
-import ../rules/logbook { Interval, Logbook }
-import ../rules/records { Details, Record }
+import ../rules/logbook { Interval, Logbook, OutOfWeek }
+import ../rules/records { Dating, Details, Outdated, Record, Undecided }
+import ../text/entry_lines { quoted }
 
 type Purpose = start | amend
 
@@ -24,6 +25,9 @@ view Editor(is_new: Bool) {
   var interval: Interval? = if is_new { Logbook().max_gap } else { desk.book.max_gap }
   var seen = desk.details
   var was_outdated = false
+  var choice: Dating? = none
+  var refusal: Text? = none
+  live is_asking = not is_new and @first_day is some(date) and desk.record.needs_dating(date)
   live title = if is_new { "New record" } else { "Route details" }
 
   fn save() {
@@ -35,10 +39,22 @@ view Editor(is_new: Bool) {
       book.max_gap = max_gap
       desk.put(Record { route, date, book })
     } else {
-      desk.amend(Details { route, date, max_gap }, @seen) catch outdated {
-        now = outdated.now
-        (@name, @first_day, @interval) = (now.route, now.date, now.max_gap)
-        (@seen, @was_outdated) = (now, true)
+      desk.amend(Details { route, date, max_gap }, @choice, @seen) catch refused {
+        match refused {
+          Outdated { now } => {
+            (@name, @first_day, @interval) = (now.route, now.date, now.max_gap)
+            (@seen, @was_outdated, @choice, @refusal) = (now, true, none, none)
+          }
+          Undecided(_) => {
+            @refusal = "Choose one, since the first day has changed."
+            Window.focus("dating-keep")
+          }
+          OutOfWeek { entry } => {
+            side = if date > @seen.date { "before the first" } else { "after the seventh" }
+            @refusal = "Nothing was saved, since this entry would be {side} day.\n{quoted(entry)}"
+          }
+        }
+
         return
       }
     }
@@ -63,12 +79,36 @@ view Editor(is_new: Bool) {
       <div>
         <label>
           "First day"
-          <input type="date" required aria-describedby="day-hint" value={edit @first_day}/>
+          <input
+            type="date"
+            required
+            aria-describedby="day-hint"
+            value={edit @first_day}
+            on.input={@refusal = none}
+          />
         </label>
         <small id="day-hint" class="muted">
           "A route can run for a week. If the clocks change, keep to the first day's time."
         </small>
       </div>
+      if @is_asking {
+        <fieldset>
+          <legend>"Do the entries keep their dates, or move with the first day?"</legend>
+          for option in Dating.all {
+            <label>
+              <input
+                id="dating-{option.name}"
+                type="radio"
+                name="dating"
+                checked={@choice == option}
+                on.change={(@choice, @refusal) = (option, none)}
+              />
+              {label(option)}
+            </label>
+          }
+          if @refusal is some(text) { <p class="alert danger" role="alert">{text}</p> }
+        </fieldset>
+      }
       <div>
         <label>
           "Most minutes between readings"
@@ -91,4 +131,9 @@ view Editor(is_new: Bool) {
       </footer>
     </form>
   </dialog.AlertDialog>
+}
+
+table label(choice: Dating) -> Str {
+  :keep => "Keep their dates"
+  :move => "Move them with the first day"
 }

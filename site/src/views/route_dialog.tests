@@ -62,6 +62,7 @@ test "changing a route's name leaves its day and its limit alone" {
   tab.click("Route details")
   expect tab.value("First day") == "2027-03-01"
   tab.type("First day", "2027-02-03")
+  tab.click(move)
   tab.click("Save")
   tab.click("Route details")
   tab.type("Route", "East loop")
@@ -155,12 +156,9 @@ test "keeping the dates is refused if an entry would fall outside the seven days
   for (date, reason) in [
     (
       "2027-03-02",
-      "this entry of March 1, 2027 would be before the first day. 08:00: Maya collected tube 1 at Clinic, into Cooler A. Keep at 2 to 8 °C, never below 0 °C, with 0 min allowed.",
+      "this entry would be before the first day. 08:00: Maya collected tube 1 at Clinic, into Cooler A. Keep at 2 to 8 °C, never below 0 °C, with 0 min allowed.",
     ),
-    (
-      "2027-02-23",
-      "this entry of March 2, 2027 would be after the seventh day. 08:00: Cooler A read 4 °C.",
-    ),
+    ("2027-02-23", "this entry would be after the seventh day. 08:00 (day 2): Cooler A read 4 °C."),
   ] {
     change_day(tab, date, choice: keep)
     expect alerts(tab) == ["Nothing was saved, since {reason}"] and stored_record(tab) == before
