@@ -53,6 +53,17 @@ test "a reading doesn't go into a record that another tab has started, until the
   expect second.texts(css(".sentence")) == ["Box read 14 °C."]
 }
 
+test "an open entry form says to check its day only if another tab has changed the first day" {
+  first = open_with(trip)
+  button = Form.addition.fill(first)
+  other = each(OtherTab.redates, OtherTab.renames)
+  var theirs = stored_record(first)
+  other.carry_out(edit theirs)
+  first.store(:unsent, "custody-record", json.encode(theirs))
+  first.click(button)
+  expect first.has_text(css(".alert"), "Check its day first") == (other == :redates)
+}
+
 // Everything that waits for an answer before it changes the record.
 type Form = addition | correction | renaming | details | replacement
 

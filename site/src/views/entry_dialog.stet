@@ -7,7 +7,7 @@ import ../form/drafts { Draft, Problem }
 import ../form/names { names_in }
 import ../rules/entry { Entry }
 import ../rules/logbook { Gone, Refusal }
-import ../rules/records { Outdated }
+import ../rules/records { Details, Outdated }
 import ../text/clock
 import ../text/entry_lines { Kind, explain }
 import ./entry_fields { EntryFields }
@@ -57,13 +57,13 @@ view Editor(first: Draft, replacing: Entry?) {
     }
 
     desk.enter(typed, replacing, @seen) catch refused {
-      if refused is Outdated { now } { @seen = now }
       @refusal = match refused {
         Refusal(clash) => explain(clash)
         Gone(_) => "Another tab has corrected or removed this entry, so nothing was saved. Cancel, and check Entries."
-        Outdated { now } => "Another tab has changed the record, which is now {now.route}, {locale.date(now.date, :long)}. If this entry belongs there, save it again."
+        Outdated { now } => explain_change(@seen, now)
       }
 
+      if refused is Outdated { now } { @seen = now }
       return false
     }
 
@@ -111,4 +111,10 @@ view Editor(first: Draft, replacing: Entry?) {
       </footer>
     </form>
   </dialog.AlertDialog>
+}
+
+// The form's day is counted from the first day, so a new first day gives it another date.
+fn explain_change(seen: Details, now: Details) -> Text {
+  "Another tab has changed the record, which is now {now.route}, {locale.date(now.date, :long)}. If this entry belongs there, save it again."
+    + if now.date == seen.date { "" } else { " Check its day first, since the first day has changed." }
 }
