@@ -1,8 +1,8 @@
 // Everyday slips of the pen, and what the courier and the laboratory are shown of them.
 import test_tabs { BrowserTab, css, in_row, role }
-import ./browsing { downloaded_rows, open_with, outcomes }
+import ./browsing { downloaded_rows, intact_tubes, open_with, outcomes }
 import ./rules/entry { Entry, Handover, Minute, Name, Thing }
-import ./rules/paperwork { at, delivery, delivery_of, handover, pickup, reading }
+import ./rules/paperwork { at, delivery, delivery_of, handover, move_bag, pickup, reading }
 
 with test_tabs
 
@@ -88,6 +88,46 @@ test "tubes that a handover names with their cooler share one gap and one journe
   tab.click("Close")
   tab.click("Correct the entry")
   expect tab.value("Time") == "08:30" and tab.value("Tubes") == "1–2"
+}
+
+// Two clinics each have a Bag 1.
+fn two_clinics(first_delivery: Minute = at(9, 0)) -> List<Entry> {
+  [
+    pickup(at(8, 0), ["1"], bag: "Bag 1", cooler: "Cooler A"),
+    pickup(at(8, 30), ["2"], bag: "Bag 1", cooler: "Cooler B"),
+    reading(at(8, 0), "Cooler A", 4),
+    reading(at(8, 30), "Cooler A", 4),
+    reading(at(9, 0), "Cooler A", 31),
+    reading(at(8, 30), "Cooler B", 4),
+    reading(at(9, 0), "Cooler B", 4),
+    delivery(first_delivery, cooler_a),
+    delivery(at(9, 0), :cooler("Cooler B")),
+  ]
+}
+
+test "a slip that takes a bag from another cooler refers its tubes, until it names another bag" {
+  tab = open_with(two_clinics())
+  doubt = "It's unclear whether Bag 1 came out of Cooler A at 08:30."
+  expect outcomes(tab) == List.filled(2, Text("For decision 0/0/0/0 {doubt}"))
+  expect tab.texts(css(".gaps :is(.gap, .advice, small)")) == [
+    "08:30: Maya collected tube 2 at Clinic, into Bag 1 in Cooler B. Keep at 2 to 8 °C, with 0 min allowed. {doubt}",
+    "If this is another bag, give it another name on the slip. If it's the same one, add a repacking at 08:30 that moves Bag 1 into Cooler B, or correct the slip's cooler.",
+    "Affects tubes 1–2",
+  ]
+  tab.click("Correct the entry")
+  expect tab.value("Time") == "08:30" and tab.value("Tubes") == "2"
+  tab.type(role(:field, "Into bag"), "Bag 2")
+  tab.press_in("Time", "enter")
+  expect outcomes(tab) == ["For decision 30/0/0/0 30 min warm, with 0 allowed.", "Intact 0/0/0/0"]
+  expect intact_tubes(tab) == ["2"]
+}
+
+test "that slip is clear if the bag is repacked in the same minute, or had been delivered" {
+  entries = each(
+    two_clinics() + [move_bag(at(8, 30), "Bag 1", "Cooler B")],
+    two_clinics(first_delivery: at(8, 20)),
+  )
+  expect outcomes(open_with(entries)) == List.filled(2, Text("Intact 0/0/0/0"))
 }
 
 // The delivery was really on Day 2.
