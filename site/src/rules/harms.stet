@@ -16,11 +16,11 @@ import ./receipt { is_intact }
 import ./stretches { state_at }
 import ./whereabouts { of_tube, spot_at }
 
-// Whether an entry moves the thing in a way that can't be squared with its staying in the cooler.
+// Whether an entry moves the thing in a way that can't be squared with its staying in the cooler. A
+// slip never does, since it may be about another bag of the same name.
 spec fn is_taken_out(book: Logbook, thing: Thing, cooler: Name, minute: Minute) -> Bool {
   any entry in book.entries {
     entry.at == minute and moves(entry, thing) and match entry.event {
-      :pickup(slip) => slip.cooler is some(other) and other != cooler
       :repack(_) => true
       :handover(given) => not given.things.has(:cooler(cooler))
       else => false

@@ -100,8 +100,18 @@ fn unclear_between(before: Table, after: Table, now: [Entry], tube: Name) -> Lis
 
       bag = if thing is :bag(name) { some(name) } else { none }
       is_blank = entry.event is :pickup(slip) and slip.cooler is none and slip.bag == bag
-      is_doubtful =
-        names_both.has((entry, true)) or (is_blank and bag is not none and not out_of.is_empty())
+      is_switched = entry.event is :pickup(slip)
+        and bag is not none
+        and slip.bag == bag
+        and slip.cooler is some(cooler)
+        and out_of.any(it => it != Thing.cooler(cooler))
+        and not now.any(
+          other => other.event is :repack(_)
+            and effect_of(other).get(thing) == Position.inside(:cooler(cooler))
+        )
+      is_doubtful = names_both.has((entry, true))
+        or (is_blank and bag is not none and not out_of.is_empty())
+        or is_switched
       if is_doubtful and names_both.all(it => it.1) and not before.stickers.has(thing) {
         found.push(UnclearMove { entry, bag, out_of })
       }
