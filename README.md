@@ -108,11 +108,17 @@ Frozen sets Never above to 0 and clears Never below. "Save and add another" keep
 its journey. A tube makes its bag's move if it's in the bag afterward, as a slip's new tubes are. A
 move is unclear when:
 
-- a slip names a bag and no cooler, and that bag was in a cooler the minute before; or
+- a slip names a bag and no cooler, and that bag was in a cooler the minute before;
+- a slip puts a bag into one cooler, and it was in another the minute before; or
 - a handover names both a thing and a bag or cooler that held it the minute before.
 
-It's clear after all if a handover in the same minute names the thing and nothing that held it, or if
-the thing has been delivered since it was put there. A delivery may name both.
+It's clear after all if a handover in the same minute names the thing and nothing that held it, if a
+repacking in the same minute puts the bag into the slip's cooler, or if the thing has been delivered since
+it was put there. A delivery may name both.
+
+Bags with the same name are one bag. So if two clinics each have a Bag 1, give one of them another name.
+The page can't tell them apart, and notices nothing if their slips name the same cooler, or if the first
+bag is in no cooler when the second is collected.
 
 **A delivery is in doubt** if a later entry moves, by name, a bag or cooler that the tube was delivered
 in, and that refers the tube. A container that held it the minute before counts if it's delivered in
@@ -211,7 +217,7 @@ Nor can a proof tell that an entry has the wrong time or name.
   as they should, and so do the readings that counted only for those.
 - **Unclear moves.** A tube is referred for an unclear move exactly when the rule above says so, and the
   reason has what was moved and when. On its way, an intact tube leaves a cooler only if it or its bag
-  is repacked, is put in another cooler by a slip, or is handed over without that cooler, or if its bag
+  is repacked or is handed over without that cooler, or if its bag
   had been left there from an earlier delivery. A repacking into a bag counts even if it names no
   cooler, and the tube is then wherever that bag was last put.
 - **Deliveries in doubt.** A tube is referred for a delivery in doubt exactly when the rule above says

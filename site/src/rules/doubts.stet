@@ -29,16 +29,17 @@ pub spec fn is_unclear(book: Logbook, entry: Entry, thing: Thing) -> Bool {
   before = entry.at - 1
   is_ambiguous = moves(entry, thing) and match entry.event {
     :pickup(slip) =>
-      thing is :bag(_) and slip.cooler is none and place_of(book, thing, before).cooler is not none
+      thing is :bag(_) and place_of(book, thing, before).cooler is some(was) and slip.cooler != was
     :handover(given) => any other in given.things { holds(book, other, thing, before) }
     else => false
   }
 
   is_confirmed = any witness in book.entries {
-    witness.at == entry.at
-      and witness.event is :handover(given)
-      and given.things.has(thing)
-      and every other in given.things { not holds(book, other, thing, before) }
+    witness.at == entry.at and moves(witness, thing) and match witness.event {
+      :handover(given) => every other in given.things { not holds(book, other, thing, before) }
+      :repack(_) => witness.spot_for(thing) == entry.spot_for(thing)
+      else => false
+    }
   }
 
   is_ambiguous and not is_confirmed and not was_delivered(book, thing, entry.at)
@@ -79,7 +80,7 @@ pub fn unclear_move(book: Logbook, entry: Entry, tube: Name) -> UnclearMove? {
   if not could_be_unclear(entry) { return none }
   bag: Name? = if spot_at(book, :tube(tube), entry.at) is some(:in_bag(name)) { name } else { none }
   thing = if bag is some(name) { Thing.bag(name) } else { Thing.tube(tube) }
-  if entry.spot_for(thing) is none { return none }
+  spot = try entry.spot_for(thing)
 
   out_of = of_thing(book, thing, entry.at - 1).containers()
   prove every container: Thing {
@@ -88,14 +89,17 @@ pub fn unclear_move(book: Logbook, entry: Entry, tube: Name) -> UnclearMove? {
 
   prove if book.entries.has(entry) { spot_at(book, thing, entry.at) == entry.spot_for(thing) }
   prove if book.entries.has(entry) { entry.event is :handover(_) or thing is :bag(_) }
-  if out_of.is_empty() { return none }
-  if book.entries.any(other => other.at == entry.at and names_alone(other, thing, out_of)) {
+  if out_of.is_empty() or (spot is :in_cooler(cooler) and out_of.has(:cooler(cooler))) {
+    return none
+  }
+
+  if book.entries.any(other => other.at == entry.at and confirms(other, thing, out_of)) {
     return none
   }
 
   if was_left_from_a_delivery(book, thing, entry.at) { return none }
   prove holds(book, out_of[0], thing, entry.at - 1)
-  prove if book.entries.has(entry) { not names_alone(entry, thing, out_of) }
+  prove if book.entries.has(entry) { not confirms(entry, thing, out_of) }
   prove if book.entries.has(entry) { is_unclear(book, entry, thing) }
   UnclearMove { entry, bag, out_of }
 }
@@ -103,16 +107,19 @@ pub fn unclear_move(book: Logbook, entry: Entry, tube: Name) -> UnclearMove? {
 // Most entries are ruled out here, with no search of the logbook.
 fn could_be_unclear(entry: Entry) -> Bool {
   match entry.event {
-    :pickup(slip) => slip.bag is not none and slip.cooler is none
+    :pickup(slip) => slip.bag is not none
     :handover(given) => given.things.any(thing => thing is not :cooler(_))
     else => false
   }
 }
 
-fn names_alone(entry: Entry, thing: Thing, containers: [Thing]) -> Bool {
-  entry.event is :handover(given)
-    and given.things.has(thing)
-    and not containers.any(container => given.things.has(container))
+// Whether the entry leaves no doubt that the thing came out of those containers.
+fn confirms(entry: Entry, thing: Thing, containers: [Thing]) -> Bool {
+  entry.spot_for(thing) is not none and match entry.event {
+    :handover(given) => not containers.any(container => given.things.has(container))
+    :repack(_) => true
+    else => false
+  }
 }
 
 fn was_left_from_a_delivery(book: Logbook, thing: Thing, minute: Int) -> Bool {

@@ -48,6 +48,22 @@ test "a delivery clears the move of a bag that it held, until the bag is put bac
   expect unclear_minutes([delivery(40, cooler_c), blank], tube: "2") == [40]
 }
 
+test "a slip's move of a bag between coolers is clear only after a delivery, or with a repacking" {
+  switch = pickup(40, ["2"], bag: "B", cooler: "D")
+  expect unclear_minutes([switch], tube: each("1", "2")) == [40]
+  expect unclear_minutes([pickup(40, ["2"], bag: "B", cooler: "C")]).is_empty()
+  expect unclear_minutes([switch, handover_of(39, [bag_b])]).is_empty()
+  expect unclear_minutes([switch, move_bag(each(39, 40), "B", "D")]).is_empty()
+  expect unclear_minutes([switch, move_tube(40, "3", bag: "B", cooler: "D")]).is_empty()
+  expect unclear_minutes([switch, each(move_bag(41, "B", "D"), move_tube(40, "3", bag: "B"))])
+    == [40]
+  expect unclear_minutes([switch, pickup(40, ["3"], bag: "B", cooler: "D")]) == [40, 40]
+  expect unclear_minutes([switch, delivery(39, cooler_c)], tube: "2").is_empty()
+  expect unclear_minutes([switch, delivery(40, cooler_c)], tube: "2") == [40]
+  expect unclear_minutes([switch, delivery(20, cooler_c), move_bag(21, "B", "C")], tube: "2")
+    == [40]
+}
+
 test "a move after a tube's delivery isn't part of its journey" {
   reuse = [delivery(20, bag_b), move_bag(30, "B", "C"), pickup(40, ["2"], bag: "B")]
   expect unclear_minutes(reuse).is_empty() and unclear_minutes(reuse, tube: "2") == [40]

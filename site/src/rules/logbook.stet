@@ -259,9 +259,8 @@ pub spec fn is_shifted(before: Logbook, after: Logbook, minutes: Int) -> Bool {
 
 // Puts every entry that many minutes later, or none if one of them wouldn't fit.
 pub fn Logbook.shift(edit self, minutes: Int) {
-  claim succeeds == every entry in old @entries {
-    0 <= entry.at + minutes < max_days * minutes_a_day
-  }
+  claim succeeds
+    == every entry in old @entries { 0 <= entry.at + minutes < max_days * minutes_a_day }
 
   claim if fails { identical(self, old self) } else { is_shifted(old self, self, minutes) }
   claim if fails OutOfWeek { entry } {

@@ -116,5 +116,9 @@ view Editor(first: Draft, replacing: Entry?) {
 // The form's day is counted from the first day, so a new first day gives it another date.
 fn explain_change(seen: Details, now: Details) -> Text {
   "Another tab has changed the record, which is now {now.route}, {locale.date(now.date, :long)}. If this entry belongs there, save it again."
-    + if now.date == seen.date { "" } else { " Check its day first, since the first day has changed." }
+    + if now.date == seen.date {
+      ""
+    } else {
+      " Check its day first, since the first day has changed."
+    }
 }

@@ -72,13 +72,13 @@ fn advice(finding: Finding) -> Text? {
   }
 }
 
-// A handover in the slip's minute is refused unless it has the slip's courier and place.
 fn how_to_clear(move: UnclearMove, moved: Str) -> Text {
   time = clock.time(move.entry.at)
-  if move.entry.event is :pickup(slip) {
-    "If {moved} stayed in, name the cooler on the slip. If not, add a handover at {time} in which {slip.courier} signs for {moved} alone at {slip.place}."
-  } else {
-    "Take {moved} off this handover. Then, only if {moved} did come out, add a handover at {time} of {moved} alone."
+  match move.entry.event {
+    :pickup(slip) if slip.cooler is some(cooler) => "If this is another bag, give it another name on the slip. If it's the same one, add a repacking at {time} that moves {moved} into {cooler}, or correct the slip's cooler."
+    // A handover in the slip's minute is refused unless it has the slip's courier and place.
+    :pickup(slip) => "If {moved} stayed in, name the cooler on the slip. If not, add a handover at {time} in which {slip.courier} signs for {moved} alone at {slip.place}."
+    else => "Take {moved} off this handover. Then, only if {moved} did come out, add a handover at {time} of {moved} alone."
   }
 }
 
