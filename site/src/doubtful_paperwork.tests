@@ -2,12 +2,15 @@
 import test_tabs { BrowserTab, css, in_row, role }
 import ./browsing { downloaded_rows, intact_tubes, open_with, outcomes }
 import ./rules/entry { Entry, Handover, Minute, Name, Thing }
-import ./rules/paperwork { at, delivery, delivery_of, handover, move_bag, pickup, reading }
+import ./rules/paperwork {
+  at, delivery, delivery_of, handover, move_bag, move_tube, pickup, reading,
+}
 
 with test_tabs
 
 const bag_1 = Thing.bag("Bag 1")
 const cooler_a = Thing.cooler("Cooler A")
+const intact = "Intact 0/0/0/0"
 
 fn slip(time: Minute, tubes: List<Name>, bag: Name, cooler: Name? = none) -> Entry {
   pickup(time, tubes, bag: bag, cooler: cooler, allowance: 60)
@@ -128,6 +131,46 @@ test "that slip is clear if the bag is repacked in the same minute, or had been 
     two_clinics(first_delivery: at(8, 20)),
   )
   expect outcomes(open_with(entries)) == List.filled(2, Text("Intact 0/0/0/0"))
+}
+
+// Bag 1 is delivered in the morning, and filled again in the afternoon.
+fn reused_bag() -> List<Entry> {
+  readings = [at(8, 0), at(9, 0), at(13, 0), at(14, 0)].map(time => reading(time, "Cooler A", 4))
+  readings + [
+    pickup(at(8, 0), ["1"], bag: "Bag 1", cooler: "Cooler A"),
+    delivery(at(9, 0), cooler_a),
+    pickup(at(13, 0), ["2"], cooler: "Cooler A"),
+    pickup(at(13, 0), ["3"], cooler: "Cooler B"),
+    move_tube(at(13, 10), "3", bag: "Bag 1"),
+    reading(at(13, 0), "Cooler B", 4),
+    reading(at(13, 10), "Cooler B", 4),
+    reading(at(14, 0), "Cooler B", 30),
+    delivery_of(at(14, 0), [cooler_a, :cooler("Cooler B")]),
+  ]
+}
+
+test "a tube that's repacked into a delivered bag is referred, until the cooler is named" {
+  tab = open_with(reused_bag())
+  doubt = "It's unclear whether Bag 1 was still in Cooler A at 13:10, having been delivered in it."
+  expect outcomes(tab) == ["For decision 0/0/0/0 {doubt}", intact, intact]
+  expect intact_tubes(tab) == ["1", "2"]
+  expect tab.texts(css(".gaps :is(.gap, .advice, small)")) == [
+    "13:10: Moved tube 3 into Bag 1. {doubt}",
+    "Name the cooler that Bag 1 was in on this repacking. If it was in none, add a handover at 13:10 of Bag 1 alone.",
+    "Affects tube 3",
+  ]
+  tab.click("Correct the entry")
+  expect tab.value("Time") == "13:10" and tab.value("Tubes") == "3"
+  (cooler, outcome): (Text, Text) =
+    each(("Cooler B", "For decision 50/0/0/0 50 min warm, with 0 allowed."), ("Cooler A", intact))
+  tab.type(role(:field, "Into cooler"), cooler)
+  tab.press_in("Time", "enter")
+  expect outcomes(tab) == [outcome, intact, intact] and not tab.is_visible("Correct the entry")
+}
+
+test "that repacking is clear if another entry moves the bag in the same minute" {
+  moved = move_bag(at(13, 10), "Bag 1", "Cooler A")
+  expect outcomes(open_with(reused_bag() + [moved])) == [intact, intact, intact]
 }
 
 // The delivery was really on Day 2.
