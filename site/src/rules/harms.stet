@@ -4,7 +4,7 @@ import ./climate { evidence_at, surround }
 import ./doubts {
   arrives, holds, is_reused, is_unclear, moves_unclearly, travels_on, was_delivered,
 }
-import ./entry { Degrees, Entry, Minute, Name, Thing }
+import ./entry { Degrees, Entry, Minute, Name, Spot, Thing }
 import ./extremes { Measurement }
 import ./journey {
   arrival_at, counts_for, end_of, journey_of, makes_unclear_move, minutes_of, requirement_of,
@@ -91,6 +91,25 @@ proof fn a_tube_on_its_way_is_undelivered(book: Logbook, tube: Name, minute: Min
   require requirement_of(book, tube) is not none
     and start_of(book, tube) < minute < end_of(book, tube)
   claim not was_delivered(book, :tube(tube), minute)
+}
+
+// An intact tube gets a cooler's readings only if an entry put it or its bag in that cooler, and the
+// laboratory hasn't received the cooler since, when it may have been emptied.
+pub proof fn no_intact_tube_has_a_stale_cooler(book: Logbook, tube: Name, minute: Minute, cooler: Name) {
+  spec place = of_tube(book, tube, minute)
+  spec packed = if place.bag is some(bag) { Thing.bag(bag) } else { Thing.tube(tube) }
+
+  require start_of(book, tube) <= minute < end_of(book, tube) and place.cooler == cooler
+
+  claim if is_intact(journey_of(book, tube)) {
+    any packing in book.entries {
+      packing.at <= minute
+        and packing.spot_for(packed) == Spot.in_cooler(cooler)
+        and every entry in book.entries {
+          not (packing.at <= entry.at <= minute and entry.event is :delivery(_) and moves(entry, :cooler(cooler)))
+        }
+    }
+  }
 }
 
 // No later entry shows an intact tube anywhere but where it was delivered, or in other hands,

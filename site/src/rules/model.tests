@@ -115,6 +115,15 @@ fn unclear_between(before: Table, after: Table, now: [Entry], tube: Name) -> Lis
       if is_doubtful and names_both.all(it => it.1) and not before.stickers.has(thing) {
         found.push(UnclearMove { entry, bag, out_of })
       }
+
+      is_filled = entry.event is :repack(repack)
+        and repack.tubes.has(tube)
+        and bag is not none
+        and repack.bag == bag
+      is_moved = now.any(other => effect_of(other).has(thing))
+      if is_filled and before.stickers.has(thing) and not out_of.is_empty() and not is_moved {
+        found.push(UnclearMove { entry, bag, out_of })
+      }
     }
   }
 

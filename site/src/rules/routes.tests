@@ -2,7 +2,7 @@
 import ./entry { Degrees, Delivery, Entry, Event, Handover, Name, Pickup, Reading, Repack }
 import ./entry { Requirement, Thing }
 import ./logbook { Logbook }
-import ./paperwork { delivery, pickup, reading }
+import ./paperwork { delivery, move_bag, move_tube, pickup, reading }
 
 pub type Label = a | b
 pub type Tick = Int where 0 <= it <= 12
@@ -47,7 +47,14 @@ pub type Step =
   | deliver(Items, receiver: Label)
   | measure(cooler: Label, Heat)
 
-pub data Route { steps: List<(Tick, Step)>, max_gap: Gap }
+// Steps seldom fill a bag that has been delivered, so some routes have these entries too.
+pub data Reuse { delivered: Tick, filled: Tick }
+
+fn Reuse.entries(self) -> List<Entry> {
+  [move_bag(0, "b", "b"), delivery(@delivered, :cooler("b")), move_tube(@filled, "b", bag: "b")]
+}
+
+pub data Route { steps: List<(Tick, Step)>, max_gap: Gap, reuse: Reuse? }
 
 // Most random routes would have no pickup and no evidence, so these are added to each one.
 const usual_entries: List<Entry> = [
@@ -63,7 +70,7 @@ const usual_entries: List<Entry> = [
 
 // These may contradict each other.
 pub fn Route.entries(self) -> List<Entry> {
-  @steps.map(((at, step)) => Entry { at, event: event_for(step) }) + usual_entries
+  @steps.map(((at, step)) => Entry { at, event: event_for(step) }) + usual_entries + (@reuse.map(it => it.entries()) else [])
 }
 
 // Leaves out the entries that are refused.
