@@ -116,6 +116,10 @@ It's clear after all if a handover in the same minute names the thing and nothin
 repacking in the same minute puts the bag into the slip's cooler, or if the thing has been delivered since
 it was put there. A delivery may name both.
 
+A tube also makes an unclear move when a repacking puts it into a bag that's still in the cooler in which
+it was delivered earlier. That's clear if an entry has moved the bag by name since, even in that minute,
+so naming the cooler on the repacking settles it.
+
 Bags with the same name are one bag. So if two clinics each have a Bag 1, give one of them another name.
 The page can't tell them apart, and notices nothing if their slips name the same cooler, or if the first
 bag is in no cooler when the second is collected.
@@ -217,8 +221,8 @@ Nor can a proof tell that an entry has the wrong time or name.
   as they should, and so do the readings that counted only for those.
 - **Unclear moves.** A tube is referred for an unclear move exactly when the rule above says so, and the
   reason has what was moved and when. On its way, an intact tube leaves a cooler only if it or its bag
-  is repacked or is handed over without that cooler, or if its bag
-  had been left there from an earlier delivery. A repacking into a bag counts even if it names no
+  is repacked, or is handed over without that cooler. It's in a cooler only if an entry put it or its bag
+  there, and that cooler hasn't been delivered since. A repacking into a bag counts even if it names no
   cooler, and the tube is then wherever that bag was last put.
 - **Deliveries in doubt.** A tube is referred for a delivery in doubt exactly when the rule above says
   so, and the reason has what was moved and when. No later entry moves an intact tube from where it was

@@ -4,7 +4,8 @@ import ./logbook { Logbook }
 import ./moves { moves, outermost, place_of }
 import ./whereabouts { of_thing, of_tube, spot_at }
 
-// The entry took `bag`, or else the tube itself, out of those containers.
+// The entry took `bag`, or else the tube itself, out of those containers. If it's a repacking, it
+// put the tube into `bag`, which may have come out of them since it was delivered.
 pub data UnclearMove { entry: Entry, bag: Name?, out_of: List<Thing> }
 
 // A bag or cooler that a tube was delivered in, and when it was first moved after that.
@@ -57,11 +58,21 @@ pub spec fn was_delivered(book: Logbook, thing: Thing, minute: Int) -> Bool {
   }
 }
 
+// Whether the thing is still in the cooler that it was delivered in, for all that the entries say.
+pub spec fn is_stale(book: Logbook, thing: Thing, minute: Int) -> Bool {
+  place_of(book, thing, minute).cooler is not none
+    and was_delivered(book, thing, minute)
+    and every entry in book.entries { entry.at != minute or not moves(entry, thing) }
+}
+
 // A tube makes a bag's move if it's in the bag afterward, as a slip's new tubes are.
 pub spec fn moves_unclearly(book: Logbook, entry: Entry, tube: Name) -> Bool {
   is_unclear(book, entry, :tube(tube))
     or (place_of(book, :tube(tube), entry.at).bag is some(bag)
       and is_unclear(book, entry, :bag(bag)))
+    or (entry.event is :repack(_)
+      and entry.spot_for(:tube(tube)) is some(:in_bag(filled))
+      and is_stale(book, :bag(filled), entry.at))
 }
 
 pub fn unclear_move(book: Logbook, entry: Entry, tube: Name) -> UnclearMove? {
@@ -77,40 +88,58 @@ pub fn unclear_move(book: Logbook, entry: Entry, tube: Name) -> UnclearMove? {
     }
   }
 
-  if not could_be_unclear(entry) { return none }
+  if not could_be_unclear(entry, tube) { return none }
   bag: Name? = if spot_at(book, :tube(tube), entry.at) is some(:in_bag(name)) { name } else { none }
   thing = if bag is some(name) { Thing.bag(name) } else { Thing.tube(tube) }
-  spot = try entry.spot_for(thing)
+  is_doubtful = if entry.event is :repack(_) {
+    is_still_as_delivered(book, thing, entry.at)
+  } else {
+    comes_out_unclearly(book, entry, thing)
+  }
 
+  if not is_doubtful { return none }
   out_of = of_thing(book, thing, entry.at - 1).containers()
   prove every container: Thing {
     out_of.has(container) == holds(book, container, thing, entry.at - 1)
   }
 
-  prove if book.entries.has(entry) { spot_at(book, thing, entry.at) == entry.spot_for(thing) }
-  prove if book.entries.has(entry) { entry.event is :handover(_) or thing is :bag(_) }
-  if out_of.is_empty() or (spot is :in_cooler(cooler) and out_of.has(:cooler(cooler))) {
-    return none
-  }
-
-  if book.entries.any(other => other.at == entry.at and confirms(other, thing, out_of)) {
-    return none
-  }
-
-  if was_left_from_a_delivery(book, thing, entry.at) { return none }
-  prove holds(book, out_of[0], thing, entry.at - 1)
-  prove if book.entries.has(entry) { not confirms(entry, thing, out_of) }
-  prove if book.entries.has(entry) { is_unclear(book, entry, thing) }
   UnclearMove { entry, bag, out_of }
 }
 
 // Most entries are ruled out here, with no search of the logbook.
-fn could_be_unclear(entry: Entry) -> Bool {
+fn could_be_unclear(entry: Entry, tube: Name) -> Bool {
   match entry.event {
     :pickup(slip) => slip.bag is not none
+    :repack(repack) => repack.bag is not none and repack.cooler is none and repack.tubes.has(tube)
     :handover(given) => given.things.any(thing => thing is not :cooler(_))
     else => false
   }
+}
+
+fn comes_out_unclearly(book: Logbook, entry: Entry, thing: Thing) -> Bool {
+  claim if book.entries.has(entry)
+      and entry.event is :pickup(_) | :handover(_)
+      and (entry.event is :handover(_) or thing is :bag(_)) {
+    result == is_unclear(book, entry, thing)
+  }
+
+  spot = entry.spot_for(thing) else return false
+  out_of = of_thing(book, thing, entry.at - 1).containers()
+  prove every container: Thing {
+    out_of.has(container) == holds(book, container, thing, entry.at - 1)
+  }
+
+  if out_of.is_empty() or (spot is :in_cooler(cooler) and out_of.has(:cooler(cooler))) {
+    return false
+  }
+
+  if book.entries.any(other => other.at == entry.at and confirms(other, thing, out_of)) {
+    return false
+  }
+
+  prove holds(book, out_of[0], thing, entry.at - 1)
+  prove if book.entries.has(entry) { not confirms(entry, thing, out_of) }
+  not was_left_from_a_delivery(book, thing, entry.at)
 }
 
 // Whether the entry leaves no doubt that the thing came out of those containers.
@@ -120,6 +149,14 @@ fn confirms(entry: Entry, thing: Thing, containers: [Thing]) -> Bool {
     :repack(_) => true
     else => false
   }
+}
+
+fn is_still_as_delivered(book: Logbook, thing: Thing, minute: Int) -> Bool {
+  claim result == is_stale(book, thing, minute)
+
+  of_thing(book, thing, minute).cooler is not none
+    and not book.entries.any(entry => entry.at == minute and entry.spot_for(thing) is not none)
+    and was_left_from_a_delivery(book, thing, minute)
 }
 
 fn was_left_from_a_delivery(book: Logbook, thing: Thing, minute: Int) -> Bool {

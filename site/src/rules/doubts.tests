@@ -64,6 +64,27 @@ test "a slip's move of a bag between coolers is clear only after a delivery, or 
     == [40]
 }
 
+test "filling a bag that's still where it was delivered is unclear, until an entry moves the bag" {
+  refill: List<Entry> = [pickup(30, ["2"]), move_tube(40, "2", bag: "B")]
+  (others, expected): (List<Entry>, List<Int>) = each(
+    ([], []),
+    ([delivery(39, cooler_c)], [40]),
+    ([delivery(40, cooler_c)], []),
+    ([delivery(20, cooler_c), delivery(40, cooler_c)], [40]),
+    ([delivery(20, :cooler("D"))], []),
+    ([delivery_of(20, [cooler_c, bag_b])], []),
+    ([delivery(20, cooler_c), handover_of(25, [cooler_c])], [40]),
+    ([delivery(20, cooler_c), move_bag(20, "B", "C")], [40]),
+    ([delivery(20, cooler_c), move_bag(21, "B", "C")], []),
+    ([delivery(20, cooler_c), move_bag(41, "B", "C")], [40]),
+    ([delivery(20, cooler_c), handover_of(40, [bag_b])], []),
+    ([delivery(20, cooler_c), pickup(40, ["3"], bag: "B", cooler: "C")], []),
+    ([delivery(20, cooler_c), move_tube(35, "3", bag: "B")], [40]),
+  )
+  expect unclear_minutes(refill + others, tube: "2") == expected
+  expect unclear_minutes(refill + others).is_empty()
+}
+
 test "a move after a tube's delivery isn't part of its journey" {
   reuse = [delivery(20, bag_b), move_bag(30, "B", "C"), pickup(40, ["2"], bag: "B")]
   expect unclear_minutes(reuse).is_empty() and unclear_minutes(reuse, tube: "2") == [40]

@@ -93,9 +93,14 @@ proof fn a_tube_on_its_way_is_undelivered(book: Logbook, tube: Name, minute: Min
   claim not was_delivered(book, :tube(tube), minute)
 }
 
-// An intact tube gets a cooler's readings only if an entry put it or its bag in that cooler, and the
-// laboratory hasn't received the cooler since, when it may have been emptied.
-pub proof fn no_intact_tube_has_a_stale_cooler(book: Logbook, tube: Name, minute: Minute, cooler: Name) {
+// An intact tube gets a cooler's readings only if an entry put it or its bag in that cooler, and
+// the laboratory hasn't received the cooler since, when it may have been emptied.
+pub proof fn no_intact_tube_has_a_stale_cooler(
+  book: Logbook,
+  tube: Name,
+  minute: Minute,
+  cooler: Name,
+) {
   spec place = of_tube(book, tube, minute)
   spec packed = if place.bag is some(bag) { Thing.bag(bag) } else { Thing.tube(tube) }
 
@@ -106,7 +111,9 @@ pub proof fn no_intact_tube_has_a_stale_cooler(book: Logbook, tube: Name, minute
       packing.at <= minute
         and packing.spot_for(packed) == Spot.in_cooler(cooler)
         and every entry in book.entries {
-          not (packing.at <= entry.at <= minute and entry.event is :delivery(_) and moves(entry, :cooler(cooler)))
+          not (packing.at <= entry.at <= minute
+            and entry.event is :delivery(_)
+            and moves(entry, :cooler(cooler)))
         }
     }
   }

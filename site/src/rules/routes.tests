@@ -70,7 +70,9 @@ const usual_entries: List<Entry> = [
 
 // These may contradict each other.
 pub fn Route.entries(self) -> List<Entry> {
-  @steps.map(((at, step)) => Entry { at, event: event_for(step) }) + usual_entries + (@reuse.map(it => it.entries()) else [])
+  @steps.map(((at, step)) => Entry { at, event: event_for(step) })
+    + usual_entries
+    + (@reuse.map(it => it.entries()) else [])
 }
 
 // Leaves out the entries that are refused.

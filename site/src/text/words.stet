@@ -117,7 +117,12 @@ fn unclear_moves(trip: Journey, numbers: [Name]) -> Text {
 pub fn unclear_move(move: UnclearMove, numbers: [Name]) -> Text {
   moved = move.bag else tubes(numbers)
   holders = move.out_of.map(thing).join(" in ")
-  "It's unclear whether {moved} came out of {holders} at {clock.time(move.entry.at)}."
+  time = clock.time(move.entry.at)
+  if move.entry.event is :repack(_) {
+    "It's unclear whether {moved} was still in {holders} at {time}, having been delivered in it."
+  } else {
+    "It's unclear whether {moved} came out of {holders} at {time}."
+  }
 }
 
 pub fn late_move(move: LateMove) -> Text {
