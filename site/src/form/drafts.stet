@@ -5,7 +5,7 @@ import ../text/clock
 import ../text/entry_lines { Kind, kind_of, tubes_among }
 import ../text/tube_numbers
 import ../text/words
-import ./names { Names, container, containers, spelled }
+import ./names { Names, can_be_listed, container, containers, spelled }
 
 // `bags` and `coolers` are what's moved, and `bag` and `cooler` are what it goes into.
 pub data Draft {
@@ -48,6 +48,10 @@ fn problem(field: Field, message: Text) -> Problem { Problem { field, message } 
 
 // Fails with the first problem, in the order of the form's fields.
 pub fn Draft.to_entry(self, known: Names) -> Entry {
+  claim if succeeds {
+    every thing in result.things() { can_be_listed(thing, known) }
+  }
+
   of_day =
     clock.parse(@time) else fail problem(:time, "Enter a time on the 24-hour clock, such as 14:05.")
   at = Minute.of(@day * minutes_a_day + of_day) else panic("the form only offers the route's days")

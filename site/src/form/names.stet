@@ -1,6 +1,6 @@
 // The names that a logbook already has, which are offered as people type.
 import unicode
-import ../rules/entry { Entry, Name }
+import ../rules/entry { Entry, Name, Thing }
 
 pub data Names {
   bags: List<Name> = [],
@@ -37,6 +37,16 @@ pub fn names_in(entries: [Entry]) -> Names {
 }
 
 fn in_order(names: Set<Name>) -> List<Name> { names.map(name => name).sorted() }
+
+// Whether a later entry can name the thing in Bags or Coolers, which split what's typed at commas
+// and semicolons. A name that the record has can be picked there instead.
+pub spec fn can_be_listed(thing: Thing, known: Names) -> Bool {
+  match thing {
+    :tube(_) => true
+    :bag(name) => known.bags.has(name) or not (name.has(',') or name.has(';'))
+    :cooler(name) => known.coolers.has(name) or not (name.has(',') or name.has(';'))
+  }
+}
 
 // Returns the name as the logbook already spells it, so that "cooler a" isn't a second cooler.
 pub fn spelled(typed: Str, known: [Name]) -> Name? {

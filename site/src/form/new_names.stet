@@ -2,7 +2,7 @@
 import unicode
 import ../rules/entry { Name, Thing }
 import ../rules/renaming { Container, Renaming }
-import ./names { Names, spelled }
+import ./names { Names, can_be_listed, spelled }
 
 // Returns the bags, and then the coolers.
 pub fn containers_among(known: Names) -> List<Container> {
@@ -12,6 +12,10 @@ pub fn containers_among(known: Names) -> List<Container> {
 
 // Returns none if the name is blank.
 pub fn renaming_of(container: Container, typed: Str, known: Names) -> Renaming? {
+  claim if result is some(renaming) {
+    renaming.outcome() == container or can_be_listed(renaming.outcome(), known)
+  }
+
   (was, kind, same_kind): (Name, Str, [Name]) = match container {
     :bag(name) => (name, "Bag", known.bags)
     :cooler(name) => (name, "Cooler", known.coolers)
