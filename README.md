@@ -22,7 +22,10 @@ Rename a bag or cooler**, or press Rename at the gap that asks whether its name 
 of a place or a person can be corrected only while just one entry has that name.
 
 In Bags and Coolers, Enter adds only the name that you typed, or the one that you moved to with the
-arrow keys. With nothing typed, or a name that's listed already, it adds nothing.
+arrow keys. With nothing typed, or a name that's listed already, it adds nothing. Commas and semicolons
+separate names there, so a bag's or a cooler's new name can't have one, and is refused at its field. An
+older record may have such a name. It can still be used and renamed, but in Bags and Coolers it must be
+picked from the list, since typing it gives two names.
 
 - **Journeys** has a timeline, where tubes that traveled together share a row, and a referred row says
   why in a few words. Press a tube's number for its steps, where a reading that passed a limit has a
@@ -149,7 +152,8 @@ changed, and one Undo takes them all back. The receipt is then what it would be 
 typed all along.
 
 - The name is read as in the entry forms, so `7` is Bag 7 and a blank is refused. But a change of
-  capitals alone works, and exactly the same name changes nothing.
+  capitals alone works, and exactly the same name changes nothing. A name with a comma or a semicolon is
+  refused, even for a change of capitals, unless the record has it already.
 - A name that's not in use changes no tube's minutes, coldest and warmest temperatures, or verdict. It
   can change which of two equal readings in one minute is named, since that goes by the coolers' names.
 - If another container of that kind has the name, in any capitals, the two become one, spelled as that

@@ -5,7 +5,7 @@ import ../text/clock
 import ../text/entry_lines { Kind, kind_of, tubes_among }
 import ../text/tube_numbers
 import ../text/words
-import ./names { Names, can_be_listed, container, containers, spelled }
+import ./names { Names, can_be_listed, containers, is_refused, separator_refusal, spelled }
 
 // `bags` and `coolers` are what's moved, and `bag` and `cooler` are what it goes into.
 pub data Draft {
@@ -31,6 +31,8 @@ pub data Draft {
 pub type Field =
   | time
   | tubes
+  | bags
+  | coolers
   | bag
   | cooler
   | place
@@ -72,16 +74,16 @@ fn Draft.pickup(self, known: Names) -> Pickup {
   Pickup {
     tubes,
     requirement: @requirement(),
-    bag: container(@bag, "Bag", known.bags),
-    cooler: container(@cooler, "Cooler", known.coolers),
+    bag: @bag_name(known),
+    cooler: @cooler_name(known),
     place: @place_name(known),
     courier: @signature(known),
   }
 }
 
 fn Draft.repack(self, known: Names) -> Repack {
-  (tubes, bags) = (@tube_list(), containers(@bags, "Bag", known.bags))
-  (bag, cooler) = (container(@bag, "Bag", known.bags), container(@cooler, "Cooler", known.coolers))
+  (tubes, bags) = (@tube_list(), @bag_list(known))
+  (bag, cooler) = (@bag_name(known), @cooler_name(known))
   if tubes.is_empty() and bags.is_empty() {
     fail problem(:tubes, "Enter the tubes or bags that were moved.")
   }
@@ -107,8 +109,7 @@ fn Draft.delivery(self, known: Names) -> Delivery {
 }
 
 fn Draft.reading(self, known: Names) -> Reading {
-  cooler = container(@cooler, "Cooler", known.coolers)
-    else fail problem(:cooler, "Say which cooler was read.")
+  cooler = @cooler_name(known) else fail problem(:cooler, "Say which cooler was read.")
   Reading { cooler, degrees: degrees_from(@degrees, :degrees) }
 }
 
@@ -116,9 +117,31 @@ fn Draft.tube_list(self) -> List<Name> {
   tube_numbers.parse(@tubes) catch mistake { fail problem(:tubes, mistake.explain()) }
 }
 
+fn Draft.bag_name(self, known: Names) -> Name? {
+  containers_from([@bag], "Bag", known.bags, :bag).first()
+}
+
+fn Draft.cooler_name(self, known: Names) -> Name? {
+  containers_from([@cooler], "Cooler", known.coolers, :cooler).first()
+}
+
+fn Draft.bag_list(self, known: Names) -> List<Name> {
+  containers_from(@bags, "Bag", known.bags, :bags)
+}
+
+fn Draft.cooler_list(self, known: Names) -> List<Name> {
+  containers_from(@coolers, "Cooler", known.coolers, :coolers)
+}
+
+fn containers_from(typed: [Text], kind: Str, known: [Name], field: Field) -> List<Name> {
+  found = containers(typed, kind, known)
+  if found.any(name => is_refused(name, known)) { fail problem(field, separator_refusal) }
+  found
+}
+
 fn Draft.things(self, known: Names) -> List<Thing> {
-  things = containers(@coolers, "Cooler", known.coolers).map(name => Thing.cooler(name))
-    + containers(@bags, "Bag", known.bags).map(name => Thing.bag(name))
+  things = @cooler_list(known).map(name => Thing.cooler(name))
+    + @bag_list(known).map(name => Thing.bag(name))
     + @tube_list().map(name => Thing.tube(name))
   if things.is_empty() {
     fail problem(:tubes, "Name at least one cooler, bag or tube.")

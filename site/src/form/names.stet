@@ -36,6 +36,17 @@ pub fn names_in(entries: [Entry]) -> Names {
   }
 }
 
+// The entry that's being corrected is left out, so that its spelling can be corrected too. But its
+// names with a separator stay, or they'd be refused as new.
+pub fn names_beside(entries: [Entry], corrected: Entry?) -> Names {
+  (all, others) = (names_in(entries), names_in(entries.filter(entry => corrected != entry)))
+  Names {
+    ..others,
+    bags: all.bags.filter(name => has_separator(name) or others.bags.has(name)),
+    coolers: all.coolers.filter(name => has_separator(name) or others.coolers.has(name)),
+  }
+}
+
 fn in_order(names: Set<Name>) -> List<Name> { names.map(name => name).sorted() }
 
 // Whether a later entry can name the thing in Bags or Coolers, which split what's typed at commas
@@ -47,6 +58,13 @@ pub spec fn can_be_listed(thing: Thing, known: Names) -> Bool {
     :cooler(name) => known.coolers.has(name) or not (name.has(',') or name.has(';'))
   }
 }
+
+pub const separator_refusal =
+  "A name can't have a comma or a semicolon, since those separate names."
+
+pub fn has_separator(name: Str) -> Bool { name.has(',') or name.has(';') }
+
+pub fn is_refused(name: Name, known: [Name]) -> Bool { has_separator(name) and not known.has(name) }
 
 // Returns the name as the logbook already spells it, so that "cooler a" isn't a second cooler.
 pub fn spelled(typed: Str, known: [Name]) -> Name? {

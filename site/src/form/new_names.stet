@@ -2,7 +2,7 @@
 import unicode
 import ../rules/entry { Name, Thing }
 import ../rules/renaming { Container, Renaming }
-import ./names { Names, can_be_listed, spelled }
+import ./names { Names, can_be_listed, is_refused, spelled }
 
 // Returns the bags, and then the coolers.
 pub fn containers_among(known: Names) -> List<Container> {
@@ -10,7 +10,7 @@ pub fn containers_among(known: Names) -> List<Container> {
     + known.coolers.map(name => Container(:cooler(name)))
 }
 
-// Returns none if the name is blank.
+// Returns none if the name is blank, or is a new one with a comma or a semicolon.
 pub fn renaming_of(container: Container, typed: Str, known: Names) -> Renaming? {
   claim if result is some(renaming) {
     renaming.outcome() == container or can_be_listed(renaming.outcome(), known)
@@ -29,8 +29,8 @@ pub fn renaming_of(container: Container, typed: Str, known: Names) -> Renaming? 
   // never short for another, as "7" otherwise is for "Bag 7".
   others = same_kind.filter(name => name != was)
   is_own = unicode.name_key(tidy) == unicode.name_key(was)
-  name = if is_own { spelled(tidy, others) } else { names.container(tidy, kind, others) }
-  Renaming { container, name: try name }
+  name = try if is_own { spelled(tidy, others) } else { names.container(tidy, kind, others) }
+  if is_refused(name, same_kind) { none } else { Renaming { container, name } }
 }
 
 // Whether the renaming makes two containers one.

@@ -4,7 +4,7 @@ import widgets/dialog
 import widgets/toasts
 import ../desk
 import ../form/drafts { Draft, Problem }
-import ../form/names { names_in }
+import ../form/names { names_beside }
 import ../rules/entry { Entry }
 import ../rules/logbook { Gone, Refusal }
 import ../rules/records { Details, Outdated }
@@ -45,8 +45,7 @@ view Editor(first: Draft, replacing: Entry?) {
   var problem: Problem? = none
   var refusal: Text? = none
 
-  // The entry that's being corrected is left out, so that its spelling can be corrected too.
-  live known = names_in(desk.book.entries.filter(other => replacing != other))
+  live known = names_beside(desk.book.entries, replacing)
 
   fn save() -> Bool {
     (@problem, @refusal) = (none, none)

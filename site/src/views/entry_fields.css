@@ -2,7 +2,7 @@
 .pair { grid-template-columns: repeat(2, minmax(0, 1fr)) }
 .triple { grid-template-columns: minmax(0, 3fr) minmax(0, 3fr) minmax(0, 4fr) }
 .field { display: grid; grid-template-columns: minmax(0, 1fr); gap: 0.25rem }
-.field > :is(label, span) { font-weight: 500 }
+.field > label { font-weight: 500 }
 .field > :global(:is(input, select)) { width: 100% }
 .limits { display: grid; gap: 0.5rem; padding: 0.75rem; border-radius: var(--radius); background: var(--desk) }
 .segmented { justify-self: start }

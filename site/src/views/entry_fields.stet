@@ -34,7 +34,13 @@ pub view EntryFields(edit draft: Draft, known: Names, problem: Problem?) {
     :repack => {
       <div class="pair">
         <Tubes text={edit @draft.tubes} problem={problem}/>
-        <Several kind="Bag" chosen={edit @draft.bags} known={known.bags}/>
+        <Several
+          field={:bags}
+          kind="Bag"
+          chosen={edit @draft.bags}
+          known={known.bags}
+          problem={problem}
+        />
       </div>
       <Destination draft={edit @draft} known={known} problem={problem}/>
     }
@@ -167,8 +173,20 @@ view Destination(edit draft: Draft, known: Names, problem: Problem?) {
 
 view Load(edit draft: Draft, known: Names, problem: Problem?) {
   <div class="pair">
-    <Several kind="Cooler" chosen={edit @draft.coolers} known={known.coolers}/>
-    <Several kind="Bag" chosen={edit @draft.bags} known={known.bags}/>
+    <Several
+      field={:coolers}
+      kind="Cooler"
+      chosen={edit @draft.coolers}
+      known={known.coolers}
+      problem={problem}
+    />
+    <Several
+      field={:bags}
+      kind="Bag"
+      chosen={edit @draft.bags}
+      known={known.bags}
+      problem={problem}
+    />
   </div>
   <Tubes text={edit @draft.tubes} problem={problem}/>
   <small>
@@ -237,7 +255,7 @@ view Named(
   </Labeled>
 }
 
-view Several(kind: Str, edit chosen: List<Text>, known: [Name]) {
+view Several(field: Field, kind: Str, edit chosen: List<Text>, known: [Name], problem: Problem?) {
   var search = ""
   live label = "{kind}s"
 
@@ -255,10 +273,12 @@ view Several(kind: Str, edit chosen: List<Text>, known: [Name]) {
     @chosen = containers(options.map(option => option.value), kind, known).map(name => Text(name))
   }
 
-  <div class="field">
-    <span aria-hidden="true">{@label}</span>
+  <Labeled field={field} label={@label} problem={problem}>
     <MultiSelect
+      id="entry-{field.name}"
       aria-label={@label}
+      aria-describedby="note-{field.name}"
+      aria-invalid={problem?.field == field}
       allows_custom={true}
       no_options=""
       chosen={as_options(@chosen)}
@@ -274,7 +294,7 @@ view Several(kind: Str, edit chosen: List<Text>, known: [Name]) {
         }
       }
     </MultiSelect>
-  </div>
+  </Labeled>
 }
 
 view Labeled(field: Field, label: Str, problem: Problem?, hint: Str = "", children: view()) {

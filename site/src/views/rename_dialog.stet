@@ -3,7 +3,7 @@ import locale
 import widgets/dialog
 import widgets/toasts
 import ../desk
-import ../form/names { names_in }
+import ../form/names { has_separator, names_in, separator_refusal }
 import ../form/new_names { containers_among, is_merger, renaming_of }
 import ../rules/logbook { Conflict, Gone }
 import ../rules/records { Outdated }
@@ -34,20 +34,20 @@ view Editor(first: Container, is_chosen: Bool) {
   var picked = first
   var typed = ""
   var seen = desk.details
-  var was_blank = false
+  var was_invalid = false
   var refusal: Text? = none
 
   // If another tab removes the one that's picked, it stays picked, so that no other is renamed.
   live offered = if @containers.has(@picked) { @containers } else { @containers + [@picked] }
   live renaming = renaming_of(@picked, @typed, @known)
-  live is_missing = @was_blank and @renaming is none
+  live is_invalid = @was_invalid and @renaming is none
 
   fn pick(choice: Str) {
     @picked = @offered.first_where(it => label(it) == choice) else panic("it was offered")
   }
 
   fn save() {
-    (@was_blank, @refusal) = (@renaming is none, none)
+    (@was_invalid, @refusal) = (@renaming is none, none)
     wanted = @renaming else {
       Window.focus("new-name")
       return
@@ -90,14 +90,16 @@ view Editor(first: Container, is_chosen: Bool) {
           <input
             id="new-name"
             aria-describedby="new-name-note"
-            aria-invalid={@is_missing}
+            aria-invalid={@is_invalid}
             autocomplete="off"
             autofocus={is_chosen}
             value={edit @typed}
           />
         </label>
-        if @is_missing {
-          <small id="new-name-note" class="danger" role="alert">"Enter the new name."</small>
+        if @is_invalid {
+          <small id="new-name-note" class="danger" role="alert">
+            if has_separator(@typed) { {separator_refusal} } else { "Enter the new name." }
+          </small>
         } else {
           <small id="new-name-note" class="muted">
             "Every entry that names it will say {@renaming?.name else "the new name"}."
