@@ -35,15 +35,20 @@ pub spec fn is_unclear(book: Logbook, entry: Entry, thing: Thing) -> Bool {
     else => false
   }
 
-  is_confirmed = any witness in book.entries {
+  is_ambiguous and not is_confirmed(book, entry, thing) and not was_delivered(book, thing, entry.at)
+}
+
+// Whether a handover or a repacking in the same minute shows that the entry's move was meant.
+pub spec fn is_confirmed(book: Logbook, entry: Entry, thing: Thing) -> Bool {
+  any witness in book.entries {
     witness.at == entry.at and moves(witness, thing) and match witness.event {
-      :handover(given) => every other in given.things { not holds(book, other, thing, before) }
+      :handover(given) => every other in given.things {
+        not holds(book, other, thing, entry.at - 1)
+      }
       :repack(_) => witness.spot_for(thing) == entry.spot_for(thing)
       else => false
     }
   }
-
-  is_ambiguous and not is_confirmed and not was_delivered(book, thing, entry.at)
 }
 
 // Whether the thing was delivered before that minute, and hasn't been put anywhere since.
@@ -118,8 +123,7 @@ fn could_be_unclear(entry: Entry, tube: Name) -> Bool {
 
 fn comes_out_unclearly(book: Logbook, entry: Entry, thing: Thing) -> Bool {
   claim if book.entries.has(entry)
-      and entry.event is :pickup(_) | :handover(_)
-      and (entry.event is :handover(_) or thing is :bag(_)) {
+      and (entry.event is :handover(_) or (entry.event is :pickup(_) and thing is :bag(_))) {
     result == is_unclear(book, entry, thing)
   }
 

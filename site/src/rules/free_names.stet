@@ -2,7 +2,7 @@
 // treat it as swapping the two names, which is the same in both directions. Nothing here runs.
 import ./climate { evidence_at, sample_after, sample_before }
 import ./doubts {
-  arrives, holds, is_reused, is_unclear, moves_unclearly, travels_on, was_delivered,
+  arrives, holds, is_reused, is_stale, is_unclear, moves_unclearly, travels_on, was_delivered,
 }
 import ./entry { Entry, Minute, Name, Requirement, Spot, Thing }
 import ./extremes { Measurement, bears_on }
@@ -402,6 +402,16 @@ proof fn twin_is_unclear(
   if was_delivered(b, swapped, entry.at) { twin_was_delivered(renaming, b, a, swapped, entry.at) }
 }
 
+proof fn twin_is_stale(renaming: Renaming, a: Logbook, b: Logbook, thing: Thing, minute: Int) {
+  require are_mirrored(renaming, a, b) and is_stale(a, thing, minute)
+  claim is_stale(b, swap_thing(renaming, thing), minute)
+
+  same_place(renaming, a, b, thing, minute)
+  twin_was_delivered(renaming, a, b, thing, minute)
+  prove swap_thing(renaming, swap_thing(renaming, thing)) == thing
+  same_moves(renaming, b, a, swap_thing(renaming, thing))
+}
+
 proof fn twin_travels_on(
   renaming: Renaming,
   a: Logbook,
@@ -438,7 +448,11 @@ proof fn no_fewer_doubts(renaming: Renaming, a: Logbook, b: Logbook, tube: Name)
     if is_unclear(a, entry, :tube(tube)) {
       twin_is_unclear(renaming, a, b, entry, twin, :tube(tube))
     } else if of_tube(a, tube, entry.at).bag is some(bag) {
-      twin_is_unclear(renaming, a, b, entry, twin, :bag(bag))
+      if is_unclear(a, entry, :bag(bag)) {
+        twin_is_unclear(renaming, a, b, entry, twin, :bag(bag))
+      } else {
+        twin_is_stale(renaming, a, b, :bag(bag), entry.at)
+      }
     }
   }
 

@@ -2,7 +2,7 @@
 // laboratory. Nothing here runs.
 import ./climate { evidence_at, surround }
 import ./doubts {
-  arrives, holds, is_reused, is_unclear, moves_unclearly, travels_on, was_delivered,
+  arrives, holds, is_reused, is_stale, is_unclear, moves_unclearly, travels_on, was_delivered,
 }
 import ./entry { Degrees, Entry, Minute, Name, Spot, Thing }
 import ./extremes { Measurement }
@@ -29,7 +29,7 @@ spec fn is_taken_out(book: Logbook, thing: Thing, cooler: Name, minute: Minute) 
 }
 
 // An intact tube stops sharing its cooler's warm and unsigned minutes only when some entry says
-// that it came out, or when its bag was left in that cooler from an earlier delivery.
+// that it came out.
 pub proof fn no_intact_tube_slips_out(book: Logbook, tube: Name, minute: Minute, cooler: Name) {
   spec was = of_tube(book, tube, minute - 1)
 
@@ -38,9 +38,7 @@ pub proof fn no_intact_tube_slips_out(book: Logbook, tube: Name, minute: Minute,
 
   claim if is_intact(journey_of(book, tube)) {
     is_taken_out(book, :tube(tube), cooler, minute)
-      or (was.bag is some(bag)
-        and (is_taken_out(book, :bag(bag), cooler, minute)
-          or was_delivered(book, :bag(bag), minute)))
+      or (was.bag is some(bag) and is_taken_out(book, :bag(bag), cooler, minute))
   }
 
   // What moved is the tube itself, or else its bag.
@@ -62,6 +60,7 @@ pub proof fn no_intact_tube_slips_out(book: Logbook, tube: Name, minute: Minute,
     }
 
     a_tube_on_its_way_is_undelivered(book, tube, minute)
+    if was.bag is some(bag) { its_bag_is_undelivered(book, tube, bag, minute - 1) }
   }
 }
 
@@ -93,6 +92,42 @@ proof fn a_tube_on_its_way_is_undelivered(book: Logbook, tube: Name, minute: Min
   claim not was_delivered(book, :tube(tube), minute)
 }
 
+// A bag's delivery would have ended the journey of a tube that was in it by then, and made the move
+// of one that was put in afterward unclear.
+proof fn its_bag_is_undelivered(book: Logbook, tube: Name, bag: Name, minute: Minute) {
+  require is_intact(journey_of(book, tube)) and start_of(book, tube) <= minute < end_of(book, tube)
+  require of_tube(book, tube, minute).bag == bag and of_tube(book, tube, minute).cooler is not none
+  claim not was_delivered(book, :bag(bag), minute + 1)
+
+  prove not makes_unclear_move(book, tube)
+
+  if book.latest(entry => entry.at <= minute and moves(entry, :tube(tube))) is some(put) {
+    prove put.spot_for(:tube(tube)) == Spot.in_bag(bag)
+    prove start_of(book, tube) <= put.at and not moves_unclearly(book, put, tube)
+    prove every delivery in book.entries {
+      not (delivery.event is :delivery(_)
+        and put.at <= delivery.at <= minute
+        and arrives(book, :bag(bag), delivery.at))
+    } by {
+      if put.at <= delivery.at <= minute and arrives(book, :bag(bag), delivery.at) {
+        prove spot_at(book, :tube(tube), delivery.at) == Spot.in_bag(bag)
+        prove arrival_at(book, tube, delivery.at) is not none
+      }
+    }
+
+    if was_delivered(book, :bag(bag), minute + 1) {
+      prove every entry in book.entries {
+        not (put.at <= entry.at <= minute and moves(entry, :bag(bag)))
+      }
+
+      prove put.event is :repack(_)
+      prove spot_at(book, :bag(bag), put.at) == spot_at(book, :bag(bag), minute)
+      prove was_delivered(book, :bag(bag), put.at)
+      prove is_stale(book, :bag(bag), put.at)
+    }
+  }
+}
+
 // An intact tube gets a cooler's readings only if an entry put it or its bag in that cooler, and
 // the laboratory hasn't received the cooler since, when it may have been emptied.
 pub proof fn no_intact_tube_has_a_stale_cooler(
@@ -117,6 +152,51 @@ pub proof fn no_intact_tube_has_a_stale_cooler(
         }
     }
   }
+
+  if is_intact(journey_of(book, tube)) {
+    if place.bag is some(bag) {
+      its_bag_is_undelivered(book, tube, bag, minute)
+    } else {
+      prove not was_delivered(book, :tube(tube), minute + 1)
+    }
+
+    prove spot_at(book, packed, minute) == Spot.in_cooler(cooler)
+    if book.latest(entry => entry.at <= minute and moves(entry, packed)) is some(packing) {
+      prove packing.spot_for(packed) == Spot.in_cooler(cooler)
+      prove every entry in book.entries {
+        not (packing.at <= entry.at <= minute
+          and entry.event is :delivery(_)
+          and moves(entry, :cooler(cooler)))
+      } by {
+        if packing.at <= entry.at <= minute
+            and entry.event is :delivery(_)
+            and moves(entry, :cooler(cooler)) {
+          delivered_with_its_cooler(book, packed, cooler, entry, minute)
+        }
+      }
+    }
+  }
+}
+
+proof fn delivered_with_its_cooler(
+  book: Logbook,
+  thing: Thing,
+  cooler: Name,
+  delivery: Entry,
+  minute: Minute,
+) {
+  require book.entries.has(delivery) and delivery.event is :delivery(_)
+  require moves(delivery, :cooler(cooler)) and delivery.at <= minute
+  require spot_at(book, thing, minute) == Spot.in_cooler(cooler)
+  require every entry in book.entries {
+    not (delivery.at < entry.at <= minute and moves(entry, thing))
+  }
+
+  claim was_delivered(book, thing, minute + 1)
+
+  prove spot_at(book, thing, delivery.at) == Spot.in_cooler(cooler)
+  prove spot_at(book, :cooler(cooler), delivery.at) == delivery.spot_for(:cooler(cooler))
+  prove arrives(book, thing, delivery.at)
 }
 
 // No later entry shows an intact tube anywhere but where it was delivered, or in other hands,

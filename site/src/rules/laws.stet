@@ -1,6 +1,8 @@
 // Proofs that compare two logbooks. Nothing here runs.
 import ./climate { Condition, condition_in, surround }
-import ./doubts { is_reused, is_unclear, moves_unclearly, travels_on, was_delivered }
+import ./doubts {
+  is_confirmed, is_reused, is_stale, is_unclear, moves_unclearly, travels_on, was_delivered,
+}
 import ./entry { Entry, Minute, Name, Requirement, Thing }
 import ./extremes { Measurement, bears_on, counts }
 import ./journey {
@@ -77,6 +79,16 @@ proof fn same_entries_same_doubts(a: Logbook, b: Logbook, tube: Name) {
 
   prove every thing: Thing {
     every minute: Int { is_reused(a, thing, minute) == is_reused(b, thing, minute) }
+  }
+
+  prove every thing: Thing {
+    every minute: Int { is_stale(a, thing, minute) == is_stale(b, thing, minute) }
+  }
+
+  prove every thing: Thing {
+    every entry: Entry {
+      is_confirmed(a, entry, thing) == is_confirmed(b, entry, thing)
+    }
   }
 
   prove every thing: Thing {
