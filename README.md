@@ -196,6 +196,8 @@ Nor can a proof tell that an entry has the wrong time or name.
 - **First day.** Changing it changes no entry's date or time, unless moving them is chosen, and then each
   keeps its day of the route. Nothing else in an entry changes. It's refused exactly when there are entries
   and no choice, or when a kept date would be outside the seven days, and a refusal changes nothing.
+  Whichever is chosen, it changes no tube's minutes, coldest and warmest temperatures, verdict or kinds
+  of reason, unless the minutes allowed between readings are changed with it.
 - **Moves.** Each kind of entry moves just what the table above says. A thing has one place at each
   minute, which is the one that its latest entry gave it. A tube is in its bag's cooler, and is with
   whoever has its outermost container. That changes only when an entry moves it or what it's in.

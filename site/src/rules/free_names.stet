@@ -14,7 +14,7 @@ import ./logbook { Logbook, agree }
 import ./moves { moves, outermost, place_of }
 import ./receipt { Concern, concerns, is_intact, is_mentioned }
 import ./renaming { Renaming, mentions }
-import ./stretches { State, Tally, is_count_of, state_at }
+import ./stretches { same_counts, state_at }
 import ./whereabouts { Whereabouts, of_tube, spot_at }
 
 // Whether `Logbook.rename` could have made `after` of `before`, which didn't have the new name.
@@ -220,14 +220,6 @@ proof fn same_state(
 
   same_place(renaming, a, b, :tube(tube), minute)
   if was.place.cooler is some(cooler) { same_evidence(renaming, a, b, cooler, minute) }
-}
-
-proof fn same_counts(was: [State], now: [State], totals: Tally) {
-  require was.size == now.size and every i in 0..was.size {
-    now[i].condition == was[i].condition and now[i].place.custody == was[i].place.custody
-  }
-
-  claim is_count_of(totals, was) == is_count_of(totals, now)
 }
 
 proof fn same_tally(renaming: Renaming, a: Logbook, b: Logbook, tube: Name) {

@@ -36,7 +36,7 @@ pub fn upper_breach(trip: Journey) -> Breach? {
   if worst.degrees > limit { Breach { limit, worst } } else { none }
 }
 
-fn applies(concern: Concern, trip: Journey) -> Bool {
+pub fn applies(concern: Concern, trip: Journey) -> Bool {
   match concern {
     :no_slip => trip.required is none
     :not_delivered => trip.arrival is none

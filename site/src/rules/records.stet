@@ -1,8 +1,9 @@
 // All that's kept about one route.
 import json { Json }
 import time
-import ./entry { Entry, max_days, minutes_a_day }
+import ./entry { Entry, Name, max_days, minutes_a_day }
 import ./logbook { Interval, Logbook, OutOfWeek }
+import ./shifts { a_shift_changes_no_journey, fares_alike }
 
 // The entries' times are counted from the start of `date`.
 pub data Record { route: Text, date: time.Date, book: Logbook, is_example: Bool = false }
@@ -56,6 +57,11 @@ pub fn Record.amend(edit self, typed: Details, choice: Dating?) {
       }
   }
 
+  // Of the details, only the minutes allowed between readings can change anything for a tube.
+  claim if succeeds and typed.max_gap == old @book.max_gap {
+    every tube: Name { fares_alike(old @book, @book, tube) }
+  }
+
   claim (fails Undecided {})
     == (choice is none and typed.date != old @date and old @book.entries.size > 0)
   claim (fails OutOfWeek { .. })
@@ -66,11 +72,16 @@ pub fn Record.amend(edit self, typed: Details, choice: Dating?) {
     @book.entries.has(entry) and not is_in_week(moment_of(self, entry), typed.date)
   }
 
-  match choice {
-    some(:keep) => @book.shift(time.days_between(typed.date, @date) * minutes_a_day)
-    some(:move) => {}
-    none => if @needs_dating(typed.date) { fail Undecided {} }
-  }
-
+  if choice is none and @needs_dating(typed.date) { fail Undecided {} }
+  days = if choice == Dating.keep { time.days_between(typed.date, @date) } else { 0 }
+  spec before = @book
+  @book.shift(days * minutes_a_day)
   (@route, @date, @book.max_gap) = (typed.route, typed.date, typed.max_gap)
+  prove every tube: Name {
+    @book.max_gap != before.max_gap or fares_alike(before, @book, tube)
+  } by {
+    if @book.max_gap == before.max_gap {
+      a_shift_changes_no_journey(before, @book, days * minutes_a_day, tube)
+    }
+  }
 }

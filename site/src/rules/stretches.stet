@@ -180,6 +180,15 @@ pub spec fn is_count_of(totals: Tally, minutes: [State]) -> Bool {
     and totals.unsigned == minutes.count(state => not state.place.is_signed_for())
 }
 
+pub proof fn same_counts(was: [State], now: [State], totals: Tally) {
+  require was.size == now.size and every i in 0..was.size {
+    now[i].condition == was[i].condition
+      and now[i].place.is_signed_for() == was[i].place.is_signed_for()
+  }
+
+  claim is_count_of(totals, was) == is_count_of(totals, now)
+}
+
 pub proof fn tally_counts_minutes(
   stretches: [Stretch],
   book: Logbook,
