@@ -103,12 +103,7 @@ pub fn unclear_move(book: Logbook, entry: Entry, tube: Name) -> UnclearMove? {
   }
 
   if not is_doubtful { return none }
-  out_of = of_thing(book, thing, entry.at - 1).containers()
-  prove every container: Thing {
-    out_of.has(container) == holds(book, container, thing, entry.at - 1)
-  }
-
-  UnclearMove { entry, bag, out_of }
+  UnclearMove { entry, bag, out_of: of_thing(book, thing, entry.at - 1).containers() }
 }
 
 // Most entries are ruled out here, with no search of the logbook.

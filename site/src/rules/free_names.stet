@@ -170,10 +170,6 @@ proof fn same_place(renaming: Renaming, a: Logbook, b: Logbook, thing: Thing, mi
   claim place_of(b, swap_thing(renaming, thing), minute)
     == swap_place(renaming, place_of(a, thing, minute))
 
-  prove every it: Thing {
-    spot_at(b, swap_thing(renaming, it), minute) == swap_spot(renaming, spot_at(a, it, minute))
-  }
-
   same_spot(renaming, a, b, thing, minute)
   spec found = place_of(a, thing, minute)
   if found.bag is some(bag) { same_spot(renaming, a, b, :bag(bag), minute) }
@@ -400,7 +396,6 @@ proof fn twin_is_stale(renaming: Renaming, a: Logbook, b: Logbook, thing: Thing,
 
   same_place(renaming, a, b, thing, minute)
   twin_was_delivered(renaming, a, b, thing, minute)
-  prove swap_thing(renaming, swap_thing(renaming, thing)) == thing
   same_moves(renaming, b, a, swap_thing(renaming, thing))
 }
 

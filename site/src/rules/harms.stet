@@ -99,8 +99,6 @@ proof fn its_bag_is_undelivered(book: Logbook, tube: Name, bag: Name, minute: Mi
   require of_tube(book, tube, minute).bag == bag and of_tube(book, tube, minute).cooler is not none
   claim not was_delivered(book, :bag(bag), minute + 1)
 
-  prove not makes_unclear_move(book, tube)
-
   if book.latest(entry => entry.at <= minute and moves(entry, :tube(tube))) is some(put) {
     prove put.spot_for(:tube(tube)) == Spot.in_bag(bag)
     prove start_of(book, tube) <= put.at and not moves_unclearly(book, put, tube)
@@ -122,7 +120,8 @@ proof fn its_bag_is_undelivered(book: Logbook, tube: Name, bag: Name, minute: Mi
 
       prove put.event is :repack(_)
       prove spot_at(book, :bag(bag), put.at) == spot_at(book, :bag(bag), minute)
-      prove was_delivered(book, :bag(bag), put.at)
+
+      // So that repacking was an unclear move, which no intact tube makes.
       prove is_stale(book, :bag(bag), put.at)
     }
   }
@@ -154,11 +153,7 @@ pub proof fn no_intact_tube_has_a_stale_cooler(
   }
 
   if is_intact(journey_of(book, tube)) {
-    if place.bag is some(bag) {
-      its_bag_is_undelivered(book, tube, bag, minute)
-    } else {
-      prove not was_delivered(book, :tube(tube), minute + 1)
-    }
+    if place.bag is some(bag) { its_bag_is_undelivered(book, tube, bag, minute) }
 
     prove spot_at(book, packed, minute) == Spot.in_cooler(cooler)
     if book.latest(entry => entry.at <= minute and moves(entry, packed)) is some(packing) {
@@ -214,7 +209,6 @@ pub proof fn an_intact_tube_stays_delivered(book: Logbook, tube: Name, minute: M
     holds(book, container, :tube(tube), end) and is_reused(book, container, end)
   } {
     prove arrives(book, :tube(tube), end)
-    prove every entry in book.entries { entry.at <= end or not moves(entry, :tube(tube)) }
 
     // The tube stays where it was put, and so does each container round it.
     prove spot_at(book, :tube(tube), minute) == spot_at(book, :tube(tube), end)

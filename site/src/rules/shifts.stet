@@ -1,15 +1,14 @@
 // Proofs that putting every entry the same number of minutes later changes nothing for any tube,
 // which is all that a new first day can do to a logbook. Nothing here runs.
-import ./climate { Evidence, Sample, evidence_at, sample_after, sample_before }
+import ./climate { Sample, sample_after, sample_before }
 import ./doubts {
-  arrives, holds, is_confirmed, is_reused, is_stale, is_unclear, moves_unclearly, travels_on,
-  was_delivered,
+  arrives, holds, is_reused, is_stale, is_unclear, moves_unclearly, travels_on, was_delivered,
 }
 import ./entry { Custody, Entry, Minute, Name, Requirement, Spot, Thing, max_days, minutes_a_day }
 import ./extremes { Measurement, bears_on }
 import ./journey {
-  arrival_at, counts_for, end_of, first_arrival, has_doubtful_delivery, journey_of,
-  makes_unclear_move, minutes_of, requirement_of, start_of,
+  counts_for, end_of, first_arrival, has_doubtful_delivery, journey_of, makes_unclear_move,
+  minutes_of, requirement_of, start_of,
 }
 import ./logbook { Logbook, is_shifted }
 import ./moves { moves, outermost, place_of }
@@ -109,7 +108,6 @@ proof fn same_spot(a: Logbook, b: Logbook, lag: Lag, thing: Thing, minute: When)
   claim is_same_spot(spot_at(a, thing, minute), spot_at(b, thing, minute + lag), lag)
 
   same_moves(a, b, lag, thing)
-  same_moves(b, a, -lag, thing)
 }
 
 proof fn same_place(a: Logbook, b: Logbook, lag: Lag, thing: Thing, minute: When) {
@@ -151,9 +149,6 @@ proof fn arrives_no_later(a: Logbook, b: Logbook, lag: Lag, tube: Name) {
   if first_arrival(a, tube) is some(was) {
     same_place(a, b, lag, :tube(tube), was.at)
     prove any twin in b.entries { twin.event is :delivery(_) and twin.at == was.at + lag }
-    prove every twin in b.entries {
-      twin.at != was.at + lag or arrival_at(b, tube, twin.at) is not none
-    }
   }
 }
 
@@ -164,9 +159,6 @@ proof fn same_span(a: Logbook, b: Logbook, lag: Lag, tube: Name) {
   claim (first_arrival(b, tube) is none) == (first_arrival(a, tube) is none)
 
   same_moves(a, b, lag, :tube(tube))
-  same_moves(b, a, -lag, :tube(tube))
-  prove requirement_of(b, tube) == requirement_of(a, tube)
-  prove start_of(b, tube) == start_of(a, tube) + lag
   arrives_no_later(a, b, lag, tube)
   arrives_no_later(b, a, -lag, tube)
 }
@@ -233,7 +225,6 @@ proof fn twin_counts(a: Logbook, b: Logbook, lag: Lag, tube: Name, reading: Meas
   same_span(a, b, lag, tube)
   prove any entry in b.entries { are_twins(reading.entry(), entry, lag) }
   spec twin = Measurement { ..reading, at: reading.at + lag }
-  prove b.entries.has(twin.entry())
   prove every minute in start_of(a, tube)..end_of(a, tube) {
     if of_tube(a, tube, minute).cooler == reading.cooler and bears_on(a, reading, minute) {
       counts_for(b, twin, tube)
@@ -242,11 +233,8 @@ proof fn twin_counts(a: Logbook, b: Logbook, lag: Lag, tube: Name, reading: Meas
     if of_tube(a, tube, minute).cooler == reading.cooler and bears_on(a, reading, minute) {
       same_place(a, b, lag, :tube(tube), minute)
       twin_bears_on(a, b, lag, reading, twin, minute)
-      prove of_tube(b, tube, minute + lag).cooler == twin.cooler and bears_on(b, twin, minute + lag)
     }
   }
-
-  prove counts_for(b, twin, tube)
 }
 
 proof fn no_milder_extremes(a: Logbook, b: Logbook, lag: Lag, tube: Name) {
@@ -272,27 +260,6 @@ proof fn twin_was_delivered(a: Logbook, b: Logbook, lag: Lag, thing: Thing, minu
   } by {
     same_place(a, b, lag, thing, entry.at)
   }
-
-  same_moves(b, a, -lag, thing)
-}
-
-proof fn twin_is_confirmed(
-  a: Logbook,
-  b: Logbook,
-  lag: Lag,
-  entry: Entry,
-  twin: Entry,
-  thing: Thing,
-) {
-  require are_apart(a, b, lag) and are_twins(entry, twin, lag) and is_confirmed(a, entry, thing)
-  claim is_confirmed(b, twin, thing)
-
-  same_place(a, b, lag, thing, entry.at - 1)
-  prove every other: Thing {
-    holds(b, other, thing, twin.at - 1) == holds(a, other, thing, entry.at - 1)
-  }
-
-  same_moves(a, b, lag, thing)
 }
 
 proof fn twin_is_unclear(
@@ -311,7 +278,6 @@ proof fn twin_is_unclear(
     holds(b, other, thing, twin.at - 1) == holds(a, other, thing, entry.at - 1)
   }
 
-  if is_confirmed(b, twin, thing) { twin_is_confirmed(b, a, -lag, twin, entry, thing) }
   if was_delivered(b, thing, twin.at) { twin_was_delivered(b, a, -lag, thing, twin.at) }
 }
 
@@ -321,7 +287,6 @@ proof fn twin_is_stale(a: Logbook, b: Logbook, lag: Lag, thing: Thing, minute: W
 
   same_place(a, b, lag, thing, minute)
   twin_was_delivered(a, b, lag, thing, minute)
-  same_moves(b, a, -lag, thing)
 }
 
 proof fn twin_moves_unclearly(
