@@ -138,10 +138,13 @@ fn unclear_moves_of(book: Logbook, tube: Name) -> List<UnclearMove> {
   }
 
   (start, end) = (start_of(book, tube), end_of(book, tube))
-  book.entries.filter_map(entry => if start <= entry.at <= end {
+
+  // Most slips are for bags that the tube is never in, and each would cost a search of the logbook.
+  spots = book.entries.filter_map(entry => entry.spot_for(:tube(tube)))
+  book.entries.filter_map(entry => {
+    if not (start <= entry.at <= end) { return none }
+    if entry.event is :pickup(slip) and not spots.has(:in_bag(try slip.bag)) { return none }
     unclear_move(book, entry, tube)
-  } else {
-    none
   })
 }
 
