@@ -21,6 +21,9 @@ keeps its capitals. To change a bag's or a cooler's name in every entry at once,
 Rename a bag or cooler**, or press Rename at the gap that asks whether its name is right. The capitals
 of a place or a person can be corrected only while just one entry has that name.
 
+Among tubes, a hyphen always means a run and a comma always separates, so `27-104` is 78 tubes and `1,041`
+is two. "Save and add another" keeps the last signer, even after a handover that nobody signed.
+
 In Bags and Coolers, Enter adds only the name that you typed, or the one that you moved to with the
 arrow keys. With nothing typed, or a name that's listed already, it adds nothing. Commas and semicolons
 separate names there, so a bag's or a cooler's new name can't have one, and is refused at its field. An
@@ -176,8 +179,8 @@ takes either back.
 
 ## What's proved
 
-These hold for every record. The claims are in site/src/rules. They start at the entries as they were
-saved, and stop at the receipt's figures, verdicts and reasons. So it isn't proved that a form saves
+These hold for every record. But for Names, the claims are in site/src/rules. They start at the entries as
+they were saved, and stop at the receipt's figures, verdicts and reasons. So it isn't proved that a form saves
 what was typed, that the page words and draws the results correctly, or that it always finishes.
 Nor can a proof tell that an entry has the wrong time or name.
 
@@ -193,6 +196,9 @@ Nor can a proof tell that an entry has the wrong time or name.
   temperatures, verdict or kinds of reason. Making two containers one can change all of those. It's
   only tested that a typed name is matched to the right container, and that the receipt is as if the
   new name had been typed all along.
+- **Names.** An entry form or Rename gives a bag or a cooler a name with a comma or a semicolon only if
+  it's among the names that the form was given. It's only tested that those are the record's, and that
+  other names are accepted. These claims are in site/src/form.
 - **First day.** Changing it changes no entry's date or time, unless moving them is chosen, and then each
   keeps its day of the route. Nothing else in an entry changes. It's refused exactly when there are entries
   and no choice, or when a kept date would be outside the seven days, and a refusal changes nothing.
@@ -262,13 +268,13 @@ Nor can a proof tell that an entry has the wrong time or name.
   tubes, two bags, two coolers and twelve minutes.
 - What the page draws, and its sentences, including the printed receipt. Page tests read these back and
   compare them with figures worked out by hand. The CSV hasn't been opened in a spreadsheet.
-- Route details, saving, Undo, files, records that were saved before there were limits, the download of
-  a record that can't be read, and two tabs at once. If two tabs save within a few milliseconds, the
-  browser can lose one of the changes.
+- The Route details form and its question about the entries, saving, Undo, files, records that were saved
+  before there were limits, the download of a record that can't be read, and two tabs at once. If two tabs
+  save within a few milliseconds, the browser can lose one of the changes.
 
 With 300 tubes and about 200 entries, a change took about 0.3 seconds in the test browser. With
-300 tubes carried for a week and 1,300 entries, it took about 9 seconds. A renaming takes about as
-long as any other change.
+300 tubes carried for a week and 1,300 entries, it took about 9 seconds. A renaming or a new first day
+takes about as long as any other change.
 
 ## The code
 

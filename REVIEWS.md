@@ -1,5 +1,8 @@
 # Reviews
 
+The bugs in both reviews below have since been fixed, and the owner has settled their questions. README.md
+has the rules as they now stand.
+
 ## 2027-01-09, of a903a56
 
 I read the rules, forms and views, and drove the page in Chromium. I tried names with punctuation, the
