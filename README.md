@@ -28,7 +28,8 @@ In Bags and Coolers, Enter adds only the name that you typed, or the one that yo
 arrow keys. With nothing typed, or a name that's listed already, it adds nothing. Commas and semicolons
 separate names there, so a bag's or a cooler's new name can't have one, and is refused at its field. An
 older record may have such a name. It can still be used and renamed, but in Bags and Coolers it must be
-picked from the list, since typing it gives two names.
+picked from the list, since typing it gives two names. A row that you moved to with the arrows can stay
+highlighted after Backspace or a paste, and Enter then adds it.
 
 - **Journeys** has a timeline, where tubes that traveled together share a row, and a referred row says
   why in a few words. Press a tube's number for its steps, where a reading that passed a limit has a
@@ -47,7 +48,8 @@ opens again. If the browser's record can't be read, a banner offers to download 
 exactly as it is. Do that first, since the banner goes at the next change, which replaces that text.
 
 Tabs share that record. If another tab changes the route's details, or opens another record, a form
-that was already open says so before it saves anything. Records are told apart by those details alone.
+that was already open says so before it saves anything. If First day has changed, an entry form also says
+to check its day. Records are told apart by those details alone.
 
 ## The rules
 
@@ -131,8 +133,9 @@ The page can't tell them apart, and notices nothing if their slips name the same
 bag is in no cooler when the second is collected.
 
 **A delivery is in doubt** if a later entry moves, by name, a bag or cooler that the tube was delivered
-in, and that refers the tube. A container that held it the minute before counts if it's delivered in
-the same minute, whether by one entry or two. Later readings don't count. Nor does a container that's
+in, and that refers the tube. If the delivery names the tube or its bag, and so takes that out of a
+container, the container counts if it's delivered in the same minute, whether by one entry or two. One that
+a repacking takes the tube out of in that minute doesn't count. Nor do later readings, or a container that's
 reused, which means that a slip or a repacking puts something into it, by name, at any time after the
 delivery. So filling a bag reuses its cooler only if the entry names that too. This rule has limits:
 
