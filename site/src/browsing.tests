@@ -2,26 +2,40 @@
 import csv
 import json
 import test_tabs { BrowserTab, css, open_tab, role }
-import time
 import ./rules/entry { Entry }
 import ./rules/logbook { Interval }
-import ./rules/paperwork { book_of }
+import ./rules/paperwork { book_of, record_of }
 import ./rules/records { Record }
+
+// This is spelled apart from desk.stet's, since a change there would lose everyone's record.
+const storage_key = "custody-record"
 
 // Opens the page with these entries already saved.
 pub fn open_with(entries: [Entry], max_gap: Interval = 60) -> BrowserTab {
   var book = book_of(entries)
   book.max_gap = max_gap
-  date = time.Date { year: 2027, month: 3, day: 1 }
   tab = open_tab("/")
-  tab.store(:unsent, "custody-record", json.encode(Record { route: "Test", date, book }))
-
+  store_record(tab, record_of(book))
   tab.reload()
   tab
 }
 
-pub fn stored_record(tab: BrowserTab) -> Record {
-  json.decode<Record>(tab.stored(:unsent, "custody-record") else "")
+pub fn stored_text(tab: BrowserTab) -> Text {
+  tab.stored(:unsent, storage_key) else panic("something should have been saved")
+}
+
+pub fn stored_record(tab: BrowserTab) -> Record { json.decode<Record>(stored_text(tab)) }
+
+// Returns the text that couldn't be read, if a save has since replaced it.
+pub fn set_aside_text(tab: BrowserTab) -> Text? { tab.stored(:unsent, "{storage_key}.unread") }
+
+// The page hears of these two as it would of another tab's save.
+pub fn store_text(tab: BrowserTab, text: Str) { tab.store(:unsent, storage_key, text) }
+pub fn store_record(tab: BrowserTab, record: Record) { store_text(tab, json.encode(record)) }
+
+pub fn open_file(tab: BrowserTab, contents: [u8]) {
+  tab.add_file("copy.json", "application/json", contents)
+  tab.type(css("input[type=file]"), "copy.json")
 }
 
 pub fn fill(tab: BrowserTab, fields: List<(Text, Text)>) {
@@ -33,6 +47,32 @@ pub fn add(tab: BrowserTab, kind: Str, fields: List<(Text, Text)>) {
   tab.click(role(:button, kind))
   fill(tab, fields)
   tab.press_in("Time", "enter")
+}
+
+// Opens Rename and fills it in, but doesn't send it.
+pub fn start_renaming(tab: BrowserTab, choice: Str, name: Str) {
+  tab.click("Record")
+  tab.click("Rename a bag or cooler")
+  tab.type("Bag or cooler", choice)
+  tab.type("New name", name)
+}
+
+// Sends Rename, and returns what the page says once the form has closed.
+pub fn finish_renaming(tab: BrowserTab) -> Text {
+  tab.click("Save")
+  expect not tab.is_visible(css("dialog"))
+  [toast] = tab.texts(css(".toast")) else panic("there should be one toast")
+  tab.click(css(".toast button"))
+  toast.strip_suffix(" ×") else panic("a toast ends with its button")
+}
+
+// Returns the open form's refusals and warnings.
+pub fn alerts(tab: BrowserTab) -> List<Text> { tab.texts(css("dialog [role=alert]")) }
+
+// Returns the entries in order of time, and leaves the page on them.
+pub fn sentences(tab: BrowserTab) -> List<Text> {
+  tab.click("Entries")
+  tab.texts(css(".sentence"))
 }
 
 // Returns the numbers of intact and of referred tubes, as the heading has them.
@@ -63,3 +103,6 @@ pub fn outcomes(tab: BrowserTab) -> List<Text> {
   tab.click("Journeys")
   rows.map(row => Text("{row[1]} {row[6..10].join("/")} {row[10]}".trim()))
 }
+
+// What's expected of two tubes that travel together.
+pub fn both(text: Text) -> List<Text> { [text, text] }

@@ -1,7 +1,7 @@
 // What happens when another tab saves while a form is open.
 import json
 import test_tabs { BrowserTab, css, in_row, open_tab, role }
-import ./browsing { open_with, stored_record, verdicts }
+import ./browsing { open_file, open_with, start_renaming, store_record, stored_record, verdicts }
 import ./rules/paperwork { book_of, delivery, pickup, reading }
 
 with test_tabs
@@ -59,7 +59,7 @@ test "an open entry form says to check its day only if another tab has changed t
   other = each(OtherTab.redates, OtherTab.renames)
   var theirs = stored_record(first)
   other.carry_out(edit theirs)
-  first.store(:unsent, "custody-record", json.encode(theirs))
+  store_record(first, theirs)
   first.click(button)
   expect first.has_text(css(".alert"), "Check its day first") == (other == :redates)
 }
@@ -81,19 +81,12 @@ fn Form.fill(self, tab: BrowserTab) -> Str {
       tab.click(in_row("Box read 5 °C.", "Correct"))
       tab.type("Time", "0:30")
     }
-    :renaming => {
-      tab.click("Record")
-      tab.click("Rename a bag or cooler")
-      tab.type("New name", "Crate")
-    }
+    :renaming => start_renaming(tab, "Box (cooler)", "Crate")
     :details => {
       tab.click("Route details")
       tab.type("Route", "East loop")
     }
-    :replacement => {
-      tab.add_file("example.json", "application/json", json.encode(example.record).bytes)
-      tab.type(css("input[type=file]"), "example.json")
-    }
+    :replacement => open_file(tab, json.encode(example.record).bytes)
   }
 
   if self == :replacement { "Replace" } else { "Save" }
@@ -152,7 +145,7 @@ test "a form does just what was typed, or if it's out of date, stays open and sa
 
   var expected = stored_record(tab)
   other.carry_out(edit expected)
-  tab.store(:unsent, "custody-record", json.encode(expected))
+  store_record(tab, expected)
   tab.click(button)
 
   if not is_out_of_date(form, other) { form.carry_out(edit expected) }

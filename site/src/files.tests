@@ -1,13 +1,8 @@
 import test_tabs { BrowserTab, css, in_row, open_tab }
-import ./browsing { open_with, verdicts }
+import ./browsing { open_file, open_with, set_aside_text, store_text, stored_text, verdicts }
 import ./rules/paperwork { delivery, pickup, reading }
 
 with test_tabs
-
-fn open_file(tab: BrowserTab, contents: [u8]) {
-  tab.add_file("copy.json", "application/json", contents)
-  tab.type(css("input[type=file]"), "copy.json")
-}
 
 test "a saved copy opens in another browser" {
   courier = open_with([pickup(0, ["1", "2"], cooler: "C"), reading(5, "C", 4)])
@@ -28,7 +23,7 @@ test "a file that isn't a record changes nothing" {
 
 test "a file whose slip has a limit inside its range changes nothing" {
   courier = open_with([pickup(0, ["1"], never_above: 8)])
-  saved = courier.stored(:unsent, "custody-record") else panic("it was just saved")
+  saved = stored_text(courier)
   tab = open_tab("/", browser: "laboratory")
   open_file(tab, saved.replace(`"never_above":8.0`, `"never_above":7.9`))
   expect tab.has_text(css(".toast"), "Nothing was changed") and verdicts(tab) == ["7", "5"]
@@ -44,7 +39,7 @@ test "a record that was saved before has no limits, and correcting its slip adds
   if each(false, true) {
     open_file(tab, old_record)
   } else {
-    tab.store(:unsent, "custody-record", old_record)
+    store_text(tab, old_record)
     tab.reload()
   }
 
@@ -105,20 +100,27 @@ test "the spreadsheet has the receipt's figures" {
   expect rows[9] == "3015,Intact,2 to 8 °C,30,09:55,12:20,0,0,10,0,,,,,4.3,4.8"
 }
 
+test "a saved record that can't be read is reported" {
+  tab = open_tab("/")
+  store_text(tab, "\{")
+  tab.reload()
+  expect tab.has_text(css(".banner"), "can't be read")
+}
+
 test "a saved record that can't be read can be downloaded, and stays in storage" {
   tab = open_with([pickup(0, ["1", "2"], cooler: "C"), reading(5, "C", 4)])
   expect not tab.is_visible("Download the stored text")
-  whole = tab.stored(:unsent, "custody-record") else panic("it was just saved")
+  whole = stored_text(tab)
   cut = whole[..whole.size - 10]
-  tab.store(:unsent, "custody-record", cut)
+  store_text(tab, cut)
   tab.reload()
 
   expect tab.has_text(css(".banner"), "can't be read")
   tab.click("Download the stored text")
   expect tab.downloads().map(file => file.name) == ["Unreadable custody record.txt"]
   expect tab.downloads()[0].body == cut.bytes
-  expect tab.stored(:unsent, "custody-record") == cut
-  expect tab.stored(:unsent, "custody-record.unread") is none
+  expect stored_text(tab) == cut
+  expect set_aside_text(tab) is none
 }
 
 // A cut, a contradiction, another program's text, and what tidying or recoding would change.
@@ -134,20 +136,20 @@ fn damaged(whole: Str) -> List<Text> {
 
 test "whatever spoiled the record, and whenever, the download is just what's stored now" {
   tab = open_with([pickup(0, ["1"]), pickup(5, ["2"])])
-  whole = tab.stored(:unsent, "custody-record") else panic("it was just saved")
+  whole = stored_text(tab)
   is_reloaded = each(false, true)
   for i, text in damaged(whole) {
-    tab.store(:unsent, "custody-record", text)
+    store_text(tab, text)
     if is_reloaded { tab.reload() }
     tab.click("Download the stored text")
     expect tab.downloads().size == i + 1 and tab.downloads()[i].body == text.bytes
-    expect tab.stored(:unsent, "custody-record") == text
+    expect stored_text(tab) == text
   }
 }
 
 test "an open tab keeps its record when the stored text is spoiled, and says so" {
   tab = open_with([pickup(0, ["1"]), reading(5, "C", 4)])
-  tab.store(:unsent, "custody-record", "spoiled")
+  store_text(tab, "spoiled")
   expect tab.texts(css(".banner b")) == [
     "The record that was saved in this browser can't be read, so this is the last one that could be.",
   ]
@@ -155,5 +157,5 @@ test "an open tab keeps its record when the stored text is spoiled, and says so"
   tab.click("Entries")
   tab.click(in_row("C read 4 °C.", "Remove"))
   expect verdicts(tab) == ["0", "1"] and not tab.is_visible(css(".banner"))
-  expect tab.stored(:unsent, "custody-record.unread") == "spoiled"
+  expect set_aside_text(tab) == "spoiled"
 }

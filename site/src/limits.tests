@@ -1,6 +1,6 @@
 // How warm or cold each tube got, and what its slip's limits make of that.
 import test_tabs { BrowserTab, css }
-import ./browsing { downloaded_rows, open_with, outcomes }
+import ./browsing { both, downloaded_rows, open_with, outcomes }
 import ./rules/entry { Degrees, Entry, Handover, Minute }
 import ./rules/paperwork { at, delivery, move_tube, pickup, reading }
 
@@ -45,8 +45,6 @@ fn steps(tab: BrowserTab, tubes: Str = "tubes 1–2") -> List<Text> {
 }
 
 const incomplete = "These are incomplete. It may have been worse in its unknown minutes."
-
-fn both(text: Text) -> List<Text> { [text, text] }
 
 fn frozen_on_the_way() -> List<Entry> { log([(8, 0, 4), (8, 30, -20), (9, 0, 4)]) }
 

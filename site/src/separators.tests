@@ -1,6 +1,8 @@
 // Commas and semicolons in the names of bags and coolers.
 import test_tabs { BrowserTab, css, in_row, role }
-import ./browsing { add, downloaded_rows, fill, open_with, outcomes, stored_record }
+import ./browsing {
+  add, alerts, downloaded_rows, fill, open_with, outcomes, start_renaming, stored_record,
+}
 import ./rules/entry { Entry }
 import ./rules/paperwork { at, delivery, handover, pickup, reading }
 
@@ -21,7 +23,7 @@ fn usual_fields(kind: Str) -> List<(Text, Text)> {
 }
 
 fn expect_refusal(tab: BrowserTab, label: Str) {
-  expect tab.texts(css("dialog [role=alert]")) == [refusal]
+  expect alerts(tab) == [refusal]
   expect tab.is_focused(role(:field, label))
   expect tab.attribute(role(:field, label), "aria-invalid") == "true"
 }
@@ -45,19 +47,12 @@ test "a new name with a comma or a semicolon is refused at its field, in every e
   expect_refusal(tab, label)
 }
 
-fn rename(tab: BrowserTab, choice: Str, name: Str) {
-  tab.click("Record")
-  tab.click("Rename a bag or cooler")
-  tab.type("Bag or cooler", choice)
-  tab.type("New name", name)
-  tab.click("Save")
-}
-
 test "such a name is refused in Rename" {
   (choice, name): (Text, Text) = each(("Box (cooler)", fridge), ("Bag 1 (bag)", "blue; large"))
   tab = open_with([pickup(at(8, 0), ["1"], bag: "Bag 1", cooler: "Box")])
   before = stored_record(tab)
-  rename(tab, choice, name)
+  start_renaming(tab, choice, name)
+  tab.click("Save")
   expect stored_record(tab) == before
   expect_refusal(tab, "New name")
 }
@@ -91,7 +86,8 @@ test "a saved record's name with a comma can be picked and renamed" {
   expect outcomes(tab) == [unsigned] and downloaded_rows(tab)[0][11] == ""
   expect not tab.is_visible(css(".receipt .warning"))
 
-  rename(tab, "{fridge} (cooler)", "Shelf 2")
+  start_renaming(tab, "{fridge} (cooler)", "Shelf 2")
+  tab.click("Save")
   expect tab.is_visible("5 entries changed.") and outcomes(tab) == [unsigned]
 }
 
@@ -101,7 +97,8 @@ test "that name can still be given to a reading, or to a part that was split fro
     ("Time", "8:15"), ("Cooler", fridge.upper_ascii()), ("Temperature, °C", "5"),
   ])
   expect stored_record(tab).book.entries.has(reading(at(8, 15), fridge, 5))
-  rename(tab, "Depot fridge (cooler)", fridge)
+  start_renaming(tab, "Depot fridge (cooler)", fridge)
+  tab.click("Save")
   expect stored_record(tab).book.entries.has(handover(at(8, 30), :cooler(fridge), none))
 }
 

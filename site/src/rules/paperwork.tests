@@ -1,7 +1,9 @@
 // Short ways to write entries in a test.
+import time
 import ./entry { Degrees, Delivery, Entry, Handover, Minute, Name, Pickup, Reading, Repack }
 import ./entry { Requirement, Thing }
 import ./logbook { Logbook }
+import ./records { Record }
 
 pub fn at(hour: Int, minute: Int, day: Int = 1) -> Minute { ((day - 1) * 24 + hour) * 60 + minute }
 
@@ -52,4 +54,8 @@ pub fn book_of(entries: [Entry]) -> Logbook {
   }
 
   book
+}
+
+pub fn record_of(book: Logbook) -> Record {
+  Record { route: "Test", date: time.Date { year: 2027, month: 3, day: 1 }, book }
 }

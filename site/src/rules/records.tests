@@ -1,12 +1,8 @@
 import ./entry { Degrees, Name }
-import ./paperwork { book_of, handover, move_bag, pickup, reading }
+import ./paperwork { book_of, handover, move_bag, pickup, reading, record_of }
 import ./receipt { Concern, concerns, receipt_for }
 import ./routes { Route }
 import ./stretches { Tally }
-
-fn record_of(book: Logbook) -> Record {
-  Record { route: "Test", date: time.Date { year: 2027, month: 3, day: 1 }, book }
-}
 
 test "a record reads back as it was saved, with its limit between readings" (route: Route) {
   record = record_of(route.book())

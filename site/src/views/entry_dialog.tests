@@ -1,13 +1,8 @@
 import test_tabs { BrowserTab, css, in_row, open_tab, role }
-import ../browsing { add, fill, open_with, verdicts }
+import ../browsing { add, fill, open_with, sentences, verdicts }
 import ../rules/paperwork { delivery, handover, pickup, reading }
 
 with test_tabs
-
-fn sentences(tab: BrowserTab) -> List<Text> {
-  tab.click("Entries")
-  tab.texts(css(".sentence"))
-}
 
 test "a route is typed in backward, and ends with an intact tube" {
   tab = open_with([])

@@ -22,7 +22,7 @@ fn start_delivery() -> BrowserTab {
 }
 
 // Saves the form, and returns what its entry lists.
-fn save(tab: BrowserTab) -> List<Text> {
+fn save_and_list(tab: BrowserTab) -> List<Text> {
   tab.press_in("Time", "enter")
   expect not tab.is_visible(css("dialog"))
   saved = stored_record(tab).book.entries.last() else panic("it was saved")
@@ -38,7 +38,7 @@ test "Enter after a bag that's already listed adds no other" {
     tab.press("enter")
   }
 
-  expect save(tab) == ["Bag 1"]
+  expect save_and_list(tab) == ["Bag 1"]
   expect outcomes(tab) == [undelivered, "Intact 0/0/0/0"]
   expect intact_tubes(tab) == ["1"]
 }
@@ -48,7 +48,7 @@ test "a comma ends a name, and Enter adds only what's typed after it" {
   tab = start_delivery()
   tab.type("Bags", typed)
   tab.press("enter")
-  expect save(tab) == listed
+  expect save_and_list(tab) == listed
 }
 
 test "a longer name is picked by the mouse, or by the arrow keys and Enter" {
@@ -63,7 +63,7 @@ test "a longer name is picked by the mouse, or by the arrow keys and Enter" {
     tab.press("enter")
   }
 
-  expect save(tab) == ["Bag 1", "Bag 10"]
+  expect save_and_list(tab) == ["Bag 1", "Bag 10"]
 }
 
 fn correct_delivery() -> BrowserTab {
@@ -79,7 +79,7 @@ test "Enter after erasing a bag puts none in its place" {
   tab.click("Bags")
   for _ in 0..6 { tab.press("backspace") }
   tab.press("enter")
-  expect save(tab) == ["Bag 1"]
+  expect save_and_list(tab) == ["Bag 1"]
   expect outcomes(tab) == [undelivered, undelivered, "Intact 0/0/0/0"]
   expect intact_tubes(tab) == ["1"]
 }
@@ -89,7 +89,7 @@ test "Enter after erasing a letter adds no cooler" {
   tab.type("Coolers", "c")
   tab.press("backspace")
   tab.press("enter")
-  expect save(tab) == ["Bag 1", "Bag 3"]
+  expect save_and_list(tab) == ["Bag 1", "Bag 3"]
 }
 
 test "a bag that's put back in the field stays listed after a click and Enter" {
@@ -97,7 +97,7 @@ test "a bag that's put back in the field stays listed after a click and Enter" {
   tab.press_in("Bags", "backspace")
   tab.click("Bags")
   tab.press("enter")
-  expect save(tab) == ["Bag 1", "Bag 3"]
+  expect save_and_list(tab) == ["Bag 1", "Bag 3"]
 }
 
 table Listing      | form: Str   | label: Str | kind: Str {
@@ -197,5 +197,5 @@ test "an entry lists just the bags and coolers that were typed or picked" (
     else => [("Place", "Lab"), ("Received by", "Ines")]
   })
 
-  expect save(tab).filter(name => name != "tube 7" and name != "Crate") == listed
+  expect save_and_list(tab).filter(name => name != "tube 7" and name != "Crate") == listed
 }

@@ -1,5 +1,8 @@
 import test_tabs { BrowserTab, css, in_row, open_tab, role }
-import ../browsing { downloaded_rows, open_with, outcomes }
+import ../browsing {
+  alerts, both, downloaded_rows, finish_renaming, open_with, outcomes, sentences, start_renaming,
+  store_text, stored_text,
+}
 import ../rules/entry { Degrees, Entry, Minute, Name, Pickup }
 import ../rules/paperwork { at, delivery, delivery_of, move_bag, pickup, reading }
 
@@ -27,37 +30,7 @@ fn open_route(others: List<Entry> = []) -> BrowserTab {
   open_with(route + end_readings("Cooler A") + others)
 }
 
-fn fill_in(tab: BrowserTab, choice: Str, name: Str) {
-  tab.click("Record")
-  tab.click("Rename a bag or cooler")
-  tab.type("Bag or cooler", choice)
-  tab.type("New name", name)
-}
-
-fn alerts(tab: BrowserTab) -> List<Text> { tab.texts(css("dialog [role=alert]")) }
-
-// Saves the form, and returns what the page then says.
-fn save(tab: BrowserTab) -> Text {
-  tab.click("Save")
-  expect not tab.is_visible(css("dialog"))
-  [toast] = tab.texts(css(".toast")) else panic("there should be one toast")
-  tab.click(css(".toast button"))
-  toast.strip_suffix(" ×") else panic("a toast ends with its button")
-}
-
-// Returns the entries in order of time, and leaves the page on the journeys.
-fn sentences(tab: BrowserTab) -> List<Text> {
-  tab.click("Entries")
-  found = tab.texts(css(".sentence"))
-  tab.click("Journeys")
-  found
-}
-
-fn stored(tab: BrowserTab) -> Text? { tab.stored(:unsent, "custody-record") }
-
 const keeping = "Keep at 2 to 8 °C, never above 25 °C, with 30 min allowed."
-
-fn both(text: Text) -> List<Text> { [text, text] }
 
 fn warnings(tab: BrowserTab) -> List<Text> {
   tab.click("Receipt")
@@ -77,7 +50,7 @@ test "a misspelled cooler is renamed from its gap, and one Undo takes it all bac
   expect tab.value("Bag or cooler") == "CoolerA (cooler)" and tab.is_focused("New name")
   tab.type("New name", "a")
   expect alerts(tab) == ["CoolerA will become one with Cooler A, which the record already has."]
-  expect save(tab) == "2 entries changed."
+  expect finish_renaming(tab) == "2 entries changed."
   expect outcomes(tab) == both("Intact 0/0/0/0")
   expect downloaded_rows(tab).map(row => row[14..].join(" to ")) == both("4 to 6")
   expect warnings(tab).is_empty() and not tab.is_visible("Rename")
@@ -94,7 +67,7 @@ test "a hot reading of the misspelled cooler counts once it's renamed" {
   tab = open_route(middle_readings("CoolerA", second: 31))
   tab.click("Rename")
   tab.type("New name", "a")
-  expect save(tab) == "2 entries changed."
+  expect finish_renaming(tab) == "2 entries changed."
   expect outcomes(tab) == both(
     "For decision 80/0/0/0 80 min warm, with 30 allowed. A reading is above its limit of 25 °C: 31 °C in Cooler A at 09:20."
   )
@@ -104,15 +77,15 @@ test "a hot reading of the misspelled cooler counts once it's renamed" {
 test "a cooler gets a new name and then capitals, which later entries follow" {
   tab = open_route(middle_readings("Cooler A"))
   rows = downloaded_rows(tab)
-  fill_in(tab, "Cooler A (cooler)", "blue box")
+  start_renaming(tab, "Cooler A (cooler)", "blue box")
   expect alerts(tab).is_empty() and tab.is_visible("Every entry that names it will say blue box.")
-  expect save(tab) == "6 entries changed."
+  expect finish_renaming(tab) == "6 entries changed."
   expect downloaded_rows(tab) == rows and tab.downloads()[1].body == tab.downloads()[0].body
   expect sentences(tab).count(it => it.contains("blue box")) == 6
 
-  fill_in(tab, "blue box (cooler)", "Blue Box")
+  start_renaming(tab, "blue box (cooler)", "Blue Box")
   expect alerts(tab).is_empty()
-  expect save(tab) == "6 entries changed."
+  expect finish_renaming(tab) == "6 entries changed."
   expect sentences(tab).count(it => it.contains("Blue Box")) == 6
 
   tab.click(role(:button, "Reading"))
@@ -130,9 +103,9 @@ test "two bags become one, which a delivery of both then lists once" {
   intact = List.filled(3, Text("Intact 0/0/0/0"))
   expect outcomes(tab) == intact
 
-  fill_in(tab, "Bag1 (bag)", "BAG 1")
+  start_renaming(tab, "Bag1 (bag)", "BAG 1")
   expect alerts(tab) == ["Bag1 will become one with Bag 1, which the record already has."]
-  expect save(tab) == "2 entries changed."
+  expect finish_renaming(tab) == "2 entries changed."
   expect sentences(tab).has("Maya collected tube 3 at Clinic, into Bag 1 in Cooler A. {keeping}")
   expect sentences(tab).has("Ines received Bag 1 at Lab.")
   expect outcomes(tab) == intact
@@ -142,37 +115,37 @@ test "a bag is renamed apart from the cooler and the place that share its name" 
   :pickup(blue) = slip(bag: "Blue", cooler: "Blue").event else panic("it's a slip")
   first = Entry { at: at(8, 0), event: :pickup(Pickup { ..blue, place: "Blue" }) }
   tab = open_with(end_readings("Blue") + [first, delivery(at(10, 0), :cooler("Blue"))])
-  fill_in(tab, "Blue (bag)", "7")
+  start_renaming(tab, "Blue (bag)", "7")
   expect tab.texts(css("dialog option")) == ["Blue (bag)", "Blue (cooler)"]
-  expect save(tab) == "1 entry changed."
+  expect finish_renaming(tab) == "1 entry changed."
   expect sentences(tab).has("Maya collected tubes 1–2 at Blue, into Bag 7 in Blue. {keeping}")
   expect outcomes(tab) == both("For decision 0/0/120/0 120 min unknown, with 30 allowed.")
 }
 
 test "a blank name is refused at its field" {
   tab = open_route()
-  before = stored(tab)
-  fill_in(tab, "Cooler A (cooler)", " ")
+  before = stored_text(tab)
+  start_renaming(tab, "Cooler A (cooler)", " ")
   tab.click("Save")
-  expect alerts(tab) == ["Enter the new name."] and stored(tab) == before
+  expect alerts(tab) == ["Enter the new name."] and stored_text(tab) == before
   expect tab.is_focused("New name") and tab.attribute("New name", "aria-invalid") == "true"
 }
 
 test "the same name changes nothing, and leaves nothing to undo" {
   tab = open_route()
-  before = stored(tab)
-  fill_in(tab, "Cooler A (cooler)", "Cooler A")
+  before = stored_text(tab)
+  start_renaming(tab, "Cooler A (cooler)", "Cooler A")
   expect alerts(tab).is_empty()
-  expect save(tab) == "That's its name already, so no entries changed."
-  expect stored(tab) == before and tab.is_disabled("Undo")
+  expect finish_renaming(tab) == "That's its name already, so no entries changed."
+  expect stored_text(tab) == before and tab.is_disabled("Undo")
 }
 
 test "the same name doesn't replace a stored record that can't be read" {
   tab = open_route()
-  tab.store(:unsent, "custody-record", "spoiled")
-  fill_in(tab, "Cooler A (cooler)", "Cooler A")
-  _ = save(tab)
-  expect stored(tab) == "spoiled" and tab.is_visible("Download the stored text")
+  store_text(tab, "spoiled")
+  start_renaming(tab, "Cooler A (cooler)", "Cooler A")
+  _ = finish_renaming(tab)
+  expect stored_text(tab) == "spoiled" and tab.is_visible("Download the stored text")
 }
 
 test "two whose entries would clash stay apart, and the form quotes those entries" {
@@ -200,28 +173,28 @@ test "two whose entries would clash stay apart, and the form quotes those entrie
     ),
   )
   tab = open_route(middle_readings("CoolerA") + [extra])
-  before = stored(tab)
-  fill_in(tab, choice, name)
+  before = stored_text(tab)
+  start_renaming(tab, choice, name)
   tab.click("Save")
   expect tab.texts(css("dialog .danger"))
     == ["Nothing was renamed, since {trouble}. Correct or remove one of these first. {pair}"]
-  expect stored(tab) == before
+  expect stored_text(tab) == before
 }
 
 test "a bag that another tab has corrected away stays picked, and nothing is renamed" {
   tab = open_route()
   other = open_tab("/")
-  fill_in(tab, "Bag 1 (bag)", "3")
+  start_renaming(tab, "Bag 1 (bag)", "3")
   other.click("Entries")
   other.click(in_row("Pickup slip", "Correct"))
   other.type(role(:field, "Into bag"), "2")
   other.press_in("Time", "enter")
-  before = stored(other)
+  before = stored_text(other)
 
   for _ in 0..2 {
     tab.press_in("New name", "enter")
     expect alerts(tab) == ["The record no longer has Bag 1, so nothing was renamed."]
-    expect tab.value("Bag or cooler") == "Bag 1 (bag)" and stored(tab) == before
+    expect tab.value("Bag or cooler") == "Bag 1 (bag)" and stored_text(tab) == before
   }
 
   expect sentences(other)
@@ -231,24 +204,24 @@ test "a bag that another tab has corrected away stays picked, and nothing is ren
 test "if another tab changes the route's details, the form says so, and saves when asked again" {
   tab = open_route()
   other = open_tab("/")
-  fill_in(tab, "Bag 1 (bag)", "3")
+  start_renaming(tab, "Bag 1 (bag)", "3")
   other.click("Route details")
   other.type("Route", "West loop")
   other.click("Save")
-  before = stored(other)
+  before = stored_text(other)
   tab.press_in("New name", "enter")
-  expect stored(tab) == before
+  expect stored_text(tab) == before
     and alerts(tab) == [
       "Another tab has changed the record, which is now West loop, March 1, 2027. If this renaming belongs there, save it again.",
     ]
 
-  expect save(tab) == "1 entry changed." and tab.texts(css("h1")) == ["West loop"]
+  expect finish_renaming(tab) == "1 entry changed." and tab.texts(css("h1")) == ["West loop"]
 }
 
 test "the form tells of a container that another tab has since given the new name" {
   tab = open_route()
   other = open_tab("/")
-  fill_in(tab, "Cooler A (cooler)", "CRATE")
+  start_renaming(tab, "Cooler A (cooler)", "CRATE")
   expect alerts(tab).is_empty()
   other.click(role(:button, "Reading"))
   other.type(role(:field, "Cooler"), "Crate")
@@ -256,7 +229,7 @@ test "the form tells of a container that another tab has since given the new nam
   other.type("Time", "9:00")
   other.click("Save")
   expect alerts(tab) == ["Cooler A will become one with Crate, which the record already has."]
-  expect save(tab) == "4 entries changed." and outcomes(other) == both("Intact 0/0/0/0")
+  expect finish_renaming(tab) == "4 entries changed." and outcomes(other) == both("Intact 0/0/0/0")
 
   tab.click("Undo")
   expect sentences(other).filter(it => it.contains("Crate")) == ["Crate read 4 °C."]

@@ -1,6 +1,5 @@
-import json
 import test_tabs { BrowserTab, css, open_tab, role }
-import ../browsing { add, open_with, outcomes, stored_record, verdicts }
+import ../browsing { add, alerts, open_with, outcomes, store_record, stored_record, verdicts }
 import ../rules/paperwork { at, book_of, delivery, reading }
 import ../rules/entry { Entry }
 
@@ -39,13 +38,6 @@ test "the time allowed between readings decides what's unknown" {
   tab.type("Most minutes between readings", "90")
   tab.click("Save")
   expect verdicts(tab) == ["9", "3"] and tab.texts(css("h1")) == ["North loop"]
-}
-
-test "a saved record that can't be read is reported" {
-  tab = open_tab("/")
-  tab.store(:unsent, "custody-record", "\{")
-  tab.reload()
-  expect tab.has_text(css(".banner"), "can't be read")
 }
 
 test "a new record keeps the time allowed between readings" {
@@ -100,7 +92,7 @@ fn open_arrival() -> BrowserTab {
     delivery(at(9, 0), :cooler("Cooler A")),
   ])
   record = Record { ..stored_record(tab), date: time.Date { year: 2027, month: 3, day: 2 } }
-  tab.store(:unsent, "custody-record", json.encode(record))
+  store_record(tab, record)
   tab
 }
 
@@ -118,8 +110,6 @@ fn dating(tab: BrowserTab) -> Text {
   tab.click("Journeys")
   "{stored_record(tab).date}: {times.join(", ")}"
 }
-
-fn alerts(tab: BrowserTab) -> List<Text> { tab.texts(css("dialog [role=alert]")) }
 
 const unchosen = "Choose one, since the first day has changed."
 const overnight = "For decision 0/0/1440/0 1440 min unknown, with 0 allowed."
@@ -189,7 +179,7 @@ test "the form asks about an entry that another tab has added meanwhile" {
   tab.click("Route details")
   tab.type("First day", "2027-02-28")
   theirs = Record { ..stored_record(tab), book: book_of([reading(5, "C", 4)]) }
-  tab.store(:unsent, "custody-record", json.encode(theirs))
+  store_record(tab, theirs)
   tab.click("Save")
   expect stored_record(tab) == theirs and alerts(tab) == [unchosen]
   tab.click(keep)
