@@ -1,11 +1,11 @@
 // Steps that the page tests share.
-import csv
 import json
 import test_tabs { BrowserTab, css, open_tab, role }
 import ./rules/entry { Entry }
 import ./rules/logbook { Interval }
 import ./rules/paperwork { book_of, record_of }
 import ./rules/records { Record }
+import ./text/csv_rows { Row, rows_in }
 
 // This is spelled apart from desk.stet's, since a change there would lose everyone's record.
 const storage_key = "custody-record"
@@ -79,29 +79,29 @@ pub fn sentences(tab: BrowserTab) -> List<Text> {
 pub fn verdicts(tab: BrowserTab) -> List<Text> { tab.texts(css(".verdicts dd")) }
 
 // Returns the CSV's rows, and leaves the page on the receipt.
-pub fn downloaded_rows(tab: BrowserTab) -> List<List<Text>> {
+pub fn downloaded_rows(tab: BrowserTab) -> List<Row> {
   tab.click("Receipt")
   tab.click("Download CSV")
   files = tab.downloads()
-  csv.rows(files[files.size - 1].text(), ',')[1..]
+  rows_in(files[files.size - 1].text())
 }
 
 pub fn intact_tubes(tab: BrowserTab) -> List<Text> {
   rows = downloaded_rows(tab)
   tab.click("Journeys")
-  rows.filter(row => row[1] == "Intact").map(row => row[0])
+  rows.filter(row => row.verdict == "Intact").map(row => row.tube)
 }
 
 // Returns each tube's verdict, its warm, too cold, unknown and unsigned minutes, and its reasons,
 // having checked that the receipt and the CSV give the same.
 pub fn outcomes(tab: BrowserTab) -> List<Text> {
   rows = downloaded_rows(tab)
-  referred = rows.filter(row => row[1] != "Intact")
+  referred = rows.filter(row => row.verdict != "Intact")
   expect verdicts(tab) == ["{rows.size - referred.size}", "{referred.size}"]
-  expect tab.texts(css(".receipt .total")) == rows.flat_map(row => row[6..10])
-  expect tab.texts(css(".reasons")) == referred.map(row => row[10])
+  expect tab.texts(css(".receipt .total")) == rows.flat_map(row => row.totals())
+  expect tab.texts(css(".reasons")) == referred.map(row => row.why)
   tab.click("Journeys")
-  rows.map(row => Text("{row[1]} {row[6..10].join("/")} {row[10]}".trim()))
+  rows.map(row => Text("{row.verdict} {row.totals().join("/")} {row.why}".trim()))
 }
 
 // What's expected of two tubes that travel together.

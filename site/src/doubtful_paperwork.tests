@@ -240,7 +240,7 @@ test "the receipt, its printout and the CSV warn of containers that never hold a
   warning = "No tube traveled in the bag “1-3” or the cooler “CoolerA”, so the entries about them count against no tube. They may be spare, or misnamed."
   tab = open_route(misspellings())
   expect outcomes(tab) == ["Intact 0/0/0/0", "Intact 0/0/0/0"]
-  expect downloaded_rows(tab).map(row => row[11]) == [warning, warning]
+  expect downloaded_rows(tab).map(row => row.warnings) == [warning, warning]
   for is_printing in [false, true] {
     tab.set_printing(is_printing)
     expect tab.is_visible(warning)
@@ -263,6 +263,6 @@ test "the warning goes once those entries are put right" {
   tab.click("Entries")
   tab.click(in_row("Nobody signed for 1-3, left at Depot.", "Remove"))
   expect outcomes(tab) == ["Intact 60/0/0/0", "Intact 60/0/0/0"]
-  expect downloaded_rows(tab).map(row => row[11]) == ["", ""]
+  expect downloaded_rows(tab).map(row => row.warnings) == ["", ""]
   expect not tab.is_visible(css(".receipt .warning"))
 }

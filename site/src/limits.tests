@@ -26,8 +26,8 @@ fn open_route(others: List<Entry>, first: Entry = slip(), end: Minute = at(9, 0)
   open_with([first, delivery(end, :cooler("Cooler A"))][..] + others)
 }
 
-// Returns each tube's readings as the printed receipt has them, and then the end of its CSV row,
-// having checked that the screen shows the same.
+// Returns each tube's readings as the printed receipt has them, and then its CSV row's
+// temperatures, having checked that the screen shows the same.
 fn extremes(tab: BrowserTab) -> List<Text> {
   rows = downloaded_rows(tab)
   on_screen = tab.texts(css(".readings"))
@@ -35,7 +35,7 @@ fn extremes(tab: BrowserTab) -> List<Text> {
   expect tab.texts(css(".readings")) == on_screen and on_screen.size == rows.size
   tab.set_printing(false)
   tab.click("Journeys")
-  List.filled_by(rows.size, i => "{on_screen[i]} | {rows[i][12..].join(",")}")
+  List.filled_by(rows.size, i => "{on_screen[i]} | {rows[i].temperatures().join(",")}")
 }
 
 // Opens the steps of those tubes, and returns what they say of the readings, with any buttons.

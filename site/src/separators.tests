@@ -83,7 +83,7 @@ test "a saved record's name with a comma can be picked and renamed" {
   tab.click(role(:option, fridge))
   tab.press_in("Time", "enter")
   unsigned = "For decision 0/0/0/30 Nobody had signed for it, 08:30–09:00."
-  expect outcomes(tab) == [unsigned] and downloaded_rows(tab)[0][11] == ""
+  expect outcomes(tab) == [unsigned] and downloaded_rows(tab)[0].warnings == ""
   expect not tab.is_visible(css(".receipt .warning"))
 
   start_renaming(tab, "{fridge} (cooler)", "Shelf 2")

@@ -7,6 +7,7 @@ import ../rules/paperwork {
 import ../rules/receipt { Concern, receipt_for }
 import ../rules/routes { Route, book_from }
 import ../rules/logbook { Logbook }
+import ./csv_rows { rows_in }
 
 fn spreadsheet_of(book: Logbook) -> Text { spreadsheet(receipt_for(book)) }
 
@@ -51,26 +52,26 @@ const signs = [
 test "the spreadsheet agrees with acting the route out" (route: Route) {
   book = route.book()
   accounts = accounts_of(book.entries, route.max_gap)
-  rows = csv.rows(spreadsheet_of(book), ',')[1..].sorted()
+  rows = rows_in(spreadsheet_of(book)).sorted_by(row => row.tube)
   expect rows.size == accounts.size
   for i, account in accounts {
-    (slip, totals) = (account.required, account.totals())
-    expect rows[i][..10] == [
-      account.tube,
-      if account.reasons().is_empty() { "Intact" } else { "For decision" },
-      slip.map(it => "{it.low} to {it.high} °C".replace(".0", "")) else "No slip",
-      slip.map(it => "{it.allowance}") else "",
-      slip.map(_ => "00:{account.start.zero_pad(2)}") else "",
-      account.arrival.map(it => "00:{it.at.zero_pad(2)}") else "",
+    (row, slip, totals) = (rows[i], account.required, account.totals())
+    expect row.tube == account.tube
+    expect row.verdict == if account.reasons().is_empty() { "Intact" } else { "For decision" }
+    expect row.required
+      == (slip.map(it => "{it.low} to {it.high} °C".replace(".0", "")) else "No slip")
+    expect row.allowed == (slip.map(it => "{it.allowance}") else "")
+    expect row.picked_up == (slip.map(_ => "00:{account.start.zero_pad(2)}") else "")
+    expect row.delivered == (account.arrival.map(it => "00:{it.at.zero_pad(2)}") else "")
+    expect row.totals() == [
       "{totals.warm}",
       "{totals.too_cold}",
       slip.map(_ => "{totals.unknown}") else "all",
       "{totals.unsigned}",
     ]
-    expect signs.filter(sign => rows[i][10].contains(sign.1)).map(sign => sign.0)
-      == account.reasons()
+    expect signs.filter(sign => row.why.contains(sign.1)).map(sign => sign.0) == account.reasons()
     seen = account.extremes
-    expect rows[i][12..]
+    expect row.temperatures()
       == [slip?.never_below, slip?.never_above, seen?.coldest.degrees, seen?.warmest.degrees].map(
         figure => figure.map(it => "{it}".replace(".0", "")) else ""
       )
@@ -87,8 +88,8 @@ const container_names = [
 test "every row warns of just the containers that no tube travels in" (route: Route) {
   book = route.book()
   idle = idle_containers(book.entries, route.max_gap)
-  for row in csv.rows(spreadsheet_of(book), ',')[1..] {
-    warning = row[11]
+  for row in rows_in(spreadsheet_of(book)) {
+    warning = row.warnings
     expect warning.is_empty() == idle.is_empty()
     for (container, name) in container_names {
       expect warning.contains(name) == idle.has(container)
@@ -121,14 +122,13 @@ test "each delivery is listed with its own tubes, in order of time" {
 // A spreadsheet would show the first two as 7 and the third as 100000, and round the last.
 test "a tube's number is marked as text if a spreadsheet would change it" {
   book = book_of([pickup(0, ["7", "007", "1E5", "1234567890123456789"])])
-  expect csv.rows(spreadsheet_of(book), ',')[1..].map(row => row[0])
+  expect rows_in(spreadsheet_of(book)).map(row => row.tube)
     == ["7", "'007", "'1E5", "'1234567890123456789"]
 }
 
 test "a tube's number is marked as text if a spreadsheet would take it for a date" {
   book = book_of([pickup(0, ["1041", "MAR12", "12JAN27"])])
-  expect csv.rows(spreadsheet_of(book), ',')[1..].map(row => row[0])
-    == ["1041", "'MAR12", "'12JAN27"]
+  expect rows_in(spreadsheet_of(book)).map(row => row.tube) == ["1041", "'MAR12", "'12JAN27"]
 }
 
 test "the spreadsheet is marked as UTF-8, so that a frozen tube's range keeps its minus signs" {

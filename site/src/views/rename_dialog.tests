@@ -52,7 +52,7 @@ test "a misspelled cooler is renamed from its gap, and one Undo takes it all bac
   expect alerts(tab) == ["CoolerA will become one with Cooler A, which the record already has."]
   expect finish_renaming(tab) == "2 entries changed."
   expect outcomes(tab) == both("Intact 0/0/0/0")
-  expect downloaded_rows(tab).map(row => row[14..].join(" to ")) == both("4 to 6")
+  expect downloaded_rows(tab).map(row => "{row.coldest} to {row.warmest}") == both("4 to 6")
   expect warnings(tab).is_empty() and not tab.is_visible("Rename")
 
   tab.click("Undo")
