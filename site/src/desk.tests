@@ -2,20 +2,12 @@
 import json
 import test_tabs { BrowserTab, css, in_row, open_tab, role }
 import ./browsing { open_file, open_with, start_renaming, store_record, stored_record, verdicts }
-import ./rules/paperwork { book_of, delivery, pickup, reading }
+import ./rules/paperwork { book_of, forty_minutes, reading }
 
 with test_tabs
 
-// The readings are 40 minutes apart, so the tube is intact under the usual limit.
-const trip: List<Entry> = [
-  pickup(0, ["1"], cooler: "Box"),
-  reading(0, "Box", 4),
-  reading(40, "Box", 5),
-  delivery(40, :cooler("Box")),
-]
-
 test "renaming a route doesn't undo a stricter limit that another tab has set" {
-  first = open_with(trip)
+  first = open_with(forty_minutes)
   second = open_tab("/")
   first.click("Route details")
   first.type("Route", "East loop")
@@ -33,7 +25,7 @@ test "renaming a route doesn't undo a stricter limit that another tab has set" {
 }
 
 test "a reading doesn't go into a record that another tab has started, until the courier is told" {
-  first = open_with(trip)
+  first = open_with(forty_minutes)
   second = open_tab("/")
   first.click(role(:button, "Reading"))
   first.type("Time", "0:20")
@@ -54,7 +46,7 @@ test "a reading doesn't go into a record that another tab has started, until the
 }
 
 test "an open entry form says to check its day only if another tab has changed the first day" {
-  first = open_with(trip)
+  first = open_with(forty_minutes)
   button = Form.addition.fill(first)
   other = each(OtherTab.redates, OtherTab.renames)
   var theirs = stored_record(first)
@@ -140,7 +132,7 @@ table is_out_of_date(form: Form, other: OtherTab) -> Bool {
 
 test "a form does just what was typed, or if it's out of date, stays open and saves nothing" {
   (form, other) = (Form.all[each(0..Form.all.size)], OtherTab.all[each(0..OtherTab.all.size)])
-  tab = open_with(trip)
+  tab = open_with(forty_minutes)
   button = form.fill(tab)
 
   var expected = stored_record(tab)

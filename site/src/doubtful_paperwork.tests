@@ -1,9 +1,9 @@
 // Everyday slips of the pen, and what the courier and the laboratory are shown of them.
 import test_tabs { BrowserTab, css, in_row, role }
 import ./browsing { downloaded_rows, intact_tubes, open_with, outcomes }
-import ./rules/entry { Entry, Handover, Minute, Name, Thing }
+import ./rules/entry { Entry, Minute, Name, Thing }
 import ./rules/paperwork {
-  at, delivery, delivery_of, handover, move_bag, move_tube, pickup, reading,
+  at, delivery, delivery_of, handover, handover_of, move_bag, move_tube, pickup, reading,
 }
 
 with test_tabs
@@ -12,18 +12,14 @@ const bag_1 = Thing.bag("Bag 1")
 const cooler_a = Thing.cooler("Cooler A")
 const intact = "Intact 0/0/0/0"
 
-fn slip(time: Minute, tubes: List<Name>, bag: Name, cooler: Name? = none) -> Entry {
+fn lenient_slip(time: Minute, tubes: List<Name>, bag: Name, cooler: Name? = none) -> Entry {
   pickup(time, tubes, bag: bag, cooler: cooler, allowance: 60)
 }
 
-fn signing(time: Minute, things: List<Thing>, signer: Name, place: Name) -> Entry {
-  Entry { at: time, event: :handover(Handover { things, place, signer }) }
-}
-
 // Tubes 1 and 2 start in Bag 1 in Cooler A, which is cold from 08:00 to 09:00.
-fn open_route(others: List<Entry>) -> BrowserTab {
+fn open_cold_hour(others: List<Entry>) -> BrowserTab {
   start = [
-    slip(at(8, 0), ["1", "2"], "Bag 1", cooler: "Cooler A"),
+    lenient_slip(at(8, 0), ["1", "2"], "Bag 1", cooler: "Cooler A"),
     reading(at(8, 0), "Cooler A", 4),
     reading(at(9, 0), "Cooler A", 4),
   ]
@@ -32,7 +28,7 @@ fn open_route(others: List<Entry>) -> BrowserTab {
 
 fn blank_cooler() -> List<Entry> {
   [
-    slip(at(8, 30), ["3"], "Bag 1"),
+    lenient_slip(at(8, 30), ["3"], "Bag 1"),
     handover(at(8, 35), cooler_a, none),
     handover(at(8, 55), cooler_a, "Ben"),
     delivery(at(9, 0), bag_1),
@@ -43,11 +39,11 @@ const bag_in_doubt =
   "For decision 0/0/30/0 It's unclear whether Bag 1 came out of Cooler A at 08:30."
 
 test "a slip that leaves out its bag's cooler refers the bag's tubes" {
-  expect outcomes(open_route(blank_cooler())) == List.filled(3, Text(bag_in_doubt))
+  expect outcomes(open_cold_hour(blank_cooler())) == List.filled(3, Text(bag_in_doubt))
 }
 
 test "the gaps offer that slip for correction, and naming the cooler settles it" {
-  tab = open_route(blank_cooler())
+  tab = open_cold_hour(blank_cooler())
   expect tab.texts(css(".gaps li:first-child :is(.gap, .advice, small)")) == [
     "08:30: Maya collected tube 3 at Clinic, into Bag 1. Keep at 2 to 8 °C, with 60 min allowed. It's unclear whether Bag 1 came out of Cooler A at 08:30.",
     "If Bag 1 stayed in, name the cooler on the slip. If not, add a handover at 08:30 in which Maya signs for Bag 1 alone at Clinic.",
@@ -63,7 +59,9 @@ test "the gaps offer that slip for correction, and naming the cooler settles it"
 }
 
 test "a handover of the bag alone, in the same minute, shows that it came out" {
-  tab = open_route(blank_cooler() + [signing(at(8, 30), [bag_1], "Maya", "Clinic")])
+  tab = open_cold_hour(
+    blank_cooler() + [handover_of(at(8, 30), [bag_1], signer: "Maya", place: "Clinic")]
+  )
   expect outcomes(tab) == List.filled(3, Text("Intact 0/0/30/0"))
 }
 
@@ -73,13 +71,13 @@ test "a handover refers a bag's tubes only if it names both the bag and its cool
     ([[cooler_a]], "Intact 0/0/0/0"),
     ([[cooler_a], [bag_1]], "Intact 0/0/30/0"),
   )
-  handovers = loads.map(things => signing(at(8, 30), things, "Ben", "Depot"))
-  expect outcomes(open_route(handovers + [delivery(at(9, 0), bag_1)])) == [outcome, outcome]
+  handovers = loads.map(things => handover_of(at(8, 30), things))
+  expect outcomes(open_cold_hour(handovers + [delivery(at(9, 0), bag_1)])) == [outcome, outcome]
 }
 
 test "tubes that a handover names with their cooler share one gap and one journey" {
-  both = signing(at(8, 30), [cooler_a, :tube("1"), :tube("2")], "Ben", "Depot")
-  tab = open_route([both, delivery(at(9, 0), :tube("1")), delivery(at(9, 0), :tube("2"))])
+  both = handover_of(at(8, 30), [cooler_a, :tube("1"), :tube("2")])
+  tab = open_cold_hour([both, delivery(at(9, 0), :tube("1")), delivery(at(9, 0), :tube("2"))])
   doubt = "It's unclear whether tubes 1–2 came out of Bag 1 in Cooler A at 08:30."
   expect tab.texts(css(".gaps li:first-child :is(.gap, .advice, small)")) == [
     "08:30: Ben signed for Cooler A and tubes 1–2 at Depot. {doubt}",
@@ -186,13 +184,13 @@ test "a cooler that moves after its delivery refers the tubes that were delivere
   things: List<Thing> = each([cooler_a], [cooler_a, bag_1])
   outcome =
     "For decision 0/0/0/0 Its delivery is in doubt, since Cooler A was moved later, at 17:00."
-  expect outcomes(open_route(early_delivery(things))) == [outcome, outcome]
+  expect outcomes(open_cold_hour(early_delivery(things))) == [outcome, outcome]
 }
 
 test "the gaps offer that delivery for correction, and its real day shows what it hid" {
   (things, names): (List<Thing>, Text) =
     each(([cooler_a], "Cooler A"), ([cooler_a, bag_1], "Cooler A and Bag 1"))
-  tab = open_route(early_delivery(things))
+  tab = open_cold_hour(early_delivery(things))
   expect tab.texts(css(".gaps :is(.gap, .advice, small)")) == [
     "09:00: Ines received {names} at Lab. This delivery is in doubt, since Cooler A was moved later, at 17:00.",
     "Check the delivery's day and time. If they're right and Cooler A went on empty, remove it from the later entries.",
@@ -208,8 +206,8 @@ test "the gaps offer that delivery for correction, and its real day shows what i
 }
 
 test "another cooler's delivery in the same minute isn't offered for correction" {
-  other = [slip(at(8, 0), ["3"], "Bag 2", cooler: "B"), delivery(at(9, 0), :cooler("B"))]
-  tab = open_route(early_delivery([cooler_a]) + other)
+  other = [lenient_slip(at(8, 0), ["3"], "Bag 2", cooler: "B"), delivery(at(9, 0), :cooler("B"))]
+  tab = open_cold_hour(early_delivery([cooler_a]) + other)
   expect tab.texts(css(".gaps .gap")) == [
     "09:00: Ines received Cooler A at Lab. This delivery is in doubt, since Cooler A was moved later, at 17:00.",
     "No readings vouch for B for 60 min, 08:00–09:00.",
@@ -217,12 +215,12 @@ test "another cooler's delivery in the same minute isn't offered for correction"
 }
 
 test "a cooler and a bag that are used again refer no tube" {
-  tab = open_route([
+  tab = open_cold_hour([
     delivery(at(9, 0), cooler_a),
-    signing(at(9, 10), [cooler_a], "Maya", "Lab"),
+    handover_of(at(9, 10), [cooler_a], signer: "Maya", place: "Lab"),
     reading(at(9, 20), "Cooler A", 20),
-    slip(at(10, 0), ["3"], "Bag 2", cooler: "Cooler A"),
-    slip(at(10, 10), ["4"], "Bag 1"),
+    lenient_slip(at(10, 0), ["3"], "Bag 2", cooler: "Cooler A"),
+    lenient_slip(at(10, 10), ["4"], "Bag 1"),
     delivery_of(at(10, 30), [cooler_a, bag_1]),
   ])
   expect outcomes(tab) == ["Intact 0/0/0/0", "Intact 0/0/0/0", "Intact 0/0/30/0", "Intact 0/0/20/0"]
@@ -238,7 +236,7 @@ fn misspellings() -> List<Entry> {
 
 test "the receipt, its printout and the CSV warn of containers that never hold a tube" {
   warning = "No tube traveled in the bag “1-3” or the cooler “CoolerA”, so the entries about them count against no tube. They may be spare, or misnamed."
-  tab = open_route(misspellings())
+  tab = open_cold_hour(misspellings())
   expect outcomes(tab) == ["Intact 0/0/0/0", "Intact 0/0/0/0"]
   expect downloaded_rows(tab).map(row => row.warnings) == [warning, warning]
   for is_printing in [false, true] {
@@ -250,7 +248,7 @@ test "the receipt, its printout and the CSV warn of containers that never hold a
 }
 
 test "the warning goes once those entries are put right" {
-  tab = open_route(misspellings())
+  tab = open_cold_hour(misspellings())
   tab.click("Entries")
   tab.click(in_row("CoolerA read 25 °C.", "Correct"))
   tab.type(role(:field, "Cooler"), "Cooler A")

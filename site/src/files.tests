@@ -1,6 +1,6 @@
 import test_tabs { BrowserTab, css, in_row, open_tab }
 import ./browsing { open_file, open_with, set_aside_text, store_text, stored_text, verdicts }
-import ./rules/paperwork { delivery, pickup, reading }
+import ./rules/paperwork { forty_minutes, pickup, reading }
 
 with test_tabs
 
@@ -65,15 +65,8 @@ test "someone's own work is replaced only if they agree" {
   }
 }
 
-// The readings are 40 minutes apart, so the tube would be intact under the usual limit.
 test "a file replaces someone's own work only if they agree, and brings its limit with it" {
-  trip = [
-    pickup(0, ["1"], cooler: "C"),
-    reading(0, "C", 4),
-    reading(40, "C", 4),
-    delivery(40, :cooler("C")),
-  ]
-  courier = open_with(trip, max_gap: 30)
+  courier = open_with(forty_minutes, max_gap: 30)
   courier.click("Record")
   courier.click("Save a copy")
 

@@ -1,12 +1,12 @@
 // How warm or cold each tube got, and what its slip's limits make of that.
 import test_tabs { BrowserTab, css }
 import ./browsing { both, downloaded_rows, open_with, outcomes }
-import ./rules/entry { Degrees, Entry, Handover, Minute }
-import ./rules/paperwork { at, delivery, move_tube, pickup, reading }
+import ./rules/entry { Degrees, Entry, Minute }
+import ./rules/paperwork { at, delivery, handover_of, move_tube, pickup, reading }
 
 with test_tabs
 
-fn slip(allowance: Minute = 120, below: Degrees? = 0, above: Degrees? = 25) -> Entry {
+fn limited_slip(allowance: Minute = 120, below: Degrees? = 0, above: Degrees? = 25) -> Entry {
   pickup(
     at(8, 0),
     ["1", "2"],
@@ -22,7 +22,11 @@ fn log(rows: List<(Int, Int, Degrees)>, cooler: Str = "Cooler A") -> List<Entry>
   rows.map(((hour, minute, degrees)) => reading(at(hour, minute), cooler, degrees))
 }
 
-fn open_route(others: List<Entry>, first: Entry = slip(), end: Minute = at(9, 0)) -> BrowserTab {
+fn open_limited_trip(
+  others: List<Entry>,
+  first: Entry = limited_slip(),
+  end: Minute = at(9, 0),
+) -> BrowserTab {
   open_with([first, delivery(end, :cooler("Cooler A"))][..] + others)
 }
 
@@ -49,7 +53,7 @@ const incomplete = "These are incomplete. It may have been worse in its unknown 
 fn frozen_on_the_way() -> List<Entry> { log([(8, 0, 4), (8, 30, -20), (9, 0, 4)]) }
 
 test "chilled tubes that froze are referred, though they're within their allowance" {
-  tab = open_route(frozen_on_the_way())
+  tab = open_limited_trip(frozen_on_the_way())
   expect outcomes(tab) == both(
     "For decision 0/60/0/0 A reading is below its limit of 0 °C: −20 °C in Cooler A at 08:30."
   )
@@ -67,14 +71,14 @@ test "chilled tubes that froze are referred, though they're within their allowan
 }
 
 test "with no limits, those tubes are intact" {
-  tab = open_route(frozen_on_the_way(), first: slip(below: none, above: none))
+  tab = open_limited_trip(frozen_on_the_way(), first: limited_slip(below: none, above: none))
   expect outcomes(tab) == both("Intact 0/60/0/0")
   expect extremes(tab) == both("Coldest −20 °C Warmest 4 °C | ,,-20,4")
   expect steps(tab) == ["Coldest −20 °C in Cooler A at 08:30", "Warmest 4 °C in Cooler A at 08:00"]
 }
 
 fn open_hot_arrival() -> BrowserTab {
-  open_route(log([(8, 0, 4), (9, 0, 4), (10, 30, 31)]), end: at(10, 30))
+  open_limited_trip(log([(8, 0, 4), (9, 0, 4), (10, 30, 31)]), end: at(10, 30))
 }
 
 test "a hot reading on arrival counts, however long ago the last one was" {
@@ -117,24 +121,23 @@ test "the steps open that reading, which is no longer a reason if it's at the li
 
 test "a reading after the delivery counts only while it speaks for a minute before it" {
   readings = log([(7, 30, 40), (8, 0, 4), (8, 50, 5), (9, 10, 30)])
-  tab = open_route(readings)
+  tab = open_limited_trip(readings)
   expect outcomes(tab) == both(
     "For decision 10/0/0/0 A reading is above its limit of 25 °C: 30 °C in Cooler A at 09:10."
   )
   expect extremes(tab) == both("Coldest 4 °C Warmest 30 °C | 0,25,4,30")
 
-  mended = open_route(readings + log([(9, 0, 6)]))
+  mended = open_limited_trip(readings + log([(9, 0, 6)]))
   expect outcomes(mended) == both("Intact 0/0/0/0")
   expect extremes(mended) == both("Coldest 4 °C Warmest 6 °C | 0,25,4,6")
 }
 
 test "a repacked tube keeps the reading at which it left, and takes none from before it came" {
-  signing = Handover { things: [:cooler("Cooler B")], place: "Clinic", signer: "Maya" }
-  tab = open_route(
+  tab = open_limited_trip(
     log([(8, 0, 4), (8, 20, 26), (8, 40, 35), (9, 0, 35)])
       + log([(7, 50, -5), (8, 20, 3), (9, 0, 5)], cooler: "Cooler B")
       + [
-        Entry { at: at(7, 50), event: :handover(signing) },
+        handover_of(at(7, 50), [:cooler("Cooler B")], signer: "Maya", place: "Clinic"),
         move_tube(at(8, 20), "1", bag: "Bag 2", cooler: "Cooler B"),
         delivery(at(9, 0), :cooler("Cooler B")),
       ]
@@ -149,7 +152,7 @@ test "a repacked tube keeps the reading at which it left, and takes none from be
 
 test "each limit that's passed gives one reason, beside any about the allowance" {
   (allowance, other): (Minute, Text) = each((120, ""), (30, "60 min warm, with 30 allowed. "))
-  tab = open_route(log([(8, 0, -1), (9, 0, 26)]), first: slip(allowance: allowance))
+  tab = open_limited_trip(log([(8, 0, -1), (9, 0, 26)]), first: limited_slip(allowance: allowance))
   expect outcomes(tab) == both(
     "For decision 60/0/0/0 {other}A reading is below its limit of 0 °C: −1 °C in Cooler A at 08:00. "
       + "A reading is above its limit of 25 °C: 26 °C in Cooler A at 09:00."
@@ -163,14 +166,14 @@ test "each limit that's passed gives one reason, beside any about the allowance"
 }
 
 test "unknown minutes pass no limit" {
-  tab = open_route([])
+  tab = open_limited_trip([])
   expect outcomes(tab) == both("Intact 0/0/60/0")
   expect extremes(tab) == both("No readings | 0,25,,")
   expect steps(tab) == ["No readings"]
 }
 
 test "a tube with no slip has its cooler's readings too" {
-  tab = open_route(log([(8, 0, 4), (9, 0, 6.5)]) + [move_tube(at(8, 30), "9", bag: "Bag 1")])
+  tab = open_limited_trip(log([(8, 0, 4), (9, 0, 6.5)]) + [move_tube(at(8, 30), "9", bag: "Bag 1")])
   expect outcomes(tab) == [
     "For decision 0/0/all/0 It has no pickup slip, so all its time before 08:30 is unknown too.",
     "Intact 0/0/0/0",

@@ -1,7 +1,13 @@
 import ../example
 import ./names { names_in }
 
-const slip = Draft { kind: :pickup, time: "810", tubes: "7-8", place: "Clinic", person: "Maya" }
+const typed_slip = Draft {
+  kind: :pickup,
+  time: "810",
+  tubes: "7-8",
+  place: "Clinic",
+  person: "Maya",
+}
 
 fn wrong_field(draft: Draft) -> Field? {
   _ = draft.to_entry(Names {}) catch found { return found.field }
@@ -10,7 +16,7 @@ fn wrong_field(draft: Draft) -> Field? {
 
 test "a slip is read, with the logbook's own spellings" {
   draft = Draft {
-    ..slip,
+    ..typed_slip,
     day: 1,
     bag: "4",
     cooler: "COOLER A",
@@ -34,26 +40,26 @@ test "a slip is read, with the logbook's own spellings" {
 }
 
 test "each mistake is laid at its own field" {
-  expect wrong_field(slip) is none
-  expect wrong_field(Draft { ..slip, time: "25:00" }) == Field.time
-  expect wrong_field(Draft { ..slip, tubes: each("", "9-7") }) == Field.tubes
-  expect wrong_field(Draft { ..slip, low: each("", "cold", "2.04", "-201") }) == Field.low
-  expect wrong_field(Draft { ..slip, high: "1" }) == Field.high
-  expect wrong_field(Draft { ..slip, allowance: each("", "-1", "1.5") }) == Field.allowance
-  expect wrong_field(Draft { ..slip, never_below: each("2.1", "ice", "0.05", "-201") })
+  expect wrong_field(typed_slip) is none
+  expect wrong_field(Draft { ..typed_slip, time: "25:00" }) == Field.time
+  expect wrong_field(Draft { ..typed_slip, tubes: each("", "9-7") }) == Field.tubes
+  expect wrong_field(Draft { ..typed_slip, low: each("", "cold", "2.04", "-201") }) == Field.low
+  expect wrong_field(Draft { ..typed_slip, high: "1" }) == Field.high
+  expect wrong_field(Draft { ..typed_slip, allowance: each("", "-1", "1.5") }) == Field.allowance
+  expect wrong_field(Draft { ..typed_slip, never_below: each("2.1", "ice", "0.05", "-201") })
     == Field.never_below
-  expect wrong_field(Draft { ..slip, never_above: each("7.9", "25.05", "101") })
+  expect wrong_field(Draft { ..typed_slip, never_above: each("7.9", "25.05", "101") })
     == Field.never_above
-  expect wrong_field(Draft { ..slip, place: " " }) == Field.place
-  expect wrong_field(Draft { ..slip, kind: :repack }) == Field.cooler
-  expect wrong_field(Draft { ..slip, kind: :repack, bags: ["1"], bag: "2" }) == Field.bag
-  expect wrong_field(Draft { ..slip, kind: :reading, cooler: "A" }) == Field.degrees
-  expect wrong_field(Draft { ..slip, kind: :delivery, tubes: "" }) == Field.tubes
+  expect wrong_field(Draft { ..typed_slip, place: " " }) == Field.place
+  expect wrong_field(Draft { ..typed_slip, kind: :repack }) == Field.cooler
+  expect wrong_field(Draft { ..typed_slip, kind: :repack, bags: ["1"], bag: "2" }) == Field.bag
+  expect wrong_field(Draft { ..typed_slip, kind: :reading, cooler: "A" }) == Field.degrees
+  expect wrong_field(Draft { ..typed_slip, kind: :delivery, tubes: "" }) == Field.tubes
 }
 
 test "a handover is unsigned only if the form says so" {
-  expect wrong_field(Draft { ..slip, kind: :handover, person: "" }) == Field.person
-  left = Draft { ..slip, kind: :handover, is_unsigned: true }.to_entry(Names {})
+  expect wrong_field(Draft { ..typed_slip, kind: :handover, person: "" }) == Field.person
+  left = Draft { ..typed_slip, kind: :handover, is_unsigned: true }.to_entry(Names {})
   expect left.event is :handover(Handover { signer: none, .. })
 }
 
@@ -65,7 +71,7 @@ test "an entry that's opened and saved again is the same entry" {
 }
 
 test "a repacking, a handover and a delivery keep every thing that was typed" {
-  load = Draft { ..slip, bags: ["1", "2"], coolers: ["A", "B"] }
+  load = Draft { ..typed_slip, bags: ["1", "2"], coolers: ["A", "B"] }
   things = [
     Thing.cooler("Cooler A"), :cooler("Cooler B"), :bag("Bag 1"), :bag("Bag 2"), :tube("7"),
     :tube("8"),
@@ -76,7 +82,7 @@ test "a repacking, a handover and a delivery keep every thing that was typed" {
     == Event.delivery(Delivery { things, place: "Clinic", receiver: "Maya" })
   expect Draft { ..load, kind: :repack, cooler: "C" }.to_entry(Names {}).event
     == Event.repack(Repack { tubes: ["7", "8"], bags: ["Bag 1", "Bag 2"], cooler: "Cooler C" })
-  expect Draft { ..slip, kind: :repack, bag: "3", cooler: "C" }.to_entry(Names {}).event
+  expect Draft { ..typed_slip, kind: :repack, bag: "3", cooler: "C" }.to_entry(Names {}).event
     == Event.repack(Repack { tubes: ["7", "8"], bag: "Bag 3", cooler: "Cooler C" })
 }
 
@@ -94,17 +100,17 @@ test "every temperature is read as it was typed, and none is rounded into range"
   }
 }
 
-type Mark = Int where 1 <= it <= 3
+type Digit = Int where 1 <= it <= 3
 
 // What a courier might fill in. Each kind of entry uses some of it.
 data Typing {
   kind: Kind,
   at: Minute,
-  tubes: List<Mark>,
-  bags: List<Mark>,
-  coolers: List<Mark>,
-  bag: Mark?,
-  cooler: Mark?,
+  tubes: List<Digit>,
+  bags: List<Digit>,
+  coolers: List<Digit>,
+  bag: Digit?,
+  cooler: Digit?,
   is_unsigned: Bool,
   required: Requirement,
 }
@@ -136,7 +142,7 @@ test "any entry that the form takes is the same after it's opened and saved agai
 
 test "the next entry of a pile keeps no time, tubes, bag, place or temperature" {
   typed = Draft {
-    ..slip,
+    ..typed_slip,
     day: 2,
     bag: "1",
     cooler: "A",

@@ -85,13 +85,13 @@ fn retyped(take draft: Draft, is_bag: Bool, was: Str, now: Str) -> Draft {
 }
 
 // A generated route has bags and coolers a and b, which the forms read as Bag A and so on.
-type Mark = a | b | c
+type Letter = a | b | c
 
 test "a renaming gives the receipt that typing the new name all along would, or both are refused" (
   route: Route,
   is_bag: Bool,
   was: Label,
-  now: Mark,
+  now: Letter,
 ) {
   var book = Logbook(), all_along = Logbook()
   (book.max_gap, all_along.max_gap) = (route.max_gap, route.max_gap)

@@ -1,17 +1,15 @@
-import ./paperwork { handover, move_bag, move_tube, pickup, reading }
-
-const with_maya = Spot.out(:signed("Clinic", "Maya"))
+import ./paperwork { handover, move_bag, move_tube, pickup, reading, with_maya }
 
 test "a pickup nests the tubes, and the courier signs for whatever is outermost" {
   packed = pickup(0, ["1"], bag: "B", cooler: "C")
   expect packed.spot_for(:tube("1")) == Spot.in_bag("B")
   expect packed.spot_for(:bag("B")) == Spot.in_cooler("C")
-  expect packed.spot_for(:cooler("C")) == with_maya
+  expect packed.spot_for(:cooler("C")) == Spot.out(with_maya)
   expect packed.spot_for(:tube("2")) is none
 
-  expect pickup(0, ["1"], bag: "B").spot_for(:bag("B")) == with_maya
+  expect pickup(0, ["1"], bag: "B").spot_for(:bag("B")) == Spot.out(with_maya)
   expect pickup(0, ["1"], cooler: "C").spot_for(:tube("1")) == Spot.in_cooler("C")
-  expect pickup(0, ["1"]).spot_for(:tube("1")) == with_maya
+  expect pickup(0, ["1"]).spot_for(:tube("1")) == Spot.out(with_maya)
 }
 
 test "repacking leaves the outermost container where it was" {

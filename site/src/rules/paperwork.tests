@@ -1,9 +1,16 @@
 // Short ways to write entries in a test.
 import time
-import ./entry { Degrees, Delivery, Entry, Handover, Minute, Name, Pickup, Reading, Repack }
+import ./entry {
+  Custody, Degrees, Delivery, Entry, Handover, Minute, Name, Pickup, Reading, Repack,
+}
 import ./entry { Requirement, Thing }
 import ./logbook { Logbook }
 import ./records { Record }
+
+pub const chilled = Requirement { low: 2, high: 8, allowance: 0 }
+
+// The custody that `pickup` gives.
+pub const with_maya = Custody.signed("Clinic", "Maya")
 
 pub fn at(hour: Int, minute: Int, day: Int = 1) -> Minute { ((day - 1) * 24 + hour) * 60 + minute }
 
@@ -16,7 +23,7 @@ pub fn pickup(
   never_below: Degrees? = none,
   never_above: Degrees? = none,
 ) -> Entry {
-  requirement = Requirement { low: 2, high: 8, allowance, never_below, never_above }
+  requirement = Requirement { ..chilled, allowance, never_below, never_above }
   slip = Pickup { tubes, requirement, bag, cooler, place: "Clinic", courier: "Maya" }
   Entry { at, event: :pickup(slip) }
 }
@@ -30,11 +37,16 @@ pub fn move_bag(at: Minute, bag: Name, cooler: Name) -> Entry {
 }
 
 pub fn handover(at: Minute, thing: Thing, signer: Name?) -> Entry {
-  Entry { at, event: :handover(Handover { things: [thing], place: "Depot", signer }) }
+  handover_of(at, [thing], signer: signer)
 }
 
-pub fn handover_of(at: Minute, things: List<Thing>) -> Entry {
-  Entry { at, event: :handover(Handover { things, place: "Depot", signer: "Ben" }) }
+pub fn handover_of(
+  at: Minute,
+  things: List<Thing>,
+  signer: Name? = "Ben",
+  place: Name = "Depot",
+) -> Entry {
+  Entry { at, event: :handover(Handover { things, place, signer }) }
 }
 
 pub fn delivery(at: Minute, thing: Thing) -> Entry { delivery_of(at, [thing]) }
@@ -46,6 +58,14 @@ pub fn delivery_of(at: Minute, things: List<Thing>) -> Entry {
 pub fn reading(at: Minute, cooler: Name, degrees: Degrees) -> Entry {
   Entry { at, event: :reading(Reading { cooler, degrees }) }
 }
+
+// The tube is intact only if 40 minutes are allowed between readings, as they usually are.
+pub const forty_minutes: List<Entry> = [
+  pickup(0, ["1"], cooler: "Box"),
+  reading(0, "Box", 4),
+  reading(40, "Box", 5),
+  delivery(40, :cooler("Box")),
+]
 
 pub fn book_of(entries: [Entry]) -> Logbook {
   var book = Logbook()

@@ -1,8 +1,5 @@
-import ./entry { Degrees, Name }
 import ./paperwork { book_of, handover, move_bag, pickup, reading, record_of }
-import ./receipt { Concern, concerns, receipt_for }
-import ./routes { Route }
-import ./stretches { Tally }
+import ./routes { Route, figures }
 
 test "a record reads back as it was saved, with its limit between readings" (route: Route) {
   record = record_of(route.book())
@@ -68,17 +65,4 @@ test "a new first day changes no tube's minutes, temperatures or reasons" (
 
   expect record.date == date and (choice == :move or -4 <= days <= 2)
   expect figures(record.book) == figures(before.book)
-}
-
-fn figures(book: Logbook) -> List<(Name, Tally, Degrees?, Degrees?, List<Concern>)> {
-  found = receipt_for(book)
-  (found.intact + found.referred).map(
-    trip => (
-      trip.tube,
-      trip.tally,
-      trip.extremes?.coldest.degrees,
-      trip.extremes?.warmest.degrees,
-      concerns(trip),
-    )
-  )
 }

@@ -1,8 +1,7 @@
 import ./logbook { Clash, Conflict, Gone, Logbook }
 import ./paperwork { book_of, delivery, delivery_of, handover, handover_of, move_bag, move_tube }
 import ./paperwork { pickup, reading }
-import ./receipt { concerns, receipt_for }
-import ./routes { Label, Route }
+import ./routes { Label, Route, figures }
 
 // A tube, a place and a person are all called Depot here.
 fn every_kind(bag: Name, cooler: Name) -> List<Entry> {
@@ -69,17 +68,6 @@ test "two whose entries would clash don't become one, and no entry is renamed or
   }
 
   panic("it should have been refused")
-}
-
-fn figures(book: Logbook) -> List<Text> {
-  receipt = receipt_for(book)
-  (receipt.intact + receipt.referred).map(trip => {
-    seen = trip.extremes.map(it => "{it.coldest.degrees} to {it.warmest.degrees}") else "none"
-    totals = trip.tally
-    minutes = [totals.in_range, totals.warm, totals.too_cold, totals.unknown, totals.unsigned]
-    reasons = concerns(trip).map(it => it.name)
-    "{trip.tube} {minutes.map(it => "{it}").join("/")} {seen} {reasons.join(",")}"
-  })
 }
 
 test "a name that's not in use changes no figure or verdict, and can be changed back" (

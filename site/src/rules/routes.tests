@@ -3,6 +3,8 @@ import ./entry { Degrees, Delivery, Entry, Event, Handover, Name, Pickup, Readin
 import ./entry { Requirement, Thing }
 import ./logbook { Logbook }
 import ./paperwork { delivery, move_bag, move_tube, pickup, reading }
+import ./receipt { Concern, concerns, receipt_for }
+import ./stretches { Tally }
 
 pub type Label = a | b
 pub type Tick = Int where 0 <= it <= 12
@@ -133,3 +135,17 @@ fn thing_for(item: Item) -> Thing {
 
 fn name_of(label: Label?) -> Name? { Name((try label).name) }
 fn names_of(tubes: [Tube]) -> List<Name> { tubes.map(tube => Name(tube.name)) }
+
+// Returns each tube's minutes, coldest and warmest temperatures and kinds of reason.
+pub fn figures(book: Logbook) -> List<(Name, Tally, Degrees?, Degrees?, List<Concern>)> {
+  found = receipt_for(book)
+  (found.intact + found.referred).map(
+    trip => (
+      trip.tube,
+      trip.tally,
+      trip.extremes?.coldest.degrees,
+      trip.extremes?.warmest.degrees,
+      concerns(trip),
+    )
+  )
+}

@@ -1,6 +1,4 @@
-import ./paperwork { book_of, handover, move_bag, pickup, reading }
-
-const chilled = Requirement { low: 2, high: 8, allowance: 0 }
+import ./paperwork { book_of, chilled, handover, move_bag, pickup, reading }
 
 test "a stretch ends only where something about the tube changes" {
   book = book_of([

@@ -1,7 +1,6 @@
-import ./entry { Handover }
-import ./paperwork { book_of, delivery, handover, move_bag, move_tube, pickup }
-
-const with_maya = Custody.signed("Clinic", "Maya")
+import ./paperwork {
+  book_of, delivery, handover, handover_of, move_bag, move_tube, pickup, with_maya,
+}
 
 test "a tube follows its bag from cooler to cooler, though the entries are out of order" {
   book = book_of([
@@ -53,7 +52,6 @@ test "a slip that names a bag and no cooler takes that bag out, and a repacking 
 }
 
 test "a handover takes out a bag that it names, even if it names the cooler too" {
-  both = Handover { things: [:cooler("C"), :bag("B")], place: "Depot", signer: "Ben" }
-  expect place_after(Entry { at: 20, event: :handover(both) })
+  expect place_after(handover_of(20, [:cooler("C"), :bag("B")]))
     == Whereabouts { bag: "B", custody: :signed("Depot", "Ben") }
 }

@@ -1,6 +1,6 @@
 import test_tabs { BrowserTab, css, in_row, open_tab, role }
 import ../browsing { add, fill, open_with, sentences, verdicts }
-import ../rules/paperwork { delivery, handover, pickup, reading }
+import ../rules/paperwork { delivery, forty_minutes, handover, pickup, reading }
 
 with test_tabs
 
@@ -120,14 +120,8 @@ test "Enter after a short mark takes that bag, and not a longer name that contai
   expect sentences(tab)[1] == "Ben signed for Bag 1 at Van."
 }
 
-// The readings are 40 minutes apart, so a limit that went back to 60 would make the tube intact.
 test "a stricter limit between readings outlasts adding, correcting, removing and a reload" {
-  tab = open_with([
-    pickup(60, ["1"], cooler: "Box"),
-    reading(60, "Box", 4),
-    reading(100, "Box", 4),
-    delivery(100, :cooler("Box")),
-  ])
+  tab = open_with(forty_minutes)
   expect verdicts(tab) == ["1", "0"]
   tab.click("Route details")
   tab.type("Most minutes between readings", "30")

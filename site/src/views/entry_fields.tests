@@ -8,14 +8,14 @@ import ../text/words
 with test_tabs
 
 // Tube 1 is in the first bag, tube 2 in the second and so on, and they're all in Cooler A.
-fn open_route(bags: List<Name>, others: List<Entry> = []) -> BrowserTab {
+fn open_bags(bags: List<Name>, others: List<Entry> = []) -> BrowserTab {
   slips =
     List.filled_by(bags.size, i => pickup(at(8, 0), ["{i + 1}"], bag: bags[i], cooler: "Cooler A"))
   open_with(slips + [reading(at(8, 0), "Cooler A", 4), reading(at(9, 0), "Cooler A", 4)] + others)
 }
 
 fn start_delivery() -> BrowserTab {
-  tab = open_route(["Bag 1", "Bag 10"])
+  tab = open_bags(["Bag 1", "Bag 10"])
   tab.click(role(:button, "Delivery"))
   fill(tab, [("Time", "9:00"), ("Place", "Lab"), ("Received by", "Ines")])
   tab
@@ -68,7 +68,7 @@ test "a longer name is picked by the mouse, or by the arrow keys and Enter" {
 
 fn correct_delivery() -> BrowserTab {
   arrival = delivery_of(at(9, 0), [:bag("Bag 1"), :bag("Bag 3")])
-  tab = open_route(["Bag 1", "Bag 2", "Bag 3"], others: [arrival])
+  tab = open_bags(["Bag 1", "Bag 2", "Bag 3"], others: [arrival])
   tab.click("Entries")
   tab.click(in_row("Delivery", "Correct"))
   tab

@@ -8,7 +8,7 @@ import ../rules/paperwork { at, delivery, delivery_of, move_bag, pickup, reading
 
 with test_tabs
 
-fn slip(
+fn two_hour_slip(
   time: Minute = at(8, 0),
   tubes: List<Name> = ["1", "2"],
   bag: Name = "Bag 1",
@@ -25,8 +25,8 @@ fn middle_readings(cooler: Name, second: Degrees = 6) -> List<Entry> {
   [reading(at(8, 40), cooler, 4), reading(at(9, 20), cooler, second)]
 }
 
-fn open_route(others: List<Entry> = []) -> BrowserTab {
-  route: List<Entry> = [slip(), delivery(at(10, 0), :cooler("Cooler A"))]
+fn open_two_hours(others: List<Entry> = []) -> BrowserTab {
+  route: List<Entry> = [two_hour_slip(), delivery(at(10, 0), :cooler("Cooler A"))]
   open_with(route + end_readings("Cooler A") + others)
 }
 
@@ -40,7 +40,7 @@ fn warnings(tab: BrowserTab) -> List<Text> {
 }
 
 test "a misspelled cooler is renamed from its gap, and one Undo takes it all back" {
-  tab = open_route(middle_readings("CoolerA"))
+  tab = open_two_hours(middle_readings("CoolerA"))
   (entries, warned) = (sentences(tab), warnings(tab))
   unknown = both("For decision 0/0/120/0 120 min unknown, with 30 allowed.")
   expect outcomes(tab) == unknown and warned.size == 1 and warned[0].contains("“CoolerA”")
@@ -64,7 +64,7 @@ test "a misspelled cooler is renamed from its gap, and one Undo takes it all bac
 }
 
 test "a hot reading of the misspelled cooler counts once it's renamed" {
-  tab = open_route(middle_readings("CoolerA", second: 31))
+  tab = open_two_hours(middle_readings("CoolerA", second: 31))
   tab.click("Rename")
   tab.type("New name", "a")
   expect finish_renaming(tab) == "2 entries changed."
@@ -75,7 +75,7 @@ test "a hot reading of the misspelled cooler counts once it's renamed" {
 }
 
 test "a cooler gets a new name and then capitals, which later entries follow" {
-  tab = open_route(middle_readings("Cooler A"))
+  tab = open_two_hours(middle_readings("Cooler A"))
   rows = downloaded_rows(tab)
   start_renaming(tab, "Cooler A (cooler)", "blue box")
   expect alerts(tab).is_empty() and tab.is_visible("Every entry that names it will say blue box.")
@@ -97,7 +97,7 @@ test "a cooler gets a new name and then capitals, which later entries follow" {
 }
 
 test "two bags become one, which a delivery of both then lists once" {
-  slips: List<Entry> = [slip(), slip(time: at(8, 30), tubes: ["3"], bag: "Bag1")]
+  slips: List<Entry> = [two_hour_slip(), two_hour_slip(time: at(8, 30), tubes: ["3"], bag: "Bag1")]
   arrival = delivery_of(at(10, 0), [:bag("Bag 1"), :bag("Bag1")])
   tab = open_with(slips + end_readings("Cooler A") + middle_readings("Cooler A") + [arrival])
   intact = List.filled(3, Text("Intact 0/0/0/0"))
@@ -112,7 +112,7 @@ test "two bags become one, which a delivery of both then lists once" {
 }
 
 test "a bag is renamed apart from the cooler and the place that share its name" {
-  :pickup(blue) = slip(bag: "Blue", cooler: "Blue").event else panic("it's a slip")
+  :pickup(blue) = two_hour_slip(bag: "Blue", cooler: "Blue").event else panic("it's a slip")
   first = Entry { at: at(8, 0), event: :pickup(Pickup { ..blue, place: "Blue" }) }
   tab = open_with(end_readings("Blue") + [first, delivery(at(10, 0), :cooler("Blue"))])
   start_renaming(tab, "Blue (bag)", "7")
@@ -123,7 +123,7 @@ test "a bag is renamed apart from the cooler and the place that share its name" 
 }
 
 test "a blank name is refused at its field" {
-  tab = open_route()
+  tab = open_two_hours()
   before = stored_text(tab)
   start_renaming(tab, "Cooler A (cooler)", " ")
   tab.click("Save")
@@ -132,7 +132,7 @@ test "a blank name is refused at its field" {
 }
 
 test "the same name changes nothing, and leaves nothing to undo" {
-  tab = open_route()
+  tab = open_two_hours()
   before = stored_text(tab)
   start_renaming(tab, "Cooler A (cooler)", "Cooler A")
   expect alerts(tab).is_empty()
@@ -141,7 +141,7 @@ test "the same name changes nothing, and leaves nothing to undo" {
 }
 
 test "the same name doesn't replace a stored record that can't be read" {
-  tab = open_route()
+  tab = open_two_hours()
   store_text(tab, "spoiled")
   start_renaming(tab, "Cooler A (cooler)", "Cooler A")
   _ = finish_renaming(tab)
@@ -172,7 +172,7 @@ test "two whose entries would clash stay apart, and the form quotes those entrie
       "08:00: Maya collected tubes 1–2 at Clinic, into Bag 1 in Cooler A. {keeping} 08:00: Moved Bag1 into Box.",
     ),
   )
-  tab = open_route(middle_readings("CoolerA") + [extra])
+  tab = open_two_hours(middle_readings("CoolerA") + [extra])
   before = stored_text(tab)
   start_renaming(tab, choice, name)
   tab.click("Save")
@@ -182,7 +182,7 @@ test "two whose entries would clash stay apart, and the form quotes those entrie
 }
 
 test "a bag that another tab has corrected away stays picked, and nothing is renamed" {
-  tab = open_route()
+  tab = open_two_hours()
   other = open_tab("/")
   start_renaming(tab, "Bag 1 (bag)", "3")
   other.click("Entries")
@@ -202,7 +202,7 @@ test "a bag that another tab has corrected away stays picked, and nothing is ren
 }
 
 test "if another tab changes the route's details, the form says so, and saves when asked again" {
-  tab = open_route()
+  tab = open_two_hours()
   other = open_tab("/")
   start_renaming(tab, "Bag 1 (bag)", "3")
   other.click("Route details")
@@ -219,7 +219,7 @@ test "if another tab changes the route's details, the form says so, and saves wh
 }
 
 test "the form tells of a container that another tab has since given the new name" {
-  tab = open_route()
+  tab = open_two_hours()
   other = open_tab("/")
   start_renaming(tab, "Cooler A (cooler)", "CRATE")
   expect alerts(tab).is_empty()
