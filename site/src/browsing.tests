@@ -20,11 +20,11 @@ pub fn open_with(entries: [Entry], max_gap: Interval = 60) -> BrowserTab {
   tab
 }
 
-pub fn stored_text(tab: BrowserTab) -> Text {
+pub fn text_in_storage(tab: BrowserTab) -> Text {
   tab.stored(:unsent, storage_key) else panic("something should have been saved")
 }
 
-pub fn stored_record(tab: BrowserTab) -> Record { json.decode<Record>(stored_text(tab)) }
+pub fn stored_record(tab: BrowserTab) -> Record { json.decode<Record>(text_in_storage(tab)) }
 
 // Returns the text that couldn't be read, if a save has since replaced it.
 pub fn set_aside_text(tab: BrowserTab) -> Text? { tab.stored(:unsent, "{storage_key}.unread") }
@@ -64,6 +64,26 @@ pub fn finish_renaming(tab: BrowserTab) -> Text {
   [toast] = tab.texts(css(".toast")) else panic("there should be one toast")
   tab.click(css(".toast button"))
   toast.strip_suffix(" ×") else panic("a toast ends with its button")
+}
+
+// The answers to the question about a new first day, and what's said if neither is chosen.
+pub const keep_dates = "Keep their dates"
+pub const move_entries = "Move them with the first day"
+pub const dating_refusal = "Choose one, since the first day has changed."
+
+pub fn change_day(tab: BrowserTab, date: Str, choice: Str? = none) {
+  tab.click("Route details")
+  tab.type("First day", date)
+  if choice is some(label) { tab.click(label) }
+  tab.click("Save")
+}
+
+// Returns the first day and the entries' times, and leaves the page on the journeys.
+pub fn dating(tab: BrowserTab) -> Text {
+  tab.click("Entries")
+  times = tab.texts(css(".time"))
+  tab.click("Journeys")
+  "{stored_record(tab).date}: {times.join(", ")}"
 }
 
 // Returns the open form's refusals and warnings.

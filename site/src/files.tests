@@ -1,6 +1,7 @@
 import test_tabs { BrowserTab, css, in_row, open_tab }
-import ./browsing { open_file, open_with, set_aside_text, store_text, stored_text, verdicts }
-import ./rules/paperwork { forty_minutes, pickup, reading }
+import ./browsing { open_file, open_with, set_aside_text, store_text, text_in_storage, verdicts }
+import ./rules/paperwork { pickup, reading }
+import ./rules/samples { forty_minutes }
 
 with test_tabs
 
@@ -23,7 +24,7 @@ test "a file that isn't a record changes nothing" {
 
 test "a file whose slip has a limit inside its range changes nothing" {
   courier = open_with([pickup(0, ["1"], never_above: 8)])
-  saved = stored_text(courier)
+  saved = text_in_storage(courier)
   tab = open_tab("/", browser: "laboratory")
   open_file(tab, saved.replace(`"never_above":8.0`, `"never_above":7.9`))
   expect tab.has_text(css(".toast"), "Nothing was changed") and verdicts(tab) == ["7", "5"]
@@ -103,7 +104,7 @@ test "a saved record that can't be read is reported" {
 test "a saved record that can't be read can be downloaded, and stays in storage" {
   tab = open_with([pickup(0, ["1", "2"], cooler: "C"), reading(5, "C", 4)])
   expect not tab.is_visible("Download the stored text")
-  whole = stored_text(tab)
+  whole = text_in_storage(tab)
   cut = whole[..whole.size - 10]
   store_text(tab, cut)
   tab.reload()
@@ -112,7 +113,7 @@ test "a saved record that can't be read can be downloaded, and stays in storage"
   tab.click("Download the stored text")
   expect tab.downloads().map(file => file.name) == ["Unreadable custody record.txt"]
   expect tab.downloads()[0].body == cut.bytes
-  expect stored_text(tab) == cut
+  expect text_in_storage(tab) == cut
   expect set_aside_text(tab) is none
 }
 
@@ -129,14 +130,14 @@ fn damaged(whole: Str) -> List<Text> {
 
 test "whatever spoiled the record, and whenever, the download is just what's stored now" {
   tab = open_with([pickup(0, ["1"]), pickup(5, ["2"])])
-  whole = stored_text(tab)
+  whole = text_in_storage(tab)
   is_reloaded = each(false, true)
   for i, text in damaged(whole) {
     store_text(tab, text)
     if is_reloaded { tab.reload() }
     tab.click("Download the stored text")
     expect tab.downloads().size == i + 1 and tab.downloads()[i].body == text.bytes
-    expect stored_text(tab) == text
+    expect text_in_storage(tab) == text
   }
 }
 

@@ -59,14 +59,6 @@ pub fn reading(at: Minute, cooler: Name, degrees: Degrees) -> Entry {
   Entry { at, event: :reading(Reading { cooler, degrees }) }
 }
 
-// The tube is intact only if 40 minutes are allowed between readings, as they usually are.
-pub const forty_minutes: List<Entry> = [
-  pickup(0, ["1"], cooler: "Box"),
-  reading(0, "Box", 4),
-  reading(40, "Box", 5),
-  delivery(40, :cooler("Box")),
-]
-
 pub fn book_of(entries: [Entry]) -> Logbook {
   var book = Logbook()
   for entry in entries {

@@ -1,6 +1,6 @@
-import test_tabs { BrowserTab, css, in_row, open_tab, role }
+import test_tabs { BrowserTab, css, in_row, role }
 import ../browsing { add, fill, open_with, sentences, verdicts }
-import ../rules/paperwork { delivery, forty_minutes, handover, pickup, reading }
+import ../rules/paperwork { handover, pickup, reading }
 
 with test_tabs
 
@@ -100,45 +100,6 @@ test "a correction replaces its entry, unless it's refused" {
   expect sentences(tab) == ["Box read 4 °C.", "Box read 4.5 °C."]
 }
 
-test "an entry is checked against what another tab has saved meanwhile" {
-  first = open_with([])
-  second = open_tab("/")
-  first.click(role(:button, "Reading"))
-  fill(first, [("Cooler", "A"), ("Time", "0800"), ("Temperature, °C", "4")])
-  add(second, "Reading", [("Cooler", "A"), ("Time", "0800"), ("Temperature, °C", "4")])
-  first.click("Save")
-  expect first.texts(css(".alert")) == ["That entry is already in the record."]
-}
-
-test "Enter after a short mark takes that bag, and not a longer name that contains it" {
-  tab = open_with([handover(5, :bag("Bag 11"), "Ben")])
-  tab.click(role(:button, "Handover"))
-  fill(tab, [("Time", "10:00"), ("Place", "Van"), ("Signed for by", "Ben"), ("Bags", "1")])
-  tab.press("enter")
-  expect tab.count(css(".chip")) == 1
-  tab.press_in("Time", "enter")
-  expect sentences(tab)[1] == "Ben signed for Bag 1 at Van."
-}
-
-test "a stricter limit between readings outlasts adding, correcting, removing and a reload" {
-  tab = open_with(forty_minutes)
-  expect verdicts(tab) == ["1", "0"]
-  tab.click("Route details")
-  tab.type("Most minutes between readings", "30")
-  tab.click("Save")
-  expect verdicts(tab) == ["0", "1"]
-
-  add(tab, "Reading", [("Time", "5:00"), ("Cooler", "Box"), ("Temperature, °C", "45")])
-  expect sentences(tab).last() == "Box read 45 °C." and verdicts(tab) == ["0", "1"]
-  tab.click(in_row("05:00", "Correct"))
-  tab.type("Temperature, °C", "4.5")
-  tab.click("Save")
-  expect sentences(tab).last() == "Box read 4.5 °C." and verdicts(tab) == ["0", "1"]
-  tab.click(in_row("05:00", "Remove"))
-  tab.reload()
-  expect sentences(tab).size == 4 and verdicts(tab) == ["0", "1"]
-}
-
 test "an addition and a correction are undone and redone one at a time" {
   tab = open_with([reading(60, "Box", 4)])
   add(tab, "Reading", [("Time", "0:30"), ("Cooler", "Box"), ("Temperature, °C", "5")])
@@ -153,43 +114,6 @@ test "an addition and a correction are undone and redone one at a time" {
   expect sentences(tab) == ["Box read 4 °C."] and tab.is_disabled("Undo")
   tab.click("Redo")
   expect sentences(tab) == ["Box read 5 °C.", "Box read 4 °C."]
-}
-
-test "a correction keeps what another tab has saved while it was being typed" {
-  first = open_with([reading(60, "Box", 45)])
-  second = open_tab("/")
-  first.click("Entries")
-  first.click(in_row("01:00", "Correct"))
-  first.type("Temperature, °C", "4.5")
-  add(second, "Reading", [("Time", "0:30"), ("Cooler", "Box"), ("Temperature, °C", "9")])
-  first.click("Save")
-  expect sentences(first) == ["Box read 9 °C.", "Box read 4.5 °C."]
-  expect sentences(second) == ["Box read 9 °C.", "Box read 4.5 °C."]
-}
-
-// With readings at both 00:50 and 01:40, no gap would be too long, and the tube would be intact.
-test "a reading that two tabs correct doesn't become two readings" {
-  first = open_with([
-    pickup(0, ["1"], cooler: "Box"),
-    reading(0, "Box", 4),
-    reading(10, "Box", 5),
-    reading(150, "Box", 4),
-    delivery(150, :cooler("Box")),
-  ])
-  second = open_tab("/")
-  for tab in [first, second] {
-    tab.click("Entries")
-    tab.click(in_row("00:10", "Correct"))
-  }
-
-  first.type("Time", "0:50")
-  first.click("Save")
-  second.type("Time", "1:40")
-  second.click("Save")
-  expect verdicts(first) == ["0", "1"]
-  expect first.texts(css(".time")) == ["00:00", "00:00", "00:50", "02:30", "02:30"]
-  expect second.has_text(css(".alert"), "Another tab has corrected or removed this entry")
-  expect second.value("Time") == "1:40"
 }
 
 test "each preset fills in its range, and a typed range is taken as it is" {

@@ -1,8 +1,8 @@
 // What the keys and the mouse do in the fields that list several bags or coolers.
 import test_tabs { BrowserTab, css, in_row, role }
-import ../browsing { fill, intact_tubes, open_with, outcomes, stored_record }
+import ../browsing { fill, intact_tubes, open_with, outcomes, sentences, stored_record }
 import ../rules/entry { Entry, Name }
-import ../rules/paperwork { at, delivery_of, pickup, reading }
+import ../rules/paperwork { at, delivery_of, handover, pickup, reading }
 import ../text/words
 
 with test_tabs
@@ -41,6 +41,16 @@ test "Enter after a bag that's already listed adds no other" {
   expect save_and_list(tab) == ["Bag 1"]
   expect outcomes(tab) == [undelivered, "Intact 0/0/0/0"]
   expect intact_tubes(tab) == ["1"]
+}
+
+test "Enter after a short mark takes that bag, and not a longer name that contains it" {
+  tab = open_with([handover(5, :bag("Bag 11"), "Ben")])
+  tab.click(role(:button, "Handover"))
+  fill(tab, [("Time", "10:00"), ("Place", "Van"), ("Signed for by", "Ben"), ("Bags", "1")])
+  tab.press("enter")
+  expect tab.count(css(".chip")) == 1
+  tab.press_in("Time", "enter")
+  expect sentences(tab)[1] == "Ben signed for Bag 1 at Van."
 }
 
 test "a comma ends a name, and Enter adds only what's typed after it" {

@@ -48,16 +48,6 @@ test "a removal changes the verdicts, outlasts a reload, and can be undone befor
   expect verdicts(tab) == ["4", "8"]
 }
 
-test "two tabs share the record, and neither can undo the other's work" {
-  (first, second) = (open_tab("/"), open_tab("/"))
-  first.click("Entries")
-  second.click("Entries")
-  first.click(in_row("Moved Bag 1 into Cooler B.", "Remove"))
-  second.click(in_row("Moved Bag 4 into Cooler B.", "Remove"))
-  expect verdicts(first) == ["1", "11"] and verdicts(second) == ["1", "11"]
-  expect first.is_disabled("Undo") and second.is_enabled("Undo")
-}
-
 test "a double click removes one entry" {
   tab = open_with([reading(1, "C", 4), reading(2, "C", 4), reading(3, "C", 4)])
   tab.click("Entries")

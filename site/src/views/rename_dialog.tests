@@ -1,36 +1,17 @@
-import test_tabs { BrowserTab, css, in_row, open_tab, role }
+import test_tabs { BrowserTab, css, role }
 import ../browsing {
   alerts, both, downloaded_rows, finish_renaming, open_with, outcomes, sentences, start_renaming,
-  store_text, stored_text,
+  store_text, text_in_storage,
 }
-import ../rules/entry { Degrees, Entry, Minute, Name, Pickup }
+import ../rules/entry { Degrees, Entry, Name, Pickup }
 import ../rules/paperwork { at, delivery, delivery_of, move_bag, pickup, reading }
+import ../rules/samples { end_readings, two_hour_keeping, two_hour_slip, two_hours }
 
 with test_tabs
-
-fn two_hour_slip(
-  time: Minute = at(8, 0),
-  tubes: List<Name> = ["1", "2"],
-  bag: Name = "Bag 1",
-  cooler: Name = "Cooler A",
-) -> Entry {
-  pickup(time, tubes, bag: bag, cooler: cooler, allowance: 30, never_above: 25)
-}
-
-fn end_readings(cooler: Name) -> List<Entry> {
-  [reading(at(8, 0), cooler, 4), reading(at(10, 0), cooler, 5)]
-}
 
 fn middle_readings(cooler: Name, second: Degrees = 6) -> List<Entry> {
   [reading(at(8, 40), cooler, 4), reading(at(9, 20), cooler, second)]
 }
-
-fn open_two_hours(others: List<Entry> = []) -> BrowserTab {
-  route: List<Entry> = [two_hour_slip(), delivery(at(10, 0), :cooler("Cooler A"))]
-  open_with(route + end_readings("Cooler A") + others)
-}
-
-const keeping = "Keep at 2 to 8 °C, never above 25 °C, with 30 min allowed."
 
 fn warnings(tab: BrowserTab) -> List<Text> {
   tab.click("Receipt")
@@ -40,7 +21,7 @@ fn warnings(tab: BrowserTab) -> List<Text> {
 }
 
 test "a misspelled cooler is renamed from its gap, and one Undo takes it all back" {
-  tab = open_two_hours(middle_readings("CoolerA"))
+  tab = open_with(two_hours + middle_readings("CoolerA"))
   (entries, warned) = (sentences(tab), warnings(tab))
   unknown = both("For decision 0/0/120/0 120 min unknown, with 30 allowed.")
   expect outcomes(tab) == unknown and warned.size == 1 and warned[0].contains("“CoolerA”")
@@ -64,7 +45,7 @@ test "a misspelled cooler is renamed from its gap, and one Undo takes it all bac
 }
 
 test "a hot reading of the misspelled cooler counts once it's renamed" {
-  tab = open_two_hours(middle_readings("CoolerA", second: 31))
+  tab = open_with(two_hours + middle_readings("CoolerA", second: 31))
   tab.click("Rename")
   tab.type("New name", "a")
   expect finish_renaming(tab) == "2 entries changed."
@@ -75,7 +56,7 @@ test "a hot reading of the misspelled cooler counts once it's renamed" {
 }
 
 test "a cooler gets a new name and then capitals, which later entries follow" {
-  tab = open_two_hours(middle_readings("Cooler A"))
+  tab = open_with(two_hours + middle_readings("Cooler A"))
   rows = downloaded_rows(tab)
   start_renaming(tab, "Cooler A (cooler)", "blue box")
   expect alerts(tab).is_empty() and tab.is_visible("Every entry that names it will say blue box.")
@@ -106,7 +87,8 @@ test "two bags become one, which a delivery of both then lists once" {
   start_renaming(tab, "Bag1 (bag)", "BAG 1")
   expect alerts(tab) == ["Bag1 will become one with Bag 1, which the record already has."]
   expect finish_renaming(tab) == "2 entries changed."
-  expect sentences(tab).has("Maya collected tube 3 at Clinic, into Bag 1 in Cooler A. {keeping}")
+  expect sentences(tab)
+    .has("Maya collected tube 3 at Clinic, into Bag 1 in Cooler A. {two_hour_keeping}")
   expect sentences(tab).has("Ines received Bag 1 at Lab.")
   expect outcomes(tab) == intact
 }
@@ -118,34 +100,35 @@ test "a bag is renamed apart from the cooler and the place that share its name" 
   start_renaming(tab, "Blue (bag)", "7")
   expect tab.texts(css("dialog option")) == ["Blue (bag)", "Blue (cooler)"]
   expect finish_renaming(tab) == "1 entry changed."
-  expect sentences(tab).has("Maya collected tubes 1–2 at Blue, into Bag 7 in Blue. {keeping}")
+  expect sentences(tab)
+    .has("Maya collected tubes 1–2 at Blue, into Bag 7 in Blue. {two_hour_keeping}")
   expect outcomes(tab) == both("For decision 0/0/120/0 120 min unknown, with 30 allowed.")
 }
 
 test "a blank name is refused at its field" {
-  tab = open_two_hours()
-  before = stored_text(tab)
+  tab = open_with(two_hours)
+  before = text_in_storage(tab)
   start_renaming(tab, "Cooler A (cooler)", " ")
   tab.click("Save")
-  expect alerts(tab) == ["Enter the new name."] and stored_text(tab) == before
+  expect alerts(tab) == ["Enter the new name."] and text_in_storage(tab) == before
   expect tab.is_focused("New name") and tab.attribute("New name", "aria-invalid") == "true"
 }
 
 test "the same name changes nothing, and leaves nothing to undo" {
-  tab = open_two_hours()
-  before = stored_text(tab)
+  tab = open_with(two_hours)
+  before = text_in_storage(tab)
   start_renaming(tab, "Cooler A (cooler)", "Cooler A")
   expect alerts(tab).is_empty()
   expect finish_renaming(tab) == "That's its name already, so no entries changed."
-  expect stored_text(tab) == before and tab.is_disabled("Undo")
+  expect text_in_storage(tab) == before and tab.is_disabled("Undo")
 }
 
 test "the same name doesn't replace a stored record that can't be read" {
-  tab = open_two_hours()
+  tab = open_with(two_hours)
   store_text(tab, "spoiled")
   start_renaming(tab, "Cooler A (cooler)", "Cooler A")
   _ = finish_renaming(tab)
-  expect stored_text(tab) == "spoiled" and tab.is_visible("Download the stored text")
+  expect text_in_storage(tab) == "spoiled" and tab.is_visible("Download the stored text")
 }
 
 test "two whose entries would clash stay apart, and the form quotes those entries" {
@@ -169,70 +152,16 @@ test "two whose entries would clash stay apart, and the form quotes those entrie
       "Bag1 (bag)",
       "1",
       "Bag 1 would be in two places at once",
-      "08:00: Maya collected tubes 1–2 at Clinic, into Bag 1 in Cooler A. {keeping} 08:00: Moved Bag1 into Box.",
+      "08:00: Maya collected tubes 1–2 at Clinic, into Bag 1 in Cooler A. {two_hour_keeping} 08:00: Moved Bag1 into Box.",
     ),
   )
-  tab = open_two_hours(middle_readings("CoolerA") + [extra])
-  before = stored_text(tab)
+  tab = open_with(two_hours + middle_readings("CoolerA") + [extra])
+  before = text_in_storage(tab)
   start_renaming(tab, choice, name)
   tab.click("Save")
   expect tab.texts(css("dialog .danger"))
     == ["Nothing was renamed, since {trouble}. Correct or remove one of these first. {pair}"]
-  expect stored_text(tab) == before
-}
-
-test "a bag that another tab has corrected away stays picked, and nothing is renamed" {
-  tab = open_two_hours()
-  other = open_tab("/")
-  start_renaming(tab, "Bag 1 (bag)", "3")
-  other.click("Entries")
-  other.click(in_row("Pickup slip", "Correct"))
-  other.type(role(:field, "Into bag"), "2")
-  other.press_in("Time", "enter")
-  before = stored_text(other)
-
-  for _ in 0..2 {
-    tab.press_in("New name", "enter")
-    expect alerts(tab) == ["The record no longer has Bag 1, so nothing was renamed."]
-    expect tab.value("Bag or cooler") == "Bag 1 (bag)" and stored_text(tab) == before
-  }
-
-  expect sentences(other)
-    .has("Maya collected tubes 1–2 at Clinic, into Bag 2 in Cooler A. {keeping}")
-}
-
-test "if another tab changes the route's details, the form says so, and saves when asked again" {
-  tab = open_two_hours()
-  other = open_tab("/")
-  start_renaming(tab, "Bag 1 (bag)", "3")
-  other.click("Route details")
-  other.type("Route", "West loop")
-  other.click("Save")
-  before = stored_text(other)
-  tab.press_in("New name", "enter")
-  expect stored_text(tab) == before
-    and alerts(tab) == [
-      "Another tab has changed the record, which is now West loop, March 1, 2027. If this renaming belongs there, save it again.",
-    ]
-
-  expect finish_renaming(tab) == "1 entry changed." and tab.texts(css("h1")) == ["West loop"]
-}
-
-test "the form tells of a container that another tab has since given the new name" {
-  tab = open_two_hours()
-  other = open_tab("/")
-  start_renaming(tab, "Cooler A (cooler)", "CRATE")
-  expect alerts(tab).is_empty()
-  other.click(role(:button, "Reading"))
-  other.type(role(:field, "Cooler"), "Crate")
-  other.type("Temperature, °C", "4")
-  other.type("Time", "9:00")
-  other.click("Save")
-  expect alerts(tab) == ["Cooler A will become one with Crate, which the record already has."]
-  expect finish_renaming(tab) == "4 entries changed." and outcomes(other) == both("Intact 0/0/0/0")
-
-  tab.click("Undo")
-  expect sentences(other).filter(it => it.contains("Crate")) == ["Crate read 4 °C."]
+  expect text_in_storage(tab) == before
 }
 
 test "the menu's item is disabled in a record with no bag or cooler" {

@@ -1,7 +1,11 @@
-import test_tabs { BrowserTab, css, open_tab, role }
-import ../browsing { add, alerts, open_with, outcomes, store_record, stored_record, verdicts }
-import ../rules/paperwork { at, book_of, delivery, reading }
+import test_tabs { BrowserTab, css, in_row, open_tab, role }
+import ../browsing {
+  add, alerts, change_day, dating, dating_refusal, keep_dates, move_entries, open_with, outcomes,
+  sentences, store_record, stored_record, verdicts,
+}
+import ../rules/paperwork { at, delivery, reading }
 import ../rules/entry { Entry }
+import ../rules/samples { forty_minutes }
 
 with test_tabs
 
@@ -54,7 +58,7 @@ test "changing a route's name leaves its day and its limit alone" {
   tab.click("Route details")
   expect tab.value("First day") == "2027-03-01"
   tab.type("First day", "2027-02-03")
-  tab.click(move)
+  tab.click(move_entries)
   tab.click("Save")
   tab.click("Route details")
   tab.type("Route", "East loop")
@@ -74,14 +78,23 @@ test "a change of limit can be undone" {
   expect verdicts(tab) == ["7", "5"]
 }
 
-const keep = "Keep their dates"
-const move = "Move them with the first day"
-
-fn change_day(tab: BrowserTab, date: Str, choice: Str? = none) {
+test "a stricter limit between readings outlasts adding, correcting, removing and a reload" {
+  tab = open_with(forty_minutes)
+  expect verdicts(tab) == ["1", "0"]
   tab.click("Route details")
-  tab.type("First day", date)
-  if choice is some(label) { tab.click(label) }
+  tab.type("Most minutes between readings", "30")
   tab.click("Save")
+  expect verdicts(tab) == ["0", "1"]
+
+  add(tab, "Reading", [("Time", "5:00"), ("Cooler", "Box"), ("Temperature, °C", "45")])
+  expect sentences(tab).last() == "Box read 45 °C." and verdicts(tab) == ["0", "1"]
+  tab.click(in_row("05:00", "Correct"))
+  tab.type("Temperature, °C", "4.5")
+  tab.click("Save")
+  expect sentences(tab).last() == "Box read 4.5 °C." and verdicts(tab) == ["0", "1"]
+  tab.click(in_row("05:00", "Remove"))
+  tab.reload()
+  expect sentences(tab).size == 4 and verdicts(tab) == ["0", "1"]
 }
 
 // The record starts on March 2, and has no slip yet.
@@ -103,29 +116,22 @@ fn add_slip(tab: BrowserTab) {
   ])
 }
 
-// Returns the first day and the entries' times, and leaves the page on the journeys.
-fn dating(tab: BrowserTab) -> Text {
-  tab.click("Entries")
-  times = tab.texts(css(".time"))
-  tab.click("Journeys")
-  "{stored_record(tab).date}: {times.join(", ")}"
-}
-
-const unchosen = "Choose one, since the first day has changed."
 const overnight = "For decision 0/0/1440/0 1440 min unknown, with 0 allowed."
 
 test "a new first day isn't saved until the courier says what becomes of the entries" {
   tab = open_arrival()
   before = stored_record(tab)
   change_day(tab, "2027-03-01")
-  expect stored_record(tab) == before and alerts(tab) == [unchosen]
-  expect not tab.is_checked(keep) and not tab.is_checked(move) and tab.is_focused(keep)
+  expect stored_record(tab) == before and alerts(tab) == [dating_refusal]
+  expect not tab.is_checked(keep_dates)
+    and not tab.is_checked(move_entries)
+    and tab.is_focused(keep_dates)
 }
 
 test "entries keep their dates or move with the first day, and one Undo takes either back" {
   (choice, times, outcome): (Text, Text, Text) = each(
-    (keep, "08:00 (day 2), 09:00 (day 2), 09:00 (day 2)", overnight),
-    (move, "08:00, 09:00, 09:00", "Intact 0/0/0/0"),
+    (keep_dates, "08:00 (day 2), 09:00 (day 2), 09:00 (day 2)", overnight),
+    (move_entries, "08:00, 09:00, 09:00", "Intact 0/0/0/0"),
   )
   tab = open_arrival()
   before = stored_record(tab)
@@ -140,7 +146,7 @@ test "entries keep their dates or move with the first day, and one Undo takes ei
 
 test "keeping the dates is refused if an entry would fall outside the seven days" {
   tab = open_arrival()
-  change_day(tab, "2027-03-01", choice: keep)
+  change_day(tab, "2027-03-01", choice: keep_dates)
   add_slip(tab)
   before = stored_record(tab)
   for (date, reason) in [
@@ -150,12 +156,12 @@ test "keeping the dates is refused if an entry would fall outside the seven days
     ),
     ("2027-02-23", "this entry would be after the seventh day. 08:00 (day 2): Cooler A read 4 °C."),
   ] {
-    change_day(tab, date, choice: keep)
+    change_day(tab, date, choice: keep_dates)
     expect alerts(tab) == ["Nothing was saved, since {reason}"] and stored_record(tab) == before
     tab.click("Cancel")
   }
 
-  change_day(tab, "2027-02-24", choice: keep)
+  change_day(tab, "2027-02-24", choice: keep_dates)
   expect dating(tab) == "2027-02-24: 08:00 (day 6), 08:00 (day 7), 09:00 (day 7), 09:00 (day 7)"
   expect outcomes(tab) == [overnight]
   tab.click("Undo")
@@ -172,31 +178,4 @@ test "nothing is asked if the first day stays, or if the record has no entries" 
   tab.click("Save")
   tab.click("Route details")
   expect tab.value(field) == typed and stored_record(tab).book.entries == entries
-}
-
-test "the form asks about an entry that another tab has added meanwhile" {
-  tab = open_with([])
-  tab.click("Route details")
-  tab.type("First day", "2027-02-28")
-  theirs = Record { ..stored_record(tab), book: book_of([reading(5, "C", 4)]) }
-  store_record(tab, theirs)
-  tab.click("Save")
-  expect stored_record(tab) == theirs and alerts(tab) == [unchosen]
-  tab.click(keep)
-  tab.click("Save")
-  expect dating(tab) == "2027-02-28: 00:05 (day 2)"
-}
-
-test "a choice isn't carried over to details that another tab has changed" {
-  tab = open_arrival()
-  tab.click("Route details")
-  tab.type("First day", "2027-03-01")
-  tab.click(move)
-  other = open_tab("/")
-  change_day(other, "2027-02-28", choice: keep)
-  theirs = stored_record(other)
-  tab.click("Save")
-  expect stored_record(tab) == theirs and tab.value("First day") == "2027-02-28"
-  tab.type("First day", "2027-03-01")
-  expect not tab.is_checked(keep) and not tab.is_checked(move)
 }

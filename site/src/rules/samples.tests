@@ -1,0 +1,31 @@
+// Small routes that the tests in several files start from.
+import ./entry { Entry, Minute, Name }
+import ./paperwork { at, delivery, pickup, reading }
+
+// The tube is intact only if 40 minutes are allowed between readings, as they usually are.
+pub const forty_minutes: List<Entry> = [
+  pickup(0, ["1"], cooler: "Box"),
+  reading(0, "Box", 4),
+  reading(40, "Box", 5),
+  delivery(40, :cooler("Box")),
+]
+
+pub fn two_hour_slip(
+  time: Minute = at(8, 0),
+  tubes: List<Name> = ["1", "2"],
+  bag: Name = "Bag 1",
+  cooler: Name = "Cooler A",
+) -> Entry {
+  pickup(time, tubes, bag: bag, cooler: cooler, allowance: 30, never_above: 25)
+}
+
+// How a sentence gives that slip's requirement.
+pub const two_hour_keeping = "Keep at 2 to 8 °C, never above 25 °C, with 30 min allowed."
+
+pub fn end_readings(cooler: Name) -> List<Entry> {
+  [reading(at(8, 0), cooler, 4), reading(at(10, 0), cooler, 5)]
+}
+
+// Tubes 1 and 2 have no reading between their pickup at 08:00 and their delivery at 10:00.
+pub const two_hours: List<Entry> =
+  [two_hour_slip(), delivery(at(10, 0), :cooler("Cooler A"))][..] + end_readings("Cooler A")
