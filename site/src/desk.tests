@@ -7,7 +7,7 @@ import ./browsing {
   stored_record, text_in_storage, verdicts,
 }
 import ./rules/paperwork { book_of, delivery, pickup, reading }
-import ./rules/samples { forty_minutes, two_hour_keeping, two_hours }
+import ./rules/samples { forty_minutes, plain_route, two_hour_keeping, two_hours }
 
 with test_tabs
 
@@ -135,6 +135,23 @@ test "if another tab changes the route's details, Rename says so, and saves when
     ]
 
   expect finish_renaming(tab) == "1 entry changed." and tab.texts(css("h1")) == ["West loop"]
+}
+
+test "Rename doesn't say to check a day when another tab has changed the first day" {
+  tab = open_with(plain_route)
+  other = open_tab("/")
+  start_renaming(tab, "Bag 1 (bag)", "2")
+  change_day(other, "2027-02-28", choice: keep_dates)
+  theirs = stored_record(other)
+  tab.click("Save")
+  expect stored_record(tab) == theirs
+  expect alerts(tab) == [
+    "Another tab has changed the record, which is now Test, February 28, 2027. If this renaming belongs there, save it again.",
+  ]
+
+  expect finish_renaming(tab) == "1 entry changed." and outcomes(tab) == ["Intact 0/0/0/0"]
+  expect sentences(tab)[0].contains("into Bag 2 in Cooler A")
+  expect dating(tab) == "2027-02-28: 08:00 (day 2), 08:00 (day 2), 09:00 (day 2), 09:00 (day 2)"
 }
 
 test "Rename tells of a container that another tab has since given the new name" {

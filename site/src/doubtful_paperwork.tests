@@ -1,10 +1,11 @@
 // Everyday slips of the pen, and what the courier and the laboratory are shown of them.
 import test_tabs { BrowserTab, css, in_row, role }
-import ./browsing { downloaded_rows, intact_tubes, open_with, outcomes }
+import ./browsing { add, downloaded_rows, intact_tubes, open_with, outcomes }
 import ./rules/entry { Entry, Minute, Name, Thing }
 import ./rules/paperwork {
   at, delivery, delivery_of, handover, handover_of, move_bag, move_tube, pickup, reading,
 }
+import ./rules/samples { plain_route }
 
 with test_tabs
 
@@ -147,13 +148,15 @@ fn reused_bag() -> List<Entry> {
   ]
 }
 
+const still_in_doubt =
+  "It's unclear whether Bag 1 was still in Cooler A at 13:10, having been delivered in it."
+
 test "a tube that's repacked into a delivered bag is referred, until the cooler is named" {
   tab = open_with(reused_bag())
-  doubt = "It's unclear whether Bag 1 was still in Cooler A at 13:10, having been delivered in it."
-  expect outcomes(tab) == ["For decision 0/0/0/0 {doubt}", intact, intact]
+  expect outcomes(tab) == ["For decision 0/0/0/0 {still_in_doubt}", intact, intact]
   expect intact_tubes(tab) == ["1", "2"]
   expect tab.texts(css(".gaps :is(.gap, .advice, small)")) == [
-    "13:10: Moved tube 3 into Bag 1. {doubt}",
+    "13:10: Moved tube 3 into Bag 1. {still_in_doubt}",
     "Name the cooler that Bag 1 was in on this repacking. If it was in none, add a handover at 13:10 of Bag 1 alone.",
     "Affects tube 3",
   ]
@@ -169,6 +172,46 @@ test "a tube that's repacked into a delivered bag is referred, until the cooler 
 test "that repacking is clear if another entry moves the bag in the same minute" {
   moved = move_bag(at(13, 10), "Bag 1", "Cooler A")
   expect outcomes(open_with(reused_bag() + [moved])) == [intact, intact, intact]
+}
+
+// After the plain route, tube 2 is repacked into its bag with no cooler named.
+fn refilled_bag() -> List<Entry> {
+  plain_route + [
+    pickup(at(13, 0), ["2"], cooler: "Cooler B"),
+    move_tube(at(13, 10), "2", bag: "Bag 1"),
+    reading(at(13, 0), "Cooler A", 4),
+    reading(at(14, 0), "Cooler A", 4),
+    reading(at(13, 0), "Cooler B", 4),
+    reading(at(13, 10), "Cooler B", 4),
+  ]
+}
+
+test "a tube's two unclear moves each have their own reason and advice" {
+  later = [handover_of(at(13, 30), [bag_1, :tube("2")]), delivery(at(14, 0), :tube("2"))]
+  tab = open_with(refilled_bag() + later)
+  expect outcomes(tab) == [
+    "For decision 0/0/30/20 Nobody had signed for it, 13:10–13:30. 30 min unknown, with 0 allowed. "
+      + "{still_in_doubt} It's unclear whether tube 2 came out of Bag 1 in Cooler A at 13:30.",
+    intact,
+  ]
+  expect intact_tubes(tab) == ["1"]
+  expect tab.texts(css(".why")) == ["Went unsigned. Over its allowance. Unclear move."]
+  expect tab.texts(css(".gaps li:nth-child(-n + 2) .advice")) == [
+    "Name the cooler that Bag 1 was in on this repacking. If it was in none, add a handover at 13:10 of Bag 1 alone.",
+    "Take tube 2 off this handover. Then, only if tube 2 did come out, add a handover at 13:30 of tube 2 alone.",
+  ]
+}
+
+test "following the advice for a delivered bag that was in no cooler settles its repacking" {
+  tab = open_with(refilled_bag() + [delivery(at(14, 0), bag_1)])
+  expect outcomes(tab)
+    == ["For decision 0/0/0/50 Nobody had signed for it, 13:10–14:00. {still_in_doubt}", intact]
+  add(tab, "Handover", [
+    ("Time", "13:10"), ("Bags", "1"), ("Place", "Clinic"), ("Signed for by", "Maya"),
+  ])
+  expect outcomes(tab) == ["For decision 0/0/50/0 50 min unknown, with 0 allowed.", intact]
+  expect intact_tubes(tab) == ["1"]
+  expect tab.texts(css(".gaps .gap")) == ["No cooler held Bag 1 for 50 min, 13:10–14:00."]
 }
 
 // The delivery was really on Day 2.
@@ -212,6 +255,26 @@ test "another cooler's delivery in the same minute isn't offered for correction"
     "09:00: Ines received Cooler A at Lab. This delivery is in doubt, since Cooler A was moved later, at 17:00.",
     "No readings vouch for B for 60 min, 08:00–09:00.",
   ]
+}
+
+test "a cooler may go on if a repacking took the tube out of it in the minute of their delivery" {
+  entries: List<Entry> = [
+    pickup(at(8, 0), ["1"], cooler: "Cooler A"),
+    handover(at(8, 0), :cooler("Cooler B"), "Maya"),
+    reading(at(8, 0), "Cooler A", 4),
+    reading(at(9, 0), "Cooler A", 4),
+    delivery_of(at(9, 0), [cooler_a, :cooler("Cooler B")]),
+    handover(at(9, 30), cooler_a, "Maya"),
+  ]
+  repacked = open_with(entries + [move_tube(at(9, 0), "1", cooler: "Cooler B")])
+  expect outcomes(repacked) == [intact] and repacked.count(css(".gaps .gap")) == 0
+  expect downloaded_rows(repacked)[0].warnings == ""
+
+  left_in = open_with(entries)
+  expect outcomes(left_in)
+    == ["For decision 0/0/0/0 Its delivery is in doubt, since Cooler A was moved later, at 09:30."]
+  expect downloaded_rows(left_in)[0].warnings
+    .starts_with("No tube traveled in the cooler “Cooler B”,")
 }
 
 test "a cooler and a bag that are used again refer no tube" {

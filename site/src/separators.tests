@@ -1,7 +1,8 @@
 // Commas and semicolons in the names of bags and coolers.
 import test_tabs { BrowserTab, css, in_row, role }
 import ./browsing {
-  add, alerts, downloaded_rows, fill, open_with, outcomes, start_renaming, stored_record,
+  add, alerts, downloaded_rows, fill, finish_renaming, open_with, outcomes, start_renaming,
+  stored_record,
 }
 import ./rules/entry { Entry }
 import ./rules/paperwork { at, delivery, handover, pickup, reading }
@@ -89,6 +90,18 @@ test "a saved record's name with a comma can be picked and renamed" {
   start_renaming(tab, "{fridge} (cooler)", "Shelf 2")
   tab.click("Save")
   expect tab.is_visible("5 entries changed.") and outcomes(tab) == [unsigned]
+}
+
+test "that name's capitals can't be changed, and Rename tells that refusal from a blank name's" {
+  tab = open_with(old_route)
+  start_renaming(tab, "{fridge} (cooler)", "Depot Fridge, Shelf 2")
+  tab.click("Save")
+  expect_refusal(tab, "New name")
+  tab.type("New name", " ")
+  tab.click("Save")
+  expect alerts(tab) == ["Enter the new name."]
+  tab.type("New name", fridge)
+  expect finish_renaming(tab) == "That's its name already, so no entries changed."
 }
 
 test "that name can still be given to a reading, or to a part that was split from it" {

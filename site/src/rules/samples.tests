@@ -2,6 +2,14 @@
 import ./entry { Entry, Minute, Name }
 import ./paperwork { at, delivery, pickup, reading }
 
+// Tube 1 spends an hour in Bag 1 in Cooler A, and is intact.
+pub const plain_route: List<Entry> = [
+  pickup(at(8, 0), ["1"], bag: "Bag 1", cooler: "Cooler A"),
+  reading(at(8, 0), "Cooler A", 4),
+  reading(at(9, 0), "Cooler A", 4),
+  delivery(at(9, 0), :cooler("Cooler A")),
+]
+
 // The tube is intact only if 40 minutes are allowed between readings, as they usually are.
 pub const forty_minutes: List<Entry> = [
   pickup(0, ["1"], cooler: "Box"),

@@ -14,8 +14,8 @@ fn open_bags(bags: List<Name>, others: List<Entry> = []) -> BrowserTab {
   open_with(slips + [reading(at(8, 0), "Cooler A", 4), reading(at(9, 0), "Cooler A", 4)] + others)
 }
 
-fn start_delivery() -> BrowserTab {
-  tab = open_bags(["Bag 1", "Bag 10"])
+fn start_delivery(bags: List<Name> = ["Bag 1", "Bag 10"]) -> BrowserTab {
+  tab = open_bags(bags)
   tab.click(role(:button, "Delivery"))
   fill(tab, [("Time", "9:00"), ("Place", "Lab"), ("Received by", "Ines")])
   tab
@@ -59,6 +59,15 @@ test "a comma ends a name, and Enter adds only what's typed after it" {
   tab.type("Bags", typed)
   tab.press("enter")
   expect save_and_list(tab) == listed
+}
+
+test "a pasted list gives each bag once, in the order that it first comes" {
+  tab = start_delivery(bags: ["Bag 1", "Bag 2", "Bag 3"])
+  tab.paste("Bags", "3\nbag 1; 3")
+  expect save_and_list(tab) == ["Bag 3", "Bag 1"]
+  expect sentences(tab).has("Ines received Bag 3 and Bag 1 at Lab.")
+  expect outcomes(tab) == [undelivered, "Intact 0/0/0/0", "Intact 0/0/0/0"]
+  expect intact_tubes(tab) == ["1", "3"]
 }
 
 test "a longer name is picked by the mouse, or by the arrow keys and Enter" {

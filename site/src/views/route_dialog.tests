@@ -1,11 +1,11 @@
 import test_tabs { BrowserTab, css, in_row, open_tab, role }
 import ../browsing {
-  add, alerts, change_day, dating, dating_refusal, keep_dates, move_entries, open_with, outcomes,
-  sentences, store_record, stored_record, verdicts,
+  add, alerts, change_day, dating, dating_refusal, downloaded_rows, keep_dates, move_entries,
+  open_with, outcomes, sentences, store_record, stored_record, verdicts,
 }
 import ../rules/paperwork { at, delivery, reading }
 import ../rules/entry { Entry }
-import ../rules/samples { forty_minutes }
+import ../rules/samples { forty_minutes, plain_route }
 
 with test_tabs
 
@@ -178,4 +178,34 @@ test "nothing is asked if the first day stays, or if the record has no entries" 
   tab.click("Save")
   tab.click("Route details")
   expect tab.value(field) == typed and stored_record(tab).book.entries == entries
+}
+
+// Returns when each tube was picked up and delivered, and leaves the page on the receipt.
+fn journey_times(tab: BrowserTab) -> List<Text> {
+  downloaded_rows(tab).map(row => "{row.picked_up} to {row.delivered}")
+}
+
+test "one Save changes the first day and the minutes between readings, and one Undo takes both back" {
+  tab = open_with(plain_route)
+  tab.click("Route details")
+  tab.type("First day", "2027-02-28")
+  tab.click(keep_dates)
+  tab.type("Most minutes between readings", "59")
+  tab.click("Save")
+  expect journey_times(tab) == ["08:00 (day 2) to 09:00 (day 2)"]
+  expect outcomes(tab) == ["For decision 0/0/60/0 60 min unknown, with 0 allowed."]
+  tab.click("Undo")
+  expect journey_times(tab) == ["08:00 to 09:00"] and outcomes(tab) == ["Intact 0/0/0/0"]
+  expect tab.is_disabled("Undo")
+}
+
+test "typing the first day back takes away the question and its refusal, and leaves nothing to undo" {
+  tab = open_with(plain_route)
+  change_day(tab, "2027-03-02", choice: keep_dates)
+  expect tab.is_visible(keep_dates) and tab.has_text(css("dialog .alert"), "Nothing was saved")
+  tab.type("First day", "2027-03-01")
+  expect not tab.is_visible(keep_dates) and alerts(tab).is_empty()
+  tab.click("Save")
+  expect not tab.is_visible(css("dialog")) and tab.is_disabled("Undo")
+  expect journey_times(tab) == ["08:00 to 09:00"] and outcomes(tab) == ["Intact 0/0/0/0"]
 }
