@@ -11,9 +11,9 @@ import ./text/csv_rows { Row, rows_in }
 const storage_key = "custody-record"
 
 // Opens the page with these entries already saved.
-pub fn open_with(entries: [Entry], max_gap: Interval = 60) -> BrowserTab {
+pub fn open_with(entries: [Entry], max_interval: Interval = 60) -> BrowserTab {
   var book = book_of(entries)
-  book.max_gap = max_gap
+  book.max_interval = max_interval
   tab = open_tab("/")
   store_record(tab, record_of(book))
   tab.reload()

@@ -171,7 +171,7 @@ test "Rename tells of a container that another tab has since given the new name"
   expect sentences(other).filter(it => it.contains("Crate")) == ["Crate read 4 °C."]
 }
 
-test "renaming a route doesn't undo a stricter limit that another tab has set" {
+test "renaming a route doesn't undo a shorter interval that another tab has set" {
   first = open_with(forty_minutes)
   second = open_tab("/")
   first.click("Route details")
@@ -274,7 +274,7 @@ fn OtherTab.carry_out(self, edit record: Record) {
     :relabels => _ = record.book.rename(Renaming { container: :cooler("Box"), name: "Chest" })
     :renames => record.route = "West loop"
     :redates => record.date = example.record.date
-    :tightens => record.book.max_gap = 30
+    :tightens => record.book.max_interval = 30
     :starts_anew => record = Record {
       ..record,
       route: "Next",

@@ -66,8 +66,8 @@ test "someone's own work is replaced only if they agree" {
   }
 }
 
-test "a file replaces someone's own work only if they agree, and brings its limit with it" {
-  courier = open_with(forty_minutes, max_gap: 30)
+test "a file replaces someone's own work only if they agree, and brings its interval with it" {
+  courier = open_with(forty_minutes, max_interval: 30)
   courier.click("Record")
   courier.click("Save a copy")
 

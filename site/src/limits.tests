@@ -150,7 +150,7 @@ test "a repacked tube keeps the reading at which it left, and takes none from be
     == ["Coldest 3 °C Warmest 26 °C | 0,25,3,26", "Coldest 4 °C Warmest 35 °C | 0,25,4,35"]
 }
 
-test "each limit that's passed gives one reason, beside any about the allowance" {
+test "each limit that a reading is beyond gives one reason, beside any about the allowance" {
   (allowance, other): (Minute, Text) = each((120, ""), (30, "60 min warm, with 30 allowed. "))
   tab = open_limited_trip(log([(8, 0, -1), (9, 0, 26)]), first: limited_slip(allowance: allowance))
   expect outcomes(tab) == both(
@@ -165,7 +165,7 @@ test "each limit that's passed gives one reason, beside any about the allowance"
   }
 }
 
-test "unknown minutes pass no limit" {
+test "unknown minutes are beyond no limit" {
   tab = open_limited_trip([])
   expect outcomes(tab) == both("Intact 0/0/60/0")
   expect extremes(tab) == both("No readings | 0,25,,")

@@ -5,14 +5,14 @@ import ../rules/entry { Degrees, Name, Requirement }
 import ../rules/journey { Journey }
 import ../rules/logbook { Logbook }
 
-// A cooler has no range of its own. `limits` is that of its tubes, if they all have the same one.
-pub data Curve { key cooler: Name, samples: List<Sample>, limits: Requirement? }
+// A cooler has no range of its own. `range` is that of its tubes, if they all have the same one.
+pub data Curve { key cooler: Name, samples: List<Sample>, range: Requirement? }
 
 pub fn curves_for(book: Logbook, trips: [Journey]) -> List<Curve> {
   names_in(book.entries).coolers.map(cooler => Curve {
     cooler,
     samples: samples_of(book, cooler),
-    limits: shared_limits(trips, cooler),
+    range: shared_range(trips, cooler),
   })
 }
 
@@ -22,7 +22,7 @@ fn samples_of(book: Logbook, cooler: Name) -> List<Sample> {
     .sorted_by(sample => sample.at)
 }
 
-fn shared_limits(trips: [Journey], cooler: Name) -> Requirement? {
+fn shared_range(trips: [Journey], cooler: Name) -> Requirement? {
   carried =
     trips.filter(trip => trip.stretches.any(stretch => stretch.state.place.cooler == cooler))
   all = carried.filter_map(trip => trip.required)
@@ -32,7 +32,7 @@ fn shared_limits(trips: [Journey], cooler: Name) -> Requirement? {
 
 // Returns whether one reading is warm or too cold for the cooler's tubes, and otherwise none.
 pub fn Curve.fault(self, sample: Sample) -> Condition? {
-  condition = Evidence.lone(sample).condition(try @limits)
+  condition = Evidence.lone(sample).condition(try @range)
   if condition == :unknown { none } else { condition }
 }
 

@@ -26,7 +26,7 @@ test "each gap is listed at the times when acting the route out shows it" (route
   book = route.book()
   found = receipt_for(book)
   listed = findings(book, found.intact + found.referred)
-  for account in accounts_of(book.entries, route.max_gap) {
+  for account in accounts_of(book.entries, route.max_interval) {
     gaps = listed.filter(it => it.tubes.has(account.tube)).map(it => it.gap)
     expect gaps.has(:no_slip) == (account.required is none)
     expect gaps.any(it => it is :not_delivered(_)) == (account.arrival is none)

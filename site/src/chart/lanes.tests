@@ -17,7 +17,7 @@ test "each tube is in one row, which shows its own journey" (route: Route) {
   book = route.book()
   found = receipt_for(book)
   rows = companies(found.intact + found.referred)
-  accounts = accounts_of(book.entries, route.max_gap)
+  accounts = accounts_of(book.entries, route.max_interval)
   expect rows.flat_map(row => row.tubes).sorted() == accounts.map(it => it.tube)
   for account in accounts {
     trip = rows.first_where(row => row.tubes.has(account.tube))?.trip else panic("it has a row")

@@ -46,7 +46,7 @@ fn find(scene: Scene, tube: Name) -> (Keeper, Name?, Name?, Vial)? {
 test "each scene agrees with acting the route out" (route: Route) {
   book = route.book()
   found = receipt_for(book)
-  accounts = accounts_of(book.entries, route.max_gap)
+  accounts = accounts_of(book.entries, route.max_interval)
   for minute in 0..=12 {
     scene = scene_at(book, found.intact + found.referred, minute)
     for account in accounts {

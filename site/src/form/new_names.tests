@@ -94,7 +94,7 @@ test "a renaming gives the receipt that typing the new name all along would, or 
   now: Letter,
 ) {
   var book = Logbook(), all_along = Logbook()
-  (book.max_gap, all_along.max_gap) = (route.max_gap, route.max_gap)
+  (book.max_interval, all_along.max_interval) = (route.max_interval, route.max_interval)
   drafts = type_in(route.entries().map(Draft.of), edit book)
   mark = was.name.upper_ascii()
   container: Container = if is_bag { :bag("Bag {mark}") } else { :cooler("Cooler {mark}") }

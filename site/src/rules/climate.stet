@@ -22,7 +22,8 @@ pub fn sample_after(book: Logbook, cooler: Name, minute: Int) -> Sample? {
 
 pub fn evidence_at(book: Logbook, cooler: Name, minute: Int) -> Evidence {
   before = sample_before(book, cooler, minute) else return :missing
-  if sample_after(book, cooler, minute) is some(after) and after.at - before.at <= book.max_gap {
+  if sample_after(book, cooler, minute) is some(after)
+      and after.at - before.at <= book.max_interval {
     return :between(before, after)
   }
 
@@ -56,7 +57,7 @@ pub spec fn is_vouched_for(
 ) -> Bool {
   any first in book.entries {
     any second in book.entries {
-      first.at <= minute < second.at <= first.at + book.max_gap
+      first.at <= minute < second.at <= first.at + book.max_interval
         and reads_in_range(first, cooler, required)
         and reads_in_range(second, cooler, required)
         and every entry in book.entries {
@@ -86,7 +87,7 @@ pub spec fn surround(
 ) -> Bool {
   first.degrees_in(cooler) is not none
     and second.degrees_in(cooler) is not none
-    and first.at <= minute < second.at <= first.at + book.max_gap
+    and first.at <= minute < second.at <= first.at + book.max_interval
     and every entry in book.entries {
       if first.at < entry.at < second.at { entry.degrees_in(cooler) is none }
     }
@@ -94,7 +95,7 @@ pub spec fn surround(
 
 spec fn is_lone(book: Logbook, cooler: Name, reading: Entry) -> Bool {
   reading.degrees_in(cooler) is not none and every entry in book.entries {
-    if reading.at < entry.at <= reading.at + book.max_gap { entry.degrees_in(cooler) is none }
+    if reading.at < entry.at <= reading.at + book.max_interval { entry.degrees_in(cooler) is none }
   }
 }
 

@@ -20,7 +20,7 @@ import ./whereabouts { Whereabouts, of_tube, spot_at }
 // Whether `Logbook.rename` could have made `after` of `before`, which didn't have the new name.
 spec fn takes_free_name(before: Logbook, after: Logbook, renaming: Renaming) -> Bool {
   before.entries.all(entry => not mentions(entry, renaming.outcome()))
-    and after.max_gap == before.max_gap
+    and after.max_interval == before.max_interval
     and after.entries.size == before.entries.size
     and every i, entry in before.entries { renaming.turns(entry, after.entries[i]) }
 }
@@ -144,7 +144,7 @@ spec fn has_twins(renaming: Renaming, a: Logbook, b: Logbook) -> Bool {
 }
 
 spec fn are_mirrored(renaming: Renaming, a: Logbook, b: Logbook) -> Bool {
-  a.max_gap == b.max_gap and has_twins(renaming, a, b) and has_twins(renaming, b, a)
+  a.max_interval == b.max_interval and has_twins(renaming, a, b) and has_twins(renaming, b, a)
 }
 
 proof fn renaming_mirrors(before: Logbook, after: Logbook, renaming: Renaming) {

@@ -18,7 +18,7 @@ import ./whereabouts { have_same_moves, same_moves_same_place, spot_at }
 // The order in which entries are typed changes no minute of any journey, no coldest or warmest
 // reading, no verdict, and none of the kinds of reason that are given for it.
 pub proof fn order_is_irrelevant(a: Logbook, b: Logbook, tube: Name) {
-  require is_permutation(a.entries, b.entries) and a.max_gap == b.max_gap
+  require is_permutation(a.entries, b.entries) and a.max_interval == b.max_interval
   claim requirement_of(a, tube) == requirement_of(b, tube)
   claim start_of(a, tube) == start_of(b, tube) and end_of(a, tube) == end_of(b, tube)
   claim first_arrival(a, tube) == first_arrival(b, tube)
@@ -112,7 +112,7 @@ spec fn minutes_before(book: Logbook, tube: Name, minute: Minute) -> [State] {
 spec fn adds_repacking(before: Logbook, after: Logbook, repack: Entry) -> Bool {
   repack.event is :repack(_)
     and after.entries == before.entries + [repack]
-    and after.max_gap == before.max_gap
+    and after.max_interval == before.max_interval
 }
 
 // Whenever and wherever anything is repacked, a tube keeps every warm, too cold, unknown and
@@ -177,7 +177,7 @@ pub proof fn repacking_rescues_no_tube(before: Logbook, after: Logbook, repack: 
 }
 
 // Nor does it clear a reading that counted for an earlier minute, so it can't make a tube intact
-// that had passed a limit by then.
+// that had gone beyond a limit by then.
 pub proof fn repacking_clears_no_reading(
   before: Logbook,
   after: Logbook,
@@ -208,21 +208,21 @@ pub proof fn repacking_clears_no_reading(
 }
 
 // Asking for closer readings can only take minutes out of range, and never put one in.
-pub proof fn a_stricter_limit_vouches_for_no_more(
+pub proof fn a_shorter_interval_vouches_for_no_more(
   strict: Logbook,
   lax: Logbook,
   cooler: Name,
   required: Requirement,
   minute: Minute,
 ) {
-  require strict.entries == lax.entries and strict.max_gap <= lax.max_gap
+  require strict.entries == lax.entries and strict.max_interval <= lax.max_interval
   claim if condition_in(strict, cooler, required, minute) == :in_range {
     condition_in(lax, cooler, required, minute) == :in_range
   }
 }
 
 spec fn have_same_readings(a: Logbook, b: Logbook) -> Bool {
-  a.max_gap == b.max_gap and every entry: Entry {
+  a.max_interval == b.max_interval and every entry: Entry {
     if entry.event is :reading(_) { a.entries.has(entry) == b.entries.has(entry) }
   }
 }

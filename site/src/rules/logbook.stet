@@ -109,21 +109,22 @@ fn is_disputed(thing: Thing, a: Entry, b: Entry) -> Bool {
   a.spot_for(thing) is some(here) and b.spot_for(thing) is some(there) and here != there
 }
 
+// The minutes between two readings of a cooler.
 pub type Interval = Int where 1 <= it <= minutes_a_day, "Enter from 1 to 1440 minutes."
 
 // The entries are kept in the order they were typed, which nothing else depends on. Two readings
-// that are more than `max_gap` minutes apart say nothing about the time between them.
-pub type Logbook { pub readonly entries: List<Entry>, pub max_gap: Interval = 60 }
+// that are more than `max_interval` minutes apart say nothing about the time between them.
+pub type Logbook { pub readonly entries: List<Entry>, pub max_interval: Interval = 60 }
   // allow(slow-guard): A route has some hundreds of entries at most.
   claim every i, a in @entries {
     every j, b in @entries { i == j or clash_between(a, b) is none }
   }
 
-// Reading one from JSON tests the claim above.
-pub Logbook is Json
+// Reading one from JSON tests the claim above. Saved records have the interval under an older name.
+pub Logbook is Json { max_interval as "max_gap" }
 
 pub fn Logbook.new() -> Logbook {
-  claim result.entries.is_empty() and result.max_gap == 60
+  claim result.entries.is_empty() and result.max_interval == 60
 
   Logbook { entries: [] }
 }
@@ -135,7 +136,7 @@ pub fn Logbook.add(edit self, entry: Entry) {
     @entries.has(other) and is_true_of(clash, entry, other)
   }
 
-  claim @max_gap == old @max_gap
+  claim @max_interval == old @max_interval
 
   for other in @entries {
     if clash_between(entry, other) is some(clash) { fail Refusal { clash, other } }
@@ -150,7 +151,7 @@ pub fn Logbook.remove(edit self, entry: Entry) {
   }
 
   claim @entries.size == old @entries.size - Int(old @entries.has(entry))
-  claim @max_gap == old @max_gap
+  claim @max_interval == old @max_interval
 
   if @entries.find(entry) is some(at) { _ = @entries.remove(at) }
 }
@@ -171,7 +172,7 @@ pub fn Logbook.correct(edit self, wrong: Entry, right: Entry) {
     @entries.has(other) and other != wrong and is_true_of(clash, right, other)
   }
 
-  claim @max_gap == old @max_gap
+  claim @max_interval == old @max_interval
   claim if succeeds {
     every other: Entry {
       @entries.has(other) == (other == right or (old @entries.has(other) and other != wrong))
@@ -193,7 +194,7 @@ pub fn Logbook.names(self, thing: Thing) -> Bool {
 
 // Renames the container in every entry or in none, and returns how many entries changed.
 pub fn Logbook.rename(edit self, renaming: Renaming) -> Int {
-  claim @entries.size == old @entries.size and @max_gap == old @max_gap
+  claim @entries.size == old @entries.size and @max_interval == old @max_interval
   claim if fails {
     identical(self, old self)
   } else {
@@ -267,7 +268,7 @@ pub fn Logbook.shift(edit self, minutes: Int) {
     @entries.has(entry) and not (0 <= entry.at + minutes < max_days * minutes_a_day)
   }
 
-  claim @max_gap == old @max_gap
+  claim @max_interval == old @max_interval
 
   for entry in @entries {
     if Minute.of(entry.at + minutes) is none { fail OutOfWeek { entry } }

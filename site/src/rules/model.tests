@@ -151,7 +151,7 @@ fn contradict(a: Entry, b: Entry) -> Bool {
 // Returns the temperatures that bear on a minute in a cooler, and whether they surround it.
 fn temperatures(
   entries: [Entry],
-  max_gap: Int,
+  max_interval: Int,
   cooler: Name?,
   minute: Int,
 ) -> (List<Degrees>, Bool) {
@@ -162,14 +162,14 @@ fn temperatures(
 
   for i in 1..max(log.size, 1) {
     ((from, first), (to, second)) = (log[i - 1], log[i])
-    if from <= minute < to and to - from <= max_gap { return ([first, second], true) }
+    if from <= minute < to and to - from <= max_interval { return ([first, second], true) }
   }
 
   (log.filter(it => it.0 == minute).map(it => it.1), false)
 }
 
 // Returns the readings that count for a tube that spends this minute in the cooler.
-fn witnesses(entries: [Entry], max_gap: Int, cooler: Name?, minute: Int) -> List<Measurement> {
+fn witnesses(entries: [Entry], max_interval: Int, cooler: Name?, minute: Int) -> List<Measurement> {
   log = entries.sorted_by(it => it.at).filter_map(entry => match entry.event {
     :reading(it) if cooler == it.cooler =>
       some(Measurement { at: entry.at, cooler: it.cooler, degrees: it.degrees })
@@ -179,7 +179,7 @@ fn witnesses(entries: [Entry], max_gap: Int, cooler: Name?, minute: Int) -> List
   var found = log.filter(it => it.at == minute or it.at == minute + 1)
   for i in 1..max(log.size, 1) {
     (first, second) = (log[i - 1], log[i])
-    if first.at <= minute < second.at and second.at - first.at <= max_gap {
+    if first.at <= minute < second.at and second.at - first.at <= max_interval {
       found.extend([first, second])
     }
   }
@@ -218,7 +218,7 @@ fn moves_after(entries: [Entry], minute: Int, containers: [Thing]) -> List<LateM
     })
 }
 
-fn act_out(entries: [Entry], max_gap: Int, tube: Name) -> Account {
+fn act_out(entries: [Entry], max_interval: Int, tube: Name) -> Account {
   own = entries.filter(entry => effect_of(entry).has(:tube(tube)))
   var account = Account { tube, start: own.map(it => it.at).min() else panic("it was moved") }
   for entry in own {
@@ -247,9 +247,9 @@ fn act_out(entries: [Entry], max_gap: Int, tube: Name) -> Account {
 
     if account.arrival is not none or minute == last { break }
 
-    (seen, is_surrounded) = temperatures(entries, max_gap, place.cooler, minute)
+    (seen, is_surrounded) = temperatures(entries, max_interval, place.cooler, minute)
     account.minutes.push(State { place, condition: judge(seen, is_surrounded, account.required) })
-    counted.append(witnesses(entries, max_gap, place.cooler, minute))
+    counted.append(witnesses(entries, max_interval, place.cooler, minute))
   }
 
   for reading in counted.sorted_by(it => it.cooler).sorted_by(it => it.at) {
@@ -264,16 +264,16 @@ fn act_out(entries: [Entry], max_gap: Int, tube: Name) -> Account {
 }
 
 // Returns an account of each tube, in the order of their names.
-pub fn accounts_of(entries: [Entry], max_gap: Int) -> List<Account> {
+pub fn accounts_of(entries: [Entry], max_interval: Int) -> List<Account> {
   moved = entries.flat_map(entry => effect_of(entry).keys())
   tubes = Set.of(moved.filter_map(it => if it is :tube(name) { some(name) } else { none }))
-  tubes.map(tube => act_out(entries, max_gap, tube)).sorted_by(it => it.tube)
+  tubes.map(tube => act_out(entries, max_interval, tube)).sorted_by(it => it.tube)
 }
 
 // Returns the bags and coolers that the entries name, and that no tube is in during its journey.
-pub fn idle_containers(entries: [Entry], max_gap: Int) -> List<Thing> {
+pub fn idle_containers(entries: [Entry], max_interval: Int) -> List<Thing> {
   var idle = Set.of(entries.flat_map(named_by).filter(it => it is not :tube(_)))
-  for account in accounts_of(entries, max_gap) {
+  for account in accounts_of(entries, max_interval) {
     var table = Table {}
     for minute in 0..=account.end() {
       table.act_all(entries.filter(it => it.at == minute))
@@ -331,7 +331,7 @@ pub fn Account.reasons(self) -> List<Concern> {
 test "the receipt agrees with acting the route out" (route: Route) {
   book = route.book()
   receipt = receipt_for(book)
-  accounts = accounts_of(book.entries, route.max_gap)
+  accounts = accounts_of(book.entries, route.max_interval)
   sound = accounts.filter(it => it.reasons().is_empty())
   doubtful = accounts.filter(it => not it.reasons().is_empty())
   expect receipt.intact.map(it => it.tube) == sound.map(it => it.tube)
@@ -369,7 +369,7 @@ test "an entry is refused just when it contradicts one that was accepted" (route
 
 test "entries that were accepted are accepted backward too" (route: Route) {
   book = route.book()
-  backward = book_from(book.entries.reversed(), route.max_gap)
+  backward = book_from(book.entries.reversed(), route.max_interval)
   expect backward.entries.size == book.entries.size
   expect receipt_for(backward).intact == receipt_for(book).intact
   expect receipt_for(backward).referred.map(it => it.stretches)

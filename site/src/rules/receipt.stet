@@ -23,7 +23,7 @@ pub type Concern =
 // An unknown minute may have been a warm one, so it uses up the allowance too.
 pub fn doubtful_minutes(totals: Tally) -> Int { totals.warm + totals.too_cold + totals.unknown }
 
-// A limit that was passed, and the reading that's furthest beyond it.
+// A limit that some reading is beyond, and the reading that's furthest beyond it.
 pub data Breach { limit: Degrees, worst: Measurement }
 
 pub fn lower_breach(trip: Journey) -> Breach? {

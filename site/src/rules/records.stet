@@ -10,10 +10,10 @@ pub data Record { route: Text, date: time.Date, book: Logbook, is_example: Bool 
 pub Record is Json { is_saved = true }
 
 // What's chosen in Route details, which is also how a courier tells one record from another.
-pub data Details { route: Text, date: time.Date, max_gap: Interval }
+pub data Details { route: Text, date: time.Date, max_interval: Interval }
 
 pub fn Record.details(self) -> Details {
-  Details { route: @route, date: @date, max_gap: @book.max_gap }
+  Details { route: @route, date: @date, max_interval: @book.max_interval }
 }
 
 // The record's details aren't those that a form was opened with.
@@ -58,7 +58,7 @@ pub fn Record.amend(edit self, typed: Details, choice: Dating?) {
   }
 
   // Of the details, only the minutes allowed between readings can change anything for a tube.
-  claim if succeeds and typed.max_gap == old @book.max_gap {
+  claim if succeeds and typed.max_interval == old @book.max_interval {
     every tube: Name { fares_alike(old @book, @book, tube) }
   }
 
@@ -76,11 +76,11 @@ pub fn Record.amend(edit self, typed: Details, choice: Dating?) {
   days = if choice == Dating.keep { time.days_between(typed.date, @date) } else { 0 }
   spec before = @book
   @book.shift(days * minutes_a_day)
-  (@route, @date, @book.max_gap) = (typed.route, typed.date, typed.max_gap)
+  (@route, @date, @book.max_interval) = (typed.route, typed.date, typed.max_interval)
   prove every tube: Name {
-    @book.max_gap != before.max_gap or fares_alike(before, @book, tube)
+    @book.max_interval != before.max_interval or fares_alike(before, @book, tube)
   } by {
-    if @book.max_gap == before.max_gap {
+    if @book.max_interval == before.max_interval {
       a_shift_changes_no_journey(before, @book, days * minutes_a_day, tube)
     }
   }

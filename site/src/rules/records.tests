@@ -1,7 +1,7 @@
 import ./paperwork { book_of, handover, move_bag, pickup, reading, record_of }
 import ./routes { Route, figures }
 
-test "a record reads back as it was saved, with its limit between readings" (route: Route) {
+test "a record reads back as it was saved, with its interval between readings" (route: Route) {
   record = record_of(route.book())
   expect json.try_decode<Record>(json.encode(record)) == record
 }

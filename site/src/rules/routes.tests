@@ -9,7 +9,7 @@ import ./stretches { Tally }
 pub type Label = a | b
 pub type Tick = Int where 0 <= it <= 12
 pub type Heat = Int where 0 <= it <= 5
-pub type Gap = Int where 1 <= it <= 7
+pub type ShortInterval = Int where 1 <= it <= 7
 
 // Each of these is at an end of a range below, or just past it.
 const heats: [Degrees; 6] = [2, 8, 8.1, 1.9, 9, 9.1]
@@ -56,7 +56,7 @@ fn Reuse.entries(self) -> List<Entry> {
   [move_bag(0, "b", "b"), delivery(@delivered, :cooler("b")), move_tube(@filled, "b", bag: "b")]
 }
 
-pub data Route { steps: List<(Tick, Step)>, max_gap: Gap, reuse: Reuse? }
+pub data Route { steps: List<(Tick, Step)>, max_interval: ShortInterval, reuse: Reuse? }
 
 // Most random routes would have no pickup and no evidence, so these are added to each one.
 const usual_entries: List<Entry> = [
@@ -78,11 +78,11 @@ pub fn Route.entries(self) -> List<Entry> {
 }
 
 // Leaves out the entries that are refused.
-pub fn Route.book(self) -> Logbook { book_from(@entries(), @max_gap) }
+pub fn Route.book(self) -> Logbook { book_from(@entries(), @max_interval) }
 
-pub fn book_from(entries: [Entry], max_gap: Gap) -> Logbook {
+pub fn book_from(entries: [Entry], max_interval: ShortInterval) -> Logbook {
   var book = Logbook()
-  book.max_gap = max_gap
+  book.max_interval = max_interval
   for entry in entries {
     book.add(entry) catch _ { continue }
   }

@@ -30,7 +30,7 @@ pub spec fn fares_alike(before: Logbook, after: Logbook, tube: Name) -> Bool {
 }
 
 pub proof fn a_shift_changes_no_journey(before: Logbook, after: Logbook, lag: Int, tube: Name) {
-  require is_shifted(before, after, lag) and after.max_gap == before.max_gap
+  require is_shifted(before, after, lag) and after.max_interval == before.max_interval
   claim fares_alike(before, after, tube)
 
   prove are_apart(before, after, lag) and are_apart(after, before, -lag)
@@ -75,7 +75,7 @@ spec fn has_twins(a: Logbook, b: Logbook, lag: Int) -> Bool {
 }
 
 spec fn are_apart(a: Logbook, b: Logbook, lag: Int) -> Bool {
-  a.max_gap == b.max_gap and has_twins(a, b, lag) and has_twins(b, a, -lag)
+  a.max_interval == b.max_interval and has_twins(a, b, lag) and has_twins(b, a, -lag)
 }
 
 // Only a delivery's custody has a time in it.

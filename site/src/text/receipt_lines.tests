@@ -51,7 +51,7 @@ const signs = [
 
 test "the spreadsheet agrees with acting the route out" (route: Route) {
   book = route.book()
-  accounts = accounts_of(book.entries, route.max_gap)
+  accounts = accounts_of(book.entries, route.max_interval)
   rows = rows_in(spreadsheet_of(book)).sorted_by(row => row.tube)
   expect rows.size == accounts.size
   for i, account in accounts {
@@ -87,7 +87,7 @@ const container_names = [
 
 test "every row warns of just the containers that no tube travels in" (route: Route) {
   book = route.book()
-  idle = idle_containers(book.entries, route.max_gap)
+  idle = idle_containers(book.entries, route.max_interval)
   for row in rows_in(spreadsheet_of(book)) {
     warning = row.warnings
     expect warning.is_empty() == idle.is_empty()
@@ -101,7 +101,7 @@ test "the order of typing changes no word of the receipt" (route: Route, seed: u
   book = route.book()
   var entries = copy book.entries, rng = random.new(seed)
   rng.shuffle(edit entries)
-  shuffled = book_from(entries, route.max_gap)
+  shuffled = book_from(entries, route.max_interval)
   expect spreadsheet_of(shuffled) == spreadsheet_of(book)
   expect arrivals(receipt_for(shuffled).referred) == arrivals(receipt_for(book).referred)
 }

@@ -99,8 +99,8 @@ fn reason(concern: Concern, trip: Journey, numbers: [Name]) -> Text {
     :not_delivered => "No delivery is recorded."
     :unsigned => "Nobody had signed for it, {unsigned_times(trip)}."
     :over_allowance => over_allowance(trip)
-    :below_limit => passed_limit("below", lower_breach(trip))
-    :above_limit => passed_limit("above", upper_breach(trip))
+    :below_limit => beyond_limit("below", lower_breach(trip))
+    :above_limit => beyond_limit("above", upper_breach(trip))
     :stray_entry => "An entry moves it before its pickup or after its delivery."
     :unclear_move => unclear_moves(trip, numbers)
     :doubtful_delivery =>
@@ -147,8 +147,8 @@ fn over_allowance(trip: Journey) -> Text {
   "{parts.join(" + ")}, with {required.allowance} allowed."
 }
 
-fn passed_limit(side: Str, found: Breach?) -> Text {
-  breach = found else panic("only a limit that's passed gives a reason")
+fn beyond_limit(side: Str, found: Breach?) -> Text {
+  breach = found else panic("only a reading beyond a limit gives this reason")
   "A reading is {side} its limit of {temperature(breach.limit)}: {measurement(breach.worst)}."
 }
 

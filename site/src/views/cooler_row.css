@@ -18,9 +18,9 @@ line.gap { stroke: var(--muted-foreground); stroke-dasharray: 2 5 }
 
 .sample small { position: absolute; bottom: 100%; left: 50%; color: inherit; font-size: 0.6875rem; translate: -50%; white-space: nowrap }
 .sample:is(.warm, .too_cold) small { font-weight: 700 }
-.limits { grid-area: totals; align-self: center; color: var(--muted-foreground) }
+.range { grid-area: totals; align-self: center; color: var(--muted-foreground) }
 
 @media (width <= 40rem) {
-  .limits { justify-self: end }
+  .range { justify-self: end }
   .sample small { font-size: 0.5625rem }
 }

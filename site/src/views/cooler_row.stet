@@ -17,20 +17,20 @@ pub view CoolerRow(curve: Curve, scale: Axis) {
     </div>
     <Track class="plot">
       <svg viewBox="0 0 100 100" preserveAspectRatio="none" aria-hidden="true">
-        if curve.limits is some(limits) and not curve.samples.is_empty() {
-          top = @heights.depth(limits.high)
+        if curve.range is some(range) and not curve.samples.is_empty() {
+          top = @heights.depth(range.high)
           <rect
             class="in_range"
             x="0"
             y={top}
             width="100"
-            height={@heights.depth(limits.low) - top}
+            height={@heights.depth(range.low) - top}
           />
         }
         for i, to in curve.samples key i {
           from = curve.samples.get(i - 1) else continue
           <line
-            class.gap={to.at - from.at > desk.book.max_gap}
+            class.gap={to.at - from.at > desk.book.max_interval}
             x1={scale.offset(from.at)}
             y1={@heights.depth(from.degrees)}
             x2={scale.offset(to.at)}
@@ -54,6 +54,6 @@ pub view CoolerRow(curve: Curve, scale: Axis) {
         </span>
       }
     </Track>
-    if curve.limits is some(limits) { <small class="limits">"for {words.range(limits)}"</small> }
+    if curve.range is some(range) { <small class="range">"for {words.range(range)}"</small> }
   </div>
 }

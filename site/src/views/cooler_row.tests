@@ -34,18 +34,17 @@ test "where readings crowd together, the one that's out of range keeps its label
   expect tab.texts(css(".sample small")) == ["11", "5"]
 }
 
-test "a gap between readings is marked by the route's own limit" {
-  tab = open_with([reading(0, "C", 4), reading(30, "C", 4), reading(61, "C", 4)], max_gap: 30)
+test "readings are marked as too far apart by the route's own interval" {
+  tab = open_with([reading(0, "C", 4), reading(30, "C", 4), reading(61, "C", 4)], max_interval: 30)
   expect tab.count(css(".cooler line")) == 2 and tab.count(css("line.gap")) == 1
 }
 
 test "a cooler whose tubes need different ranges is drawn with none" {
   chilled = pickup(0, ["1"], cooler: "C")
-  expect open_with([chilled, reading(10, "C", 4)]).texts(css(".cooler .limits"))
-    == ["for 2 to 8 °C"]
+  expect open_with([chilled, reading(10, "C", 4)]).texts(css(".cooler .range")) == ["for 2 to 8 °C"]
 
   requirement = Requirement { low: 15, high: 25, allowance: 0 }
   slip = Pickup { tubes: ["2"], requirement, cooler: "C", place: "Clinic", courier: "Maya" }
   mixed = open_with([chilled, Entry { at: 0, event: :pickup(slip) }, reading(10, "C", 4)])
-  expect mixed.count(css(".cooler .sample")) == 1 and mixed.count(css(".cooler .limits")) == 0
+  expect mixed.count(css(".cooler .sample")) == 1 and mixed.count(css(".cooler .range")) == 0
 }

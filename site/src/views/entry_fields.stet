@@ -24,7 +24,7 @@ pub view EntryFields(edit draft: Draft, known: Names, problem: Problem?) {
   match @draft.kind {
     :pickup => {
       <Tubes text={edit @draft.tubes} problem={problem}/>
-      <Limits draft={edit @draft} problem={problem}/>
+      <RequirementFields draft={edit @draft} problem={problem}/>
       <Destination draft={edit @draft} known={known} problem={problem}/>
       <small>
         "If the bag is already in a cooler, name that too, or the bag counts as taken out."
@@ -97,8 +97,8 @@ table Preset | label: Str         | low: Str | high: Str | never_below: Str | ne
   room       | "Room temperature" | "15"     | "25"      | "0"              | ""
 }
 
-view Limits(edit draft: Draft, problem: Problem?) {
-  <div class="limits">
+view RequirementFields(edit draft: Draft, problem: Problem?) {
+  <div class="requirement">
     <div class="segmented" role="group" aria-label="Required temperature">
       for preset in Preset.all {
         <button

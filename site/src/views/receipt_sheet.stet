@@ -35,7 +35,7 @@ pub view ReceiptSheet() {
         "All totals are in minutes. A tube is intact only if it has a slip and a delivery, somebody had "
         "signed for it throughout, none of its readings is beyond a limit, and its warm, too cold "
         "and unknown minutes together are within its allowance. Readings more than "
-        "{desk.book.max_gap} minutes apart leave the time between them unknown."
+        "{desk.book.max_interval} minutes apart leave the time between them unknown."
       </p>
       <p class="muted">
         "Never below and never above are the slip's limits. One reading beyond either refers a tube, "

@@ -54,7 +54,7 @@ test "a long receipt leaves out no tube" {
   expect tab.texts(css(".tube-number")) == List.filled_by(137, i => "{i + 1}")
 }
 
-test "each part, column and verdict has its own heading, and each tube its own slip's limits" {
+test "each part, column and verdict has its own heading, and each tube its own range and allowance" {
   tab = open_tab("/")
   tab.click("Receipt")
   expect tab.texts(css(".verdicts dt")) == ["intact", "for the laboratory's decision"]

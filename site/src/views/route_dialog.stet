@@ -22,7 +22,7 @@ pub view RouteDialog() {
 view Editor(is_new: Bool) {
   var name = if is_new { "" } else { desk.record.route }
   var first_day: time.Date? = if is_new { locale.local_date(Clock.now()) } else { desk.record.date }
-  var interval: Interval? = if is_new { Logbook().max_gap } else { desk.book.max_gap }
+  var interval: Interval? = if is_new { Logbook().max_interval } else { desk.book.max_interval }
   var seen = desk.details
   var was_outdated = false
   var choice: Dating? = none
@@ -31,18 +31,18 @@ view Editor(is_new: Bool) {
   live title = if is_new { "New record" } else { "Route details" }
 
   fn save() {
-    (some(date), some(max_gap)) = (@first_day, @interval) else return
+    (some(date), some(max_interval)) = (@first_day, @interval) else return
     typed = unicode.trim(@name)
     route = if typed.is_empty() { "Unnamed route" } else { Text(typed) }
     if is_new {
       var book = Logbook()
-      book.max_gap = max_gap
+      book.max_interval = max_interval
       desk.put(Record { route, date, book })
     } else {
-      desk.amend(Details { route, date, max_gap }, @choice, @seen) catch refused {
+      desk.amend(Details { route, date, max_interval }, @choice, @seen) catch refused {
         match refused {
           Outdated { now } => {
-            (@name, @first_day, @interval) = (now.route, now.date, now.max_gap)
+            (@name, @first_day, @interval) = (now.route, now.date, now.max_interval)
             (@seen, @was_outdated, @choice, @refusal) = (now, true, none, none)
           }
           Undecided(_) => {

@@ -53,8 +53,8 @@ test "a new record keeps the time allowed between readings" {
   expect tab.has_text(css(".receipt"), "more than 15 minutes apart")
 }
 
-test "changing a route's name leaves its day and its limit alone" {
-  tab = open_with([reading(5, "C", 4)], max_gap: 30)
+test "changing a route's name leaves its day and its interval alone" {
+  tab = open_with([reading(5, "C", 4)], max_interval: 30)
   tab.click("Route details")
   expect tab.value("First day") == "2027-03-01"
   tab.type("First day", "2027-02-03")
@@ -68,7 +68,7 @@ test "changing a route's name leaves its day and its limit alone" {
   expect tab.has_text(css(".receipt"), "more than 30 minutes apart")
 }
 
-test "a change of limit can be undone" {
+test "a change of interval can be undone" {
   tab = open_tab("/")
   tab.click("Route details")
   tab.type("Most minutes between readings", "90")
@@ -78,7 +78,7 @@ test "a change of limit can be undone" {
   expect verdicts(tab) == ["7", "5"]
 }
 
-test "a stricter limit between readings outlasts adding, correcting, removing and a reload" {
+test "a shorter interval between readings outlasts adding, correcting, removing and a reload" {
   tab = open_with(forty_minutes)
   expect verdicts(tab) == ["1", "0"]
   tab.click("Route details")

@@ -72,12 +72,12 @@ view Readings(trip: Journey) {
       <Extreme
         label="Coldest"
         reading={found.coldest}
-        passes_limit={lower_breach(trip) is not none}
+        is_beyond_limit={lower_breach(trip) is not none}
       />
       <Extreme
         label="Warmest"
         reading={found.warmest}
-        passes_limit={upper_breach(trip) is not none}
+        is_beyond_limit={upper_breach(trip) is not none}
       />
       if trip.are_extremes_incomplete() {
         <p class="muted">"These are incomplete. It may have been worse in its unknown minutes."</p>
@@ -88,11 +88,11 @@ view Readings(trip: Journey) {
   </div>
 }
 
-// A reading that passes a limit may be a slip of the pen, such as 40 for 4.0.
-view Extreme(label: Str, reading: Measurement, passes_limit: Bool) {
+// A reading that's beyond a limit may be a slip of the pen, such as 40 for 4.0.
+view Extreme(label: Str, reading: Measurement, is_beyond_limit: Bool) {
   <div class="extreme">
     <p><b>{label}</b>" {words.measurement(reading)}"</p>
-    if passes_limit {
+    if is_beyond_limit {
       <button class="small" on.click={entry_dialog.correct(reading.entry())}>
         "Correct the {label.lower_ascii()} reading"
       </button>
