@@ -5,7 +5,9 @@ import ../text/clock
 import ../text/entry_lines { Kind, kind_of, tubes_among }
 import ../text/tube_numbers
 import ../text/words
-import ./names { Names, can_be_listed, containers, is_refused, separator_refusal, spelled }
+import ./names {
+  ContainerKind, NameMistake, Names, can_be_listed, containers, is_new_with_separator, spelled,
+}
 
 // `bags` and `coolers` are what's moved, and `bag` and `cooler` are what it goes into.
 pub data Draft {
@@ -118,24 +120,25 @@ fn Draft.tube_list(self) -> List<Name> {
 }
 
 fn Draft.bag_name(self, known: Names) -> Name? {
-  containers_from([@bag], "Bag", known.bags, :bag).first()
+  containers_from([@bag], :bag, known, :bag).first()
 }
 
 fn Draft.cooler_name(self, known: Names) -> Name? {
-  containers_from([@cooler], "Cooler", known.coolers, :cooler).first()
+  containers_from([@cooler], :cooler, known, :cooler).first()
 }
 
-fn Draft.bag_list(self, known: Names) -> List<Name> {
-  containers_from(@bags, "Bag", known.bags, :bags)
-}
+fn Draft.bag_list(self, known: Names) -> List<Name> { containers_from(@bags, :bag, known, :bags) }
 
 fn Draft.cooler_list(self, known: Names) -> List<Name> {
-  containers_from(@coolers, "Cooler", known.coolers, :coolers)
+  containers_from(@coolers, :cooler, known, :coolers)
 }
 
-fn containers_from(typed: [Text], kind: Str, known: [Name], field: Field) -> List<Name> {
+fn containers_from(typed: [Text], kind: ContainerKind, known: Names, field: Field) -> List<Name> {
   found = containers(typed, kind, known)
-  if found.any(name => is_refused(name, known)) { fail problem(field, separator_refusal) }
+  if found.any(name => is_new_with_separator(name, kind, known)) {
+    fail problem(field, NameMistake.new_with_separator.explain())
+  }
+
   found
 }
 

@@ -1,4 +1,5 @@
-// The names that a logbook already has, which are offered as people type.
+// The names that a logbook already has, and the rules for reading one that's typed. The entry forms
+// and Rename both read a bag's or a cooler's name by these.
 import unicode
 import ../rules/entry { Entry, Name, Thing }
 
@@ -7,6 +8,26 @@ pub data Names {
   coolers: List<Name> = [],
   places: List<Name> = [],
   people: List<Name> = [],
+}
+
+pub table ContainerKind | label: Str {
+  bag                   | "Bag"
+  cooler                | "Cooler"
+}
+
+pub fn Names.of_kind(self, kind: ContainerKind) -> [Name] {
+  match kind {
+    :bag => @bags
+    :cooler => @coolers
+  }
+}
+
+pub fn Names.without(self, kind: ContainerKind, unwanted: Name) -> Names {
+  rest = @of_kind(kind).filter(name => name != unwanted)
+  match kind {
+    :bag => Names { ..self, bags: rest }
+    :cooler => Names { ..self, coolers: rest }
+  }
 }
 
 pub fn names_in(entries: [Entry]) -> Names {
@@ -59,12 +80,21 @@ pub spec fn can_be_listed(thing: Thing, known: Names) -> Bool {
   }
 }
 
-pub const separator_refusal =
-  "A name can't have a comma or a semicolon, since those separate names."
+// Why what was typed can't be a bag's or a cooler's name.
+pub type NameMistake = blank | new_with_separator
 
-pub fn has_separator(name: Str) -> Bool { name.has(',') or name.has(';') }
+pub fn NameMistake.explain(self) -> Text {
+  match self {
+    :blank => "Enter the new name."
+    :new_with_separator => "A name can't have a comma or a semicolon, since those separate names."
+  }
+}
 
-pub fn is_refused(name: Name, known: [Name]) -> Bool { has_separator(name) and not known.has(name) }
+fn has_separator(name: Str) -> Bool { name.has(',') or name.has(';') }
+
+pub fn is_new_with_separator(name: Name, kind: ContainerKind, known: Names) -> Bool {
+  has_separator(name) and not known.of_kind(kind).has(name)
+}
 
 // Returns the name as the logbook already spells it, so that "cooler a" isn't a second cooler.
 pub fn spelled(typed: Str, known: [Name]) -> Name? {
@@ -75,14 +105,16 @@ pub fn spelled(typed: Str, known: [Name]) -> Name? {
 }
 
 // The same for a bag or a cooler, where a bare mark such as "7" or "a" is short for "Bag 7".
-pub fn container(typed: Str, kind: Str, known: [Name]) -> Name? {
-  name = try spelled(typed, known)
+pub fn container(typed: Str, kind: ContainerKind, known: Names) -> Name? {
+  same_kind = known.of_kind(kind)
+  name = try spelled(typed, same_kind)
   is_mark = name.size <= 2 or name.bytes.all(c => c.is_digit())
-  if is_mark and not known.has(name) { spelled("{kind} {name.upper_ascii()}", known) } else { name }
+  if not is_mark or same_kind.has(name) { return name }
+  spelled("{kind.label} {name.upper_ascii()}", same_kind)
 }
 
 // Returns each container once, however many ways it was spelled.
-pub fn containers(typed: [Text], kind: Str, known: [Name]) -> List<Name> {
+pub fn containers(typed: [Text], kind: ContainerKind, known: Names) -> List<Name> {
   var found = List<Name>()
   for text in typed {
     name = container(text, kind, known) else continue
@@ -94,14 +126,14 @@ pub fn containers(typed: [Text], kind: Str, known: [Name]) -> List<Name> {
   found
 }
 
-expect containers(["7", "bag 7", " ", "8"], "Bag", []) == ["Bag 7", "Bag 8"]
+expect containers(["7", "bag 7", " ", "8"], :bag, Names {}) == ["Bag 7", "Bag 8"]
 
 expect spelled("  cooler   a ", ["Cooler A"]) == "Cooler A"
   and spelled("Cooler B", ["Cooler A"]) == "Cooler B"
 
 expect spelled(each("", " ", "\u{a0}", "\u{200b}"), []) is none
 
-expect container("a", "Cooler", ["cooler a"]) == "cooler a"
-  and container("107", "Bag", []) == "Bag 107"
+expect container("a", :cooler, Names { coolers: ["cooler a"] }) == "cooler a"
+  and container("107", :bag, Names {}) == "Bag 107"
 
-expect container("Depot fridge", "Cooler", []) == "Depot fridge"
+expect container("Depot fridge", :cooler, Names {}) == "Depot fridge"

@@ -2,7 +2,7 @@
 import unicode
 import ../rules/entry { Name, Thing }
 import ../rules/renaming { Container, Renaming }
-import ./names { Names, can_be_listed, is_refused, spelled }
+import ./names { ContainerKind, NameMistake, Names, can_be_listed, is_new_with_separator, spelled }
 
 // Returns the bags, and then the coolers.
 pub fn containers_among(known: Names) -> List<Container> {
@@ -10,27 +10,37 @@ pub fn containers_among(known: Names) -> List<Container> {
     + known.coolers.map(name => Container(:cooler(name)))
 }
 
-// Returns none if the name is blank, or is a new one with a comma or a semicolon.
-pub fn renaming_of(container: Container, typed: Str, known: Names) -> Renaming? {
-  claim if result is some(renaming) {
+// What the text in Rename's field comes to.
+pub type Proposal = ready(Renaming) | refused(NameMistake)
+
+pub fn propose(container: Container, typed: Str, known: Names) -> Proposal {
+  claim if result is :ready(renaming) {
     renaming.outcome() == container or can_be_listed(renaming.outcome(), known)
   }
 
-  (was, kind, same_kind): (Name, Str, [Name]) = match container {
-    :bag(name) => (name, "Bag", known.bags)
-    :cooler(name) => (name, "Cooler", known.coolers)
+  (kind, was): (ContainerKind, Name) = match container {
+    :bag(name) => (:bag, name)
+    :cooler(name) => (:cooler, name)
     :tube(_) => panic("a tube isn't a container")
   }
 
-  tidy = try spelled(typed, [])
-  if typed == was or tidy == was { return Renaming { container, name: was } }
+  tidy = spelled(typed, []) else return :refused(:blank)
+  if typed == was or tidy == was { return :ready(Renaming { container, name: was }) }
 
   // The container's own spelling is left out, so that its capitals can be changed. Its own name is
   // never short for another, as "7" otherwise is for "Bag 7".
-  others = same_kind.filter(name => name != was)
+  others = known.without(kind, was)
   is_own = unicode.name_key(tidy) == unicode.name_key(was)
-  name = try if is_own { spelled(tidy, others) } else { names.container(tidy, kind, others) }
-  if is_refused(name, same_kind) { none } else { Renaming { container, name } }
+  found = if is_own {
+    spelled(tidy, others.of_kind(kind))
+  } else {
+    names.container(tidy, kind, others)
+  }
+
+  name = found else panic("it isn't blank")
+  if is_new_with_separator(name, kind, known) { return :refused(:new_with_separator) }
+
+  :ready(Renaming { container, name })
 }
 
 // Whether the renaming makes two containers one.

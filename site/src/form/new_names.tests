@@ -13,7 +13,7 @@ const known = Names {
 
 // Returns the new name, and whether two become one.
 fn reading_of(container: Container, typed: Str) -> (Text, Bool) {
-  renaming = renaming_of(container, typed, known) else panic("it isn't blank")
+  :ready(renaming) = propose(container, typed, known) else panic("it isn't blank")
   expect renaming.container == container
   (renaming.name, is_merger(renaming, known))
 }
@@ -22,7 +22,12 @@ test "a new name is read as in the entry forms" {
   expect reading_of(:bag("Blue"), "8") == ("Bag 8", false)
   expect reading_of(:cooler("CoolerA"), " b ") == ("Cooler B", false)
   expect reading_of(:cooler("CoolerA"), "  blue   box ") == ("blue box", false)
-  expect renaming_of(:bag("Blue"), each("", "  ", "\u{a0}", "\u{200b}"), known) is none
+  expect propose(:bag("Blue"), each("", "  ", "\u{a0}", "\u{200b}"), known) is :refused(:blank)
+}
+
+test "a new name with a separator is refused for that, even if it has nothing else" {
+  expect propose(:bag("Blue"), each("Blue, large", ";", " , "), known)
+    is :refused(:new_with_separator)
 }
 
 test "a change of capitals alone works" {
@@ -53,7 +58,7 @@ test "the name of something of another kind is free" {
 test "of two that differ in capitals, each can keep its name or take the other's" {
   twins = Names { coolers: ["BOX", "box"] }
   for typed in ["BOX", "box"] {
-    expect renaming_of(:cooler("box"), typed, twins)?.name == typed
+    expect propose(:cooler("box"), typed, twins) is :ready(renaming) and renaming.name == typed
   }
 }
 
@@ -101,7 +106,8 @@ test "a renaming gives the receipt that typing the new name all along would, or 
   if not book.names(container) { return }
 
   accepted = type_in(drafts.map(it => retyped(it, is_bag, was.name, now.name)), edit all_along)
-  renaming = renaming_of(container, now.name, names_in(book.entries)) else panic("it isn't blank")
+  :ready(renaming) =
+    propose(container, now.name, names_in(book.entries)) else panic("it isn't blank")
   before = copy book
   _ = book.rename(renaming) catch _ {
     expect accepted.size < drafts.size and book == before

@@ -4,7 +4,7 @@ import text_search
 import widgets/combobox { Combobox, MultiSelect, Option }
 import ../desk
 import ../form/drafts { Draft, Field, Problem }
-import ../form/names { Names, container, containers }
+import ../form/names { ContainerKind, Names, container, containers }
 import ../rules/entry { Name, max_days }
 import ../text/tube_numbers
 
@@ -34,13 +34,7 @@ pub view EntryFields(edit draft: Draft, known: Names, problem: Problem?) {
     :repack => {
       <div class="pair">
         <Tubes text={edit @draft.tubes} problem={problem}/>
-        <Several
-          field={:bags}
-          kind="Bag"
-          chosen={edit @draft.bags}
-          known={known.bags}
-          problem={problem}
-        />
+        <Several kind={:bag} chosen={edit @draft.bags} known={known} problem={problem}/>
       </div>
       <Destination draft={edit @draft} known={known} problem={problem}/>
     }
@@ -173,20 +167,8 @@ view Destination(edit draft: Draft, known: Names, problem: Problem?) {
 
 view Load(edit draft: Draft, known: Names, problem: Problem?) {
   <div class="pair">
-    <Several
-      field={:coolers}
-      kind="Cooler"
-      chosen={edit @draft.coolers}
-      known={known.coolers}
-      problem={problem}
-    />
-    <Several
-      field={:bags}
-      kind="Bag"
-      chosen={edit @draft.bags}
-      known={known.bags}
-      problem={problem}
-    />
+    <Several kind={:cooler} chosen={edit @draft.coolers} known={known} problem={problem}/>
+    <Several kind={:bag} chosen={edit @draft.bags} known={known} problem={problem}/>
   </div>
   <Tubes text={edit @draft.tubes} problem={problem}/>
   <small>
@@ -255,30 +237,28 @@ view Named(
   </Labeled>
 }
 
-view Several(field: Field, kind: Str, edit chosen: List<Text>, known: [Name], problem: Problem?) {
+// The field Bags or Coolers. Enter in a MultiSelect picks its first row unless the arrows have
+// moved to another, so the first row always stands for just what was typed, and the record's names
+// follow.
+view Several(kind: ContainerKind, edit chosen: List<Text>, known: Names, problem: Problem?) {
   var search = ""
-  live label = "{kind}s"
-
+  live field: Field = if kind == :bag { :bags } else { :coolers }
+  live label = "{kind.label}s"
   live typed = container(@search, kind, known)
-  live others = matching(known, @search).filter(name => @typed != name)
+  live first = if @typed is some(name) { row_for_typed(name) } else { row_for_nothing }
+  live others = matching(known.of_kind(kind), @search).filter(name => @typed != name)
 
-  // Enter picks the first option, so that's always just what was typed, even if that's nothing. The
-  // list would leave it out if it were chosen already, but for the space, which `choose` drops.
-  live first = match @typed {
-    some(name) => Option { value: "{name} ", label: name }
-    none => Option { value: " ", label: "nothing" }
-  }
-
+  // Reading the values as names trims their spaces, and drops any that's blank or a repeat.
   fn choose(options: [Option]) {
     @chosen = containers(options.map(option => option.value), kind, known).map(name => Text(name))
   }
 
-  <Labeled field={field} label={@label} problem={problem}>
+  <Labeled field={@field} label={@label} problem={problem}>
     <MultiSelect
-      id="entry-{field.name}"
+      id="entry-{@field.name}"
       aria-label={@label}
-      aria-describedby="note-{field.name}"
-      aria-invalid={problem?.field == field}
+      aria-describedby="note-{@field.name}"
+      aria-invalid={problem?.field == @field}
       allows_custom={true}
       no_options=""
       chosen={as_options(@chosen)}
@@ -287,8 +267,8 @@ view Several(field: Field, kind: Str, edit chosen: List<Text>, known: [Name], pr
       on.change={choose(value)}
     >
       view row(option) {
-        if option.value.is_blank() {
-          <span class="muted">"Type or pick a {kind.lower_ascii()}"</span>
+        if option == row_for_nothing {
+          <span class="muted">"Type or pick a {kind.name}"</span>
         } else {
           {option.label}
         }
@@ -296,6 +276,15 @@ view Several(field: Field, kind: Str, edit chosen: List<Text>, known: [Name], pr
     </MultiSelect>
   </Labeled>
 }
+
+// A MultiSelect hides a row whose value is chosen already. With Bag 1 listed, typing 1 would then
+// leave Bag 10 first, and Enter would add that. No chosen name ends in a space, so this row stays.
+fn row_for_typed(name: Name) -> Option { Option { value: "{name} ", label: name } }
+
+// Without this row, Enter in an empty field would add the first of the record's names. Its value is
+// blank, so picking it adds none. Its label is never drawn, but after each pick a MultiSelect gives
+// a screen reader the label, which here makes "Added: nothing".
+const row_for_nothing = Option { value: " ", label: "nothing" }
 
 view Labeled(field: Field, label: Str, problem: Problem?, hint: Str = "", children: view()) {
   <div class="field">

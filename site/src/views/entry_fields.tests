@@ -103,6 +103,15 @@ test "Enter after erasing a bag puts none in its place" {
   expect intact_tubes(tab) == ["1"]
 }
 
+test "Enter with nothing typed adds no bag, and tells a screen reader so" {
+  tab = start_delivery()
+  tab.click("Bags")
+  expect tab.texts(css("[role=option]")) == ["Type or pick a bag", "Bag 1", "Bag 10"]
+  tab.press("enter")
+  expect tab.count(css(".chip")) == 0
+  expect tab.texts(css("[aria-live], [role=status]")).has("Added: nothing")
+}
+
 test "Enter after erasing a letter adds no cooler" {
   tab = correct_delivery()
   tab.type("Coolers", "c")

@@ -3,8 +3,8 @@ import locale
 import widgets/dialog
 import widgets/toasts
 import ../desk
-import ../form/names { has_separator, names_in, separator_refusal }
-import ../form/new_names { containers_among, is_merger, renaming_of }
+import ../form/names { names_in }
+import ../form/new_names { containers_among, is_merger, propose }
 import ../rules/logbook { Conflict, Gone }
 import ../rules/records { Outdated }
 import ../rules/renaming { Container }
@@ -39,8 +39,11 @@ view Editor(first: Container, is_chosen: Bool) {
 
   // If another tab removes the one that's picked, it stays picked, so that no other is renamed.
   live offered = if @containers.has(@picked) { @containers } else { @containers + [@picked] }
-  live renaming = renaming_of(@picked, @typed, @known)
-  live is_invalid = @was_invalid and @renaming is none
+  live proposal = propose(@picked, @typed, @known)
+  live renaming = if @proposal is :ready(it) { some(it) } else { none }
+
+  // A mistake isn't pointed out until a Save has been refused for one.
+  live mistake = if @was_invalid and @proposal is :refused(it) { some(it) } else { none }
 
   fn pick(choice: Str) {
     @picked = @offered.first_where(it => label(it) == choice) else panic("it was offered")
@@ -90,16 +93,14 @@ view Editor(first: Container, is_chosen: Bool) {
           <input
             id="new-name"
             aria-describedby="new-name-note"
-            aria-invalid={@is_invalid}
+            aria-invalid={@mistake is not none}
             autocomplete="off"
             autofocus={is_chosen}
             value={edit @typed}
           />
         </label>
-        if @is_invalid {
-          <small id="new-name-note" class="danger" role="alert">
-            if has_separator(@typed) { {separator_refusal} } else { "Enter the new name." }
-          </small>
+        if @mistake is some(it) {
+          <small id="new-name-note" class="danger" role="alert">{it.explain()}</small>
         } else {
           <small id="new-name-note" class="muted">
             "Every entry that names it will say {@renaming?.name else "the new name"}."
