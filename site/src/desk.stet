@@ -31,59 +31,47 @@ pub live can_redo = @history.can_redo()
 // Returns the text that the browser holds, whether or not it can be read as a record.
 pub fn stored_text() -> Text? { Storage.get(:unsent, storage_key) }
 
-// `seen` is what the form was opened with, and this fails with `records.Outdated` if that's
-// changed. It also fails as `Logbook.add` and `Logbook.correct` do.
+// Fails as `Logbook.add` and `Logbook.correct` do, or with `records.Outdated`.
 pub fn enter(new_entry: Entry, replacing: Entry?, seen: Details) {
-  before = copy @record
-  @saved.change(it => {
-    it.check_details(seen)
-    if replacing is some(wrong) {
-      it.book.correct(wrong, new_entry)
-    } else {
-      it.book.add(new_entry)
-    }
+  save_form(seen, it => if replacing is some(wrong) {
+    it.book.correct(wrong, new_entry)
+  } else {
+    it.book.add(new_entry)
   })
-
-  remember(before)
-}
-
-pub fn remove(unwanted: Entry) {
-  before = copy @record
-  @saved.change(it => it.book.remove(unwanted))
-  remember(before)
 }
 
 // Returns how many entries changed. Fails as `Logbook.rename` does, or with `records.Outdated`.
 pub fn rename(renaming: Renaming, seen: Details) -> Int {
-  before = copy @record
-  changed = @saved.change(it => {
-    it.check_details(seen)
-    it.book.rename(renaming)
-  })
-
-  remember(before)
-  changed
+  save_form(seen, it => it.book.rename(renaming))
 }
 
 // Fails as `Record.amend` does, or with `records.Outdated`.
 pub fn amend(typed: Details, choice: Dating?, seen: Details) {
-  before = copy @record
-  @saved.change(it => {
+  save_form(seen, it => it.amend(typed, choice))
+}
+
+pub fn remove(unwanted: Entry) {
+  undoably(() => @saved.change(it => it.book.remove(unwanted)))
+}
+
+// Unlike the others, this saves even if it changes nothing, and so always replaces unreadable text.
+pub fn put(next: Record) { undoably(() => @saved.set(next)) }
+
+// `seen` is what the form was opened with, and this fails with `records.Outdated` if that's
+// changed.
+fn save_form<R: Owned, E>(seen: Details, make_change: pure fn(edit Record) -> R fails E) -> R {
+  undoably(() => @saved.change(it => {
     it.check_details(seen)
-    it.amend(typed, choice)
-  })
-
-  remember(before)
+    make_change(edit it)
+  }))
 }
 
-pub fn put(next: Record) {
+// Makes one step for Undo, unless the save fails or leaves the record as it was.
+fn undoably<R: Owned, E>(save: fn() -> R fails E) -> R fails E {
   before = copy @record
-  @saved.set(next)
-  remember(before)
-}
-
-fn remember(before: Record) {
+  answer = save()
   if @record != before { @history.record(before) }
+  answer
 }
 
 pub fn step_back() {

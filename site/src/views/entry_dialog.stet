@@ -1,5 +1,4 @@
 // The dialog in which an entry is added or corrected.
-import locale
 import widgets/dialog
 import widgets/toasts
 import ../desk
@@ -7,9 +6,10 @@ import ../form/drafts { Draft, Problem }
 import ../form/names { names_beside }
 import ../rules/entry { Entry }
 import ../rules/logbook { Gone, Refusal }
-import ../rules/records { Details, Outdated }
+import ../rules/records { Outdated }
 import ../text/clock
 import ../text/entry_lines { Kind, explain }
+import ../text/record_lines { explain_outdated_entry }
 import ./entry_fields { EntryFields }
 import ./kind_icon { KindIcon }
 
@@ -59,7 +59,7 @@ view Editor(first: Draft, replacing: Entry?) {
       @refusal = match refused {
         Refusal(clash) => explain(clash)
         Gone(_) => "Another tab has corrected or removed this entry, so nothing was saved. Cancel, and check Entries."
-        Outdated { now } => explain_change(@seen, now)
+        Outdated { now } => explain_outdated_entry(@seen, now)
       }
 
       if refused is Outdated { now } { @seen = now }
@@ -110,14 +110,4 @@ view Editor(first: Draft, replacing: Entry?) {
       </footer>
     </form>
   </dialog.AlertDialog>
-}
-
-// The form's day is counted from the first day, so a new first day gives it another date.
-fn explain_change(seen: Details, now: Details) -> Text {
-  "Another tab has changed the record, which is now {now.route}, {locale.date(now.date, :long)}. If this entry belongs there, save it again."
-    + if now.date == seen.date {
-      ""
-    } else {
-      " Check its day first, since the first day has changed."
-    }
 }

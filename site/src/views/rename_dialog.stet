@@ -1,5 +1,4 @@
 // The dialog in which a bag or a cooler is renamed in every entry at once.
-import locale
 import widgets/dialog
 import widgets/toasts
 import ../desk
@@ -9,6 +8,7 @@ import ../rules/logbook { Conflict, Gone }
 import ../rules/records { Outdated }
 import ../rules/renaming { Container }
 import ../text/entry_lines { explain_conflict }
+import ../text/record_lines { explain_outdated }
 import ../text/words
 
 // `is_chosen` is false if the courier has yet to pick a container.
@@ -61,7 +61,7 @@ view Editor(first: Container, is_chosen: Bool) {
       @refusal = match refused {
         Conflict(conflict) => explain_conflict(conflict)
         Gone(_) => "The record no longer has {words.thing(@picked)}, so nothing was renamed."
-        Outdated { now } => "Another tab has changed the record, which is now {now.route}, {locale.date(now.date, :long)}. If this renaming belongs there, save it again."
+        Outdated { now } => explain_outdated(now, "renaming")
       }
 
       return

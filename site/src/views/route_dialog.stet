@@ -6,7 +6,7 @@ import widgets/dialog
 import ../desk
 import ../rules/logbook { Interval, Logbook, OutOfWeek }
 import ../rules/records { Dating, Details, Outdated, Record, Undecided }
-import ../text/entry_lines { quoted }
+import ../text/record_lines { explain_out_of_week, undecided_refusal }
 
 type Purpose = start | amend
 
@@ -46,13 +46,10 @@ view Editor(is_new: Bool) {
             (@seen, @was_outdated, @choice, @refusal) = (now, true, none, none)
           }
           Undecided(_) => {
-            @refusal = "Choose one, since the first day has changed."
+            @refusal = undecided_refusal
             Window.focus("dating-keep")
           }
-          OutOfWeek { entry } => {
-            side = if date > @seen.date { "before the first" } else { "after the seventh" }
-            @refusal = "Nothing was saved, since this entry would be {side} day.\n{quoted(entry)}"
-          }
+          OutOfWeek { entry } => @refusal = explain_out_of_week(entry, @seen.date, date)
         }
 
         return
