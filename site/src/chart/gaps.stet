@@ -1,9 +1,10 @@
 // What's missing from the paperwork, so that the courier can go and look for it.
-import ../rules/doubts { LateMove, UnclearMove }
+import ../rules/deliveries { LateMove }
 import ../rules/entry { Custody, Entry, Minute, Name, Thing }
 import ../rules/journey { Journey }
 import ../rules/logbook { Logbook }
 import ../rules/stretches { State }
+import ../rules/unclear { UnclearMove }
 import ../rules/unused { unused_containers }
 import ../rules/whereabouts
 import ./lanes { runs }

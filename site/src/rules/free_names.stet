@@ -1,9 +1,7 @@
 // Proofs that renaming a container to a name that's not in use changes nothing for any tube. They
 // treat it as swapping the two names, which is the same in both directions. Nothing here runs.
 import ./climate { evidence_at, sample_after, sample_before }
-import ./doubts {
-  arrives, holds, is_reused, is_stale, is_unclear, moves_unclearly, travels_on, was_delivered,
-}
+import ./deliveries { is_reused, travels_on }
 import ./entry { Entry, Minute, Name, Requirement, Spot, Thing }
 import ./extremes { Measurement, bears_on }
 import ./journey {
@@ -15,7 +13,8 @@ import ./moves { moves, outermost, place_of }
 import ./receipt { Concern, concerns, is_intact, is_mentioned }
 import ./renaming { Renaming, mentions }
 import ./stretches { same_counts, state_at }
-import ./whereabouts { Whereabouts, of_tube, spot_at }
+import ./unclear { comes_out_unclearly, is_stale, is_unclear_for, was_delivered }
+import ./whereabouts { Whereabouts, arrives, holds, of_tube, spot_at }
 
 // Whether `Logbook.rename` could have made `after` of `before`, which didn't have the new name.
 spec fn takes_free_name(before: Logbook, after: Logbook, renaming: Renaming) -> Bool {
@@ -358,7 +357,7 @@ proof fn twin_names_holder(
   if place.cooler is some(cooler) { twins_move_alike(renaming, entry, twin, :cooler(cooler)) }
 }
 
-proof fn twin_is_unclear(
+proof fn twin_comes_out_unclearly(
   renaming: Renaming,
   a: Logbook,
   b: Logbook,
@@ -367,8 +366,8 @@ proof fn twin_is_unclear(
   thing: Thing,
 ) {
   require are_mirrored(renaming, a, b) and are_twins(renaming, entry, twin)
-  require is_unclear(a, entry, thing)
-  claim is_unclear(b, twin, swap_thing(renaming, thing))
+  require comes_out_unclearly(a, entry, thing)
+  claim comes_out_unclearly(b, twin, swap_thing(renaming, thing))
 
   spec swapped = swap_thing(renaming, thing)
   twins_move_alike(renaming, entry, twin, thing)
@@ -426,17 +425,17 @@ proof fn no_fewer_doubts(renaming: Renaming, a: Logbook, b: Logbook, tube: Name)
   same_span(renaming, a, b, tube)
   prove every entry in a.entries {
     every twin in b.entries {
-      if are_twins(renaming, entry, twin) and moves_unclearly(a, entry, tube) {
-        moves_unclearly(b, twin, tube)
+      if are_twins(renaming, entry, twin) and is_unclear_for(a, entry, tube) {
+        is_unclear_for(b, twin, tube)
       }
     }
   } by {
     same_place(renaming, a, b, :tube(tube), entry.at)
-    if is_unclear(a, entry, :tube(tube)) {
-      twin_is_unclear(renaming, a, b, entry, twin, :tube(tube))
+    if comes_out_unclearly(a, entry, :tube(tube)) {
+      twin_comes_out_unclearly(renaming, a, b, entry, twin, :tube(tube))
     } else if of_tube(a, tube, entry.at).bag is some(bag) {
-      if is_unclear(a, entry, :bag(bag)) {
-        twin_is_unclear(renaming, a, b, entry, twin, :bag(bag))
+      if comes_out_unclearly(a, entry, :bag(bag)) {
+        twin_comes_out_unclearly(renaming, a, b, entry, twin, :bag(bag))
       } else {
         twin_is_stale(renaming, a, b, :bag(bag), entry.at)
       }

@@ -1,9 +1,7 @@
 // Proofs that neither doubtful paperwork nor a generous allowance can get a spoiled tube past the
 // laboratory. Nothing here runs.
 import ./climate { evidence_at, surround }
-import ./doubts {
-  arrives, holds, is_reused, is_stale, is_unclear, moves_unclearly, travels_on, was_delivered,
-}
+import ./deliveries { is_reused, travels_on }
 import ./entry { Degrees, Entry, Minute, Name, Spot, Thing }
 import ./extremes { Measurement }
 import ./journey {
@@ -14,7 +12,8 @@ import ./logbook { Logbook }
 import ./moves { moves }
 import ./receipt { is_intact }
 import ./stretches { state_at }
-import ./whereabouts { of_tube, spot_at }
+import ./unclear { comes_out_unclearly, is_stale, is_unclear_for, was_delivered }
+import ./whereabouts { arrives, holds, of_tube, spot_at }
 
 // Whether an entry moves the thing in a way that can't be squared with its staying in the cooler. A
 // slip never does, since it may be about another bag of the same name.
@@ -71,7 +70,7 @@ proof fn a_clear_move_is_plain(
   thing: Thing,
   cooler: Name,
 ) {
-  require book.entries.has(entry) and moves(entry, thing) and not moves_unclearly(book, entry, tube)
+  require book.entries.has(entry) and moves(entry, thing) and not is_unclear_for(book, entry, tube)
   require start_of(book, tube) < entry.at < end_of(book, tube)
   require thing == Thing.tube(tube)
     or (thing is :bag(_) and holds(book, thing, :tube(tube), entry.at))
@@ -83,7 +82,7 @@ proof fn a_clear_move_is_plain(
   prove if entry.event is :delivery(_) { arrival_at(book, tube, entry.at) is not none }
   prove entry.event is not :delivery(_)
   prove entry.event is not :pickup(_) or thing is :bag(_)
-  prove not is_unclear(book, entry, thing)
+  prove not comes_out_unclearly(book, entry, thing)
 }
 
 proof fn a_tube_on_its_way_is_undelivered(book: Logbook, tube: Name, minute: Minute) {
@@ -101,7 +100,7 @@ proof fn its_bag_is_undelivered(book: Logbook, tube: Name, bag: Name, minute: Mi
 
   if book.latest(entry => entry.at <= minute and moves(entry, :tube(tube))) is some(put) {
     prove put.spot_for(:tube(tube)) == Spot.in_bag(bag)
-    prove start_of(book, tube) <= put.at and not moves_unclearly(book, put, tube)
+    prove start_of(book, tube) <= put.at and not is_unclear_for(book, put, tube)
     prove every delivery in book.entries {
       not (delivery.event is :delivery(_)
         and put.at <= delivery.at <= minute

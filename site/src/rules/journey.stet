@@ -1,9 +1,10 @@
 // A tube's journey, from its pickup to the laboratory.
-import ./doubts { LateMove, UnclearMove, moves_unclearly, travels_on, unclear_move }
+import ./deliveries { LateMove, travels_on }
 import ./entry { Custody, Entry, Minute, Name, Requirement, Thing }
 import ./extremes { Extremes, Measurement, counts, extremes_of, is_within }
 import ./logbook { Logbook }
 import ./stretches { State, Stretch, Tally, are_true, cover, is_count_of, states }
+import ./unclear { UnclearMove, is_unclear_for, unclear_move }
 import ./whereabouts
 
 // `required` is none if there's no pickup slip, and `arrival` is none if there's no delivery.
@@ -124,7 +125,7 @@ pub spec fn counts_for(book: Logbook, reading: Measurement, tube: Name) -> Bool 
 
 pub spec fn makes_unclear_move(book: Logbook, tube: Name) -> Bool {
   any entry in book.entries {
-    start_of(book, tube) <= entry.at <= end_of(book, tube) and moves_unclearly(book, entry, tube)
+    start_of(book, tube) <= entry.at <= end_of(book, tube) and is_unclear_for(book, entry, tube)
   }
 }
 
@@ -177,7 +178,7 @@ pub fn journey_of(book: Logbook, tube: Name) -> Journey {
   claim result.unclear_moves == unclear_moves_of(book, tube)
   claim result.late_moves.is_empty() == not has_doubtful_delivery(book, tube)
   claim if result.arrival is not none {
-    result.late_moves == doubts.late_moves(book, tube, result.end)
+    result.late_moves == deliveries.late_moves(book, tube, result.end)
   }
 
   claim result.strays.is_empty() == every entry in book.entries {
@@ -210,6 +211,6 @@ pub fn journey_of(book: Logbook, tube: Name) -> Journey {
       entry => entry.spot_for(:tube(tube)) is not none and not (start <= entry.at <= end)
     ),
     unclear_moves: unclear_moves_of(book, tube),
-    late_moves: if arrival is none { [] } else { doubts.late_moves(book, tube, end) },
+    late_moves: if arrival is none { [] } else { deliveries.late_moves(book, tube, end) },
   }
 }

@@ -1,8 +1,6 @@
 // Proofs that compare two logbooks. Nothing here runs.
 import ./climate { Condition, condition_in, surround }
-import ./doubts {
-  is_confirmed, is_reused, is_stale, is_unclear, moves_unclearly, travels_on, was_delivered,
-}
+import ./deliveries { is_reused, travels_on }
 import ./entry { Entry, Minute, Name, Requirement, Thing }
 import ./extremes { Measurement, bears_on, counts }
 import ./journey {
@@ -13,6 +11,7 @@ import ./logbook { Logbook }
 import ./moves { moves, place_of }
 import ./receipt { Concern, concerns, doubtful_minutes, is_intact, is_mentioned }
 import ./stretches { State, state_at, states }
+import ./unclear { comes_out_unclearly, is_confirmed, is_stale, is_unclear_for, was_delivered }
 import ./whereabouts { have_same_moves, same_moves_same_place, spot_at }
 
 // The order in which entries are typed changes no minute of any journey, no coldest or warmest
@@ -54,7 +53,7 @@ pub proof fn order_is_irrelevant(a: Logbook, b: Logbook, tube: Name) {
 proof fn same_entries_same_doubts(a: Logbook, b: Logbook, tube: Name) {
   require every entry: Entry { a.entries.has(entry) == b.entries.has(entry) }
   claim every entry: Entry {
-    moves_unclearly(a, entry, tube) == moves_unclearly(b, entry, tube)
+    is_unclear_for(a, entry, tube) == is_unclear_for(b, entry, tube)
   }
 
   claim every container: Thing {
@@ -92,7 +91,9 @@ proof fn same_entries_same_doubts(a: Logbook, b: Logbook, tube: Name) {
   }
 
   prove every thing: Thing {
-    every entry: Entry { is_unclear(a, entry, thing) == is_unclear(b, entry, thing) }
+    every entry: Entry {
+      comes_out_unclearly(a, entry, thing) == comes_out_unclearly(b, entry, thing)
+    }
   }
 
   prove every thing: Thing {

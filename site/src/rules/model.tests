@@ -1,13 +1,14 @@
 // Acts a route out minute by minute, as one might with boxes on a table, and compares the receipt
 // with what that shows. It shares only types with the code that it checks.
 import ./climate { Condition }
-import ./doubts { LateMove, UnclearMove }
+import ./deliveries { LateMove }
 import ./entry { Custody, Degrees, Entry, Name, Requirement, Thing }
 import ./extremes { Extremes, Measurement }
 import ./journey { Arrival }
 import ./receipt { Concern, concerns, receipt_for }
 import ./routes { Route, book_from }
 import ./stretches { State, Tally }
+import ./unclear { UnclearMove }
 import ./whereabouts { Whereabouts }
 
 type Position = inside(Thing) | held(Custody)

@@ -1,6 +1,7 @@
 // Small routes that the tests in several files start from.
-import ./entry { Entry, Minute, Name }
-import ./paperwork { at, delivery, pickup, reading }
+import ./entry { Entry, Minute, Name, Thing }
+import ./logbook { Logbook }
+import ./paperwork { at, book_of, delivery, pickup, reading }
 
 // Tube 1 spends an hour in Bag 1 in Cooler A, and is intact.
 pub const plain_route: List<Entry> = [
@@ -37,3 +38,12 @@ pub fn end_readings(cooler: Name) -> List<Entry> {
 // Tubes 1 and 2 have no reading between their pickup at 08:00 and their delivery at 10:00.
 pub const two_hours: List<Entry> =
   [two_hour_slip(), delivery(at(10, 0), :cooler("Cooler A"))][..] + end_readings("Cooler A")
+
+pub const tube_1 = Thing.tube("1")
+pub const bag_b = Thing.bag("B")
+pub const cooler_c = Thing.cooler("C")
+
+// Tube 1 starts in bag B, in cooler C.
+pub fn book_with(others: List<Entry>) -> Logbook {
+  book_of(others + [pickup(10, ["1"], bag: "B", cooler: "C")])
+}

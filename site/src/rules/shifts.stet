@@ -1,9 +1,7 @@
 // Proofs that putting every entry the same number of minutes later changes nothing for any tube,
 // which is all that a new first day can do to a logbook. Nothing here runs.
 import ./climate { Sample, sample_after, sample_before }
-import ./doubts {
-  arrives, holds, is_reused, is_stale, is_unclear, moves_unclearly, travels_on, was_delivered,
-}
+import ./deliveries { is_reused, travels_on }
 import ./entry { Custody, Entry, Minute, Name, Requirement, Spot, Thing, max_days, minutes_a_day }
 import ./extremes { Measurement, bears_on }
 import ./journey {
@@ -14,7 +12,8 @@ import ./logbook { Logbook, is_shifted }
 import ./moves { moves, outermost, place_of }
 import ./receipt { Concern, applies, is_intact, is_mentioned }
 import ./stretches { same_counts, state_at }
-import ./whereabouts { of_tube, spot_at }
+import ./unclear { comes_out_unclearly, is_stale, is_unclear_for, was_delivered }
+import ./whereabouts { arrives, holds, of_tube, spot_at }
 
 // Whether the tube is on both receipts or neither, with the same figures, verdict and kinds of
 // reason.
@@ -262,7 +261,7 @@ proof fn twin_was_delivered(a: Logbook, b: Logbook, lag: Lag, thing: Thing, minu
   }
 }
 
-proof fn twin_is_unclear(
+proof fn twin_comes_out_unclearly(
   a: Logbook,
   b: Logbook,
   lag: Lag,
@@ -270,8 +269,10 @@ proof fn twin_is_unclear(
   twin: Entry,
   thing: Thing,
 ) {
-  require are_apart(a, b, lag) and are_twins(entry, twin, lag) and is_unclear(a, entry, thing)
-  claim is_unclear(b, twin, thing)
+  require are_apart(a, b, lag)
+    and are_twins(entry, twin, lag)
+    and comes_out_unclearly(a, entry, thing)
+  claim comes_out_unclearly(b, twin, thing)
 
   same_place(a, b, lag, thing, entry.at - 1)
   prove every other: Thing {
@@ -289,7 +290,7 @@ proof fn twin_is_stale(a: Logbook, b: Logbook, lag: Lag, thing: Thing, minute: W
   twin_was_delivered(a, b, lag, thing, minute)
 }
 
-proof fn twin_moves_unclearly(
+proof fn twin_is_unclear_for(
   a: Logbook,
   b: Logbook,
   lag: Lag,
@@ -297,14 +298,15 @@ proof fn twin_moves_unclearly(
   twin: Entry,
   tube: Name,
 ) {
-  require are_apart(a, b, lag) and are_twins(entry, twin, lag) and moves_unclearly(a, entry, tube)
-  claim moves_unclearly(b, twin, tube)
+  require are_apart(a, b, lag) and are_twins(entry, twin, lag) and is_unclear_for(a, entry, tube)
+  claim is_unclear_for(b, twin, tube)
 
   same_place(a, b, lag, :tube(tube), entry.at)
-  if is_unclear(a, entry, :tube(tube)) {
-    twin_is_unclear(a, b, lag, entry, twin, :tube(tube))
-  } else if of_tube(a, tube, entry.at).bag is some(bag) and is_unclear(a, entry, :bag(bag)) {
-    twin_is_unclear(a, b, lag, entry, twin, :bag(bag))
+  if comes_out_unclearly(a, entry, :tube(tube)) {
+    twin_comes_out_unclearly(a, b, lag, entry, twin, :tube(tube))
+  } else if of_tube(a, tube, entry.at).bag is some(bag)
+      and comes_out_unclearly(a, entry, :bag(bag)) {
+    twin_comes_out_unclearly(a, b, lag, entry, twin, :bag(bag))
   } else if entry.spot_for(:tube(tube)) is some(:in_bag(filled)) {
     twin_is_stale(a, b, lag, :bag(filled), entry.at)
   }
@@ -336,12 +338,12 @@ proof fn no_fewer_doubts(a: Logbook, b: Logbook, lag: Lag, tube: Name) {
   same_span(a, b, lag, tube)
   prove every entry in a.entries {
     every twin in b.entries {
-      if are_twins(entry, twin, lag) and moves_unclearly(a, entry, tube) {
-        moves_unclearly(b, twin, tube)
+      if are_twins(entry, twin, lag) and is_unclear_for(a, entry, tube) {
+        is_unclear_for(b, twin, tube)
       }
     }
   } by {
-    twin_moves_unclearly(a, b, lag, entry, twin, tube)
+    twin_is_unclear_for(a, b, lag, entry, twin, tube)
   }
 
   if first_arrival(a, tube) is some(arrival) {

@@ -1,10 +1,9 @@
 // Finds the bags and coolers that never hold a tube. One is often a misspelling of one that does.
-import ./doubts { holds }
 import ./entry { Thing }
 import ./journey { Journey }
 import ./logbook { Logbook }
 import ./stretches { Stretch, are_true, cover, stretches_stay_within }
-import ./whereabouts { of_tube }
+import ./whereabouts { holds, of_tube }
 
 pub spec fn is_unused(book: Logbook, thing: Thing, trips: [Journey]) -> Bool {
   thing is not :tube(_)

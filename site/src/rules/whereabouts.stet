@@ -1,6 +1,7 @@
 // Where a thing is at a given minute, and who has signed for it.
 import ./entry { Custody, Entry, Name, Spot, Thing }
 import ./logbook { Logbook }
+import ./moves { place_of }
 
 // The containers round a thing, and the custody of the outermost one.
 pub data Whereabouts { bag: Name? = none, cooler: Name? = none, custody: Custody = :unrecorded }
@@ -76,6 +77,26 @@ fn inside_cooler(book: Logbook, cooler: Name, minute: Int) -> Whereabouts {
 
 fn custody_of(spot: Spot?) -> Custody {
   if spot is some(:out(custody)) { custody } else { :unrecorded }
+}
+
+// Whether the thing is inside the container at that minute, even with a bag between them.
+pub spec fn holds(book: Logbook, container: Thing, thing: Thing, minute: Int) -> Bool {
+  match container {
+    :tube(_) => false
+    :bag(bag) => place_of(book, thing, minute).bag == bag
+    :cooler(cooler) => place_of(book, thing, minute).cooler == cooler
+  }
+}
+
+// Whether the laboratory signs for the thing, or for what it's in, at that very minute.
+pub spec fn arrives(book: Logbook, thing: Thing, minute: Int) -> Bool {
+  place_of(book, thing, minute).custody is :delivered(_, _, at) and at == minute
+}
+
+pub fn compute_arrives(book: Logbook, thing: Thing, minute: Int) -> Bool {
+  claim result == arrives(book, thing, minute)
+
+  of_thing(book, thing, minute).custody is :delivered(_, _, at) and at == minute
 }
 
 // A tube is wherever its bag is, and that's wherever its cooler is. The outermost has the custody.

@@ -1,11 +1,12 @@
 // The phrases that several parts of the page share.
 import ../chart/lanes { signers }
 import ../rules/climate { Condition }
-import ../rules/doubts { LateMove, UnclearMove }
+import ../rules/deliveries { LateMove }
 import ../rules/entry { Degrees, Name, Requirement, Thing }
 import ../rules/extremes { Measurement }
 import ../rules/journey { Journey }
 import ../rules/receipt { Breach, Concern, concerns, lower_breach, upper_breach }
+import ../rules/unclear { UnclearMove }
 import ./clock
 import ./tube_numbers
 

@@ -2,8 +2,8 @@
 import ../chart/gaps { Finding, Gap, findings }
 import ../desk
 import ../form/drafts { Draft }
-import ../rules/doubts { UnclearMove }
 import ../rules/entry { Custody, Minute, minutes_a_day }
+import ../rules/unclear { UnclearMove }
 import ../text/clock
 import ../text/entry_lines { Kind, quoted }
 import ../text/tube_numbers
