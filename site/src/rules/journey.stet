@@ -4,7 +4,7 @@ import ./entry { Custody, Entry, Minute, Name, Requirement, Thing }
 import ./extremes { Extremes, Measurement, counts, extremes_of, is_within }
 import ./logbook { Logbook }
 import ./stretches { State, Stretch, Tally, are_true, cover, is_count_of, states }
-import ./unclear { UnclearMove, is_unclear_for, unclear_move }
+import ./unclear { UnclearMove, is_unclear_for, unclear_moves_between }
 import ./whereabouts
 
 // `required` is none if there's no pickup slip, and `arrival` is none if there's no delivery.
@@ -129,26 +129,6 @@ pub spec fn makes_unclear_move(book: Logbook, tube: Name) -> Bool {
   }
 }
 
-fn unclear_moves_of(book: Logbook, tube: Name) -> List<UnclearMove> {
-  claim result.is_empty() == not makes_unclear_move(book, tube)
-  claim every move: UnclearMove {
-    result.has(move)
-      == (book.entries.has(move.entry)
-        and start_of(book, tube) <= move.entry.at <= end_of(book, tube)
-        and unclear_move(book, move.entry, tube) == move)
-  }
-
-  (start, end) = (start_of(book, tube), end_of(book, tube))
-
-  // Most slips are for bags that the tube is never in, and each would cost a search of the logbook.
-  spots = book.entries.filter_map(entry => entry.spot_for(:tube(tube)))
-  book.entries.filter_map(entry => {
-    if not (start <= entry.at <= end) { return none }
-    if entry.event is :pickup(slip) and not spots.has(:in_bag(try slip.bag)) { return none }
-    unclear_move(book, entry, tube)
-  })
-}
-
 pub spec fn has_doubtful_delivery(book: Logbook, tube: Name) -> Bool {
   first_arrival(book, tube) is some(arrival)
     and any container: Thing { travels_on(book, container, tube, arrival.at) }
@@ -175,7 +155,8 @@ pub fn journey_of(book: Logbook, tube: Name) -> Journey {
 
   claim result.are_extremes_incomplete()
     == minutes_of(book, tube).any(state => state.condition == :unknown)
-  claim result.unclear_moves == unclear_moves_of(book, tube)
+  claim result.unclear_moves.is_empty() == not makes_unclear_move(book, tube)
+  claim result.unclear_moves == unclear_moves_between(book, tube, result.start, result.end)
   claim result.late_moves.is_empty() == not has_doubtful_delivery(book, tube)
   claim if result.arrival is not none {
     result.late_moves == deliveries.late_moves(book, tube, result.end)
@@ -210,7 +191,7 @@ pub fn journey_of(book: Logbook, tube: Name) -> Journey {
     strays: book.entries.filter(
       entry => entry.spot_for(:tube(tube)) is not none and not (start <= entry.at <= end)
     ),
-    unclear_moves: unclear_moves_of(book, tube),
+    unclear_moves: unclear_moves_between(book, tube, start, end),
     late_moves: if arrival is none { [] } else { deliveries.late_moves(book, tube, end) },
   }
 }

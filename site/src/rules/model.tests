@@ -8,7 +8,7 @@ import ./journey { Arrival }
 import ./receipt { Concern, concerns, receipt_for }
 import ./routes { Route, book_from }
 import ./stretches { State, Tally }
-import ./unclear { UnclearMove }
+import ./unclear { Situation, UnclearMove }
 import ./whereabouts { Whereabouts }
 
 type Position = inside(Thing) | held(Custody)
@@ -92,29 +92,33 @@ fn unclear_between(before: Table, after: Table, now: [Entry], tube: Name) -> Lis
   var found = List<UnclearMove>()
   for entry in now {
     for thing in [Thing.tube(tube)] + after.round(:tube(tube)) {
-      out_of = before.round(thing)
+      was_in = before.round(thing)
       names_both = now.filter_map(other => match other.event {
         :handover(given) if given.things.has(thing) =>
-          some((other, out_of.any(it => given.things.has(it))))
+          some((other, was_in.any(it => given.things.has(it))))
         else => none
       })
 
       bag = if thing is :bag(name) { some(name) } else { none }
-      is_blank = entry.event is :pickup(slip) and slip.cooler is none and slip.bag == bag
-      is_switched = entry.event is :pickup(slip)
-        and bag is not none
-        and slip.bag == bag
-        and slip.cooler is some(cooler)
-        and out_of.any(it => it != Thing.cooler(cooler))
-        and not now.any(
-          other => other.event is :repack(_)
-            and effect_of(other).get(thing) == Position.inside(:cooler(cooler))
-        )
-      is_doubtful = names_both.has((entry, true))
-        or (is_blank and bag is not none and not out_of.is_empty())
-        or is_switched
-      if is_doubtful and names_both.all(it => it.1) and not before.stickers.has(thing) {
-        found.push(UnclearMove { entry, bag, out_of })
+      var doubts = List<Situation>()
+      if names_both.has((entry, true)) { doubts.push(:handover_with_holder) }
+      if entry.event is :pickup(slip) and bag is not none and slip.bag == bag {
+        if slip.cooler is none and not was_in.is_empty() {
+          doubts.push(:slip_without_cooler(slip.courier, slip.place))
+        }
+
+        if slip.cooler is some(cooler)
+            and was_in.any(it => it != Thing.cooler(cooler))
+            and not now.any(
+              other => other.event is :repack(_)
+                and effect_of(other).get(thing) == Position.inside(:cooler(cooler))
+            ) {
+          doubts.push(:slip_with_other_cooler(cooler))
+        }
+      }
+
+      if names_both.all(it => it.1) and not before.stickers.has(thing) {
+        for situation in doubts { found.push(UnclearMove { entry, situation, bag, was_in }) }
       }
 
       is_filled = entry.event is :repack(repack)
@@ -122,8 +126,8 @@ fn unclear_between(before: Table, after: Table, now: [Entry], tube: Name) -> Lis
         and bag is not none
         and repack.bag == bag
       is_moved = now.any(other => effect_of(other).has(thing))
-      if is_filled and before.stickers.has(thing) and not out_of.is_empty() and not is_moved {
-        found.push(UnclearMove { entry, bag, out_of })
+      if is_filled and before.stickers.has(thing) and not was_in.is_empty() and not is_moved {
+        found.push(UnclearMove { entry, situation: :repacking_into_stale_bag, bag, was_in })
       }
     }
   }

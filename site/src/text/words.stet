@@ -117,12 +117,13 @@ fn unclear_moves(trip: Journey, numbers: [Name]) -> Text {
 
 pub fn unclear_move(move: UnclearMove, numbers: [Name]) -> Text {
   moved = move.bag else tubes(numbers)
-  holders = move.out_of.map(thing).join(" in ")
+  holders = move.was_in.map(thing).join(" in ")
   time = clock.time(move.entry.at)
-  if move.entry.event is :repack(_) {
-    "It's unclear whether {moved} was still in {holders} at {time}, having been delivered in it."
-  } else {
-    "It's unclear whether {moved} came out of {holders} at {time}."
+  match move.situation {
+    :slip_without_cooler(_, _) | :slip_with_other_cooler(_) | :handover_with_holder =>
+      "It's unclear whether {moved} came out of {holders} at {time}."
+    :repacking_into_stale_bag =>
+      "It's unclear whether {moved} was still in {holders} at {time}, having been delivered in it."
   }
 }
 

@@ -74,12 +74,12 @@ fn advice(finding: Finding) -> Text? {
 
 fn how_to_clear(move: UnclearMove, moved: Str) -> Text {
   time = clock.time(move.entry.at)
-  match move.entry.event {
-    :pickup(slip) if slip.cooler is some(cooler) => "If this is another bag, give it another name on the slip. If it's the same one, add a repacking at {time} that moves {moved} into {cooler}, or correct the slip's cooler."
+  match move.situation {
+    :slip_with_other_cooler(cooler) => "If this is another bag, give it another name on the slip. If it's the same one, add a repacking at {time} that moves {moved} into {cooler}, or correct the slip's cooler."
     // A handover in the slip's minute is refused unless it has the slip's courier and place.
-    :pickup(slip) => "If {moved} stayed in, name the cooler on the slip. If not, add a handover at {time} in which {slip.courier} signs for {moved} alone at {slip.place}."
-    :repack(_) => "Name the cooler that {moved} was in on this repacking. If it was in none, add a handover at {time} of {moved} alone."
-    else => "Take {moved} off this handover. Then, only if {moved} did come out, add a handover at {time} of {moved} alone."
+    :slip_without_cooler(courier, place) => "If {moved} stayed in, name the cooler on the slip. If not, add a handover at {time} in which {courier} signs for {moved} alone at {place}."
+    :repacking_into_stale_bag => "Name the cooler that {moved} was in on this repacking. If it was in none, add a handover at {time} of {moved} alone."
+    :handover_with_holder => "Take {moved} off this handover. Then, only if {moved} did come out, add a handover at {time} of {moved} alone."
   }
 }
 
