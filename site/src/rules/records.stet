@@ -3,7 +3,8 @@ import json { Json }
 import time
 import ./entry { Entry, Name, max_days, minutes_a_day }
 import ./logbook { Interval, Logbook, OutOfWeek }
-import ./shifts { a_shift_changes_no_journey, fares_alike }
+import ./mirrors { fares_alike }
+import ./shifts { a_shift_changes_no_journey, is_on_either_receipt }
 
 // The entries' times are counted from the start of `date`.
 pub data Record { route: Text, date: time.Date, book: Logbook, is_example: Bool = false }
@@ -59,7 +60,9 @@ pub fn Record.amend(edit self, typed: Details, choice: Dating?) {
 
   // Of the details, only the minutes allowed between readings can change anything for a tube.
   claim if succeeds and typed.max_interval == old @book.max_interval {
-    every tube: Name { fares_alike(old @book, @book, tube) }
+    every tube: Name {
+      if is_on_either_receipt(old @book, @book, tube) { fares_alike(old @book, @book, tube) }
+    }
   }
 
   claim (fails Undecided {})
@@ -78,10 +81,10 @@ pub fn Record.amend(edit self, typed: Details, choice: Dating?) {
   @book.shift(days * minutes_a_day)
   (@route, @date, @book.max_interval) = (typed.route, typed.date, typed.max_interval)
   prove every tube: Name {
-    @book.max_interval != before.max_interval or fares_alike(before, @book, tube)
-  } by {
-    if @book.max_interval == before.max_interval {
-      a_shift_changes_no_journey(before, @book, days * minutes_a_day, tube)
+    if @book.max_interval == before.max_interval and is_on_either_receipt(before, @book, tube) {
+      fares_alike(before, @book, tube)
     }
+  } by {
+    a_shift_changes_no_journey(before, @book, days * minutes_a_day, tube)
   }
 }
