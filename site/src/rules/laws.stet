@@ -1,18 +1,18 @@
 // Proofs that compare two logbooks. Nothing here runs.
 import ./climate { Condition, condition_in, surround }
-import ./deliveries { is_reused, travels_on }
-import ./entry { Entry, Minute, Name, Requirement, Thing }
-import ./extremes { Measurement, bears_on, counts }
+import ./entry { Entry, Minute, Name, Requirement }
+import ./extremes { Measurement, bears_on, counts, is_within }
 import ./journey {
-  arrival_at, counts_for, end_of, first_arrival, has_doubtful_delivery, journey_of,
-  makes_unclear_move, minutes_of, requirement_of, start_of,
+  arrival_at, counts_for, end_of, first_arrival, journey_of, minutes_of, requirement_of, start_of,
 }
 import ./logbook { Logbook }
-import ./moves { moves, place_of }
-import ./receipt { Concern, concerns, doubtful_minutes, is_intact, is_mentioned }
+import ./mirrors {
+  Mirror, a_mirror_changes_no_journey, are_mirrored, are_twins, fares_alike, same_events_are_twins,
+  same_span,
+}
+import ./receipt { doubtful_minutes, is_intact, is_mentioned }
 import ./stretches { State, state_at, states }
-import ./unclear { comes_out_unclearly, is_confirmed, is_stale, is_unclear_for, was_delivered }
-import ./whereabouts { have_same_moves, same_moves_same_place, spot_at }
+import ./whereabouts { have_same_moves, same_moves_same_place }
 
 // The order in which entries are typed changes no minute of any journey, no coldest or warmest
 // reading, no verdict, and none of the kinds of reason that are given for it.
@@ -23,84 +23,35 @@ pub proof fn order_is_irrelevant(a: Logbook, b: Logbook, tube: Name) {
   claim first_arrival(a, tube) == first_arrival(b, tube)
   claim minutes_of(a, tube) == minutes_of(b, tube)
   claim journey_of(a, tube).extremes == journey_of(b, tube).extremes
-  claim is_intact(journey_of(a, tube)) == is_intact(journey_of(b, tube))
-  claim every concern: Concern {
-    concerns(journey_of(a, tube)).has(concern) == concerns(journey_of(b, tube)).has(concern)
-  }
+  claim fares_alike(a, b, tube)
 
+  spec mirror = Mirror { swapped: none, lag: 0 }
   prove every entry: Entry { a.entries.has(entry) == b.entries.has(entry) }
-  prove start_of(a, tube) == start_of(b, tube)
-  prove every minute: Minute { arrival_at(a, tube, minute) == arrival_at(b, tube, minute) } by {
-    same_moves_same_place(a, minute, b, minute, tube)
+  prove every entry: Entry { are_twins(mirror, entry, entry) } by {
+    same_events_are_twins(entry, entry, 0)
   }
 
-  prove first_arrival(a, tube) == first_arrival(b, tube)
-  prove end_of(a, tube) == end_of(b, tube)
+  prove are_mirrored(mirror, a, b)
+  a_mirror_changes_no_journey(mirror, a, b, tube)
+  same_span(mirror, a, b, tube)
 
   same_past_same_states(a, b, tube, requirement_of(a, tube), start_of(a, tube), end_of(a, tube))
   same_past_same_readings(a, b, tube, start_of(a, tube), end_of(a, tube))
-  prove every reading: Measurement { counts_for(a, reading, tube) == counts_for(b, reading, tube) }
-
-  // Ties are settled by time and then by name, so the same readings have the same extremes.
-  prove journey_of(a, tube).extremes == journey_of(b, tube).extremes
-
-  same_entries_same_doubts(a, b, tube)
-  prove makes_unclear_move(a, tube) == makes_unclear_move(b, tube)
-  prove has_doubtful_delivery(a, tube) == has_doubtful_delivery(b, tube)
-  prove journey_of(a, tube).strays.is_empty() == journey_of(b, tube).strays.is_empty()
+  same_readings_same_extremes(a, b, tube)
 }
 
-proof fn same_entries_same_doubts(a: Logbook, b: Logbook, tube: Name) {
-  require every entry: Entry { a.entries.has(entry) == b.entries.has(entry) }
-  claim every entry: Entry {
-    is_unclear_for(a, entry, tube) == is_unclear_for(b, entry, tube)
+// Ties are settled by time and then by name, so the same readings have the same extremes.
+proof fn same_readings_same_extremes(a: Logbook, b: Logbook, tube: Name) {
+  require every reading: Measurement {
+    counts_for(a, reading, tube) == counts_for(b, reading, tube)
   }
 
-  claim every container: Thing {
-    every minute: Minute {
-      travels_on(a, container, tube, minute) == travels_on(b, container, tube, minute)
-    }
-  }
+  claim journey_of(a, tube).extremes == journey_of(b, tube).extremes
 
-  prove every thing: Thing {
-    every minute: Int { spot_at(a, thing, minute) == spot_at(b, thing, minute) }
-  }
-
-  prove every thing: Thing {
-    every minute: Int { place_of(a, thing, minute) == place_of(b, thing, minute) }
-  }
-
-  prove every thing: Thing {
-    every minute: Int {
-      was_delivered(a, thing, minute) == was_delivered(b, thing, minute)
-    }
-  }
-
-  prove every thing: Thing {
-    every minute: Int { is_reused(a, thing, minute) == is_reused(b, thing, minute) }
-  }
-
-  prove every thing: Thing {
-    every minute: Int { is_stale(a, thing, minute) == is_stale(b, thing, minute) }
-  }
-
-  prove every thing: Thing {
-    every entry: Entry {
-      is_confirmed(a, entry, thing) == is_confirmed(b, entry, thing)
-    }
-  }
-
-  prove every thing: Thing {
-    every entry: Entry {
-      comes_out_unclearly(a, entry, thing) == comes_out_unclearly(b, entry, thing)
-    }
-  }
-
-  prove every thing: Thing {
-    every minute: Int {
-      (any entry in a.entries { entry.at > minute and moves(entry, thing) })
-        == (any entry in b.entries { entry.at > minute and moves(entry, thing) })
-    }
+  if journey_of(a, tube).extremes is some(x) and journey_of(b, tube).extremes is some(y) {
+    prove is_within(x.coldest, y) and is_within(x.warmest, y)
+    prove is_within(y.coldest, x) and is_within(y.warmest, x)
+    prove x.coldest == y.coldest and x.warmest == y.warmest
   }
 }
 
@@ -228,6 +179,9 @@ spec fn have_same_readings(a: Logbook, b: Logbook) -> Bool {
   }
 }
 
+// This and the lemmas below stay parallel to `same_state` and `twin_counts` in mirrors.stet. A
+// repacking leaves only the past alike, which no mirror describes, and order needs the very same
+// minutes and readings, where a mirror gives only their twins.
 proof fn same_past_same_states(
   a: Logbook,
   b: Logbook,
