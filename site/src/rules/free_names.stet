@@ -3,9 +3,7 @@
 import ./entry { Entry, Name }
 import ./journey { journey_of }
 import ./logbook { Logbook, agree }
-import ./mirrors {
-  Mirror, a_mirror_changes_no_journey, are_mirrored, are_twins, fares_alike, same_span,
-}
+import ./mirrors { Mirror, a_mirror_changes_no_journey, are_twins, fares_alike, same_span }
 import ./renaming { Renaming, mentions }
 
 // Whether `Logbook.rename` could have made `after` of `before`, which didn't have the new name.
@@ -39,7 +37,6 @@ pub proof fn a_free_name_changes_no_journey(
     renaming_makes_twins(renaming, before.entries[i], after.entries[i])
   }
 
-  prove are_mirrored(mirror, before, after)
   a_mirror_changes_no_journey(mirror, before, after, tube)
   same_span(mirror, before, after, tube)
 }

@@ -44,6 +44,7 @@ pub proof fn no_intact_tube_slips_out(book: Logbook, tube: Name, minute: Minute,
   spec is_moved = any entry in book.entries { entry.at == minute and moves(entry, :tube(tube)) }
   spec thing = if not is_moved and was.bag is some(bag) { Thing.bag(bag) } else { Thing.tube(tube) }
   if is_intact(journey_of(book, tube)) {
+    // The rest follows from this: any entry that takes an intact tube out does so clearly.
     prove not makes_unclear_move(book, tube)
     prove is_moved or spot_at(book, :tube(tube), minute) == spot_at(book, :tube(tube), minute - 1)
     prove spot_at(book, thing, minute) != spot_at(book, thing, minute - 1) or is_moved

@@ -6,10 +6,7 @@ import ./journey {
   arrival_at, counts_for, end_of, first_arrival, journey_of, minutes_of, requirement_of, start_of,
 }
 import ./logbook { Logbook }
-import ./mirrors {
-  Mirror, a_mirror_changes_no_journey, are_mirrored, are_twins, fares_alike, same_events_are_twins,
-  same_span,
-}
+import ./mirrors { Mirror, a_mirror_changes_no_journey, fares_alike, same_span }
 import ./receipt { doubtful_minutes, is_intact, is_mentioned }
 import ./stretches { State, state_at, states }
 import ./whereabouts { have_same_moves, same_moves_same_place }
@@ -25,13 +22,10 @@ pub proof fn order_is_irrelevant(a: Logbook, b: Logbook, tube: Name) {
   claim journey_of(a, tube).extremes == journey_of(b, tube).extremes
   claim fares_alike(a, b, tube)
 
+  // The same entries mirror each other with no name swapped and no lag.
   spec mirror = Mirror { swapped: none, lag: 0 }
   prove every entry: Entry { a.entries.has(entry) == b.entries.has(entry) }
-  prove every entry: Entry { are_twins(mirror, entry, entry) } by {
-    same_events_are_twins(entry, entry, 0)
-  }
 
-  prove are_mirrored(mirror, a, b)
   a_mirror_changes_no_journey(mirror, a, b, tube)
   same_span(mirror, a, b, tube)
 
@@ -51,7 +45,6 @@ proof fn same_readings_same_extremes(a: Logbook, b: Logbook, tube: Name) {
   if journey_of(a, tube).extremes is some(x) and journey_of(b, tube).extremes is some(y) {
     prove is_within(x.coldest, y) and is_within(x.warmest, y)
     prove is_within(y.coldest, x) and is_within(y.warmest, x)
-    prove x.coldest == y.coldest and x.warmest == y.warmest
   }
 }
 
@@ -153,10 +146,7 @@ pub proof fn repacking_clears_no_reading(
 
   repacking_keeps_the_past(before, after, repack, tube)
   prove requirement_of(after, tube) == requirement_of(before, tube)
-  prove start_of(after, tube) == start
-  prove by_then <= end_of(after, tube)
   same_past_same_readings(before, after, tube, start, by_then)
-  prove counts_for(after, reading, tube)
 }
 
 // Asking for closer readings can only take minutes out of range, and never put one in.

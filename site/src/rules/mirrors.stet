@@ -1,7 +1,7 @@
 // The one proof behind three rules: neither a free name (free_names.stet), nor a new first day
 // (shifts.stet), nor the order of typing (laws.stet) changes how a tube fares. Each of those files
 // shows that its two logbooks mirror each other, and the rest is here, so a new kind of doubt needs
-// just a step in `no_fewer_doubts`. Nothing here runs.
+// steps only in this file, starting from `no_fewer_doubts`. Nothing here runs.
 import ./climate { Sample, sample_after, sample_before }
 import ./deliveries { is_reused, travels_on }
 import ./entry { Custody, Entry, Minute, Name, Requirement, Spot, Thing, max_days, minutes_a_day }
@@ -142,12 +142,6 @@ pub proof fn a_mirror_changes_no_journey(mirror: Mirror, a: Logbook, b: Logbook,
   prove now.unclear_moves.is_empty() == was.unclear_moves.is_empty()
   prove now.late_moves.is_empty() == was.late_moves.is_empty()
   prove every concern: Concern { applies(concern, now) == applies(concern, was) }
-}
-
-// An entry is its own twin, and stays so if only its time changes.
-pub proof fn same_events_are_twins(a: Entry, b: Entry, lag: Lag) {
-  require b.event == a.event and b.at == a.at + lag
-  claim are_twins(Mirror { swapped: none, lag }, a, b)
 }
 
 proof fn twins_move_alike(mirror: Mirror, a: Entry, b: Entry, thing: Thing) {
@@ -321,7 +315,6 @@ proof fn twin_counts(mirror: Mirror, a: Logbook, b: Logbook, tube: Name, reading
   }
 
   same_span(mirror, a, b, tube)
-  prove any entry in b.entries { entry.at == reading.at + mirror.lag }
   spec twin = Measurement {
     ..reading,
     at: reading.at + mirror.lag,

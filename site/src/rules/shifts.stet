@@ -2,9 +2,7 @@
 // which is all that a new first day can do to a logbook. Nothing here runs.
 import ./entry { Name }
 import ./logbook { Logbook, is_shifted }
-import ./mirrors {
-  Mirror, a_mirror_changes_no_journey, are_mirrored, are_twins, fares_alike, same_events_are_twins,
-}
+import ./mirrors { Mirror, a_mirror_changes_no_journey, are_mirrored, are_twins, fares_alike }
 import ./receipt { is_mentioned }
 
 pub spec fn is_on_either_receipt(a: Logbook, b: Logbook, tube: Name) -> Bool {
@@ -22,9 +20,6 @@ pub proof fn a_shift_changes_no_journey(before: Logbook, after: Logbook, lag: In
   prove every i in 0..before.entries.size {
     are_twins(mirror, before.entries[i], after.entries[i])
       and are_twins(mirror.back(), after.entries[i], before.entries[i])
-  } by {
-    same_events_are_twins(before.entries[i], after.entries[i], lag)
-    same_events_are_twins(after.entries[i], before.entries[i], -lag)
   }
 
   prove are_mirrored(mirror, before, after)
