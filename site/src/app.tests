@@ -1,9 +1,47 @@
 import test_tabs { css, in_row, open_tab, role }
-import ./browsing { open_with, verdicts }
+import ./browsing { fill, open_with, verdicts }
 import ./rules/entry { Entry, Name }
 import ./rules/paperwork { delivery, handover, move_bag, pickup, reading }
 
 with test_tabs
+
+test "the first receipt in README.md comes out as it's shown there" {
+  tab = open_tab("/")
+  tab.click("Start your own record")
+  tab.click("Start")
+  rows: List<(Text, List<(Text, Text)>)> = [
+    (
+      "Pickup slip",
+      [
+        ("Time", "800"), ("Tubes", "1-2"), ("Into bag", "1"), ("Into cooler", "A"),
+        ("Place", "Clinic"), ("Collected by", "Maya"),
+      ],
+    ),
+    ("Reading", [("Time", "800"), ("Cooler", "A"), ("Temperature, °C", "4")]),
+    ("Reading", [("Time", "900"), ("Cooler", "A"), ("Temperature, °C", "5")]),
+    ("Handover", [("Time", "840"), ("Tubes", "2"), ("Place", "Depot"), ("Signed for by", "Ben")]),
+    (
+      "Delivery",
+      [
+        ("Time", "900"), ("Coolers", "A"), ("Tubes", "2"), ("Place", "Lab"),
+        ("Received by", "Ines"),
+      ],
+    ),
+  ]
+  for (button, fields) in rows {
+    tab.click(role(:button, button))
+    fill(tab, fields)
+    tab.click("Save")
+  }
+
+  tab.click("Receipt")
+  expect tab.texts(css(".referred .tube-number")) == ["2"]
+    and tab.texts(css(".intact .tube-number")) == ["1"]
+  expect tab.texts(css(".receipt tbody td:nth-child(3)")) == ["08:00 → 09:00", "08:00 → 09:00"]
+  expect tab.texts(css(".referred .total")) == ["0", "0", "20", "0"]
+  expect tab.texts(css(".intact .total")) == ["0", "0", "0", "0"]
+  expect tab.texts(css(".reasons")) == ["20 min unknown, with 0 allowed."]
+}
 
 test "every screen fits a phone" {
   tab = open_tab("/")
