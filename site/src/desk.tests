@@ -43,7 +43,8 @@ test "a correction keeps what another tab has saved while it was being typed" {
   expect sentences(second) == ["Box read 9 °C.", "Box read 4.5 °C."]
 }
 
-// With readings at both 00:50 and 01:40, no gap would be too long, and the tube would be intact.
+// With readings at both 00:50 and 01:40, no interval would be too long, and the tube would be
+// intact.
 test "a reading that two tabs correct doesn't become two readings" {
   first = open_with([
     pickup(0, ["1"], cooler: "Box"),

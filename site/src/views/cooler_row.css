@@ -3,7 +3,7 @@
 svg { position: absolute; inset: 0; width: 100%; height: 100% }
 rect { fill: var(--fill); opacity: 0.3 }
 line { stroke: var(--primary-text); stroke-width: 1.5; vector-effect: non-scaling-stroke }
-line.gap { stroke: var(--muted-foreground); stroke-dasharray: 2 5 }
+line.too-long { stroke: var(--muted-foreground); stroke-dasharray: 2 5 }
 
 .sample {
   position: absolute;

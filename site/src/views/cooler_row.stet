@@ -30,7 +30,7 @@ pub view CoolerRow(curve: Curve, scale: Axis) {
         for i, to in curve.samples key i {
           from = curve.samples.get(i - 1) else continue
           <line
-            class.gap={to.at - from.at > desk.book.max_interval}
+            class.too-long={to.at - from.at > desk.book.max_interval}
             x1={scale.offset(from.at)}
             y1={@heights.depth(from.degrees)}
             x2={scale.offset(to.at)}

@@ -5,16 +5,16 @@ import ../rules/paperwork { pickup, reading }
 
 with test_tabs
 
-test "each cooler's readings are drawn in order, with the warm ones and the gaps marked" {
+test "each cooler's readings are drawn in order, with the warm ones and the long intervals marked" {
   tab = open_tab("/")
   expect tab.texts(css(".cooler .label b")) == ["Cooler A", "Cooler B", "Dry-ice box"]
   expect tab.texts(css(".cooler:first-of-type .sample small"))
     == ["4.1", "5.2", "7.4", "9.6", "10.8", "7.2", "5.5", "4.9"]
   expect tab.texts(css(".sample.warm")) == ["9.6", "10.8"]
 
-  // Only 09:30 to 11:00 is too long a gap, on an axis from 07:30 to 12:30.
-  expect tab.attribute(css("line.gap"), "x1") == "40"
-    and tab.attribute(css("line.gap"), "x2") == "70"
+  // Only 09:30 to 11:00 is too long an interval, on an axis from 07:30 to 12:30.
+  expect tab.attribute(css("line.too-long"), "x1") == "40"
+    and tab.attribute(css("line.too-long"), "x2") == "70"
 }
 
 test "a warm reading is drawn above the range, and a cold one below it" {
@@ -36,7 +36,7 @@ test "where readings crowd together, the one that's out of range keeps its label
 
 test "readings are marked as too far apart by the route's own interval" {
   tab = open_with([reading(0, "C", 4), reading(30, "C", 4), reading(61, "C", 4)], max_interval: 30)
-  expect tab.count(css(".cooler line")) == 2 and tab.count(css("line.gap")) == 1
+  expect tab.count(css(".cooler line")) == 2 and tab.count(css("line.too-long")) == 1
 }
 
 test "a cooler whose tubes need different ranges is drawn with none" {
