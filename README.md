@@ -278,7 +278,8 @@ into words, and chart/ works out what's drawn. desk.stet and playhead.stet hold 
 views/ draws it.
 
 A `spec fn` states a rule for the prover, and a function named `compute_x` is the code that's proved to
-equal the rule `x`. rules/mirrors.stet has the proof that order, a new first day and an unused name share.
+equal the rule `x`. One proof, in rules/mirrors.stet, covers the order of typing, a new first day and a
+name that's not in use.
 
 The model is rules/model.tests, and the tests of two tabs are in desk.tests. The tests share the steps in
 browsing.tests, the CSV reader in text/csv_rows.tests, and in rules/, the entries in paperwork.tests, the
